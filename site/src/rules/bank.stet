@@ -1,0 +1,68 @@
+// A bank of questions, and the skip conditions that link them. A question is known by its place in
+// the bank, and an answer by its number: a choice's place in its list, or else the number itself.
+
+pub type Seconds = Int where 1 <= it <= 600
+pub type Scale = choices(List<Text>) | number(highest: u8, unit: Text)
+
+// It's passed by someone who was asked the lead-in, and gave one of these answers.
+pub data Condition { lead_in: Size, answers: List<Size> }
+
+pub data Question {
+  code: Text,
+  title: Text,
+  topic: Text,
+  wording: Text,
+  keywords: Text = "",
+  seconds: Seconds,
+  scale: Scale,
+  conditions: List<Condition> = [],
+}
+
+pub fn Question.answer_count(self) -> Size {
+  match @scale {
+    :choices(labels) => labels.size
+    :number(highest, _) => Size(highest) + 1
+  }
+}
+
+pub fn Condition.accepts(self, answers: [Size]) -> Bool {
+  claim result == (@lead_in < answers.size and @answers.has(answers[@lead_in]))
+
+  answers.get(@lead_in) is some(answer) and @answers.has(answer)
+}
+
+// A condition looks back to an earlier question, so routes can't go in a circle, and it names only
+// answers which that question offers.
+fn fits(condition: Condition, questions: [Question], at: Size) -> Bool {
+  condition.lead_in < at <= questions.size
+    and condition.answers.all(answer => answer < questions[condition.lead_in].answer_count())
+}
+
+pub type Bank { pub readonly questions: List<Question> }
+  claim every question in @questions { question.answer_count() > 0 }
+  claim every at, question in @questions {
+    every condition in question.conditions { fits(condition, @questions, at) }
+  }
+
+pub type Misfit = no_answers | bad_condition
+
+pub fn Bank.new() -> Bank { Bank { questions: [] } }
+
+pub fn Bank.size(self) -> Size { @questions.size }
+
+pub fn Bank.find(self, code: Str) -> Size? {
+  @questions.find_where(question => question.code == code)
+}
+
+pub fn Bank.add(edit self, question: Question) {
+  claim if succeeds { @questions == old @questions + [question] } else { identical(self, old self) }
+
+  if question.answer_count() == 0 { fail Misfit.no_answers }
+  if not question.conditions.all(condition => fits(condition, @questions, @size())) {
+    fail Misfit.bad_condition
+  }
+
+  @questions.push(question)
+}
+
+pub fn Bank.places(self) -> List<Size> { List.filled_by(@size(), at => at) }

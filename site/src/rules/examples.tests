@@ -1,0 +1,75 @@
+// Banks for the rules' tests: one that's small enough to work through by hand, and tangled ones
+// that are built from generated values.
+import ./bank { Bank, Condition, Question, Scale, Seconds }
+
+pub const age: Size = 0
+pub const job: Size = 1
+pub const place: Size = 2
+pub const mode: Size = 3
+pub const hours: Size = 4
+pub const school: Size = 5
+pub const school_job: Size = 6
+
+pub const yes: Size = 0
+pub const no: Size = 1
+
+pub fn question(
+  code: Str,
+  seconds: Seconds,
+  scale: Scale,
+  conditions: List<Condition>,
+) -> Question {
+  Question { code, title: code, topic: "Test", wording: "{code}?", seconds, scale, conditions }
+}
+
+pub fn only_if(lead_in: Size, low: Size, high: Size) -> Condition {
+  Condition { lead_in, answers: List.filled_by(high - low + 1, step => low + step) }
+}
+
+pub fn small_bank() -> Bank {
+  yes_no = Scale.choices(["Yes", "No"])
+  var bank = Bank()
+  bank.add(question("AGE", 4, :number(99, "years"), []))
+  bank.add(question("JOB", 10, yes_no, [only_if(age, 16, 99)]))
+  bank.add(question("PLACE", 6, yes_no, [only_if(job, yes, yes)]))
+  bank.add(question("MODE", 20, :choices(["Car", "Bus", "Foot"]), [only_if(place, yes, yes)]))
+  bank.add(question("HOURS", 8, :number(80, "hours"), [only_if(job, yes, yes)]))
+  bank.add(question("SCHOOL", 5, yes_no, [only_if(age, 5, 15)]))
+  bank.add(question("SCHOOL_JOB", 7, yes_no, [only_if(job, yes, yes), only_if(school, yes, yes)]))
+  bank
+}
+
+// A generated condition, which `tangled_bank` wraps round until it fits.
+pub data Link { question: u8, lead_in: u8, answer_bits: u8 }
+
+pub const tangled_size = 5
+
+// Five questions with three answers each, so that a test can try all 243 ways to answer them.
+pub fn tangled_bank(links: [Link]) -> Bank {
+  var bank = Bank()
+  for at in 0..tangled_size {
+    own = links.filter(link => link.question % (tangled_size - 1) + 1 == at)
+    conditions = own.map(link => Condition {
+      lead_in: Size(link.lead_in) % at,
+      answers: [Size(0), 1, 2].filter(answer => ((link.answer_bits % 7 + 1) >> answer) & 1 == 1),
+    })
+
+    bank.add(question("Q{at}", 3 + 7 * at, :choices(["A", "B", "C"]), conditions))
+  }
+
+  bank
+}
+
+pub fn tangled_answers(number: Size) -> List<Size> {
+  List.filled_by(tangled_size, at => number / 3.pow(at) % 3)
+}
+
+// A slow and plain way to tell whether someone is asked, which follows each route back by itself.
+pub fn is_asked(bank: Bank, answers: [Size], at: Size) -> Bool {
+  for condition in bank.questions[at].conditions {
+    if not condition.answers.has(answers[condition.lead_in]) { return false }
+    if not is_asked(bank, answers, condition.lead_in) { return false }
+  }
+
+  true
+}

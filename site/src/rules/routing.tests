@@ -1,0 +1,37 @@
+import ./bank { Misfit }
+import ./examples { age, hours, job, mode, no, place, school, school_job, yes }
+
+test "a question pulls in its lead-ins, and theirs" {
+  expect pull_in(examples.small_bank(), [mode]) == [age, job, place, mode]
+  expect pull_in(examples.small_bank(), [school_job]) == [age, job, school, school_job]
+  expect pull_in(examples.small_bank(), []).is_empty()
+}
+
+test "a shared lead-in comes in once, whatever the order of the picks" {
+  expect pull_in(examples.small_bank(), [hours, mode, hours]) == [age, job, place, mode, hours]
+}
+
+test "a child isn't asked about work, even one who would say that they have a job" {
+  asked = route(examples.small_bank(), [15, yes, yes, 0, 10, yes, yes])
+  expect asked == [true, false, false, false, false, true, false]
+}
+
+test "an answer that fails skips all that follows from it" {
+  asked = route(examples.small_bank(), [16, yes, no, 0, 10, yes, yes])
+  expect asked == [true, true, true, false, true, false, false]
+}
+
+test "a bank refuses a condition on a later question, or on an answer that isn't offered" {
+  var bank = examples.small_bank()
+  looks_ahead = examples.question("X", 5, :choices(["A"]), [examples.only_if(7, 0, 0)])
+  expect bank.add(looks_ahead) fails Misfit.bad_condition
+  names_a_third = examples.question("X", 5, :choices(["A"]), [examples.only_if(job, 0, 2)])
+  expect bank.add(names_a_third) fails Misfit.bad_condition
+  expect bank.add(examples.question("X", 5, :choices([]), [])) fails Misfit.no_answers
+}
+
+test "routing agrees with following each route back" (links: List<examples.Link>, person: u8) {
+  bank = examples.tangled_bank(links)
+  answers = examples.tangled_answers(person)
+  expect route(bank, answers) == bank.places().map(at => examples.is_asked(bank, answers, at))
+}

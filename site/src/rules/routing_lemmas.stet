@@ -1,0 +1,60 @@
+part of routing
+
+// From this question on, each one that's marked has its lead-ins marked too.
+spec fn is_closed_from(bank: Bank, marks: [Bool], from: Int) -> Bool {
+  marks.size == bank.size() and every at, question in bank.questions {
+    if at >= from and marks[at] {
+      every it in question.conditions { marks[it.lead_in] }
+    }
+  }
+}
+
+pub proof fn lead_ins_are_needed(bank: Bank, at: Size, other: Size) {
+  claim if needs(bank, at, other) {
+    every it in bank.questions[other].conditions { needs(bank, at, it.lead_in) }
+  }
+
+  decreases at
+
+  if at < bank.size() {
+    prove every first in bank.questions[at].conditions {
+      if needs(bank, first.lead_in, other) {
+        every it in bank.questions[other].conditions { needs(bank, first.lead_in, it.lead_in) }
+      }
+    } by {
+      lead_ins_are_needed(bank, first.lead_in, other)
+    }
+  }
+}
+
+proof fn closed_marks_cover(bank: Bank, marks: [Bool], at: Size) {
+  require is_closed_from(bank, marks, 0)
+  claim every other in 0..marks.size {
+    if needs(bank, at, other) and marks[at] { marks[other] }
+  }
+
+  decreases at
+
+  if at < bank.size() {
+    prove every it in bank.questions[at].conditions {
+      every other in 0..marks.size {
+        if needs(bank, it.lead_in, other) and marks[it.lead_in] { marks[other] }
+      }
+    } by {
+      closed_marks_cover(bank, marks, it.lead_in)
+    }
+  }
+}
+
+// Reaching a question is the same as passing every condition on the way to it.
+pub proof fn reaching_is_passing_all(bank: Bank, answers: [Size], at: Size) {
+  require at < bank.size()
+  claim reaches(bank, answers, at) == passes_all(bank, answers, at)
+  decreases at
+
+  prove every it in bank.questions[at].conditions {
+    reaches(bank, answers, it.lead_in) == passes_all(bank, answers, it.lead_in)
+  } by {
+    reaching_is_passing_all(bank, answers, it.lead_in)
+  }
+}
