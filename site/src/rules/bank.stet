@@ -66,3 +66,8 @@ pub fn Bank.add(edit self, question: Question) {
 }
 
 pub fn Bank.places(self) -> List<Size> { List.filled_by(@size(), at => at) }
+
+// Whether this is one answer to each question, from among those that it offers.
+pub fn Bank.offers(self, answers: [Size]) -> Bool {
+  answers.size == @size() and @places().all(at => answers[at] < @questions[at].answer_count())
+}

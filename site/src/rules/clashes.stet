@@ -1,0 +1,153 @@
+// Whether anyone at all could reach a question, and if not, which conditions are to blame.
+//
+// Everything on the way to a question has to be passed, and each condition is about one answer. So
+// a question is out of reach just when, for some lead-in, no one answer passes all the conditions.
+import ./bank { Bank, Condition }
+import ./routing { needs, passes_all, reaches }
+
+// A condition on the way to a question, and the question that it stands in front of.
+pub data Gate { question: Size, condition: Condition }
+
+// Conditions on one lead-in that no answer passes together.
+pub data Clash { lead_in: Size, gates: List<Gate> }
+
+// Either the answers of someone who would be asked, or the reasons why there's no such person.
+pub type Verdict = open(example: List<Size>) | blocked(clashes: List<Clash>)
+
+spec fn is_on_the_way(bank: Bank, at: Size, gate: Gate) -> Bool {
+  gate.question < bank.size()
+    and needs(bank, at, gate.question)
+    and bank.questions[gate.question].conditions.has(gate.condition)
+}
+
+spec fn can_pass(gates: [Gate]) -> Bool {
+  any answer: Size { passes(gates, answer) }
+}
+
+// The conditions that are blamed are on the way, are about one answer, and really do clash.
+spec fn is_to_blame(bank: Bank, at: Size, clash: Clash) -> Bool {
+  not can_pass(clash.gates) and every gate in clash.gates {
+    is_on_the_way(bank, at, gate) and gate.condition.lead_in == clash.lead_in
+  }
+}
+
+pub fn judge(bank: Bank, at: Size) -> Verdict {
+  require at < bank.size()
+  claim if result is :open(example) { reaches(bank, example, at) and bank.offers(example) }
+  claim if result is :blocked(_) {
+    every answers: List<Size> { not reaches(bank, answers, at) }
+  }
+
+  claim if result is :blocked(clashes) {
+    not clashes.is_empty() and every clash in clashes { is_to_blame(bank, at, clash) }
+  }
+
+  gates = gates_to(bank, at)
+  var example = List<Size>(), clashes = List<Clash>()
+  for lead_in in 0..bank.size() {
+    invariant every clash in clashes { is_to_blame(bank, at, clash) }
+    invariant if clashes.is_empty() {
+      example.size == lead_in
+        and (every i, answer in example { answer < bank.questions[i].answer_count() })
+        and every gate in gates {
+          if gate.condition.lead_in < lead_in { gate.condition.accepts(example) }
+        }
+    }
+
+    about_it = gates.filter(gate => gate.condition.lead_in == lead_in)
+    prove every gate in about_it {
+      every answer in gate.condition.answers { answer < bank.questions[lead_in].answer_count() }
+    } by {
+      prove is_on_the_way(bank, at, gate)
+    }
+
+    match passing_answer(about_it) {
+      some(answer) => example.push(answer)
+      none => clashes.push(Clash { lead_in, gates: without_bystanders(about_it) })
+    }
+  }
+
+  if clashes.is_empty() {
+    prove every other, question in bank.questions {
+      every condition in question.conditions {
+        if needs(bank, at, other) { gates.has(Gate { question: other, condition }) }
+      }
+    }
+
+    proof routing.reaching_is_passing_all(bank, example, at)
+    return :open(example)
+  }
+
+  prove every answers: List<Size> { not reaches(bank, answers, at) } by {
+    a_clash_stops_everyone(bank, at, clashes[0], answers)
+  }
+
+  :blocked(clashes)
+}
+
+// Returns every condition on the way to a question, in the order that an interview meets them.
+pub fn gates_to(bank: Bank, at: Size) -> List<Gate> {
+  claim every gate: Gate { result.has(gate) == is_on_the_way(bank, at, gate) }
+
+  way = routing.pull_in(bank, [at])
+  var gates = List<Gate>()
+  for done, question in way {
+    invariant every gate: Gate {
+      gates.has(gate)
+        == (way[..done].has(gate.question)
+          and bank.questions[gate.question].conditions.has(gate.condition))
+    }
+
+    gates.append(gates_of(bank, question))
+  }
+
+  gates
+}
+
+fn gates_of(bank: Bank, question: Size) -> List<Gate> {
+  require question < bank.size()
+  claim every gate: Gate {
+    result.has(gate)
+      == (gate.question == question and bank.questions[question].conditions.has(gate.condition))
+  }
+
+  bank.questions[question].conditions.map(condition => Gate { question, condition })
+}
+
+fn passes(gates: [Gate], answer: Size) -> Bool {
+  gates.all(gate => gate.condition.answers.has(answer))
+}
+
+// Returns an answer that passes all these gates, which are about one lead-in.
+fn passing_answer(gates: [Gate]) -> Size? {
+  claim if result is some(answer) { passes(gates, answer) } else { not can_pass(gates) }
+  claim if result is some(answer) {
+    if gates.is_empty() { answer == 0 } else { gates[0].condition.answers.has(answer) }
+  }
+
+  first = gates.first() else return 0
+  first.condition.answers.first_where(answer => passes(gates, answer))
+}
+
+// Leaves out each gate that the rest clash without, so that only the culprits are shown.
+fn without_bystanders(gates: [Gate]) -> List<Gate> {
+  proved require not can_pass(gates)
+  claim not can_pass(result)
+  claim every gate in result { gates.has(gate) }
+
+  var kept: List<Gate> = gates
+  for gate in gates {
+    others = kept.filter(other => other != gate)
+    if passing_answer(others) is none { kept = others }
+  }
+
+  kept
+}
+
+proof fn a_clash_stops_everyone(bank: Bank, at: Size, clash: Clash, answers: [Size]) {
+  require at < bank.size() and is_to_blame(bank, at, clash)
+  claim not reaches(bank, answers, at)
+
+  routing.reaching_is_passing_all(bank, answers, at)
+  prove not passes(clash.gates, answers.get(clash.lead_in) else 0)
+}

@@ -1,0 +1,64 @@
+import ./bank { Bank }
+import ./examples { age, job, mode, only_if, school, school_job }
+
+fn blamed(bank: Bank, at: Size) -> List<(Size, List<Size>)> {
+  :blocked(clashes) = judge(bank, at) else return []
+  clashes.map(clash => (clash.lead_in, clash.gates.map(gate => gate.question)))
+}
+
+fn with_question(conditions: List<Condition>) -> Bank {
+  var bank = examples.small_bank()
+  bank.add(examples.question("NEW", 5, :choices(["A"]), conditions))
+  bank
+}
+
+test "a question that can be reached comes with someone who reaches it" {
+  expect judge(examples.small_bank(), mode) == :open([16, 0, 0, 0, 0, 0, 0])
+}
+
+test "a clash between two lead-ins' own conditions is found" {
+  expect blamed(examples.small_bank(), school_job) == [(age, [job, school])]
+}
+
+test "ranges that share just one answer don't clash" {
+  expect blamed(with_question([only_if(job, 0, 0), only_if(age, 0, 16)]), 7).is_empty()
+  expect blamed(with_question([only_if(job, 0, 0), only_if(age, 0, 15)]), 7) == [(age, [job, 7])]
+}
+
+test "three conditions can clash though no two do, and a bystander isn't blamed" {
+  bank = with_question([
+    only_if(mode, 0, 2),
+    only_if(mode, 0, 1),
+    only_if(mode, 1, 2),
+    Condition { lead_in: mode, answers: [0, 2] },
+  ])
+  expect blamed(bank, 7) == [(mode, [7, 7, 7])]
+}
+
+test "a condition that accepts nothing clashes by itself" {
+  expect blamed(with_question([Condition { lead_in: job, answers: [] }]), 7) == [(job, [7])]
+}
+
+test "each lead-in that has a clash is named" {
+  bank = with_question([only_if(school_job, 0, 0), only_if(job, 1, 1)])
+  expect blamed(bank, 7) == [(age, [job, school]), (job, [school_job, 7])]
+}
+
+test "the verdict agrees with trying every way to answer" (links: List<examples.Link>) {
+  bank = examples.tangled_bank(links)
+  everyone = List.filled_by(243, number => examples.tangled_answers(number))
+  for at in bank.places() {
+    expect (judge(bank, at) is :open(_)) == everyone.any(it => examples.is_asked(bank, it, at))
+  }
+}
+
+test "a clash would be gone without any one of its conditions" (links: List<examples.Link>) {
+  bank = examples.tangled_bank(links)
+  :blocked(clashes) = judge(bank, bank.size() - 1) else return
+  for clash in clashes {
+    for gate in clash.gates {
+      others = clash.gates.filter(other => other != gate)
+      expect [Size(0), 1, 2].any(answer => others.all(it => it.condition.answers.has(answer)))
+    }
+  }
+}
