@@ -1,6 +1,7 @@
 // Banks for the rules' tests: one that's small enough to work through by hand, and tangled ones
 // that are built from generated values.
 import ./bank { Bank, Condition, Question, Scale, Seconds }
+import ./survey { Person, Survey }
 
 pub const age: Size = 0
 pub const job: Size = 1
@@ -37,6 +38,19 @@ pub fn small_bank() -> Bank {
   bank.add(question("SCHOOL", 5, yes_no, [only_if(age, 5, 15)]))
   bank.add(question("SCHOOL_JOB", 7, yes_no, [only_if(job, yes, yes), only_if(school, yes, yes)]))
   bank
+}
+
+// Ada and Dev travel to work, Ben works from home, and Eve has no job. Cy and Fay are children,
+// whose answers about work would pass if anyone asked them.
+pub fn small_survey() -> Survey {
+  Survey(small_bank(), [
+    Person { name: "Ada", home: 0, answers: [40, yes, yes, 0, 38, no, no] },
+    Person { name: "Ben", home: 0, answers: [42, yes, no, 0, 20, no, no] },
+    Person { name: "Fay", home: 0, answers: [3, yes, yes, 0, 0, yes, no] },
+    Person { name: "Dev", home: 1, answers: [16, yes, yes, 1, 8, yes, no] },
+    Person { name: "Eve", home: 1, answers: [70, no, yes, 0, 0, no, no] },
+    Person { name: "Cy", home: 1, answers: [15, yes, yes, 2, 4, yes, yes] },
+  ])
 }
 
 // A generated condition, which `tangled_bank` wraps round until it fits.

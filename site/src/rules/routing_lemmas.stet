@@ -58,3 +58,24 @@ pub proof fn reaching_is_passing_all(bank: Bank, answers: [Size], at: Size) {
     reaching_is_passing_all(bank, answers, it.lead_in)
   }
 }
+
+// A question needs whatever is needed by something that it needs.
+pub proof fn needs_carry_over(bank: Bank, at: Size, middle: Size) {
+  claim every other: Size {
+    if needs(bank, at, middle) and needs(bank, middle, other) { needs(bank, at, other) }
+  }
+
+  decreases at
+
+  if at < bank.size() {
+    prove every it in bank.questions[at].conditions {
+      every other: Size {
+        if needs(bank, it.lead_in, middle) and needs(bank, middle, other) {
+          needs(bank, it.lead_in, other)
+        }
+      }
+    } by {
+      needs_carry_over(bank, it.lead_in, middle)
+    }
+  }
+}

@@ -1,0 +1,132 @@
+// Runs sample people through a bank, and counts who is asked what and how long that takes. Times
+// are whole seconds over the whole sample, so nothing is rounded until it's shown.
+import ./bank { Bank }
+import ./routing { is_needed, passes_all, reaches }
+
+part survey_lemmas
+
+// `answers` has what they'd say to each question in the bank. `home` numbers their household.
+pub data Person { name: Text, home: Size, answers: List<Size> }
+
+// `asked` says, for each question in the bank, whether this person reaches it.
+pub data Respondent { person: Person, asked: List<Bool> }
+
+pub type Survey { pub readonly bank: Bank, pub readonly respondents: List<Respondent> }
+  claim every it in @respondents {
+    it.asked.size == @bank.size()
+      and every at, is_asked in it.asked { is_asked == reaches(@bank, it.person.answers, at) }
+  }
+
+pub fn Survey.new(bank: Bank, people: [Person]) -> Survey {
+  claim result.bank == bank and result.respondents.map(it => it.person) == people
+
+  Survey {
+    bank,
+    respondents: people.map(person => Respondent {
+      person,
+      asked: routing.route(bank, person.answers),
+    }),
+  }
+}
+
+// One person hears a question once, if any pick needs it and they reach it, and otherwise not at
+// all. It makes no difference how many picks need it.
+spec fn time_on(bank: Bank, picks: [Size], person: Person, at: Size) -> Int {
+  is_heard = at < bank.size() and is_needed(bank, picks, at) and reaches(bank, person.answers, at)
+  if is_heard { bank.questions[at].seconds } else { 0 }
+}
+
+spec fn time_of(bank: Bank, picks: [Size], person: Person) -> Int {
+  bank.places().sum(at => time_on(bank, picks, person, at))
+}
+
+pub spec fn Survey.time(self, picks: [Size]) -> Int {
+  @respondents.sum(it => time_of(@bank, picks, it.person))
+}
+
+pub fn Survey.reach(self, at: Size) -> Size {
+  require at < @bank.size()
+  claim result == @respondents.count(it => passes_all(@bank, it.person.answers, at))
+
+  prove every it in @respondents { it.asked[at] == passes_all(@bank, it.person.answers, at) } by {
+    routing.reaching_is_passing_all(@bank, it.person.answers, at)
+  }
+
+  @respondents.count(it => it.asked[at])
+}
+
+// The time that goes on this one question, without its lead-ins.
+pub fn Survey.own_seconds(self, at: Size) -> Int {
+  require at < @bank.size()
+  claim result == @own_time(at)
+
+  @bank.questions[at].seconds * @reach(at)
+}
+
+spec fn Survey.own_time(self, at: Size) -> Int {
+  @respondents.sum(it => if it.asked.get(at) == true { @bank.questions[at].seconds } else { 0 })
+}
+
+// The time that it takes to put these picks and their lead-ins to the whole sample.
+pub fn Survey.total_seconds(self, picks: [Size]) -> Int {
+  claim result == @time(picks)
+
+  proof time_by_question(self, picks)
+  routing.pull_in(@bank, picks).sum(at => @own_seconds(at))
+}
+
+// The length of each person's interview, in the order of `respondents`.
+pub fn Survey.seconds_by_person(self, picks: [Size]) -> List<Int> {
+  claim result.size == @respondents.size
+  claim every i, it in @respondents { result[i] == time_of(@bank, picks, it.person) }
+
+  questionnaire = routing.pull_in(@bank, picks)
+  var lengths = List<Int>()
+  for respondent in @respondents {
+    proof filter_sum(
+      @bank.places(),
+      at => is_needed(@bank, picks, at),
+      at => seconds_heard(@bank, respondent, at),
+    )
+    lengths.push(questionnaire.sum(at => seconds_heard(@bank, respondent, at)))
+  }
+
+  lengths
+}
+
+fn seconds_heard(bank: Bank, respondent: Respondent, at: Size) -> Int {
+  if respondent.asked.get(at) == true and bank.questions.get(at) is some(question) {
+    question.seconds
+  } else {
+    0
+  }
+}
+
+// What picking one more question would bring in: itself and its lead-ins, but for those already in.
+pub fn Survey.brought_in(self, picks: [Size], candidate: Size) -> List<Size> {
+  claim result == @bank.places().filter(at => is_new(@bank, picks, candidate, at))
+
+  already_in = routing.pull_in(@bank, picks)
+  way = routing.pull_in(@bank, [candidate])
+  prove every at in @bank.places() {
+    is_new(@bank, picks, candidate, at) == (way.has(at) and not already_in.has(at))
+  }
+
+  @bank.places().filter(at => way.has(at) and not already_in.has(at))
+}
+
+spec fn is_new(bank: Bank, picks: [Size], candidate: Size, at: Size) -> Bool {
+  routing.needs(bank, candidate, at) and not is_needed(bank, picks, at)
+}
+
+pub fn Survey.added_seconds(self, picks: [Size], candidate: Size) -> Int {
+  claim result == @time(picks + [candidate]) - @time(picks)
+
+  // Nobody is told that a question saves time, or is charged for one that they're already asking.
+  claim result >= 0
+  claim if is_needed(@bank, picks, candidate) { result == 0 }
+
+  proof time_grows_by_what_is_new(self, picks, candidate)
+  proof nothing_is_new_twice(@bank, picks, candidate)
+  @brought_in(picks, candidate).sum(at => @own_seconds(at))
+}

@@ -1,0 +1,45 @@
+part of survey
+
+proof fn time_grows_by_what_is_new(survey: Survey, picks: [Size], candidate: Size) {
+  claim survey.time(picks + [candidate])
+    == survey.time(picks)
+      + survey.bank.places()
+        .sum(at => if is_new(survey.bank, picks, candidate, at) { survey.own_time(at) } else { 0 })
+
+  time_by_question(survey, picks)
+  time_by_question(survey, picks + [candidate])
+  prove every at in survey.bank.places() {
+    is_needed(survey.bank, picks + [candidate], at)
+      == (is_needed(survey.bank, picks, at) or routing.needs(survey.bank, candidate, at))
+  }
+}
+
+// Adding up person by person gives the same as adding up question by question.
+proof fn time_by_question(survey: Survey, picks: [Size]) {
+  claim survey.time(picks) == survey.bank.places()
+    .sum(at => if is_needed(survey.bank, picks, at) { survey.own_time(at) } else { 0 })
+
+  sum_by_rows_or_columns(
+    survey.respondents,
+    survey.bank.places(),
+    (it, at) => time_on(survey.bank, picks, it.person, at),
+    it => time_of(survey.bank, picks, it.person),
+    at => if is_needed(survey.bank, picks, at) { survey.own_time(at) } else { 0 },
+  )
+}
+
+proof fn nothing_is_new_twice(bank: Bank, picks: [Size], candidate: Size) {
+  claim if is_needed(bank, picks, candidate) {
+    every at: Size { not is_new(bank, picks, candidate, at) }
+  }
+
+  prove every pick in picks {
+    every at: Size {
+      if routing.needs(bank, pick, candidate) and routing.needs(bank, candidate, at) {
+        routing.needs(bank, pick, at)
+      }
+    }
+  } by {
+    routing.needs_carry_over(bank, pick, candidate)
+  }
+}
