@@ -71,3 +71,8 @@ pub fn Bank.places(self) -> List<Size> { List.filled_by(@size(), at => at) }
 pub fn Bank.offers(self, answers: [Size]) -> Bool {
   answers.size == @size() and @places().all(at => answers[at] < @questions[at].answer_count())
 }
+
+// Accepts the numbers from `low` to `high`, with both included.
+pub fn Condition.between(lead_in: Size, low: Size, high: Size) -> Condition {
+  Condition { lead_in, answers: List.filled_by(max(Int(high) + 1 - low, 0), step => low + step) }
+}

@@ -24,7 +24,7 @@ pub fn question(
 }
 
 pub fn only_if(lead_in: Size, low: Size, high: Size) -> Condition {
-  Condition { lead_in, answers: List.filled_by(high - low + 1, step => low + step) }
+  Condition.between(lead_in, low, high)
 }
 
 pub fn small_bank() -> Bank {

@@ -1,0 +1,50 @@
+const start = """
+  # A comment.
+
+  == Basics
+
+  AGE 4s Your age
+    ask: How old?
+    number: 9 years, usually 4
+
+  PET 12s Pet
+    ask: Which pet?
+    choose: Cat (3) | Dog (1) | Fish
+    if: AGE 2..4
+    also: animal
+  """
+
+fn with_lines(lines: Str) -> Text { "{start}\n\nNEW 5s New\n  ask: Why?\n{lines}" }
+
+test "each part of a question is read" {
+  file = read(start)
+  expect file.bank.questions[0].scale == :number(9, "years")
+  expect file.bank.questions[1] == Question {
+    code: "PET",
+    title: "Pet",
+    topic: "Basics",
+    wording: "Which pet?",
+    keywords: "animal",
+    seconds: 12,
+    scale: :choices(["Cat", "Dog", "Fish"]),
+    conditions: [Condition { lead_in: 0, answers: [2, 3, 4] }],
+  }
+
+  expect file.odds[1] == [3.0, 1.0, 1.0]
+}
+
+test "a condition names choices by their labels" {
+  file = read(with_lines("  choose: A\n  if: PET Cat | Fish"))
+  expect file.bank.questions[2].conditions == [Condition { lead_in: 1, answers: [0, 2] }]
+}
+
+test "a mistake is refused, with the question that it's in" {
+  for mistake in [
+    "  if: PET Horse", "  if: AGE 2..10", "  if: NEW A", "  iff: PET Cat", "  if PET",
+  ] {
+    expect read(with_lines("  choose: A\n{mistake}")) fails BadEntry { first_line: "NEW 5s New" }
+  }
+
+  expect read(with_lines("")) fails BadEntry { .. }
+  expect read("{start}\n\nAGE 5s Again\n  ask: Why?\n  choose: A") fails BadEntry { .. }
+}
