@@ -1,9 +1,13 @@
 // The bank that the page uses. It's read when the page is built, so a mistake in it stops the
 // build.
+import ../rules/survey { Person }
 import ./bank_file { BankFile }
+import ./sample
 
 const source: Str = embed "questions.txt"
 
 pub const file: BankFile = bank_file.read(source) catch problem {
   panic("questions.txt can't be read at: {problem.first_line}")
 }
+
+pub fn people() -> List<Person> { sample.draw(file, 12) }
