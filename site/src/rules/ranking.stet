@@ -1,4 +1,5 @@
 // Prices the questions that a search found, and puts them in order.
+import fields
 import ./routing { is_needed, passes_all }
 import ./survey { Survey }
 
@@ -11,6 +12,7 @@ pub table Order | label: Str {
 // What picking a question would add to the whole sample's interviews, and how many would be asked
 // it.
 pub data Quote { question: Size, added_seconds: Int, reach: Size }
+pub Quote is fields.Fields
 
 // The added time for each answer that it brings back.
 pub fn Quote.milliseconds_per_answer(self) -> Int? {

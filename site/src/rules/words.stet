@@ -1,0 +1,55 @@
+// Puts times and conditions into words.
+import ./bank { Bank, Condition, Question }
+import ./clashes { Clash }
+
+// Shows a time for the whole sample as the minutes for an average household. Some time is never
+// shown as none.
+pub fn minutes(seconds: Int, households: Int) -> Text {
+  hundredths = (seconds * 100 + households * 30) / (households * 60)
+  if hundredths == 0 and seconds > 0 { return "<0.01" }
+  "{hundredths / 100}.{(hundredths % 100).zero_pad(2)}"
+}
+
+pub fn duration(seconds: Int) -> Text {
+  if seconds < 60 { "{seconds} s" } else { "{seconds / 60} min {seconds % 60} s" }
+}
+
+pub fn answer(question: Question, given: Size) -> Text {
+  match question.scale {
+    :choices(labels) => labels[given]
+    :number(_, unit) => "{given} {if given == 1 { unit.strip_suffix("s") else unit } else { unit }}"
+  }
+}
+
+// Gives "Age: 16 years or more".
+pub fn condition(bank: Bank, rule: Condition) -> Text {
+  lead_in = bank.questions[rule.lead_in]
+  "{lead_in.title}: {answers(lead_in, rule.answers)}"
+}
+
+pub fn answers(question: Question, accepted: [Size]) -> Text {
+  low = accepted.min() else return "no answer at all"
+  high = accepted.max() else low
+  is_range = low < high and Set.of(accepted).size == high - low + 1
+  if question.scale is not :number(highest, _) or not is_range {
+    return list(accepted.map(given => answer(question, given)), "or")
+  }
+
+  if high == highest { return "{answer(question, low)} or more" }
+  if low == 0 { "up to {answer(question, high)}" } else { "{low} to {answer(question, high)}" }
+}
+
+// Gives "A, B and C".
+pub fn list(items: [Text], joiner: Str) -> Text {
+  last = items.last() else return ""
+  if items.size == 1 { last } else { "{items[..items.size - 1].join(", ")} {joiner} {last}" }
+}
+
+// Gives "Age would have to be 16 years or more (for Job) and 5 to 15 years (for School)."
+pub fn clash(bank: Bank, found: Clash) -> Text {
+  lead_in = bank.questions[found.lead_in]
+  demands = found.gates.map(
+    gate => "“{answers(lead_in, gate.condition.answers)}” (for {bank.questions[gate.question].title})"
+  )
+  "{lead_in.title} would have to be {list(demands, "and")}."
+}

@@ -1,0 +1,20 @@
+.finder { display: flex; flex: 1; flex-direction: column; gap: 0.6rem; min-height: 0 }
+.controls { display: flex; flex-wrap: wrap; gap: 0.6rem }
+.search { flex: 1 1 16rem; width: auto; background-color: var(--sheet) }
+.tally { margin: 0; color: var(--muted-foreground); font-size: 0.85rem }
+.topics { display: flex; flex-wrap: wrap; gap: 0.35rem }
+
+.topics button {
+  min-height: 0;
+  height: auto;
+  padding: 0.2rem 0.7rem;
+  border-radius: 1rem;
+  background: var(--sheet);
+  font-size: 0.85rem;
+}
+
+.topics button[aria-pressed="true"] {
+  border-color: transparent;
+  background: var(--primary);
+  color: var(--primary-foreground);
+}

@@ -1,0 +1,48 @@
+// The search box, the topics and the order, above the results that they choose.
+import ../desk
+import ../rules/ranking { Order }
+import ../rules/search
+import ./results { Results }
+
+pub view Finder() {
+  var typed = ""
+  var topic: Text? = none
+  var order = Order.least_time
+  live found = search.find(desk.bank, @typed, @topic)
+  live quotes = ranking.rank(desk.survey, desk.picks, @found, @order)
+
+  <section class="finder" aria-label="Question bank">
+    <div class="controls">
+      <input
+        id="search"
+        class="search"
+        type="search"
+        aria-label="Search the bank"
+        placeholder="Search, such as commuting, rent or children"
+        value={edit @typed}
+      />
+      <div class="segmented" role="group" aria-label="Sort by">
+        for choice in Order.all {
+          <button aria-pressed={choice == @order} on.click={@order = choice}>{choice.label}</button>
+        }
+      </div>
+    </div>
+    <div class="topics" role="group" aria-label="Topic">
+      <button aria-pressed={@topic is none} on.click={@topic = none}>"All topics"</button>
+      for name in search.topics(desk.bank) {
+        <button aria-pressed={@topic == name} on.click={@topic = name}>{name}</button>
+      }
+    </div>
+    <p class="tally" role="status">
+      "{@quotes.size.with_noun("question", "questions")} to choose from."
+    </p>
+    if @quotes.is_empty() {
+      <div class="empty">
+        <p>"No question matches that. Try fewer words, or another topic."</p>
+        <button on.click={(@typed, @topic) = ("", none)}>"Show the whole bank"</button>
+      </div>
+    } else {
+      <Results quotes={@quotes}/>
+    }
+  </section>
+}

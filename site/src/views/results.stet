@@ -1,0 +1,105 @@
+// The ranked table of questions that could be added.
+import icons { Icon }
+import extra/data_table { Query }
+import ../desk
+import ../rules/clashes { Clash }
+import ../rules/ranking { Quote }
+import ../rules/routing
+import ../rules/words
+
+// The bars share one scale, which stays put as the results change.
+live longest_alone = desk.bank.places().map(at => desk.survey.total_seconds([at])).max() else 0
+
+pub view Results(quotes: List<Quote>) {
+  // The rows come ranked, so the table neither sorts them nor cuts them into pages.
+  live columns = [
+    data_table.column("wording", "Question and its lead-ins", cell_class: "wrap", has_data: false),
+    data_table.column("time", "Adds per household", has_data: false),
+    data_table.column("people", "People asked", has_data: false),
+  ]
+  live table = data_table.table(quotes, quote => "{quote.question}", @columns, Query {
+    page_size: desk.bank.size(),
+  })
+
+  <data_table.Table table={@table} label="Results" class="results">
+    view cell(quote, field) {
+      match field {
+        "wording" => <QuestionCell at={quote.question}/>
+        "time" => <TimeCell quote={quote}/>
+        else => <ReachCell quote={quote}/>
+      }
+    }
+  </data_table.Table>
+}
+
+view QuestionCell(at: Size) {
+  question = desk.bank.questions[at]
+
+  <div class="question">
+    <span class="wording">{question.wording}</span>
+    <ol class="way" aria-label="Lead-ins">
+      for step in routing.pull_in(desk.bank, [at]) {
+        is_paid = desk.questionnaire.has(step)
+        <li class={if step == at { "own" } else if is_paid { "paid" } else { "lead-in" }}>
+          if is_paid { <Icon name={icons.check}/> }
+          {desk.bank.questions[step].title}
+        </li>
+      }
+    </ol>
+    if desk.verdicts[at] is :blocked(found) {
+      for clash in found key clash.lead_in { <ClashNote clash={clash}/> }
+    }
+  </div>
+}
+
+pub view ClashNote(clash: Clash) {
+  <p class="clash">
+    <Icon name={icons.ban}/>
+    <span><strong>"Nobody could reach this. "</strong>{words.clash(desk.bank, clash)}</span>
+  </p>
+}
+
+view TimeCell(quote: Quote) {
+  own = desk.survey.own_seconds(quote.question)
+  alone = desk.survey.total_seconds([quote.question])
+
+  <div class="figure">
+    <span><b class="added">"+{desk.minutes(quote.added_seconds)}"</b>" min"</span>
+    <div class="bar" aria-hidden="true">
+      <i class="own" style.width="{percent(own, @longest_alone)}%"></i>
+      <i class="lead-in" style.width="{percent(quote.added_seconds - own, @longest_alone)}%"></i>
+      <i class="paid" style.width="{percent(alone - quote.added_seconds, @longest_alone)}%"></i>
+    </div>
+    <small>
+      if alone > quote.added_seconds {
+        "down from {desk.minutes(alone)}"
+      } else if quote.added_seconds > own {
+        "{desk.minutes(quote.added_seconds - own)} is lead-ins"
+      } else {
+        "no lead-ins"
+      }
+    </small>
+  </div>
+}
+
+view ReachCell(quote: Quote) {
+  everyone = desk.survey.respondents.size
+
+  <div class="figure">
+    <span><b class="reach">"{quote.reach}"</b>" of {everyone}"</span>
+    <div class="bar" aria-hidden="true">
+      <i class="own" style.width="{percent(quote.reach, everyone)}%"></i>
+    </div>
+    <small>
+      if quote.milliseconds_per_answer() is some(each_answer) {
+        "{(F64(each_answer) / 1000.0).to_fixed(0)} s per answer"
+      } else if desk.verdicts[quote.question] is :open(_) {
+        "none in this sample"
+      } else {
+        "never anyone"
+      }
+    </small>
+  </div>
+}
+
+pub fn percent(part: Int, whole: Int) -> F64 { F64(part) * 100.0 / F64(max(whole, 1)) }
