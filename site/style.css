@@ -20,7 +20,7 @@ body { background: var(--paper) }
 
 .workbench {
   display: grid;
-  grid-template-columns: minmax(0, 1fr);
+  grid-template-columns: minmax(0, 1fr) clamp(20rem, 27vw, 25rem);
   height: 100dvh;
 }
 
@@ -57,6 +57,11 @@ body { background: var(--paper) }
   .lead-in { background: var(--lead-in) }
   .paid { background: repeating-linear-gradient(120deg, var(--paid) 0 2px, transparent 2px 4px) }
 }
+
+.key { white-space: nowrap }
+.key::before { content: ""; display: inline-block; width: 0.6rem; height: 0.6rem; margin-inline-end: 0.35rem; border-radius: 50%; background: var(--paid) }
+.key.own::before { background: var(--own) }
+.key.lead-in::before { background: var(--lead-in) }
 
 .clash {
   display: flex;

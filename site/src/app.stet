@@ -1,5 +1,8 @@
 import icons { Icon }
+import widgets/toasts
+import widgets/tooltips
 import ./views/finder { Finder }
+import ./views/tray { Tray }
 
 view Page() {
   <div class="workbench">
@@ -10,5 +13,8 @@ view Page() {
       </header>
       <Finder/>
     </main>
+    <Tray/>
+    <toasts.ToastList/>
+    <tooltips.Tooltips/>
   </div>
 }

@@ -1,18 +1,73 @@
 // What the designer is working on, and all that follows from it.
+import storage
+import extra/undo
 import ./data/library
 import ./data/sample
 import ./rules/clashes
+import ./rules/draft { Budget, Draft }
+import ./rules/routing
 import ./rules/survey { Survey }
 import ./rules/words
 
 var people = library.people()
+pub var history = undo.History<Draft>.new()
+
+// Undo would erase another tab's work, so the history is dropped when that arrives.
+live saved = storage.slot("draft", Draft {}, on.outside_change: @history.clear())
 
 pub live bank = library.file.bank
 pub live survey = Survey(@bank, @people)
 pub live verdicts = @bank.places().map(at => clashes.judge(@bank, at))
-pub live picks = List<Size>()
-pub live questionnaire = List<Size>()
+pub live picks = @saved.value.picks_in(@bank)
+pub live questionnaire = routing.pull_in(@bank, @picks)
+pub live total_seconds = @survey.total_seconds(@picks)
+pub live budget_minutes = @saved.value.budget_minutes
+pub live budget_seconds = @budget_minutes * 60 * sample.household_count
 
 pub fn minutes(sample_seconds: Int) -> Text {
   words.minutes(sample_seconds, sample.household_count)
+}
+
+pub fn title(at: Size) -> Text { @bank.questions[at].title }
+
+// Returns the other picks that this question is a lead-in to.
+pub fn served_by(at: Size) -> List<Size> {
+  @picks.filter(pick => pick != at and routing.pull_in(@bank, [pick]).has(at))
+}
+
+pub fn pick(at: Size) {
+  code = copy @bank.questions[at].code
+  change(it => it.pick(code))
+}
+
+pub fn unpick(at: Size) {
+  code = copy @bank.questions[at].code
+  change(it => it.unpick(code))
+}
+
+pub fn start_over() {
+  change(it => it = Draft { budget_minutes: it.budget_minutes })
+}
+
+// The budget is a yardstick and not a part of the questionnaire, so Undo leaves it alone.
+pub fn set_budget(budget: Budget) { @saved.change(it => it.budget_minutes = budget) }
+
+pub fn undo_step() {
+  var draft = copy @saved.value
+  if @history.undo(edit draft) { save(draft) }
+}
+
+pub fn redo_step() {
+  var draft = copy @saved.value
+  if @history.redo(edit draft) { save(draft) }
+}
+
+fn change(make_change: fn(edit Draft)) {
+  var draft = copy @saved.value
+  @history.change(edit draft, make_change)
+  save(draft)
+}
+
+fn save(draft: Draft) {
+  @saved.set(Draft { ..draft, budget_minutes: @budget_minutes })
 }

@@ -1,4 +1,4 @@
-.finder { display: flex; flex: 1; flex-direction: column; gap: 0.6rem; min-height: 0 }
+.finder { display: flex; flex: 1; flex-direction: column; gap: 0.6rem; min-height: 0; outline: none }
 .controls { display: flex; flex-wrap: wrap; gap: 0.6rem }
 .search { flex: 1 1 16rem; width: auto; background-color: var(--sheet) }
 .tally { margin: 0; color: var(--muted-foreground); font-size: 0.85rem }

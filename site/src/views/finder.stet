@@ -11,7 +11,7 @@ pub view Finder() {
   live found = search.find(desk.bank, @typed, @topic)
   live quotes = ranking.rank(desk.survey, desk.picks, @found, @order)
 
-  <section class="finder" aria-label="Question bank">
+  <section class="finder" aria-label="Question bank" tabindex="-1">
     <div class="controls">
       <input
         id="search"
@@ -34,15 +34,19 @@ pub view Finder() {
       }
     </div>
     <p class="tally" role="status">
-      "{@quotes.size.with_noun("question", "questions")} to choose from."
+      "{@quotes.size.with_noun("question", "questions")} to choose from"
+      if @found.size > @quotes.size { ", and {@found.size - @quotes.size} already in your tray" }
     </p>
-    if @quotes.is_empty() {
+    if @found.is_empty() {
       <div class="empty">
         <p>"No question matches that. Try fewer words, or another topic."</p>
         <button on.click={(@typed, @topic) = ("", none)}>"Show the whole bank"</button>
       </div>
+    } else if @quotes.is_empty() {
+      <div class="empty"><p>"Every question that matches is already in your tray."</p></div>
     } else {
-      <Results quotes={@quotes}/>
+      // The key makes a new search start from the top of its results.
+      <Results key={"{@typed}/{@topic else ""}/{@order.name}"} quotes={@quotes}/>
     }
   </section>
 }

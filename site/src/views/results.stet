@@ -16,6 +16,7 @@ pub view Results(quotes: List<Quote>) {
     data_table.column("wording", "Question and its lead-ins", cell_class: "wrap", has_data: false),
     data_table.column("time", "Adds per household", has_data: false),
     data_table.column("people", "People asked", has_data: false),
+    data_table.actions_column("Add", width: 84),
   ]
   live table = data_table.table(quotes, quote => "{quote.question}", @columns, Query {
     page_size: desk.bank.size(),
@@ -26,7 +27,8 @@ pub view Results(quotes: List<Quote>) {
       match field {
         "wording" => <QuestionCell at={quote.question}/>
         "time" => <TimeCell quote={quote}/>
-        else => <ReachCell quote={quote}/>
+        "people" => <ReachCell quote={quote}/>
+        else => <AddButton at={quote.question}/>
       }
     }
   </data_table.Table>
@@ -71,7 +73,10 @@ view TimeCell(quote: Quote) {
       <i class="paid" style.width="{percent(alone - quote.added_seconds, @longest_alone)}%"></i>
     </div>
     <small>
-      if alone > quote.added_seconds {
+      if desk.total_seconds + quote.added_seconds > desk.budget_seconds
+          and quote.added_seconds > 0 {
+        <span class="danger">"over budget"</span>
+      } else if alone > quote.added_seconds {
         "down from {desk.minutes(alone)}"
       } else if quote.added_seconds > own {
         "{desk.minutes(quote.added_seconds - own)} is lead-ins"
@@ -100,6 +105,12 @@ view ReachCell(quote: Quote) {
       }
     </small>
   </div>
+}
+
+view AddButton(at: Size) {
+  <button class="small" aria-label="Add {desk.title(at)}" on.click={desk.pick(at)}>
+    <Icon name={icons.plus}/>"Add"
+  </button>
 }
 
 pub fn percent(part: Int, whole: Int) -> F64 { F64(part) * 100.0 / F64(max(whole, 1)) }

@@ -1,0 +1,62 @@
+.tray {
+  display: flex;
+  flex-direction: column;
+  gap: 0.75rem;
+  min-height: 0;
+  padding: 0.9rem 1.25rem;
+  border-inline-start: 1px solid var(--border);
+  outline: none;
+  background: var(--sheet);
+}
+
+header { display: flex; align-items: center; gap: 0.1rem }
+h2 { margin: 0 auto 0 0; font: 700 1.3rem var(--font-serif) }
+p { margin: 0 }
+
+.total { display: grid; gap: 0.5rem; padding-bottom: 0.75rem; border-bottom: 1px solid var(--border) }
+.headline { color: var(--muted-foreground) }
+.headline b { color: var(--foreground); font: 700 2.4rem / 1 var(--font-serif) }
+.meter { position: relative }
+.meter .bar { height: 14px; border-radius: 4px }
+
+.overrun {
+  position: absolute;
+  inset: -3px 0 -3px auto;
+  border-left: 2px solid var(--clash);
+  background: repeating-linear-gradient(120deg, var(--clash) 0 2px, transparent 2px 6px);
+}
+
+.split-up { display: flex; gap: 0.9rem; font-size: 0.82rem }
+.left { margin-inline-start: auto; font-weight: 600 }
+.budget { display: grid; grid-template-columns: auto 1fr 3rem; align-items: center; gap: 0.6rem; font-size: 0.82rem }
+.budget label { font: inherit }
+.budget span { text-align: end }
+.saving { color: var(--own-text); font-size: 0.82rem }
+
+.invitation { display: grid; justify-items: start; gap: 0.75rem; padding-top: 0.5rem; color: var(--muted-foreground) }
+.invitation .wording { color: var(--foreground); font-size: 1.3rem; font-style: italic }
+
+.lines { flex: 1; min-height: 0; margin: -0.4rem -0.6rem 0; padding: 0; overflow-y: auto; list-style: none }
+
+.lines li {
+  display: grid;
+  grid-template-columns: auto minmax(0, 1fr) auto auto;
+  align-items: baseline;
+  gap: 0.55rem;
+  margin: 0;
+  padding: 0.3rem 0.2rem 0.3rem 0.6rem;
+  border-radius: var(--radius);
+  animation: arrive 0.9s;
+}
+
+.lines li::before { content: ""; width: 0.6rem; height: 0.6rem; border-radius: 50%; background: var(--lead-in) }
+.lines .picked::before { background: var(--own) }
+.lines li > button { align-self: start }
+.about { display: grid; justify-items: start }
+.about small { color: var(--muted-foreground); font-size: 0.75rem }
+.picked .title { font-weight: 600 }
+.cost { font-variant-numeric: tabular-nums }
+
+@keyframes arrive {
+  from { background: color-mix(in srgb, var(--lead-in) 30%, transparent) }
+}

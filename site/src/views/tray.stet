@@ -1,0 +1,142 @@
+// The questionnaire so far: the picks with their lead-ins, and the time that they take.
+import icons { Icon }
+import widgets/toasts
+import ../desk
+import ../rules/words
+import ./results { ClashNote, percent }
+
+pub view Tray() {
+  <aside id="tray" class="tray" aria-label="Tray" tabindex="-1">
+    <header>
+      <h2>"Your tray"</h2>
+      <button
+        class="ghost icon"
+        aria-label="Undo"
+        data-tip="Undo"
+        disabled={not desk.history.can_undo()}
+        on.click={desk.undo_step()}
+      >
+        <Icon name={icons.undo_2}/>
+      </button>
+      <button
+        class="ghost icon"
+        aria-label="Redo"
+        data-tip="Redo"
+        disabled={not desk.history.can_redo()}
+        on.click={desk.redo_step()}
+      >
+        <Icon name={icons.redo_2}/>
+      </button>
+      <button class="ghost small" disabled={desk.picks.is_empty()} on.click={desk.start_over()}>
+        "Start over"
+      </button>
+    </header>
+    <Total/>
+    if desk.picks.is_empty() {
+      <div class="invitation">
+        <p class="wording">"You can’t ask about the commute until you know there’s a job."</p>
+        <p>
+          "Add a question, and the lead-ins that it needs come with it. Anything else that needs them is then cheaper, and the results are ranked again."
+        </p>
+      </div>
+    } else {
+      <ol class="lines" aria-label="Questionnaire">
+        for at in desk.questionnaire { <Line at={at}/> }
+      </ol>
+    }
+  </aside>
+}
+
+view Total() {
+  live on_picks = desk.picks.sum(at => desk.survey.own_seconds(at))
+  live on_lead_ins = desk.total_seconds - @on_picks
+  live saved = desk.picks.sum(at => desk.survey.total_seconds([at])) - desk.total_seconds
+  live left = desk.budget_seconds - desk.total_seconds
+  live scale = max(desk.total_seconds, desk.budget_seconds)
+
+  <div class="total">
+    <p class="headline" role="status">
+      <b>{desk.minutes(desk.total_seconds)}</b>" min for the average household"
+    </p>
+    <div class="meter" aria-hidden="true">
+      <div class="bar">
+        <i class="own" style.width="{percent(@on_picks, @scale)}%"></i>
+        <i class="lead-in" style.width="{percent(@on_lead_ins, @scale)}%"></i>
+      </div>
+      if @left < 0 {
+        <i class="overrun" style.width="{percent(-@left, @scale)}%"></i>
+      }
+    </div>
+    <p class="split-up">
+      <span class="key own">"Picks {desk.minutes(@on_picks)}"</span>
+      <span class="key lead-in">"Lead-ins {desk.minutes(@on_lead_ins)}"</span>
+      <span class="left" class.danger={@left < 0}>
+        if @left < 0 { "{desk.minutes(-@left)} over" } else { "{desk.minutes(@left)} left" }
+      </span>
+    </p>
+    <div class="budget">
+      <label for="budget">"Budget"</label>
+      <input
+        id="budget"
+        type="range"
+        min="1"
+        max="20"
+        value={desk.budget_minutes}
+        on.input={desk.set_budget(value)}
+      />
+      <span>"{desk.budget_minutes} min"</span>
+    </div>
+    if @saved > 0 {
+      <p class="saving">"Asking shared lead-ins only once saves {desk.minutes(@saved)} min."</p>
+    }
+  </div>
+}
+
+view Line(at: Size) {
+  live is_picked = desk.picks.has(at)
+  live served = desk.served_by(at).map(desk.title)
+  live title = desk.title(at)
+  live freed = desk.total_seconds - desk.survey.total_seconds(desk.picks.filter(pick => pick != at))
+
+  fn remove() {
+    if not @served.is_empty() {
+      toasts.show("{@title} stays as a lead-in to {words.list(@served, "and")}.")
+    }
+
+    desk.unpick(at)
+  }
+
+  <li class={if @is_picked { "picked" } else { "pulled-in" }}>
+    <div class="about">
+      <span class="title">{@title}</span>
+      <small>
+        "Asked of {desk.survey.reach(at)}"
+        if @served.size == 1 { " · leads to {@served[0]}" }
+        if @served.size > 1 { " · shared by {@served.size} picks" }
+      </small>
+      if desk.verdicts[at] is :blocked(found) {
+        for clash in found key clash.lead_in { <ClashNote clash={clash}/> }
+      }
+    </div>
+    <span class="cost">{desk.minutes(desk.survey.own_seconds(at))}</span>
+    if @is_picked {
+      <button
+        class="ghost icon small"
+        aria-label="Remove {@title}"
+        data-tip="Remove it, and free {desk.minutes(@freed)} min"
+        on.click={remove()}
+      >
+        <Icon name={icons.x}/>
+      </button>
+    } else {
+      <button
+        class="ghost icon small"
+        aria-label="Keep {@title}"
+        data-tip="Keep it, even if nothing else needs it"
+        on.click={desk.pick(at)}
+      >
+        <Icon name={icons.pin}/>
+      </button>
+    }
+  </li>
+}
