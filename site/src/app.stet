@@ -2,6 +2,7 @@ import icons { Icon }
 import widgets/toasts
 import widgets/tooltips
 import ./views/finder { Finder }
+import ./views/street { Street }
 import ./views/tray { Tray }
 
 view Page() {
@@ -11,6 +12,7 @@ view Page() {
         <h1><Icon name={icons.split}/>"Survey Question Bank"</h1>
         <p>"What a question really costs, once you count the ones that have to come first."</p>
       </header>
+      <Street/>
       <Finder/>
     </main>
     <Tray/>

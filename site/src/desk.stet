@@ -1,6 +1,7 @@
 // What the designer is working on, and all that follows from it.
 import storage
 import extra/undo
+import ./attention
 import ./data/library
 import ./data/sample
 import ./rules/clashes
@@ -21,6 +22,7 @@ pub live verdicts = @bank.places().map(at => clashes.judge(@bank, at))
 pub live picks = @saved.value.picks_in(@bank)
 pub live questionnaire = routing.pull_in(@bank, @picks)
 pub live total_seconds = @survey.total_seconds(@picks)
+pub live home_seconds = @survey.seconds_by_home(@picks, sample.household_count)
 pub live budget_minutes = @saved.value.budget_minutes
 pub live budget_seconds = @budget_minutes * 60 * sample.household_count
 
@@ -29,6 +31,13 @@ pub fn minutes(sample_seconds: Int) -> Text {
 }
 
 pub fn title(at: Size) -> Text { @bank.questions[at].title }
+
+// Returns the places of a household's members among the survey's respondents.
+pub fn members_of(home: Size) -> List<Size> {
+  List.filled_by(@people.size, i => Size(i)).filter(i => @people[i].home == home)
+}
+
+pub fn age_of(person: Size) -> Size { @people[person].answers[library.age] }
 
 // Returns the other picks that this question is a lead-in to.
 pub fn served_by(at: Size) -> List<Size> {
@@ -69,5 +78,9 @@ fn change(make_change: fn(edit Draft)) {
 }
 
 fn save(draft: Draft) {
+  // The row in the spotlight may be about to go, and a row that has gone never hears the pointer
+  // leave.
+  attention.shine_on(none)
+
   @saved.set(Draft { ..draft, budget_minutes: @budget_minutes })
 }

@@ -10,4 +10,6 @@ pub const file: BankFile = bank_file.read(source) catch problem {
   panic("questions.txt can't be read at: {problem.first_line}")
 }
 
+pub const age: Size = file.bank.find("AGE") else panic("the bank has to ask for ages")
+
 pub fn people() -> List<Person> { sample.draw(file, 12) }

@@ -130,3 +130,18 @@ pub fn Survey.added_seconds(self, picks: [Size], candidate: Size) -> Int {
   proof nothing_is_new_twice(@bank, picks, candidate)
   @brought_in(picks, candidate).sum(at => @own_seconds(at))
 }
+
+// How someone fares: they're asked a wanted question, or hear only lead-ins, or hear nothing.
+pub type Outcome = asked | screened_out | left_alone
+
+pub fn Respondent.outcome(self, wanted: [Size], lead_ins: [Size]) -> Outcome {
+  if wanted.any(at => @asked[at]) { return :asked }
+  if lead_ins.any(at => @asked[at]) { :screened_out } else { :left_alone }
+}
+
+// The length of each household's interview, which is its members' interviews one after another.
+pub fn Survey.seconds_by_home(self, picks: [Size], home_count: Size) -> List<Int> {
+  var lengths = List.filled(home_count, 0)
+  for i, seconds in @seconds_by_person(picks) { lengths[@respondents[i].person.home] += seconds }
+  lengths
+}

@@ -49,3 +49,12 @@ test "picks cost the same in any order" (
   expect quoted == survey.total_seconds(picks.sorted())
   expect quoted == survey.seconds_by_person(picks).sum()
 }
+
+test "a household's time is the sum of its members'" {
+  expect examples.small_survey().seconds_by_home([mode, hours], 3) == [80, 66, 0]
+}
+
+test "someone who hears only lead-ins is told apart from someone who hears nothing" {
+  outcomes = examples.small_survey().respondents.map(it => it.outcome([mode], [place]))
+  expect outcomes == [:asked, :screened_out, :left_alone, :asked, :left_alone, :left_alone]
+}

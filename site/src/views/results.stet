@@ -1,6 +1,7 @@
 // The ranked table of questions that could be added.
 import icons { Icon }
 import extra/data_table { Query }
+import ../attention
 import ../desk
 import ../rules/clashes { Clash }
 import ../rules/ranking { Quote }
@@ -23,15 +24,29 @@ pub view Results(quotes: List<Quote>) {
   })
 
   <data_table.Table table={@table} label="Results" class="results">
-    view cell(quote, field) {
-      match field {
-        "wording" => <QuestionCell at={quote.question}/>
-        "time" => <TimeCell quote={quote}/>
-        "people" => <ReachCell quote={quote}/>
-        else => <AddButton at={quote.question}/>
-      }
+    view row(index, row) {
+      at = row.record.question
+      <data_table.TableRow
+        table={@table}
+        index={index}
+        row={row}
+        cell={Cell}
+        on.pointerenter={attention.shine_on(at)}
+        on.pointerleave={attention.shine_on(none)}
+        on.focusin={attention.shine_on(at)}
+        on.focusout={attention.shine_on(none)}
+      />
     }
   </data_table.Table>
+}
+
+view Cell(quote: Quote, field: Text) {
+  match field {
+    "wording" => <QuestionCell at={quote.question}/>
+    "time" => <TimeCell quote={quote}/>
+    "people" => <ReachCell quote={quote}/>
+    else => <AddButton at={quote.question}/>
+  }
 }
 
 view QuestionCell(at: Size) {

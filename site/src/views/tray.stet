@@ -1,6 +1,7 @@
 // The questionnaire so far: the picks with their lead-ins, and the time that they take.
 import icons { Icon }
 import widgets/toasts
+import ../attention
 import ../desk
 import ../rules/words
 import ./results { ClashNote, percent }
@@ -106,7 +107,13 @@ view Line(at: Size) {
     desk.unpick(at)
   }
 
-  <li class={if @is_picked { "picked" } else { "pulled-in" }}>
+  <li
+    class={if @is_picked { "picked" } else { "pulled-in" }}
+    on.pointerenter={attention.shine_on(at)}
+    on.pointerleave={attention.shine_on(none)}
+    on.focusin={attention.shine_on(at)}
+    on.focusout={attention.shine_on(none)}
+  >
     <div class="about">
       <span class="title">{@title}</span>
       <small>

@@ -1,0 +1,43 @@
+import test_tabs { BrowserTab, css, open_tab }
+
+with test_tabs
+
+fn caption(tab: BrowserTab) -> List<Text> { tab.texts(css(".caption > *")) }
+
+fn lit(tab: BrowserTab) -> (Int, Int) {
+  (tab.count(css(".person.asked")), tab.count(css(".person.screened_out")))
+}
+
+test "the street has everyone in it, and 59 of them are children" {
+  tab = open_tab("/")
+  expect tab.count(css(".house")) == 100 and tab.count(css(".person")) == 240
+  expect tab.count(css(".person.child")) == 59 and lit(tab) == (0, 0)
+}
+
+test "pointing at a result lights up those who'd be asked it, until the pointer leaves" {
+  tab = open_tab("/")
+  tab.hover("Add Way of getting to work")
+  expect caption(tab)
+    == ["Way of getting to work", "93 asked it", "147 asked only lead-ins", "0 asked nothing"]
+  expect lit(tab) == (93, 147) and tab.count(css(".child.asked")) == 0
+  tab.hover(css("h1"))
+  expect lit(tab) == (0, 0)
+}
+
+test "lead-ins that are already in the tray aren't held against a result" {
+  tab = open_tab("/")
+  tab.click("Add Weekly hours")
+  tab.hover(css("h1"))
+  expect caption(tab)
+    == ["Your tray", "111 asked a pick", "129 asked only lead-ins", "0 asked nothing"]
+  tab.focus("Add Way of getting to work")
+  expect caption(tab)[1..] == ["93 asked it", "18 asked only new lead-ins", "129 asked nothing new"]
+  expect lit(tab) == (93, 18)
+}
+
+test "pointing at a lead-in in the tray shows who hears it" {
+  tab = open_tab("/")
+  tab.click("Add Weekly hours")
+  tab.hover("Keep Main activity")
+  expect lit(tab) == (181, 59)
+}
