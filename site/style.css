@@ -43,6 +43,11 @@ body { background: var(--paper) }
   p { margin: 0; color: var(--muted-foreground) }
 }
 
+dialog > header { display: flex; align-items: start; gap: 0.25rem }
+dialog > header > button { margin: 0 }
+dialog > header hgroup { flex: 1 }
+dialog > header h2 { font: 700 1.4rem / 1.25 var(--font-serif) }
+
 .wording { font-family: var(--font-serif); font-size: 1.08rem; line-height: 1.3 }
 
 .bar {

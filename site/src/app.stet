@@ -1,9 +1,11 @@
 import icons { Icon }
 import widgets/toasts
 import widgets/tooltips
+import ./attention
 import ./views/finder { Finder }
 import ./views/street { Street }
 import ./views/tray { Tray }
+import ./views/visit { Visit }
 
 view Page() {
   <div class="workbench">
@@ -16,6 +18,7 @@ view Page() {
       <Finder/>
     </main>
     <Tray/>
+    if attention.home is some(home) { <Visit home={home}/> }
     <toasts.ToastList/>
     <tooltips.Tooltips/>
   </div>

@@ -4,3 +4,8 @@
 pub var spotlight: Size? = none
 
 pub fn shine_on(at: Size?) { @spotlight = at }
+
+// The household whose interview is open.
+pub var home: Size? = none
+
+pub fn visit(number: Size?) { @home = number }

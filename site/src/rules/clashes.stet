@@ -151,3 +151,9 @@ proof fn a_clash_stops_everyone(bank: Bank, at: Size, clash: Clash, answers: [Si
   routing.reaching_is_passing_all(bank, answers, at)
   prove not passes(clash.gates, answers.get(clash.lead_in) else 0)
 }
+
+// Returns the first condition on the way that these answers fail, which is why they skip a
+// question.
+pub fn first_closed_gate(bank: Bank, at: Size, answers: [Size]) -> Gate? {
+  gates_to(bank, at).first_where(gate => not gate.condition.accepts(answers))
+}

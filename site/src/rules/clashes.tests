@@ -62,3 +62,10 @@ test "a clash would be gone without any one of its conditions" (links: List<exam
     }
   }
 }
+
+test "a skip is put down to the first condition that fails, and not to an answer that's never given" {
+  bank = examples.small_bank()
+  expect first_closed_gate(bank, mode, [9, 1, 1, 0, 0, 0, 0])?.condition.lead_in == age
+  expect first_closed_gate(bank, mode, [30, 1, 1, 0, 0, 0, 0])?.condition.lead_in == job
+  expect first_closed_gate(bank, mode, [30, 0, 0, 0, 0, 0, 0]) is none
+}

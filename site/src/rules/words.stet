@@ -11,7 +11,8 @@ pub fn minutes(seconds: Int, households: Int) -> Text {
 }
 
 pub fn duration(seconds: Int) -> Text {
-  if seconds < 60 { "{seconds} s" } else { "{seconds / 60} min {seconds % 60} s" }
+  if seconds < 60 { return "{seconds} s" }
+  if seconds % 60 == 0 { "{seconds / 60} min" } else { "{seconds / 60} min {seconds % 60} s" }
 }
 
 pub fn answer(question: Question, given: Size) -> Text {

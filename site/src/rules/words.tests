@@ -6,6 +6,7 @@ expect minutes(30, 100) == "0.01"
 expect minutes(6945, 100) == "1.16"
 expect minutes(5999, 100) == "1.00"
 expect duration(59) == "59 s"
+expect duration(120) == "2 min"
 expect duration(125) == "2 min 5 s"
 
 test "a condition reads as a person would say it" {

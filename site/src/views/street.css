@@ -27,6 +27,9 @@
   align-items: end;
   justify-content: center;
   gap: var(--unit);
+  width: auto;
+  min-width: 0;
+  min-height: 0;
   height: calc(36 * var(--unit));
   padding: 0 calc(4 * var(--unit));
   border-bottom: 2px solid var(--paid);
@@ -49,6 +52,7 @@
   box-shadow: inset 1px 0 var(--roof), inset -1px 0 var(--roof);
 }
 
+.house:hover::before { background: var(--own) }
 .roof-0 { --roof: light-dark(#d9b7a2, #5c4c42) }
 .roof-1 { --roof: light-dark(#bcc4c3, #494f4e) }
 .roof-2 { --roof: light-dark(#d6c9ab, #575141) }

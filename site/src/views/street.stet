@@ -22,7 +22,7 @@ live outcomes = desk.survey.respondents.map(it => it.outcome(@wanted, @lead_ins)
 pub view Street() {
   <section class="street" aria-label="Sample households">
     <Caption/>
-    <div class="houses" class.idle={@wanted.is_empty()} aria-hidden="true">
+    <div class="houses" class.idle={@wanted.is_empty()}>
       for first in 0..sample.household_count by terrace_size {
         <div class="terrace">
           for home in first..min(first + terrace_size, sample.household_count) {
@@ -42,7 +42,7 @@ view Caption() {
     if @wanted.is_empty() {
       <strong>"Sample Street"</strong>
       <span>
-        "{desk.survey.respondents.size} people in {sample.household_count} made-up households. Point at a question to see who’d be asked it."
+        "{desk.survey.respondents.size} people in {sample.household_count} made-up households. Point at a question to see who’d be asked, or knock on a door."
       </span>
     } else {
       <strong>
@@ -59,13 +59,24 @@ view Caption() {
 
 fn count(outcome: Outcome) -> Size { @outcomes.count(it => it == outcome) }
 
+// A hundred stops would bury the search for someone who's tabbing, so the keyboard's way in is the
+// tray's link to the longest interview.
 view House(home: Size) {
-  <div
-    class="house roof-{home * 7 % 11 % 3}"
-    data-tip="No. {home + 1} takes {words.duration(desk.home_seconds[home])}"
+  <button
+    class="plain house roof-{home * 7 % 11 % 3}"
+    tabindex="-1"
+    aria-label="Visit number {home + 1}"
+    data-tip={
+      if desk.picks.is_empty() {
+        "No. {home + 1}"
+      } else {
+        "No. {home + 1} takes {words.duration(desk.home_seconds[home])}"
+      }
+    }
+    on.click={attention.visit(home)}
   >
     for i in desk.members_of(home) {
       <i class="person {@outcomes[i].name}" class.child={desk.age_of(i) < 16}></i>
     }
-  </div>
+  </button>
 }

@@ -31,6 +31,8 @@ p { margin: 0 }
 .budget { display: grid; grid-template-columns: auto 1fr 3rem; align-items: center; gap: 0.6rem; font-size: 0.82rem }
 .budget label { font: inherit }
 .budget span { text-align: end }
+.longest { color: var(--muted-foreground); font-size: 0.82rem }
+.longest button { font-size: inherit }
 .saving { color: var(--own-text); font-size: 0.82rem }
 
 .invitation { display: grid; justify-items: start; gap: 0.75rem; padding-top: 0.5rem; color: var(--muted-foreground) }

@@ -87,10 +87,27 @@ view Total() {
       />
       <span>"{desk.budget_minutes} min"</span>
     </div>
+    if not desk.picks.is_empty() { <Longest/> }
     if @saved > 0 {
       <p class="saving">"Asking shared lead-ins only once saves {desk.minutes(@saved)} min."</p>
     }
   </div>
+}
+
+// An average hides the big households, so this says how bad it gets.
+view Longest() {
+  longest = desk.home_seconds.max() else return
+  home = desk.home_seconds.find(longest) else return
+  over = desk.home_seconds.count(seconds => seconds > desk.budget_minutes * 60)
+
+  <p class="longest">
+    "The longest takes {words.duration(longest)}, at "
+    <button class="link" on.click={attention.visit(home)}>"No. {home + 1}"</button>
+    "."
+    if over > 0 {
+      " {over.with_noun("household goes", "households go")} over budget."
+    }
+  </p>
 }
 
 view Line(at: Size) {
