@@ -68,16 +68,6 @@ dialog > header h2 { font: 700 1.4rem / 1.25 var(--font-serif) }
 .key.own::before { background: var(--own) }
 .key.lead-in::before { background: var(--lead-in) }
 
-.clash {
-  display: flex;
-  gap: 0.4rem;
-  margin: 0;
-  color: var(--clash);
-  font-size: 0.82rem;
-
-  svg { flex: none; margin-top: 0.2em }
-}
-
 @media (prefers-reduced-motion: reduce) {
   .bar i { transition: none }
 }

@@ -2,6 +2,7 @@ import icons { Icon }
 import widgets/toasts
 import widgets/tooltips
 import ./attention
+import ./views/details { Details }
 import ./views/finder { Finder }
 import ./views/street { Street }
 import ./views/tray { Tray }
@@ -18,6 +19,7 @@ view Page() {
       <Finder/>
     </main>
     <Tray/>
+    if attention.question is some(at) { <Details key={at} at={at}/> }
     if attention.home is some(home) { <Visit home={home}/> }
     <toasts.ToastList/>
     <tooltips.Tooltips/>

@@ -9,3 +9,8 @@ pub fn shine_on(at: Size?) { @spotlight = at }
 pub var home: Size? = none
 
 pub fn visit(number: Size?) { @home = number }
+
+// The question whose details are open.
+pub var question: Size? = none
+
+pub fn inspect(at: Size?) { @question = at }

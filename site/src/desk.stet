@@ -1,6 +1,7 @@
 // What the designer is working on, and all that follows from it.
 import storage
 import extra/undo
+import widgets/toasts
 import ./attention
 import ./data/library
 import ./data/sample
@@ -50,6 +51,11 @@ pub fn pick(at: Size) {
 }
 
 pub fn unpick(at: Size) {
+  served = served_by(at).map(title)
+  if not served.is_empty() {
+    toasts.show("{title(at)} stays as a lead-in to {words.list(served, "and")}.")
+  }
+
   code = copy @bank.questions[at].code
   change(it => it.unpick(code))
 }

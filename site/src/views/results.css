@@ -8,6 +8,8 @@
 }
 
 .question { display: grid; justify-items: start; gap: 0.35rem; padding-block: 0.25rem }
+.question > button { text-align: start; white-space: normal }
+.question > button:hover { text-decoration: underline; text-decoration-thickness: 1px }
 
 .way {
   display: flex;

@@ -3,10 +3,10 @@ import icons { Icon }
 import extra/data_table { Query }
 import ../attention
 import ../desk
-import ../rules/clashes { Clash }
 import ../rules/ranking { Quote }
 import ../rules/routing
-import ../rules/words
+import ./bars { Bar }
+import ./clash { ClashNotes }
 
 // The bars share one scale, which stays put as the results change.
 live longest_alone = desk.bank.places().map(at => desk.survey.total_seconds([at])).max() else 0
@@ -53,7 +53,7 @@ view QuestionCell(at: Size) {
   question = desk.bank.questions[at]
 
   <div class="question">
-    <span class="wording">{question.wording}</span>
+    <button class="plain wording" on.click={attention.inspect(at)}>{question.wording}</button>
     <ol class="way" aria-label="Lead-ins">
       for step in routing.pull_in(desk.bank, [at]) {
         is_paid = desk.questionnaire.has(step)
@@ -63,17 +63,8 @@ view QuestionCell(at: Size) {
         </li>
       }
     </ol>
-    if desk.verdicts[at] is :blocked(found) {
-      for clash in found key clash.lead_in { <ClashNote clash={clash}/> }
-    }
+    <ClashNotes at={at}/>
   </div>
-}
-
-pub view ClashNote(clash: Clash) {
-  <p class="clash">
-    <Icon name={icons.ban}/>
-    <span><strong>"Nobody could reach this. "</strong>{words.clash(desk.bank, clash)}</span>
-  </p>
 }
 
 view TimeCell(quote: Quote) {
@@ -82,11 +73,12 @@ view TimeCell(quote: Quote) {
 
   <div class="figure">
     <span><b class="added">"+{desk.minutes(quote.added_seconds)}"</b>" min"</span>
-    <div class="bar" aria-hidden="true">
-      <i class="own" style.width="{percent(own, @longest_alone)}%"></i>
-      <i class="lead-in" style.width="{percent(quote.added_seconds - own, @longest_alone)}%"></i>
-      <i class="paid" style.width="{percent(alone - quote.added_seconds, @longest_alone)}%"></i>
-    </div>
+    <Bar
+      whole={@longest_alone}
+      own={own}
+      lead_ins={quote.added_seconds - own}
+      paid={alone - quote.added_seconds}
+    />
     <small>
       if desk.total_seconds + quote.added_seconds > desk.budget_seconds
           and quote.added_seconds > 0 {
@@ -107,9 +99,7 @@ view ReachCell(quote: Quote) {
 
   <div class="figure">
     <span><b class="reach">"{quote.reach}"</b>" of {everyone}"</span>
-    <div class="bar" aria-hidden="true">
-      <i class="own" style.width="{percent(quote.reach, everyone)}%"></i>
-    </div>
+    <Bar whole={everyone} own={quote.reach}/>
     <small>
       if quote.milliseconds_per_answer() is some(each_answer) {
         "{(F64(each_answer) / 1000.0).to_fixed(0)} s per answer"
@@ -127,5 +117,3 @@ view AddButton(at: Size) {
     <Icon name={icons.plus}/>"Add"
   </button>
 }
-
-pub fn percent(part: Int, whole: Int) -> F64 { F64(part) * 100.0 / F64(max(whole, 1)) }

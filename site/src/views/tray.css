@@ -17,7 +17,7 @@ p { margin: 0 }
 .headline { color: var(--muted-foreground) }
 .headline b { color: var(--foreground); font: 700 2.4rem / 1 var(--font-serif) }
 .meter { position: relative }
-.meter .bar { height: 14px; border-radius: 4px }
+.meter :global(.bar) { height: 14px; border-radius: 4px }
 
 .overrun {
   position: absolute;
@@ -56,6 +56,7 @@ p { margin: 0 }
 .lines li > button { align-self: start }
 .about { display: grid; justify-items: start }
 .about small { color: var(--muted-foreground); font-size: 0.75rem }
+.title:hover { text-decoration: underline }
 .picked .title { font-weight: 600 }
 .cost { font-variant-numeric: tabular-nums }
 

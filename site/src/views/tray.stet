@@ -1,10 +1,10 @@
 // The questionnaire so far: the picks with their lead-ins, and the time that they take.
 import icons { Icon }
-import widgets/toasts
 import ../attention
 import ../desk
 import ../rules/words
-import ./results { ClashNote, percent }
+import ./bars { Bar, percent }
+import ./clash { ClashNotes }
 
 pub view Tray() {
   <aside id="tray" class="tray" aria-label="Tray" tabindex="-1">
@@ -60,10 +60,7 @@ view Total() {
       <b>{desk.minutes(desk.total_seconds)}</b>" min for the average household"
     </p>
     <div class="meter" aria-hidden="true">
-      <div class="bar">
-        <i class="own" style.width="{percent(@on_picks, @scale)}%"></i>
-        <i class="lead-in" style.width="{percent(@on_lead_ins, @scale)}%"></i>
-      </div>
+      <Bar whole={@scale} own={@on_picks} lead_ins={@on_lead_ins}/>
       if @left < 0 {
         <i class="overrun" style.width="{percent(-@left, @scale)}%"></i>
       }
@@ -116,14 +113,6 @@ view Line(at: Size) {
   live title = desk.title(at)
   live freed = desk.total_seconds - desk.survey.total_seconds(desk.picks.filter(pick => pick != at))
 
-  fn remove() {
-    if not @served.is_empty() {
-      toasts.show("{@title} stays as a lead-in to {words.list(@served, "and")}.")
-    }
-
-    desk.unpick(at)
-  }
-
   <li
     class={if @is_picked { "picked" } else { "pulled-in" }}
     on.pointerenter={attention.shine_on(at)}
@@ -132,15 +121,13 @@ view Line(at: Size) {
     on.focusout={attention.shine_on(none)}
   >
     <div class="about">
-      <span class="title">{@title}</span>
+      <button class="plain title" on.click={attention.inspect(at)}>{@title}</button>
       <small>
         "Asked of {desk.survey.reach(at)}"
         if @served.size == 1 { " · leads to {@served[0]}" }
         if @served.size > 1 { " · shared by {@served.size} picks" }
       </small>
-      if desk.verdicts[at] is :blocked(found) {
-        for clash in found key clash.lead_in { <ClashNote clash={clash}/> }
-      }
+      <ClashNotes at={at}/>
     </div>
     <span class="cost">{desk.minutes(desk.survey.own_seconds(at))}</span>
     if @is_picked {
@@ -148,7 +135,7 @@ view Line(at: Size) {
         class="ghost icon small"
         aria-label="Remove {@title}"
         data-tip="Remove it, and free {desk.minutes(@freed)} min"
-        on.click={remove()}
+        on.click={desk.unpick(at)}
       >
         <Icon name={icons.x}/>
       </button>

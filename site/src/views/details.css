@@ -1,0 +1,27 @@
+.details { width: min(50rem, 100vw - 1.5rem); max-width: none; max-height: 90dvh; margin-top: 5dvh }
+.answers { display: flex; flex-wrap: wrap; gap: 0.3rem; padding: 0; list-style: none }
+.answers li { margin: 0 }
+.rare { padding: 0.75rem; border-radius: var(--radius); background: var(--paper); font-size: 0.9rem }
+.halves { display: grid; margin-top: 1rem; grid-template-columns: repeat(auto-fit, minmax(16rem, 1fr)); gap: 1rem 2.5rem }
+h3 { margin: 0; font: 700 1.05rem var(--font-serif) }
+ol { margin: 0; padding: 0; list-style: none }
+
+ol li {
+  display: grid;
+  grid-template-columns: 1fr auto;
+  align-items: baseline;
+  gap: 0.2rem 0.75rem;
+  margin: 0.6rem 0 0;
+  font-size: 0.9rem;
+}
+
+ol li :global(.bar) { grid-column: 1 / -1 }
+small { display: block; color: var(--muted-foreground); font-size: 0.75rem }
+em { color: var(--muted-foreground) }
+b { font-variant-numeric: tabular-nums }
+.blamed { color: var(--clash); font-weight: 600 }
+.sum { margin: 0.75rem 0 0; font-size: 0.9rem }
+
+/* The button stays in sight while a long route scrolls past. */
+footer { position: sticky; bottom: 0; pointer-events: none }
+footer button { pointer-events: auto }

@@ -1,0 +1,145 @@
+// One question in full: who gets to it, and where its time goes.
+import icons { Icon }
+import widgets/dialog
+import ../attention
+import ../data/sample
+import ../desk
+import ../rules/funnel
+import ../rules/routing
+import ../rules/words
+import ./bars { Bar }
+import ./clash { ClashDiagram }
+
+pub view Details(at: Size) {
+  question = desk.bank.questions[at]
+
+  <dialog.Dialog class="details" aria-label="Question" on.close={attention.inspect(none)}>
+    <header>
+      <hgroup>
+        <h2>{question.wording}</h2>
+        <p>"{question.title} · {question.topic} · {question.seconds} s to ask"</p>
+      </hgroup>
+      <button class="ghost icon" aria-label="Close" on.click={attention.inspect(none)}>
+        <Icon name={icons.x}/>
+      </button>
+    </header>
+    <ul class="answers" aria-label="Answers">
+      match question.scale {
+        :choices(labels) => for label in labels { <li class="badge">{label}</li> }
+        :number(highest, unit) => <li class="badge">"0 to {highest} {unit}"</li>
+      }
+    </ul>
+    match desk.verdicts[at] {
+      :blocked(found) => for clash in found key clash.lead_in { <ClashDiagram clash={clash}/> }
+      :open(example) => if desk.survey.reach(at) == 0 { <TooRare at={at} example={example}/> }
+    }
+    <div class="halves">
+      <Funnel at={at}/>
+      <Costs at={at}/>
+    </div>
+    <footer>
+      if desk.picks.has(at) {
+        <button
+          on.click={
+            desk.unpick(at)
+            attention.inspect(none)
+          }
+        >
+          "Remove from my picks"
+        </button>
+      } else {
+        <button
+          class="primary"
+          on.click={
+            desk.pick(at)
+            attention.inspect(none)
+          }
+        >
+          if desk.questionnaire.has(at) { "Keep as a pick" } else { "Add to tray" }
+        </button>
+      }
+    </footer>
+  </dialog.Dialog>
+}
+
+view TooRare(at: Size, example: List<Size>) {
+  said = routing.pull_in(desk.bank, [at])
+    .filter(step => step != at)
+    .map(step => "{desk.title(step)} “{words.answer(desk.bank.questions[step], example[step])}”")
+
+  <p class="rare">
+    "Nobody in this sample gets here, but someone could, by answering {words.list(said, "and")}."
+  </p>
+}
+
+view Funnel(at: Size) {
+  everyone = desk.survey.respondents.size
+
+  <section>
+    <h3>"Who gets here"</h3>
+    <ol class="funnel">
+      <li>
+        <span>"Everyone in the sample"</span>
+        <b>"{everyone}"</b>
+        <Bar whole={everyone} own={everyone}/>
+      </li>
+      for i, stage in funnel.stages(desk.survey, at) key i {
+        is_blamed =
+          desk.verdicts[at] is :blocked(found) and found.any(it => it.gates.has(stage.gate))
+        <li class.blamed={is_blamed}>
+          <span>
+            {words.condition(desk.bank, stage.gate.condition)}
+            <small>"to be asked {desk.title(stage.gate.question)}"</small>
+          </span>
+          <b>"{stage.left}"</b>
+          <Bar whole={everyone} own={stage.left}/>
+        </li>
+      }
+    </ol>
+  </section>
+}
+
+// For a question that's in the tray, this is what it takes with all its lead-ins. For any other,
+// it's what it would add.
+view Costs(at: Size) {
+  is_in_tray = desk.questionnaire.has(at)
+  way = routing.pull_in(desk.bank, [at])
+  alone = desk.survey.total_seconds([at])
+  total = if is_in_tray { alone } else { desk.survey.added_seconds(desk.picks, at) }
+
+  <section>
+    <h3>
+      if is_in_tray { "What it takes" } else { "What it adds" }
+    </h3>
+    <ol class="costs">
+      for step in way {
+        seconds = desk.survey.own_seconds(step)
+        is_paid = not is_in_tray and desk.questionnaire.has(step)
+        <li>
+          <span>
+            {desk.title(step)}
+            <small>
+              "{desk.survey.reach(step).with_noun("person", "people")} × {desk.bank.questions[step].seconds} s"
+            </small>
+          </span>
+          if is_paid {
+            <em>"in tray"</em>
+            <Bar whole={alone} own={0} paid={seconds}/>
+          } else {
+            <b>{desk.minutes(seconds)}</b>
+            if step == at {
+              <Bar whole={alone} own={seconds}/>
+            } else {
+              <Bar whole={alone} own={0} lead_ins={seconds}/>
+            }
+          }
+        </li>
+      }
+    </ol>
+    <p class="sum">
+      "{total.with_commas()} s over {sample.household_count} households is "
+      <b>"{desk.minutes(total)} min"</b>
+      " each."
+    </p>
+  </section>
+}

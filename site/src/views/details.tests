@@ -1,0 +1,52 @@
+import test_tabs { BrowserTab, css, open_tab }
+
+with test_tabs
+
+fn inspect(tab: BrowserTab, search: Str) {
+  tab.type("Search the bank", search)
+  tab.click(css(".results .wording"))
+}
+
+test "the details show who drops out at each condition, and where the time goes" {
+  tab = open_tab("/")
+  tab.click("Add Weekly hours")
+  inspect(tab, "longest part")
+  expect tab.texts(css(".funnel b")) == ["240", "181", "111", "93"]
+  expect tab.has_text(css(".funnel"), "Main activity: Employee or Self-employed")
+  expect tab.texts(css(".costs small"))
+    == ["240 people × 4 s", "181 people × 18 s", "111 people × 12 s", "93 people × 15 s"]
+  expect tab.texts(css(".costs em")) == ["in tray", "in tray"]
+  expect tab.texts(css(".costs b")) == ["0.22", "0.23"]
+  expect tab.texts(css(".sum")) == ["2,727 s over 100 households is 0.45 min each."]
+  tab.click("Add to tray")
+  expect tab.count(css("dialog")) == 0 and tab.texts(css(".headline b")) == ["1.42"]
+}
+
+test "a question in the tray shows all that it takes, and can be removed" {
+  tab = open_tab("/")
+  tab.click("Add Weekly hours")
+  tab.click("Weekly hours")
+  expect tab.texts(css(".costs b")) == ["0.16", "0.54", "0.26"]
+  expect tab.texts(css(".sum b")) == ["0.96 min"]
+  tab.click("Remove from my picks")
+  expect tab.texts(css(".headline b")) == ["0.00"]
+}
+
+test "a clash among three conditions is drawn, and they're marked in the funnel" {
+  tab = open_tab("/")
+  inspect(tab, "travel pass cycle")
+  expect tab.texts(css(".needed-for")) == ["Season ticket", "Bus lanes", "Bicycle parking"]
+  expect tab.count(css(".funnel .blamed")) == 3 and tab.texts(css(".funnel b")).last() == "0"
+
+  // The columns are Car, Bus, Train, Bicycle and On foot.
+  filled = [1, 2, 3, 4, 5].map(column => tab.count(css(".strip .accepted:nth-child({column})")))
+  expect filled == [0, 2, 2, 2, 0]
+}
+
+test "a question that's too rare for the sample says who could reach it" {
+  tab = open_tab("/")
+  inspect(tab, "electric")
+  expect tab.texts(css(".rare")) == [
+    "Nobody in this sample gets here, but someone could, by answering Age “70 years”, Main activity “Employee”, Place of work “Always away” and Way of getting to work “Bicycle”.",
+  ]
+}
