@@ -5,8 +5,9 @@ import widgets/toasts
 import ./attention
 import ./data/library
 import ./data/sample
+import ./rules/bank { Condition }
 import ./rules/clashes
-import ./rules/draft { Budget, Draft }
+import ./rules/draft { Budget, Draft, Filter, narrowed }
 import ./rules/routing
 import ./rules/survey { Survey }
 import ./rules/words
@@ -17,13 +18,18 @@ pub var history = undo.History<Draft>.new()
 // Undo would erase another tab's work, so the history is dropped when that arrives.
 live saved = storage.slot("draft", Draft {}, on.outside_change: @history.clear())
 
-pub live bank = library.file.bank
+// This stands between the draft and the bank, so that a new pick doesn't send everyone through
+// again.
+live filters = @saved.value.filters
+
+pub live bank = narrowed(library.file.bank, @filters)
 pub live survey = Survey(@bank, @people)
 pub live verdicts = @bank.places().map(at => clashes.judge(@bank, at))
 pub live picks = @saved.value.picks_in(@bank)
 pub live questionnaire = routing.pull_in(@bank, @picks)
 pub live total_seconds = @survey.total_seconds(@picks)
 pub live home_seconds = @survey.seconds_by_home(@picks, sample.household_count)
+pub live is_untouched = @picks.is_empty() and @filters.is_empty()
 pub live budget_minutes = @saved.value.budget_minutes
 pub live budget_seconds = @budget_minutes * 60 * sample.household_count
 
@@ -45,10 +51,12 @@ pub fn served_by(at: Size) -> List<Size> {
   @picks.filter(pick => pick != at and routing.pull_in(@bank, [pick]).has(at))
 }
 
-pub fn pick(at: Size) {
-  code = copy @bank.questions[at].code
-  change(it => it.pick(code))
+// The designer's conditions come after those that the question has in the library.
+pub fn own_conditions(at: Size) -> List<Condition> {
+  @bank.questions[at].conditions[library.file.bank.questions[at].conditions.size..]
 }
+
+pub fn pick(at: Size) { change(it => it.pick(code_of(at))) }
 
 pub fn unpick(at: Size) {
   served = served_by(at).map(title)
@@ -56,9 +64,20 @@ pub fn unpick(at: Size) {
     toasts.show("{title(at)} stays as a lead-in to {words.list(served, "and")}.")
   }
 
-  code = copy @bank.questions[at].code
-  change(it => it.unpick(code))
+  change(it => it.unpick(code_of(at)))
 }
+
+pub fn narrow(at: Size, condition: Condition) {
+  filter = Filter {
+    question: code_of(at),
+    lead_in: code_of(condition.lead_in),
+    answers: condition.answers,
+  }
+
+  change(it => it.narrow(filter))
+}
+
+pub fn widen(at: Size, lead_in: Size) { change(it => it.widen(code_of(at), code_of(lead_in))) }
 
 pub fn start_over() {
   change(it => it = Draft { budget_minutes: it.budget_minutes })
@@ -76,6 +95,8 @@ pub fn redo_step() {
   var draft = copy @saved.value
   if @history.redo(edit draft) { save(draft) }
 }
+
+fn code_of(at: Size) -> Text { library.file.bank.questions[at].code }
 
 fn change(make_change: fn(edit Draft)) {
   var draft = copy @saved.value

@@ -76,3 +76,20 @@ pub fn Bank.offers(self, answers: [Size]) -> Bool {
 pub fn Condition.between(lead_in: Size, low: Size, high: Size) -> Condition {
   Condition { lead_in, answers: List.filled_by(max(Int(high) + 1 - low, 0), step => low + step) }
 }
+
+// Puts one more condition on a question. Returns false, and changes nothing, if it doesn't fit.
+pub fn Bank.narrow(edit self, at: Size, condition: Condition) -> ignorable Bool {
+  claim result == (at < old @size() and fits(condition, old @questions, at))
+  claim if result {
+    @questions == (old @questions).with_item_at(at, Question {
+      ..old @questions[at],
+      conditions: old @questions[at].conditions + [condition],
+    })
+  } else {
+    identical(self, old self)
+  }
+
+  if at >= @size() or not fits(condition, @questions, at) { return false }
+  @questions[at].conditions.push(condition)
+  true
+}

@@ -13,3 +13,42 @@ test "a question that's picked twice goes at the first removal" {
   draft.unpick("MODE")
   expect draft == Draft {}
 }
+
+test "a filter replaces the one on the same lead-in, and no other" {
+  var draft = Draft {}
+  draft.narrow(Filter { question: "MODE", lead_in: "AGE", answers: [20] })
+  draft.narrow(Filter { question: "HOURS", lead_in: "AGE", answers: [30] })
+  draft.narrow(Filter { question: "MODE", lead_in: "JOB", answers: [0] })
+  draft.narrow(Filter { question: "MODE", lead_in: "AGE", answers: [40] })
+  expect draft.filters.map(it => it.answers[0]) == [30, 0, 40]
+}
+
+test "a filter that doesn't fit the bank is left out" {
+  misfits = [
+    Filter { question: "GONE", lead_in: "AGE", answers: [1] },
+    Filter { question: "MODE", lead_in: "GONE", answers: [1] },
+    Filter { question: "MODE", lead_in: "MODE", answers: [1] },
+    Filter { question: "MODE", lead_in: "HOURS", answers: [1] },
+    Filter { question: "MODE", lead_in: "JOB", answers: [2] },
+  ]
+  expect narrowed(examples.small_bank(), misfits) == examples.small_bank()
+}
+
+test "a filter never gets anyone asked more" (
+  links: List<examples.Link>,
+  extra: examples.Link,
+  person: u8,
+) {
+  bank = examples.tangled_bank(links)
+  filter = Filter {
+    question: "Q{extra.question % 5}",
+    lead_in: "Q{extra.lead_in % 5}",
+    answers: [extra.answer_bits % 3],
+  }
+
+  answers = examples.tangled_answers(person)
+  for at in bank.places() {
+    expect examples.is_asked(bank, answers, at)
+      or not examples.is_asked(narrowed(bank, [filter]), answers, at)
+  }
+}

@@ -36,6 +36,7 @@ pub fn answers(question: Question, accepted: [Size]) -> Text {
     return list(accepted.map(given => answer(question, given)), "or")
   }
 
+  if low == 0 and high == highest { return "any answer" }
   if high == highest { return "{answer(question, low)} or more" }
   if low == 0 { "up to {answer(question, high)}" } else { "{low} to {answer(question, high)}" }
 }

@@ -14,6 +14,7 @@ test "a condition reads as a person would say it" {
   expect condition(bank, only_if(age, 16, 99)) == "AGE: 16 years or more"
   expect condition(bank, only_if(age, 5, 15)) == "AGE: 5 to 15 years"
   expect condition(bank, only_if(hours, 0, 29)) == "HOURS: up to 29 hours"
+  expect condition(bank, only_if(age, 0, 99)) == "AGE: any answer"
   expect condition(bank, only_if(age, 1, 1)) == "AGE: 1 year"
   expect condition(bank, only_if(job, 0, 0)) == "JOB: Yes"
   expect condition(bank, only_if(mode, 0, 2)) == "MODE: Car, Bus or Foot"

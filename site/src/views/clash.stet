@@ -26,7 +26,10 @@ pub view ClashDiagram(clash: Clash) {
     <ClashNote clash={clash}/>
     <div class="diagram" aria-hidden="true">
       for row, gate in clash.gates key row {
-        <span class="needed-for">{desk.title(gate.question)}</span>
+        <span class="needed-for">
+          {desk.title(gate.question)}
+          if desk.own_conditions(gate.question).has(gate.condition) { " (your condition)" }
+        </span>
         <div class="strip" class.choices={lead_in.scale is :choices(_)}>
           for answer in 0..lead_in.answer_count() {
             <i class.accepted={gate.condition.answers.has(Size(answer))}></i>

@@ -1,4 +1,4 @@
-.details { width: min(50rem, 100vw - 1.5rem); max-width: none; max-height: 90dvh; margin-top: 5dvh }
+.details { width: min(50rem, 100vw - 1.5rem); max-width: none; max-height: 90dvh; margin-top: 5dvh; padding: 1.5rem }
 .answers { display: flex; flex-wrap: wrap; gap: 0.3rem; padding: 0; list-style: none }
 .answers li { margin: 0 }
 .rare { padding: 0.75rem; border-radius: var(--radius); background: var(--paper); font-size: 0.9rem }
@@ -23,5 +23,11 @@ b { font-variant-numeric: tabular-nums }
 .sum { margin: 0.75rem 0 0; font-size: 0.9rem }
 
 /* The button stays in sight while a long route scrolls past. */
-footer { position: sticky; bottom: 0; pointer-events: none }
-footer button { pointer-events: auto }
+footer {
+  position: sticky;
+  bottom: -1.5rem;
+  margin: 0.75rem -1.5rem -1.5rem;
+  padding: 0.75rem 1.5rem;
+  border-top: 1px solid var(--border);
+  background: var(--paper);
+}

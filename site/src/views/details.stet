@@ -9,6 +9,7 @@ import ../rules/routing
 import ../rules/words
 import ./bars { Bar }
 import ./clash { ClashDiagram }
+import ./narrowing { Narrowing }
 
 pub view Details(at: Size) {
   question = desk.bank.questions[at]
@@ -37,6 +38,7 @@ pub view Details(at: Size) {
       <Funnel at={at}/>
       <Costs at={at}/>
     </div>
+    <Narrowing at={at}/>
     <footer>
       if desk.picks.has(at) {
         <button

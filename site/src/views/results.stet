@@ -7,6 +7,7 @@ import ../rules/ranking { Quote }
 import ../rules/routing
 import ./bars { Bar }
 import ./clash { ClashNotes }
+import ./narrowing { OwnConditions }
 
 // The bars share one scale, which stays put as the results change.
 live longest_alone = desk.bank.places().map(at => desk.survey.total_seconds([at])).max() else 0
@@ -63,6 +64,7 @@ view QuestionCell(at: Size) {
         </li>
       }
     </ol>
+    <OwnConditions at={at}/>
     <ClashNotes at={at}/>
   </div>
 }

@@ -5,6 +5,7 @@ import ../desk
 import ../rules/words
 import ./bars { Bar, percent }
 import ./clash { ClashNotes }
+import ./narrowing { OwnConditions }
 
 pub view Tray() {
   <aside id="tray" class="tray" aria-label="Tray" tabindex="-1">
@@ -28,7 +29,7 @@ pub view Tray() {
       >
         <Icon name={icons.redo_2}/>
       </button>
-      <button class="ghost small" disabled={desk.picks.is_empty()} on.click={desk.start_over()}>
+      <button class="ghost small" disabled={desk.is_untouched} on.click={desk.start_over()}>
         "Start over"
       </button>
     </header>
@@ -127,6 +128,7 @@ view Line(at: Size) {
         if @served.size == 1 { " · leads to {@served[0]}" }
         if @served.size > 1 { " · shared by {@served.size} picks" }
       </small>
+      <OwnConditions at={at}/>
       <ClashNotes at={at}/>
     </div>
     <span class="cost">{desk.minutes(desk.survey.own_seconds(at))}</span>

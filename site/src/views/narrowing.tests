@@ -1,0 +1,88 @@
+import test_tabs { BrowserTab, css, open_tab }
+import ../data/library
+import ../plain
+
+with test_tabs
+
+fn open_weekly_hours() -> BrowserTab {
+  tab = open_tab("/")
+  tab.click("Add Weekly hours")
+  tab.click("Weekly hours")
+  tab
+}
+
+fn limit_age(tab: BrowserTab, low: Int, high: Int) {
+  tab.type("Add a condition on", "Age")
+  tab.type("Minimum", "{low}")
+  tab.type("Maximum", "{high}")
+  tab.click("Ask only these people")
+}
+
+fn reach(tab: BrowserTab) -> Text? { tab.texts(css(".funnel b")).last() }
+
+// 25 of the 111 workers are self-employed, so it takes 960 + 3,258 + 25 × 14 s.
+test "a condition cuts the reach and the time, and dropping it brings them back" {
+  tab = open_weekly_hours()
+  tab.type("Add a condition on", "Main activity")
+  expect tab.is_disabled("Ask only these people")
+  tab.click("Self-employed")
+  tab.click("Ask only these people")
+  expect reach(tab) == "25" and tab.texts(css(".headline b")) == ["0.76"]
+  tab.reload()
+  expect tab.texts(css(".lines .only-if")) == ["Only if Main activity: Self-employed"]
+  tab.click("Weekly hours")
+  tab.click("Drop the condition on Main activity")
+  expect reach(tab) == "111" and tab.texts(css(".headline b")) == ["0.96"]
+}
+
+test "a range includes both its ends, and a second one replaces the first" {
+  tab = open_weekly_hours()
+  limit_age(tab, 50, 99)
+  limit_age(tab, 30, 45)
+  in_range = library.people().filter(it => 30 <= it.answers[library.age] <= 45)
+  expect reach(tab) == "{plain.reach(in_range, plain.place_of("HOURS"))}"
+  expect tab.texts(css(".own-condition span")) == ["Only if Age: 30 to 45 years"]
+}
+
+test "a condition on another question pulls that in" {
+  tab = open_weekly_hours()
+  tab.type("Add a condition on", "Born abroad")
+  tab.click("Yes")
+  tab.click("Ask only these people")
+  expect tab.texts(css(".lines .title")) == ["Age", "Born abroad", "Main activity", "Weekly hours"]
+}
+
+test "a condition that clashes marks the question and what follows from it, until it's undone" {
+  tab = open_weekly_hours()
+  limit_age(tab, 0, 15)
+  expect tab.texts(css(".needed-for")) == ["Main activity", "Weekly hours (your condition)"]
+  tab.click("Close")
+  tab.type("Search the bank", "longer hours")
+  note = "Nobody could reach this. Age would have to be “16 years or more” (for Main activity) and “up to 15 years” (for Weekly hours)."
+  expect tab.texts(css(".lines .clash")) == [note] and tab.texts(css(".results .clash")) == [note]
+  tab.click("Undo")
+  expect tab.count(css(".clash")) == 0
+}
+
+test "a half-made condition is forgotten when its lead-in changes or its dialog closes" {
+  tab = open_weekly_hours()
+  tab.type("Add a condition on", "Born abroad")
+  tab.click("Yes")
+  tab.type("Add a condition on", "Householder")
+  expect not tab.is_checked("Yes")
+  tab.click("Yes")
+  tab.press("escape")
+  tab.click("Weekly hours")
+  expect reach(tab) == "111" and tab.count(css("form")) == 0
+}
+
+test "a condition on a result is marked there, and starting over clears it" {
+  tab = open_tab("/")
+  tab.type("Search the bank", "meal breaks")
+  tab.click(css(".results .wording"))
+  limit_age(tab, 60, 99)
+  tab.click("Close")
+  expect tab.texts(css(".results .only-if")) == ["Only if Age: 60 years or more"]
+  tab.click("Start over")
+  expect tab.texts(css(".reach")) == ["111"]
+}
