@@ -12,6 +12,7 @@
   --lead-in-text: light-dark(#7d4a00, #f7c982);
   --paper: light-dark(#f7f3ea, #1b1a17);
   --sheet: light-dark(#fffefb, #23221e);
+  --tray-width: clamp(20rem, 27vw, 25rem);
   --font-serif: "Iowan Old Style", "Palatino Linotype", Charter, Georgia, "Liberation Serif", serif;
   --font-heading: var(--font-serif);
 }
@@ -20,7 +21,7 @@ body { background: var(--paper) }
 
 .workbench {
   display: grid;
-  grid-template-columns: minmax(0, 1fr) clamp(20rem, 27vw, 25rem);
+  grid-template-columns: minmax(0, 1fr) var(--tray-width);
   height: 100dvh;
 }
 
@@ -57,7 +58,7 @@ dialog > header h2 { font: 700 1.4rem / 1.25 var(--font-serif) }
   border-radius: 3px;
   background: color-mix(in srgb, var(--paid) 25%, transparent);
 
-  i { flex: none; transition: width 0.35s }
+  i { flex: none }
   .own { background: var(--own) }
   .lead-in { background: var(--lead-in) }
   .paid { background: repeating-linear-gradient(120deg, var(--paid) 0 2px, transparent 2px 4px) }
@@ -67,10 +68,6 @@ dialog > header h2 { font: 700 1.4rem / 1.25 var(--font-serif) }
 .key::before { content: ""; display: inline-block; width: 0.6rem; height: 0.6rem; margin-inline-end: 0.35rem; border-radius: 50%; background: var(--paid) }
 .key.own::before { background: var(--own) }
 .key.lead-in::before { background: var(--lead-in) }
-
-@media (prefers-reduced-motion: reduce) {
-  .bar i { transition: none }
-}
 
 @media (max-width: 60rem) {
   .workbench { display: block; height: auto }

@@ -79,9 +79,7 @@ pub fn narrow(at: Size, condition: Condition) {
 
 pub fn widen(at: Size, lead_in: Size) { change(it => it.widen(code_of(at), code_of(lead_in))) }
 
-pub fn start_over() {
-  change(it => it = Draft { budget_minutes: it.budget_minutes })
-}
+pub fn start_over() { change(it => it = Draft { ..it, picks: [], filters: [] }) }
 
 // The budget is a yardstick and not a part of the questionnaire, so Undo leaves it alone.
 pub fn set_budget(budget: Budget) { @saved.change(it => it.budget_minutes = budget) }

@@ -1,4 +1,4 @@
-.street { display: grid; gap: 0.35rem; container-type: inline-size }
+.street { display: grid; gap: 0.35rem }
 
 /* Its height is fixed, or the rows below would move out from under the pointer as it changed. */
 .caption {
@@ -16,8 +16,9 @@
 
 .caption strong { color: var(--foreground) }
 
-/* The drawing is measured in a unit that lets three terraces fill the width. */
-.houses { --unit: min(100cqw / 1000, 1.5px); display: grid; gap: calc(4 * var(--unit)) }
+/* The drawing is measured in a unit that lets three terraces fill the width. It goes by the window,
+   since a container query here made each click three times as slow to lay out. */
+.houses { --unit: min((100vw - var(--tray-width) - 3rem) / 1000, 1.25px); display: grid; gap: calc(4 * var(--unit)) }
 .terrace { display: flex }
 
 .house {
@@ -57,7 +58,7 @@
 .roof-1 { --roof: light-dark(#bcc4c3, #494f4e) }
 .roof-2 { --roof: light-dark(#d6c9ab, #575141) }
 
-.person { display: grid; justify-items: center; gap: var(--unit); color: var(--paid); transition: color 0.25s }
+.person { display: grid; justify-items: center; gap: var(--unit); color: var(--paid) }
 .person::before, .person::after { content: ""; background: currentColor }
 .person::before { width: calc(5 * var(--unit)); aspect-ratio: 1; border-radius: 50% }
 .person::after { width: calc(7 * var(--unit)); aspect-ratio: 7 / 12; border-radius: 4px 4px 0 0 }
@@ -66,7 +67,7 @@
 .person.screened_out { color: var(--lead-in) }
 .idle .person { color: light-dark(#8b8477, #8f897c) }
 
-@container (max-width: 40rem) {
+@media (max-width: 60rem) {
   .houses { --unit: 0.7px; display: flex; flex-wrap: wrap; column-gap: 0 }
   .terrace { display: contents }
   .house { flex-grow: 0 }
