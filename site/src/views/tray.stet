@@ -1,7 +1,9 @@
 // The questionnaire so far: the picks with their lead-ins, and the time that they take.
+import browser
 import icons { Icon }
 import ../attention
 import ../desk
+import ../rules/script
 import ../rules/words
 import ./bars { Bar, percent }
 import ./clash { ClashNotes }
@@ -45,8 +47,16 @@ pub view Tray() {
       <ol class="lines" aria-label="Questionnaire">
         for at in desk.questionnaire { <Line at={at}/> }
       </ol>
+      <button class="primary" on.click={download()}>
+        <Icon name={icons.download}/>"Download the questionnaire"
+      </button>
     }
   </aside>
+}
+
+fn download() {
+  heading = "QUESTIONNAIRE\nIt takes {desk.minutes(desk.total_seconds)} min for the average sample household."
+  Files.download(File(["{heading}\n{script.write(desk.bank, desk.picks)}"], "questionnaire.txt"))
 }
 
 view Total() {

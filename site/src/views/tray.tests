@@ -132,3 +132,19 @@ test "a saved tray that's damaged or out of date doesn't stop the page" {
   tab.reload()
   expect total(tab) == "0.00"
 }
+
+test "the download has the time, the lead-ins and the designer's own conditions" {
+  tab = open_tab("/")
+  tab.store(
+    :local,
+    "draft",
+    `{"picks":["HOURS"],"filters":[{"question":"HOURS","lead_in":"ACTIVITY","answers":[1]}]}`,
+  )
+  tab.click("Download the questionnaire")
+  [file] = tab.downloads() else panic("there's one download")
+  text = file.text()
+  expect text.contains("It takes 0.76 min") and text.contains("Q2. Main activity (lead-in)")
+  expect text.contains(
+    "Q3. Weekly hours\nASK IF Q2 is Employee or Self-employed\nAND IF Q2 is Self-employed\n"
+  )
+}
