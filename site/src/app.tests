@@ -63,3 +63,27 @@ test "a search that finds nothing offers a way back" {
   tab.click("Show the whole bank")
   expect tab.count(css(titles)) == library.file.bank.size() and tab.value("Search the bank") == ""
 }
+
+test "the questions that nobody could reach can be listed by themselves" {
+  tab = open_tab("/")
+  tab.click("Only those that nobody could reach")
+  expect tab.texts(css(titles))
+    == ["Job in term time", "Shared ownership", "Mixing bicycle and bus", "Parking saved at home"]
+  tab.click("Health")
+  expect tab.count(css(titles)) == 0
+  tab.click("Only those that nobody could reach")
+  expect tab.count(css(titles)) == 10
+}
+
+test "the example is one step, which the keys undo and redo" {
+  tab = open_tab("/")
+  tab.click("Try a commuting study")
+  expect tab.texts(css(".picked .title"))
+    == ["Way of getting to work", "Journey time", "Drop-off on the way to work"]
+  tab.press("ctrl+z")
+  expect tab.count(css(".picked")) == 0
+  tab.press("ctrl+shift+z")
+  expect tab.count(css(".picked")) == 3
+  tab.press("/")
+  expect tab.is_focused("Search the bank") and tab.value("Search the bank") == ""
+}

@@ -58,6 +58,10 @@ pub fn own_conditions(at: Size) -> List<Condition> {
 
 pub fn pick(at: Size) { change(it => it.pick(code_of(at))) }
 
+pub fn pick_example() {
+  change(it => for code in library.example_picks { it.pick(code) })
+}
+
 pub fn unpick(at: Size) {
   served = served_by(at).map(title)
   if not served.is_empty() {

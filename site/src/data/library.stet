@@ -12,4 +12,7 @@ pub const file: BankFile = bank_file.read(source) catch problem {
 
 pub const age: Size = file.bank.find("AGE") else panic("the bank has to ask for ages")
 
+// A small study of commuting, for someone who has an empty tray.
+pub const example_picks: List<Text> = ["MODE", "JOURNEY", "DROPOFF"]
+
 pub fn people() -> List<Person> { sample.draw(file, 12) }

@@ -1,7 +1,8 @@
 .finder { display: flex; flex: 1; flex-direction: column; gap: 0.6rem; min-height: 0; outline: none }
 .controls { display: flex; flex-wrap: wrap; gap: 0.6rem }
 .search { flex: 1 1 16rem; width: auto; background-color: var(--sheet) }
-.tally { margin: 0; color: var(--muted-foreground); font-size: 0.85rem }
+.summary { display: flex; flex-wrap: wrap; align-items: center; justify-content: space-between; gap: 0.3rem 1rem; min-height: 1.4rem }
+.summary > * { margin: 0; color: var(--muted-foreground); font-size: 0.85rem; font-weight: 400 }
 .topics { display: flex; flex-wrap: wrap; gap: 0.35rem }
 
 .topics button {

@@ -8,7 +8,10 @@ pub view Finder() {
   var typed = ""
   var topic: Text? = none
   var order = Order.least_time
-  live found = search.find(desk.bank, @typed, @topic)
+  var shows_only_clashes = false
+  live matches = search.find(desk.bank, @typed, @topic)
+  live clashing = @matches.filter(at => desk.verdicts[at] is :blocked(_))
+  live found = if @shows_only_clashes { @clashing } else { @matches }
   live quotes = ranking.rank(desk.survey, desk.picks, @found, @order)
 
   <section class="finder" aria-label="Question bank" tabindex="-1">
@@ -33,20 +36,33 @@ pub view Finder() {
         <button aria-pressed={@topic == name} on.click={@topic = name}>{name}</button>
       }
     </div>
-    <p class="tally" role="status">
-      "{@quotes.size.with_noun("question", "questions")} to choose from"
-      if @found.size > @quotes.size { ", and {@found.size - @quotes.size} already in your tray" }
-    </p>
+    <div class="summary">
+      <p class="tally" role="status">
+        "{@quotes.size.with_noun("question", "questions")} to choose from"
+        if @found.size > @quotes.size { ", and {@found.size - @quotes.size} already in your tray" }
+      </p>
+      if @shows_only_clashes or not @clashing.is_empty() {
+        <label>
+          <input type="checkbox" checked={edit @shows_only_clashes}/>
+          "Only those that nobody could reach"
+        </label>
+      }
+    </div>
     if @found.is_empty() {
       <div class="empty">
         <p>"No question matches that. Try fewer words, or another topic."</p>
-        <button on.click={(@typed, @topic) = ("", none)}>"Show the whole bank"</button>
+        <button on.click={(@typed, @topic, @shows_only_clashes) = ("", none, false)}>
+          "Show the whole bank"
+        </button>
       </div>
     } else if @quotes.is_empty() {
       <div class="empty"><p>"Every question that matches is already in your tray."</p></div>
     } else {
       // The key makes a new search start from the top of its results.
-      <Results key={"{@typed}/{@topic else ""}/{@order.name}"} quotes={@quotes}/>
+      <Results
+        key={"{@typed}/{@topic else ""}/{@order.name}/{@shows_only_clashes}"}
+        quotes={@quotes}
+      />
     }
   </section>
 }

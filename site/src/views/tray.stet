@@ -42,6 +42,7 @@ pub view Tray() {
         <p>
           "Add a question, and the lead-ins that it needs come with it. Anything else that needs them is then cheaper, and the results are ranked again."
         </p>
+        <button on.click={desk.pick_example()}>"Try a commuting study"</button>
       </div>
     } else {
       <ol class="lines" aria-label="Questionnaire">
