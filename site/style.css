@@ -23,6 +23,7 @@ body { background: var(--paper) }
   display: grid;
   grid-template-columns: minmax(0, 1fr) var(--tray-width);
   height: 100dvh;
+  min-height: 38rem;
 }
 
 .workbench > main {
@@ -71,5 +72,5 @@ dialog > header h2 { font: 700 1.4rem / 1.25 var(--font-serif) }
 
 @media (max-width: 60rem) {
   .workbench { display: block; height: auto }
-  .workbench > main { padding-inline: 1rem }
+  .workbench > main { padding: 0.9rem 1rem 4.5rem }
 }

@@ -7,7 +7,7 @@ import ./desk
 import ./views/details { Details }
 import ./views/finder { Finder }
 import ./views/street { Street }
-import ./views/tray { Tray }
+import ./views/tray { TrayDock }
 import ./views/visit { Visit }
 
 type Shortcut = search | undo | redo
@@ -32,7 +32,7 @@ view Page() {
       <Street/>
       <Finder/>
     </main>
-    <Tray/>
+    <TrayDock/>
     if attention.question is some(at) { <Details key={at} at={at}/> }
     if attention.home is some(home) { <Visit home={home}/> }
     <toasts.ToastList/>

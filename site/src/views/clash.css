@@ -17,3 +17,7 @@ figure {
 .axis { display: flex; justify-content: space-between; color: var(--muted-foreground) }
 .choices { gap: 3px }
 .axis.choices span { flex: 1; min-width: 0; text-align: center }
+
+@media (max-width: 36rem) {
+  .diagram { grid-template-columns: 1fr; gap: 0.15rem; font-size: 0.7rem }
+}

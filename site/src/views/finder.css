@@ -19,3 +19,8 @@
   background: var(--primary);
   color: var(--primary-foreground);
 }
+
+@media (max-width: 60rem) {
+  .topics { flex-wrap: nowrap; margin-inline: -1rem; padding: 2px 1rem; overflow-x: auto; scrollbar-width: none }
+  .topics button { flex: none }
+}

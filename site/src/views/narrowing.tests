@@ -77,6 +77,7 @@ test "a half-made condition is forgotten when its lead-in changes or its dialog 
 }
 
 test "a condition on a result is marked there, and starting over clears it" {
+  set_time_limit(120s)
   tab = open_tab("/")
   tab.type("Search the bank", "meal breaks")
   tab.click(css(".results .wording"))

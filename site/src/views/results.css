@@ -7,7 +7,7 @@
   background: var(--sheet);
 }
 
-.question { display: grid; justify-items: start; gap: 0.35rem; padding-block: 0.25rem }
+.question { font-weight: 400; display: grid; justify-items: start; gap: 0.35rem; padding-block: 0.25rem }
 .question > button { text-align: start; white-space: normal }
 .question > button:hover { text-decoration: underline; text-decoration-thickness: 1px }
 
@@ -43,6 +43,10 @@
   clip-path: none;
 }
 
-.figure { display: grid; gap: 0.2rem; width: 8rem; color: var(--muted-foreground); text-align: start }
+.figure { display: grid; gap: 0.2rem; width: clamp(6rem, 9.5vw, 8rem); color: var(--muted-foreground); text-align: start }
 .figure b { color: var(--foreground); font-size: 1.05rem; font-variant-numeric: tabular-nums }
 .figure small { font-size: 0.75rem }
+
+@media (max-width: 60rem) {
+  .figure { width: 8rem }
+}

@@ -18,7 +18,13 @@
 
 /* The drawing is measured in a unit that lets three terraces fill the width. It goes by the window,
    since a container query here made each click three times as slow to lay out. */
-.houses { --unit: min((100vw - var(--tray-width) - 3rem) / 1000, 1.25px); display: grid; gap: calc(4 * var(--unit)) }
+.houses {
+  --unit: min((100vw - var(--tray-width) - 3rem) / 1000, 1.25px);
+  --shoulders: round(7 * var(--unit), 1px);
+  display: grid;
+  gap: calc(4 * var(--unit));
+}
+
 .terrace { display: flex }
 
 .house {
@@ -27,12 +33,12 @@
   flex: 1 1 auto;
   align-items: end;
   justify-content: center;
-  gap: var(--unit);
+  gap: 1px;
   width: auto;
   min-width: 0;
   min-height: 0;
   height: calc(36 * var(--unit));
-  padding: 0 calc(4 * var(--unit));
+  padding: 0 calc(3 * var(--unit));
   border-bottom: 2px solid var(--paid);
   border-radius: 0;
   isolation: isolate;
@@ -58,18 +64,19 @@
 .roof-1 { --roof: light-dark(#bcc4c3, #494f4e) }
 .roof-2 { --roof: light-dark(#d6c9ab, #575141) }
 
-.person { display: grid; justify-items: center; gap: var(--unit); color: var(--paid) }
+.person { display: grid; justify-items: center; gap: 1px; color: var(--paid) }
 .person::before, .person::after { content: ""; background: currentColor }
-.person::before { width: calc(5 * var(--unit)); aspect-ratio: 1; border-radius: 50% }
-.person::after { width: calc(7 * var(--unit)); aspect-ratio: 7 / 12; border-radius: 4px 4px 0 0 }
-.person.child::after { width: calc(5 * var(--unit)); aspect-ratio: 5 / 7 }
+.person::before { width: max(var(--shoulders) - 2px, 3px); aspect-ratio: 1; border-radius: 50% }
+.person::after { width: var(--shoulders); aspect-ratio: 7 / 12; border-radius: 4px 4px 0 0 }
+.person.child::after { width: max(var(--shoulders) - 2px, 3px); aspect-ratio: 5 / 7 }
 .person.asked { color: var(--own) }
 .person.screened_out { color: var(--lead-in) }
 .idle .person { color: light-dark(#8b8477, #8f897c) }
 
 @media (max-width: 60rem) {
-  .houses { --unit: 0.7px; display: flex; flex-wrap: wrap; column-gap: 0 }
+  .houses { --unit: 0.7px; display: flex; flex-wrap: wrap; justify-content: center; column-gap: 0 }
   .terrace { display: contents }
-  .house { flex-grow: 0 }
-  .caption { height: 3.9rem; align-content: end }
+  .house { flex-grow: 0; padding-inline: 2.5px }
+  .caption { height: 2.6rem; align-content: end }
+  .hint { display: none }
 }

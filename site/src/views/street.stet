@@ -42,8 +42,9 @@ view Caption() {
     if @wanted.is_empty() {
       <strong>"Sample Street"</strong>
       <span>
-        "{desk.survey.respondents.size} people in {sample.household_count} made-up households. Point at a question to see who’d be asked, or knock on a door."
+        "{desk.survey.respondents.size} people in {sample.household_count} made-up households."
       </span>
+      <span class="hint">"Point at a question to see who’d be asked, or knock on a door."</span>
     } else {
       <strong>
         if attention.spotlight is some(at) { {desk.title(at)} } else { "Your tray" }

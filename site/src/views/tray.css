@@ -1,13 +1,8 @@
-.tray {
-  display: flex;
-  flex-direction: column;
-  gap: 0.75rem;
-  min-height: 0;
-  padding: 0.9rem 1.25rem;
-  border-inline-start: 1px solid var(--border);
-  outline: none;
-  background: var(--sheet);
-}
+.beside { display: grid; min-height: 0; padding: 0.9rem 1.25rem; border-inline-start: 1px solid var(--border); background: var(--sheet) }
+.tray { display: flex; flex-direction: column; gap: 0.75rem; min-height: 0; outline: none }
+.dock { display: none }
+.drawer { max-height: 90dvh; padding: 1rem }
+.back { position: sticky; bottom: 0; width: 100%; margin-top: 0.5rem }
 
 header { display: flex; align-items: center; gap: 0.1rem }
 h2 { margin: 0 auto 0 0; font: 700 1.3rem var(--font-serif) }
@@ -29,7 +24,6 @@ p { margin: 0 }
 .split-up { display: flex; gap: 0.9rem; font-size: 0.82rem }
 .left { margin-inline-start: auto; font-weight: 600 }
 .budget { display: grid; grid-template-columns: auto 1fr 3rem; align-items: center; gap: 0.6rem; font-size: 0.82rem }
-.budget label { font: inherit }
 .budget span { text-align: end }
 .longest { color: var(--muted-foreground); font-size: 0.82rem }
 .longest button { font-size: inherit }
@@ -62,4 +56,10 @@ p { margin: 0 }
 
 @keyframes arrive {
   from { background: color-mix(in srgb, var(--lead-in) 30%, transparent) }
+}
+
+@media (max-width: 60rem) {
+  .beside { display: none }
+  .dock { position: fixed; inset: auto 0.75rem 0.75rem; z-index: 5; display: flex; height: 3rem; box-shadow: 0 4px 16px #0005 }
+  .dock span { margin-inline-end: auto }
 }

@@ -1,6 +1,7 @@
 // The questionnaire so far: the picks with their lead-ins, and the time that they take.
 import browser
 import icons { Icon }
+import widgets/dialog
 import ../attention
 import ../desk
 import ../rules/script
@@ -9,8 +10,26 @@ import ./bars { Bar, percent }
 import ./clash { ClashNotes }
 import ./narrowing { OwnConditions }
 
-pub view Tray() {
-  <aside id="tray" class="tray" aria-label="Tray" tabindex="-1">
+// The tray stands beside the results if there's room, and otherwise opens from a bar at the bottom.
+pub view TrayDock() {
+  var is_open = false
+
+  <aside class="beside" aria-label="Tray"><Tray/></aside>
+  <button class="primary dock" aria-label="Open the tray" on.click={@is_open = true}>
+    <span>"Your tray: {desk.questionnaire.size.with_noun("question", "questions")}"</span>
+    <b>"{desk.minutes(desk.total_seconds)} of {desk.budget_minutes} min"</b>
+    <Icon name={icons.chevron_up}/>
+  </button>
+  if @is_open {
+    <dialog.Sheet side={:bottom} class="drawer" aria-label="Tray" on.close={@is_open = false}>
+      <Tray/>
+      <button class="back" on.click={@is_open = false}>"Back to the results"</button>
+    </dialog.Sheet>
+  }
+}
+
+view Tray() {
+  <div class="tray" tabindex="-1">
     <header>
       <h2>"Your tray"</h2>
       <button
@@ -42,6 +61,7 @@ pub view Tray() {
         <p>
           "Add a question, and the lead-ins that it needs come with it. Anything else that needs them is then cheaper, and the results are ranked again."
         </p>
+        <p>"Press a question’s wording to see who gets to it, or to ask it of fewer people."</p>
         <button on.click={desk.pick_example()}>"Try a commuting study"</button>
       </div>
     } else {
@@ -52,7 +72,7 @@ pub view Tray() {
         <Icon name={icons.download}/>"Download the questionnaire"
       </button>
     }
-  </aside>
+  </div>
 }
 
 fn download() {
@@ -85,9 +105,9 @@ view Total() {
       </span>
     </p>
     <div class="budget">
-      <label for="budget">"Budget"</label>
+      <span>"Budget"</span>
       <input
-        id="budget"
+        aria-label="Budget"
         type="range"
         min="1"
         max="20"
@@ -110,12 +130,12 @@ view Longest() {
   over = desk.home_seconds.count(seconds => seconds > desk.budget_minutes * 60)
 
   <p class="longest">
+    if over > 0 {
+      "{over.with_noun("household goes", "households go")} over budget. "
+    }
     "The longest takes {words.duration(longest)}, at "
     <button class="link" on.click={attention.visit(home)}>"No. {home + 1}"</button>
     "."
-    if over > 0 {
-      " {over.with_noun("household goes", "households go")} over budget."
-    }
   </p>
 }
 

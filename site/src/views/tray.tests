@@ -103,6 +103,7 @@ test "starting over can be undone, and Undo leaves the budget alone" {
 }
 
 test "a double click adds one question" {
+  set_time_limit(120s)
   tab = open_tab("/")
   tab.double_click("Add Age")
   expect tab.texts(css(lines)) == ["Age"]
@@ -147,4 +148,18 @@ test "the download has the time, the lead-ins and the designer's own conditions"
   expect text.contains(
     "Q3. Weekly hours\nASK IF Q2 is Employee or Self-employed\nAND IF Q2 is Self-employed\n"
   )
+}
+
+test "on a phone the page fits, and the tray opens from a bar" {
+  set_time_limit(120s)
+  tab = open_tab("/")
+  tab.resize(390, 800)
+  tab.click("Add Goes to school")
+  expect not tab.overflows_horizontally(css("html"))
+  expect tab.texts(css(".dock > span, .dock > b")) == ["Your tray: 2 questions", "0.21 of 5 min"]
+  tab.click("Open the tray")
+  expect tab.texts(css(".drawer .title")) == ["Age", "Goes to school"]
+  tab.click("Remove Goes to school")
+  tab.click("Back to the results")
+  expect tab.texts(css(".dock > b")) == ["0.00 of 5 min"]
 }

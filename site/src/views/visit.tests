@@ -32,7 +32,7 @@ test "the tray names the longest interview, and counts those over budget" {
   number = (lengths.find(435) else panic("some household has three workers")) + 1
   over = lengths.count(seconds => seconds > 300)
   expect tab.texts(css(".longest"))
-    == ["The longest takes 7 min 15 s, at No. {number}. {over} households go over budget."]
+    == ["{over} households go over budget. The longest takes 7 min 15 s, at No. {number}."]
   tab.click("No. {number}")
   expect tab.is_visible("{number} Sample Street")
 }
