@@ -87,3 +87,10 @@ test "the example is one step, which the keys undo and redo" {
   tab.press("/")
   expect tab.is_focused("Search the bank") and tab.value("Search the bank") == ""
 }
+
+test "no run of random steps makes the page panic" {
+  set_time_limit(240s)
+  tab = open_tab("/")
+  tab.click("Try a commuting study")
+  tab.run_random_steps(60)
+}

@@ -65,7 +65,11 @@ pub fn Bank.add(edit self, question: Question) {
   @questions.push(question)
 }
 
-pub fn Bank.places(self) -> List<Size> { List.filled_by(@size(), at => at) }
+pub fn Bank.places(self) -> List<Size> {
+  claim result.size == @questions.size and every i, at in result { at == i }
+
+  List.filled_by(@size(), at => at)
+}
 
 // Whether this is one answer to each question, from among those that it offers.
 pub fn Bank.offers(self, answers: [Size]) -> Bool {

@@ -1,14 +1,13 @@
-// The questionnaire so far: the picks with their lead-ins, and the time that they take.
+// The questionnaire so far: the picks with their lead-ins, in the order that they're asked.
 import browser
 import icons { Icon }
 import widgets/dialog
 import ../attention
 import ../desk
 import ../rules/script
-import ../rules/words
-import ./bars { Bar, percent }
 import ./clash { ClashNotes }
 import ./narrowing { OwnConditions }
+import ./total { Total }
 
 // The tray stands beside the results if there's room, and otherwise opens from a bar at the bottom.
 pub view TrayDock() {
@@ -78,65 +77,6 @@ view Tray() {
 fn download() {
   heading = "QUESTIONNAIRE\nIt takes {desk.minutes(desk.total_seconds)} min for the average sample household."
   Files.download(File(["{heading}\n{script.write(desk.bank, desk.picks)}"], "questionnaire.txt"))
-}
-
-view Total() {
-  live on_picks = desk.picks.sum(at => desk.survey.own_seconds(at))
-  live on_lead_ins = desk.total_seconds - @on_picks
-  live saved = desk.picks.sum(at => desk.survey.total_seconds([at])) - desk.total_seconds
-  live left = desk.budget_seconds - desk.total_seconds
-  live scale = max(desk.total_seconds, desk.budget_seconds)
-
-  <div class="total">
-    <p class="headline" role="status">
-      <b>{desk.minutes(desk.total_seconds)}</b>" min for the average household"
-    </p>
-    <div class="meter" aria-hidden="true">
-      <Bar whole={@scale} own={@on_picks} lead_ins={@on_lead_ins}/>
-      if @left < 0 {
-        <i class="overrun" style.width="{percent(-@left, @scale)}%"></i>
-      }
-    </div>
-    <p class="split-up">
-      <span class="key own">"Picks {desk.minutes(@on_picks)}"</span>
-      <span class="key lead-in">"Lead-ins {desk.minutes(@on_lead_ins)}"</span>
-      <span class="left" class.danger={@left < 0}>
-        if @left < 0 { "{desk.minutes(-@left)} over" } else { "{desk.minutes(@left)} left" }
-      </span>
-    </p>
-    <div class="budget">
-      <span>"Budget"</span>
-      <input
-        aria-label="Budget"
-        type="range"
-        min="1"
-        max="20"
-        value={desk.budget_minutes}
-        on.input={desk.set_budget(value)}
-      />
-      <span>"{desk.budget_minutes} min"</span>
-    </div>
-    if not desk.picks.is_empty() { <Longest/> }
-    if @saved > 0 {
-      <p class="saving">"Asking shared lead-ins only once saves {desk.minutes(@saved)} min."</p>
-    }
-  </div>
-}
-
-// An average hides the big households, so this says how bad it gets.
-view Longest() {
-  longest = desk.home_seconds.max() else return
-  home = desk.home_seconds.find(longest) else return
-  over = desk.home_seconds.count(seconds => seconds > desk.budget_minutes * 60)
-
-  <p class="longest">
-    if over > 0 {
-      "{over.with_noun("household goes", "households go")} over budget. "
-    }
-    "The longest takes {words.duration(longest)}, at "
-    <button class="link" on.click={attention.visit(home)}>"No. {home + 1}"</button>
-    "."
-  </p>
 }
 
 view Line(at: Size) {
