@@ -21,7 +21,9 @@ spec fn is_on_the_way(bank: Bank, at: Size, gate: Gate) -> Bool {
 }
 
 spec fn can_pass(gates: [Gate]) -> Bool {
-  any answer: Size { passes(gates, answer) }
+  any answer: Size {
+    every gate in gates { gate.condition.answers.has(answer) }
+  }
 }
 
 // The conditions that are blamed are on the way, are about one answer, and really do clash.
@@ -31,6 +33,7 @@ spec fn is_to_blame(bank: Bank, at: Size, clash: Clash) -> Bool {
   }
 }
 
+// Looks for an answer to each question in turn that passes all the conditions about it.
 pub fn judge(bank: Bank, at: Size) -> Verdict {
   require at < bank.size()
   claim if result is :open(example) { reaches(bank, example, at) and bank.offers(example) }
@@ -45,7 +48,6 @@ pub fn judge(bank: Bank, at: Size) -> Verdict {
   gates = gates_to(bank, at)
   var example = List<Size>(), clashes = List<Clash>()
   for lead_in in 0..bank.size() {
-    invariant every clash in clashes { is_to_blame(bank, at, clash) }
     invariant if clashes.is_empty() {
       example.size == lead_in
         and (every i, answer in example { answer < bank.questions[i].answer_count() })

@@ -8,6 +8,8 @@ proof fn time_grows_by_what_is_new(survey: Survey, picks: [Size], candidate: Siz
 
   time_by_question(survey, picks)
   time_by_question(survey, picks + [candidate])
+
+  // One more pick needs all that was needed before, and whatever it needs itself.
   prove every at in survey.bank.places() {
     is_needed(survey.bank, picks + [candidate], at)
       == (is_needed(survey.bank, picks, at) or routing.needs(survey.bank, candidate, at))
