@@ -12,6 +12,8 @@ test "the details show who drops out at each condition, and where the time goes"
   tab.click("Add Weekly hours")
   inspect(tab, "longest part")
   expect tab.texts(css(".funnel b")) == ["240", "181", "111", "93"]
+  expect tab.attribute(css(".funnel li:nth-child(3) .own"), "style") == "width: 46.2%;"
+  expect tab.attribute(css(".costs li:nth-child(3) .lead-in"), "style") == "width: 19.1%;"
   expect tab.has_text(css(".funnel"), "Main activity: Employee or Self-employed")
   expect tab.texts(css(".costs small"))
     == ["240 people × 4 s", "181 people × 18 s", "111 people × 12 s", "93 people × 15 s"]

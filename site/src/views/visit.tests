@@ -8,6 +8,7 @@ with test_tabs
 test "a visit shows what each person hears, and why they skip the rest" {
   tab = open_tab("/")
   tab.click("Add Way of getting to work")
+  expect tab.attribute("Visit number 67", "data-tip") == "No. 67 takes 1 min 50 s"
   tab.click("Visit number 67")
   expect tab.is_visible("Your tray takes 1 min 50 s here.")
   expect tab.texts(css(".members .name"))
