@@ -78,7 +78,7 @@ view Funnel(at: Size) {
   everyone = desk.survey.respondents.size
 
   <section>
-    <h3>"Who gets here"</h3>
+    <h3>"Who’s left after each condition"</h3>
     <ol class="funnel">
       <li>
         <span>"Everyone in the sample"</span>
@@ -91,7 +91,7 @@ view Funnel(at: Size) {
         <li class.blamed={is_blamed}>
           <span>
             {words.condition(desk.bank, stage.gate.condition)}
-            <small>"to be asked {desk.title(stage.gate.question)}"</small>
+            <small>"a condition on {desk.title(stage.gate.question)}"</small>
           </span>
           <b>"{stage.left}"</b>
           <Bar whole={everyone} own={stage.left}/>
