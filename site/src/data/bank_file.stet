@@ -17,7 +17,6 @@ pub fn read(text: Str) -> BankFile {
     }
 
     (question, odds) = read_question(file.bank, topic, lines) else fail BadEntry { first_line }
-    if file.bank.find(question.code) is not none { fail BadEntry { first_line } }
     file.bank.add(question) catch _ { fail BadEntry { first_line } }
     file.odds.push(odds)
   }

@@ -33,7 +33,7 @@ pub fn Condition.accepts(self, answers: [Size]) -> Bool {
 
 // A condition looks back to an earlier question, so routes can't go in a circle, and it names only
 // answers which that question offers.
-fn fits(condition: Condition, questions: [Question], at: Size) -> Bool {
+pub fn fits(condition: Condition, questions: [Question], at: Size) -> Bool {
   condition.lead_in < at <= questions.size
     and condition.answers.all(answer => answer < questions[condition.lead_in].answer_count())
 }
@@ -43,18 +43,30 @@ pub type Bank { pub readonly questions: List<Question> }
   claim every at, question in @questions {
     every condition in question.conditions { fits(condition, @questions, at) }
   }
+  // A saved tray names questions by code, so a code mustn't stand for two.
+  claim every later in 0..@questions.size {
+    every earlier in 0..later { @questions[earlier].code != @questions[later].code }
+  }
 
-pub type Misfit = no_answers | bad_condition
+pub type Misfit = no_answers | bad_condition | code_in_use
 
 pub fn Bank.new() -> Bank { Bank { questions: [] } }
 
 pub fn Bank.size(self) -> Size { @questions.size }
 
 pub fn Bank.find(self, code: Str) -> Size? {
+  claim every at: Size {
+    (result == at) == (at < @size() and @questions[at].code == code)
+  }
+
   @questions.find_where(question => question.code == code)
 }
 
 pub fn Bank.add(edit self, question: Question) {
+  claim succeeds
+    == (question.answer_count() > 0
+      and (every it in question.conditions { fits(it, old @questions, old @size()) })
+      and every other in old @questions { other.code != question.code })
   claim if succeeds { @questions == old @questions + [question] } else { identical(self, old self) }
 
   if question.answer_count() == 0 { fail Misfit.no_answers }
@@ -62,6 +74,7 @@ pub fn Bank.add(edit self, question: Question) {
     fail Misfit.bad_condition
   }
 
+  if @find(question.code) is not none { fail Misfit.code_in_use }
   @questions.push(question)
 }
 
@@ -78,7 +91,15 @@ pub fn Bank.offers(self, answers: [Size]) -> Bool {
 
 // Accepts the numbers from `low` to `high`, with both included.
 pub fn Condition.between(lead_in: Size, low: Size, high: Size) -> Condition {
-  Condition { lead_in, answers: List.filled_by(max(Int(high) + 1 - low, 0), step => low + step) }
+  claim result.lead_in == lead_in
+  claim every answer: Size { result.answers.has(answer) == (low <= answer <= high) }
+
+  answers: List<Size> = List.filled_by(max(Int(high) + 1 - low, 0), step => low + step)
+  prove every answer: Size {
+    if low <= answer <= high { answers[answer - low] == answer }
+  }
+
+  Condition { lead_in, answers }
 }
 
 // Puts one more condition on a question. Returns false, and changes nothing, if it doesn't fit.

@@ -30,6 +30,11 @@ test "a bank refuses a condition on a later question, or on an answer that isn't
   expect bank.add(examples.question("X", 5, :choices([]), [])) fails Misfit.no_answers
 }
 
+test "a bank refuses a second question with the same code" {
+  var bank = examples.small_bank()
+  expect bank.add(examples.question("JOB", 5, :choices(["A"]), [])) fails Misfit.code_in_use
+}
+
 test "routing agrees with following each route back" (links: List<examples.Link>, person: u8) {
   bank = examples.tangled_bank(links)
   answers = examples.tangled_answers(person)

@@ -6,12 +6,19 @@ fn bank() -> Bank {
   bank.add(Question { ..plain, code: "RENT", topic: "Housing", wording: "What’s your rent?" })
   bank.add(Question {
     ..plain,
+    code: "X1",
     topic: "Family",
     wording: "Are you a parent?",
     keywords: "children",
   })
 
-  bank.add(Question { ..plain, topic: "Commuting", wording: "Do you stop at a café (on the way)?" })
+  bank.add(Question {
+    ..plain,
+    code: "X2",
+    topic: "Commuting",
+    wording: "Do you stop at a café (on the way)?",
+  })
+
   bank.add(Question { ..plain, topic: "Housing", wording: "Do your children share a room?" })
   bank
 }
