@@ -72,12 +72,7 @@ pub fn unpick(at: Size) {
 }
 
 pub fn narrow(at: Size, condition: Condition) {
-  filter = Filter {
-    question: code_of(at),
-    lead_in: code_of(condition.lead_in),
-    answers: condition.answers,
-  }
-
+  filter = Filter(library.file.bank, at, condition)
   change(it => it.narrow(filter))
 }
 

@@ -1,45 +1,155 @@
 // The designer's choices, as they're saved. They name questions by code, so that they still hold
 // after questions have been added to the bank or taken out.
 import json { Json }
-import ./bank { Bank, Condition }
+import ./bank { Bank, Condition, Question, fits }
+import ./routing { reaches }
 
 pub type Budget = Int where 1 <= it <= 20
 
 // A condition of the designer's own, on top of those that a question has in the bank.
 pub data Filter { question: Text, lead_in: Text, answers: List<Size> }
 
+// Whether a filter is the saved form of this condition on this question, and the bank has room for
+// it.
+pub spec fn Filter.means(self, bank: Bank, at: Size, condition: Condition) -> Bool {
+  condition.lead_in < at < bank.size()
+    and @question == bank.questions[at].code
+    and @lead_in == bank.questions[condition.lead_in].code
+    and @answers == condition.answers
+    and every answer in @answers { answer < bank.questions[condition.lead_in].answer_count() }
+}
+
+pub fn Filter.new(bank: Bank, at: Size, condition: Condition) -> Filter {
+  require at < bank.size() and fits(condition, bank.questions, at)
+  claim result.means(bank, at, condition)
+
+  Filter {
+    question: bank.questions[at].code,
+    lead_in: bank.questions[condition.lead_in].code,
+    answers: condition.answers,
+  }
+}
+
 pub data Draft { picks: List<Text> = [], filters: List<Filter> = [], budget_minutes: Budget = 5 }
 pub Draft is Json
 
 pub fn Draft.pick(edit self, code: Str) {
+  claim every other: Text {
+    @picks.has(other) == (other == code or old @picks.has(other))
+  }
+
+  claim self == Draft { ..old self, picks: @picks }
+
   if not @picks.has(code) { @picks.push(code) }
 }
 
-pub fn Draft.unpick(edit self, code: Str) { @picks.retain(other => other != code) }
+pub fn Draft.unpick(edit self, code: Str) {
+  claim every other: Text {
+    @picks.has(other) == (other != code and old @picks.has(other))
+  }
+
+  claim self == Draft { ..old self, picks: @picks }
+
+  @picks.retain(other => other != code)
+}
 
 // Returns the picked questions that this bank has, each once.
 pub fn Draft.picks_in(self, bank: Bank) -> List<Size> {
+  claim every code in @picks {
+    if bank.find(code) is some(at) { result.has(at) }
+  }
+
+  claim every at in result { at < bank.size() and @picks.has(bank.questions[at].code) }
+  claim every i in 1..result.size { result[i - 1] < result[i] }
+
   bank.places().filter(at => @picks.has(bank.questions[at].code))
 }
 
 // A question has one filter at most for each lead-in, so this replaces any that was there.
 pub fn Draft.narrow(edit self, filter: Filter) {
+  claim every it: Filter {
+    @filters.has(it)
+      == (it == filter
+        or (old @filters.has(it)
+          and not (it.question == filter.question and it.lead_in == filter.lead_in)))
+  }
+
+  claim self == Draft { ..old self, filters: @filters }
+
   @widen(filter.question, filter.lead_in)
   @filters.push(filter)
 }
 
 pub fn Draft.widen(edit self, question: Str, lead_in: Str) {
+  claim every it: Filter {
+    @filters.has(it)
+      == (old @filters.has(it) and not (it.question == question and it.lead_in == lead_in))
+  }
+
+  claim self == Draft { ..old self, filters: @filters }
+
   @filters.retain(it => it.question != question or it.lead_in != lead_in)
+}
+
+// It has the same questions, each with all its conditions and perhaps more after them.
+spec fn keeps_all_of(bank: Bank, narrower: Bank) -> Bool {
+  narrower.size() == bank.size() and every at, question in bank.questions {
+    narrower.questions[at] == Question { ..question, conditions: narrower.questions[at].conditions }
+      and question.conditions.is_prefix_of(narrower.questions[at].conditions)
+  }
+}
+
+// The conditions that it has beyond the bank's are just those that the filters mean.
+spec fn adds_just(filters: [Filter], bank: Bank, narrower: Bank) -> Bool {
+  every at, question in bank.questions {
+    every condition: Condition {
+      narrower.questions[at].conditions[question.conditions.size..].has(condition)
+        == any filter in filters { filter.means(bank, at, condition) }
+    }
+  }
 }
 
 // Returns the bank with these filters as further conditions. One that doesn't fit it is left out.
 pub fn narrowed(bank: Bank, filters: [Filter]) -> Bank {
+  claim keeps_all_of(bank, result) and adds_just(filters, bank, result)
+
+  // Nobody is asked a question that the bank would have spared them.
+  claim every answers: List<Size> {
+    every at: Size {
+      if reaches(result, answers, at) { reaches(bank, answers, at) }
+    }
+  }
+
   var narrower = copy bank
-  for filter in filters {
+  for done, filter in filters {
+    invariant keeps_all_of(bank, narrower) and adds_just(filters[..done], bank, narrower)
+
     at = bank.find(filter.question) else continue
     lead_in = bank.find(filter.lead_in) else continue
     narrower.narrow(at, Condition { lead_in, answers: filter.answers })
   }
 
+  prove every answers: List<Size> {
+    every at: Size {
+      if reaches(narrower, answers, at) { reaches(bank, answers, at) }
+    }
+  } by {
+    more_conditions_ask_nobody_new(bank, narrower, answers, at)
+  }
+
   narrower
+}
+
+proof fn more_conditions_ask_nobody_new(bank: Bank, narrower: Bank, answers: [Size], at: Size) {
+  require keeps_all_of(bank, narrower)
+  claim if reaches(narrower, answers, at) { reaches(bank, answers, at) }
+  decreases at
+
+  if at < bank.size() {
+    prove every it in bank.questions[at].conditions {
+      if reaches(narrower, answers, it.lead_in) { reaches(bank, answers, it.lead_in) }
+    } by {
+      more_conditions_ask_nobody_new(bank, narrower, answers, it.lead_in)
+    }
+  }
 }
