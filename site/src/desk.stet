@@ -6,7 +6,7 @@ import ./attention
 import ./data/library
 import ./data/sample
 import ./rules/bank { Condition }
-import ./rules/clashes
+import ./rules/clashes { Gate }
 import ./rules/draft { Budget, Draft, Filter, narrowed }
 import ./rules/routing
 import ./rules/survey { Survey }
@@ -54,6 +54,11 @@ pub fn served_by(at: Size) -> List<Size> {
 // The designer's conditions come after those that the question has in the library.
 pub fn own_conditions(at: Size) -> List<Condition> {
   @bank.questions[at].conditions[library.file.bank.questions[at].conditions.size..]
+}
+
+// A condition of the designer's that only repeats the library's would still be there once dropped.
+pub fn can_drop(gate: Gate) -> Bool {
+  not library.file.bank.questions[gate.question].conditions.has(gate.condition)
 }
 
 pub fn pick(at: Size) { change(it => it.pick(code_of(at))) }

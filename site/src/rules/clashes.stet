@@ -26,9 +26,15 @@ spec fn can_pass(gates: [Gate]) -> Bool {
   }
 }
 
-// The conditions that are blamed are on the way, are about one answer, and really do clash.
+// Take away any one of these gates, and some answer passes the rest.
+spec fn has_none_spare(gates: [Gate]) -> Bool {
+  every i in 0..gates.size { can_pass(gates.without(i)) }
+}
+
+// The conditions that are blamed are on the way, are about one answer, and really do clash. Each
+// one is needed for that.
 spec fn is_to_blame(bank: Bank, at: Size, clash: Clash) -> Bool {
-  not can_pass(clash.gates) and every gate in clash.gates {
+  not can_pass(clash.gates) and has_none_spare(clash.gates) and every gate in clash.gates {
     is_on_the_way(bank, at, gate) and gate.condition.lead_in == clash.lead_in
   }
 }
@@ -134,13 +140,15 @@ fn passing_answer(gates: [Gate]) -> Size? {
 // Leaves out each gate that the rest clash without, so that only the culprits are shown.
 fn without_bystanders(gates: [Gate]) -> List<Gate> {
   proved require not can_pass(gates)
-  claim not can_pass(result)
+  claim not can_pass(result) and has_none_spare(result)
   claim every gate in result { gates.has(gate) }
 
-  var kept: List<Gate> = gates
-  for gate in gates {
-    others = kept.filter(other => other != gate)
-    if passing_answer(others) is none { kept = others }
+  var kept = List<Gate>()
+  for done, gate in gates {
+    invariant not can_pass(kept + gates[done..])
+    invariant every i in 0..kept.size { can_pass(kept.without(i) + gates[done..]) }
+
+    if passing_answer(copy kept + gates[done + 1..]) is not none { kept.push(gate) }
   }
 
   kept

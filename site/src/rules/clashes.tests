@@ -39,6 +39,11 @@ test "a condition that accepts nothing clashes by itself" {
   expect blamed(with_question([Condition { lead_in: job, answers: [] }]), 7) == [(job, [7])]
 }
 
+test "a condition that's on a question twice is named once" {
+  bank = with_question([only_if(job, 0, 0), only_if(age, 0, 15), only_if(age, 0, 15)])
+  expect blamed(bank, 7) == [(age, [job, 7])]
+}
+
 test "each lead-in that has a clash is named" {
   bank = with_question([only_if(school_job, 0, 0), only_if(job, 1, 1)])
   expect blamed(bank, 7) == [(age, [job, school]), (job, [school_job, 7])]
@@ -56,8 +61,8 @@ test "a clash would be gone without any one of its conditions" (links: List<exam
   bank = examples.tangled_bank(links)
   :blocked(clashes) = judge(bank, bank.size() - 1) else return
   for clash in clashes {
-    for gate in clash.gates {
-      others = clash.gates.filter(other => other != gate)
+    for i in 0..clash.gates.size {
+      others = clash.gates[..i] + clash.gates[i + 1..]
       expect [Size(0), 1, 2].any(answer => others.all(it => it.condition.answers.has(answer)))
     }
   }

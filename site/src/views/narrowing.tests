@@ -64,6 +64,17 @@ test "a condition that clashes marks the question and what follows from it, unti
   expect tab.count(css(".clash")) == 0
 }
 
+test "a condition that repeats the bank's is named once in a clash, and isn't blamed on the designer" {
+  tab = open_tab("/")
+  tab.click("Add Job in term time")
+  tab.click("Main activity")
+  limit_age(tab, 16, 99)
+  tab.click("Close")
+  tab.click("Job in term time")
+  expect tab.texts(css(".lines .only-if")) == ["Only if Age: 16 years or more"]
+  expect tab.texts(css(".needed-for")) == ["Main activity", "Goes to school"]
+}
+
 test "a half-made condition is forgotten when its lead-in changes or its dialog closes" {
   tab = open_weekly_hours()
   tab.type("Add a condition on", "Born abroad")
