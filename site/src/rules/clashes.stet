@@ -39,6 +39,17 @@ spec fn is_to_blame(bank: Bank, at: Size, clash: Clash) -> Bool {
   }
 }
 
+spec fn is_named(clashes: [Clash], gate: Gate) -> Bool {
+  any clash in clashes { clash.gates.has(gate) }
+}
+
+// These answers would reach the question, but for the conditions that are named.
+spec fn passes_the_rest(bank: Bank, at: Size, clashes: [Clash], answers: [Size]) -> Bool {
+  bank.offers(answers) and every gate: Gate {
+    if is_on_the_way(bank, at, gate) { is_named(clashes, gate) or gate.condition.accepts(answers) }
+  }
+}
+
 // Looks for an answer to each question in turn that passes all the conditions about it.
 pub fn judge(bank: Bank, at: Size) -> Verdict {
   require at < bank.size()
@@ -51,15 +62,21 @@ pub fn judge(bank: Bank, at: Size) -> Verdict {
     not clashes.is_empty() and every clash in clashes { is_to_blame(bank, at, clash) }
   }
 
+  // No clash is left out, so nobody mends all that's shown and finds the question still blocked.
+  claim if result is :blocked(clashes) {
+    any answers: List<Size> { passes_the_rest(bank, at, clashes, answers) }
+  }
+
   gates = gates_to(bank, at)
   var example = List<Size>(), clashes = List<Clash>()
   for lead_in in 0..bank.size() {
-    invariant if clashes.is_empty() {
-      example.size == lead_in
-        and (every i, answer in example { answer < bank.questions[i].answer_count() })
-        and every gate in gates {
-          if gate.condition.lead_in < lead_in { gate.condition.accepts(example) }
-        }
+    invariant example.size == lead_in
+    invariant every i, answer in example { answer < bank.questions[i].answer_count() }
+    invariant every clash in clashes { is_to_blame(bank, at, clash) }
+    invariant every gate in gates {
+      if gate.condition.lead_in < lead_in {
+        is_named(clashes, gate) or gate.condition.accepts(example)
+      }
     }
 
     about_it = gates.filter(gate => gate.condition.lead_in == lead_in)
@@ -69,11 +86,12 @@ pub fn judge(bank: Bank, at: Size) -> Verdict {
       prove is_on_the_way(bank, at, gate)
     }
 
-    match passing_answer(about_it) {
-      some(answer) => example.push(answer)
-      none => clashes.push(Clash { lead_in, gates: without_bystanders(about_it) })
-    }
+    (answer, found) = untangle(lead_in, about_it)
+    example.push(answer)
+    clashes.append(found)
   }
+
+  prove passes_the_rest(bank, at, clashes, example)
 
   if clashes.is_empty() {
     prove every other, question in bank.questions {
@@ -135,6 +153,42 @@ fn passing_answer(gates: [Gate]) -> Size? {
 
   first = gates.first() else return 0
   first.condition.answers.first_where(answer => passes(gates, answer))
+}
+
+// Returns the clashes among these gates, which are about one lead-in, and an answer that passes all
+// those that aren't named. Each gate that clashes with those before it is reported and set aside.
+fn untangle(lead_in: Size, gates: [Gate]) -> (Size, List<Clash>) {
+  claim result.0 == 0 or any gate in gates { gate.condition.answers.has(result.0) }
+  claim every gate in gates {
+    is_named(result.1, gate) or gate.condition.answers.has(result.0)
+  }
+
+  claim every clash in result.1 { is_clash_among(lead_in, gates, clash) }
+
+  if passing_answer(gates) is some(answer) { return (answer, []) }
+  var answer: Size = 0, passed = List<Gate>(), clashes = List<Clash>()
+  for done, gate in gates {
+    invariant answer == 0 or any it in gates { it.condition.answers.has(answer) }
+    invariant passes(passed, answer) and every it in passed { gates.has(it) }
+    invariant every it in gates[..done] { is_named(clashes, it) or passed.has(it) }
+    invariant every clash in clashes { is_clash_among(lead_in, gates, clash) }
+
+    if clashes.any(it => it.gates.has(gate)) { continue }
+    together = copy passed + [gate]
+    match passing_answer(together) {
+      some(passing) => (answer, passed) = (passing, together)
+      none => clashes.push(Clash { lead_in, gates: without_bystanders(together) })
+    }
+  }
+
+  (answer, clashes)
+}
+
+spec fn is_clash_among(lead_in: Size, gates: [Gate], clash: Clash) -> Bool {
+  clash.lead_in == lead_in
+    and not can_pass(clash.gates)
+    and has_none_spare(clash.gates)
+    and every gate in clash.gates { gates.has(gate) }
 }
 
 // Leaves out each gate that the rest clash without, so that only the culprits are shown.

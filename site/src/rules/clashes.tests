@@ -1,4 +1,4 @@
-import ./bank { Bank }
+import ./bank { Bank, Question }
 import ./examples { age, job, mode, only_if, school, school_job }
 
 fn blamed(bank: Bank, at: Size) -> List<(Size, List<Size>)> {
@@ -47,6 +47,27 @@ test "a condition that's on a question twice is named once" {
 test "each lead-in that has a clash is named" {
   bank = with_question([only_if(school_job, 0, 0), only_if(job, 1, 1)])
   expect blamed(bank, 7) == [(age, [job, school]), (job, [school_job, 7])]
+}
+
+test "a second clash on one lead-in isn't hidden behind the first" {
+  bank = with_question([only_if(job, 0, 0), only_if(age, 0, 15), only_if(age, 0, 10)])
+  expect blamed(bank, 7) == [(age, [job, 7]), (age, [job, 7])]
+}
+
+test "lifting the last condition of each clash lets someone through" (links: List<examples.Link>) {
+  bank = examples.tangled_bank(links)
+  at = bank.size() - 1
+  :blocked(clashes) = judge(bank, at) else return
+  var mended = Bank()
+  for place, question in bank.questions {
+    conditions = question.conditions.filter(
+      condition => clashes.all(it => it.gates.last() != Gate { question: place, condition })
+    )
+    mended.add(Question { ..question, conditions })
+  }
+
+  everyone = List.filled_by(243, number => examples.tangled_answers(number))
+  expect everyone.any(it => examples.is_asked(mended, it, at))
 }
 
 test "the verdict agrees with trying every way to answer" (links: List<examples.Link>) {

@@ -8,7 +8,7 @@ import ../rules/words
 pub view ClashNotes(at: Size) {
   :blocked(found) = desk.verdicts[at] else return
 
-  for clash in found key clash.lead_in { <ClashNote clash={clash}/> }
+  for i, clash in found key i { <ClashNote clash={clash}/> }
 }
 
 view ClashNote(clash: Clash) {

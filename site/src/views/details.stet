@@ -31,7 +31,7 @@ pub view Details(at: Size) {
       }
     </ul>
     match desk.verdicts[at] {
-      :blocked(found) => for clash in found key clash.lead_in { <ClashDiagram clash={clash}/> }
+      :blocked(found) => for i, clash in found key i { <ClashDiagram clash={clash}/> }
       :open(example) => if desk.survey.reach(at) == 0 { <TooRare at={at} example={example}/> }
     }
     <div class="halves">

@@ -75,6 +75,22 @@ test "a condition that repeats the bank's is named once in a clash, and isn't bl
   expect tab.texts(css(".needed-for")) == ["Main activity", "Goes to school"]
 }
 
+test "two conditions that each clash on one lead-in are both shown" {
+  tab = open_weekly_hours()
+  limit_age(tab, 0, 15)
+  tab.click("Close")
+  tab.click("Add Wants more hours")
+  tab.click("Wants more hours")
+  limit_age(tab, 0, 10)
+  expect tab.texts(css(".needed-for")) == [
+    "Main activity",
+    "Weekly hours (your condition)",
+    "Main activity",
+    "Wants more hours (your condition)",
+  ]
+  expect tab.count(css(".lines li:last-child .clash")) == 2
+}
+
 test "a half-made condition is forgotten when its lead-in changes or its dialog closes" {
   tab = open_weekly_hours()
   tab.type("Add a condition on", "Born abroad")
