@@ -5,6 +5,8 @@
 import ./bank { Bank, Condition }
 import ./routing { needs, passes_all, reaches }
 
+part clashes_lemmas
+
 // A condition on the way to a question, and the question that it stands in front of.
 pub data Gate { question: Size, condition: Condition }
 
@@ -14,7 +16,7 @@ pub data Clash { lead_in: Size, gates: List<Gate> }
 // Either the answers of someone who would be asked, or the reasons why there's no such person.
 pub type Verdict = open(example: List<Size>) | blocked(clashes: List<Clash>)
 
-spec fn is_on_the_way(bank: Bank, at: Size, gate: Gate) -> Bool {
+pub spec fn is_on_the_way(bank: Bank, at: Size, gate: Gate) -> Bool {
   gate.question < bank.size()
     and needs(bank, at, gate.question)
     and bank.questions[gate.question].conditions.has(gate.condition)
@@ -114,6 +116,9 @@ pub fn judge(bank: Bank, at: Size) -> Verdict {
 // Returns every condition on the way to a question, in the order that an interview meets them.
 pub fn gates_to(bank: Bank, at: Size) -> List<Gate> {
   claim every gate: Gate { result.has(gate) == is_on_the_way(bank, at, gate) }
+  claim every later in 0..result.size {
+    every earlier in 0..later { result[earlier].question <= result[later].question }
+  }
 
   way = routing.pull_in(bank, [at])
   var gates = List<Gate>()
@@ -208,16 +213,22 @@ fn without_bystanders(gates: [Gate]) -> List<Gate> {
   kept
 }
 
-proof fn a_clash_stops_everyone(bank: Bank, at: Size, clash: Clash, answers: [Size]) {
-  require at < bank.size() and is_to_blame(bank, at, clash)
-  claim not reaches(bank, answers, at)
-
-  routing.reaching_is_passing_all(bank, answers, at)
-  prove not passes(clash.gates, answers.get(clash.lead_in) else 0)
-}
-
 // Returns the first condition on the way that these answers fail, which is why they skip a
 // question.
 pub fn first_closed_gate(bank: Bank, at: Size, answers: [Size]) -> Gate? {
-  gates_to(bank, at).first_where(gate => not gate.condition.accepts(answers))
+  require at < bank.size()
+  claim (result is none) == reaches(bank, answers, at)
+
+  // A skip is put down to an answer that fails, and that this person really gave.
+  claim if result is some(gate) {
+    is_on_the_way(bank, at, gate)
+      and not gate.condition.accepts(answers)
+      and reaches(bank, answers, gate.condition.lead_in)
+  }
+
+  gates = gates_to(bank, at)
+  proof reaching_is_passing_gates(bank, at, answers)
+  first = gates.find_where(gate => not gate.condition.accepts(answers)) else return none
+  proof the_first_closed_gate_is_met(bank, at, answers, gates, first)
+  gates[first]
 }

@@ -135,12 +135,29 @@ pub fn Survey.added_seconds(self, picks: [Size], candidate: Size) -> Int {
 pub type Outcome = asked | screened_out | left_alone
 
 pub fn Respondent.outcome(self, wanted: [Size], lead_ins: [Size]) -> Outcome {
+  spec is_asked = any at in wanted { @asked.get(at) == true }
+  claim (result == :asked) == is_asked
+  claim (result == :screened_out)
+    == (not is_asked and any at in lead_ins { @asked.get(at) == true })
+
   if wanted.any(at => @asked[at]) { return :asked }
   if lead_ins.any(at => @asked[at]) { :screened_out } else { :left_alone }
 }
 
 // The length of each household's interview, which is its members' interviews one after another.
 pub fn Survey.seconds_by_home(self, picks: [Size], home_count: Size) -> List<Int> {
+  claim result.size == home_count
+  claim every home, seconds in result {
+    seconds == @respondents.sum(it => if it.person.home == home {
+      time_of(@bank, picks, it.person)
+    } else {
+      0
+    })
+  }
+
+  // Nobody's time is lost, or counted in two households.
+  claim result.sum() == @time(picks)
+
   var lengths = List.filled(home_count, 0)
   for i, seconds in @seconds_by_person(picks) { lengths[@respondents[i].person.home] += seconds }
   lengths

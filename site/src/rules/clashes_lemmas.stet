@@ -1,0 +1,52 @@
+part of clashes
+
+proof fn a_clash_stops_everyone(bank: Bank, at: Size, clash: Clash, answers: [Size]) {
+  require at < bank.size() and is_to_blame(bank, at, clash)
+  claim not reaches(bank, answers, at)
+
+  routing.reaching_is_passing_all(bank, answers, at)
+  prove not passes(clash.gates, answers.get(clash.lead_in) else 0)
+}
+
+pub proof fn reaching_is_passing_gates(bank: Bank, at: Size, answers: [Size]) {
+  require at < bank.size()
+  claim reaches(bank, answers, at) == every gate: Gate {
+    if is_on_the_way(bank, at, gate) { gate.condition.accepts(answers) }
+  }
+
+  routing.reaching_is_passing_all(bank, answers, at)
+  prove every other, question in bank.questions {
+    every condition in question.conditions {
+      if needs(bank, at, other) { is_on_the_way(bank, at, Gate { question: other, condition }) }
+    }
+  }
+}
+
+// All the gates on the way to its lead-in come before it, so they've been passed.
+proof fn the_first_closed_gate_is_met(
+  bank: Bank,
+  at: Size,
+  answers: [Size],
+  gates: [Gate],
+  first: Size,
+) {
+  require every gate: Gate { gates.has(gate) == is_on_the_way(bank, at, gate) }
+  require every later in 0..gates.size {
+    every earlier in 0..later { gates[earlier].question <= gates[later].question }
+  }
+
+  require first < gates.size and every i in 0..first { gates[i].condition.accepts(answers) }
+  claim reaches(bank, answers, gates[first].condition.lead_in)
+
+  spec lead_in = gates[first].condition.lead_in
+  prove is_on_the_way(bank, at, gates[first])
+  routing.lead_ins_are_needed(bank, at, gates[first].question)
+  routing.needs_carry_over(bank, at, lead_in)
+  prove every gate: Gate {
+    if is_on_the_way(bank, lead_in, gate) {
+      gates.has(gate) and gate.question < gates[first].question
+    }
+  }
+
+  reaching_is_passing_gates(bank, lead_in, answers)
+}
