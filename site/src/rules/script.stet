@@ -1,23 +1,88 @@
 // Writes a questionnaire out as the script that an interviewer would follow.
-import ./bank { Bank, Condition }
+import ./bank { Bank }
 import ./clashes
-import ./routing
+import ./routing { is_needed, reaches }
 import ./words
 
-pub fn write(bank: Bank, picks: [Size]) -> Text {
-  questionnaire = routing.pull_in(bank, picks)
-  entries = questionnaire.map(at => entry(bank, questionnaire, at, is_picked: picks.has(at)))
-  "A question that was skipped passes no condition.\n\n{entries.join("\n")}"
+// One ASK IF line. It names an entry by its place in the script, and not in the bank.
+data AskIf { entry: Size, answers: List<Size> }
+
+data Entry { question: Size, ask_if: List<AskIf> }
+
+// What an interviewer does, who has only the script: they put an entry to someone if, for each of
+// its lines, they've already put the entry that it names and got one of its answers.
+spec fn is_put(script: [Entry], answers: [Size], place: Size) -> Bool {
+  decreases place
+
+  place < script.size and every line in script[place].ask_if {
+    line.entry < place
+      and is_put(script, answers, line.entry)
+      and answers.get(script[line.entry].question) is some(answer)
+      and line.answers.has(answer)
+  }
 }
 
-fn entry(bank: Bank, questionnaire: [Size], at: Size, is_picked: Bool = true) -> Text {
+fn entries(bank: Bank, picks: [Size]) -> List<Entry> {
+  claim result.map(it => it.question) == bank.places().filter(at => is_needed(bank, picks, at))
+
+  // The interviewer asks just the people who are counted, whatever they answer.
+  claim every answers: List<Size> {
+    every place, entry in result {
+      is_put(result, answers, place) == reaches(bank, answers, entry.question)
+    }
+  }
+
+  questionnaire = routing.pull_in(bank, picks)
+  script = questionnaire.map(at => entry_for(bank, questionnaire, at))
+  prove every later in 0..questionnaire.size {
+    every earlier in 0..later { questionnaire[earlier] < questionnaire[later] }
+  }
+
+  prove every place, entry in script {
+    entry.question == questionnaire[place] and is_entry_for(bank, questionnaire, entry)
+  }
+
+  prove is_renumbering(bank, questionnaire, script)
+  prove every answers: List<Size> {
+    every place, entry in script {
+      is_put(script, answers, place) == reaches(bank, answers, entry.question)
+    }
+  } by {
+    following_is_reaching(bank, questionnaire, script, answers, place)
+  }
+
+  script
+}
+
+fn entry_for(bank: Bank, questionnaire: [Size], at: Size) -> Entry {
+  claim result.question == at and is_entry_for(bank, questionnaire, result)
+
+  ask_if = bank.questions[at].conditions.map(condition => AskIf {
+    entry: questionnaire.find(condition.lead_in) else panic("every lead-in is pulled in"),
+    answers: condition.answers,
+  })
+
+  Entry { question: at, ask_if }
+}
+
+pub fn write(bank: Bank, picks: [Size]) -> Text {
+  script = entries(bank, picks)
+  var text = "A question that was skipped passes no condition.\n"
+  for place, entry in script {
+    text.add("\n{written(bank, script, place, is_picked: picks.has(entry.question))}")
+  }
+
+  text
+}
+
+fn written(bank: Bank, script: [Entry], place: Size, is_picked: Bool = true) -> Text {
+  at = script[place].question
   question = bank.questions[at]
-  conditions = question.conditions.map(it => condition(bank, questionnaire, it))
-  var text =
-    "{number(questionnaire, at)}. {question.title}{if is_picked { "" } else { " (lead-in)" }}\n"
-  text.add(
-    if conditions.is_empty() { "ASK ALL\n" } else { "ASK IF {conditions.join("\nAND IF ")}\n" }
+  lines = script[place].ask_if.map(
+    it => "{number(it.entry)} is {words.answers(bank.questions[script[it.entry].question], it.answers)}"
   )
+  var text = "{number(place)}. {question.title}{if is_picked { "" } else { " (lead-in)" }}\n"
+  text.add(if lines.is_empty() { "ASK ALL\n" } else { "ASK IF {lines.join("\nAND IF ")}\n" })
   if clashes.judge(bank, at) is :blocked(found) {
     for clash in found {
       text.add("NOBODY COULD REACH THIS. {words.clash(bank, clash)}\n")
@@ -33,10 +98,40 @@ fn entry(bank: Bank, questionnaire: [Size], at: Size, is_picked: Bool = true) ->
   text
 }
 
-fn condition(bank: Bank, questionnaire: [Size], rule: Condition) -> Text {
-  "{number(questionnaire, rule.lead_in)} is {words.answers(bank.questions[rule.lead_in], rule.answers)}"
+fn number(place: Size) -> Text { "Q{place + 1}" }
+
+// Its lines are its question's conditions, with each lead-in given by its place in the
+// questionnaire.
+spec fn is_entry_for(bank: Bank, questionnaire: [Size], entry: Entry) -> Bool {
+  question = bank.questions.get(entry.question) else return false
+  entry.ask_if.size == question.conditions.size and every i, line in entry.ask_if {
+    questionnaire.get(line.entry) == question.conditions[i].lead_in
+      and line.answers == question.conditions[i].answers
+  }
 }
 
-fn number(questionnaire: [Size], at: Size) -> Text {
-  "Q{1 + (questionnaire.find(at) else panic("every lead-in is pulled in"))}"
+spec fn is_renumbering(bank: Bank, questionnaire: [Size], script: [Entry]) -> Bool {
+  script.size == questionnaire.size and every place, entry in script {
+    entry.question == questionnaire[place]
+      and is_entry_for(bank, questionnaire, entry)
+      and every line in entry.ask_if { line.entry < place }
+  }
+}
+
+proof fn following_is_reaching(
+  bank: Bank,
+  questionnaire: [Size],
+  script: [Entry],
+  answers: [Size],
+  place: Size,
+) {
+  require is_renumbering(bank, questionnaire, script) and place < script.size
+  claim is_put(script, answers, place) == reaches(bank, answers, script[place].question)
+  decreases place
+
+  prove every line in script[place].ask_if {
+    is_put(script, answers, line.entry) == reaches(bank, answers, script[line.entry].question)
+  } by {
+    following_is_reaching(bank, questionnaire, script, answers, line.entry)
+  }
 }

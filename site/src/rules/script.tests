@@ -1,4 +1,6 @@
+import ./bank { Condition }
 import ./examples { hours, school_job }
+import ./interviewer
 
 test "conditions name questions by their numbers in the script, and not in the bank" {
   expect write(examples.small_bank(), [school_job, hours]) == """
@@ -35,4 +37,32 @@ test "conditions name questions by their numbers in the script, and not in the b
       [ ] No
 
     """
+}
+
+test "an interviewer who follows the text asks just those who reach each question" (
+  links: List<examples.Link>,
+  chosen: List<u8>,
+) {
+  bank = examples.tangled_bank(links)
+  picks: List<Size> = chosen.map(it => Size(it) % examples.tangled_size)
+  script = interviewer.read(write(bank, picks))
+  for number in 0..243 {
+    answers = examples.tangled_answers(Size(number))
+    expect interviewer.interview(script, bank, answers)
+      == routing.pull_in(bank, picks).filter(at => examples.is_asked(bank, answers, at))
+  }
+}
+
+test "every condition on a number is worded so that just its answers pass" {
+  numbers: List<Size> = [0, 1, 2, 3, 4]
+  for bits in 0..32 {
+    accepted = numbers.filter(number => (bits >> number) & 1 == 1)
+    for answers in [accepted, accepted.reversed(), accepted + accepted] {
+      var bank = Bank()
+      bank.add(examples.question("PETS", 4, :number(4, "pets"), []))
+      bank.add(examples.question("VET", 4, :choices(["A"]), [Condition { lead_in: 0, answers }]))
+      script = interviewer.read(write(bank, [1]))
+      expect numbers.filter(it => interviewer.interview(script, bank, [it, 0]).has(1)) == accepted
+    }
+  }
 }
