@@ -25,8 +25,8 @@ test "every result's figures agree with interviewing each person in turn" {
   for row, title in tab.texts(css(titles)) {
     at = bank.questions.find_where(it => it.title == title) else panic("it's in the bank")
     shown = added[row].to_float() else panic("it's a number")
-    expect (shown - F64(plain.seconds(people, [at]).sum()) / 6000.0).abs() < 0.00501
-    expect reach[row] == "{plain.reach(people, at)}"
+    expect (shown - F64(plain.Tray { picks: [at] }.seconds(people).sum()) / 6000.0).abs() < 0.00501
+    expect reach[row].to_int() == plain.Tray {}.reach(people, at)
   }
 }
 

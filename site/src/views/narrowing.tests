@@ -40,7 +40,8 @@ test "a range includes both its ends, and a second one replaces the first" {
   limit_age(tab, 50, 99)
   limit_age(tab, 30, 45)
   in_range = library.people().filter(it => 30 <= it.answers[library.age] <= 45)
-  expect reach(tab) == "{plain.reach(in_range, plain.place_of("HOURS"))}"
+  expected = plain.Tray {}.reach(in_range, plain.place_of("HOURS"))
+  expect reach(tab) == "{expected}"
   expect tab.texts(css(".own-condition span")) == ["Only if Age: 30 to 45 years"]
 }
 

@@ -24,10 +24,9 @@ test "the tray names the longest interview, and counts those over budget" {
   tab = open_tab("/")
   tab.click("Add Wellbeing scale")
   tab.click("Add Occupation")
-  picks = ["WELLBEING", "OCCUPATION"].map(code => plain.place_of(code))
+  tray = plain.Tray { picks: ["WELLBEING", "OCCUPATION"].map(code => plain.place_of(code)) }
   people = library.people()
-  lengths =
-    List.filled_by(100, home => plain.seconds(people.filter(it => it.home == home), picks).sum())
+  lengths = List.filled_by(100, home => tray.seconds(people.filter(it => it.home == home)).sum())
 
   // At most, three working adults each hear 4 + 18 + 48 + 75 s.
   number = (lengths.find(435) else panic("some household has three workers")) + 1

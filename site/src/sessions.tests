@@ -1,0 +1,279 @@
+// Takes the same steps on the page and on the plain model, and compares all that the page shows.
+import random { Rng }
+import test_tabs { BrowserTab, css, open_tab, wait }
+import ./data/library
+import ./plain { Own, Tray }
+import ./rules/bank { Condition }
+import ./rules/interviewer
+import ./rules/survey { Person }
+import ./rules/words
+
+with test_tabs
+
+// These are few and closely linked, so that random steps often meet.
+table Subject | code: Str {
+  age         | "AGE"
+  born        | "BORN"
+  activity    | "ACTIVITY"
+  hours       | "HOURS"
+  more_hours  | "MOREHOURS"
+  place       | "PLACE"
+  mode        | "MODE"
+  school      | "SCHOOL"
+  term_job    | "TERMJOB"
+}
+
+fn Subject.at(self) -> Size { plain.place_of(@code) }
+
+// The later of narrow's subjects gets a condition on the earlier, from one answer to the other.
+type Step =
+  | toggle(Subject)
+  | narrow(Subject, Subject, u8, u8)
+  | drop(u8)
+  | undo
+  | redo
+  | start_over
+  | reload
+
+data Model { tray: Tray = Tray {}, past: List<Tray> = [], future: List<Tray> = [] }
+
+fn Model.change_to(edit self, tray: Tray) {
+  if tray == @tray { return }
+  @past.push(replace(edit @tray, tray))
+  @future.clear()
+}
+
+fn inspect(tab: BrowserTab, tray: Tray, at: Size) {
+  tab.click(
+    if tray.way_to(tray.picks).has(at) {
+      css(".lines .title", text: plain.title(at))
+    } else {
+      library.file.bank.questions[at].wording
+    }
+  )
+}
+
+fn take_step(tab: BrowserTab, edit model: Model, step: Step) {
+  tray = copy model.tray
+  match step {
+    :toggle(subject) => {
+      at = subject.at()
+      inspect(tab, tray, at)
+      tab.click(css(".details footer button"))
+      picks = if tray.picks.has(at) { tray.picks.filter(it => it != at) } else { tray.picks + [at] }
+      model.change_to(Tray { ..tray, picks })
+    }
+    :narrow(one, other, from, to) => {
+      (lead_in, at) = (min(one.at(), other.at()), max(one.at(), other.at()))
+      if lead_in == at { return }
+      inspect(tab, tray, at)
+      added = Own { question: at, condition: enter_condition(tab, lead_in, from, to) }
+      tab.click("Close")
+      kept = tray.own.filter(it => (it.question, it.condition.lead_in) != (at, lead_in))
+      model.change_to(Tray { ..tray, own: kept + [added] })
+    }
+    :drop(number) => {
+      if tray.own.is_empty() { return }
+      own = tray.own[number % tray.own.size]
+      inspect(tab, tray, own.question)
+      tab.click("Drop the condition on {plain.title(own.condition.lead_in)}")
+      tab.click("Close")
+      model.change_to(Tray { ..tray, own: tray.own.filter(it => it != own) })
+    }
+    :undo => if model.past.pop() is some(earlier) {
+      tab.click("Undo")
+      model.future.push(replace(edit model.tray, earlier))
+    }
+    :redo => if model.future.pop() is some(later) {
+      tab.click("Redo")
+      model.past.push(replace(edit model.tray, later))
+    }
+    :start_over => if tray != Tray {} {
+      tab.click("Start over")
+      model.change_to(Tray {})
+    }
+    :reload => {
+      tab.reload()
+      model = Model { tray }
+    }
+  }
+
+  look_away(tab)
+}
+
+// The street shows whatever has the pointer or the focus, and a quick second press would be taken
+// for half of a double press.
+fn look_away(tab: BrowserTab) {
+  tab.hover(css("h1"))
+  tab.focus("Search the bank")
+  wait(1s)
+}
+
+fn enter_condition(tab: BrowserTab, lead_in: Size, from: u8, to: u8) -> Condition {
+  question = library.file.bank.questions[lead_in]
+  ends = [from, to].map(it => Size(it % question.answer_count())).sorted()
+  answers = List.filled_by(ends[1] + 1 - ends[0], step => Size(ends[0] + step))
+  tab.type("Add a condition on", question.title)
+  match question.scale {
+    :choices(labels) => for answer in answers { tab.click(labels[answer]) }
+    :number(..) => {
+      tab.type("Minimum", "{ends[0]}")
+      tab.type("Maximum", "{ends[1]}")
+    }
+  }
+
+  tab.click("Ask only these people")
+  Condition { lead_in, answers }
+}
+
+fn compare_tray(tab: BrowserTab, model: Model, people: [Person]) {
+  tray = model.tray
+  way = tray.way_to(tray.picks)
+  expect tab.texts(css(".lines .title")) == way.map(plain.title)
+  expect tab.texts(css(".picked .title")) == tray.picks.sorted().map(plain.title)
+  expect tab.texts(css(".lines small")).map(it => Text(it.cut_text(" · ").0))
+    == way.map(at => "Asked of {tray.reach(people, at)}")
+  expect tab.texts(css(".lines .cost")) == way.map(
+    at => plain.minutes(tray.reach(people, at) * library.file.bank.questions[at].seconds)
+  )
+  expect tab.texts(css(".lines li:has(.clash) .title"))
+    == way.filter(at => tray.blocks(at)).map(plain.title)
+  expect tab.count(css(".lines .only-if")) == tray.own.count(it => way.has(it.question))
+  expect tab.texts(css(".headline b")) == [plain.minutes(tray.seconds(people).sum())]
+  expect tab.is_disabled("Undo") == model.past.is_empty()
+  expect tab.is_disabled("Redo") == model.future.is_empty()
+}
+
+fn compare_results(tab: BrowserTab, tray: Tray, people: [Person]) {
+  (way, total) = (tray.way_to(tray.picks), tray.seconds(people).sum())
+  rows = library.file.bank.places()
+    .filter(at => not way.has(at))
+    .map(at => Row {
+      at,
+      added: Tray { ..tray, picks: tray.picks + [at] }.seconds(people).sum() - total,
+      reach: tray.reach(people, at),
+    })
+    .sorted_by(row => (row.reach == 0, row.added, -row.reach))
+
+  expect tab.texts(css(".results .way .own")) == rows.map(row => plain.title(row.at))
+  expect tab.texts(css(".added")) == rows.map(row => "+{plain.minutes(row.added)}")
+  expect tab.texts(css(".reach")) == rows.map(row => "{row.reach}")
+  expect tab.texts(css(".results .question:has(.clash) .way .own"))
+    == rows.filter(row => tray.blocks(row.at)).map(row => plain.title(row.at))
+}
+
+data Row { at: Size, added: Int, reach: Int }
+
+fn compare_funnel(tab: BrowserTab, tray: Tray, people: [Person], at: Size) {
+  var left: List<Person> = people, counts: List<Text> = ["{people.size}"]
+  for condition in tray.conditions_on_the_way(at) {
+    left.retain(person => condition.answers.has(person.answers[condition.lead_in]))
+    counts.push("{left.size}")
+  }
+
+  inspect(tab, tray, at)
+  expect tab.texts(css(".funnel b")) == counts and left.size == tray.reach(people, at)
+  tab.click("Close")
+}
+
+fn compare_street(tab: BrowserTab, tray: Tray, people: [Person], home: Size) {
+  way = tray.way_to(tray.picks)
+  look_away(tab)
+  expect tab.count(css(".person.asked"))
+    == people.count(person => tray.picks.any(at => tray.asks(person, at)))
+
+  members = people.filter(it => it.home == home)
+  seconds = tray.seconds(members)
+  tab.click("Visit number {home + 1}")
+  expect tab.is_visible("Your tray takes {words.duration(seconds.sum())} here.")
+  expect tab.texts(css(".members .length")) == seconds.map(words.duration)
+  expect tab.texts(css(".members .skipped del"))
+    == members.flat_map(person => way.filter(at => not tray.asks(person, at)).map(plain.title))
+  expect tab.count(css(".members .heard")) == way.sum(at => tray.reach(members, at))
+  tab.click("Close")
+}
+
+fn compare_script(tab: BrowserTab, tray: Tray, people: [Person]) {
+  way = tray.way_to(tray.picks)
+  tab.click("Download the questionnaire")
+  text = tab.downloads().last()?.text() else panic("there's a download")
+  expect text.contains("It takes {plain.minutes(tray.seconds(people).sum())} min")
+  script = interviewer.read(text)
+  expect people.map(person => interviewer.interview(script, library.file.bank, person.answers))
+    == people.map(person => way.filter(at => tray.asks(person, at)))
+}
+
+fn play(steps: [Step], home: Size) {
+  (tab, people) = (open_tab("/"), library.people())
+  var model = Model {}
+  for step in steps {
+    take_step(tab, edit model, step)
+    compare_tray(tab, model, people)
+  }
+
+  tray = model.tray
+  compare_results(tab, tray, people)
+  if tray.own.last() is some(own) { compare_funnel(tab, tray, people, own.question) }
+  if tray.picks.is_empty() { return }
+  compare_street(tab, tray, people, home)
+  compare_script(tab, tray, people)
+}
+
+test "the page agrees with the plain model when the designer's conditions build on each other" {
+  set_time_limit(120s)
+  play(
+    [
+      :toggle(:mode),
+      :toggle(:more_hours),
+      :narrow(:activity, :age, 25, 47),
+      :narrow(:place, :born, 1, 1),
+      :narrow(:mode, :hours, 30, 80),
+      :reload,
+      :narrow(:school, :born, 0, 0),
+      :narrow(:mode, :activity, 1, 1),
+    ],
+    66,
+  )
+}
+
+test "the page agrees with the plain model through clashes, drops and undoing" {
+  set_time_limit(120s)
+  play(
+    [
+      :toggle(:mode),
+      :narrow(:place, :activity, 2, 4),
+      :narrow(:place, :age, 30, 60),
+      :narrow(:hours, :age, 0, 15),
+      :toggle(:activity),
+      :drop(0),
+      :start_over,
+      :undo,
+      :undo,
+      :redo,
+      :narrow(:place, :age, 46, 99),
+      :toggle(:activity),
+    ],
+    66,
+  )
+}
+
+fn draw_step(edit rng: Rng) -> Step {
+  [one, other] = rng.sample(Subject.all, 2) else panic("there are two")
+  match rng.below(16) {
+    0..4 => :toggle(one)
+    4..10 => :narrow(one, other, u8(rng.below(100)), u8(rng.below(100)))
+    10 => :drop(u8(rng.below(100)))
+    11 | 12 => :undo
+    13 => :redo
+    14 => :start_over
+    else => :reload
+  }
+}
+
+// A session takes seconds, which is too long for the 200 that a test with parameters would get.
+test "the page agrees with the plain model after random steps" {
+  set_time_limit(240s)
+  var rng = random.new(each(0..6))
+  steps = List.filled_by(14, _ => draw_step(edit rng))
+  play(steps, Size(rng.below(100)))
+}
