@@ -12,6 +12,7 @@ pub fn read(text: Str) -> BankFile {
     lines = paragraph.lines().map(line => line.trim()).filter(line => not line.starts_with("#"))
     first_line = lines.first() else continue
     if first_line.strip_prefix("== ") is some(heading) {
+      if lines.size > 1 { fail BadEntry { first_line } }
       topic = heading
       continue
     }

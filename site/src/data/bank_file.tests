@@ -48,3 +48,18 @@ test "a mistake is refused, with the question that it's in" {
   expect read(with_lines("")) fails BadEntry { .. }
   expect read("{start}\n\nAGE 5s Again\n  ask: Why?\n  choose: A") fails BadEntry { .. }
 }
+
+test "a question that can't be read is refused, and not left out" {
+  for entry in [
+    "NEW\n  ask: Why?\n  choose: A",
+    "NEW 5 New\n  ask: Why?\n  choose: A",
+    "NEW 0s New\n  ask: Why?\n  choose: A",
+    "NEW 5s New\n  choose: A",
+    "NEW 5s New\n  ask: Why?\n  number: 9 years",
+    "NEW 5s New\n  ask: Why?\n  choose: A\n  if: AGE",
+    "NEW 5s New\n  ask: Why?\n  choose: A\n  if: AGE 4",
+    "== More\nNEW 5s New\n  ask: Why?\n  choose: A",
+  ] {
+    expect read("{start}\n\n{entry}") fails BadEntry { .. }
+  }
+}
