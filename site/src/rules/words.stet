@@ -5,9 +5,18 @@ import ./clashes { Clash }
 // Shows a time for the whole sample as the minutes for an average household. Some time is never
 // shown as none.
 pub fn minutes(seconds: Int, households: Int) -> Text {
-  hundredths = (seconds * 100 + households * 30) / (households * 60)
+  hundredths = hundredths_each(seconds, households)
   if hundredths == 0 and seconds > 0 { return "<0.01" }
   "{hundredths / 100}.{(hundredths % 100).zero_pad(2)}"
+}
+
+// Rounds to the nearest hundredth of a minute for each household.
+fn hundredths_each(seconds: Int, households: Int) -> Int {
+  claim if seconds >= 0 and households > 0 {
+    (result * 60 * households - seconds * 100).abs() <= 30 * households
+  }
+
+  (seconds * 100 + households * 30) / (households * 60)
 }
 
 pub fn duration(seconds: Int) -> Text {
