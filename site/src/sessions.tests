@@ -156,6 +156,8 @@ fn compare_results(tab: BrowserTab, tray: Tray, people: [Person]) {
     .sorted_by(row => (row.reach == 0, row.added, -row.reach))
 
   expect tab.texts(css(".results .way .own")) == rows.map(row => plain.title(row.at))
+  expect tab.texts(css(".results .way li"))
+    == rows.flat_map(row => tray.way_to([row.at]).map(plain.title))
   expect tab.texts(css(".added")) == rows.map(row => "+{plain.minutes(row.added)}")
   expect tab.texts(css(".reach")) == rows.map(row => "{row.reach}")
   expect tab.texts(css(".results .question:has(.clash) .way .own"))
@@ -164,7 +166,7 @@ fn compare_results(tab: BrowserTab, tray: Tray, people: [Person]) {
 
 data Row { at: Size, added: Int, reach: Int }
 
-fn compare_funnel(tab: BrowserTab, tray: Tray, people: [Person], at: Size) {
+fn compare_details(tab: BrowserTab, tray: Tray, people: [Person], at: Size) {
   var left: List<Person> = people, counts: List<Text> = ["{people.size}"]
   for condition in tray.conditions_on_the_way(at) {
     left.retain(person => condition.answers.has(person.answers[condition.lead_in]))
@@ -173,6 +175,14 @@ fn compare_funnel(tab: BrowserTab, tray: Tray, people: [Person], at: Size) {
 
   inspect(tab, tray, at)
   expect tab.texts(css(".funnel b")) == counts and left.size == tray.reach(people, at)
+  expect tab.texts(css(".costs small")).map(it => it.cut(' ').0.to_int() else -1)
+    == tray.way_to([at]).map(step => tray.reach(people, step))
+
+  // That's all that it takes if it's in the tray, and otherwise what it would add.
+  others: List<Size> = if tray.way_to(tray.picks).has(at) { [] } else { tray.picks }
+  seconds = Tray { ..tray, picks: others + [at] }.seconds(people).sum()
+    - Tray { ..tray, picks: others }.seconds(people).sum()
+  expect tab.texts(css(".sum b")) == ["{plain.minutes(seconds)} min"]
   tab.click("Close")
 }
 
@@ -213,7 +223,7 @@ fn play(steps: [Step], home: Size) {
 
   tray = model.tray
   compare_results(tab, tray, people)
-  if tray.own.last() is some(own) { compare_funnel(tab, tray, people, own.question) }
+  for at in Set.of(tray.own.map(it => it.question)) { compare_details(tab, tray, people, at) }
   if tray.picks.is_empty() { return }
   compare_street(tab, tray, people, home)
   compare_script(tab, tray, people)
