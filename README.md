@@ -34,7 +34,11 @@ only been tried in Chromium. The 73 questions, their timings and the 240 people 
   They can still be added, and then their lead-ins take time.
 - "Nobody could reach this" goes by the skip conditions alone. The page doesn't know that a retired
   17-year-old is unlikely. A question that's only too rare for the sample says that instead.
-- A condition of your own also narrows the questions that follow from that one.
+- A condition of your own also narrows the questions that follow from that one. A saved pick or
+  condition that no longer fits the bank is left out.
+- One lead-in can have several clashes. Each condition that can't be met along with the earlier ones
+  gets a clash of its own, and is the last that it names. If you lift an earlier one instead, another
+  clash may take its place.
 
 ## The rules, and how they're checked
 
@@ -43,21 +47,40 @@ are about calls that return.
 
 | Rule | Claimed by |
 |-|-|
+| A bank takes a question just when it has answers, a new code, and conditions that look back to answers that are offered. | `Bank`, `Bank.add` |
+| Adding or removing a pick or a condition changes nothing else in the tray, except that a new condition replaces yours on the same question and lead-in. | `Draft.pick`, `unpick`, `narrow`, `widen` |
+| The picks that are priced are just the saved ones that the bank has, each once. | `Draft.picks_in` |
+| Each question keeps all its conditions, and gains just those of yours that fit. They never get anyone asked a question that they'd have skipped. A range includes both its ends. | `draft.narrowed`, `Filter.new`, `Condition.between` |
 | The questionnaire has the picks and the lead-ins that they need, and nothing else. Each comes once, after its lead-ins. | `routing.pull_in` |
 | A shared lead-in is counted once for each person who hears it: the total is the sum, over people, of the questions that each is asked. | `Survey.total_seconds` |
+| A household's time is the sum of its members', and the households add up to the total. | `Survey.seconds_by_home` |
 | A question's added time is the total with it, less the total without. It's never negative, and it's zero for one that's already pulled in. | `Survey.added_seconds` |
+| Minutes are rounded to the nearest hundredth. | `words.hundredths_each` |
 | A reach count is the number of sample people who pass every condition on the way. | `Survey.reach` |
-| A question is judged out of reach just when no answers at all would reach it. The conditions that are blamed are on its way, and no answer passes them together. | `clashes.judge` |
-| The results are the questions that were found, less those in the questionnaire. They have their true time and reach, and are in the chosen order. | `ranking.rank` |
+| The funnel has just the conditions on the way. Each count is of those who pass all so far, and the last is the reach. | `funnel.stages` |
+| A visit finds a reason to skip just when the person isn't counted as asked. The reason is an answer that fails, to a lead-in that they were asked. | `clashes.first_closed_gate` |
+| A question is judged out of reach just when no answers at all would reach it. | `clashes.judge` |
+| The conditions in a clash are on the question's way, no answer passes them together, and none is spare. If all that are named were lifted, someone could reach the question. | `clashes.judge` |
+| The results are the questions that were found, less those in the questionnaire. They have their true time and reach, and are in the chosen order. Time per answer is compared in whole milliseconds. | `ranking.rank` |
+| The script has the questionnaire's questions, and following its numbered conditions asks each of just the people who reach it. | `script.entries` |
 
-These are **only tested**:
+The proofs stop at values. They don't cover which values desk.stet and the views pass to these
+functions, or how the answers are worded and drawn. So these are **only tested**:
 
-- That a clash names no more conditions than it needs.
+- That the page shows the figures for your tray. Page tests read its figures, lists, bars and street
+  back, and compare them with sums done by hand or with a plain model that interviews each person in
+  turn. In sessions.tests, the model follows the page through picks, conditions of your own, undo
+  and reloads.
+- The script's words. An interviewer in the tests has only the downloaded text, and has to ask the
+  same people as the model.
+- The words for conditions, clashes and times, and the figures that a view works out for itself,
+  such as what's left of the budget or what sharing saves.
+- Saving the tray in the browser, sharing it between tabs, and undo.
 - Finding questions by words, reading the bank's file and making up the sample.
-- Turning the saved tray into picks and conditions, and undo.
-- Each household's time, the funnel, the reason for a skip, rounding to minutes and the script.
-- All that the page draws. Page tests read its figures, lists, bars and street back, and compare
-  them with sums done by hand or with a plain model that interviews each person in turn.
+
+These are **checked at run time**: that a saved tray has the right shape and a budget of 1 to 20,
+or else it starts empty; that a view only asks about questions that the bank has; and that a
+condition from the form fits the bank.
 
 ## The code
 

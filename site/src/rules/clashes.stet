@@ -74,7 +74,6 @@ pub fn judge(bank: Bank, at: Size) -> Verdict {
   for lead_in in 0..bank.size() {
     invariant example.size == lead_in
     invariant every i, answer in example { answer < bank.questions[i].answer_count() }
-    invariant every clash in clashes { is_to_blame(bank, at, clash) }
     invariant every gate in gates {
       if gate.condition.lead_in < lead_in {
         is_named(clashes, gate) or gate.condition.accepts(example)
@@ -176,7 +175,6 @@ fn untangle(lead_in: Size, gates: [Gate]) -> (Size, List<Clash>) {
     invariant answer == 0 or any it in gates { it.condition.answers.has(answer) }
     invariant passes(passed, answer) and every it in passed { gates.has(it) }
     invariant every it in gates[..done] { is_named(clashes, it) or passed.has(it) }
-    invariant every clash in clashes { is_clash_among(lead_in, gates, clash) }
 
     if clashes.any(it => it.gates.has(gate)) { continue }
     together = copy passed + [gate]

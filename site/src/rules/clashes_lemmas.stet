@@ -22,7 +22,7 @@ pub proof fn reaching_is_passing_gates(bank: Bank, at: Size, answers: [Size]) {
   }
 }
 
-// All the gates on the way to its lead-in come before it, so they've been passed.
+// Whoever passes all the gates before this one is asked its lead-in.
 proof fn the_first_closed_gate_is_met(
   bank: Bank,
   at: Size,
@@ -39,14 +39,9 @@ proof fn the_first_closed_gate_is_met(
   claim reaches(bank, answers, gates[first].condition.lead_in)
 
   spec lead_in = gates[first].condition.lead_in
-  prove is_on_the_way(bank, at, gates[first])
   routing.lead_ins_are_needed(bank, at, gates[first].question)
   routing.needs_carry_over(bank, at, lead_in)
-  prove every gate: Gate {
-    if is_on_the_way(bank, lead_in, gate) {
-      gates.has(gate) and gate.question < gates[first].question
-    }
-  }
 
+  // The lead-in's own gates are in the list, and come before this one.
   reaching_is_passing_gates(bank, lead_in, answers)
 }

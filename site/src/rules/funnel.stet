@@ -54,15 +54,11 @@ pub fn stages(survey: Survey, at: Size) -> List<Stage> {
   found
 }
 
+// Sifting those who are left by the next gate is the same as sifting everyone by all so far.
 proof fn one_more_gate(everyone: [List<Size>], gates: [Gate], done: Size) {
   require done < gates.size
   claim everyone
       .filter(answers => gets_through(gates[..done], answers))
       .filter(answers => gates[done].condition.accepts(answers))
     == everyone.filter(answers => gets_through(gates[..=done], answers))
-
-  prove every answers in everyone {
-    gets_through(gates[..=done], answers)
-      == (gets_through(gates[..done], answers) and gates[done].condition.accepts(answers))
-  }
 }

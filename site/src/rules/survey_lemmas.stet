@@ -6,6 +6,7 @@ proof fn time_grows_by_what_is_new(survey: Survey, picks: [Size], candidate: Siz
       + survey.bank.places()
         .sum(at => if is_new(survey.bank, picks, candidate, at) { survey.own_time(at) } else { 0 })
 
+  // Both totals are taken question by question, so that they can be compared.
   time_by_question(survey, picks)
   time_by_question(survey, picks + [candidate])
 
