@@ -124,6 +124,27 @@ test "two tabs share the tray, and neither can undo the other's work" {
   expect second.texts(css(".picked .title")) == ["Way of getting to work", "General health"]
 }
 
+// A tab that's frozen, or is in the back/forward cache, doesn't hear what the others save.
+test "a tab that has been asleep doesn't save over what was added meanwhile" {
+  tab = open_tab("/")
+  tab.click("Add Weekly hours")
+  tab.store(:local, "draft", `{"picks":["HOURS","RENT"],"budget_minutes":12}`, is_heard: false)
+  tab.click("Add General health")
+  tab.reload()
+  expect tab.texts(css(".picked .title")) == ["Weekly hours", "General health", "Rent"]
+  expect tab.value("Budget") == "12"
+}
+
+test "starting over can still be undone after another tab has moved the budget" {
+  first = open_with_two_picks()
+  second = open_tab("/")
+  first.click("Start over")
+  second.type("Budget", "9")
+  expect first.is_enabled("Undo")
+  first.click("Undo")
+  expect total(second) == "1.42" and second.value("Budget") == "9"
+}
+
 test "a saved tray that's damaged or out of date doesn't stop the page" {
   tab = open_tab("/")
   tab.store(:local, "draft", `{"picks":["GONE","AGE","AGE"]}`)
