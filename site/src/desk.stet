@@ -13,10 +13,18 @@ import ./rules/survey { Survey }
 import ./rules/words
 
 var people = library.people()
-pub var history = undo.History<Draft>.new()
 
-// Undo would erase another tab's work, so the history is dropped when that arrives.
-live saved = storage.slot("draft", Draft {}, on.outside_change: @history.clear())
+// Another tab may have saved without this one hearing, so every write goes through `saved.change`,
+// which starts from the newest draft.
+live saved = storage.slot("draft", Draft {})
+
+// The history leads back from the draft as this tab last left it. Once another tab has changed that
+// tray, Undo would erase its work.
+var history = undo.History<Draft>.new()
+var as_left = Draft {}
+live is_as_left = @saved.value.has_tray_of(@as_left)
+pub live can_undo = @is_as_left and @history.can_undo()
+pub live can_redo = @is_as_left and @history.can_redo()
 
 // This stands between the draft and the bank, so that a new pick doesn't send everyone through
 // again.
@@ -89,27 +97,38 @@ pub fn start_over() { change(it => it = Draft { ..it, picks: [], filters: [] }) 
 pub fn set_budget(budget: Budget) { @saved.change(it => it.budget_minutes = budget) }
 
 pub fn undo_step() {
-  var draft = copy @saved.value
-  if @history.undo(edit draft) { save(draft) }
+  var draft = copy @as_left
+  if @history.undo(edit draft) { restore(draft) }
 }
 
 pub fn redo_step() {
-  var draft = copy @saved.value
-  if @history.redo(edit draft) { save(draft) }
+  var draft = copy @as_left
+  if @history.redo(edit draft) { restore(draft) }
 }
 
 fn code_of(at: Size) -> Text { library.file.bank.questions[at].code }
 
-fn change(make_change: fn(edit Draft)) {
-  var draft = copy @saved.value
-  @history.change(edit draft, make_change)
-  save(draft)
+fn change(make_change: pure fn(edit Draft)) {
+  (before, after) = @saved.change(it => {
+    found = copy it
+    make_change(edit it)
+    (found, copy it)
+  })
+
+  if not before.has_tray_of(@as_left) { @history.clear() }
+  if before != after { @history.record(before) }
+  leave_as(after)
 }
 
-fn save(draft: Draft) {
+fn restore(draft: Draft) {
+  expected = copy @as_left
+  if @saved.change(it => it.swap_tray(expected, draft)) { leave_as(draft) } else { @history.clear() }
+}
+
+fn leave_as(draft: Draft) {
   // The row in the spotlight may be about to go, and a row that has gone never hears the pointer
   // leave.
   attention.shine_on(none)
 
-  @saved.set(Draft { ..draft, budget_minutes: @budget_minutes })
+  @as_left = draft
 }

@@ -91,6 +91,22 @@ pub fn Draft.widen(edit self, question: Str, lead_in: Str) {
   @filters.retain(it => it.question != question or it.lead_in != lead_in)
 }
 
+// The tray is the picks and the filters, and not the budget.
+pub fn Draft.has_tray_of(self, other: Draft) -> Bool {
+  @picks == other.picks and @filters == other.filters
+}
+
+// Puts one tray in place of another, as Undo does. Returns false, and changes nothing, if the tray
+// isn't the one that was expected.
+pub fn Draft.swap_tray(edit self, expected: Draft, wanted: Draft) -> Bool {
+  claim result == (Draft { ..old self, budget_minutes: expected.budget_minutes } == expected)
+  claim self == if result { Draft { ..wanted, budget_minutes: old @budget_minutes } } else { old self }
+
+  if not @has_tray_of(expected) { return false }
+  (@picks, @filters) = (wanted.picks, wanted.filters)
+  true
+}
+
 // It has the same questions, each with all its conditions and perhaps more after them.
 spec fn keeps_all_of(bank: Bank, narrower: Bank) -> Bool {
   narrower.size() == bank.size() and every at, question in bank.questions {

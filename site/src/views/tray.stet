@@ -35,7 +35,7 @@ view Tray() {
         class="ghost icon"
         aria-label="Undo"
         data-tip="Undo"
-        disabled={not desk.history.can_undo()}
+        disabled={not desk.can_undo}
         on.click={desk.undo_step()}
       >
         <Icon name={icons.undo_2}/>
@@ -44,7 +44,7 @@ view Tray() {
         class="ghost icon"
         aria-label="Redo"
         data-tip="Redo"
-        disabled={not desk.history.can_redo()}
+        disabled={not desk.can_redo}
         on.click={desk.redo_step()}
       >
         <Icon name={icons.redo_2}/>
