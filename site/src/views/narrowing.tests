@@ -92,6 +92,37 @@ test "two conditions that each clash on one lead-in are both shown" {
   expect tab.count(css(".lines li:last-child .clash")) == 2
 }
 
+test "the designer isn't blamed for a question that the bank itself puts out of reach" {
+  tab = open_tab("/")
+  tab.click("Add Job in term time")
+  tab.click("Main activity")
+  limit_age(tab, 30, 60)
+  tab.click("Close")
+  tab.click("Job in term time")
+  expect tab.texts(css(".needed-for")) == ["Main activity", "Goes to school"]
+  tab.click("Close")
+  tab.click("Download the questionnaire")
+  expect tab.downloads()[0].text().contains("be “16 years or more” (for Main activity) and “5 to")
+}
+
+test "each condition that the designer would have to drop is shown" {
+  tab = open_tab("/")
+  tab.click("Add Cycling to work after 70")
+  for title in ["Main activity", "Way of getting to work"] {
+    tab.click(title)
+    limit_age(tab, 30, 60)
+    tab.click("Close")
+  }
+
+  tab.click("Cycling to work after 70")
+  expect tab.texts(css(".needed-for")) == [
+    "Cycling to work after 70",
+    "Main activity (your condition)",
+    "Cycling to work after 70",
+    "Way of getting to work (your condition)",
+  ]
+}
+
 test "a half-made condition is forgotten when its lead-in changes or its dialog closes" {
   tab = open_weekly_hours()
   tab.type("Add a condition on", "Born abroad")
