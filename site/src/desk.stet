@@ -32,7 +32,7 @@ live filters = @saved.value.filters
 
 pub live bank = narrowed(library.file.bank, @filters)
 pub live survey = Survey(@bank, @people)
-pub live verdicts = @bank.places().map(at => clashes.judge(@bank, at))
+pub live verdicts = @bank.places().map(at => clashes.judge(@bank, library.file.bank, at))
 pub live picks = @saved.value.picks_in(@bank)
 pub live questionnaire = routing.pull_in(@bank, @picks)
 pub live total_seconds = @survey.total_seconds(@picks)
@@ -64,10 +64,7 @@ pub fn own_conditions(at: Size) -> List<Condition> {
   @bank.questions[at].conditions[library.file.bank.questions[at].conditions.size..]
 }
 
-// A condition of the designer's that only repeats the library's would still be there once dropped.
-pub fn can_drop(gate: Gate) -> Bool {
-  not library.file.bank.questions[gate.question].conditions.has(gate.condition)
-}
+pub fn can_drop(gate: Gate) -> Bool { gate.is_own(library.file.bank) }
 
 pub fn pick(at: Size) { change(it => it.pick(code_of(at))) }
 

@@ -5,7 +5,7 @@ import ../rules/survey { Survey }
 import ../rules/words
 
 test "just the four questions that were written to clash are out of reach" {
-  blocked = file.bank.places().filter(at => clashes.judge(file.bank, at) is :blocked(_))
+  blocked = file.bank.places().filter(at => clashes.judge(file.bank, file.bank, at) is :blocked(_))
   expect blocked.map(at => file.bank.questions[at].code)
     == ["BIKEBUS", "PARKSAVED", "TERMJOB", "PARTOWN"]
 }
@@ -20,7 +20,7 @@ test "besides those, only one question is too rare for the sample" {
 test "an interviewer with the whole bank's script asks each question of as many as its reach" {
   (bank, sample) = (file.bank, people())
   survey = Survey(bank, sample)
-  entries = interviewer.read(script.write(bank, bank.places()))
+  entries = interviewer.read(script.write(bank, bank, bank.places()))
   heard = sample.flat_map(person => interviewer.interview(entries, bank, person.answers))
   expect bank.places().map(at => heard.count(it => it == at))
     == bank.places().map(at => survey.reach(at))

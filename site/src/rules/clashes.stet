@@ -10,6 +10,12 @@ part clashes_lemmas
 // A condition on the way to a question, and the question that it stands in front of.
 pub data Gate { question: Size, condition: Condition }
 
+// Whether it's the designer's, and so theirs to drop. One that only repeats a condition of the
+// original bank's isn't, since that would still be there.
+pub fn Gate.is_own(self, original: Bank) -> Bool {
+  not (original.questions.get(@question) is some(question) and question.conditions.has(@condition))
+}
+
 // Conditions on one lead-in that no answer passes together.
 pub data Clash { lead_in: Size, gates: List<Gate> }
 
@@ -41,19 +47,36 @@ spec fn is_to_blame(bank: Bank, at: Size, clash: Clash) -> Bool {
   }
 }
 
-spec fn is_named(clashes: [Clash], gate: Gate) -> Bool {
-  any clash in clashes { clash.gates.has(gate) }
-}
-
-// These answers would reach the question, but for the conditions that are named.
-spec fn passes_the_rest(bank: Bank, at: Size, clashes: [Clash], answers: [Size]) -> Bool {
-  bank.offers(answers) and every gate: Gate {
-    if is_on_the_way(bank, at, gate) { is_named(clashes, gate) or gate.condition.accepts(answers) }
+// A clash says either that this gate is for the designer to drop, or that there's nothing of theirs
+// to drop in it.
+spec fn is_accounted_for(original: Bank, clashes: [Clash], gate: Gate) -> Bool {
+  any clash in clashes {
+    clash.gates.has(gate) and (gate.is_own(original) or has_none_own(original, clash.gates))
   }
 }
 
-// Looks for an answer to each question in turn that passes all the conditions about it.
-pub fn judge(bank: Bank, at: Size) -> Verdict {
+spec fn has_none_own(original: Bank, gates: [Gate]) -> Bool {
+  every gate in gates { not gate.is_own(original) }
+}
+
+// These answers would reach the question, but for the conditions that are accounted for.
+spec fn passes_the_rest(
+  bank: Bank,
+  original: Bank,
+  at: Size,
+  clashes: [Clash],
+  answers: [Size],
+) -> Bool {
+  bank.offers(answers) and every gate: Gate {
+    if is_on_the_way(bank, at, gate) {
+      is_accounted_for(original, clashes, gate) or gate.condition.accepts(answers)
+    }
+  }
+}
+
+// Looks for an answer to each question in turn that passes all the conditions about it. `original`
+// is the bank without the designer's own conditions.
+pub fn judge(bank: Bank, original: Bank, at: Size) -> Verdict {
   require at < bank.size()
   claim if result is :open(example) { reaches(bank, example, at) and bank.offers(example) }
   claim if result is :blocked(_) {
@@ -64,9 +87,10 @@ pub fn judge(bank: Bank, at: Size) -> Verdict {
     not clashes.is_empty() and every clash in clashes { is_to_blame(bank, at, clash) }
   }
 
-  // No clash is left out, so nobody mends all that's shown and finds the question still blocked.
+  // Nobody drops all that's shown as theirs and finds the question still blocked, unless they were
+  // also shown a clash among the bank's conditions alone.
   claim if result is :blocked(clashes) {
-    any answers: List<Size> { passes_the_rest(bank, at, clashes, answers) }
+    any answers: List<Size> { passes_the_rest(bank, original, at, clashes, answers) }
   }
 
   gates = gates_to(bank, at)
@@ -76,7 +100,7 @@ pub fn judge(bank: Bank, at: Size) -> Verdict {
     invariant every i, answer in example { answer < bank.questions[i].answer_count() }
     invariant every gate in gates {
       if gate.condition.lead_in < lead_in {
-        is_named(clashes, gate) or gate.condition.accepts(example)
+        is_accounted_for(original, clashes, gate) or gate.condition.accepts(example)
       }
     }
 
@@ -87,12 +111,12 @@ pub fn judge(bank: Bank, at: Size) -> Verdict {
       prove is_on_the_way(bank, at, gate)
     }
 
-    (answer, found) = untangle(lead_in, about_it)
+    (answer, found) = untangle(original, lead_in, about_it)
     example.push(answer)
     clashes.append(found)
   }
 
-  prove passes_the_rest(bank, at, clashes, example)
+  prove passes_the_rest(bank, original, at, clashes, example)
 
   if clashes.is_empty() {
     prove every other, question in bank.questions {
@@ -161,10 +185,10 @@ fn passing_answer(gates: [Gate]) -> Size? {
 
 // Returns the clashes among these gates, which are about one lead-in, and an answer that passes all
 // those that aren't named. Each gate that clashes with those before it is reported and set aside.
-fn untangle(lead_in: Size, gates: [Gate]) -> (Size, List<Clash>) {
+fn untangle(original: Bank, lead_in: Size, gates: [Gate]) -> (Size, List<Clash>) {
   claim result.0 == 0 or any gate in gates { gate.condition.answers.has(result.0) }
   claim every gate in gates {
-    is_named(result.1, gate) or gate.condition.answers.has(result.0)
+    is_accounted_for(original, result.1, gate) or gate.condition.answers.has(result.0)
   }
 
   claim every clash in result.1 { is_clash_among(lead_in, gates, clash) }
@@ -174,7 +198,9 @@ fn untangle(lead_in: Size, gates: [Gate]) -> (Size, List<Clash>) {
   for done, gate in gates {
     invariant answer == 0 or any it in gates { it.condition.answers.has(answer) }
     invariant passes(passed, answer) and every it in passed { gates.has(it) }
-    invariant every it in gates[..done] { is_named(clashes, it) or passed.has(it) }
+    invariant every it in gates[..done] {
+      is_accounted_for(original, clashes, it) or passed.has(it)
+    }
 
     if clashes.any(it => it.gates.has(gate)) { continue }
     together = copy passed + [gate]

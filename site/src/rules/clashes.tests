@@ -2,7 +2,7 @@ import ./bank { Bank, Question }
 import ./examples { age, job, mode, only_if, school, school_job }
 
 fn blamed(bank: Bank, at: Size) -> List<(Size, List<Size>)> {
-  :blocked(clashes) = judge(bank, at) else return []
+  :blocked(clashes) = judge(bank, bank, at) else return []
   clashes.map(clash => (clash.lead_in, clash.gates.map(gate => gate.question)))
 }
 
@@ -13,7 +13,8 @@ fn with_question(conditions: List<Condition>) -> Bank {
 }
 
 test "a question that can be reached comes with someone who reaches it" {
-  expect judge(examples.small_bank(), mode) == :open([16, 0, 0, 0, 0, 0, 0])
+  bank = examples.small_bank()
+  expect judge(bank, bank, mode) == :open([16, 0, 0, 0, 0, 0, 0])
 }
 
 test "a clash between two lead-ins' own conditions is found" {
@@ -57,7 +58,7 @@ test "a second clash on one lead-in isn't hidden behind the first" {
 test "lifting the last condition of each clash lets someone through" (links: List<examples.Link>) {
   bank = examples.tangled_bank(links)
   at = bank.size() - 1
-  :blocked(clashes) = judge(bank, at) else return
+  :blocked(clashes) = judge(bank, bank, at) else return
   var mended = Bank()
   for place, question in bank.questions {
     conditions = question.conditions.filter(
@@ -70,17 +71,42 @@ test "lifting the last condition of each clash lets someone through" (links: Lis
   expect everyone.any(it => examples.is_asked(mended, it, at))
 }
 
+test "dropping the designer's conditions that are named is enough, unless the bank's clash alone" (
+  links: List<examples.Link>,
+  own_links: List<examples.Link>,
+) {
+  (original, bank) = (examples.tangled_bank(links), examples.tangled_bank(own_links + links))
+  at = bank.size() - 1
+  :blocked(clashes) = judge(bank, original, at) else return
+  named = clashes.flat_map(it => it.gates)
+  var mended = Bank()
+  for place, question in bank.questions {
+    conditions = question.conditions.filter(
+      condition => original.questions[place].conditions.has(condition)
+        or not named.has(Gate { question: place, condition })
+    )
+    mended.add(Question { ..question, conditions })
+  }
+
+  everyone = List.filled_by(243, number => examples.tangled_answers(number))
+  expect everyone.any(it => examples.is_asked(mended, it, at))
+    or clashes.any(
+      clash => clash.gates.all(it => original.questions[it.question].conditions.has(it.condition))
+    )
+}
+
 test "the verdict agrees with trying every way to answer" (links: List<examples.Link>) {
   bank = examples.tangled_bank(links)
   everyone = List.filled_by(243, number => examples.tangled_answers(number))
   for at in bank.places() {
-    expect (judge(bank, at) is :open(_)) == everyone.any(it => examples.is_asked(bank, it, at))
+    expect (judge(bank, bank, at) is :open(_))
+      == everyone.any(it => examples.is_asked(bank, it, at))
   }
 }
 
 test "a clash would be gone without any one of its conditions" (links: List<examples.Link>) {
   bank = examples.tangled_bank(links)
-  :blocked(clashes) = judge(bank, bank.size() - 1) else return
+  :blocked(clashes) = judge(bank, bank, bank.size() - 1) else return
   for clash in clashes {
     for i in 0..clash.gates.size {
       others = clash.gates[..i] + clash.gates[i + 1..]

@@ -65,17 +65,18 @@ fn entry_for(bank: Bank, questionnaire: [Size], at: Size) -> Entry {
   Entry { question: at, ask_if }
 }
 
-pub fn write(bank: Bank, picks: [Size]) -> Text {
+// `original` is the bank without the designer's own conditions.
+pub fn write(bank: Bank, original: Bank, picks: [Size]) -> Text {
   script = entries(bank, picks)
   var text = "A question that was skipped passes no condition.\n"
   for place, entry in script {
-    text.add("\n{written(bank, script, place, is_picked: picks.has(entry.question))}")
+    text.add("\n{written(bank, original, script, place, is_picked: picks.has(entry.question))}")
   }
 
   text
 }
 
-fn written(bank: Bank, script: [Entry], place: Size, is_picked: Bool = true) -> Text {
+fn written(bank: Bank, original: Bank, script: [Entry], place: Size, is_picked: Bool = true) -> Text {
   at = script[place].question
   question = bank.questions[at]
   lines = script[place].ask_if.map(
@@ -83,7 +84,7 @@ fn written(bank: Bank, script: [Entry], place: Size, is_picked: Bool = true) -> 
   )
   var text = "{number(place)}. {question.title}{if is_picked { "" } else { " (lead-in)" }}\n"
   text.add(if lines.is_empty() { "ASK ALL\n" } else { "ASK IF {lines.join("\nAND IF ")}\n" })
-  if clashes.judge(bank, at) is :blocked(found) {
+  if clashes.judge(bank, original, at) is :blocked(found) {
     for clash in found {
       text.add("NOBODY COULD REACH THIS. {words.clash(bank, clash)}\n")
     }

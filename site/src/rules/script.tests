@@ -3,7 +3,8 @@ import ./examples { hours, school_job }
 import ./interviewer
 
 test "conditions name questions by their numbers in the script, and not in the bank" {
-  expect write(examples.small_bank(), [school_job, hours]) == """
+  bank = examples.small_bank()
+  expect write(bank, bank, [school_job, hours]) == """
     A question that was skipped passes no condition.
 
     Q1. AGE (lead-in)
@@ -45,7 +46,7 @@ test "an interviewer who follows the text asks just those who reach each questio
 ) {
   bank = examples.tangled_bank(links)
   picks: List<Size> = chosen.map(it => Size(it) % examples.tangled_size)
-  script = interviewer.read(write(bank, picks))
+  script = interviewer.read(write(bank, bank, picks))
   for number in 0..243 {
     answers = examples.tangled_answers(Size(number))
     expect interviewer.interview(script, bank, answers)
@@ -61,7 +62,7 @@ test "every condition on a number is worded so that just its answers pass" {
       var bank = Bank()
       bank.add(examples.question("PETS", 4, :number(4, "pets"), []))
       bank.add(examples.question("VET", 4, :choices(["A"]), [Condition { lead_in: 0, answers }]))
-      script = interviewer.read(write(bank, [1]))
+      script = interviewer.read(write(bank, bank, [1]))
       expect numbers.filter(it => interviewer.interview(script, bank, [it, 0]).has(1)) == accepted
     }
   }

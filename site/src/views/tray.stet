@@ -3,6 +3,7 @@ import browser
 import icons { Icon }
 import widgets/dialog
 import ../attention
+import ../data/library
 import ../desk
 import ../rules/script
 import ./clash { ClashNotes }
@@ -76,7 +77,8 @@ view Tray() {
 
 fn download() {
   heading = "QUESTIONNAIRE\nIt takes {desk.minutes(desk.total_seconds)} min for the average sample household."
-  Files.download(File(["{heading}\n{script.write(desk.bank, desk.picks)}"], "questionnaire.txt"))
+  questions = script.write(desk.bank, library.file.bank, desk.picks)
+  Files.download(File(["{heading}\n{questions}"], "questionnaire.txt"))
 }
 
 view Line(at: Size) {
