@@ -36,9 +36,8 @@ only been tried in Chromium. The 73 questions, their timings and the 240 people 
   17-year-old is unlikely. A question that's only too rare for the sample says that instead.
 - A condition of your own also narrows the questions that follow from that one. A saved pick or
   condition that no longer fits the bank is left out.
-- One lead-in can have several clashes. Each condition that can't be met along with the earlier ones
-  gets a clash of its own, and is the last that it names. If you lift an earlier one instead, another
-  clash may take its place.
+- One lead-in can have several clashes. Those among the bank's own conditions are found first, since
+  you can't drop them. Where a clash names two of yours, dropping only one may bring up another.
 
 ## The rules, and how they're checked
 
@@ -60,7 +59,7 @@ are about calls that return.
 | The funnel has just the conditions on the way. Each count is of those who pass all so far, and the last is the reach. | `funnel.stages` |
 | A visit finds a reason to skip just when the person isn't counted as asked. The reason is an answer that fails, to a lead-in that they were asked. | `clashes.first_closed_gate` |
 | A question is judged out of reach just when no answers at all would reach it. | `clashes.judge` |
-| The conditions in a clash are on the question's way, no answer passes them together, and none is spare. If all that are named were lifted, someone could reach the question. | `clashes.judge` |
+| The conditions in a clash are on the question's way, no answer passes them together, and none is spare. If you dropped all of yours that are named, someone could reach the question, unless a clash is shown that has only the bank's. | `clashes.judge` |
 | The results are the questions that were found, less those in the questionnaire. They have their true time and reach, and are in the chosen order. Time per answer is compared in whole milliseconds. | `ranking.rank` |
 | The script has the questionnaire's questions, and following its numbered conditions asks each of just the people who reach it. | `script.entries` |
 

@@ -194,11 +194,19 @@ fn untangle(original: Bank, lead_in: Size, gates: [Gate]) -> (Size, List<Clash>)
   claim every clash in result.1 { is_clash_among(lead_in, gates, clash) }
 
   if passing_answer(gates) is some(answer) { return (answer, []) }
+
+  // The bank's go first, so that they're never set aside to make room for the designer's.
+  fixed = gates.filter(gate => not gate.is_own(original))
+  in_turn = copy fixed + gates.filter(gate => gate.is_own(original))
   var answer: Size = 0, passed = List<Gate>(), clashes = List<Clash>()
-  for done, gate in gates {
+  for done, gate in in_turn {
+    invariant if done <= fixed.size {
+      has_none_own(original, passed) and every it in clashes { has_none_own(original, it.gates) }
+    }
+
     invariant answer == 0 or any it in gates { it.condition.answers.has(answer) }
     invariant passes(passed, answer) and every it in passed { gates.has(it) }
-    invariant every it in gates[..done] {
+    invariant every it in in_turn[..done] {
       is_accounted_for(original, clashes, it) or passed.has(it)
     }
 
