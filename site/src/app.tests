@@ -88,6 +88,16 @@ test "the example is one step, which the keys undo and redo" {
   expect tab.is_focused("Search the bank") and tab.value("Search the bank") == ""
 }
 
+test "in a narrow window, the keys undo starting over" {
+  tab = open_tab("/")
+  tab.click("Try a commuting study")
+  tab.resize(900, 800)
+  tab.click("Open the tray")
+  tab.click("Start over")
+  tab.press("ctrl+z")
+  expect tab.count(css(".drawer .picked")) == 3
+}
+
 test "no run of random steps makes the page panic" {
   set_time_limit(240s)
   tab = open_tab("/")
