@@ -5,11 +5,12 @@ with test_tabs
 
 type Screen = wide | narrow | drawer | details | details_over_drawer | visit
 
-// The tray has the commuting study, as one step that can be undone.
+// There are two steps to undo: the commuting study, and then keeping Age.
 fn open(screen: Screen) -> BrowserTab {
   tab = open_tab("/")
   tab.click("Try a commuting study")
   wait(1s)
+  tab.click("Keep Age")
   if screen is :narrow | :drawer | :details_over_drawer { tab.resize(900, 700) }
   if screen is :drawer | :details_over_drawer { tab.click("Open the tray") }
   wait(1s)
@@ -18,14 +19,14 @@ fn open(screen: Screen) -> BrowserTab {
   tab
 }
 
-fn has_picks(tab: BrowserTab) -> Bool { (tab.stored(:local, "draft") else "").contains("MODE") }
+fn is_saved(tab: BrowserTab, code: Str) -> Bool { (tab.stored(:local, "draft") else "").contains(code) }
 
-test "the keys undo and redo on every screen" {
+test "the keys undo and redo one step on every screen" {
   set_time_limit(120s)
   tab = open(each(Screen.all))
-  expect has_picks(tab)
+  expect is_saved(tab, "AGE")
   tab.press("ctrl+z")
-  expect not has_picks(tab)
+  expect not is_saved(tab, "AGE") and is_saved(tab, "MODE")
   tab.press("ctrl+shift+z")
-  expect has_picks(tab)
+  expect is_saved(tab, "AGE")
 }

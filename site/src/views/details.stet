@@ -4,6 +4,7 @@ import widgets/dialog
 import ../attention
 import ../data/sample
 import ../desk
+import ../keys
 import ../rules/funnel
 import ../rules/routing
 import ../rules/words
@@ -14,7 +15,7 @@ import ./narrowing { Narrowing }
 pub view Details(at: Size) {
   question = desk.bank.questions[at]
 
-  <dialog.Dialog class="details" aria-label="Question" on.close={attention.inspect(none)}>
+  <dialog.Dialog class="details" aria-label="Question" on.close={attention.inspect(none)} on.keydown={keys.press(event)}>
     <header>
       <hgroup>
         <h2>{question.wording}</h2>

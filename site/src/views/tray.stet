@@ -5,6 +5,7 @@ import widgets/dialog
 import ../attention
 import ../data/library
 import ../desk
+import ../keys
 import ../rules/script
 import ./clash { ClashNotes }
 import ./narrowing { OwnConditions }
@@ -21,7 +22,7 @@ pub view TrayDock() {
     <Icon name={icons.chevron_up}/>
   </button>
   if @is_open {
-    <dialog.Sheet side={:bottom} class="drawer" aria-label="Tray" on.close={@is_open = false}>
+    <dialog.Sheet side={:bottom} class="drawer" aria-label="Tray" on.close={@is_open = false} on.keydown={keys.press(event)}>
       <Tray/>
       <button class="back" on.click={@is_open = false}>"Back to the results"</button>
     </dialog.Sheet>

@@ -4,6 +4,7 @@ import widgets/dialog
 import ../attention
 import ../data/sample
 import ../desk
+import ../keys
 import ../rules/clashes
 import ../rules/survey { Respondent }
 import ../rules/words
@@ -19,6 +20,7 @@ pub view Visit(home: Size) {
     class="visit"
     aria-label="Interview"
     on.close={attention.visit(none)}
+    on.keydown={keys.press(event)}
     on.keydown.left={walk(-1)}
     on.keydown.right={walk(1)}
   >

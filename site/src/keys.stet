@@ -1,0 +1,22 @@
+// The keyboard's shortcuts. A key never leaves a dialog, so each dialog passes its own to `press`,
+// as the page does.
+import widgets/shortcuts
+import ./desk
+
+type Shortcut = search | undo | redo
+
+var listener = shortcuts.Listener()
+live commands = [
+  shortcuts.Command { id: Shortcut.search, label: "Search", keys: "/" },
+  shortcuts.Command { id: Shortcut.undo, label: "Undo", keys: "mod+z" },
+  shortcuts.Command { id: Shortcut.redo, label: "Redo", keys: "mod+shift+z" },
+]
+
+pub fn press(key: KeyEvent) {
+  shortcut = @listener.press(key, @commands) else return
+  match shortcut {
+    :search => Window.focus("search")
+    :undo => desk.undo_step()
+    :redo => desk.redo_step()
+  }
+}
