@@ -41,3 +41,13 @@ test "pointing at a lead-in in the tray shows who hears it" {
   tab.hover("Keep Main activity")
   expect lit(tab) == (181, 59)
 }
+
+test "the street goes back to the tray when a search takes away the row that was pointed at" {
+  tab = open_tab("/")
+  tab.click("Add Weekly hours")
+  tab.focus("Search the bank")
+  tab.hover("Add Has staff")
+  for _ in 0..3 { tab.press("z") }
+  tab.hover(css("h1"))
+  expect caption(tab)[..2] == ["Your tray", "111 asked a pick"]
+}
