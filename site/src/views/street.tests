@@ -1,4 +1,4 @@
-import test_tabs { BrowserTab, css, open_tab }
+import test_tabs { BrowserTab, css, open_tab, wait }
 
 with test_tabs
 
@@ -50,4 +50,41 @@ test "the street goes back to the tray when a search takes away the row that was
   for _ in 0..3 { tab.press("z") }
   tab.hover(css("h1"))
   expect caption(tab)[..2] == ["Your tray", "111 asked a pick"]
+}
+
+type Removal =
+  | result_added
+  | result_searched_away
+  | result_added_elsewhere
+  | line_undone
+  | line_removed_elsewhere
+  | drawer_closed
+
+test "however a row goes from under the pointer, the street lets go of it" {
+  set_time_limit(120s)
+  (tab, removal) = (open_tab("/"), each(Removal.all))
+  tab.click("Add Weekly hours")
+  tab.type("Search the bank", "landlord")
+  tab.click("Add Landlord’s repairs")
+  tab.type("Search the bank", "falls")
+  if removal == :drawer_closed {
+    tab.resize(900, 700)
+    tab.click("Open the tray")
+  }
+
+  wait(1s)
+  is_result = removal is :result_added | :result_searched_away | :result_added_elsewhere
+  tab.hover(if is_result { "Add Falls" } else { "Remove Landlord’s repairs" })
+  expect caption(tab)[0] == if is_result { "Falls" } else { "Landlord’s repairs" }
+  match removal {
+    :result_added => tab.click("Add Falls")
+    :result_searched_away => tab.press("z")
+    :result_added_elsewhere => tab.store(:local, "draft", `{"picks":["FALLS"]}`)
+    :line_undone => tab.press_in("Budget", "ctrl+z")
+    :line_removed_elsewhere => tab.store(:local, "draft", `{"picks":["HOURS"]}`)
+    :drawer_closed => tab.press("escape")
+  }
+
+  tab.hover(css("h1"))
+  expect caption(tab)[0] == "Your tray"
 }
