@@ -6,6 +6,7 @@ import ./desk
 type Shortcut = search | undo | redo
 
 var listener = shortcuts.Listener()
+
 live commands = [
   shortcuts.Command { id: Shortcut.search, label: "Search", keys: "/" },
   shortcuts.Command { id: Shortcut.undo, label: "Undo", keys: "mod+z" },

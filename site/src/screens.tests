@@ -19,7 +19,9 @@ fn open(screen: Screen) -> BrowserTab {
   tab
 }
 
-fn is_saved(tab: BrowserTab, code: Str) -> Bool { (tab.stored(:local, "draft") else "").contains(code) }
+fn is_saved(tab: BrowserTab, code: Str) -> Bool {
+  (tab.stored(:local, "draft") else "").contains(code)
+}
 
 test "the keys undo and redo one step on every screen" {
   set_time_limit(120s)

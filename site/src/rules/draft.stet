@@ -100,7 +100,8 @@ pub fn Draft.has_tray_of(self, other: Draft) -> Bool {
 // isn't the one that was expected.
 pub fn Draft.swap_tray(edit self, expected: Draft, wanted: Draft) -> Bool {
   claim result == (Draft { ..old self, budget_minutes: expected.budget_minutes } == expected)
-  claim self == if result { Draft { ..wanted, budget_minutes: old @budget_minutes } } else { old self }
+  claim self
+    == if result { Draft { ..wanted, budget_minutes: old @budget_minutes } } else { old self }
 
   if not @has_tray_of(expected) { return false }
   (@picks, @filters) = (wanted.picks, wanted.filters)

@@ -76,7 +76,13 @@ pub fn write(bank: Bank, original: Bank, picks: [Size]) -> Text {
   text
 }
 
-fn written(bank: Bank, original: Bank, script: [Entry], place: Size, is_picked: Bool = true) -> Text {
+fn written(
+  bank: Bank,
+  original: Bank,
+  script: [Entry],
+  place: Size,
+  is_picked: Bool = true,
+) -> Text {
   at = script[place].question
   question = bank.questions[at]
   lines = script[place].ask_if.map(

@@ -15,7 +15,12 @@ import ./narrowing { Narrowing }
 pub view Details(at: Size) {
   question = desk.bank.questions[at]
 
-  <dialog.Dialog class="details" aria-label="Question" on.close={attention.inspect(none)} on.keydown={keys.press(event)}>
+  <dialog.Dialog
+    class="details"
+    aria-label="Question"
+    on.close={attention.inspect(none)}
+    on.keydown={keys.press(event)}
+  >
     <header>
       <hgroup>
         <h2>{question.wording}</h2>
