@@ -3,7 +3,20 @@
 // The question that's under the pointer or has the focus.
 pub var spotlight: Size? = none
 
-pub fn shine_on(at: Size?) { @spotlight = at }
+// A row's hold on the spotlight. A row that's removed never hears the pointer or the focus leave,
+// so this lets go when its view does.
+pub helper spot(at: Size) {
+  pub fn enter() { @spotlight = at }
+
+  pub fn leave() {
+    if @spotlight == at { @spotlight = none }
+  }
+
+  task leave_with_the_row {
+    _leaving = on_exit(() => leave())
+    await sleep(forever)
+  }
+}
 
 // The household whose interview is open.
 pub var home: Size? = none

@@ -2,7 +2,6 @@
 import storage
 import extra/undo
 import widgets/toasts
-import ./attention
 import ./data/library
 import ./data/sample
 import ./rules/bank { Condition }
@@ -114,18 +113,14 @@ fn change(make_change: pure fn(edit Draft)) {
 
   if not before.has_tray_of(@as_left) { @history.clear() }
   if before != after { @history.record(before) }
-  leave_as(after)
+  @as_left = after
 }
 
 fn restore(draft: Draft) {
   expected = copy @as_left
-  if @saved.change(it => it.swap_tray(expected, draft)) { leave_as(draft) } else { @history.clear() }
-}
-
-fn leave_as(draft: Draft) {
-  // The row in the spotlight may be about to go, and a row that has gone never hears the pointer
-  // leave.
-  attention.shine_on(none)
-
-  @as_left = draft
+  if @saved.change(it => it.swap_tray(expected, draft)) {
+    @as_left = draft
+  } else {
+    @history.clear()
+  }
 }

@@ -25,20 +25,23 @@ pub view Results(quotes: List<Quote>) {
   })
 
   <data_table.Table table={@table} label="Results" class="results">
-    view row(index, row) {
-      at = row.record.question
-      <data_table.TableRow
-        table={@table}
-        index={index}
-        row={row}
-        cell={Cell}
-        on.pointerenter={attention.shine_on(at)}
-        on.pointerleave={attention.shine_on(none)}
-        on.focusin={attention.shine_on(at)}
-        on.focusout={attention.shine_on(none)}
-      />
-    }
+    view row(index, row) { <ResultRow table={@table} index={index} row={row}/> }
   </data_table.Table>
+}
+
+view ResultRow(table: data_table.table<Quote>, index: Size, row: data_table.Row<Quote>) {
+  live spot = attention.spot(row.record.question)
+
+  <data_table.TableRow
+    table={table}
+    index={index}
+    row={row}
+    cell={Cell}
+    on.pointerenter={@spot.enter()}
+    on.pointerleave={@spot.leave()}
+    on.focusin={@spot.enter()}
+    on.focusout={@spot.leave()}
+  />
 }
 
 view Cell(quote: Quote, field: Text) {

@@ -22,7 +22,13 @@ pub view TrayDock() {
     <Icon name={icons.chevron_up}/>
   </button>
   if @is_open {
-    <dialog.Sheet side={:bottom} class="drawer" aria-label="Tray" on.close={@is_open = false} on.keydown={keys.press(event)}>
+    <dialog.Sheet
+      side={:bottom}
+      class="drawer"
+      aria-label="Tray"
+      on.close={@is_open = false}
+      on.keydown={keys.press(event)}
+    >
       <Tray/>
       <button class="back" on.click={@is_open = false}>"Back to the results"</button>
     </dialog.Sheet>
@@ -83,6 +89,7 @@ fn download() {
 }
 
 view Line(at: Size) {
+  live spot = attention.spot(at)
   live is_picked = desk.picks.has(at)
   live served = desk.served_by(at).map(desk.title)
   live title = desk.title(at)
@@ -90,10 +97,10 @@ view Line(at: Size) {
 
   <li
     class={if @is_picked { "picked" } else { "pulled-in" }}
-    on.pointerenter={attention.shine_on(at)}
-    on.pointerleave={attention.shine_on(none)}
-    on.focusin={attention.shine_on(at)}
-    on.focusout={attention.shine_on(none)}
+    on.pointerenter={@spot.enter()}
+    on.pointerleave={@spot.leave()}
+    on.focusin={@spot.enter()}
+    on.focusout={@spot.leave()}
   >
     <div class="about">
       <button class="plain title" on.click={attention.inspect(at)}>{@title}</button>
