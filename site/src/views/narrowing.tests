@@ -1,4 +1,4 @@
-import test_tabs { BrowserTab, css, open_tab }
+import test_tabs { BrowserTab, css, open_tab, wait }
 import ../data/library
 import ../plain
 
@@ -145,4 +145,17 @@ test "a condition on a result is marked there, and starting over clears it" {
   expect tab.texts(css(".results .only-if")) == ["Only if Age: 60 years or more"]
   tab.click("Start over")
   expect tab.texts(css(".reach")) == ["111"]
+}
+
+test "Tab brings a condition's boxes out from behind the dialog's footer" {
+  set_time_limit(120s)
+  tab = open_tab("/")
+  tab.resize(1280, 650)
+  tab.click("Try a commuting study")
+  wait(1s)
+  tab.click("Way of getting to work")
+  tab.type("Add a condition on", "Main activity")
+  tab.press("tab")
+  expect tab.is_focused("Employee")
+  expect not tab.bounding_box(css(":focus")).overlaps(tab.bounding_box(css(".details footer")))
 }
