@@ -32,3 +32,33 @@ test "the keys undo and redo one step on every screen" {
   tab.press("ctrl+shift+z")
   expect is_saved(tab, "AGE")
 }
+
+// These are the bars that stay put at the bottom of each screen, while the rest scrolls behind.
+table bottom_bar(screen: Screen) -> Str? {
+  :narrow                          => ".dock"
+  :drawer                          => ".back"
+  :details or :details_over_drawer => ".details footer"
+  :wide or :visit                  => none
+}
+
+test "Tab never leaves the focus behind a bar" {
+  set_time_limit(240s)
+  screen = each(Screen.all)
+  bar = bottom_bar(screen) else return
+  tab = open(screen)
+
+  // Which control comes to rest at the bottom depends on the window's height.
+  for height in [520, 700] {
+    tab.resize(if screen == :details { 1280 } else { 900 }, height)
+    if screen is :details | :details_over_drawer { tab.type("Add a condition on", "Main activity") }
+    for _ in 0..30 {
+      tab.press("tab")
+      if tab.count(css("{bar}:focus-within")) > 0
+          or tab.count(css(":is(button, input, select):focus")) == 0 {
+        continue
+      }
+
+      expect not tab.bounding_box(css(":focus")).overlaps(tab.bounding_box(css(bar)))
+    }
+  }
+}
