@@ -72,5 +72,8 @@ dialog > header h2 { font: 700 1.4rem / 1.25 var(--font-serif) }
 
 @media (max-width: 60rem) {
   .workbench { display: block; height: auto }
+
+  /* These leave room for the tray's bar, at the end of the page and below the focus. */
   .workbench > main { padding: 0.9rem 1rem 4.5rem }
+  html { scroll-padding-bottom: 4.5rem }
 }

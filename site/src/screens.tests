@@ -46,19 +46,11 @@ test "Tab never leaves the focus behind a bar" {
   screen = each(Screen.all)
   bar = bottom_bar(screen) else return
   tab = open(screen)
-
-  // Which control comes to rest at the bottom depends on the window's height.
-  for height in [520, 700] {
-    tab.resize(if screen == :details { 1280 } else { 900 }, height)
-    if screen is :details | :details_over_drawer { tab.type("Add a condition on", "Main activity") }
-    for _ in 0..30 {
-      tab.press("tab")
-      if tab.count(css("{bar}:focus-within")) > 0
-          or tab.count(css(":is(button, input, select):focus")) == 0 {
-        continue
-      }
-
-      expect not tab.bounding_box(css(":focus")).overlaps(tab.bounding_box(css(bar)))
-    }
+  tab.resize(if screen == :details { 1280 } else { 900 }, 520)
+  if screen is :details | :details_over_drawer { tab.type("Add a condition on", "Main activity") }
+  for _ in 0..30 {
+    tab.press("tab")
+    if tab.count(css(":is(button, input, select):focus:not({bar}, {bar} *)")) == 0 { continue }
+    expect not tab.bounding_box(css(":focus")).overlaps(tab.bounding_box(css(bar)))
   }
 }

@@ -22,7 +22,9 @@ b { font-variant-numeric: tabular-nums }
 .blamed { color: var(--clash); font-weight: 600 }
 .sum { margin: 0.75rem 0 0; font-size: 0.9rem }
 
-/* The button stays in sight while a long route scrolls past. */
+/* The button stays in sight while a long route scrolls past, and the focus stays clear of it. */
+.details { scroll-padding-bottom: 4.5rem }
+
 footer {
   position: sticky;
   bottom: -1.5rem;
