@@ -28,6 +28,8 @@ expect find(bank(), "rent", none) == [0]
 expect find(bank(), "COMMUT", none) == [2]
 expect find(bank(), "way, cafe?", none) == [2]
 expect find(bank(), "what's", none) == [0]
+expect find(bank(), "your rent…", none) == [0]
+expect find(bank(), "«rent» · housing", none) == [0]
 expect find(bank(), "child", none) == [1, 3]
 expect find(bank(), "child", "Housing") == [3]
 expect find(bank(), "child rent", none).is_empty()
