@@ -1,5 +1,6 @@
 // Finds questions by topic and by the words that someone typed.
 import text_search
+import unicode
 import ./bank { Bank, Question }
 
 // Each typed word has to begin a word of the question, so "commut" finds "commuting", but "rent"
@@ -20,17 +21,12 @@ fn has_words(question: Question, wanted: [Text]) -> Bool {
   wanted.all(start => own.any(word => word.starts_with(start)))
 }
 
-const punctuation = ascii_set_where(c => c is not ('a'..='z' | '0'..='9'))
-
 fn words_of(text: Str) -> List<Text> {
-  var spaced = ""
-  for char in text_search.fold(text).chars {
-    is_mark =
-      char is '‘' | '’' | '“' | '”' or (u8.of(Int(char)) is some(byte) and punctuation.has(byte))
-    spaced.push_char(if is_mark { ' ' } else { char })
-  }
-
-  spaced.words().list().map(word => Text(word))
+  folded = text_search.fold(text)
+  unicode
+    .split_where(folded, char => not unicode.is_word_char(char))
+    .filter(word => not word.is_empty())
+    .map(word => Text(word))
 }
 
 // Returns the bank's topics, in the order that they first come.
