@@ -145,6 +145,20 @@ test "starting over can still be undone after another tab has moved the budget" 
   expect total(second) == "1.42" and second.value("Budget") == "9"
 }
 
+test "while the browser can't save, the tray and Undo go on working, and the designer is told" {
+  tab = open_tab("/")
+  tab.set_storage_full(true)
+  tab.click("Add Way of getting to work")
+  tab.click("Add Weekly hours")
+  expect total(tab) == "1.42" and tab.screen().contains("couldn't be saved")
+  tab.click("Undo")
+  expect total(tab) == "1.16"
+  tab.set_storage_full(false)
+  tab.click("Redo")
+  tab.reload()
+  expect total(tab) == "1.42"
+}
+
 test "a saved tray that's damaged or out of date doesn't stop the page" {
   tab = open_tab("/")
   tab.store(:local, "draft", `{"picks":["GONE","AGE","AGE"]}`)
