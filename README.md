@@ -11,6 +11,19 @@ only been tried in Chromium. The 73 questions, their timings and the 240 people 
     stet test
     stet prove
 
+## Open questions for the owner
+
+- **Should a saved condition follow its answers when questions.txt changes?** It keeps them by
+  position. If a question's choices are reordered, "only if Self-employed" becomes "only if
+  Employee", with no warning. Saving the labels would mend that, and needs a new saved format. Until
+  then, add choices only at the end.
+- **Should the page say when saved work is left out?** A pick or a condition that no longer fits the
+  bank is dropped, and a tray that can't be read starts empty, both with no warning.
+- **Should Start over ask first?** Undo brings the tray back, but not after a reload, or once another
+  tab has changed the tray.
+- **Should Add to tray apply a condition that's ticked but not confirmed?** It's forgotten.
+- **Should the search look at answers, or at plurals?** "train", "retired" and "jobs" find nothing.
+
 ## Using it
 
 - **Search** by words or by topic. Sort by the least added time, the most people asked, or the
@@ -34,8 +47,9 @@ only been tried in Chromium. The 73 questions, their timings and the 240 people 
   They can still be added, and then their lead-ins take time.
 - "Nobody could reach this" goes by the skip conditions alone. The page doesn't know that a retired
   17-year-old is unlikely. A question that's only too rare for the sample says that instead.
-- A condition of your own also narrows the questions that follow from that one. A saved pick or
-  condition that no longer fits the bank is left out.
+- A condition of your own also narrows the questions that follow from that one. It pulls in its
+  lead-in, so it can make the interview longer, or bring two of the bank's conditions into a clash.
+- Tabs share one tray. Undo stops at another tab's change to it, and never moves the budget.
 - One lead-in can have several clashes. Those among the bank's own conditions are found first, since
   you can't drop them. Where a clash names two of yours, dropping only one may bring up another.
 
@@ -48,15 +62,16 @@ are about calls that return.
 |-|-|
 | A bank takes a question just when it has answers, a new code, and conditions that look back to answers that are offered. | `Bank`, `Bank.add` |
 | Adding or removing a pick or a condition changes nothing else in the tray, except that a new condition replaces yours on the same question and lead-in. | `Draft.pick`, `unpick`, `narrow`, `widen` |
+| Putting a tray back, as Undo does, leaves the budget alone. It's refused just when the tray isn't the one that was expected. | `Draft.swap_tray` |
 | The picks that are priced are just the saved ones that the bank has, each once. | `Draft.picks_in` |
-| Each question keeps all its conditions, and gains just those of yours that fit. They never get anyone asked a question that they'd have skipped. A range includes both its ends. | `draft.narrowed`, `Filter.new`, `Condition.between` |
+| Each question keeps all its conditions, and gains just those of yours that fit. Yours never let through someone whom the bank's would stop. A range includes both its ends. | `draft.narrowed`, `Filter.new`, `Condition.between` |
 | The questionnaire has the picks and the lead-ins that they need, and nothing else. Each comes once, after its lead-ins. | `routing.pull_in` |
 | A shared lead-in is counted once for each person who hears it: the total is the sum, over people, of the questions that each is asked. | `Survey.total_seconds` |
 | A household's time is the sum of its members', and the households add up to the total. | `Survey.seconds_by_home` |
 | A question's added time is the total with it, less the total without. It's never negative, and it's zero for one that's already pulled in. | `Survey.added_seconds` |
 | Minutes are rounded to the nearest hundredth. | `words.hundredths_each` |
 | A reach count is the number of sample people who pass every condition on the way. | `Survey.reach` |
-| The funnel has just the conditions on the way. Each count is of those who pass all so far, and the last is the reach. | `funnel.stages` |
+| The funnel has just the conditions on the way, in the interview's order. Each count is of those who pass all so far, and the last is the reach. | `funnel.stages` |
 | A visit finds a reason to skip just when the person isn't counted as asked. The reason is an answer that fails, to a lead-in that they were asked. | `clashes.first_closed_gate` |
 | A question is judged out of reach just when no answers at all would reach it. | `clashes.judge` |
 | The conditions in a clash are on the question's way, no answer passes them together, and none is spare. If you dropped all of yours that are named, someone could reach the question, unless a clash is shown that has only the bank's. | `clashes.judge` |
@@ -74,7 +89,10 @@ functions, or how the answers are worded and drawn. So these are **only tested**
   same people as the model.
 - The words for conditions, clashes and times, and the figures that a view works out for itself,
   such as what's left of the budget or what sharing saves.
-- Saving the tray in the browser, sharing it between tabs, and undo.
+- Telling your conditions from the bank's.
+- Saving the tray in the browser, sharing it between tabs, and undo. tabs.tests tries each change
+  against another tab's save. If two tabs save within a few milliseconds, one change can be lost.
+- That the undo keys work on each screen, and that the focus stays in sight, in screens.tests.
 - Finding questions by words, reading the bank's file and making up the sample.
 
 These are **checked at run time**: that a saved tray has the right shape and a budget of 1 to 20,
@@ -88,6 +106,7 @@ condition from the form fits the bank.
 | rules/ | Types and plain functions, with the claims |
 | data/ | The bank, in questions.txt, and the sample |
 | desk.stet, attention.stet | The saved draft and what follows from it, and what's being looked at |
+| keys.stet | The keyboard's shortcuts |
 | views/ | One file for each part of the page |
 
 The page uses Stet's look, data_table, dialog, toasts, tooltips, shortcuts, range_slider, undo and
