@@ -1,4 +1,4 @@
-import test_tabs { css, open_tab }
+import test_tabs { BrowserTab, css, open_tab }
 import ./data/library
 import ./plain
 
@@ -53,6 +53,40 @@ test "a question that's only too rare for the sample isn't marked as a clash" {
   tab = open_tab("/")
   tab.type("Search the bank", "electric")
   expect tab.is_visible("none in this sample") and tab.count(css(".clash")) == 0
+}
+
+fn search(tab: BrowserTab, typed: Str) -> List<Text> {
+  tab.type("Search the bank", typed)
+  tab.texts(css(titles)).sorted()
+}
+
+test "a search looks at the choices, and shows those that a result is found by" {
+  tab = open_tab("/")
+  expect search(tab, "train") == ["Way of getting to work"]
+  expect tab.texts(css(".matched .badge")) == ["Train"]
+  expect search(tab, "retired") == ["Main activity"]
+  expect tab.texts(css(".matched .badge")) == ["Retired"]
+  expect search(tab, "nurseries") == ["Childcare"]
+  expect tab.texts(css(".matched .badge")) == ["A nursery or club"]
+
+  // Two of these have "rent" among their choices, but they'd be found without that.
+  expect search(tab, "rent") == ["Owns or rents", "Rent", "Shared ownership"]
+  expect tab.count(css(".matched")) == 0
+}
+
+test "a plural finds its singular, but not the words that only begin with that" {
+  tab = open_tab("/")
+  jobs = search(tab, "jobs")
+  expect jobs.size == 12 and jobs == search(tab, "job")
+  expect search(tab, "buses") == [
+    "Bus lanes",
+    "Getting to school",
+    "Giving up the car",
+    "Mixing bicycle and bus",
+    "Way of getting to work",
+  ]
+  cars = search(tab, "cars")
+  expect cars.size == 6 and not cars.has("Unpaid care")
 }
 
 test "a search that finds nothing offers a way back" {
