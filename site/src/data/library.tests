@@ -1,6 +1,7 @@
 import ../rules/clashes
 import ../rules/interviewer
 import ../rules/script
+import ../rules/search
 import ../rules/survey { Survey }
 import ../rules/words
 
@@ -35,5 +36,12 @@ test "no condition on the bank's choices can be read in two ways" {
       expect interviewer.readings(labels, words.answers(question, ticked))
         == [ticked.map(i => Int(i))]
     }
+  }
+}
+
+test "each question is found by each of its choices" {
+  for at, question in file.bank.questions {
+    :choices(labels) = question.scale else continue
+    for label in labels { expect search.find(file.bank, label, question.topic).has(at) }
   }
 }
