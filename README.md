@@ -11,23 +11,11 @@ only been tried in Chromium. The 73 questions, their timings and the 240 people 
     stet test
     stet prove
 
-## Open questions for the owner
-
-- **Should a saved condition follow its answers when questions.txt changes?** It keeps them by
-  position. If a question's choices are reordered, "only if Self-employed" becomes "only if
-  Employee", with no warning. Saving the labels would mend that, and needs a new saved format. Until
-  then, add choices only at the end.
-- **Should the page say when saved work is left out?** A pick or a condition that no longer fits the
-  bank is dropped, and a tray that can't be read starts empty, both with no warning.
-- **Should Start over ask first?** Undo brings the tray back, but not after a reload, or once another
-  tab has changed the tray.
-- **Should Add to tray apply a condition that's ticked but not confirmed?** It's forgotten.
-- **Should the search look at answers, or at plurals?** "train", "retired" and "jobs" find nothing.
-
 ## Using it
 
 - **Search** by words or by topic. Sort by the least added time, the most people asked, or the
-  time for each answer that you'd get.
+  time for each answer that you'd get. A result that's found only thanks to its choices shows those
+  that match a word of yours.
 - **Add** a question to the tray. Its lead-ins come with it, and the rest are priced again.
 - **Point** at a question, and the people in the street light up to show who'd be asked it.
 - **Press a house** to sit in on its interview, and see why each person skips what they do.
@@ -43,6 +31,9 @@ only been tried in Chromium. The 73 questions, their timings and the 240 people 
   figure is rounded by itself, so the parts may differ a little from their total.
 - Every question is put to a person. Those about the home go to its one householder.
 - Someone has to pass all of a question's conditions, and a lead-in that they skipped passes none.
+- A typed word matches any word that it begins. It also matches its singular, as a whole word of
+  three letters or more: the word less "s", less "es" after s, x, ch or sh, or with "y" for "ies".
+  No other word form is guessed at, so "children" doesn't find "child", nor "cycling" "cycle".
 - Questions that nobody in the sample is asked come last in every order, however cheap they are.
   They can still be added, and then their lead-ins take time.
 - "Nobody could reach this" goes by the skip conditions alone. The page doesn't know that a retired

@@ -25,6 +25,11 @@ pub fn Question.answer_count(self) -> Size {
   }
 }
 
+// A question that takes a number has none.
+pub fn Question.labels(self) -> [Text] {
+  if @scale is :choices(labels) { labels } else { [] }
+}
+
 pub fn Condition.accepts(self, answers: [Size]) -> Bool {
   claim result == (@lead_in < answers.size and @answers.has(answers[@lead_in]))
 

@@ -77,3 +77,15 @@ test "a word is found by its beginnings and its plurals alone, wherever a questi
       == vocabulary.filter(typed => is_found_by(word, typed))
   }
 }
+
+test "the words may be shared between a question and its choices, which show only if needed" {
+  question =
+    examples.question("TRAVEL", 5, :choices(["Car", "Bus", "Night bus", "Travel card"]), [])
+  var one = Bank()
+  one.add(question)
+  expect find(one, "travel buses car", none) == [0] and find(one, "bus tram", none).is_empty()
+  expect matched_choices(question, "buses") == ["Bus", "Night bus"]
+  expect matched_choices(question, "night travels") == ["Night bus", "Travel card"]
+  expect matched_choices(question, "travels").is_empty()
+    and matched_choices(question, "").is_empty()
+}

@@ -62,6 +62,7 @@ pub view Finder() {
       <Results
         key={"{@typed}/{@topic else ""}/{@order.name}/{@shows_only_clashes}"}
         quotes={@quotes}
+        typed={@typed}
       />
     }
   </section>

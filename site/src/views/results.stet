@@ -5,6 +5,7 @@ import ../attention
 import ../desk
 import ../rules/ranking { Quote }
 import ../rules/routing
+import ../rules/search
 import ./bars { Bar }
 import ./clash { ClashNotes }
 import ./narrowing { OwnConditions }
@@ -12,7 +13,7 @@ import ./narrowing { OwnConditions }
 // The bars share one scale, which stays put as the results change.
 live longest_alone = desk.bank.places().map(at => desk.survey.total_seconds([at])).max() else 0
 
-pub view Results(quotes: List<Quote>) {
+pub view Results(quotes: List<Quote>, typed: Str) {
   // The rows come ranked, so the table neither sorts them nor cuts them into pages.
   live columns = [
     data_table.column("wording", "Question and its lead-ins", cell_class: "wrap", has_data: false),
@@ -25,39 +26,47 @@ pub view Results(quotes: List<Quote>) {
   })
 
   <data_table.Table table={@table} label="Results" class="results">
-    view row(index, row) { <ResultRow table={@table} index={index} row={row}/> }
+    view row(index, row) { <ResultRow table={@table} index={index} row={row} typed={typed}/> }
   </data_table.Table>
 }
 
-view ResultRow(table: data_table.table<Quote>, index: Size, row: data_table.Row<Quote>) {
+view ResultRow(table: data_table.table<Quote>, index: Size, row: data_table.Row<Quote>, typed: Str) {
   live spot = attention.spot(row.record.question)
 
   <data_table.TableRow
     table={table}
     index={index}
     row={row}
-    cell={Cell}
     on.pointerenter={@spot.enter()}
     on.pointerleave={@spot.leave()}
     on.focusin={@spot.enter()}
     on.focusout={@spot.leave()}
-  />
+  >
+    view cell(quote, field) { <Cell quote={quote} field={field} typed={typed}/> }
+  </data_table.TableRow>
 }
 
-view Cell(quote: Quote, field: Text) {
+view Cell(quote: Quote, field: Text, typed: Str) {
   match field {
-    "wording" => <QuestionCell at={quote.question}/>
+    "wording" => <QuestionCell at={quote.question} typed={typed}/>
     "time" => <TimeCell quote={quote}/>
     "people" => <ReachCell quote={quote}/>
     else => <AddButton at={quote.question}/>
   }
 }
 
-view QuestionCell(at: Size) {
+view QuestionCell(at: Size, typed: Str) {
   question = desk.bank.questions[at]
+  matched = search.matched_choices(question, typed)
 
   <div class="question">
     <button class="plain wording" on.click={attention.inspect(at)}>{question.wording}</button>
+    if not matched.is_empty() {
+      <p class="matched">
+        "Among its choices:"
+        for label in matched { <span class="badge">{label}</span> }
+      </p>
+    }
     <ol class="way" aria-label="Lead-ins">
       for step in routing.pull_in(desk.bank, [at]) {
         is_paid = desk.questionnaire.has(step)
