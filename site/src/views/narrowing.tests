@@ -159,3 +159,26 @@ test "Tab brings a condition's boxes out from behind the dialog's footer" {
   expect tab.is_focused("Employee")
   expect not tab.bounding_box(css(":focus")).overlaps(tab.bounding_box(css(".details footer")))
 }
+
+fn start_on_wellbeing(tab: BrowserTab) {
+  tab.type("Search the bank", "wellbeing")
+  tab.click(css(".results .wording"))
+  tab.type("Add a condition on", "Lives with a partner")
+}
+
+test "Add to tray applies the condition on the screen, in the same step" {
+  tab = open_tab("/")
+  start_on_wellbeing(tab)
+  tab.click("Yes")
+  tab.click("Add to tray")
+  expect tab.texts(css(".picked small")) == ["Asked of 134"]
+  expect tab.texts(css(".headline b")) == ["2.02"]
+  tab.click("Undo")
+  expect tab.count(css(".picked, .only-if")) == 0 and tab.is_disabled("Undo")
+
+  start_on_wellbeing(tab)
+  tab.click("Add to tray")
+  expect tab.texts(css(".picked small")) == ["Asked of 181"]
+  expect tab.texts(css(".headline b")) == ["2.42"]
+  expect tab.texts(css(".lines .title")) == ["Age", "Wellbeing scale"]
+}
