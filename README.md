@@ -40,6 +40,9 @@ only been tried in Chromium. The 73 questions, their timings and the 240 people 
   17-year-old is unlikely. A question that's only too rare for the sample says that instead.
 - A condition of your own also narrows the questions that follow from that one. It pulls in its
   lead-in, so it can make the interview longer, or bring two of the bank's conditions into a clash.
+- Add to tray and Keep as a pick apply the condition that's being filled in, as one step for Undo,
+  unless nothing is ticked or its range is still whole. Any other way out discards it. "Ask only
+  these people" does take a whole range, which passes everyone who is asked that lead-in.
 - Tabs share one tray. Undo stops at another tab's change to it, and never moves the budget.
 - One lead-in can have several clashes. Those among the bank's own conditions are found first, since
   you can't drop them. Where a clash names two of yours, dropping only one may bring up another.

@@ -65,7 +65,14 @@ pub fn own_conditions(at: Size) -> List<Condition> {
 
 pub fn can_drop(gate: Gate) -> Bool { gate.is_own(library.file.bank) }
 
-pub fn pick(at: Size) { change(it => it.pick(code_of(at))) }
+// The pick and its condition are one step for Undo.
+pub fn pick(at: Size, only_if: Condition? = none) {
+  filter = only_if.map(condition => Filter(library.file.bank, at, condition))
+  change(it => {
+    it.pick(code_of(at))
+    if filter is some(added) { it.narrow(added) }
+  })
+}
 
 pub fn pick_example() {
   change(it => for code in library.example_picks { it.pick(code) })

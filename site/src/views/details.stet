@@ -10,9 +10,10 @@ import ../rules/routing
 import ../rules/words
 import ./bars { Bar }
 import ./clash { ClashDiagram }
-import ./narrowing { Narrowing }
+import ./narrowing { Form, Narrowing }
 
 pub view Details(at: Size) {
+  var form: Form? = none
   question = desk.bank.questions[at]
 
   <dialog.Dialog
@@ -44,7 +45,7 @@ pub view Details(at: Size) {
       <Funnel at={at}/>
       <Costs at={at}/>
     </div>
-    <Narrowing at={at}/>
+    <Narrowing at={at} form={edit @form}/>
     <footer>
       if desk.picks.has(at) {
         <button
@@ -59,7 +60,7 @@ pub view Details(at: Size) {
         <button
           class="primary"
           on.click={
-            desk.pick(at)
+            desk.pick(at, only_if: @form?.filled_in())
             attention.inspect(none)
           }
         >

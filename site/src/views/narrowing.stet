@@ -1,13 +1,36 @@
 // Lets the designer put conditions of their own on a question, so that fewer people are asked it.
 import icons { Icon }
 import widgets/range_slider { Range, Slider }
+import ../data/library
 import ../desk
 import ../rules/bank { Condition }
 import ../rules/routing
 import ../rules/words
 
-pub view Narrowing(at: Size) {
-  var lead_in: Size? = none
+// A condition that's being filled in. A lead-in with choices uses `ticked`, and any other `range`.
+pub type Form { lead_in: Size, ticked: List<Bool>, range: Range }
+
+fn Form.new(lead_in: Size) -> Form {
+  count = library.file.bank.questions[lead_in].answer_count()
+  Form { lead_in, ticked: List.filled(count, false), range: Range { low: 0, high: count - 1 } }
+}
+
+fn Form.condition(self) -> Condition {
+  match library.file.bank.questions[@lead_in].scale {
+    :choices(labels) => Condition {
+      lead_in: @lead_in,
+      answers: List.filled_by(labels.size, i => Size(i)).filter(i => @ticked[i]),
+    }
+    :number(..) => Condition.between(@lead_in, Size(@range.low), Size(@range.high))
+  }
+}
+
+// Returns none if nothing is ticked, or the range is still whole.
+pub fn Form.filled_in(self) -> Condition? {
+  if self == Form(@lead_in) { none } else { @condition() }
+}
+
+pub view Narrowing(at: Size, edit form: Form?) {
   live way = routing.pull_in(desk.bank, desk.picks + [at])
   live earlier = desk.bank.places().filter(it => it < at)
 
@@ -27,7 +50,11 @@ pub view Narrowing(at: Size) {
         </button>
       </p>
     }
-    <select aria-label="Add a condition on" value={edit @lead_in}>
+    <select
+      aria-label="Add a condition on"
+      value={@form?.lead_in}
+      on.change={@form = value.map(it => Form(it))}
+    >
       <option value="">"Add a condition on an earlier question…"</option>
       <Options label="Already needed" places={@earlier.filter(it => @way.has(it))}/>
       <Options
@@ -35,14 +62,14 @@ pub view Narrowing(at: Size) {
         places={@earlier.filter(it => not @way.has(it))}
       />
     </select>
-    if @lead_in is some(chosen) {
+    if @form is some(open) {
       <ConditionForm
-        key={chosen}
-        lead_in={chosen}
-        on.cancel={@lead_in = none}
+        key={open.lead_in}
+        form={edit open}
+        on.cancel={@form = none}
         on.apply={
           desk.narrow(at, value)
-          @lead_in = none
+          @form = none
         }
       />
     }
@@ -65,27 +92,19 @@ view Options(label: Str, places: List<Size>) {
   </optgroup>
 }
 
-view ConditionForm(lead_in: Size, on.apply: Condition, on.cancel) {
-  live question = desk.bank.questions[lead_in]
-  var ticked = List.filled(@question.answer_count(), false)
-  var range = Range { low: 0, high: @question.answer_count() - 1 }
-  live condition = match @question.scale {
-    :choices(labels) => Condition {
-      lead_in,
-      answers: List.filled_by(labels.size, i => Size(i)).filter(i => @ticked[i]),
-    }
-    :number(..) => Condition.between(lead_in, Size(@range.low), Size(@range.high))
-  }
+view ConditionForm(edit form: Form, on.apply: Condition, on.cancel) {
+  live question = desk.bank.questions[@form.lead_in]
+  live condition = @form.condition()
 
   <form on.submit={on.apply(@condition)}>
     <fieldset>
       <legend>{@question.wording}</legend>
       match @question.scale {
         :choices(labels) => for i, label in labels key i {
-          <label><input type="checkbox" checked={edit @ticked[i]}/>{label}</label>
+          <label><input type="checkbox" checked={edit @form.ticked[i]}/>{label}</label>
         }
         :number(highest, _) => {
-          <Slider aria-label="Answers that pass" min={0} max={highest} value={edit @range}/>
+          <Slider aria-label="Answers that pass" min={0} max={highest} value={edit @form.range}/>
           <output>{words.answers(@question, @condition.answers)}</output>
         }
       }
