@@ -93,6 +93,17 @@ pub fn judge(bank: Bank, original: Bank, at: Size) -> Verdict {
     any answers: List<Size> { passes_the_rest(bank, original, at, clashes, answers) }
   }
 
+  // If someone could reach it in the original bank, each clash names a condition of the designer's.
+  claim if result is :blocked(clashes) and original.size() == bank.size() {
+    every answers: List<Size> {
+      if reaches(original, answers, at) {
+        every clash in clashes {
+          any gate in clash.gates { gate.is_own(original) }
+        }
+      }
+    }
+  }
+
   gates = gates_to(bank, at)
   var example = List<Size>(), clashes = List<Clash>()
   for lead_in in 0..bank.size() {

@@ -95,6 +95,18 @@ test "dropping the designer's conditions that are named is enough, unless the ba
     )
 }
 
+test "a question that only the designer put out of reach is marked with a condition of theirs" (
+  links: List<examples.Link>,
+  own_link: examples.Link,
+) {
+  // The last question has no conditions in the bank, so that it starts within reach.
+  earlier = links.filter(link => link.question % 4 != 3)
+  original = examples.tangled_bank(earlier)
+  bank = examples.tangled_bank(earlier + [examples.Link { ..own_link, question: 3 }])
+  :blocked(clashes) = judge(bank, original, bank.size() - 1) else return
+  expect clashes.all(clash => clash.gates.any(gate => gate.is_own(original)))
+}
+
 test "the verdict agrees with trying every way to answer" (links: List<examples.Link>) {
   bank = examples.tangled_bank(links)
   everyone = List.filled_by(243, number => examples.tangled_answers(number))
