@@ -40,12 +40,14 @@ only been tried in Chromium. The 73 questions, their timings and the 240 people 
   17-year-old is unlikely. A question that's only too rare for the sample says that instead.
 - A condition of your own also narrows the questions that follow from that one. It pulls in its
   lead-in, so it can make the interview longer, or bring two of the bank's conditions into a clash.
+  The mark then names each condition of yours that pulls in a lead-in with a clashing condition.
 - Add to tray and Keep as a pick apply the condition that's being filled in, as one step for Undo,
   unless nothing is ticked or its range is still whole. Any other way out discards it. "Ask only
   these people" does take a whole range, which passes everyone who is asked that lead-in.
 - Tabs share one tray. Undo stops at another tab's change to it, and never moves the budget.
 - One lead-in can have several clashes. Those among the bank's own conditions are found first, since
   you can't drop them. Where a clash names two of yours, dropping only one may bring up another.
+  So may dropping one that pulls a clash in, and that other clash may be the bank's alone.
 
 ## The rules, and how they're checked
 
@@ -68,7 +70,8 @@ are about calls that return.
 | The funnel has just the conditions on the way, in the interview's order. Each count is of those who pass all so far, and the last is the reach. | `funnel.stages` |
 | A visit finds a reason to skip just when the person isn't counted as asked. The reason is an answer that fails, to a lead-in that they were asked. | `clashes.first_closed_gate` |
 | A question is judged out of reach just when no answers at all would reach it. | `clashes.judge` |
-| The conditions in a clash are on the question's way, no answer passes them together, and none is spare. If you dropped all of yours that are named, someone could reach the question, unless a clash is shown that has only the bank's. | `clashes.judge` |
+| The conditions in a clash are on the question's way, no answer passes them together, and none is spare. If you dropped all of yours that clash, someone could reach the question, unless a clash is shown that has only the bank's. | `clashes.judge` |
+| Where a clashing condition is on a lead-in that the bank's conditions alone wouldn't pull in, the clash has just those of yours that lead back to it. If someone could reach the question without your conditions, each clash has at least one of them. | `clashes.judge` |
 | The results are the questions that were found, less those in the questionnaire. They have their true time and reach, and are in the chosen order. Time per answer is compared in whole milliseconds. | `ranking.rank` |
 | The script has the questionnaire's questions, and following its numbered conditions asks each of just the people who reach it. | `script.entries` |
 

@@ -16,8 +16,9 @@ pub fn Gate.is_own(self, original: Bank) -> Bool {
   not (original.questions.get(@question) is some(question) and question.conditions.has(@condition))
 }
 
-// Conditions on one lead-in that no answer passes together.
-pub data Clash { lead_in: Size, gates: List<Gate> }
+// Conditions on one lead-in that no answer passes together. Some may be on the way only because of
+// the designer's conditions, which are then in `pulled_in_by`.
+pub data Clash { lead_in: Size, gates: List<Gate>, pulled_in_by: List<Gate> = [] }
 
 // Either the answers of someone who would be asked, or the reasons why there's no such person.
 pub type Verdict = open(example: List<Size>) | blocked(clashes: List<Clash>)
@@ -45,6 +46,24 @@ spec fn is_to_blame(bank: Bank, at: Size, clash: Clash) -> Bool {
   not can_pass(clash.gates) and has_none_spare(clash.gates) and every gate in clash.gates {
     is_on_the_way(bank, at, gate) and gate.condition.lead_in == clash.lead_in
   }
+}
+
+// This gate is the designer's, and leads back to a question that one of these gates is on, and that
+// the bank's conditions alone wouldn't pull in.
+spec fn pulls_in(bank: Bank, original: Bank, at: Size, gate: Gate, clashing: [Gate]) -> Bool {
+  is_on_the_way(bank, at, gate) and gate.is_own(original) and any it in clashing {
+    needs(bank, gate.condition.lead_in, it.question) and not needs(original, at, it.question)
+  }
+}
+
+spec fn names_what_pulls_it_in(bank: Bank, original: Bank, at: Size, clash: Clash) -> Bool {
+  every gate: Gate {
+    clash.pulled_in_by.has(gate) == pulls_in(bank, original, at, gate, clash.gates)
+  }
+}
+
+spec fn names_own(original: Bank, clash: Clash) -> Bool {
+  not (has_none_own(original, clash.gates) and has_none_own(original, clash.pulled_in_by))
 }
 
 // A clash says either that this gate is for the designer to drop, or that there's nothing of theirs
@@ -93,13 +112,15 @@ pub fn judge(bank: Bank, original: Bank, at: Size) -> Verdict {
     any answers: List<Size> { passes_the_rest(bank, original, at, clashes, answers) }
   }
 
+  claim if result is :blocked(clashes) {
+    every clash in clashes { names_what_pulls_it_in(bank, original, at, clash) }
+  }
+
   // If someone could reach it in the original bank, each clash names a condition of the designer's.
-  claim if result is :blocked(clashes) and original.size() == bank.size() {
+  claim if result is :blocked(clashes) {
     every answers: List<Size> {
-      if reaches(original, answers, at) {
-        every clash in clashes {
-          any gate in clash.gates { gate.is_own(original) }
-        }
+      every clash in clashes {
+        if reaches(original, answers, at) { names_own(original, clash) }
       }
     }
   }
@@ -144,7 +165,30 @@ pub fn judge(bank: Bank, original: Bank, at: Size) -> Verdict {
     a_clash_stops_everyone(bank, at, clashes[0], answers)
   }
 
-  :blocked(clashes)
+  explained =
+    clashes.map(it => Clash { ..it, pulled_in_by: pulling_in(bank, original, at, it.gates) })
+  prove every answers: List<Size> {
+    every clash in explained {
+      if reaches(original, answers, at) { names_own(original, clash) }
+    }
+  } by {
+    a_new_clash_is_the_designers(bank, original, at, clash, answers)
+  }
+
+  :blocked(explained)
+}
+
+fn pulling_in(bank: Bank, original: Bank, at: Size, clashing: [Gate]) -> List<Gate> {
+  claim every gate: Gate {
+    result.has(gate) == pulls_in(bank, original, at, gate, clashing)
+  }
+
+  usual_way = routing.pull_in(original, [at])
+  off_the_way = clashing.filter(it => not usual_way.has(it.question))
+  gates_to(bank, at).filter(gate => gate.is_own(original)).filter(gate => {
+    pulled_in = routing.pull_in(bank, [gate.condition.lead_in])
+    off_the_way.any(it => pulled_in.has(it.question))
+  })
 }
 
 // Returns every condition on the way to a question, in the order that an interview meets them.

@@ -104,7 +104,26 @@ test "a question that only the designer put out of reach is marked with a condit
   original = examples.tangled_bank(earlier)
   bank = examples.tangled_bank(earlier + [examples.Link { ..own_link, question: 3 }])
   :blocked(clashes) = judge(bank, original, bank.size() - 1) else return
-  expect clashes.all(clash => clash.gates.any(gate => gate.is_own(original)))
+  expect clashes.all(clash => (clash.gates + clash.pulled_in_by).any(gate => gate.is_own(original)))
+}
+
+// Returns where each condition that pulls in a clash is, and its lead-in.
+fn pulled_in_by(own: List<(Size, Condition)>) -> List<List<(Size, Size)>> {
+  original = with_question([only_if(school, 0, 0)])
+  var bank = copy original
+  for (at, condition) in own { bank.narrow(at, condition) }
+  :blocked(clashes) = judge(bank, original, 7) else panic("it's out of reach")
+  clashes.map(clash => clash.pulled_in_by.map(gate => (gate.question, gate.condition.lead_in)))
+}
+
+test "each of the designer's conditions that leads back to the clash is named, and no other" {
+  (has_job, by_car, is_young) = (only_if(job, 0, 0), only_if(mode, 0, 0), only_if(age, 0, 20))
+  expect pulled_in_by([(7, by_car), (7, is_young)]) == [[(7, mode)]]
+  expect pulled_in_by([(7, by_car), (school, has_job)]) == [[(school, job), (7, mode)]]
+
+  // This one is on a question that's off the way, and the next is in the clash itself.
+  expect pulled_in_by([(7, has_job), (examples.hours, by_car)]) == [[(7, job)]]
+  expect pulled_in_by([(7, only_if(age, 50, 60))]) == [[]]
 }
 
 test "the verdict agrees with trying every way to answer" (links: List<examples.Link>) {

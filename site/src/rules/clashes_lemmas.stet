@@ -8,6 +8,48 @@ proof fn a_clash_stops_everyone(bank: Bank, at: Size, clash: Clash, answers: [Si
   prove not passes(clash.gates, answers.get(clash.lead_in) else 0)
 }
 
+// A clash that names nothing of the designer's would stop everyone in the original bank too.
+proof fn a_new_clash_is_the_designers(
+  bank: Bank,
+  original: Bank,
+  at: Size,
+  clash: Clash,
+  answers: [Size],
+) {
+  require is_to_blame(bank, at, clash) and names_what_pulls_it_in(bank, original, at, clash)
+  claim if reaches(original, answers, at) { names_own(original, clash) }
+
+  if at < original.size() and not names_own(original, clash) {
+    prove every gate in clash.gates { needs(original, at, gate.question) } by {
+      a_new_lead_in_is_the_designers(bank, original, at, gate.question)
+    }
+
+    a_clash_stops_everyone(original, at, clash, answers)
+  }
+}
+
+// A route that the original bank doesn't have goes through a condition of the designer's.
+proof fn a_new_lead_in_is_the_designers(bank: Bank, original: Bank, at: Size, other: Size) {
+  require at < original.size()
+  claim if needs(bank, at, other) and not needs(original, at, other) {
+    any gate: Gate {
+      is_on_the_way(bank, at, gate)
+        and gate.is_own(original)
+        and needs(bank, gate.condition.lead_in, other)
+    }
+  }
+
+  decreases at
+
+  if needs(bank, at, other) and not needs(original, at, other) {
+    spec first = bank.questions[at].conditions.first_where(it => needs(bank, it.lead_in, other))
+    if first is some(condition) {
+      prove is_on_the_way(bank, at, Gate { question: at, condition })
+      a_new_lead_in_is_the_designers(bank, original, condition.lead_in, other)
+    }
+  }
+}
+
 pub proof fn reaching_is_passing_gates(bank: Bank, at: Size, answers: [Size]) {
   require at < bank.size()
   claim reaches(bank, answers, at) == every gate: Gate {

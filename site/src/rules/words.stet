@@ -56,11 +56,18 @@ pub fn list(items: [Text], joiner: Str) -> Text {
   if items.size == 1 { last } else { "{items[..items.size - 1].join(", ")} {joiner} {last}" }
 }
 
-// Gives "Age would have to be 16 years or more (for Job) and 5 to 15 years (for School)."
+// Gives "Age would have to be 16 years or more (for Job) and 5 to 15 years (for School).", and then
+// any conditions of the designer's that pull the clash in.
 pub fn clash(bank: Bank, found: Clash) -> Text {
   lead_in = bank.questions[found.lead_in]
   demands = found.gates.map(
     gate => "“{answers(lead_in, gate.condition.answers)}” (for {bank.questions[gate.question].title})"
   )
-  "{lead_in.title} would have to be {list(demands, "and")}."
+  sentence = "{lead_in.title} would have to be {list(demands, "and")}."
+  causes = found.pulled_in_by.map(
+    gate => "“{condition(bank, gate.condition)}” (on {bank.questions[gate.question].title})"
+  )
+  if causes.is_empty() { return sentence }
+  noun = if causes.size == 1 { "condition" } else { "conditions" }
+  "{sentence} The clash is pulled in by your {noun} {list(causes, "and")}."
 }

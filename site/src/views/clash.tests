@@ -53,3 +53,13 @@ test "a condition on a lead-in is named as being there, and one that pulls in no
   only_if(tab, "Born abroad", "Yes")
   expect tab.texts(css(".details .clash")) == ["Nobody could reach this. {on_age}"]
 }
+
+test "two conditions that each pull in the clash are both named" {
+  tab = open_tab("/")
+  inspect(tab, "homework")
+  only_if(tab, "Main activity", "Studying")
+  only_if(tab, "Shift work", "No")
+  expect tab.texts(css(".details .clash"))[0].ends_with(
+    "by your conditions “Main activity: Studying” (on Homework) and “Shift work: No” (on Homework)."
+  )
+}

@@ -26,11 +26,18 @@ pub view Results(quotes: List<Quote>, typed: Str) {
   })
 
   <data_table.Table table={@table} label="Results" class="results">
-    view row(index, row) { <ResultRow table={@table} index={index} row={row} typed={typed}/> }
+    view row(index, row) {
+      <ResultRow table={@table} index={index} row={row} typed={typed}/>
+    }
   </data_table.Table>
 }
 
-view ResultRow(table: data_table.table<Quote>, index: Size, row: data_table.Row<Quote>, typed: Str) {
+view ResultRow(
+  table: data_table.table<Quote>,
+  index: Size,
+  row: data_table.Row<Quote>,
+  typed: Str,
+) {
   live spot = attention.spot(row.record.question)
 
   <data_table.TableRow
