@@ -63,3 +63,16 @@ test "a question that can't be read is refused, and not left out" {
     expect read("{start}\n\n{entry}") fails BadEntry { .. }
   }
 }
+
+test "a line that would replace an earlier one is refused, and so is a repeated choice" {
+  for mistake in [
+    "  choose: Yes | No\n  number: 9 years, usually 4",
+    "  choose: Yes | No | Yes",
+    "  choose: A\n  ask: How?",
+  ] {
+    expect read(with_lines(mistake)) fails BadEntry { first_line: "NEW 5s New" }
+  }
+
+  file = read(with_lines("  choose: Yes | No\n  if: AGE 2..4\n  if: PET Cat"))
+  expect file.bank.questions[2].conditions.size == 2
+}
