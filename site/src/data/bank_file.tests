@@ -76,3 +76,34 @@ test "a line that would replace an earlier one is refused, and so is a repeated 
   file = read(with_lines("  choose: Yes | No\n  if: AGE 2..4\n  if: PET Cat"))
   expect file.bank.questions[2].conditions.size == 2
 }
+
+table Line   | text: Str                    | part: Str {
+  ask        | "ask: Why?"                  | "wording"
+  ask_again  | "ask: How?"                  | "wording"
+  also       | "also: one"                  | "keywords"
+  also_again | "also: two"                  | "keywords"
+  choose     | "choose: Yes | No"           | "scale"
+  number     | "number: 9 years, usually 4" | "scale"
+  age        | "if: AGE 2..4"               | "condition"
+  pet        | "if: PET Cat"                | "condition"
+}
+
+test "an entry is read just when it has one wording, one scale and at most one line of keywords" (
+  more: List<Line>,
+  turn: u8,
+) {
+  var lines: List<Line> = [:ask, :choose]
+  for line in more[..min(more.size, 3)] { lines.insert(turn % (lines.size + 1), line) }
+  entry = "{start}\n\nNEW 5s New\n{lines.map(line => line.text).join("\n")}"
+  if ["wording", "keywords", "scale"].any(part => lines.count(line => line.part == part) > 1) {
+    expect read(entry) fails BadEntry { first_line: "NEW 5s New" }
+  } else {
+    expect read(entry).bank.questions[2].conditions.size
+      == lines.count(line => line.part == "condition")
+  }
+}
+
+test "two choices that read the same are refused, whatever their odds or spacing" {
+  (first, second) = (each("Yes", "Yes (3)", "Yes "), each("Yes", "Yes (5)", " Yes"))
+  expect read(with_lines("  choose: {first} | No | {second}")) fails BadEntry { .. }
+}

@@ -43,6 +43,12 @@ pub fn fits(condition: Condition, questions: [Question], at: Size) -> Bool {
     and condition.answers.all(answer => answer < questions[condition.lead_in].answer_count())
 }
 
+spec fn has_distinct_labels(question: Question) -> Bool {
+  every later, label in question.labels() {
+    every earlier in 0..later { question.labels()[earlier] != label }
+  }
+}
+
 pub type Bank { pub readonly questions: List<Question> }
   claim every question in @questions { question.answer_count() > 0 }
   claim every at, question in @questions {
@@ -52,6 +58,8 @@ pub type Bank { pub readonly questions: List<Question> }
   claim every later in 0..@questions.size {
     every earlier in 0..later { @questions[earlier].code != @questions[later].code }
   }
+  // Nobody could tell two choices apart if they had the same label.
+  claim every question in @questions { has_distinct_labels(question) }
 
 pub type Misfit = no_answers | bad_condition | code_in_use
 
