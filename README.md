@@ -56,7 +56,7 @@ are about calls that return.
 
 | Rule | Claimed by |
 |-|-|
-| A bank takes a question just when it has answers, a new code, and conditions that look back to answers that are offered. | `Bank`, `Bank.add` |
+| A bank takes a question just when it has answers, no two with the same label, a new code, and conditions that look back to answers that are offered. | `Bank`, `Bank.add` |
 | Adding or removing a pick or a condition changes nothing else in the tray, except that a new condition replaces yours on the same question and lead-in. | `Draft.pick`, `unpick`, `narrow`, `widen` |
 | Putting a tray back, as Undo does, leaves the budget alone. It's refused just when the tray isn't the one that was expected. | `Draft.swap_tray` |
 | The picks that are priced are just the saved ones that the bank has, each once. | `Draft.picks_in` |

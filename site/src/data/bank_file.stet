@@ -33,11 +33,13 @@ fn read_question(earlier: Bank, topic: Str, lines: [Str]) -> (Question, List<F64
   var odds = List<F64>()
   for line in lines[1..] {
     (label, some(value)) = line.cut_text(": ") else return none
+
+    // Only conditions add up. Any other line that came twice would replace the first.
     match label {
-      "ask" => question.wording = value
-      "also" => question.keywords = value
-      "choose" => (question.scale, odds) = try read_choices(value)
-      "number" => (question.scale, odds) = try read_number(value)
+      "ask" if question.wording.is_empty() => question.wording = value
+      "also" if question.keywords.is_empty() => question.keywords = value
+      "choose" if odds.is_empty() => (question.scale, odds) = try read_choices(value)
+      "number" if odds.is_empty() => (question.scale, odds) = try read_number(value)
       "if" => question.conditions.push(try read_condition(earlier, value))
       else => return none
     }
@@ -51,7 +53,7 @@ fn read_choices(text: Str) -> (Scale, List<F64>)? {
   var labels = List<Text>(), odds = List<F64>()
   for choice in text.split_text(" | ") {
     (label, weight) = choice.cut_text(" (")
-    labels.push(label)
+    labels.push(label.trim())
     odds.push(try (try (weight else "1)").strip_suffix(")")).to_float())
   }
 
@@ -83,7 +85,7 @@ fn read_condition(earlier: Bank, text: Str) -> Condition? {
     :choices(labels) => {
       var answers = List<Size>()
       for wanted in accepted.split_text(" | ") {
-        answers.push(try labels.find_where(it => it == wanted))
+        answers.push(try labels.find_where(it => it == wanted.trim()))
       }
 
       Condition { lead_in, answers }

@@ -7,6 +7,8 @@
 #   if:     a condition on an earlier question. Someone has to pass all of them
 #   also:   more words to find it by
 #
+# Only if: may come twice. A question can't have both choose: and number:, or repeat a choice.
+#
 # sample.stet sets the answers that depend on who lives together, or on age.
 
 == Basics

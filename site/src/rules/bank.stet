@@ -61,7 +61,7 @@ pub type Bank { pub readonly questions: List<Question> }
   // Nobody could tell two choices apart if they had the same label.
   claim every question in @questions { has_distinct_labels(question) }
 
-pub type Misfit = no_answers | bad_condition | code_in_use
+pub type Misfit = no_answers | repeated_label | bad_condition | code_in_use
 
 pub fn Bank.new() -> Bank { Bank { questions: [] } }
 
@@ -78,11 +78,16 @@ pub fn Bank.find(self, code: Str) -> Size? {
 pub fn Bank.add(edit self, question: Question) {
   claim succeeds
     == (question.answer_count() > 0
+      and has_distinct_labels(question)
       and (every it in question.conditions { fits(it, old @questions, old @size()) })
       and every other in old @questions { other.code != question.code })
   claim if succeeds { @questions == old @questions + [question] } else { identical(self, old self) }
 
   if question.answer_count() == 0 { fail Misfit.no_answers }
+  for at, label in question.labels() {
+    if question.labels()[..at].has(label) { fail Misfit.repeated_label }
+  }
+
   if not question.conditions.all(condition => fits(condition, @questions, @size())) {
     fail Misfit.bad_condition
   }
