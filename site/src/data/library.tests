@@ -1,4 +1,7 @@
+import json
+import ../rules/bank { Condition }
 import ../rules/clashes
+import ../rules/draft { Draft, Filter, narrowed }
 import ../rules/interviewer
 import ../rules/script
 import ../rules/search
@@ -44,4 +47,20 @@ test "each question is found by each of its choices" {
     :choices(labels) = question.scale else continue
     for label in labels { expect search.find(file.bank, label, question.topic).has(at) }
   }
+}
+
+// Saves "only if Self-employed" on Weekly hours, and returns its conditions in an edited bank.
+fn reopened(before: Str, after: Str) -> List<Text> {
+  hours = file.bank.find("HOURS") else panic("it's in the bank")
+  activity = file.bank.find("ACTIVITY") else panic("it's in the bank")
+  filter = Filter(file.bank, hours, Condition { lead_in: activity, answers: [1] })
+  saved = json.decode<Draft>(json.encode(Draft { filters: [filter] }))
+  edited = narrowed(bank_file.read(source.replace(before, after)).bank, saved.filters)
+  edited.questions[hours].conditions[1..].map(it => words.condition(edited, it))
+}
+
+test "a saved condition follows its choice when that moves, and is left out when that goes" {
+  expect reopened("choose: Employee | Self-employed", "choose: Self-employed | Employee")
+    == ["Main activity: Self-employed"]
+  expect reopened("Self-employed", "Freelance").is_empty()
 }
