@@ -44,6 +44,8 @@ only been tried in Chromium. The 73 questions, their timings and the 240 people 
 - Add to tray and Keep as a pick apply the condition that's being filled in, as one step for Undo,
   unless nothing is ticked or its range is still whole. Any other way out discards it. "Ask only
   these people" does take a whole range, which passes everyone who is asked that lead-in.
+- A saved condition keeps choices by their labels, and numbers by their values, even if their unit
+  changes. If its lead-in no longer offers one of them, the whole condition is left out.
 - Tabs share one tray. Undo stops at another tab's change to it, and never moves the budget.
 - One lead-in can have several clashes. Those among the bank's own conditions are found first, since
   you can't drop them. Where a clash names two of yours, dropping only one may bring up another.
@@ -61,6 +63,7 @@ are about calls that return.
 | Putting a tray back, as Undo does, leaves the budget alone. It's refused just when the tray isn't the one that was expected. | `Draft.swap_tray` |
 | The picks that are priced are just the saved ones that the bank has, each once. | `Draft.picks_in` |
 | Each question keeps all its conditions, and gains just those of yours that fit. Yours never let through someone whom the bank's would stop. A range includes both its ends. | `draft.narrowed`, `Filter.new`, `Condition.between` |
+| However the bank is edited, a condition that this page saved either passes just the choices with the labels that you ticked, or the numbers that you chose, or isn't applied. | `draft.keeps_its_answers` |
 | The questionnaire has the picks and the lead-ins that they need, and nothing else. Each comes once, after its lead-ins. | `routing.pull_in` |
 | A shared lead-in is counted once for each person who hears it: the total is the sum, over people, of the questions that each is asked. | `Survey.total_seconds` |
 | A household's time is the sum of its members', and the households add up to the total. | `Survey.seconds_by_home` |

@@ -1,13 +1,34 @@
-// The designer's choices, as they're saved. They name questions by code, so that they still hold
-// after questions have been added to the bank or taken out.
+// The designer's choices, as they're saved. They name questions by code and choices by label, so
+// that they still hold after the bank has been edited.
 import json { Json }
 import ./bank { Bank, Condition, Question, fits }
 import ./routing { reaches }
 
 pub type Budget = Int where 1 <= it <= 20
 
-// A condition of the designer's own, on top of those that a question has in the bank.
-pub data Filter { question: Text, lead_in: Text, answers: List<Size> }
+// What a filter's answers stand for. An older page saved only their places, which are taken to be
+// places in the bank as it is now.
+pub type Meaning = labels(List<Text>) | numbers | places
+
+// A condition of the designer's own, on top of those that a question has in the bank. It keeps
+// `answers` beside any labels, so that an older page can still read it.
+pub data Filter { question: Text, lead_in: Text, answers: List<Size>, meaning: Meaning = :places }
+
+// Returns none if the lead-in no longer offers one of the answers.
+fn Filter.answers_to(self, lead_in: Question) -> List<Size>? {
+  match @meaning {
+    :labels(chosen) => {
+      if not chosen.all(label => lead_in.labels().has(label)) { return none }
+      chosen.map(label => lead_in.labels().find(label) else panic("it's offered"))
+    }
+    :numbers if lead_in.scale is :choices(_) => none
+    :numbers | :places => if @answers.all(answer => answer < lead_in.answer_count()) {
+      @answers
+    } else {
+      none
+    }
+  }
+}
 
 // Whether a filter is the saved form of this condition on this question, and the bank has room for
 // it.
@@ -15,19 +36,35 @@ pub spec fn Filter.means(self, bank: Bank, at: Size, condition: Condition) -> Bo
   condition.lead_in < at < bank.size()
     and @question == bank.questions[at].code
     and @lead_in == bank.questions[condition.lead_in].code
-    and @answers == condition.answers
-    and every answer in @answers { answer < bank.questions[condition.lead_in].answer_count() }
+    and @answers_to(bank.questions[condition.lead_in]) == condition.answers
 }
 
 pub fn Filter.new(bank: Bank, at: Size, condition: Condition) -> Filter {
   require at < bank.size() and fits(condition, bank.questions, at)
   claim result.means(bank, at, condition)
 
+  lead_in = bank.questions[condition.lead_in]
   Filter {
     question: bank.questions[at].code,
-    lead_in: bank.questions[condition.lead_in].code,
+    lead_in: lead_in.code,
     answers: condition.answers,
+    meaning: match lead_in.scale {
+      :choices(labels) => :labels(condition.answers.map(answer => labels[answer]))
+      :number(..) => :numbers
+    },
   }
+}
+
+// Returns the question that it's on and the condition that it means, if it fits this bank.
+fn Filter.place_in(self, bank: Bank) -> (Size, Condition)? {
+  claim if result is some((at, condition)) { fits(condition, bank.questions, at) }
+  claim every at: Size {
+    every condition: Condition { (result == (at, condition)) == @means(bank, at, condition) }
+  }
+
+  (at, lead_in) = (try bank.find(@question), try bank.find(@lead_in))
+  if lead_in >= at { return none }
+  (at, Condition { lead_in, answers: try @answers_to(bank.questions[lead_in]) })
 }
 
 pub data Draft { picks: List<Text> = [], filters: List<Filter> = [], budget_minutes: Budget = 5 }
@@ -141,9 +178,8 @@ pub fn narrowed(bank: Bank, filters: [Filter]) -> Bank {
   for done, filter in filters {
     invariant keeps_all_of(bank, narrower) and adds_just(filters[..done], bank, narrower)
 
-    at = bank.find(filter.question) else continue
-    lead_in = bank.find(filter.lead_in) else continue
-    narrower.narrow(at, Condition { lead_in, answers: filter.answers })
+    (at, condition) = filter.place_in(bank) else continue
+    narrower.narrow(at, condition)
   }
 
   prove every answers: List<Size> {

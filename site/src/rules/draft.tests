@@ -1,3 +1,4 @@
+import ./bank { Scale }
 import ./examples { age, hours, job, mode, only_if, yes }
 
 test "picks come in the bank's order, without repeats or codes that it doesn't have" {
@@ -45,6 +46,30 @@ test "each filter that fits comes after the bank's own conditions, even behind o
   ])
   expect narrower.questions[hours].conditions == [only_if(job, yes, yes), young, by_bus]
   expect narrower.questions[..hours] == bank.questions[..hours]
+}
+
+// Saves a condition on a lead-in with one scale, and returns what it passes once that has another.
+fn reopened(before: Scale, answers: List<Size>, after: Scale) -> List<Size>? {
+  [made_in, opened_in] = [before, after].map(scale => {
+    var bank = Bank()
+    bank.add(examples.question("LEAD", 5, scale, []))
+    bank.add(examples.question("NEXT", 5, :choices(["A"]), []))
+    bank
+  }) else panic("there are two")
+
+  saved = json.encode(Draft { filters: [Filter(made_in, 1, Condition { lead_in: 0, answers })] })
+  narrowed(opened_in, json.decode<Draft>(saved).filters).questions[1].conditions.first()?.answers
+}
+
+test "a filter is kept just while its lead-in offers all its answers" {
+  (abc, to_nine) = (Scale.choices(["A", "B", "C"]), Scale.number(9, "days"))
+  expect reopened(abc, [0, 2], :choices(["New", "C", "A"])) == [2, 1]
+  expect reopened(abc, [2], :choices(["C"])) == [0]
+  expect reopened(abc, [0, 2], :choices(["A", "B", "D"])) is none
+  expect reopened(to_nine, [8, 9], :number(20, "days")) == [8, 9]
+  expect reopened(to_nine, [7, 8], :number(8, "days")) == [7, 8]
+  expect reopened(to_nine, [8, 9], :number(8, "days")) is none
+  expect reopened(abc, [1], to_nine) is none and reopened(to_nine, [1], abc) is none
 }
 
 test "a filter never gets anyone asked more" (
