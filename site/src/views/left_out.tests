@@ -1,4 +1,4 @@
-import test_tabs { BrowserTab, css, open_tab }
+import test_tabs { BrowserTab, css, open_tab, wait }
 
 with test_tabs
 
@@ -51,4 +51,77 @@ test "there's no notice on a first visit, or for a condition whose choice has on
   )
   expect tab.texts(css(".only-if")) == ["Only if Main activity: Self-employed"]
   expect tab.count(css(".left-out")) == 0
+}
+
+// Each way for a saved thing not to fit, beside a pick and a condition that do.
+const misfits = """
+  \{"picks":["GONE","HOURS","GONE"],"filters":[
+  \{"question":"HOURS","lead_in":"BORN","answers":[0],"meaning":\{"labels":["Yes"]}},
+  \{"question":"LOST","lead_in":"BORN","answers":[0],"meaning":\{"labels":["Yes"]}},
+  \{"question":"HOURS","lead_in":"WAS","answers":[3,4,5],"meaning":"numbers"},
+  \{"question":"HOURS","lead_in":"MODE","answers":[0],"meaning":\{"labels":["Car"]}},
+  \{"question":"HOURS","lead_in":"ACTIVITY","answers":[0,1],"meaning":\{"labels":["Employee","Boss"]}},
+  \{"question":"HOURS","lead_in":"AGE","answers":[100],"meaning":"numbers"},
+  \{"question":"HOURS","lead_in":"PARTNER","answers":[2]}]}
+  """
+
+const named: List<Text> = [
+  heading,
+  "The pick GONE",
+  "The condition “Born abroad: Yes” (on LOST)",
+  "The condition “WAS: 3 to 5” (on Weekly hours)",
+  "The condition “Way of getting to work: Car” (on Weekly hours)",
+  "The condition “Main activity: Employee or Boss” (on Weekly hours)",
+  "The condition “Age: 100” (on Weekly hours)",
+  "The condition about Lives with a partner (on Weekly hours)",
+]
+
+type Act = nothing | add | narrow | start_over | budget | undo | other_tab
+
+fn act(tab: BrowserTab, what: Act) {
+  match what {
+    :nothing => {}
+    :add => tab.click("Add General health")
+    :narrow => {
+      tab.click("Add Wants more hours")
+      tab.click("Weekly hours")
+      tab.type("Add a condition on", "Main activity")
+      tab.click("Employee")
+      tab.click("Ask only these people")
+      tab.click("Close")
+    }
+    :start_over => {
+      tab.click("Add Smoking")
+      tab.click("Start over")
+    }
+    :budget => tab.type("Budget", "3")
+    :undo => {
+      tab.click("Add Falls")
+      tab.click("Undo")
+    }
+    :other_tab => open_tab("/").click("Add Rent")
+  }
+
+  wait(1s)
+}
+
+test "all that's left out is named, whatever else is done, until it's dismissed for good" {
+  set_time_limit(120s)
+  (is_readable, what, reloads) = (each(true, false), each(Act.all), each(true, false))
+  tab = open_saved(if is_readable { misfits } else { "not a tray" })
+  expected: List<Text> = if is_readable { named } else { [unreadable] }
+  act(tab, what)
+  if reloads { tab.reload() }
+  expect notice(tab) == expected
+
+  // Dismissing it isn't a change to the tray, and Undo doesn't bring it back.
+  (tray, is_first) = (tab.texts(css(".lines li")), tab.is_disabled("Undo"))
+  tab.click("Dismiss")
+  expect notice(tab).is_empty()
+  expect tab.texts(css(".lines li")) == tray and tab.is_disabled("Undo") == is_first
+  tab.focus("Budget")
+  tab.press("ctrl+z")
+  expect notice(tab).is_empty()
+  tab.reload()
+  expect notice(tab).is_empty()
 }
