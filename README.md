@@ -46,6 +46,9 @@ only been tried in Chromium. The 73 questions, their timings and the 240 people 
   these people" does take a whole range, which passes everyone who is asked that lead-in.
 - A saved condition keeps choices by their labels, and numbers by their values, even if their unit
   changes. If its lead-in no longer offers one of them, the whole condition is left out.
+- A notice names each saved pick or condition that's left out, or says that the tray couldn't be
+  read. It stays through changes, Start over, Undo and reloads, until it's dismissed in any tab.
+  Once the tray has been saved without something, putting that back in the bank doesn't restore it.
 - Tabs share one tray. Undo stops at another tab's change to it, and never moves the budget.
 - One lead-in can have several clashes. Those among the bank's own conditions are found first, since
   you can't drop them. Where a clash names two of yours, dropping only one may bring up another.
@@ -60,10 +63,11 @@ are about calls that return.
 |-|-|
 | A bank takes a question just when it has answers, no two with the same label, a new code, and conditions that look back to answers that are offered. | `Bank`, `Bank.add` |
 | Adding or removing a pick or a condition changes nothing else in the tray, except that a new condition replaces yours on the same question and lead-in. | `Draft.pick`, `unpick`, `narrow`, `widen` |
-| Putting a tray back, as Undo does, leaves the budget alone. It's refused just when the tray isn't the one that was expected. | `Draft.swap_tray` |
+| Putting a tray back, as Undo does, leaves the budget and the notice alone. It's refused just when the tray isn't the one that was expected. | `Draft.swap_tray` |
 | The picks that are priced are just the saved ones that the bank has, each once. | `Draft.picks_in` |
 | Each question keeps all its conditions, and gains just those of yours that fit. Yours never let through someone whom the bank's would stop. A range includes both its ends. | `draft.narrowed`, `Filter.new`, `Condition.between` |
 | However the bank is edited, a condition that this page saved either passes just the choices with the labels that you ticked, or the numbers that you chose, or isn't applied. | `draft.keeps_its_answers` |
+| Fitting a saved tray to the bank keeps just what fits, and lists all the rest as left out. Dismissing takes just what was shown off that list. | `Draft.fit`, `dismiss` |
 | The questionnaire has the picks and the lead-ins that they need, and nothing else. Each comes once, after its lead-ins. | `routing.pull_in` |
 | A shared lead-in is counted once for each person who hears it: the total is the sum, over people, of the questions that each is asked. | `Survey.total_seconds` |
 | A household's time is the sum of its members', and the households add up to the total. | `Survey.seconds_by_home` |
@@ -92,11 +96,12 @@ functions, or how the answers are worded and drawn. So these are **only tested**
 - Telling your conditions from the bank's.
 - Saving the tray in the browser, sharing it between tabs, and undo. tabs.tests tries each change
   against another tab's save. If two tabs save within a few milliseconds, one change can be lost.
+- The notice of what was left out: its words, that it stays, and telling that a tray can't be read.
 - That the undo keys work on each screen, and that the focus stays in sight, in screens.tests.
 - Finding questions by words, reading the bank's file and making up the sample.
 
 These are **checked at run time**: that a saved tray has the right shape and a budget of 1 to 20,
-or else it starts empty; that a view only asks about questions that the bank has; and that a
+or else it starts empty with a notice; that a view only asks about questions that the bank has; and that a
 condition from the form fits the bank.
 
 ## The code
@@ -113,6 +118,8 @@ The page uses Stet's look, data_table, dialog, toasts, tooltips, shortcuts, rang
 icons. It leaves out some parts that might seem to fit:
 
 - data_table's own search and sorting, since the order is one of the proved rules.
+- toasts for the notice of what was left out, which is a list that's saved with the tray, and has to
+  go when another tab dismisses it.
 - sortable, since the skip conditions rely on the bank's order.
 - tree_view, since lead-ins are shared, and so don't form a tree.
 - combobox, since the search filters the table in place, and a condition's lead-in is picked from

@@ -5,6 +5,7 @@ import ./attention
 import ./keys
 import ./views/details { Details }
 import ./views/finder { Finder }
+import ./views/left_out { LeftOut }
 import ./views/street { Street }
 import ./views/tray { TrayDock }
 import ./views/visit { Visit }
@@ -16,6 +17,7 @@ view Page() {
         <h1><Icon name={icons.split}/>"Survey Question Bank"</h1>
         <p>"What a question really costs, once you count the ones that have to come first."</p>
       </header>
+      <LeftOut/>
       <Street/>
       <Finder/>
     </main>

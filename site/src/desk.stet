@@ -6,38 +6,42 @@ import ./data/library
 import ./data/sample
 import ./rules/bank { Condition }
 import ./rules/clashes { Gate }
-import ./rules/draft { Budget, Draft, Filter, narrowed }
+import ./rules/draft { Budget, Draft, Filter, Loss, narrowed }
 import ./rules/routing
 import ./rules/survey { Survey }
 import ./rules/words
 
 var people = library.people()
 
-// Another tab may have saved without this one hearing, so every write goes through `saved.change`,
-// which starts from the newest draft.
+// What's saved may not fit the bank, so it's read through `current` and written through `save`.
 live saved = storage.slot("draft", Draft {})
+
+// After a save that failed, the unreadable text is still there, but the draft has its notice.
+live is_lost = @saved.is_unreadable and not @saved.has_failed
+live current = opened(@saved.value, @is_lost)
+pub live left_out = @current.left_out
 
 // The history leads back from the draft as this tab last left it. Once another tab has changed that
 // tray, Undo would erase its work.
 var history = undo.History<Draft>.new()
 var as_left = Draft {}
-live is_as_left = @saved.value.has_tray_of(@as_left)
+live is_as_left = @current.has_tray_of(@as_left)
 pub live can_undo = @is_as_left and @history.can_undo()
 pub live can_redo = @is_as_left and @history.can_redo()
 
 // This stands between the draft and the bank, so that a new pick doesn't send everyone through
 // again.
-live filters = @saved.value.filters
+live filters = @current.filters
 
 pub live bank = narrowed(library.file.bank, @filters)
 pub live survey = Survey(@bank, @people)
 pub live verdicts = @bank.places().map(at => clashes.judge(@bank, library.file.bank, at))
-pub live picks = @saved.value.picks_in(@bank)
+pub live picks = @current.picks_in(@bank)
 pub live questionnaire = routing.pull_in(@bank, @picks)
 pub live total_seconds = @survey.total_seconds(@picks)
 pub live home_seconds = @survey.seconds_by_home(@picks, sample.household_count)
 pub live is_untouched = @picks.is_empty() and @filters.is_empty()
-pub live budget_minutes = @saved.value.budget_minutes
+pub live budget_minutes = @current.budget_minutes
 pub live budget_seconds = @budget_minutes * 60 * sample.household_count
 
 pub fn minutes(sample_seconds: Int) -> Text {
@@ -97,7 +101,9 @@ pub fn widen(at: Size, lead_in: Size) { change(it => it.widen(code_of(at), code_
 pub fn start_over() { change(it => it = Draft { ..it, picks: [], filters: [] }) }
 
 // The budget is a yardstick and not a part of the questionnaire, so Undo leaves it alone.
-pub fn set_budget(budget: Budget) { @saved.change(it => it.budget_minutes = budget) }
+pub fn set_budget(budget: Budget) { save(it => it.budget_minutes = budget) }
+
+pub fn dismiss(seen: [Loss]) { save(it => it.dismiss(seen)) }
 
 pub fn undo_step() {
   var draft = copy @as_left
@@ -111,8 +117,26 @@ pub fn redo_step() {
 
 fn code_of(at: Size) -> Text { library.file.bank.questions[at].code }
 
+fn opened(take draft: Draft, is_unreadable: Bool) -> Draft {
+  draft.fit(library.file.bank)
+  if is_unreadable { draft.left_out.push(:tray) }
+  draft
+}
+
+// Another tab may have saved without this one hearing, so this starts from the newest draft.
+fn save<R: Owned>(make_change: pure fn(edit Draft) -> R) -> R {
+  // Text that can't be read is about to be replaced, and its notice has to outlast that.
+  @saved.read_again()
+  if @is_lost { @saved.set(@current) }
+
+  @saved.change(it => {
+    it.fit(library.file.bank)
+    make_change(edit it)
+  })
+}
+
 fn change(make_change: pure fn(edit Draft)) {
-  (before, after) = @saved.change(it => {
+  (before, after) = save(it => {
     found = copy it
     make_change(edit it)
     (found, copy it)
@@ -125,7 +149,7 @@ fn change(make_change: pure fn(edit Draft)) {
 
 fn restore(draft: Draft) {
   expected = copy @as_left
-  if @saved.change(it => it.swap_tray(expected, draft)) {
+  if save(it => it.swap_tray(expected, draft)) {
     @as_left = draft
   } else {
     @history.clear()

@@ -67,8 +67,57 @@ fn Filter.place_in(self, bank: Bank) -> (Size, Condition)? {
   (at, Condition { lead_in, answers: try @answers_to(bank.questions[lead_in]) })
 }
 
-pub data Draft { picks: List<Text> = [], filters: List<Filter> = [], budget_minutes: Budget = 5 }
+// Something that was saved and has been left out: a pick by its code, a filter, or a whole tray that
+// couldn't be read.
+pub type Loss = pick(Text) | filter(Filter) | tray
+
+// `left_out` has the losses that the designer hasn't dismissed yet.
+pub data Draft {
+  picks: List<Text> = [],
+  filters: List<Filter> = [],
+  budget_minutes: Budget = 5,
+  left_out: List<Loss> = [],
+}
 pub Draft is Json
+
+spec fn Draft.has_misfit(self, bank: Bank, loss: Loss) -> Bool {
+  match loss {
+    :pick(code) => @picks.has(code) and bank.find(code) is none
+    :filter(filter) => @filters.has(filter) and filter.place_in(bank) is none
+    :tray => false
+  }
+}
+
+// Moves whatever doesn't fit this bank from the tray to `left_out`.
+pub fn Draft.fit(edit self, bank: Bank) {
+  claim @picks == old @picks.filter(code => bank.find(code) is not none)
+  claim @filters == old @filters.filter(it => it.place_in(bank) is not none)
+  claim every loss: Loss {
+    @left_out.has(loss) == (old @left_out.has(loss) or (old self).has_misfit(bank, loss))
+  }
+
+  claim @budget_minutes == old @budget_minutes
+
+  losses = @picks.filter(code => bank.find(code) is none).map(code => Loss.pick(code))
+    + @filters.filter(it => it.place_in(bank) is none).map(it => Loss.filter(it))
+  for done, loss in losses {
+    invariant self == Draft { ..old self, left_out: @left_out }
+    invariant every it: Loss { @left_out.has(it) == (old @left_out.has(it) or losses[..done].has(it)) }
+
+    if not @left_out.has(loss) { @left_out.push(loss) }
+  }
+
+  @picks.retain(code => bank.find(code) is not none)
+  @filters.retain(it => it.place_in(bank) is not none)
+}
+
+// Another tab may have added a loss that this one hasn't shown, so only those that were seen go.
+pub fn Draft.dismiss(edit self, seen: [Loss]) {
+  claim every loss: Loss { @left_out.has(loss) == (old @left_out.has(loss) and not seen.has(loss)) }
+  claim self == Draft { ..old self, left_out: @left_out }
+
+  @left_out.retain(loss => not seen.has(loss))
+}
 
 pub fn Draft.pick(edit self, code: Str) {
   claim every other: Text {
@@ -128,7 +177,7 @@ pub fn Draft.widen(edit self, question: Str, lead_in: Str) {
   @filters.retain(it => it.question != question or it.lead_in != lead_in)
 }
 
-// The tray is the picks and the filters, and not the budget.
+// The tray is the picks and the filters, and not the budget or the losses.
 pub fn Draft.has_tray_of(self, other: Draft) -> Bool {
   @picks == other.picks and @filters == other.filters
 }
@@ -136,9 +185,9 @@ pub fn Draft.has_tray_of(self, other: Draft) -> Bool {
 // Puts one tray in place of another, as Undo does. Returns false, and changes nothing, if the tray
 // isn't the one that was expected.
 pub fn Draft.swap_tray(edit self, expected: Draft, wanted: Draft) -> Bool {
-  claim result == (Draft { ..old self, budget_minutes: expected.budget_minutes } == expected)
+  claim result == (old @picks == expected.picks and old @filters == expected.filters)
   claim self
-    == if result { Draft { ..wanted, budget_minutes: old @budget_minutes } } else { old self }
+    == if result { Draft { ..old self, picks: wanted.picks, filters: wanted.filters } } else { old self }
 
   if not @has_tray_of(expected) { return false }
   (@picks, @filters) = (wanted.picks, wanted.filters)

@@ -1,6 +1,7 @@
 // Puts times and conditions into words.
 import ./bank { Bank, Condition, Question }
 import ./clashes { Clash }
+import ./draft { Filter }
 
 // Shows a time for the whole sample as the minutes for an average household. Some time is never
 // shown as none.
@@ -40,14 +41,37 @@ pub fn condition(bank: Bank, rule: Condition) -> Text {
 pub fn answers(question: Question, accepted: [Size]) -> Text {
   low = accepted.min() else return "no answer at all"
   high = accepted.max() else low
-  is_range = low < high and Set.of(accepted).size == high - low + 1
-  if question.scale is not :number(highest, _) or not is_range {
+  if question.scale is not :number(highest, _) or not is_range(accepted) {
     return list(accepted.map(given => answer(question, given)), "or")
   }
 
   if low == 0 and high == highest { return "any answer" }
   if high == highest { return "{answer(question, low)} or more" }
   if low == 0 { "up to {answer(question, high)}" } else { "{low} to {answer(question, high)}" }
+}
+
+fn is_range(numbers: [Size]) -> Bool {
+  (some(low), some(high)) = (numbers.min(), numbers.max()) else return false
+  low < high and Set.of(numbers).size == high - low + 1
+}
+
+// Gives a question's title, or its code if the bank no longer has it.
+pub fn name(bank: Bank, code: Str) -> Text {
+  if bank.find(code) is some(at) { bank.questions[at].title } else { code }
+}
+
+// Gives "“Age: 30 to 45” (on Hours)", from what was saved, since the filter may not fit the bank.
+pub fn saved_condition(bank: Bank, filter: Filter) -> Text {
+  (lead_in, question) = (name(bank, filter.lead_in), name(bank, filter.question))
+  numbers = filter.answers.sorted()
+  chosen = match filter.meaning {
+    :labels(labels) => list(labels, "or")
+    :numbers if is_range(numbers) => "{numbers[0]} to {numbers[numbers.size - 1]}"
+    :numbers => list(numbers.map(number => "{number}"), "or")
+    :places => return "about {lead_in} (on {question})"
+  }
+
+  "“{lead_in}: {chosen}” (on {question})"
 }
 
 // Gives "A, B and C".

@@ -1,17 +1,18 @@
-import test_tabs { BrowserTab, css, open_tab, wait }
+import test_tabs { BrowserTab, css, open_blank_tab, open_tab, wait }
 
 with test_tabs
 
 fn open_saved(text: Str) -> BrowserTab {
-  tab = open_tab("/")
-  tab.store(:local, "draft", text, is_heard: false)
-  tab.reload()
+  tab = open_blank_tab()
+  tab.store(:local, "draft", text)
+  tab.visit("/")
   tab
 }
 
 // It's empty just when there's no notice.
 fn notice(tab: BrowserTab) -> List<Text> { tab.texts(css(".left-out :is(p, li)")) }
 
+const dismiss = ".left-out button"
 const heading: Text = "These don’t fit the question bank, and were left out of your saved tray:"
 const unreadable = "Your saved tray couldn’t be read."
 
@@ -25,14 +26,16 @@ test "a pick that the bank no longer has is named until that's dismissed, and th
       == ["Weekly hours", "Asked of 25", "Only if Main activity: Self-employed"]
     expect tab.texts(css(".headline b")) == ["0.76"] and tab.value("Budget") == "7"
     expect notice(tab) == expected
-    if not expected.is_empty() { tab.click("Dismiss") }
+    if not expected.is_empty() { tab.click(css(dismiss)) }
     tab.reload()
   }
 }
 
-test "a tray that can't be read starts empty, and says so" {
+test "a tray that can't be read starts empty and says so, and its text is kept aside" {
   tab = open_saved("not a tray")
   expect tab.count(css(".picked")) == 0 and notice(tab) == [unreadable]
+  tab.click(css(dismiss))
+  expect tab.stored(:local, "draft.unread") == "not a tray"
 }
 
 // This tray and the next were saved when Main activity had other choices.
@@ -107,21 +110,49 @@ fn act(tab: BrowserTab, what: Act) {
 
 test "all that's left out is named, whatever else is done, until it's dismissed for good" {
   set_time_limit(120s)
-  (is_readable, what, reloads) = (each(true, false), each(Act.all), each(true, false))
+  (is_readable, what) = (each(true, false), each(Act.all))
   tab = open_saved(if is_readable { misfits } else { "not a tray" })
   expected: List<Text> = if is_readable { named } else { [unreadable] }
   act(tab, what)
-  if reloads { tab.reload() }
-  expect notice(tab) == expected
+
+  // A new tab stands in for a reload, which would empty this one's Undo.
+  expect notice(tab) == expected and notice(open_tab("/")) == expected
 
   // Dismissing it isn't a change to the tray, and Undo doesn't bring it back.
-  (tray, is_first) = (tab.texts(css(".lines li")), tab.is_disabled("Undo"))
-  tab.click("Dismiss")
+  (tray, has_no_undo) = (tab.texts(css(".lines li")), tab.is_disabled("Undo"))
+  tab.click(css(dismiss))
   expect notice(tab).is_empty()
-  expect tab.texts(css(".lines li")) == tray and tab.is_disabled("Undo") == is_first
+  expect tab.texts(css(".lines li")) == tray and tab.is_disabled("Undo") == has_no_undo
   tab.focus("Budget")
   tab.press("ctrl+z")
   expect notice(tab).is_empty()
   tab.reload()
   expect notice(tab).is_empty()
+}
+
+test "dismissing in one tab does for all, but not for a loss that it hasn't shown" {
+  first = open_saved(`{"picks":["GONE"]}`)
+  second = open_tab("/")
+  first.click(css(dismiss))
+  expect notice(second).is_empty()
+
+  first.store(:local, "draft", `{"picks":["GONE"]}`)
+  is_readable = each(true, false)
+  unheard = if is_readable { `{"picks":["GONE","LOST"]}` } else { "not a tray" }
+  first.store(:local, "draft", unheard, is_heard: false)
+  expect notice(first) == [heading, "The pick GONE"]
+  wait(1s)
+  first.click(css(dismiss))
+  expected: List<Text> = if is_readable { [heading, "The pick LOST"] } else { [unreadable] }
+  expect notice(first) == expected
+}
+
+test "while the browser can't save, a notice can still be dismissed" {
+  tab = open_saved(each(`{"picks":["GONE"]}`, "not a tray"))
+  tab.set_storage_full(true)
+  tab.click("Add General health")
+  expect not notice(tab).is_empty()
+  tab.click(css(dismiss))
+  tab.click("Add Rent")
+  expect notice(tab).is_empty() and tab.texts(css(".picked .title")) == ["General health", "Rent"]
 }

@@ -1,0 +1,27 @@
+// Tells the designer what was left out of their saved tray, until they dismiss it.
+import ../desk
+import ../rules/words
+
+pub view LeftOut() {
+  losses = desk.left_out
+
+  if losses.is_empty() { return }
+  <div class="left-out alert warning" role="alert">
+    <div class="losses">
+      if losses.has(:tray) { <p>"Your saved tray couldn’t be read."</p> }
+      if losses.any(loss => loss != :tray) {
+        <p>"These don’t fit the question bank, and were left out of your saved tray:"</p>
+        <ul>
+          for i, loss in losses key i {
+            match loss {
+              :pick(code) => <li>"The pick {words.name(desk.bank, code)}"</li>
+              :filter(filter) => <li>"The condition {words.saved_condition(desk.bank, filter)}"</li>
+              :tray => {}
+            }
+          }
+        </ul>
+      }
+    </div>
+    <button class="small" on.click={desk.dismiss(losses)}>"Dismiss"</button>
+  </div>
+}
