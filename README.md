@@ -45,7 +45,8 @@ only been tried in Chromium. The 73 questions, their timings and the 240 people 
   unless nothing is ticked or its range is still whole. Any other way out discards it. "Ask only
   these people" does take a whole range, which passes everyone who is asked that lead-in.
 - A saved condition keeps choices by their labels, and numbers by their values, even if their unit
-  changes. If its lead-in no longer offers one of them, the whole condition is left out.
+  changes. If its lead-in no longer offers one of them, the whole condition is left out. The
+  page once saved choices by place, and those are read by the order that they had then.
 - A notice names each saved pick or condition that's left out, or says that the tray couldn't be
   read. It stays through changes, Start over, Undo and reloads, until it's dismissed in any tab.
   Once the tray has been saved without something, putting that back in the bank doesn't restore it.
@@ -96,6 +97,7 @@ functions, or how the answers are worded and drawn. So these are **only tested**
 - Telling your conditions from the bank's.
 - Saving the tray in the browser, sharing it between tabs, and undo. tabs.tests tries each change
   against another tab's save. If two tabs save within a few milliseconds, one change can be lost.
+- Putting labels to the conditions in a tray that was saved by place.
 - The notice of what was left out: its words, that it stays, and telling that a tray can't be read.
 - That the undo keys work on each screen, and that the focus stays in sight, in screens.tests.
 - Finding questions by words, reading the bank's file and making up the sample.
@@ -109,7 +111,7 @@ condition from the form fits the bank.
 | In site/src | |
 |-|-|
 | rules/ | Types and plain functions, with the claims |
-| data/ | The bank, in questions.txt, and the sample |
+| data/ | The bank, in questions.txt, the sample, and the choices that old trays refer to |
 | desk.stet, attention.stet | The saved draft and what follows from it, and what's being looked at |
 | keys.stet | The keyboard's shortcuts |
 | views/ | One file for each part of the page |

@@ -3,6 +3,7 @@ import storage
 import extra/undo
 import widgets/toasts
 import ./data/library
+import ./data/old_trays
 import ./data/sample
 import ./rules/bank { Condition }
 import ./rules/clashes { Gate }
@@ -18,7 +19,7 @@ live saved = storage.slot("draft", Draft {})
 
 // After a save that failed, the unreadable text is still there, but the draft has its notice.
 live is_lost = @saved.is_unreadable and not @saved.has_failed
-live current = opened(@saved.value, @is_lost)
+live current = opened(@saved.value, is_unreadable: @is_lost)
 pub live left_out = @current.left_out
 
 // The history leads back from the draft as this tab last left it. Once another tab has changed that
@@ -117,7 +118,8 @@ pub fn redo_step() {
 
 fn code_of(at: Size) -> Text { library.file.bank.questions[at].code }
 
-fn opened(take draft: Draft, is_unreadable: Bool) -> Draft {
+fn opened(take draft: Draft, is_unreadable: Bool = false) -> Draft {
+  old_trays.upgrade(edit draft)
   draft.fit(library.file.bank)
   if is_unreadable { draft.left_out.push(:tray) }
   draft
@@ -130,7 +132,7 @@ fn save<R: Owned>(make_change: pure fn(edit Draft) -> R) -> R {
   if @is_lost { @saved.set(@current) }
 
   @saved.change(it => {
-    it.fit(library.file.bank)
+    it = opened(it)
     make_change(edit it)
   })
 }

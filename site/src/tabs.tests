@@ -37,7 +37,13 @@ fn make(tab: BrowserTab, change: Change) {
 // It has a pick, a condition, and a step each to undo and redo.
 fn open_busy_tab() -> BrowserTab {
   tab = open_tab("/")
-  born_abroad = Filter { question: "HOURS", lead_in: "BORN", answers: [0] }
+  born_abroad = Filter {
+    question: "HOURS",
+    lead_in: "BORN",
+    answers: [0],
+    meaning: :labels(["Yes"]),
+  }
+
   tab.store(:local, "draft", json.encode(Draft { filters: [born_abroad] }))
   tab.type("Search the bank", "meal breaks")
   tab.click("Add Weekly hours")
@@ -55,7 +61,13 @@ fn saved(tab: BrowserTab) -> Draft {
 test "no change made here loses what another tab has saved, even if this one hasn't heard" {
   set_time_limit(120s)
   (tab, change, is_heard) = (open_busy_tab(), each(Change.all), each(true, false))
-  in_debt = Filter { question: "ARREARS", lead_in: "TENURE", answers: [1] }
+  in_debt = Filter {
+    question: "ARREARS",
+    lead_in: "TENURE",
+    answers: [1],
+    meaning: :labels(["Mortgage"]),
+  }
+
   before = saved(tab)
   theirs = Draft {
     picks: before.picks + ["RENT"],

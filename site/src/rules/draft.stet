@@ -6,8 +6,8 @@ import ./routing { reaches }
 
 pub type Budget = Int where 1 <= it <= 20
 
-// What a filter's answers stand for. An older page saved only their places, which are taken to be
-// places in the bank as it is now.
+// What a filter's answers stand for. An older page saved only their places. Any that old_trays
+// can't put a name to are taken to be places in the bank as it is now.
 pub type Meaning = labels(List<Text>) | numbers | places
 
 // A condition of the designer's own, on top of those that a question has in the bank. It keeps

@@ -156,3 +156,9 @@ test "while the browser can't save, a notice can still be dismissed" {
   tab.click("Add Rent")
   expect notice(tab).is_empty() and tab.texts(css(".picked .title")) == ["General health", "Rent"]
 }
+
+test "a condition from the older page is saved again with its labels" {
+  tab = open_saved(`{"filters":[{"question":"HOURS","lead_in":"ACTIVITY","answers":[1]}]}`)
+  tab.click("Add Weekly hours")
+  expect (tab.stored(:local, "draft") else "").contains(`{"labels":["Self-employed"]}`)
+}
