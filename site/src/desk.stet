@@ -151,9 +151,5 @@ fn change(make_change: pure fn(edit Draft)) {
 
 fn restore(draft: Draft) {
   expected = copy @as_left
-  if save(it => it.swap_tray(expected, draft)) {
-    @as_left = draft
-  } else {
-    @history.clear()
-  }
+  if save(it => it.swap_tray(expected, draft)) { @as_left = draft } else { @history.clear() }
 }

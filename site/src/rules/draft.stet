@@ -67,8 +67,8 @@ fn Filter.place_in(self, bank: Bank) -> (Size, Condition)? {
   (at, Condition { lead_in, answers: try @answers_to(bank.questions[lead_in]) })
 }
 
-// Something that was saved and has been left out: a pick by its code, a filter, or a whole tray that
-// couldn't be read.
+// Something that was saved and has been left out: a pick by its code, a filter, or a whole tray
+// that couldn't be read.
 pub type Loss = pick(Text) | filter(Filter) | tray
 
 // `left_out` has the losses that the designer hasn't dismissed yet.
@@ -78,6 +78,7 @@ pub data Draft {
   budget_minutes: Budget = 5,
   left_out: List<Loss> = [],
 }
+
 pub Draft is Json
 
 spec fn Draft.has_misfit(self, bank: Bank, loss: Loss) -> Bool {
@@ -102,7 +103,9 @@ pub fn Draft.fit(edit self, bank: Bank) {
     + @filters.filter(it => it.place_in(bank) is none).map(it => Loss.filter(it))
   for done, loss in losses {
     invariant self == Draft { ..old self, left_out: @left_out }
-    invariant every it: Loss { @left_out.has(it) == (old @left_out.has(it) or losses[..done].has(it)) }
+    invariant every it: Loss {
+      @left_out.has(it) == (old @left_out.has(it) or losses[..done].has(it))
+    }
 
     if not @left_out.has(loss) { @left_out.push(loss) }
   }
@@ -113,7 +116,10 @@ pub fn Draft.fit(edit self, bank: Bank) {
 
 // Another tab may have added a loss that this one hasn't shown, so only those that were seen go.
 pub fn Draft.dismiss(edit self, seen: [Loss]) {
-  claim every loss: Loss { @left_out.has(loss) == (old @left_out.has(loss) and not seen.has(loss)) }
+  claim every loss: Loss {
+    @left_out.has(loss) == (old @left_out.has(loss) and not seen.has(loss))
+  }
+
   claim self == Draft { ..old self, left_out: @left_out }
 
   @left_out.retain(loss => not seen.has(loss))
@@ -187,7 +193,11 @@ pub fn Draft.has_tray_of(self, other: Draft) -> Bool {
 pub fn Draft.swap_tray(edit self, expected: Draft, wanted: Draft) -> Bool {
   claim result == (old @picks == expected.picks and old @filters == expected.filters)
   claim self
-    == if result { Draft { ..old self, picks: wanted.picks, filters: wanted.filters } } else { old self }
+    == if result {
+      Draft { ..old self, picks: wanted.picks, filters: wanted.filters }
+    } else {
+      old self
+    }
 
   if not @has_tray_of(expected) { return false }
   (@picks, @filters) = (wanted.picks, wanted.filters)
