@@ -165,8 +165,7 @@ pub fn judge(bank: Bank, original: Bank, at: Size) -> Verdict {
     a_clash_stops_everyone(bank, at, clashes[0], answers)
   }
 
-  explained =
-    clashes.map(it => Clash { ..it, pulled_in_by: pulling_in(bank, original, at, it.gates) })
+  explained = with_what_pulls_in(bank, original, at, clashes)
   prove every answers: List<Size> {
     every clash in explained {
       if reaches(original, answers, at) { names_own(original, clash) }
@@ -178,17 +177,47 @@ pub fn judge(bank: Bank, original: Bank, at: Size) -> Verdict {
   :blocked(explained)
 }
 
-fn pulling_in(bank: Bank, original: Bank, at: Size, clashing: [Gate]) -> List<Gate> {
+fn with_what_pulls_in(bank: Bank, original: Bank, at: Size, clashes: [Clash]) -> List<Clash> {
+  claim result.size == clashes.size and every i, clash in result {
+    clash == Clash { ..clashes[i], pulled_in_by: clash.pulled_in_by }
+      and names_what_pulls_it_in(bank, original, at, clash)
+  }
+
+  pulls = pulls_on_the_way(bank, original, at)
+  clashes.map(clash => Clash { ..clash, pulled_in_by: pulling_in(pulls, clash.gates) })
+}
+
+// A condition of the designer's, and the lead-ins behind it that the bank alone wouldn't pull in.
+data Pull { gate: Gate, lead_ins: List<Size> }
+
+fn pulls_on_the_way(bank: Bank, original: Bank, at: Size) -> List<Pull> {
   claim every gate: Gate {
-    result.has(gate) == pulls_in(bank, original, at, gate, clashing)
+    (any pull in result { pull.gate == gate })
+      == (is_on_the_way(bank, at, gate) and gate.is_own(original))
+  }
+
+  claim every pull in result {
+    every other: Size {
+      pull.lead_ins.has(other)
+        == (needs(bank, pull.gate.condition.lead_in, other) and not needs(original, at, other))
+    }
   }
 
   usual_way = routing.pull_in(original, [at])
-  off_the_way = clashing.filter(it => not usual_way.has(it.question))
-  gates_to(bank, at).filter(gate => gate.is_own(original)).filter(gate => {
-    pulled_in = routing.pull_in(bank, [gate.condition.lead_in])
-    off_the_way.any(it => pulled_in.has(it.question))
+  gates_to(bank, at).filter(gate => gate.is_own(original)).map(gate => Pull {
+    gate,
+    lead_ins: routing.pull_in(bank, [gate.condition.lead_in]).filter(it => not usual_way.has(it)),
   })
+}
+
+fn pulling_in(pulls: [Pull], clashing: [Gate]) -> List<Gate> {
+  claim every gate: Gate {
+    result.has(gate) == any pull in pulls {
+      pull.gate == gate and any it in clashing { pull.lead_ins.has(it.question) }
+    }
+  }
+
+  pulls.filter(pull => clashing.any(it => pull.lead_ins.has(it.question))).map(pull => pull.gate)
 }
 
 // Returns every condition on the way to a question, in the order that an interview meets them.
