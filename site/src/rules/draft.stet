@@ -287,6 +287,28 @@ pub proof fn keeps_its_answers(
   }
 }
 
+// A saved condition is still applied if its lead-in still comes first and offers all its answers.
+pub proof fn outlasts_other_edits(
+  bank: Bank,
+  at: Size,
+  chosen: Condition,
+  edited: Bank,
+  moved_to: Size,
+  lead_in: Size,
+) {
+  require at < bank.size() and fits(chosen, bank.questions, at)
+  require lead_in < moved_to < edited.size()
+  require edited.questions[moved_to].code == bank.questions[at].code
+  require edited.questions[lead_in].code == bank.questions[chosen.lead_in].code
+  require every answer in chosen.answers {
+    any it: Size {
+      is_same_answer(bank.questions[chosen.lead_in], answer, edited.questions[lead_in], it)
+    }
+  }
+
+  claim chosen.answers.is_empty() or Filter(bank, at, chosen).place_in(edited) is not none
+}
+
 proof fn more_conditions_ask_nobody_new(bank: Bank, narrower: Bank, answers: [Size], at: Size) {
   require keeps_all_of(bank, narrower)
   claim if reaches(narrower, answers, at) { reaches(bank, answers, at) }
