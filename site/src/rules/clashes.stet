@@ -165,7 +165,26 @@ pub fn judge(bank: Bank, original: Bank, at: Size) -> Verdict {
     a_clash_stops_everyone(bank, at, clashes[0], answers)
   }
 
-  explained = with_what_pulls_in(bank, original, at, clashes)
+  :blocked(with_what_pulls_in(bank, original, at, clashes))
+}
+
+fn with_what_pulls_in(bank: Bank, original: Bank, at: Size, clashes: [Clash]) -> List<Clash> {
+  proved require every clash in clashes { is_to_blame(bank, at, clash) }
+  claim result.size == clashes.size and every i, clash in result { clash.gates == clashes[i].gates }
+  claim every clash in result {
+    is_to_blame(bank, at, clash) and names_what_pulls_it_in(bank, original, at, clash)
+  }
+
+  claim every answers: List<Size> {
+    every clash in result {
+      if reaches(original, answers, at) { names_own(original, clash) }
+    }
+  }
+
+  pulls = pulls_on_the_way(bank, original, at)
+  explained = clashes.map(clash => Clash { ..clash, pulled_in_by: pulling_in(pulls, clash.gates) })
+  prove every clash in explained { is_to_blame(bank, at, clash) }
+  prove every clash in explained { names_what_pulls_it_in(bank, original, at, clash) }
   prove every answers: List<Size> {
     every clash in explained {
       if reaches(original, answers, at) { names_own(original, clash) }
@@ -174,17 +193,7 @@ pub fn judge(bank: Bank, original: Bank, at: Size) -> Verdict {
     a_new_clash_is_the_designers(bank, original, at, clash, answers)
   }
 
-  :blocked(explained)
-}
-
-fn with_what_pulls_in(bank: Bank, original: Bank, at: Size, clashes: [Clash]) -> List<Clash> {
-  claim result.size == clashes.size and every i, clash in result {
-    clash == Clash { ..clashes[i], pulled_in_by: clash.pulled_in_by }
-      and names_what_pulls_it_in(bank, original, at, clash)
-  }
-
-  pulls = pulls_on_the_way(bank, original, at)
-  clashes.map(clash => Clash { ..clash, pulled_in_by: pulling_in(pulls, clash.gates) })
+  explained
 }
 
 // A condition of the designer's, and the lead-ins behind it that the bank alone wouldn't pull in.
