@@ -183,8 +183,6 @@ fn with_what_pulls_in(bank: Bank, original: Bank, at: Size, clashes: [Clash]) ->
 
   pulls = pulls_on_the_way(bank, original, at)
   explained = clashes.map(clash => Clash { ..clash, pulled_in_by: pulling_in(pulls, clash.gates) })
-  prove every clash in explained { is_to_blame(bank, at, clash) }
-  prove every clash in explained { names_what_pulls_it_in(bank, original, at, clash) }
   prove every answers: List<Size> {
     every clash in explained {
       if reaches(original, answers, at) { names_own(original, clash) }

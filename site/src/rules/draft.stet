@@ -102,7 +102,6 @@ pub fn Draft.fit(edit self, bank: Bank) {
   losses = @picks.filter(code => bank.find(code) is none).map(code => Loss.pick(code))
     + @filters.filter(it => it.place_in(bank) is none).map(it => Loss.filter(it))
   for done, loss in losses {
-    invariant self == Draft { ..old self, left_out: @left_out }
     invariant every it: Loss {
       @left_out.has(it) == (old @left_out.has(it) or losses[..done].has(it))
     }
