@@ -40,13 +40,16 @@ only been tried in Chromium. The 73 questions, their timings and the 240 people 
   17-year-old is unlikely. A question that's only too rare for the sample says that instead.
 - A condition of your own also narrows the questions that follow from that one. It pulls in its
   lead-in, so it can make the interview longer, or bring two of the bank's conditions into a clash.
-  The mark then names each condition of yours that pulls in a lead-in with a clashing condition.
+  If a clashing condition is on a lead-in that only yours pull in, the mark names each of yours that
+  leads back to it, even where another would do so anyway.
 - Add to tray and Keep as a pick apply the condition that's being filled in, as one step for Undo,
   unless nothing is ticked or its range is still whole. Any other way out discards it. "Ask only
   these people" does take a whole range, which passes everyone who is asked that lead-in.
 - A saved condition keeps choices by their labels, and numbers by their values, even if their unit
   changes. If its lead-in no longer offers one of them, the whole condition is left out. The
   page once saved choices by place, and those are read by the order that they had then.
+- sample.stet gives some answers by place, such as those to Main activity. Reordering those choices
+  changes who gives each answer, unless it's edited to match.
 - A notice names each saved pick or condition that's left out, or says that the tray couldn't be
   read. It stays through changes, Start over, Undo and reloads, until it's dismissed in any tab.
   Once the tray has been saved without something, putting that back in the bank doesn't restore it.
@@ -94,6 +97,7 @@ functions, or how the answers are worded and drawn. So these are **only tested**
   same people as the model.
 - The words for conditions, clashes and times, and the figures that a view works out for itself,
   such as what's left of the budget or what sharing saves.
+- Which ways out of a question's details apply its form, in leaving.tests.
 - Telling your conditions from the bank's.
 - Saving the tray in the browser, sharing it between tabs, and undo. tabs.tests tries each change
   against another tab's save. If two tabs save within a few milliseconds, one change can be lost.
