@@ -21,9 +21,42 @@ only been tried in Chromium. The 73 questions, their timings and the 240 people 
 - **Press a house** to sit in on its interview, and see why each person skips what they do.
 - **Press a question's wording** to see who drops out on the way and where the time goes. There you
   can add a condition of your own, so that fewer people are asked.
+- **Write a question** of your own, with choices or a written answer. It's used like any other, and
+  labelled "Untested". Edit or delete it from its details.
 - **Download** the tray as an interviewer's script. The tray is also saved in your browser.
 
 `/` goes to the search, and Ctrl+Z and Ctrl+Shift+Z undo and redo.
+
+## Your own questions
+
+**Their figures rest on your guesses.** The seconds and the percentages are yours, and so is every
+time and reach that follows from them. The answers are scattered with no regard to age, household or
+any other answer, so a baby is as likely as anyone to own a bicycle.
+
+- You can have 50. Each has a title of up to 40 characters that no other question has, ignoring
+  case; a wording of up to 300; one of the bank's topics; 1 to 600 seconds; and a place, directly
+  after any question or last. It takes a written answer, or has 2 to 12 choices, each with its own
+  label of up to 40 characters and a whole percentage. Those add up to 100.
+- Each text is one line, trimmed and not empty. Characters are counted as they're seen, so an emoji
+  is one. Labels that differ only in case are different, as in the bank.
+- Each choice gets its percentage of the 240 people, rounded down. Those left over go one each to
+  the largest remainders, the earlier choice first on a tie. Who gives which answer changes only
+  when that question's percentages do, or it gains or loses a choice.
+- One with choices can be the lead-in of a condition on any later question. One with a written
+  answer can't, and a visit makes up no words for it.
+- The tray's untested minutes are those of your questions in the questionnaire, picked or pulled in.
+- A choice is its row in the form. Typing over its label renames it, and your conditions follow.
+  Removing the row loses the choice, even if a new row has the same label.
+- An edit or a deletion is refused if a condition that remains would lose its lead-in or a ticked
+  choice, or would come before its lead-in. A deleted question takes its pick and the conditions on
+  it along. Moving or deleting one leaves the others in their order.
+- Writing, which also picks the question, editing and deleting are each one step for Undo. Start
+  over keeps your questions and the conditions on them.
+- An edit saves only the fields that you changed, so another tab's edit to the rest stands. The
+  choices count as one field. An edit to a question that has been deleted is refused.
+- If the bank loses the question that some of yours came after, they go last, in their order, and
+  the notice names them. If it takes one's title or drops its topic, your question stays as it is,
+  and its next edit has to choose another.
 
 ## What the brief left open
 
