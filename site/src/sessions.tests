@@ -120,6 +120,7 @@ fn enter_condition(tab: BrowserTab, lead_in: Size, from: u8, to: u8) -> Conditio
       tab.type("Minimum", "{ends[0]}")
       tab.type("Maximum", "{ends[1]}")
     }
+    :written => panic("it can't be a lead-in")
   }
 
   tab.click("Ask only these people")

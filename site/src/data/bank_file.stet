@@ -90,5 +90,6 @@ fn read_condition(earlier: Bank, text: Str) -> Condition? {
 
       Condition { lead_in, answers }
     }
+    :written => none
   }
 }

@@ -1,8 +1,9 @@
 // A bank of questions, and the skip conditions that link them. A question is known by its place in
 // the bank, and an answer by its number: a choice's place in its list, or else the number itself.
+// All written answers are 0, since nothing can turn on their words.
 
 pub type Seconds = Int where 1 <= it <= 600
-pub type Scale = choices(List<Text>) | number(highest: u8, unit: Text)
+pub type Scale = choices(List<Text>) | number(highest: u8, unit: Text) | written
 
 // It's passed by someone who was asked the lead-in, and gave one of these answers.
 pub data Condition { lead_in: Size, answers: List<Size> }
@@ -16,16 +17,18 @@ pub data Question {
   seconds: Seconds,
   scale: Scale,
   conditions: List<Condition> = [],
+  is_untested: Bool = false,
 }
 
 pub fn Question.answer_count(self) -> Size {
   match @scale {
     :choices(labels) => labels.size
     :number(highest, _) => Size(highest) + 1
+    :written => 1
   }
 }
 
-// A question that takes a number has none.
+// A question that takes a number or a written answer has none.
 pub fn Question.labels(self) -> [Text] {
   if @scale is :choices(labels) { labels } else { [] }
 }
@@ -37,9 +40,10 @@ pub fn Condition.accepts(self, answers: [Size]) -> Bool {
 }
 
 // A condition looks back to an earlier question, so routes can't go in a circle, and it names only
-// answers which that question offers.
+// answers which that question offers. A written answer offers none to name.
 pub fn fits(condition: Condition, questions: [Question], at: Size) -> Bool {
   condition.lead_in < at <= questions.size
+    and questions[condition.lead_in].scale is not :written
     and condition.answers.all(answer => answer < questions[condition.lead_in].answer_count())
 }
 

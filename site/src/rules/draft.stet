@@ -16,6 +16,7 @@ pub data Filter { question: Text, lead_in: Text, answers: List<Size>, meaning: M
 
 // Returns none if the lead-in no longer offers one of the answers.
 fn Filter.answers_to(self, lead_in: Question) -> List<Size>? {
+  if lead_in.scale is :written { return none }
   match @meaning {
     :labels(chosen) => {
       if not chosen.all(label => lead_in.labels().has(label)) { return none }
@@ -51,6 +52,7 @@ pub fn Filter.new(bank: Bank, at: Size, condition: Condition) -> Filter {
     meaning: match lead_in.scale {
       :choices(labels) => :labels(condition.answers.map(answer => labels[answer]))
       :number(..) => :numbers
+      :written => panic("no condition fits a written answer")
     },
   }
 }

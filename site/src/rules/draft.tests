@@ -70,6 +70,7 @@ test "a filter is kept just while its lead-in offers all its answers" {
   expect reopened(to_nine, [7, 8], :number(8, "days")) == [7, 8]
   expect reopened(to_nine, [8, 9], :number(8, "days")) is none
   expect reopened(abc, [1], to_nine) is none and reopened(to_nine, [1], abc) is none
+  expect reopened(abc, [0], :written) is none and reopened(to_nine, [0], :written) is none
 }
 
 test "a filter never gets anyone asked more" (

@@ -15,6 +15,7 @@ pub fn read(script: Str) -> List<Entry> {
     var entry = Entry { wording: "", lines: [], boxes: [], highest: -1 }
     for row in rows[1..] {
       if row == "ASK ALL" or row.starts_with("NOBODY COULD REACH THIS.") { continue }
+      if row.starts_with("  ____") { continue }
       if row.strip_prefix(if entry.lines.is_empty() { "ASK IF Q" } else { "AND IF Q" })
           is some(rest) {
         (number, some(phrase)) = rest.cut_text(" is ") else panic("it can't be read: {row}")
@@ -51,7 +52,7 @@ pub fn interview(entries: [Entry], bank: Bank, answers: [Size]) -> List<Size> {
     heard.push(at)
     noted.push(match bank.questions[at].scale {
       :choices(labels) => Int(entry.boxes.find(labels[answers[at]]) else panic("it has a box"))
-      :number(..) => Int(answers[at])
+      :number(..) | :written => Int(answers[at])
     })
   }
 

@@ -40,3 +40,10 @@ test "routing agrees with following each route back" (links: List<examples.Link>
   answers = examples.tangled_answers(person)
   expect route(bank, answers) == bank.places().map(at => examples.is_asked(bank, answers, at))
 }
+
+test "a bank refuses a condition on a written answer" {
+  var bank = examples.small_bank()
+  bank.add(examples.question("WHY", 5, :written, []))
+  follow_up = examples.question("X", 5, :choices(["A"]), [examples.only_if(7, 0, 0)])
+  expect bank.add(follow_up) fails Misfit.bad_condition
+}

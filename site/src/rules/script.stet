@@ -88,7 +88,8 @@ fn written(
   lines = script[place].ask_if.map(
     it => "{number(it.entry)} is {words.answers(bank.questions[script[it.entry].question], it.answers)}"
   )
-  var text = "{number(place)}. {question.title}{if is_picked { "" } else { " (lead-in)" }}\n"
+  var text = "{number(place)}. {question.title}{if is_picked { "" } else { " (lead-in)" }}"
+  text.add(if question.is_untested { " [Untested]\n" } else { "\n" })
   text.add(if lines.is_empty() { "ASK ALL\n" } else { "ASK IF {lines.join("\nAND IF ")}\n" })
   if clashes.judge(bank, original, at) is :blocked(found) {
     for clash in found {
@@ -100,6 +101,7 @@ fn written(
   match question.scale {
     :choices(labels) => for label in labels { text.add("  [ ] {label}\n") }
     :number(highest, unit) => text.add("  ___ {unit} (0 to {highest})\n")
+    :written => text.add("  ____________________ (written answer)\n")
   }
 
   text

@@ -1,4 +1,4 @@
-import ./bank { Condition }
+import ./bank { Condition, Question }
 import ./examples { hours, school_job }
 import ./interviewer
 
@@ -66,4 +66,26 @@ test "every condition on a number is worded so that just its answers pass" {
       expect numbers.filter(it => interviewer.interview(script, bank, [it, 0]).has(1)) == accepted
     }
   }
+}
+
+test "an untested question is labelled, and a written answer gets a line to write on" {
+  var bank = Bank()
+  pet = examples.question("PET", 4, :choices(["Cat", "Dog"]), [])
+  why = examples.question("WHY", 9, :written, [examples.only_if(0, 1, 1)])
+  for question in [pet, why] { bank.add(Question { ..question, is_untested: true }) }
+  expect write(bank, bank, [1]) == """
+    A question that was skipped passes no condition.
+
+    Q1. PET (lead-in) [Untested]
+    ASK ALL
+    PET?
+      [ ] Cat
+      [ ] Dog
+
+    Q2. WHY [Untested]
+    ASK IF Q1 is Dog
+    WHY?
+      ____________________ (written answer)
+
+    """
 }

@@ -51,9 +51,10 @@ fn singulars_of(word: Str) -> List<Text> {
 // Returns the terms that the question doesn't match without its choices.
 fn missing_from(question: Question, wanted: [Term]) -> List<Term> {
   if wanted.is_empty() { return [] }
-  own = words_of(
-    "{question.code} {question.topic} {question.title} {question.wording} {question.keywords}"
-  )
+
+  // The designer never sees the codes of their own questions.
+  code = if question.is_untested { "" } else { question.code }
+  own = words_of("{code} {question.topic} {question.title} {question.wording} {question.keywords}")
   wanted.filter(term => not term.is_among(own))
 }
 

@@ -89,3 +89,10 @@ test "the words may be shared between a question and its choices, which show onl
   expect matched_choices(question, "travels").is_empty()
     and matched_choices(question, "").is_empty()
 }
+
+test "an untested question is found by all but its code" {
+  field = each(Field.all)
+  var one = Bank()
+  one.add(Question { ..question_with("bus", field), is_untested: true })
+  expect find(one, "bus", none).is_empty() == (field == :code)
+}

@@ -29,6 +29,7 @@ pub fn answer(question: Question, given: Size) -> Text {
   match question.scale {
     :choices(labels) => labels[given]
     :number(_, unit) => "{given} {if given == 1 { unit.strip_suffix("s") else unit } else { unit }}"
+    :written => "(written answer)"
   }
 }
 

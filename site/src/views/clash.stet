@@ -44,6 +44,7 @@ pub view ClashDiagram(clash: Clash) {
         :number(highest, unit) => <div class="axis">
           <span>"0"</span><span>{lead_in.title}</span><span>"{highest} {unit}"</span>
         </div>
+        :written => {}
       }
     </div>
   </figure>

@@ -35,6 +35,7 @@ pub view Details(at: Size) {
       match question.scale {
         :choices(labels) => for label in labels { <li class="badge">{label}</li> }
         :number(highest, unit) => <li class="badge">"0 to {highest} {unit}"</li>
+        :written => <li class="badge">"Written answer"</li>
       }
     </ul>
     match desk.verdicts[at] {

@@ -22,6 +22,7 @@ fn Form.condition(self) -> Condition {
       answers: List.filled_by(labels.size, i => Size(i)).filter(i => @ticked[i]),
     }
     :number(..) => Condition.between(@lead_in, Size(@range.low), Size(@range.high))
+    :written => panic("it isn't offered as a lead-in")
   }
 }
 
@@ -32,7 +33,8 @@ pub fn Form.filled_in(self) -> Condition? {
 
 pub view Narrowing(at: Size, edit form: Form?) {
   live way = routing.pull_in(desk.bank, desk.picks + [at])
-  live earlier = desk.bank.places().filter(it => it < at)
+  live earlier =
+    desk.bank.places().filter(it => it < at and desk.bank.questions[it].scale is not :written)
 
   if at == 0 { return }
   <section class="narrowing" tabindex="-1">
@@ -107,6 +109,7 @@ view ConditionForm(edit form: Form, on.apply: Condition, on.cancel) {
           <Slider aria-label="Answers that pass" min={0} max={highest} value={edit @form.range}/>
           <output>{words.answers(@question, @condition.answers)}</output>
         }
+        :written => {}
       }
     </fieldset>
     <div class="row">
