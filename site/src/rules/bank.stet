@@ -87,6 +87,11 @@ pub fn Bank.add(edit self, question: Question) {
       and every other in old @questions { other.code != question.code })
   claim if succeeds { @questions == old @questions + [question] } else { identical(self, old self) }
 
+  @check_new(question)
+  @questions.push(question)
+}
+
+fn Bank.check_new(self, question: Question) {
   if question.answer_count() == 0 { fail Misfit.no_answers }
   for at, label in question.labels() {
     if question.labels()[..at].has(label) { fail Misfit.repeated_label }
@@ -97,7 +102,6 @@ pub fn Bank.add(edit self, question: Question) {
   }
 
   if @find(question.code) is not none { fail Misfit.code_in_use }
-  @questions.push(question)
 }
 
 pub fn Bank.places(self) -> List<Size> {
@@ -139,4 +143,33 @@ pub fn Bank.narrow(edit self, at: Size, condition: Condition) -> ignorable Bool 
   if at >= @size() or not fits(condition, @questions, at) { return false }
   @questions[at].conditions.push(condition)
   true
+}
+
+// Where a question is once another has been put in at `gap`.
+pub fn shifted(at: Size, gap: Size) -> Size {
+  if at < gap { at } else { at + 1 }
+}
+
+fn Question.with_gap_at(self, gap: Size) -> Question {
+  conditions = @conditions.map(it => Condition { ..it, lead_in: shifted(it.lead_in, gap) })
+  Question { ..self, conditions }
+}
+
+// Puts a question in among the others, whose conditions stay about the lead-ins that they had.
+pub fn Bank.insert(edit self, gap: Size, question: Question) {
+  require gap <= @size() and question.conditions.is_empty()
+  claim if succeeds {
+    @size() == old @size() + 1
+      and @questions[gap] == question
+      and every at, other in old @questions {
+        @questions[shifted(at, gap)] == other.with_gap_at(gap)
+      }
+  } else {
+    identical(self, old self)
+  }
+
+  @check_new(question)
+  var questions = @questions.map(it => it.with_gap_at(gap))
+  questions.insert(gap, question)
+  @questions = questions
 }

@@ -1,6 +1,8 @@
 // Banks for the rules' tests: one that's small enough to work through by hand, and tangled ones
 // that are built from generated values.
 import ./bank { Bank, Condition, Question, Scale, Seconds }
+import ./own { Choice, OwnQuestion }
+import ./shares { Percent }
 import ./survey { Person, Survey }
 
 pub const age: Size = 0
@@ -21,6 +23,22 @@ pub fn question(
   conditions: List<Condition>,
 ) -> Question {
   Question { code, title: code, topic: "Test", wording: "{code}?", seconds, scale, conditions }
+}
+
+// Its choices are labelled C0, C1 and so on. With no percentages, it takes a written answer.
+pub fn own_question(id: Size, percents: [Percent]) -> OwnQuestion {
+  OwnQuestion {
+    id,
+    title: "Mine {id}",
+    topic: "Test",
+    wording: "Mine {id}?",
+    seconds: 10,
+    choices: List.filled_by(percents.size, i => Choice {
+      id: i,
+      label: "C{i}",
+      percent: percents[i],
+    }),
+  }
 }
 
 pub fn only_if(lead_in: Size, low: Size, high: Size) -> Condition {

@@ -1,0 +1,112 @@
+// The questions that a designer writes, and how they join the bank's and its sample.
+import ./bank { Bank, Question, Seconds }
+import ./shares { Percent }
+import ./survey { Person }
+
+pub const max_questions = 50
+pub const min_choices = 2
+pub const max_choices = 12
+
+// Its id stays the same when it's renamed.
+pub data Choice { id: Size, label: Text, percent: Percent }
+
+// A question with a written answer has none.
+pub type Choices = List<Choice> where it.is_empty() or is_full_set(it)
+
+fn is_full_set(choices: [Choice]) -> Bool {
+  min_choices <= choices.size <= max_choices
+    and choices.sum(it => Int(it.percent)) == 100
+    and choices.all(one => choices.count(it => it.id == one.id or it.label == one.label) == 1)
+}
+
+// `after` is the code of the bank's question that it follows, or none if it follows them all. Those
+// that share an `after` come in the order of their list.
+pub data OwnQuestion {
+  id: Size,
+  title: Text,
+  topic: Text,
+  wording: Text,
+  seconds: Seconds,
+  choices: Choices,
+  after: Text? = none,
+}
+
+// No code in the bank's file can have a space in it.
+pub const code_prefix = "own "
+
+pub fn OwnQuestion.code(self) -> Text { "{code_prefix}{@id}" }
+
+pub fn OwnQuestion.question(self) -> Question {
+  Question {
+    code: @code(),
+    title: @title,
+    topic: @topic,
+    wording: @wording,
+    seconds: @seconds,
+    scale: if @choices.is_empty() { :written } else { :choices(@choices.map(it => it.label)) },
+    is_untested: true,
+  }
+}
+
+// What each of this many people would say.
+fn OwnQuestion.answers(self, people: Size) -> List<Size> {
+  if @choices.is_empty() { return List.filled(people, Size(0)) }
+  shares.scatter(@choices.map(it => it.percent), people, @id)
+}
+
+// Returns the bank with the designer's questions in their places.
+pub fn merged(bank: Bank, own: [OwnQuestion]) -> Bank {
+  var whole = copy bank
+  for question in own {
+    whole.insert(gap_for(whole, question), question.question()) catch _ {
+      panic("it has its own code and labels")
+    }
+  }
+
+  whole
+}
+
+fn gap_for(whole: Bank, question: OwnQuestion) -> Size {
+  leader = whole.questions.find_where(it => it.code == question.after) else return whole.size()
+  rest = whole.questions[leader + 1..]
+  leader + 1 + (rest.find_where(it => not it.is_untested) else rest.size)
+}
+
+// Returns the bank's sample, with an answer to each question of the merged bank.
+pub fn answering(bank: Bank, own: [OwnQuestion], people: [Person]) -> List<Person> {
+  columns = merged(bank, own).questions.map(it => answers_to(bank, own, people, it.code))
+  List.filled_by(people.size, i => Person { ..people[i], answers: columns.map(it => it[i]) })
+}
+
+fn answers_to(bank: Bank, own: [OwnQuestion], people: [Person], code: Str) -> List<Size> {
+  if bank.find(code) is some(at) { return people.map(it => it.answers[at]) }
+  question = own.first_where(it => it.code() == code) else panic("it's the designer's")
+  question.answers(people.size)
+}
+
+// Where to put a question: at the end, or directly after the one with this code.
+pub type Place = last | after(Text)
+
+// Returns the others with this question among them, or none if there's no such place.
+pub fn placed(
+  bank: Bank,
+  others: [OwnQuestion],
+  question: OwnQuestion,
+  place: Place,
+) -> List<OwnQuestion>? {
+  (gap, after) = try slot_for(bank, others, place)
+  others[..gap] + [OwnQuestion { ..question, after }] + others[gap..]
+}
+
+// This keeps the list in the interview's order, which outlasts the bank's questions.
+fn slot_for(bank: Bank, others: [OwnQuestion], place: Place) -> (Size, Text?)? {
+  :after(code) = place else return (others.size, none)
+  if others.find_where(it => it.code() == code) is some(i) { return (i + 1, others[i].after) }
+  at = try bank.find(code)
+  (others.find_where(it => it.rank(bank) >= at) else others.size, code)
+}
+
+// The place of the bank's question that it follows.
+fn OwnQuestion.rank(self, bank: Bank) -> Int {
+  bank.questions.find_where(it => it.code == @after) else bank.size()
+}
