@@ -2,6 +2,7 @@
 // that are built from generated values.
 import ./bank { Bank, Condition, Question, Scale, Seconds }
 import ./own { Choice, OwnQuestion }
+import ./question_form { QuestionForm, Row }
 import ./shares { Percent }
 import ./survey { Person, Survey }
 
@@ -37,6 +38,20 @@ pub fn own_question(id: Size, percents: [Percent]) -> OwnQuestion {
       id: i,
       label: "C{i}",
       percent: percents[i],
+    }),
+  }
+}
+
+pub fn form(title: Str, choices: List<(Text, Int)>) -> QuestionForm {
+  QuestionForm {
+    title,
+    wording: "{title}?",
+    topic: "Test",
+    seconds: "10",
+    rows: List.filled_by(choices.size, i => Row {
+      number: i,
+      label: choices[i].0,
+      percent: "{choices[i].1}",
     }),
   }
 }

@@ -66,11 +66,11 @@ fn words_of(text: Str) -> List<Text> {
     .map(word => Text(word))
 }
 
-// Returns the bank's topics, in the order that they first come.
+// Returns the bank's topics, in the order that they first come among its tested questions.
 pub fn topics(bank: Bank) -> List<Text> {
   var seen = List<Text>()
   for question in bank.questions {
-    if not seen.has(question.topic) { seen.push(question.topic) }
+    if not question.is_untested and not seen.has(question.topic) { seen.push(question.topic) }
   }
 
   seen
