@@ -9,6 +9,7 @@ import ./views/left_out { LeftOut }
 import ./views/street { Street }
 import ./views/tray { TrayDock }
 import ./views/visit { Visit }
+import ./views/writing { Writing }
 
 view Page() {
   <div class="workbench" on.keydown={keys.press(event)}>
@@ -24,6 +25,7 @@ view Page() {
     <TrayDock/>
     if attention.question is some(at) { <Details key={at} at={at}/> }
     if attention.home is some(home) { <Visit home={home}/> }
+    if attention.is_writing { <Writing/> }
     <toasts.ToastList/>
     <tooltips.Tooltips/>
   </div>

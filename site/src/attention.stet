@@ -27,3 +27,10 @@ pub fn visit(number: Size?) { @home = number }
 pub var question: Size? = none
 
 pub fn inspect(at: Size?) { @question = at }
+
+// Whether the form for a question of the designer's own is open.
+pub var is_writing = false
+
+pub fn start_writing() { @is_writing = true }
+
+pub fn stop_writing() { @is_writing = false }

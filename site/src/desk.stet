@@ -8,6 +8,8 @@ import ./data/sample
 import ./rules/bank { Condition }
 import ./rules/clashes { Gate }
 import ./rules/draft { Budget, Draft, Filter, Loss, narrowed }
+import ./rules/own
+import ./rules/question_form { QuestionForm }
 import ./rules/routing
 import ./rules/survey { Survey }
 import ./rules/words
@@ -30,13 +32,18 @@ live is_as_left = @current.has_tray_of(@as_left)
 pub live can_undo = @is_as_left and @history.can_undo()
 pub live can_redo = @is_as_left and @history.can_redo()
 
-// This stands between the draft and the bank, so that a new pick doesn't send everyone through
+// These stand between the draft and the bank, so that a new pick doesn't send everyone through
 // again.
 live filters = @current.filters
+pub live own_questions = @current.questions
 
-pub live bank = narrowed(library.file.bank, @filters)
-pub live survey = Survey(@bank, @people)
-pub live verdicts = @bank.places().map(at => clashes.judge(@bank, library.file.bank, at))
+// This has the designer's questions, but none of their conditions.
+pub live original = own.merged(library.file.bank, @own_questions)
+live answering = own.answering(library.file.bank, @own_questions, @people)
+
+pub live bank = narrowed(@original, @filters)
+pub live survey = Survey(@bank, @answering)
+pub live verdicts = @bank.places().map(at => clashes.judge(@bank, @original, at))
 pub live picks = @current.picks_in(@bank)
 pub live questionnaire = routing.pull_in(@bank, @picks)
 pub live total_seconds = @survey.total_seconds(@picks)
@@ -65,16 +72,17 @@ pub fn served_by(at: Size) -> List<Size> {
 
 // The designer's conditions come after those that the question has in the library.
 pub fn own_conditions(at: Size) -> List<Condition> {
-  @bank.questions[at].conditions[library.file.bank.questions[at].conditions.size..]
+  @bank.questions[at].conditions[@original.questions[at].conditions.size..]
 }
 
-pub fn can_drop(gate: Gate) -> Bool { gate.is_own(library.file.bank) }
+pub fn can_drop(gate: Gate) -> Bool { gate.is_own(@original) }
 
 // The pick and its condition are one step for Undo.
 pub fn pick(at: Size, only_if: Condition? = none) {
-  filter = only_if.map(condition => Filter(library.file.bank, at, condition))
+  filter = only_if.map(condition => Filter(@original, at, condition))
+  code = code_of(at)
   change(it => {
-    it.pick(code_of(at))
+    it.pick(code)
     if filter is some(added) { it.narrow(added) }
   })
 }
@@ -89,15 +97,21 @@ pub fn unpick(at: Size) {
     toasts.show("{title(at)} stays as a lead-in to {words.list(served, "and")}.")
   }
 
-  change(it => it.unpick(code_of(at)))
+  code = code_of(at)
+  change(it => it.unpick(code))
 }
 
 pub fn narrow(at: Size, condition: Condition) {
-  filter = Filter(library.file.bank, at, condition)
+  filter = Filter(@original, at, condition)
   change(it => it.narrow(filter))
 }
 
-pub fn widen(at: Size, lead_in: Size) { change(it => it.widen(code_of(at), code_of(lead_in))) }
+pub fn widen(at: Size, lead_in: Size) {
+  (code, lead_in_code) = (code_of(at), code_of(lead_in))
+  change(it => it.widen(code, lead_in_code))
+}
+
+pub fn write(form: QuestionForm) { change(it => it.write(library.file.bank, form)) }
 
 pub fn start_over() { change(it => it = Draft { ..it, picks: [], filters: [] }) }
 
@@ -116,17 +130,17 @@ pub fn redo_step() {
   if @history.redo(edit draft) { restore(draft) }
 }
 
-fn code_of(at: Size) -> Text { library.file.bank.questions[at].code }
+fn code_of(at: Size) -> Text { @original.questions[at].code }
 
 fn opened(take draft: Draft, is_unreadable: Bool = false) -> Draft {
   old_trays.upgrade(edit draft)
-  draft.fit(library.file.bank)
+  draft.fit(own.merged(library.file.bank, draft.questions))
   if is_unreadable { draft.left_out.push(:tray) }
   draft
 }
 
 // Another tab may have saved without this one hearing, so this starts from the newest draft.
-fn save<R: Owned>(make_change: pure fn(edit Draft) -> R) -> R {
+fn save<R: Owned, E>(make_change: pure fn(edit Draft) -> R fails E) -> R fails E {
   // Text that can't be read is about to be replaced, and its notice has to outlast that.
   @saved.read_again()
   if @is_lost { @saved.set(@current) }
@@ -137,7 +151,7 @@ fn save<R: Owned>(make_change: pure fn(edit Draft) -> R) -> R {
   })
 }
 
-fn change(make_change: pure fn(edit Draft)) {
+fn change<E>(make_change: pure fn(edit Draft) fails E) fails E {
   (before, after) = save(it => {
     found = copy it
     make_change(edit it)

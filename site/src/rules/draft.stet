@@ -2,7 +2,11 @@
 // that they still hold after the bank has been edited.
 import json { Json }
 import ./bank { Bank, Condition, Question, fits }
+import ./own { OwnQuestion, OwnQuestions }
+import ./question_form { Problem, QuestionForm }
 import ./routing { reaches }
+
+part draft_writing
 
 pub type Budget = Int where 1 <= it <= 20
 
@@ -73,12 +77,15 @@ fn Filter.place_in(self, bank: Bank) -> (Size, Condition)? {
 // that couldn't be read.
 pub type Loss = pick(Text) | filter(Filter) | tray
 
-// `left_out` has the losses that the designer hasn't dismissed yet.
+// `left_out` has the losses that the designer hasn't dismissed yet. `last_id` is the highest id that
+// a question or a choice of theirs has had.
 pub data Draft {
   picks: List<Text> = [],
   filters: List<Filter> = [],
   budget_minutes: Budget = 5,
   left_out: List<Loss> = [],
+  questions: OwnQuestions = [],
+  last_id: Size = 0,
 }
 
 pub Draft is Json
@@ -184,24 +191,24 @@ pub fn Draft.widen(edit self, question: Str, lead_in: Str) {
   @filters.retain(it => it.question != question or it.lead_in != lead_in)
 }
 
-// The tray is the picks and the filters, and not the budget or the losses.
+// The tray is the picks, the filters and the designer's questions, and not the budget or the losses.
 pub fn Draft.has_tray_of(self, other: Draft) -> Bool {
-  @picks == other.picks and @filters == other.filters
+  @picks == other.picks and @filters == other.filters and @questions == other.questions
 }
 
 // Puts one tray in place of another, as Undo does. Returns false, and changes nothing, if the tray
 // isn't the one that was expected.
 pub fn Draft.swap_tray(edit self, expected: Draft, wanted: Draft) -> Bool {
-  claim result == (old @picks == expected.picks and old @filters == expected.filters)
+  claim result == (old @picks == expected.picks and old @filters == expected.filters and old @questions == expected.questions)
   claim self
     == if result {
-      Draft { ..old self, picks: wanted.picks, filters: wanted.filters }
+      Draft { ..old self, picks: wanted.picks, filters: wanted.filters, questions: wanted.questions }
     } else {
       old self
     }
 
   if not @has_tray_of(expected) { return false }
-  (@picks, @filters) = (wanted.picks, wanted.filters)
+  (@picks, @filters, @questions) = (wanted.picks, wanted.filters, wanted.questions)
   true
 }
 

@@ -31,6 +31,12 @@ pub data OwnQuestion {
   after: Text? = none,
 }
 
+pub type OwnQuestions = List<OwnQuestion> where it.size <= max_questions and has_distinct_ids(it)
+
+fn has_distinct_ids(questions: [OwnQuestion]) -> Bool {
+  questions.all(one => questions.count(it => it.id == one.id) == 1)
+}
+
 // No code in the bank's file can have a space in it.
 pub const code_prefix = "own "
 

@@ -75,6 +75,11 @@ pub fn Survey.total_seconds(self, picks: [Size]) -> Int {
   routing.pull_in(@bank, picks).sum(at => @own_seconds(at))
 }
 
+// The part of that which goes on untested questions, whether they're picks or lead-ins.
+pub fn Survey.untested_seconds(self, picks: [Size]) -> Int {
+  routing.pull_in(@bank, picks).sum(at => if @bank.questions[at].is_untested { @own_seconds(at) } else { 0 })
+}
+
 // The length of each person's interview, in the order of `respondents`.
 pub fn Survey.seconds_by_person(self, picks: [Size]) -> List<Int> {
   claim result.size == @respondents.size

@@ -11,6 +11,7 @@ import ../rules/words
 import ./bars { Bar }
 import ./clash { ClashDiagram }
 import ./narrowing { Form, Narrowing }
+import ./untested { Untested }
 
 pub view Details(at: Size) {
   var form: Form? = none
@@ -25,7 +26,10 @@ pub view Details(at: Size) {
     <header>
       <hgroup>
         <h2>{question.wording}</h2>
-        <p>"{question.title} · {question.topic} · {question.seconds} s to ask"</p>
+        <p class="labelled">
+          "{question.title} · {question.topic} · {question.seconds} s to ask"
+          <Untested at={at}/>
+        </p>
       </hgroup>
       <button class="ghost icon" aria-label="Close" on.click={attention.inspect(none)}>
         <Icon name={icons.x}/>

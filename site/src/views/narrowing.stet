@@ -1,7 +1,6 @@
 // Lets the designer put conditions of their own on a question, so that fewer people are asked it.
 import icons { Icon }
 import widgets/range_slider { Range, Slider }
-import ../data/library
 import ../desk
 import ../rules/bank { Condition }
 import ../rules/routing
@@ -11,12 +10,12 @@ import ../rules/words
 pub type Form { lead_in: Size, ticked: List<Bool>, range: Range }
 
 fn Form.new(lead_in: Size) -> Form {
-  count = library.file.bank.questions[lead_in].answer_count()
+  count = desk.original.questions[lead_in].answer_count()
   Form { lead_in, ticked: List.filled(count, false), range: Range { low: 0, high: count - 1 } }
 }
 
 fn Form.condition(self) -> Condition {
-  match library.file.bank.questions[@lead_in].scale {
+  match desk.original.questions[@lead_in].scale {
     :choices(labels) => Condition {
       lead_in: @lead_in,
       answers: List.filled_by(labels.size, i => Size(i)).filter(i => @ticked[i]),

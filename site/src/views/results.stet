@@ -9,6 +9,7 @@ import ../rules/search
 import ./bars { Bar }
 import ./clash { ClashNotes }
 import ./narrowing { OwnConditions }
+import ./untested { Untested }
 
 // The bars share one scale, which stays put as the results change.
 live longest_alone = desk.bank.places().map(at => desk.survey.total_seconds([at])).max() else 0
@@ -67,7 +68,10 @@ view QuestionCell(at: Size, typed: Str) {
   matched = search.matched_choices(question, typed)
 
   <div class="question">
-    <button class="plain wording" on.click={attention.inspect(at)}>{question.wording}</button>
+    <div class="labelled">
+      <button class="plain wording" on.click={attention.inspect(at)}>{question.wording}</button>
+      <Untested at={at}/>
+    </div>
     if not matched.is_empty() {
       <p class="matched">
         "Among its choices:"

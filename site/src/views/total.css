@@ -16,6 +16,6 @@ p { margin: 0 }
 .left { margin-inline-start: auto; font-weight: 600 }
 .budget { display: grid; grid-template-columns: auto 1fr 3rem; align-items: center; gap: 0.6rem; font-size: 0.82rem }
 .budget span { text-align: end }
-.longest { color: var(--muted-foreground); font-size: 0.82rem }
+.longest, .on-untested { color: var(--muted-foreground); font-size: 0.82rem }
 .longest button { font-size: inherit }
 .saving { color: var(--own-text); font-size: 0.82rem }

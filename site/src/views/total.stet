@@ -15,6 +15,11 @@ pub view Total() {
     <p class="headline" role="status">
       <b>{desk.minutes(desk.total_seconds)}</b>" min for the average household"
     </p>
+    if desk.questionnaire.any(at => desk.bank.questions[at].is_untested) {
+      <p class="on-untested">
+        "Your untested questions take {desk.minutes(desk.survey.untested_seconds(desk.picks))} min of that."
+      </p>
+    }
     <div class="meter" aria-hidden="true">
       <Bar whole={@scale} own={@on_picks} lead_ins={@on_lead_ins}/>
       if @left < 0 {

@@ -3,13 +3,13 @@ import browser
 import icons { Icon }
 import widgets/dialog
 import ../attention
-import ../data/library
 import ../desk
 import ../keys
 import ../rules/script
 import ./clash { ClashNotes }
 import ./narrowing { OwnConditions }
 import ./total { Total }
+import ./untested { Untested }
 
 // The tray stands beside the results if there's room, and otherwise opens from a bar at the bottom.
 pub view TrayDock() {
@@ -84,7 +84,7 @@ view Tray() {
 
 fn download() {
   heading = "QUESTIONNAIRE\nIt takes {desk.minutes(desk.total_seconds)} min for the average sample household."
-  questions = script.write(desk.bank, library.file.bank, desk.picks)
+  questions = script.write(desk.bank, desk.original, desk.picks)
   Files.download(File(["{heading}\n{questions}"], "questionnaire.txt"))
 }
 
@@ -103,7 +103,10 @@ view Line(at: Size) {
     on.focusout={@spot.leave()}
   >
     <div class="about">
-      <button class="plain title" on.click={attention.inspect(at)}>{@title}</button>
+      <div class="labelled">
+        <button class="plain title" on.click={attention.inspect(at)}>{@title}</button>
+        <Untested at={at}/>
+      </div>
       <small>
         "Asked of {desk.survey.reach(at)}"
         if @served.size == 1 { " · leads to {@served[0]}" }

@@ -1,0 +1,58 @@
+// What a designer does and sees on the page, for the tests of their own questions.
+import test_tabs { BrowserTab, css, open_tab, wait }
+
+pub data Typed {
+  title: Text,
+  seconds: Int = 10,
+  place: Text = "Last",
+  choices: List<(Text, Int)> = [],
+}
+
+// A quick second press would be taken for half of a double press.
+pub fn press(tab: BrowserTab, label: Str) {
+  wait(1s)
+  tab.click(label)
+}
+
+// Its wording is its title with a question mark. With no choices, it takes a written answer.
+pub fn fill(tab: BrowserTab, typed: Typed) {
+  press(tab, "Write a question")
+  tab.type("Title", typed.title)
+  tab.type("Wording", "{typed.title}?")
+  tab.type("Seconds to ask", "{typed.seconds}")
+  if typed.place != "Last" { tab.type("Place", typed.place) }
+  if typed.choices.is_empty() { press(tab, "A written answer") }
+  for i, (label, percent) in typed.choices {
+    if i >= 2 { press(tab, "Add a choice") }
+    tab.type("Choice {i + 1}", label)
+    tab.type("Expected % for choice {i + 1}", "{percent}")
+  }
+}
+
+pub fn write(tab: BrowserTab, typed: Typed) {
+  fill(tab, typed)
+  press(tab, "Save")
+}
+
+// Opens the details of a question that's in the tray.
+pub fn inspect(tab: BrowserTab, title: Str) {
+  wait(1s)
+  tab.click(css(".lines .title", text: title))
+}
+
+pub fn only_if(tab: BrowserTab, title: Str, lead_in: Str, labels: List<Text>) {
+  inspect(tab, title)
+  tab.type("Add a condition on", lead_in)
+  for label in labels { tab.click(label) }
+  press(tab, "Ask only these people")
+  press(tab, "Close")
+}
+
+pub fn total(tab: BrowserTab) -> Text { tab.texts(css(".headline b"))[0] }
+
+pub fn titles(tab: BrowserTab) -> List<Text> { tab.texts(css(".lines .title")) }
+
+// How many are asked each question in the tray.
+pub fn reaches(tab: BrowserTab) -> List<Int> {
+  tab.texts(css(".lines small")).map(it => it.words().list()[2].to_int() else panic("it's a count"))
+}
