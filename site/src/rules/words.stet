@@ -43,12 +43,21 @@ pub fn answers(question: Question, accepted: [Size]) -> Text {
   low = accepted.min() else return "no answer at all"
   high = accepted.max() else low
   if question.scale is not :number(highest, _) or not is_range(accepted) {
-    return list(accepted.map(given => answer(question, given)), "or")
+    said = accepted.map(given => answer(question, given))
+    return list(if needs_quotes(question.labels()) { said.map(it => "‘{it}’") } else { said }, "or")
   }
 
   if low == 0 and high == highest { return "any answer" }
   if high == highest { return "{answer(question, low)} or more" }
   if low == 0 { "up to {answer(question, high)}" } else { "{low} to {answer(question, high)}" }
+}
+
+// With the choices Tea, Coffee and "Tea or Coffee", a plain list could be read in two ways.
+fn needs_quotes(labels: [Text]) -> Bool {
+  labels.any(longer => labels.any(label => {
+    rest = longer.strip_prefix(label) else return false
+    "{rest} ".starts_with(" or ") or "{rest} ".starts_with(", ")
+  }))
 }
 
 fn is_range(numbers: [Size]) -> Bool {

@@ -21,3 +21,26 @@ test "a condition reads as a person would say it" {
   expect condition(bank, Condition { lead_in: age, answers: [3, 5] }) == "AGE: 3 years or 5 years"
   expect condition(bank, Condition { lead_in: age, answers: [] }) == "AGE: no answer at all"
 }
+
+test "no two conditions on a question read the same, whatever its labels" {
+  pool: List<Text> = ["A", "B", "C", "A or B", "A, B", "B or C", "A or", "or B", "A,", "A or not"]
+  for bits in 0..1 << pool.size {
+    labels = subset(pool.size, bits).map(i => pool[i])
+    if labels.size > 5 { continue }
+    question = examples.question("X", 5, :choices(labels), [])
+    phrases =
+      List.filled_by(1 << labels.size, ticks => answers(question, subset(labels.size, ticks)))
+    expect Set.of(phrases).size == phrases.size
+  }
+}
+
+fn subset(size: Size, bits: Int) -> List<Size> {
+  List.filled_by(size, i => Size(i)).filter(i => (bits >> i) & 1 == 1)
+}
+
+test "labels are quoted only where one could be taken for the start of a list" {
+  drink = examples.question("X", 5, :choices(["Tea", "Coffee", "Tea or Coffee"]), [])
+  expect answers(drink, [0, 1]) == "‘Tea’ or ‘Coffee’" and answers(drink, [2]) == "‘Tea or Coffee’"
+  often = examples.question("X", 5, :choices(["Once or twice", "More"]), [])
+  expect answers(often, [0, 1]) == "Once or twice or More"
+}
