@@ -10,6 +10,7 @@ import ./views/street { Street }
 import ./views/tray { TrayDock }
 import ./views/visit { Visit }
 import ./views/writing { Writing }
+import ./desk
 
 view Page() {
   <div class="workbench" on.keydown={keys.press(event)}>
@@ -23,7 +24,7 @@ view Page() {
       <Finder/>
     </main>
     <TrayDock/>
-    if attention.question is some(at) { <Details key={at} at={at}/> }
+    if attention.question is some(at) { <Details key={desk.code_of(at)} at={at}/> }
     if attention.home is some(home) { <Visit home={home}/> }
     if attention.is_writing { <Writing/> }
     <toasts.ToastList/>

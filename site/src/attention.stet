@@ -1,15 +1,18 @@
-// What the designer is looking at just now. None of it is saved.
+// What the designer is looking at just now. None of it is saved. Questions are held by code, since
+// their places shift as the designer's own come and go.
+import ./desk
 
 // The question that's under the pointer or has the focus.
-pub var spotlight: Size? = none
+var spotlit: Text? = none
+pub live spotlight = place_of(@spotlit)
 
 // A row's hold on the spotlight. A row that's removed never hears the pointer or the focus leave,
 // so this lets go when its view does.
-pub helper spot(at: Size) {
-  pub fn enter() { @spotlight = at }
+pub helper spot(code: Text) {
+  pub fn enter() { @spotlit = code }
 
   pub fn leave() {
-    if @spotlight == at { @spotlight = none }
+    if @spotlit == code { @spotlit = none }
   }
 
   task leave_with_the_row {
@@ -24,9 +27,19 @@ pub var home: Size? = none
 pub fn visit(number: Size?) { @home = number }
 
 // The question whose details are open.
-pub var question: Size? = none
+var inspected: Text? = none
+pub live question = place_of(@inspected)
 
-pub fn inspect(at: Size?) { @question = at }
+pub fn inspect(at: Size?) { @inspected = at.map(it => desk.code_of(it)) }
+
+// Details that went with their question don't open again when it comes back.
+task close_with_the_question {
+  run while @inspected is not none and @question is none
+
+  @inspected = none
+}
+
+fn place_of(code: Text?) -> Size? { desk.original.find(try code) }
 
 // Whether the form for a question of the designer's own is open.
 pub var is_writing = false

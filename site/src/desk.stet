@@ -56,6 +56,8 @@ pub fn minutes(sample_seconds: Int) -> Text {
   words.minutes(sample_seconds, sample.household_count)
 }
 
+pub fn code_of(at: Size) -> Text { @original.questions[at].code }
+
 pub fn title(at: Size) -> Text { @bank.questions[at].title }
 
 // Returns the places of a household's members among the survey's respondents.
@@ -130,8 +132,6 @@ pub fn redo_step() {
   if @history.redo(edit draft) { restore(draft) }
 }
 
-fn code_of(at: Size) -> Text { @original.questions[at].code }
-
 fn opened(take draft: Draft, is_unreadable: Bool = false) -> Draft {
   old_trays.upgrade(edit draft)
   draft.fit(own.merged(library.file.bank, draft.questions))
@@ -152,12 +152,17 @@ fn save<R: Owned, E>(make_change: pure fn(edit Draft) -> R fails E) -> R fails E
 }
 
 fn change<E>(make_change: pure fn(edit Draft) fails E) fails E {
-  (before, after) = save(it => {
+  (before, after, fits) = save(it => {
     found = copy it
     make_change(edit it)
-    (found, copy it)
+
+    // This tab may not have heard that a question or a choice has gone.
+    fits = opened(it).has_tray_of(it)
+    if not fits { it = found }
+    (found, copy it, fits)
   })
 
+  if not fits { toasts.show("Another tab has changed that question, so nothing was saved.") }
   if not before.has_tray_of(@as_left) { @history.clear() }
   if before != after { @history.record(before) }
   @as_left = after

@@ -65,7 +65,7 @@ pub view Details(at: Size) {
         <button
           class="primary"
           on.click={
-            desk.pick(at, only_if: @form?.filled_in())
+            desk.pick(at, only_if: @form?.filled_in(at))
             attention.inspect(none)
           }
         >

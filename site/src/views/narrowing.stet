@@ -2,38 +2,53 @@
 import icons { Icon }
 import widgets/range_slider { Range, Slider }
 import ../desk
-import ../rules/bank { Condition }
+import ../rules/bank { Condition, Scale }
 import ../rules/routing
 import ../rules/words
 
 // A condition that's being filled in. A lead-in with choices uses `ticked`, and any other `range`.
-pub type Form { lead_in: Size, ticked: List<Bool>, range: Range }
+pub type Form { lead_in: Text, scale: Scale, ticked: List<Bool>, range: Range }
 
 fn Form.new(lead_in: Size) -> Form {
-  count = desk.original.questions[lead_in].answer_count()
-  Form { lead_in, ticked: List.filled(count, false), range: Range { low: 0, high: count - 1 } }
+  question = desk.original.questions[lead_in]
+  count = question.answer_count()
+  Form {
+    lead_in: question.code,
+    scale: question.scale,
+    ticked: List.filled(count, false),
+    range: Range { low: 0, high: count - 1 },
+  }
 }
 
-fn Form.condition(self) -> Condition {
-  match desk.original.questions[@lead_in].scale {
+// Undo or another tab may change the lead-in while the form is open. This returns none if it no
+// longer comes before the question, or its boxes would now stand for other choices.
+fn Form.place_before(self, at: Size) -> Size? {
+  place = try desk.original.find(@lead_in)
+  if place < at and desk.original.questions[place].scale == @scale { place } else { none }
+}
+
+fn Form.condition(self, lead_in: Size) -> Condition {
+  match @scale {
     :choices(labels) => Condition {
-      lead_in: @lead_in,
+      lead_in,
       answers: List.filled_by(labels.size, i => Size(i)).filter(i => @ticked[i]),
     }
-    :number(..) => Condition.between(@lead_in, Size(@range.low), Size(@range.high))
+    :number(..) => Condition.between(lead_in, Size(@range.low), Size(@range.high))
     :written => panic("it isn't offered as a lead-in")
   }
 }
 
 // Returns none if nothing is ticked, or the range is still whole.
-pub fn Form.filled_in(self) -> Condition? {
-  if self == Form(@lead_in) { none } else { @condition() }
+pub fn Form.filled_in(self, at: Size) -> Condition? {
+  lead_in = try @place_before(at)
+  if self == Form(lead_in) { none } else { @condition(lead_in) }
 }
 
 pub view Narrowing(at: Size, edit form: Form?) {
   live way = routing.pull_in(desk.bank, desk.picks + [at])
   live earlier =
     desk.bank.places().filter(it => it < at and desk.bank.questions[it].scale is not :written)
+  live lead_in = @form?.place_before(at)
 
   if at == 0 { return }
   <section class="narrowing" tabindex="-1">
@@ -53,7 +68,7 @@ pub view Narrowing(at: Size, edit form: Form?) {
     }
     <select
       aria-label="Add a condition on"
-      value={@form?.lead_in}
+      value={@lead_in}
       on.change={@form = value.map(it => Form(it))}
     >
       <option value="">"Add a condition on an earlier question…"</option>
@@ -63,9 +78,10 @@ pub view Narrowing(at: Size, edit form: Form?) {
         places={@earlier.filter(it => not @way.has(it))}
       />
     </select>
-    if @form is some(open) {
+    if @form is some(open) and @lead_in is some(lead_in) {
       <ConditionForm
         key={open.lead_in}
+        lead_in={lead_in}
         form={edit open}
         on.cancel={@form = none}
         on.apply={
@@ -93,9 +109,9 @@ view Options(label: Str, places: List<Size>) {
   </optgroup>
 }
 
-view ConditionForm(edit form: Form, on.apply: Condition, on.cancel) {
-  live question = desk.bank.questions[@form.lead_in]
-  live condition = @form.condition()
+view ConditionForm(lead_in: Size, edit form: Form, on.apply: Condition, on.cancel) {
+  live question = desk.bank.questions[lead_in]
+  live condition = @form.condition(lead_in)
 
   <form on.submit={on.apply(@condition)}>
     <fieldset>

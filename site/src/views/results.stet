@@ -22,7 +22,7 @@ pub view Results(quotes: List<Quote>, typed: Str) {
     data_table.column("people", "People asked", has_data: false),
     data_table.actions_column("Add", width: 84),
   ]
-  live table = data_table.table(quotes, quote => "{quote.question}", @columns, Query {
+  live table = data_table.table(quotes, quote => desk.code_of(quote.question), @columns, Query {
     page_size: desk.bank.size(),
   })
 
@@ -39,7 +39,7 @@ view ResultRow(
   row: data_table.Row<Quote>,
   typed: Str,
 ) {
-  live spot = attention.spot(row.record.question)
+  live spot = attention.spot(desk.code_of(row.record.question))
 
   <data_table.TableRow
     table={table}

@@ -73,7 +73,7 @@ view Tray() {
       </div>
     } else {
       <ol class="lines" aria-label="Questionnaire">
-        for at in desk.questionnaire { <Line at={at}/> }
+        for at in desk.questionnaire key desk.code_of(at) { <Line at={at}/> }
       </ol>
       <button class="primary" on.click={download()}>
         <Icon name={icons.download}/>"Download the questionnaire"
@@ -89,7 +89,7 @@ fn download() {
 }
 
 view Line(at: Size) {
-  live spot = attention.spot(at)
+  live spot = attention.spot(desk.code_of(at))
   live is_picked = desk.picks.has(at)
   live served = desk.served_by(at).map(desk.title)
   live title = desk.title(at)
