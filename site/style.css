@@ -52,7 +52,6 @@ dialog > header h2 { font: 700 1.4rem / 1.25 var(--font-serif) }
 
 .wording { font-family: var(--font-serif); font-size: 1.08rem; line-height: 1.3 }
 .labelled { display: flex; flex-wrap: wrap; align-items: baseline; gap: 0.15rem 0.5rem }
-.refusal { flex-basis: 100%; margin: 0 }
 
 .bar {
   display: flex;

@@ -67,3 +67,13 @@ pub fn titles(tab: BrowserTab) -> List<Text> { tab.texts(css(".lines .title")) }
 pub fn reaches(tab: BrowserTab) -> List<Int> {
   tab.texts(css(".lines small")).map(it => it.words().list()[2].to_int() else panic("it's a count"))
 }
+
+// How many in each house are lit, while a question in the tray is pointed at.
+pub fn lit_by_house(tab: BrowserTab, title: Str) -> List<Int> {
+  tab.hover(css("h1"))
+  tab.hover(css(".lines .title", text: title))
+  List.filled_by(100, home => tab.count(css("[aria-label='Visit number {home + 1}'] .asked")))
+}
+
+// The conditions that a refusal names.
+pub fn in_the_way(tab: BrowserTab) -> List<Text> { tab.texts(css(".refusal li")) }

@@ -8,7 +8,7 @@ import ./data/sample
 import ./rules/bank { Condition }
 import ./rules/clashes { Gate }
 import ./rules/draft { Budget, Draft, Filter, Loss, narrowed }
-import ./rules/own
+import ./rules/own { OwnQuestion }
 import ./rules/question_form { QuestionForm }
 import ./rules/routing
 import ./rules/survey { Survey }
@@ -77,6 +77,12 @@ pub fn own_conditions(at: Size) -> List<Condition> {
   @bank.questions[at].conditions[@original.questions[at].conditions.size..]
 }
 
+pub fn own_question(at: Size) -> OwnQuestion? {
+  @own_questions.first_where(it => it.code() == code_of(at))
+}
+
+pub fn filters_about(id: Size) -> List<Filter> { @current.filters_about(id) }
+
 pub fn can_drop(gate: Gate) -> Bool { gate.is_own(@original) }
 
 // The pick and its condition are one step for Undo.
@@ -114,6 +120,8 @@ pub fn widen(at: Size, lead_in: Size) {
 }
 
 pub fn write(form: QuestionForm) { change(it => it.write(library.file.bank, form)) }
+
+pub fn delete(id: Size) { change(it => it.delete(id)) }
 
 pub fn start_over() { change(it => it = Draft { ..it, picks: [], filters: [] }) }
 

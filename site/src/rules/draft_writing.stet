@@ -1,7 +1,8 @@
 // Writing, editing and deleting the designer's own questions. `bank` is the bank without them.
 part of draft
 
-pub type Refusal = bad_form(List<Problem>) | too_many
+// `breaks` has the conditions that stand in the way.
+pub type Refusal = bad_form(List<Problem>) | too_many | breaks(List<Filter>)
 
 // An id that no question or choice has ever had, so that a form that was left open can't take a new
 // one for the one that it was opened on.
@@ -17,6 +18,28 @@ pub fn Draft.write(edit self, bank: Bank, form: QuestionForm) {
   @questions = own.placed(bank, @questions, question, form.place()) else panic("it was checked")
   @last_id = @free_id() - 1
   @pick(question.code())
+}
+
+// The conditions on other questions that have this one as their lead-in.
+pub fn Draft.filters_about(self, id: Size) -> List<Filter> {
+  @filters.filter(it => it.lead_in == own.code_of(id) and it.question != it.lead_in)
+}
+
+pub fn Draft.delete(edit self, id: Size) {
+  spec code = own.code_of(id)
+  claim fails == any it in old @filters { it.lead_in == code and it.question != code }
+  claim if fails { self == old self }
+  claim if succeeds {
+    @questions == old @questions.filter(it => it.id != id)
+      and @picks == old @picks.filter(it => it != code)
+      and @filters == old @filters.filter(it => it.question != code)
+  }
+
+  broken = @filters_about(id)
+  if not broken.is_empty() { fail Refusal.breaks(broken) }
+  @questions = @questions.filter(it => it.id != id)
+  @picks.retain(it => it != own.code_of(id))
+  @filters.retain(it => it.question != own.code_of(id))
 }
 
 fn read_form(

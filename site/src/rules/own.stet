@@ -40,7 +40,9 @@ fn has_distinct_ids(questions: [OwnQuestion]) -> Bool {
 // No code in the bank's file can have a space in it.
 pub const code_prefix = "own "
 
-pub fn OwnQuestion.code(self) -> Text { "{code_prefix}{@id}" }
+pub fn code_of(id: Size) -> Text { "{code_prefix}{id}" }
+
+pub fn OwnQuestion.code(self) -> Text { code_of(@id) }
 
 pub fn OwnQuestion.question(self) -> Question {
   Question {

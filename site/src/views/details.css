@@ -28,6 +28,7 @@ b { font-variant-numeric: tabular-nums }
 footer {
   position: sticky;
   bottom: -1.5rem;
+  flex-wrap: wrap;
   margin: 0.75rem -1.5rem -1.5rem;
   padding: 0.75rem 1.5rem;
   border-top: 1px solid var(--border);

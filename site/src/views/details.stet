@@ -12,6 +12,7 @@ import ./bars { Bar }
 import ./clash { ClashDiagram }
 import ./narrowing { Form, Narrowing }
 import ./untested { Untested }
+import ./writing { OwnActions }
 
 pub view Details(at: Size) {
   var form: Form? = none
@@ -52,6 +53,7 @@ pub view Details(at: Size) {
     </div>
     <Narrowing at={at} form={edit @form}/>
     <footer>
+      if desk.own_question(at) is some(mine) { <OwnActions id={mine.id}/> }
       if desk.picks.has(at) {
         <button
           on.click={

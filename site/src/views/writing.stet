@@ -4,10 +4,11 @@ import widgets/dialog
 import ../attention
 import ../desk
 import ../keys
-import ../rules/draft { Refusal }
+import ../rules/draft { Filter, Refusal }
 import ../rules/own
 import ../rules/question_form { Field, Problem, QuestionForm }
 import ../rules/search
+import ../rules/words
 
 pub view Writing() {
   var typed = QuestionForm { topic: search.topics(desk.bank)[0] }
@@ -78,6 +79,30 @@ pub view Writing() {
       </footer>
     </form>
   </dialog.AlertDialog>
+}
+
+// The buttons in the details of a question that the designer wrote.
+pub view OwnActions(id: Size) {
+  var is_refused = false
+
+  fn delete() {
+    desk.delete(id) catch _ { @is_refused = true }
+  }
+
+  if @is_refused { <Breaks filters={desk.filters_about(id)} why="It can’t be deleted, since these conditions would lose their lead-in:"/> }
+  <div class="own-actions">
+    <button on.click={delete()}><Icon name={icons.trash_2}/>"Delete"</button>
+  </div>
+}
+
+view Breaks(filters: List<Filter>, why: Str) {
+  if filters.is_empty() { return }
+  <div class="refusal alert danger" role="alert">
+    <p>{why}</p>
+    <ul>
+      for i, filter in filters key i { <li>{words.saved_condition(desk.bank, filter)}</li> }
+    </ul>
+  </div>
 }
 
 view Fields(edit typed: QuestionForm, problems: List<Problem>) {
