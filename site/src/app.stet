@@ -26,7 +26,7 @@ view Page() {
     <TrayDock/>
     if attention.question is some(at) { <Details key={desk.code_of(at)} at={at}/> }
     if attention.home is some(home) { <Visit home={home}/> }
-    if attention.is_writing { <Writing/> }
+    if attention.writing is some(subject) { <Writing subject={subject}/> }
     <toasts.ToastList/>
     <tooltips.Tooltips/>
   </div>

@@ -1,6 +1,7 @@
 // What the designer is looking at just now. None of it is saved. Questions are held by code, since
 // their places shift as the designer's own come and go.
 import ./desk
+import ./rules/own { OwnQuestion }
 
 // The question that's under the pointer or has the focus.
 var spotlit: Text? = none
@@ -41,9 +42,9 @@ task close_with_the_question {
 
 fn place_of(code: Text?) -> Size? { desk.original.find(try code) }
 
-// Whether the form for a question of the designer's own is open.
-pub var is_writing = false
+// The form for a question of the designer's own, which is open on a new one or to edit one.
+pub type Subject = new | editing(OwnQuestion)
 
-pub fn start_writing() { @is_writing = true }
+pub var writing: Subject? = none
 
-pub fn stop_writing() { @is_writing = false }
+pub fn write(what: Subject?) { @writing = what }

@@ -5,7 +5,7 @@ import widgets/toasts
 import ./data/library
 import ./data/old_trays
 import ./data/sample
-import ./rules/bank { Condition }
+import ./rules/bank { Bank, Condition }
 import ./rules/clashes { Gate }
 import ./rules/draft { Budget, Draft, Filter, Loss, narrowed }
 import ./rules/own { OwnQuestion }
@@ -81,6 +81,11 @@ pub fn own_question(at: Size) -> OwnQuestion? {
   @own_questions.first_where(it => it.code() == code_of(at))
 }
 
+// The questions that one that's being written or edited has to fit in among.
+pub fn others(id: Size?) -> Bank {
+  own.merged(library.file.bank, @own_questions.filter(it => it.id != id))
+}
+
 pub fn filters_about(id: Size) -> List<Filter> { @current.filters_about(id) }
 
 pub fn can_drop(gate: Gate) -> Bool { gate.is_own(@original) }
@@ -120,6 +125,10 @@ pub fn widen(at: Size, lead_in: Size) {
 }
 
 pub fn write(form: QuestionForm) { change(it => it.write(library.file.bank, form)) }
+
+pub fn rewrite(id: Size, as_opened: QuestionForm, typed: QuestionForm) {
+  change(it => it.rewrite(library.file.bank, id, as_opened, typed))
+}
 
 pub fn delete(id: Size) { change(it => it.delete(id)) }
 

@@ -2,22 +2,61 @@
 part of draft
 
 // `breaks` has the conditions that stand in the way.
-pub type Refusal = bad_form(List<Problem>) | too_many | breaks(List<Filter>)
+pub type Refusal = bad_form(List<Problem>) | too_many | deleted | breaks(List<Filter>)
 
 // An id that no question or choice has ever had, so that a form that was left open can't take a new
 // one for the one that it was opened on.
-fn Draft.free_id(self) -> Size {
-  ids = @questions.flat_map(question => [question.id] + question.choices.map(it => it.id))
-  max(@last_id, ids.max() else 0) + 1
+fn Draft.free_id(self) -> Size { max(@last_id, highest_id(@questions)) + 1 }
+
+fn highest_id(questions: [OwnQuestion]) -> Size {
+  questions.flat_map(question => [question.id] + question.choices.map(it => it.id)).max() else 0
+}
+
+fn Draft.set_questions(edit self, take questions: OwnQuestions) {
+  @last_id = max(@free_id() - 1, highest_id(questions))
+  @questions = questions
 }
 
 // Saves a new question, and picks it.
 pub fn Draft.write(edit self, bank: Bank, form: QuestionForm) {
   if @questions.size >= own.max_questions { fail Refusal.too_many }
   question = read_form(bank, @questions, form, @free_id(), @free_id() + 1)
-  @questions = own.placed(bank, @questions, question, form.place()) else panic("it was checked")
-  @last_id = @free_id() - 1
+  @set_questions(own.placed(bank, @questions, question, form.place()) else panic("it was checked"))
   @pick(question.code())
+}
+
+// Saves what was changed in a question's form since that was opened.
+pub fn Draft.rewrite(edit self, bank: Bank, id: Size, opened: QuestionForm, typed: QuestionForm) {
+  at = @questions.find_where(it => it.id == id) else fail Refusal.deleted
+  was = copy @questions[at]
+  newest = QuestionForm.showing(own.merged(bank, @questions), was)
+  form = typed.over(opened, newest)
+  others = @questions[..at] + @questions[at + 1..]
+  now = read_form(bank, others, form, id, @free_id())
+  questions = if form.after == newest.after {
+    others[..at] + [OwnQuestion { ..now, after: was.after }] + others[at..]
+  } else {
+    own.placed(bank, others, now, form.place()) else panic("it was checked")
+  }
+
+  @filters = carried_over(@filters, was, now, own.merged(bank, questions))
+  @set_questions(questions)
+}
+
+// Returns the filters as they read once a question has been edited, if they all fit the edited bank.
+fn carried_over(filters: [Filter], was: OwnQuestion, now: OwnQuestion, edited: Bank) -> List<Filter> {
+  broken = filters.filter(it => it.relabeled(was, now)?.place_in(edited) is none)
+  if not broken.is_empty() { fail Refusal.breaks(broken) }
+  filters.map(it => it.relabeled(was, now) else panic("it isn't broken"))
+}
+
+// Returns none if a choice that it ticks has been removed.
+fn Filter.relabeled(self, was: OwnQuestion, now: OwnQuestion) -> Filter? {
+  if @lead_in != was.code() { return self }
+  ids = (try @answers_to(was.question())).map(answer => was.choices[answer].id)
+  if not ids.all(id => now.choices.any(it => it.id == id)) { return none }
+  answers: List<Size> = ids.map(id => now.choices.find_where(it => it.id == id) else panic("it's there"))
+  Filter { ..self, answers, meaning: :labels(answers.map(answer => now.choices[answer].label)) }
 }
 
 // The conditions on other questions that have this one as their lead-in.
@@ -37,7 +76,7 @@ pub fn Draft.delete(edit self, id: Size) {
 
   broken = @filters_about(id)
   if not broken.is_empty() { fail Refusal.breaks(broken) }
-  @questions = @questions.filter(it => it.id != id)
+  @set_questions(@questions.filter(it => it.id != id))
   @picks.retain(it => it != own.code_of(id))
   @filters.retain(it => it.question != own.code_of(id))
 }

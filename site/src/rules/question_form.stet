@@ -24,6 +24,42 @@ pub data QuestionForm {
   rows: List<Row> = [Row { number: 0 }, Row { number: 1 }],
 }
 
+// The form for a saved question. `whole` is the bank with the designer's questions in it.
+pub fn QuestionForm.showing(whole: Bank, question: OwnQuestion) -> QuestionForm {
+  at = whole.find(question.code()) else panic("it's among them")
+  var form = QuestionForm {
+    title: question.title,
+    wording: question.wording,
+    topic: question.topic,
+    seconds: "{question.seconds}",
+    after: if at == whole.size() - 1 { none } else { whole.questions[at - 1].code },
+    is_written: question.choices.is_empty(),
+  }
+
+  if not form.is_written {
+    form.rows = List.filled_by(question.choices.size, number => {
+      choice = question.choices[number]
+      Row { number, choice: choice.id, label: choice.label, percent: "{choice.percent}" }
+    })
+  }
+
+  form
+}
+
+// Returns the newest form, with each field that has been changed since this one was opened.
+pub fn QuestionForm.over(self, opened: QuestionForm, take newest: QuestionForm) -> QuestionForm {
+  if @title != opened.title { newest.title = @title }
+  if @wording != opened.wording { newest.wording = @wording }
+  if @topic != opened.topic { newest.topic = @topic }
+  if @seconds != opened.seconds { newest.seconds = @seconds }
+  if @after != opened.after { newest.after = @after }
+  if @is_written != opened.is_written or (not @is_written and @rows != opened.rows) {
+    (newest.is_written, newest.rows) = (@is_written, @rows)
+  }
+
+  newest
+}
+
 pub fn QuestionForm.add_row(edit self) {
   @rows.push(Row { number: (@rows.last()?.number else -1) + 1 })
 }

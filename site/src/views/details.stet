@@ -53,7 +53,7 @@ pub view Details(at: Size) {
     </div>
     <Narrowing at={at} form={edit @form}/>
     <footer>
-      if desk.own_question(at) is some(mine) { <OwnActions id={mine.id}/> }
+      if desk.own_question(at) is some(mine) { <OwnActions question={mine}/> }
       if desk.picks.has(at) {
         <button
           on.click={

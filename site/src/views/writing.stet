@@ -1,41 +1,56 @@
-// The form in which the designer writes a question of their own.
+// The form in which the designer writes or edits a question of their own.
 import icons { Icon }
 import widgets/dialog
-import ../attention
+import ../attention { Subject }
 import ../desk
 import ../keys
+import ../rules/bank { Bank }
 import ../rules/draft { Filter, Refusal }
-import ../rules/own
+import ../rules/own { OwnQuestion }
 import ../rules/question_form { Field, Problem, QuestionForm }
 import ../rules/search
 import ../rules/words
 
-pub view Writing() {
-  var typed = QuestionForm { topic: search.topics(desk.bank)[0] }
+fn form_for(subject: Subject) -> QuestionForm {
+  match subject {
+    :new => QuestionForm { topic: search.topics(desk.original)[0] }
+    :editing(question) => QuestionForm.showing(desk.original, question)
+  }
+}
+
+pub view Writing(subject: Subject) {
+  var opened = form_for(subject)
+  var typed = form_for(subject)
   var refusal: Refusal? = none
+  live id: Size? = if subject is :editing(question) { question.id } else { none }
+  live others = desk.others(@id)
 
   // A field that was refused has its message for as long as it's wrong.
   live problems: List<Problem> = if @refusal is some(:bad_form(found)) {
-    @typed.problems(desk.original).filter(problem => found.any(it => it.field == problem.field))
+    @typed.problems(@others).filter(problem => found.any(it => it.field == problem.field))
   } else {
     []
   }
 
+  fn save() {
+    if @id is some(id) { desk.rewrite(id, @opened, @typed) } else { desk.write(@typed) }
+  }
+
   fn submit() {
-    desk.write(@typed) catch why {
+    save() catch why {
       @refusal = why
       if why is :bad_form(found) { Window.focus(id_of(found[0].field)) }
       return
     }
 
-    attention.stop_writing()
+    attention.write(none)
   }
 
   // A stray click outside mustn't throw away what was typed.
   <dialog.AlertDialog
     class="writing"
     aria-label="Your question"
-    on.close={attention.stop_writing()}
+    on.close={attention.write(none)}
     on.keydown={keys.press(event)}
   >
     <header>
@@ -45,7 +60,7 @@ pub view Writing() {
       </hgroup>
     </header>
     <form on.submit={submit()}>
-      <Fields typed={edit @typed} problems={@problems}/>
+      <Fields typed={edit @typed} others={@others} problems={@problems}/>
       <fieldset class="kind">
         <legend>"Answers"</legend>
         <label>
@@ -69,12 +84,19 @@ pub view Writing() {
       </fieldset>
       if not @typed.is_written { <Choices typed={edit @typed} problems={@problems}/> }
       <footer>
-        if desk.own_questions.size >= own.max_questions {
+        match @refusal {
+          some(:breaks(filters)) => <Breaks filters={filters} why="It can’t be saved, since these conditions would lose their lead-in or a ticked choice, or come before their lead-in:"/>
+          some(:deleted) => <p class="refusal alert danger" role="alert">
+            "This question has been deleted, so your edit can’t be saved."
+          </p>
+          else => {}
+        }
+        if subject is :new and desk.own_questions.size >= own.max_questions {
           <p class="refusal alert danger" role="alert">
             "You can have {own.max_questions} questions of your own. Delete one to write another."
           </p>
         }
-        <button type="button" on.click={attention.stop_writing()}>"Cancel"</button>
+        <button type="button" on.click={attention.write(none)}>"Cancel"</button>
         <button class="primary">"Save"</button>
       </footer>
     </form>
@@ -82,15 +104,16 @@ pub view Writing() {
 }
 
 // The buttons in the details of a question that the designer wrote.
-pub view OwnActions(id: Size) {
+pub view OwnActions(question: OwnQuestion) {
   var is_refused = false
 
   fn delete() {
-    desk.delete(id) catch _ { @is_refused = true }
+    desk.delete(question.id) catch _ { @is_refused = true }
   }
 
-  if @is_refused { <Breaks filters={desk.filters_about(id)} why="It can’t be deleted, since these conditions would lose their lead-in:"/> }
+  if @is_refused { <Breaks filters={desk.filters_about(question.id)} why="It can’t be deleted, since these conditions would lose their lead-in:"/> }
   <div class="own-actions">
+    <button on.click={attention.write(:editing(question))}><Icon name={icons.pencil}/>"Edit"</button>
     <button on.click={delete()}><Icon name={icons.trash_2}/>"Delete"</button>
   </div>
 }
@@ -105,7 +128,7 @@ view Breaks(filters: List<Filter>, why: Str) {
   </div>
 }
 
-view Fields(edit typed: QuestionForm, problems: List<Problem>) {
+view Fields(edit typed: QuestionForm, others: Bank, problems: List<Problem>) {
   <div class="fields">
     <Entry label="Title" field={:title} problems={problems} text={edit @typed.title} autofocus/>
     <Entry label="Wording" field={:wording} problems={problems} text={edit @typed.wording}/>
@@ -120,7 +143,7 @@ view Fields(edit typed: QuestionForm, problems: List<Problem>) {
       <label>
         "Topic"
         <select id={id_of(:topic)} aria-describedby={message_id(:topic)} value={edit @typed.topic}>
-          for name in search.topics(desk.bank) { <option value={name}>{name}</option> }
+          for name in search.topics(others) { <option value={name}>{name}</option> }
         </select>
       </label>
       <Message field={:topic} problems={problems}/>
@@ -129,7 +152,7 @@ view Fields(edit typed: QuestionForm, problems: List<Problem>) {
       <label>
         "Place"
         <select id={id_of(:place)} aria-describedby={message_id(:place)} value={edit @typed.after}>
-          for other in desk.bank.questions key other.code {
+          for other in others.questions key other.code {
             <option value={other.code}>"After {other.title}"</option>
           }
           <option value="">"Last"</option>
