@@ -48,7 +48,7 @@ pub live picks = @current.picks_in(@bank)
 pub live questionnaire = routing.pull_in(@bank, @picks)
 pub live total_seconds = @survey.total_seconds(@picks)
 pub live home_seconds = @survey.seconds_by_home(@picks, sample.household_count)
-pub live is_untouched = @picks.is_empty() and @filters.is_empty()
+pub live is_untouched = @current.is_cleared()
 pub live budget_minutes = @current.budget_minutes
 pub live budget_seconds = @budget_minutes * 60 * sample.household_count
 
@@ -132,7 +132,7 @@ pub fn rewrite(id: Size, as_opened: QuestionForm, typed: QuestionForm) {
 
 pub fn delete(id: Size) { change(it => it.delete(id)) }
 
-pub fn start_over() { change(it => it = Draft { ..it, picks: [], filters: [] }) }
+pub fn start_over() { change(it => it.start_over()) }
 
 // The budget is a yardstick and not a part of the questionnaire, so Undo leaves it alone.
 pub fn set_budget(budget: Budget) { save(it => it.budget_minutes = budget) }

@@ -191,6 +191,27 @@ pub fn Draft.widen(edit self, question: Str, lead_in: Str) {
   @filters.retain(it => it.question != question or it.lead_in != lead_in)
 }
 
+// The designer's questions stay, and so do the filters on them.
+pub fn Draft.start_over(edit self) {
+  claim every it: Filter {
+    @filters.has(it)
+      == (old @filters.has(it) and any question in @questions { question.code() == it.question })
+  }
+
+  claim self == Draft { ..old self, picks: [], filters: @filters }
+
+  codes = @questions.map(it => it.code())
+  @picks.clear()
+  @filters.retain(it => codes.has(it.question))
+}
+
+// Whether starting over would change nothing.
+pub fn Draft.is_cleared(self) -> Bool {
+  var cleared = copy self
+  cleared.start_over()
+  cleared == self
+}
+
 // The tray is the picks, the filters and the designer's questions, and not the budget or the losses.
 pub fn Draft.has_tray_of(self, other: Draft) -> Bool {
   @picks == other.picks and @filters == other.filters and @questions == other.questions
