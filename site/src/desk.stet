@@ -151,6 +151,7 @@ pub fn redo_step() {
 
 fn opened(take draft: Draft, is_unreadable: Bool = false) -> Draft {
   old_trays.upgrade(edit draft)
+  draft.settle(library.file.bank)
   draft.fit(own.merged(library.file.bank, draft.questions))
   if is_unreadable { draft.left_out.push(:tray) }
   draft

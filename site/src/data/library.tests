@@ -1,8 +1,11 @@
 import json
 import ../rules/bank { Condition }
 import ../rules/clashes
-import ../rules/draft { Draft, Filter, narrowed }
+import ../rules/draft { Draft, Filter, Loss, narrowed }
+import ../rules/examples
 import ../rules/interviewer
+import ../rules/own
+import ../rules/question_form { QuestionForm }
 import ../rules/script
 import ../rules/search
 import ../rules/survey { Survey }
@@ -63,4 +66,32 @@ test "a saved condition follows its choice when that moves, and is left out when
   expect reopened("choose: Employee | Self-employed", "choose: Self-employed | Employee")
     == ["Main activity: Self-employed"]
   expect reopened("Self-employed", "Freelance").is_empty()
+}
+
+test "in a bank without Falls and Shared ownership, the questions after those go last, in order" {
+  var draft = Draft {}
+  places: List<(Text, Text?)> = [
+    ("C", "PARTOWN"), ("B", "FALLS"), ("End", none), ("A", "FALLS"), ("Stays", "WARM"),
+  ]
+  for (title, after) in places {
+    draft.write(file.bank, QuestionForm {
+      ..examples.form(title, []),
+      topic: "Health",
+      after,
+      is_written: true,
+    })
+  }
+
+  kept = source.split_text("\n\n")
+    .list()
+    .filter(it => not it.contains("FALLS") and not it.contains("PARTOWN"))
+  edited = bank_file.read(kept.map(it => Text(it)).join("\n\n")).bank
+  var opened = json.decode<Draft>(json.encode(draft))
+  opened.settle(edited)
+  whole = own.merged(edited, opened.questions)
+  opened.fit(whole)
+  expect whole.questions.last_items(5).map(it => it.title)
+    == ["Connection for work", "End", "A", "B", "C"]
+  expect opened.left_out == whole.questions.last_items(3).map(it => Loss.place(it.code))
+  expect opened.picks == draft.picks
 }

@@ -73,9 +73,9 @@ fn Filter.place_in(self, bank: Bank) -> (Size, Condition)? {
   (at, Condition { lead_in, answers: try @answers_to(bank.questions[lead_in]) })
 }
 
-// Something that was saved and has been left out: a pick by its code, a filter, or a whole tray
-// that couldn't be read.
-pub type Loss = pick(Text) | filter(Filter) | tray
+// Something that was saved and has been left out: a pick by its code, a filter, a whole tray that
+// couldn't be read, or the place of one of the designer's questions, by its code.
+pub type Loss = pick(Text) | filter(Filter) | tray | place(Text)
 
 // `left_out` has the losses that the designer hasn't dismissed yet. `last_id` is the highest id that
 // a question or a choice of theirs has had.
@@ -94,7 +94,7 @@ spec fn Draft.has_misfit(self, bank: Bank, loss: Loss) -> Bool {
   match loss {
     :pick(code) => @picks.has(code) and bank.find(code) is none
     :filter(filter) => @filters.has(filter) and filter.place_in(bank) is none
-    :tray => false
+    :tray | :place(_) => false
   }
 }
 

@@ -92,3 +92,15 @@ fn read_form(
   if not problems.is_empty() { fail Refusal.bad_form(problems) }
   form.question(id, free_id)
 }
+
+// Puts each question last whose place the bank no longer has, and adds that to `left_out`.
+pub fn Draft.settle(edit self, bank: Bank) {
+  var questions: List<OwnQuestion> = @questions.sorted_by(it => it.rank(bank))
+  for edit question in questions {
+    if not question.is_adrift(bank) { continue }
+    question.after = none
+    @left_out.push_unique(:place(question.code()))
+  }
+
+  @questions = questions
+}

@@ -114,7 +114,13 @@ fn slot_for(bank: Bank, others: [OwnQuestion], place: Place) -> (Size, Text?)? {
   (others.find_where(it => it.rank(bank) >= at) else others.size, code)
 }
 
-// The place of the bank's question that it follows.
-fn OwnQuestion.rank(self, bank: Bank) -> Int {
-  bank.questions.find_where(it => it.code == @after) else bank.size()
+// Whether the bank no longer has the question that it came after.
+pub fn OwnQuestion.is_adrift(self, bank: Bank) -> Bool {
+  @after is some(code) and bank.find(code) is none
+}
+
+// The place of the bank's question that it follows. One that's adrift goes after all the rest.
+pub fn OwnQuestion.rank(self, bank: Bank) -> Int {
+  code = @after else return bank.size()
+  bank.find(code) else (bank.size() + 1)
 }

@@ -2,6 +2,7 @@
 import ./bank { Bank, Condition, Question }
 import ./clashes { Clash }
 import ./draft { Filter }
+import ./own
 
 // Shows a time for the whole sample as the minutes for an average household. Some time is never
 // shown as none.
@@ -67,7 +68,8 @@ fn is_range(numbers: [Size]) -> Bool {
 
 // Gives a question's title, or its code if the bank no longer has it.
 pub fn name(bank: Bank, code: Str) -> Text {
-  if bank.find(code) is some(at) { bank.questions[at].title } else { code }
+  if bank.find(code) is some(at) { return bank.questions[at].title }
+  if code.starts_with(own.code_prefix) { "a deleted question of yours" } else { code }
 }
 
 // Gives "“Age: 30 to 45” (on Hours)", from what was saved, since the filter may not fit the bank.
