@@ -138,3 +138,10 @@ test "two tabs that edit one question at once each keep what they changed" {
   expect titles(first)[0] == "Owns a bicycle" and total(second) == "0.98"
   expect first.texts(css(".only-if"))[1] == "Only if Owns a bicycle: I do"
 }
+
+test "no run of random steps from an open edit makes the page panic" {
+  set_time_limit(240s)
+  tab = open_bicycle_study()
+  start_editing(tab, "Has a bicycle")
+  tab.run_random_steps(60)
+}

@@ -3,7 +3,7 @@ import test_tabs { BrowserTab, css, open_tab, wait }
 
 with test_tabs
 
-type Screen = wide | narrow | drawer | details | details_over_drawer | visit
+type Screen = wide | narrow | drawer | details | details_over_drawer | visit | writing
 
 // There are two steps to undo: the commuting study, and then keeping Age.
 fn open(screen: Screen) -> BrowserTab {
@@ -16,6 +16,13 @@ fn open(screen: Screen) -> BrowserTab {
   wait(1s)
   if screen is :details | :details_over_drawer { tab.click("Drop-off on the way to work") }
   if screen == :visit { tab.click("Visit number 1") }
+  if screen == :writing {
+    tab.click("Write a question")
+
+    // In a field, the keys undo the typing.
+    tab.focus("Add a choice")
+  }
+
   tab
 }
 
@@ -38,6 +45,7 @@ table bottom_bar(screen: Screen) -> Str? {
   :narrow                          => ".dock"
   :drawer                          => ".back"
   :details or :details_over_drawer => ".details footer"
+  :writing                         => ".writing footer"
   :wide or :visit                  => none
 }
 

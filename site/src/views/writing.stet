@@ -85,7 +85,10 @@ pub view Writing(subject: Subject) {
       if not @typed.is_written { <Choices typed={edit @typed} problems={@problems}/> }
       <footer>
         match @refusal {
-          some(:breaks(filters)) => <Breaks filters={filters} why="It can’t be saved, since these conditions would lose their lead-in or a ticked choice, or come before their lead-in:"/>
+          some(:breaks(filters)) => <Breaks
+            filters={filters}
+            why="It can’t be saved, since these conditions would lose their lead-in or a ticked choice, or come before their lead-in:"
+          />
           some(:deleted) => <p class="refusal alert danger" role="alert">
             "This question has been deleted, so your edit can’t be saved."
           </p>
@@ -111,9 +114,16 @@ pub view OwnActions(question: OwnQuestion) {
     desk.delete(question.id) catch _ { @is_refused = true }
   }
 
-  if @is_refused { <Breaks filters={desk.filters_about(question.id)} why="It can’t be deleted, since these conditions would lose their lead-in:"/> }
+  if @is_refused {
+    <Breaks
+      filters={desk.filters_about(question.id)}
+      why="It can’t be deleted, since these conditions would lose their lead-in:"
+    />
+  }
   <div class="own-actions">
-    <button on.click={attention.write(:editing(question))}><Icon name={icons.pencil}/>"Edit"</button>
+    <button on.click={attention.write(:editing(question))}>
+      <Icon name={icons.pencil}/>"Edit"
+    </button>
     <button on.click={delete()}><Icon name={icons.trash_2}/>"Delete"</button>
   </div>
 }

@@ -107,3 +107,12 @@ test "the largest question is accepted as the 50th, but there's no 51st" {
   expect tab.is_visible("You can have 50 questions of your own. Delete one to write another.")
   expect tab.stored(:local, "draft") == saved and tab.count(css(".results .wording")) == 122
 }
+
+test "in a field of the form, the undo keys and the slash are for typing" {
+  set_time_limit(120s)
+  tab = open_tab("/")
+  press(tab, "Add Age")
+  press(tab, "Write a question")
+  for key in ["ctrl+z", "/"] { tab.press(key) }
+  expect titles(tab) == ["Age"] and tab.value("Title") == "/"
+}
