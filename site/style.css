@@ -53,6 +53,10 @@ dialog > header h2 { font: 700 1.4rem / 1.25 var(--font-serif) }
 .wording { font-family: var(--font-serif); font-size: 1.08rem; line-height: 1.3 }
 .labelled { display: flex; flex-wrap: wrap; align-items: baseline; gap: 0.15rem 0.5rem }
 
+/* The designer's own words may be long, and have no spaces to break at. */
+dialog, .question, .about { overflow-wrap: anywhere }
+:is(dialog, .question) .badge, .labelled button { flex: 0 1 auto; height: auto; overflow-wrap: anywhere; text-align: start; white-space: normal }
+
 .bar {
   display: flex;
   height: 6px;

@@ -19,6 +19,7 @@ ol li :global(.bar) { grid-column: 1 / -1 }
 small { display: block; color: var(--muted-foreground); font-size: 0.75rem }
 em { color: var(--muted-foreground) }
 b { font-variant-numeric: tabular-nums }
+b, em { white-space: nowrap }
 .blamed { color: var(--clash); font-weight: 600 }
 .sum { margin: 0.75rem 0 0; font-size: 0.9rem }
 

@@ -8,7 +8,6 @@
 }
 
 .question { font-weight: 400; display: grid; justify-items: start; gap: 0.35rem; padding-block: 0.25rem }
-.question .wording { text-align: start; white-space: normal }
 .question .wording:hover { text-decoration: underline; text-decoration-thickness: 1px }
 .matched { display: flex; flex-wrap: wrap; align-items: center; gap: 0.3rem; margin: 0; color: var(--muted-foreground); font-size: 0.75rem }
 

@@ -12,3 +12,4 @@ li small { color: var(--muted-foreground); font-size: 0.75rem }
 .picked { border-color: var(--own) }
 .skipped { border-inline-start: 3px dotted var(--paid); color: var(--muted-foreground); font-size: 0.75rem }
 .said { font-family: var(--font-serif); font-size: 1.05rem }
+.took { white-space: nowrap }

@@ -116,3 +116,19 @@ test "in a field of the form, the undo keys and the slash are for typing" {
   for key in ["ctrl+z", "/"] { tab.press(key) }
   expect titles(tab) == ["Age"] and tab.value("Title") == "/"
 }
+
+test "the longest texts fit the page, even with no spaces in them" {
+  set_time_limit(120s)
+  (tab, long) = (open_tab("/"), "w".repeat(39))
+  fill(tab, Typed { title: "T{long}", choices: [("A{long}", 50), ("B{long}", 50)] })
+  tab.type("Wording", "m".repeat(300))
+  press(tab, "Save")
+  expect not tab.overflows_horizontally(css(".lines"))
+  press(tab, "Remove T{long}")
+  tab.resize(390, 800)
+  expect tab.bounding_box("m".repeat(300)).width < 390.0
+  press(tab, "m".repeat(300))
+  expect not tab.overflows_horizontally(css(".details"))
+  press(tab, "Edit")
+  expect not tab.overflows_horizontally(css(".writing"))
+}
