@@ -51,7 +51,13 @@ pub fn only_if(tab: BrowserTab, title: Str, lead_in: Str, labels: List<Text>) {
 // Has a bicycle leads to Where it is kept if it's Yes, and to General health if it's No.
 pub fn open_bicycle_study() -> BrowserTab {
   tab = open_tab("/")
-  write(tab, Typed { title: "Has a bicycle", seconds: 6, place: "After Age", choices: [("Yes", 30), ("No", 70)] })
+  write(tab, Typed {
+    title: "Has a bicycle",
+    seconds: 6,
+    place: "After Age",
+    choices: [("Yes", 30), ("No", 70)],
+  })
+
   write(tab, Typed { title: "Where it is kept", seconds: 30 })
   only_if(tab, "Where it is kept", "Has a bicycle", ["Yes"])
   press(tab, "Add General health")

@@ -180,7 +180,10 @@ fn change<E>(make_change: pure fn(edit Draft) fails E) fails E {
     (found, copy it, fits)
   })
 
-  if not fits { toasts.show("Another tab has changed that question, so nothing was saved.") }
+  if not fits {
+    toasts.show("Another tab has changed that question, so nothing was saved.")
+  }
+
   if not before.has_tray_of(@as_left) { @history.clear() }
   if before != after { @history.record(before) }
   @as_left = after

@@ -170,6 +170,22 @@ pub fn Bank.insert(edit self, gap: Size, question: Question) {
 
   @check_new(question)
   var questions = @questions.map(it => it.with_gap_at(gap))
+  prove every at, it in questions {
+    it.scale == @questions[at].scale and it.code == @questions[at].code
+  }
+
+  prove every it in questions { it.answer_count() > 0 }
+  prove question.answer_count() > 0
   questions.insert(gap, question)
+  prove every at, it in questions {
+    it.scale
+      == if at == gap {
+        question.scale
+      } else {
+        @questions[if at < gap { at } else { at - 1 }].scale
+      }
+  }
+
+  prove every it in questions { it.answer_count() > 0 }
   @questions = questions
 }

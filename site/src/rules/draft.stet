@@ -2,7 +2,8 @@
 // that they still hold after the bank has been edited.
 import json { Json }
 import ./bank { Bank, Condition, Question, fits }
-import ./own { OwnQuestion, OwnQuestions }
+import ./bystanders { differ_only_in }
+import ./own { OwnQuestion, OwnQuestions, Place }
 import ./question_form { Problem, QuestionForm }
 import ./routing { reaches }
 
@@ -62,7 +63,7 @@ pub fn Filter.new(bank: Bank, at: Size, condition: Condition) -> Filter {
 }
 
 // Returns the question that it's on and the condition that it means, if it fits this bank.
-fn Filter.place_in(self, bank: Bank) -> (Size, Condition)? {
+pub fn Filter.place_in(self, bank: Bank) -> (Size, Condition)? {
   claim if result is some((at, condition)) { fits(condition, bank.questions, at) }
   claim every at: Size {
     every condition: Condition { (result == (at, condition)) == @means(bank, at, condition) }
@@ -77,8 +78,8 @@ fn Filter.place_in(self, bank: Bank) -> (Size, Condition)? {
 // couldn't be read, or the place of one of the designer's questions, by its code.
 pub type Loss = pick(Text) | filter(Filter) | tray | place(Text)
 
-// `left_out` has the losses that the designer hasn't dismissed yet. `last_id` is the highest id that
-// a question or a choice of theirs has had.
+// `left_out` has the losses that the designer hasn't dismissed yet. `last_id` is the highest id
+// that a question or a choice of theirs has had.
 pub data Draft {
   picks: List<Text> = [],
   filters: List<Filter> = [],
@@ -106,7 +107,7 @@ pub fn Draft.fit(edit self, bank: Bank) {
     @left_out.has(loss) == (old @left_out.has(loss) or (old self).has_misfit(bank, loss))
   }
 
-  claim @budget_minutes == old @budget_minutes
+  claim @budget_minutes == old @budget_minutes and @questions == old @questions
 
   losses = @picks.filter(code => bank.find(code) is none).map(code => Loss.pick(code))
     + @filters.filter(it => it.place_in(bank) is none).map(it => Loss.filter(it))
@@ -212,7 +213,8 @@ pub fn Draft.is_cleared(self) -> Bool {
   cleared == self
 }
 
-// The tray is the picks, the filters and the designer's questions, and not the budget or the losses.
+// The tray is the picks, the filters and the designer's questions, and not the budget or the
+// losses.
 pub fn Draft.has_tray_of(self, other: Draft) -> Bool {
   @picks == other.picks and @filters == other.filters and @questions == other.questions
 }
@@ -220,10 +222,18 @@ pub fn Draft.has_tray_of(self, other: Draft) -> Bool {
 // Puts one tray in place of another, as Undo does. Returns false, and changes nothing, if the tray
 // isn't the one that was expected.
 pub fn Draft.swap_tray(edit self, expected: Draft, wanted: Draft) -> Bool {
-  claim result == (old @picks == expected.picks and old @filters == expected.filters and old @questions == expected.questions)
+  claim result
+    == (old @picks == expected.picks
+      and old @filters == expected.filters
+      and old @questions == expected.questions)
   claim self
     == if result {
-      Draft { ..old self, picks: wanted.picks, filters: wanted.filters, questions: wanted.questions }
+      Draft {
+        ..old self,
+        picks: wanted.picks,
+        filters: wanted.filters,
+        questions: wanted.questions,
+      }
     } else {
       old self
     }

@@ -9,6 +9,8 @@ pub type Refusal = bad_form(List<Problem>) | too_many | deleted | breaks(List<Fi
 fn Draft.free_id(self) -> Size { max(@last_id, highest_id(@questions)) + 1 }
 
 fn highest_id(questions: [OwnQuestion]) -> Size {
+  claim every question in questions { question.id <= result }
+
   questions.flat_map(question => [question.id] + question.choices.map(it => it.id)).max() else 0
 }
 
@@ -19,32 +21,105 @@ fn Draft.set_questions(edit self, take questions: OwnQuestions) {
 
 // Saves a new question, and picks it.
 pub fn Draft.write(edit self, bank: Bank, form: QuestionForm) {
+  claim if fails { self == old self }
+  claim if succeeds {
+    @filters == old @filters and any new in @questions {
+      @questions.filter(it => it.id != new.id) == old @questions
+        and differ_only_in(old self, self, new.code())
+        and every code: Text {
+          @picks.has(code) == (code == new.code() or old @picks.has(code))
+        }
+    }
+  }
+
   if @questions.size >= own.max_questions { fail Refusal.too_many }
   question = read_form(bank, @questions, form, @free_id(), @free_id() + 1)
   @set_questions(own.placed(bank, @questions, question, form.place()) else panic("it was checked"))
+  prove every it in old @questions { it.id != question.id }
+  prove @questions.filter(it => it.id != question.id) == old @questions
   @pick(question.code())
+}
+
+// Whether a filter passes the choice that has this id.
+spec fn Filter.ticks(self, lead_in: OwnQuestion, choice: Size) -> Bool {
+  @answers_to(lead_in.question()) is some(answers)
+    and any answer in answers { lead_in.choices.get(answer)?.id == choice }
+}
+
+// An edit to a question leaves a filter as it was, or else passing the same choices of it.
+spec fn Filter.is_kept_as(self, kept: Filter, was: OwnQuestion, now: OwnQuestion) -> Bool {
+  if @lead_in != was.code() { return kept == self }
+  kept.question == @question
+    and kept.lead_in == @lead_in
+    and every choice: Size { kept.ticks(now, choice) == @ticks(was, choice) }
 }
 
 // Saves what was changed in a question's form since that was opened.
 pub fn Draft.rewrite(edit self, bank: Bank, id: Size, opened: QuestionForm, typed: QuestionForm) {
+  claim if fails { self == old self }
+  claim @picks == old @picks
+  claim @questions.filter(it => it.id != id) == old @questions.filter(it => it.id != id)
+
+  // No condition is dropped, or passes other choices than it did.
+  claim if succeeds {
+    @filters.size == old @filters.size
+      and every it in @filters { it.place_in(own.merged(bank, @questions)) is not none }
+  }
+
+  claim if succeeds {
+    any was in old @questions {
+      any now in @questions {
+        was.id == id
+          and now.id == id
+          and every i, it in old @filters { it.is_kept_as(@filters[i], was, now) }
+      }
+    }
+  }
+
   at = @questions.find_where(it => it.id == id) else fail Refusal.deleted
   was = copy @questions[at]
   newest = QuestionForm.showing(own.merged(bank, @questions), was)
   form = typed.over(opened, newest)
-  others = @questions[..at] + @questions[at + 1..]
-  now = read_form(bank, others, form, id, @free_id())
-  questions = if form.after == newest.after {
-    others[..at] + [OwnQuestion { ..now, after: was.after }] + others[at..]
-  } else {
-    own.placed(bank, others, now, form.place()) else panic("it was checked")
-  }
-
+  edited = read_form(bank, @questions[..at] + @questions[at + 1..], form, id, @free_id())
+  moved_to = if form.after == newest.after { none } else { form.place() }
+  questions = replaced(bank, @questions, at, edited, moved_to)
+  now = questions.first_where(it => it.id == id) else panic("it has been put back")
   @filters = carried_over(@filters, was, now, own.merged(bank, questions))
   @set_questions(questions)
 }
 
-// Returns the filters as they read once a question has been edited, if they all fit the edited bank.
-fn carried_over(filters: [Filter], was: OwnQuestion, now: OwnQuestion, edited: Bank) -> List<Filter> {
+// Puts an edited question in place of the one at `at`, or else moves it to another place.
+fn replaced(
+  bank: Bank,
+  questions: [OwnQuestion],
+  at: Size,
+  now: OwnQuestion,
+  moved_to: Place?,
+) -> List<OwnQuestion> {
+  require at < questions.size and questions[at].id == now.id
+  claim result.filter(it => it.id != now.id) == questions.filter(it => it.id != now.id)
+  claim any it in result { it == OwnQuestion { ..now, after: it.after } }
+
+  (earlier, later) = (questions[..at], questions[at + 1..])
+  prove questions == earlier + [questions[at]] + later
+  place = moved_to else return earlier + [OwnQuestion { ..now, after: questions[at].after }] + later
+  own.placed(bank, earlier + later, now, place) else panic("it was checked")
+}
+
+// Returns the filters as they read once a question has been edited, if they all fit the edited
+// bank.
+fn carried_over(
+  filters: [Filter],
+  was: OwnQuestion,
+  now: OwnQuestion,
+  edited: Bank,
+) -> List<Filter> {
+  claim if succeeds {
+    result.size == filters.size and every i, it in result {
+      filters[i].is_kept_as(it, was, now) and it.place_in(edited) is not none
+    }
+  }
+
   broken = filters.filter(it => it.relabeled(was, now)?.place_in(edited) is none)
   if not broken.is_empty() { fail Refusal.breaks(broken) }
   filters.map(it => it.relabeled(was, now) else panic("it isn't broken"))
@@ -52,10 +127,13 @@ fn carried_over(filters: [Filter], was: OwnQuestion, now: OwnQuestion, edited: B
 
 // Returns none if a choice that it ticks has been removed.
 fn Filter.relabeled(self, was: OwnQuestion, now: OwnQuestion) -> Filter? {
+  claim if result is some(kept) { @is_kept_as(kept, was, now) }
+
   if @lead_in != was.code() { return self }
   ids = (try @answers_to(was.question())).map(answer => was.choices[answer].id)
   if not ids.all(id => now.choices.any(it => it.id == id)) { return none }
-  answers: List<Size> = ids.map(id => now.choices.find_where(it => it.id == id) else panic("it's there"))
+  answers: List<Size> =
+    ids.map(id => now.choices.find_where(it => it.id == id) else panic("it's there"))
   Filter { ..self, answers, meaning: :labels(answers.map(answer => now.choices[answer].label)) }
 }
 
@@ -88,6 +166,8 @@ fn read_form(
   id: Size,
   free_id: Size,
 ) -> OwnQuestion {
+  claim if succeeds { result.id == id }
+
   problems = form.problems(own.merged(bank, others))
   if not problems.is_empty() { fail Refusal.bad_form(problems) }
   form.question(id, free_id)

@@ -58,12 +58,41 @@ pub fn OwnQuestion.question(self) -> Question {
 
 // What each of this many people would say.
 fn OwnQuestion.answers(self, people: Size) -> List<Size> {
+  claim result.size == people
+  claim @choices.is_empty() or result == shares.scatter(@choices.map(it => it.percent), people, @id)
+
   if @choices.is_empty() { return List.filled(people, Size(0)) }
   shares.scatter(@choices.map(it => it.percent), people, @id)
 }
 
+// Two banks have the same question, though its lead-ins may be at other places.
+pub spec fn is_same_question(one: Bank, question: Question, other: Bank, moved: Question) -> Bool {
+  moved == Question { ..question, conditions: moved.conditions }
+    and moved.conditions.size == question.conditions.size
+    and every i, it in question.conditions {
+      moved.conditions[i].answers == it.answers
+        and other.questions.get(moved.conditions[i].lead_in)?.code
+          == one.questions.get(it.lead_in)?.code
+    }
+}
+
 // Returns the bank with the designer's questions in their places.
 pub fn merged(bank: Bank, own: [OwnQuestion]) -> Bank {
+  claim result.size() == bank.size() + own.size
+  claim every question in own { result.questions.has(question.question()) }
+  claim every question in bank.questions {
+    any it in result.questions { is_same_question(bank, question, result, it) }
+  }
+
+  claim every it in result.questions {
+    (any question in own { it == question.question() })
+      or any question in bank.questions { is_same_question(bank, question, result, it) }
+  }
+
+  claim every later, question in own {
+    every earlier in 0..later { own[earlier].code() != question.code() }
+  }
+
   var whole = copy bank
   for question in own {
     whole.insert(gap_for(whole, question), question.question()) catch _ {
@@ -82,6 +111,25 @@ fn gap_for(whole: Bank, question: OwnQuestion) -> Size {
 
 // Returns the bank's sample, with an answer to each question of the merged bank.
 pub fn answering(bank: Bank, own: [OwnQuestion], people: [Person]) -> List<Person> {
+  claim result.size == people.size and every i, person in result {
+    person == Person { ..people[i], answers: person.answers }
+      and person.answers.size == merged(bank, own).size()
+  }
+
+  // Everyone answers the bank's questions as they did, and one of the designer's by nothing but its
+  // id and its percentages.
+  claim every at, question in merged(bank, own).questions {
+    every i, person in result {
+      if bank.find(question.code) is some(place) {
+        person.answers[at] == people[i].answers[place]
+      } else {
+        any it in own {
+          it.code() == question.code and person.answers[at] == it.answers(people.size)[i]
+        }
+      }
+    }
+  }
+
   columns = merged(bank, own).questions.map(it => answers_to(bank, own, people, it.code))
   List.filled_by(people.size, i => Person { ..people[i], answers: columns.map(it => it[i]) })
 }
@@ -102,6 +150,12 @@ pub fn placed(
   question: OwnQuestion,
   place: Place,
 ) -> List<OwnQuestion>? {
+  claim if result is some(all) {
+    all.filter(it => it.id != question.id) == others.filter(it => it.id != question.id)
+      and all.size == others.size + 1
+      and any it in all { it == OwnQuestion { ..question, after: it.after } }
+  }
+
   (gap, after) = try slot_for(bank, others, place)
   others[..gap] + [OwnQuestion { ..question, after }] + others[gap..]
 }

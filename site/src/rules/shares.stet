@@ -31,7 +31,20 @@ fn counts(percents: [Percent], people: Size) -> List<Int> {
 
   var given = percents.map(percent => Int(percent) * people / 100)
   var remainders = percents.map(percent => Int(percent) * people % 100)
-  for _ in given.sum()..people {
+  proof parts_add_up(percents, people)
+  for total in given.sum()..people {
+    invariant given.size == percents.size and remainders.size == percents.size
+    invariant given.sum() == total and remainders.sum() == 100 * (people - total)
+    invariant every i, left in remainders {
+      given[i] * 100 + left == percents[i] * people and -100 < left < 100
+    }
+
+    invariant every i, left in remainders {
+      every j, other in remainders {
+        if left < 0 <= other { left + 100 > other or (left + 100 == other and i < j) }
+      }
+    }
+
     largest = remainders.max() else panic("there's a choice")
     choice = remainders.find(largest) else panic("it's among them")
     given[choice] += 1
@@ -41,14 +54,28 @@ fn counts(percents: [Percent], people: Size) -> List<Int> {
   given
 }
 
+proof fn parts_add_up(percents: [Percent], people: Size) {
+  claim 100 * percents.map(percent => Int(percent) * people / 100).sum()
+      + percents.map(percent => Int(percent) * people % 100).sum()
+    == percents.sum(it => Int(it)) * people
+
+  if not percents.is_empty() { parts_add_up(percents[..percents.size - 1], people) }
+}
+
 // Returns each person's answer. Each seed scatters them differently, and always in the same way.
 pub fn scatter(percents: [Percent], people: Size, seed: Int) -> List<Size> {
   require percents.sum(it => Int(it)) == 100
   claim result.size == people and every answer in result { answer < percents.size }
   claim every choice, count in counts(percents, people) { result.count_of(choice) == count }
 
+  wanted = counts(percents, people)
   var answers = List<Size>()
-  for choice, count in counts(percents, people) { answers.grow_by(count, choice) }
+  for choice, count in wanted {
+    invariant answers.size == wanted[..choice].sum() and every it in answers { it < choice }
+    invariant every earlier in 0..choice { answers.count_of(earlier) == wanted[earlier] }
+
+    answers.grow_by(count, choice)
+  }
 
   var rng = random.new(seed)
   rng.shuffle(edit answers)

@@ -77,7 +77,15 @@ pub fn Survey.total_seconds(self, picks: [Size]) -> Int {
 
 // The part of that which goes on untested questions, whether they're picks or lead-ins.
 pub fn Survey.untested_seconds(self, picks: [Size]) -> Int {
-  routing.pull_in(@bank, picks).sum(at => if @bank.questions[at].is_untested { @own_seconds(at) } else { 0 })
+  claim result
+    == @bank.places().sum(at => if is_needed(@bank, picks, at) and @bank.questions[at].is_untested {
+      @own_time(at)
+    } else {
+      0
+    })
+
+  routing.pull_in(@bank, picks)
+    .sum(at => if @bank.questions[at].is_untested { @own_seconds(at) } else { 0 })
 }
 
 // The length of each person's interview, in the order of `respondents`.

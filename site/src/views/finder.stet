@@ -31,7 +31,9 @@ pub view Finder() {
           <button aria-pressed={choice == @order} on.click={@order = choice}>{choice.label}</button>
         }
       </div>
-      <button on.click={attention.write(:new)}><Icon name={icons.pencil}/>"Write a question"</button>
+      <button on.click={attention.write(:new)}>
+        <Icon name={icons.pencil}/>"Write a question"
+      </button>
     </div>
     <div class="topics" role="group" aria-label="Topic">
       <button aria-pressed={@topic is none} on.click={@topic = none}>"All topics"</button>

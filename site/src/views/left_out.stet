@@ -4,7 +4,8 @@ import ../rules/words
 
 pub view LeftOut() {
   losses = desk.left_out
-  moved = losses.filter_map(loss => if loss is :place(code) { words.name(desk.bank, code) } else { none })
+  moved =
+    losses.filter_map(loss => if loss is :place(code) { words.name(desk.bank, code) } else { none })
 
   if losses.is_empty() { return }
   <div class="left-out alert warning" role="alert">
@@ -23,7 +24,9 @@ pub view LeftOut() {
         </ul>
       }
       if not moved.is_empty() {
-        <p>"These questions of yours came after one that the bank no longer has, and were put last:"</p>
+        <p>
+          "These questions of yours came after one that the bank no longer has, and were put last:"
+        </p>
         <ul>
           for i, name in moved key i { <li>{name}</li> }
         </ul>
