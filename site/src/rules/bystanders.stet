@@ -174,7 +174,6 @@ proof fn a_condition_stays(
   if is_spared {
     if k < now.questions[moved].conditions.size {
       the_banks_condition_stays(bank, one.questions, other.questions, at, moved, k)
-      prove has_condition(was, at, now, condition)
     } else {
       prove after.questions[moved].conditions[now.questions[moved].conditions.size..].has(condition)
       prove any it in one.filters { it.means(now, moved, condition) }
@@ -205,13 +204,6 @@ proof fn the_banks_condition_stays(
   require was.questions[at].code == now.questions[moved].code
 
   claim has_condition(was, at, now, now.questions[moved].conditions[k])
-
-  prove any it in bank.questions {
-    is_same_question(bank, it, now, now.questions[moved])
-      and is_same_question(bank, it, was, was.questions[at])
-  }
-
-  prove was.questions[at].conditions[k].answers == now.questions[moved].conditions[k].answers
 }
 
 proof fn a_filter_means_the_same(

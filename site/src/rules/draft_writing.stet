@@ -35,7 +35,6 @@ pub fn Draft.write(edit self, bank: Bank, form: QuestionForm) {
   if @questions.size >= own.max_questions { fail Refusal.too_many }
   question = read_form(bank, @questions, form, @free_id(), @free_id() + 1)
   @set_questions(own.placed(bank, @questions, question, form.place()) else panic("it was checked"))
-  prove every it in old @questions { it.id != question.id }
   prove @questions.filter(it => it.id != question.id) == old @questions
   @pick(question.code())
 }
@@ -101,7 +100,6 @@ fn replaced(
   claim any it in result { it == OwnQuestion { ..now, after: it.after } }
 
   (earlier, later) = (questions[..at], questions[at + 1..])
-  prove questions == earlier + [questions[at]] + later
   place = moved_to else return earlier + [OwnQuestion { ..now, after: questions[at].after }] + later
   own.placed(bank, earlier + later, now, place) else panic("it was checked")
 }
