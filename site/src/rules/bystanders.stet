@@ -1,7 +1,7 @@
 // Proves that writing, editing or deleting one question leaves the others' answers and reach alone.
 import ./bank { Bank, Condition }
 import ./draft { Draft, Filter, narrowed }
-import ./own { OwnQuestion, answering, is_same_question, merged }
+import ./own { OwnQuestion, answering, merged }
 import ./routing { needs, reaches }
 import ./survey { Person }
 

@@ -1,5 +1,5 @@
 // The questions that a designer writes, and how they join the bank's and its sample.
-import ./bank { Bank, Question, Seconds }
+import ./bank { Bank, Question, Seconds, shifted }
 import ./shares { Percent }
 import ./survey { Person }
 
@@ -66,7 +66,7 @@ fn OwnQuestion.answers(self, people: Size) -> List<Size> {
 }
 
 // Two banks have the same question, though its lead-ins may be at other places.
-pub spec fn is_same_question(one: Bank, question: Question, other: Bank, moved: Question) -> Bool {
+spec fn is_same_question(one: Bank, question: Question, other: Bank, moved: Question) -> Bool {
   moved == Question { ..question, conditions: moved.conditions }
     and moved.conditions.size == question.conditions.size
     and every i, it in question.conditions {
@@ -74,6 +74,11 @@ pub spec fn is_same_question(one: Bank, question: Question, other: Bank, moved: 
         and other.questions.get(moved.conditions[i].lead_in)?.code
           == one.questions.get(it.lead_in)?.code
     }
+}
+
+spec fn comes_from(bank: Bank, own: [OwnQuestion], whole: Bank, question: Question) -> Bool {
+  (any it in own { question == it.question() })
+    or any it in bank.questions { is_same_question(bank, it, whole, question) }
 }
 
 // Returns the bank with the designer's questions in their places.
@@ -84,10 +89,7 @@ pub fn merged(bank: Bank, own: [OwnQuestion]) -> Bank {
     any it in result.questions { is_same_question(bank, question, result, it) }
   }
 
-  claim every it in result.questions {
-    (any question in own { it == question.question() })
-      or any question in bank.questions { is_same_question(bank, question, result, it) }
-  }
+  claim every it in result.questions { comes_from(bank, own, result, it) }
 
   claim every later, question in own {
     every earlier in 0..later { own[earlier].code() != question.code() }
@@ -95,8 +97,22 @@ pub fn merged(bank: Bank, own: [OwnQuestion]) -> Bank {
 
   var whole = copy bank
   for question in own {
-    whole.insert(gap_for(whole, question), question.question()) catch _ {
-      panic("it has its own code and labels")
+    invariant every it in whole.questions { comes_from(bank, own, whole, it) }
+
+    spec before = whole
+    gap = gap_for(whole, question)
+    whole.insert(gap, question.question()) catch _ { panic("it has its own code and labels") }
+
+    prove every at, it in before.questions {
+      every source in bank.questions {
+        if is_same_question(bank, source, before, it) {
+          is_same_question(bank, source, whole, whole.questions[shifted(at, gap)])
+        }
+      }
+    }
+
+    prove every at, _ in before.questions {
+      comes_from(bank, own, whole, whole.questions[shifted(at, gap)])
     }
   }
 
