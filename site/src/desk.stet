@@ -170,12 +170,13 @@ fn save<R: Owned, E>(make_change: pure fn(edit Draft) -> R fails E) -> R fails E
 }
 
 fn change<E>(make_change: pure fn(edit Draft) fails E) fails E {
+  shown = copy @own_questions
   (before, after, fits) = save(it => {
     found = copy it
     make_change(edit it)
 
     // This tab may not have heard that a question or a choice has gone.
-    fits = opened(it).has_tray_of(it)
+    fits = found.questions == shown or opened(it).has_tray_of(it)
     if not fits { it = found }
     (found, copy it, fits)
   })
