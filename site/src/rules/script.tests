@@ -88,4 +88,8 @@ test "an untested question is labelled, and a written answer gets a line to writ
       ____________________ (written answer)
 
     """
+
+  script = interviewer.read(write(bank, bank, [1]))
+  expect interviewer.interview(script, bank, [0, 0]) == [0]
+  expect interviewer.interview(script, bank, [1, 0]) == [0, 1]
 }
