@@ -54,6 +54,12 @@ any other answer, so a baby is as likely as anyone to own a bicycle.
   over keeps your questions and the conditions on them.
 - An edit saves only the fields that you changed, so another tab's edit to the rest stands. The
   choices count as one field. An edit to a question that has been deleted is refused.
+- A condition that's being filled in is put aside if Undo or another tab changes its lead-in's
+  choices, or takes that away. A pick or a condition that no longer fits is refused.
+- Where one label could be taken for a list of others, as with Tea, Coffee and "Tea or Coffee", a
+  condition puts its labels in quotes.
+- A tab that still runs the page from before you could write questions drops them when it saves. So
+  reload any that are open.
 - If the bank loses the question that some of yours came after, they go last, in their order, and
   the notice names them. If it takes one's title or drops its topic, your question stays as it is,
   and its next edit has to choose another.
@@ -98,7 +104,7 @@ are about calls that return.
 
 | Rule | Claimed by |
 |-|-|
-| A bank takes a question just when it has answers, no two with the same label, a new code, and conditions that look back to answers that are offered. | `Bank`, `Bank.add` |
+| A bank takes a question just when it has answers, no two with the same label, a new code, and conditions that look back to answers that are offered. No condition is about a written answer. | `Bank`, `Bank.add` |
 | Adding or removing a pick or a condition changes nothing else in the tray, except that a new condition replaces yours on the same question and lead-in. | `Draft.pick`, `unpick`, `narrow`, `widen` |
 | Putting a tray back, as Undo does, leaves the budget and the notice alone. It's refused just when the tray isn't the one that was expected. | `Draft.swap_tray` |
 | The picks that are priced are just the saved ones that the bank has, each once. | `Draft.picks_in` |
@@ -118,6 +124,14 @@ are about calls that return.
 | Where a clashing condition is on a lead-in that the bank's conditions alone wouldn't pull in, the clash has just those of yours that lead back to it. If someone could reach the question without your conditions, each clash has at least one of them. | `clashes.judge` |
 | The results are the questions that were found, less those in the questionnaire. They have their true time and reach, and are in the chosen order. Time per answer is compared in whole milliseconds. | `ranking.rank` |
 | The script has the questionnaire's questions, and following its numbered conditions asks each of just the people who reach it. | `script.entries` |
+| The bank that's priced has just the bank's questions, with their conditions about the same lead-ins, and yours. So the rules above hold with your questions too. | `own.merged`, `Bank.insert` |
+| Each choice gets its percentage of the sample, rounded down, and those left over go to the largest remainders, the earlier first. Everyone has an answer. | `shares.counts`, `scatter` |
+| Everyone answers the bank's questions as before, and one of yours by just its id and its percentages. | `own.answering` |
+| Writing, editing or deleting a question changes nobody's answer to another. Nor does it change who is asked one that follows from it neither before nor after, if all your conditions fit. | `Draft.write`, `rewrite`, `delete`, with `bystanders.other_answers_stay`, `other_reaches_stay` |
+| An edit that's saved keeps every condition, and each still fits and passes the same choices, known by their ids. A write, edit or deletion that's refused changes nothing. | `Draft.rewrite`, `write`, `delete` |
+| A deletion is refused just when another question has a condition about it. Otherwise it takes out just the question, its pick and the conditions on it. | `Draft.delete` |
+| Start over clears the picks, and keeps your questions and just the conditions on them. | `Draft.start_over` |
+| The untested time is that of your questions in the questionnaire, for those who hear each. | `Survey.untested_seconds` |
 
 The proofs stop at values. They don't cover which values desk.stet and the views pass to these
 functions, or how the answers are worded and drawn. So these are **only tested**:
@@ -130,6 +144,13 @@ functions, or how the answers are worded and drawn. So these are **only tested**
   same people as the model.
 - The words for conditions, clashes and times, and the figures that a view works out for itself,
   such as what's left of the budget or what sharing saves.
+- The form for a question: its limits and messages, that what's saved is what you changed, and that
+  a row keeps its choice's id.
+- That an edit is refused only when it has to be, which conditions a refusal names, and the order of
+  the questions. rules/own_sessions.tests compares these with a plain model.
+- That the answers to your questions are spread over the street, and unrelated to each other.
+- Putting questions last when the bank loses their place, and that an open screen stays with its
+  question as others come and go.
 - Which ways out of a question's details apply its form, in leaving.tests.
 - Telling your conditions from the bank's.
 - Saving the tray in the browser, sharing it between tabs, and undo. tabs.tests tries each change
@@ -139,9 +160,9 @@ functions, or how the answers are worded and drawn. So these are **only tested**
 - That the undo keys work on each screen, and that the focus stays in sight, in screens.tests.
 - Finding questions by words, reading the bank's file and making up the sample.
 
-These are **checked at run time**: that a saved tray has the right shape and a budget of 1 to 20,
-or else it starts empty with a notice; that a view only asks about questions that the bank has; and that a
-condition from the form fits the bank.
+These are **checked at run time**: that a saved tray has the right shape, a budget of 1 to 20, and
+at most 50 questions of yours with sound choices, or else it starts empty with a notice; that a view
+only asks about questions that the bank has; and that a condition from the form fits the bank.
 
 ## The code
 
@@ -162,4 +183,6 @@ icons. It leaves out some parts that might seem to fit:
 - sortable, since the skip conditions rely on the bank's order.
 - tree_view, since lead-ins are shared, and so don't form a tree.
 - combobox, since the search filters the table in place, and a condition's lead-in is picked from
-  two groups, which a plain select shows.
+  two groups, which a plain select shows. So does a question's place, where the order matters.
+- forms that edit a `Draft`, since a question's checks span its fields and the other questions, and
+  have to run again on the newest saved tray. So they're a plain function in rules/.
