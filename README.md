@@ -22,7 +22,9 @@ only been tried in Chromium. The 73 questions, their timings and the 240 people 
 - **Press a question's wording** to see who drops out on the way and where the time goes. There you
   can add a condition of your own, so that fewer people are asked.
 - **Write a question** of your own, with choices or a written answer. It's used like any other, and
-  labelled "Untested". Edit or delete it from its details.
+  labelled "Untested". Edit or delete it from its details, which show each choice's percentage.
+- **Tick "Already known"** in a question's details if your records hold its answers. It's then
+  labelled "Known", and takes no time.
 - **Download** the tray as an interviewer's script. The tray is also saved in your browser.
 
 `/` goes to the search, and Ctrl+Z and Ctrl+Shift+Z undo and redo.
@@ -64,6 +66,27 @@ any other answer, so a baby is as likely as anyone to own a bicycle.
   the notice names them. If it takes one's title or drops its topic, your question stays as it is,
   and its next edit has to choose another.
 
+## Answers that you already have
+
+- A known question is never asked, and adds no time of its own to any figure. Taking the mark off
+  gives back every figure and the script.
+- The record holds what each person would have answered, and nothing for someone who'd have skipped
+  the question. So a known question keeps its conditions, the bank's and yours, and still pulls in
+  its lead-ins. Those take time unless they're known too.
+- It's "Known for" those who reach it. The orders count them as its people, since you get their
+  answers, so it comes last only if nobody reaches it.
+- The street counts it neither as a pick nor as a lead-in that someone is asked. A visit shows its
+  answer as "from records", or else why the person skips it.
+- The script heads it "DON'T ASK: COPY FROM RECORDS". Any conditions follow as "COPY ONLY IF", since
+  later questions rely on them.
+- Ticking or unticking is one step for Undo. It doesn't pick the question, or apply or discard a
+  condition that's being filled in.
+- The marks are saved with the tray. Start over clears them all, even on your own questions. An edit
+  keeps a question's mark, and a deletion takes it along.
+- If the bank loses a marked question, the mark is left out, and the notice names it by its code.
+- A tab that still runs the page from before there were marks drops them when it saves, and can't
+  read a tray whose notice names one. So reload any that are open.
+
 ## What the brief left open
 
 - Minutes are for the average household, whose members are interviewed one after another. Each
@@ -73,7 +96,7 @@ any other answer, so a baby is as likely as anyone to own a bicycle.
 - A typed word matches any word that it begins. It also matches its singular, as a whole word of
   three letters or more: the word less "s", less "es" after s, x, ch or sh, or with "y" for "ies".
   No other word form is guessed at, so "children" doesn't find "child", nor "cycling" "cycle".
-- Questions that nobody in the sample is asked come last in every order, however cheap they are.
+- Questions that nobody in the sample reaches come last in every order, however cheap they are.
   They can still be added, and then their lead-ins take time.
 - "Nobody could reach this" goes by the skip conditions alone. The page doesn't know that a retired
   17-year-old is unlikely. A question that's only too rare for the sample says that instead.
