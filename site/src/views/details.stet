@@ -17,6 +17,7 @@ import ./writing { OwnActions }
 pub view Details(at: Size) {
   var form: Form? = none
   question = desk.bank.questions[at]
+  mine = desk.own_question(at)
 
   <dialog.Dialog
     class="details"
@@ -38,7 +39,12 @@ pub view Details(at: Size) {
     </header>
     <ul class="answers" aria-label="Answers">
       match question.scale {
-        :choices(labels) => for label in labels { <li class="badge">{label}</li> }
+        :choices(labels) => for i, label in labels key i {
+          <li class="badge">
+            {label}
+            if mine is some(own) { " " <b>"{own.choices[i].percent}%"</b> }
+          </li>
+        }
         :number(highest, unit) => <li class="badge">"0 to {highest} {unit}"</li>
         :written => <li class="badge">"Written answer"</li>
       }
@@ -53,7 +59,7 @@ pub view Details(at: Size) {
     </div>
     <Narrowing at={at} form={edit @form}/>
     <footer>
-      if desk.own_question(at) is some(mine) { <OwnActions question={mine}/> }
+      if mine is some(own) { <OwnActions question={own}/> }
       if desk.picks.has(at) {
         <button
           on.click={

@@ -1,4 +1,5 @@
 import test_tabs { BrowserTab, css, open_tab }
+import ../designer { Typed, press }
 
 with test_tabs
 
@@ -51,4 +52,20 @@ test "a question that's too rare for the sample says who could reach it" {
   expect tab.texts(css(".rare")) == [
     "Nobody in this sample gets here, but someone could, by answering Age “70 years”, Main activity “Employee”, Place of work “Always away” and Way of getting to work “Bicycle”.",
   ]
+}
+
+test "my own question's choices show their percentages as I edit them, and the bank's show none" {
+  set_time_limit(120s)
+  tab = open_tab("/")
+  designer.write(tab, Typed { title: "Pet", choices: [("Cat", 30), ("Fish", 0), ("Dog", 70)] })
+  designer.inspect(tab, "Pet")
+  expect tab.texts(css(".answers li")) == ["Cat 30%", "Fish 0%", "Dog 70%"]
+  press(tab, "Edit")
+  press(tab, "Remove choice 1")
+  tab.type("Expected % for choice 1", "30")
+  press(tab, "Save")
+  expect tab.texts(css(".answers li")) == ["Fish 30%", "Dog 70%"]
+  press(tab, "Close")
+  inspect(tab, "born another country")
+  expect tab.texts(css(".answers li")) == ["Yes", "No"]
 }
