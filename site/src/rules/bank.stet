@@ -8,6 +8,7 @@ pub type Scale = choices(List<Text>) | number(highest: u8, unit: Text) | written
 // It's passed by someone who was asked the lead-in, and gave one of these answers.
 pub data Condition { lead_in: Size, answers: List<Size> }
 
+// One that `is_known` is answered from records, by those who'd otherwise be asked it.
 pub data Question {
   code: Text,
   title: Text,
@@ -18,7 +19,11 @@ pub data Question {
   scale: Scale,
   conditions: List<Condition> = [],
   is_untested: Bool = false,
+  is_known: Bool = false,
 }
+
+// What it takes of each person who reaches it.
+pub fn Question.seconds_taken(self) -> Int { if @is_known { 0 } else { @seconds } }
 
 pub fn Question.answer_count(self) -> Size {
   match @scale {
@@ -143,6 +148,15 @@ pub fn Bank.narrow(edit self, at: Size, condition: Condition) -> ignorable Bool 
   if at >= @size() or not fits(condition, @questions, at) { return false }
   @questions[at].conditions.push(condition)
   true
+}
+
+// Returns the bank with just these questions known, and nothing else changed.
+pub fn Bank.knowing(self, codes: [Text]) -> Bank {
+  claim result.size() == @size() and every at, it in @questions {
+    result.questions[at] == Question { ..it, is_known: codes.has(it.code) }
+  }
+
+  Bank { questions: @questions.map(it => Question { ..it, is_known: codes.has(it.code) }) }
 }
 
 // Where a question is once another has been put in at `gap`.

@@ -75,8 +75,8 @@ pub fn small_bank() -> Bank {
 
 // Ada and Dev travel to work, Ben works from home, and Eve has no job. Cy and Fay are children,
 // whose answers about work would pass if anyone asked them.
-pub fn small_survey() -> Survey {
-  Survey(small_bank(), [
+pub fn small_survey(known: List<Text> = []) -> Survey {
+  Survey(small_bank().knowing(known), [
     Person { name: "Ada", home: 0, answers: [40, yes, yes, 0, 38, no, no] },
     Person { name: "Ben", home: 0, answers: [42, yes, no, 0, 20, no, no] },
     Person { name: "Fay", home: 0, answers: [3, yes, yes, 0, 0, yes, no] },

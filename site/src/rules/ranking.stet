@@ -9,8 +9,8 @@ pub table Order | label: Str {
   best_value    | "Time per answer"
 }
 
-// What picking a question would add to the whole sample's interviews, and how many would be asked
-// it.
+// What picking a question would add to the whole sample's interviews, and how many answers it would
+// bring, whether they're asked for or known.
 pub data Quote { question: Size, added_seconds: Int, reach: Size }
 pub Quote is fields.Fields
 
@@ -37,8 +37,8 @@ pub fn quote(survey: Survey, picks: [Size], question: Size) -> Quote {
 }
 
 spec fn may_precede(order: Order, first: Quote, second: Quote) -> Bool {
-  // A question that nobody is asked may be cheap, but it's never a better buy than one that's
-  // asked.
+  // A question that nobody reaches may be cheap, but it's never a better buy than one that brings
+  // answers.
   if (first.reach == 0) != (second.reach == 0) { return second.reach == 0 }
   match order {
     :least_time => first.added_seconds < second.added_seconds

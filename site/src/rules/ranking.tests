@@ -26,3 +26,12 @@ test "a pick and its lead-ins leave the results, and make the rest cheaper" {
     Quote { question: mode, added_seconds: 40, reach: 2 },
   ]
 }
+
+test "a known question is ranked by those whom it's known for, and comes last if there are none" {
+  survey = examples.small_survey(known: ["AGE", "JOB", "SCHOOL_JOB"])
+  found = [school_job, school, hours, job, age]
+  expect rank(survey, [], found, :least_time).map(it => (it.question, it.added_seconds))
+    == [(age, 0), (job, 0), (school, 5), (hours, 24), (school_job, 5)]
+  expect rank(survey, [], found, :most_people).map(it => it.question)
+    == [age, job, hours, school, school_job]
+}

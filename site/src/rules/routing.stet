@@ -35,7 +35,7 @@ pub spec fn is_needed(bank: Bank, picks: [Size], at: Size) -> Bool {
   any pick in picks { needs(bank, pick, at) }
 }
 
-// Takes one person through the whole bank, and says of each question whether they're asked it.
+// Takes one person through the whole bank, and says of each question whether they reach it.
 pub fn route(bank: Bank, answers: [Size]) -> List<Bool> {
   claim result.size == bank.size()
   claim every at, is_asked in result { is_asked == reaches(bank, answers, at) }

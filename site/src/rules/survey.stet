@@ -8,13 +8,14 @@ part survey_lemmas
 // `answers` has what they'd say to each question in the bank. `home` numbers their household.
 pub data Person { name: Text, home: Size, answers: List<Size> }
 
-// `asked` says, for each question in the bank, whether this person reaches it.
-pub data Respondent { person: Person, asked: List<Bool> }
+// `reached` says, for each question in the bank, whether this person gets to it. They're then asked
+// it, unless it's known.
+pub data Respondent { person: Person, reached: List<Bool> }
 
 pub type Survey { pub readonly bank: Bank, pub readonly respondents: List<Respondent> }
   claim every it in @respondents {
-    it.asked.size == @bank.size()
-      and every at, is_asked in it.asked { is_asked == reaches(@bank, it.person.answers, at) }
+    it.reached.size == @bank.size()
+      and every at, is_reached in it.reached { is_reached == reaches(@bank, it.person.answers, at) }
   }
 
 pub fn Survey.new(bank: Bank, people: [Person]) -> Survey {
@@ -24,15 +25,18 @@ pub fn Survey.new(bank: Bank, people: [Person]) -> Survey {
     bank,
     respondents: people.map(person => Respondent {
       person,
-      asked: routing.route(bank, person.answers),
+      reached: routing.route(bank, person.answers),
     }),
   }
 }
 
-// One person hears a question once, if any pick needs it and they reach it, and otherwise not at
-// all. It makes no difference how many picks need it.
+// One person hears a question once, if any pick needs it, they reach it and it isn't known, and
+// otherwise not at all. It makes no difference how many picks need it.
 spec fn time_on(bank: Bank, picks: [Size], person: Person, at: Size) -> Int {
-  is_heard = at < bank.size() and is_needed(bank, picks, at) and reaches(bank, person.answers, at)
+  is_heard = at < bank.size()
+    and is_needed(bank, picks, at)
+    and reaches(bank, person.answers, at)
+    and not bank.questions[at].is_known
   if is_heard { bank.questions[at].seconds } else { 0 }
 }
 
@@ -48,23 +52,28 @@ pub fn Survey.reach(self, at: Size) -> Size {
   require at < @bank.size()
   claim result == @respondents.count(it => passes_all(@bank, it.person.answers, at))
 
-  prove every it in @respondents { it.asked[at] == passes_all(@bank, it.person.answers, at) } by {
+  prove every it in @respondents { it.reached[at] == passes_all(@bank, it.person.answers, at) } by {
     routing.reaching_is_passing_all(@bank, it.person.answers, at)
   }
 
-  @respondents.count(it => it.asked[at])
+  @respondents.count(it => it.reached[at])
 }
 
 // The time that goes on this one question, without its lead-ins.
 pub fn Survey.own_seconds(self, at: Size) -> Int {
   require at < @bank.size()
   claim result == @own_time(at)
+  claim if @bank.questions[at].is_known { result == 0 }
 
-  @bank.questions[at].seconds * @reach(at)
+  @bank.questions[at].seconds_taken() * @reach(at)
 }
 
 spec fn Survey.own_time(self, at: Size) -> Int {
-  @respondents.sum(it => if it.asked.get(at) == true { @bank.questions[at].seconds } else { 0 })
+  @respondents.sum(it => if it.hears(@bank, at) { @bank.questions[at].seconds } else { 0 })
+}
+
+spec fn Respondent.hears(self, bank: Bank, at: Size) -> Bool {
+  @reached.get(at) == true and at < bank.size() and not bank.questions[at].is_known
 }
 
 // The time that it takes to put these picks and their lead-ins to the whole sample.
@@ -108,8 +117,8 @@ pub fn Survey.seconds_by_person(self, picks: [Size]) -> List<Int> {
 }
 
 fn seconds_heard(bank: Bank, respondent: Respondent, at: Size) -> Int {
-  if respondent.asked.get(at) == true and bank.questions.get(at) is some(question) {
-    question.seconds
+  if respondent.reached.get(at) == true and bank.questions.get(at) is some(question) {
+    question.seconds_taken()
   } else {
     0
   }
@@ -147,14 +156,17 @@ pub fn Survey.added_seconds(self, picks: [Size], candidate: Size) -> Int {
 // How someone fares: they're asked a wanted question, or hear only lead-ins, or hear nothing.
 pub type Outcome = asked | screened_out | left_alone
 
-pub fn Respondent.outcome(self, wanted: [Size], lead_ins: [Size]) -> Outcome {
-  spec is_asked = any at in wanted { @asked.get(at) == true }
+pub fn Respondent.outcome(self, bank: Bank, wanted: [Size], lead_ins: [Size]) -> Outcome {
+  spec is_asked = any at in wanted { @hears(bank, at) }
   claim (result == :asked) == is_asked
-  claim (result == :screened_out)
-    == (not is_asked and any at in lead_ins { @asked.get(at) == true })
+  claim (result == :screened_out) == (not is_asked and any at in lead_ins { @hears(bank, at) })
 
-  if wanted.any(at => @asked[at]) { return :asked }
-  if lead_ins.any(at => @asked[at]) { :screened_out } else { :left_alone }
+  if @is_asked_any(bank, wanted) { return :asked }
+  if @is_asked_any(bank, lead_ins) { :screened_out } else { :left_alone }
+}
+
+fn Respondent.is_asked_any(self, bank: Bank, places: [Size]) -> Bool {
+  places.any(at => @reached[at] and not bank.questions[at].is_known)
 }
 
 // The length of each household's interview, which is its members' interviews one after another.

@@ -55,6 +55,23 @@ test "a household's time is the sum of its members'" {
 }
 
 test "someone who hears only lead-ins is told apart from someone who hears nothing" {
-  outcomes = examples.small_survey().respondents.map(it => it.outcome([mode], [place]))
+  survey = examples.small_survey()
+  outcomes = survey.respondents.map(it => it.outcome(survey.bank, [mode], [place]))
   expect outcomes == [:asked, :screened_out, :left_alone, :asked, :left_alone, :left_alone]
+}
+
+test "a known question takes no time, but still routes people and pulls in its lead-ins" {
+  survey = examples.small_survey(known: ["JOB"])
+  expect survey.bank.places().map(at => survey.reach(at)) == [6, 4, 3, 2, 3, 1, 0]
+  expect survey.added_seconds([], job) == 6 * 4 and survey.added_seconds([age], job) == 0
+  expect survey.total_seconds([mode]) == 6 * 4 + 3 * 6 + 2 * 20
+  expect survey.seconds_by_person([mode, hours]) == [38, 18, 4, 38, 4, 4]
+  expect survey.seconds_by_home([mode, hours], 2) == [60, 46]
+}
+
+test "nobody counts as asked a known question, whether it's wanted or a lead-in" {
+  survey = examples.small_survey(known: ["AGE", "MODE"])
+  outcomes = survey.respondents.map(it => it.outcome(survey.bank, [mode], [age, place, mode]))
+  expect outcomes
+    == [:screened_out, :screened_out, :left_alone, :screened_out, :left_alone, :left_alone]
 }

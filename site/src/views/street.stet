@@ -17,7 +17,7 @@ live lead_ins = match attention.spotlight {
   some(at) => desk.survey.brought_in(desk.picks, at)
 }
 
-live outcomes = desk.survey.respondents.map(it => it.outcome(@wanted, @lead_ins))
+live outcomes = desk.survey.respondents.map(it => it.outcome(desk.bank, @wanted, @lead_ins))
 
 pub view Street() {
   <section class="street" aria-label="Sample households">
