@@ -5,18 +5,21 @@ import ./bank { Bank }
 // `passing` has the answers that pass, as box numbers or as the numbers themselves.
 data Line { entry: Int, passing: List<Int> }
 
-pub data Entry { wording: Text, lines: List<Line>, boxes: List<Text>, highest: Int }
+pub data Entry { wording: Text, lines: List<Line>, boxes: List<Text>, highest: Int, is_copied: Bool }
 
 pub fn read(script: Str) -> List<Entry> {
   var entries = List<Entry>()
   for paragraph in script.split_text("\n\n").list()[1..] {
     rows = paragraph.lines()
     if not rows[0].starts_with("Q{entries.size + 1}. ") { panic("it's misnumbered: {rows[0]}") }
-    var entry = Entry { wording: "", lines: [], boxes: [], highest: -1 }
-    for row in rows[1..] {
-      if row == "ASK ALL" or row.starts_with("NOBODY COULD REACH THIS.") { continue }
+    is_copied = rows[1] == "DON'T ASK: COPY FROM RECORDS"
+    first_if = if is_copied { "COPY ONLY IF Q" } else { "ASK IF Q" }
+    var entry = Entry { wording: "", lines: [], boxes: [], highest: -1, is_copied }
+    for row in rows[if is_copied { 2 } else { 1 }..] {
+      if row == "ASK ALL" and not is_copied { continue }
+      if row.starts_with("NOBODY COULD REACH THIS.") { continue }
       if row.starts_with("  ____") { continue }
-      if row.strip_prefix(if entry.lines.is_empty() { "ASK IF Q" } else { "AND IF Q" })
+      if row.strip_prefix(if entry.lines.is_empty() { first_if } else { "AND IF Q" })
           is some(rest) {
         (number, some(phrase)) = rest.cut_text(" is ") else panic("it can't be read: {row}")
         earlier = number_in(number) - 1
@@ -39,7 +42,8 @@ pub fn read(script: Str) -> List<Entry> {
 }
 
 // Interviews one person, and returns the places in the bank of the questions that they heard. The
-// bank is only the person's, who knows each question by its wording.
+// bank is only the person's, who knows each question by its wording. Their records have `answers`
+// too, even to questions that they'd have skipped.
 pub fn interview(entries: [Entry], bank: Bank, answers: [Size]) -> List<Size> {
   var noted = List<Int?>(), heard = List<Size>()
   for entry in entries {
@@ -49,7 +53,7 @@ pub fn interview(entries: [Entry], bank: Bank, answers: [Size]) -> List<Size> {
     }
 
     at = bank.questions.find_where(it => it.wording == entry.wording) else panic("it's in the bank")
-    heard.push(at)
+    if not entry.is_copied { heard.push(at) }
     noted.push(match bank.questions[at].scale {
       :choices(labels) => Int(entry.boxes.find(labels[answers[at]]) else panic("it has a box"))
       :number(..) | :written => Int(answers[at])

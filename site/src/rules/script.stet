@@ -4,19 +4,21 @@ import ./clashes
 import ./routing { is_needed, reaches }
 import ./words
 
-// One ASK IF line. It names an entry by its place in the script, and not in the bank.
+// One ASK IF or COPY ONLY IF line. It names an entry by its place in the script, and not in the
+// bank.
 data AskIf { entry: Size, answers: List<Size> }
 
-data Entry { question: Size, ask_if: List<AskIf> }
+// An entry that `is_copied` is filled in from records, and any other by asking.
+data Entry { question: Size, ask_if: List<AskIf>, is_copied: Bool }
 
-// What an interviewer does, who has only the script: they put an entry to someone if, for each of
-// its lines, they've already put the entry that it names and got one of its answers.
-spec fn is_put(script: [Entry], answers: [Size], place: Size) -> Bool {
+// What an interviewer does, who has only the script: they fill in an entry for someone if, for each
+// of its lines, they've already filled in the entry that it names with one of its answers.
+spec fn is_filled_in(script: [Entry], answers: [Size], place: Size) -> Bool {
   decreases place
 
   place < script.size and every line in script[place].ask_if {
     line.entry < place
-      and is_put(script, answers, line.entry)
+      and is_filled_in(script, answers, line.entry)
       and answers.get(script[line.entry].question) is some(answer)
       and line.answers.has(answer)
   }
@@ -25,10 +27,13 @@ spec fn is_put(script: [Entry], answers: [Size], place: Size) -> Bool {
 fn entries(bank: Bank, picks: [Size]) -> List<Entry> {
   claim result.map(it => it.question) == bank.places().filter(at => is_needed(bank, picks, at))
 
-  // The interviewer asks just the people who are counted, whatever they answer.
+  // A known question is never asked, and no other is looked for in the records.
+  claim every entry in result { entry.is_copied == bank.questions[entry.question].is_known }
+
+  // The interviewer gets an answer from just the people who are counted, whatever they answer.
   claim every answers: List<Size> {
     every place, entry in result {
-      is_put(result, answers, place) == reaches(bank, answers, entry.question)
+      is_filled_in(result, answers, place) == reaches(bank, answers, entry.question)
     }
   }
 
@@ -45,7 +50,7 @@ fn entries(bank: Bank, picks: [Size]) -> List<Entry> {
   prove is_renumbering(bank, questionnaire, script)
   prove every answers: List<Size> {
     every place, entry in script {
-      is_put(script, answers, place) == reaches(bank, answers, entry.question)
+      is_filled_in(script, answers, place) == reaches(bank, answers, entry.question)
     }
   } by {
     following_is_reaching(bank, questionnaire, script, answers, place)
@@ -56,13 +61,14 @@ fn entries(bank: Bank, picks: [Size]) -> List<Entry> {
 
 fn entry_for(bank: Bank, questionnaire: [Size], at: Size) -> Entry {
   claim result.question == at and is_entry_for(bank, questionnaire, result)
+  claim result.is_copied == bank.questions[at].is_known
 
   ask_if = bank.questions[at].conditions.map(condition => AskIf {
     entry: questionnaire.find(condition.lead_in) else panic("every lead-in is pulled in"),
     answers: condition.answers,
   })
 
-  Entry { question: at, ask_if }
+  Entry { question: at, ask_if, is_copied: bank.questions[at].is_known }
 }
 
 // `original` is the bank without the designer's own conditions.
@@ -90,7 +96,7 @@ fn written(
   )
   var text = "{number(place)}. {question.title}{if is_picked { "" } else { " (lead-in)" }}"
   text.add(if question.is_untested { " [Untested]\n" } else { "\n" })
-  text.add(if lines.is_empty() { "ASK ALL\n" } else { "ASK IF {lines.join("\nAND IF ")}\n" })
+  text.add(instruction(script[place].is_copied, lines))
   if clashes.judge(bank, original, at) is :blocked(found) {
     for clash in found {
       text.add("NOBODY COULD REACH THIS. {words.clash(bank, clash)}\n")
@@ -105,6 +111,16 @@ fn written(
   }
 
   text
+}
+
+fn instruction(is_copied: Bool, lines: [Text]) -> Text {
+  conditions = lines.join("\nAND IF ")
+  if not is_copied {
+    return if lines.is_empty() { "ASK ALL\n" } else { "ASK IF {conditions}\n" }
+  }
+
+  heading = "DON'T ASK: COPY FROM RECORDS\n"
+  if lines.is_empty() { heading } else { "{heading}COPY ONLY IF {conditions}\n" }
 }
 
 fn number(place: Size) -> Text { "Q{place + 1}" }
@@ -135,11 +151,11 @@ proof fn following_is_reaching(
   place: Size,
 ) {
   require is_renumbering(bank, questionnaire, script) and place < script.size
-  claim is_put(script, answers, place) == reaches(bank, answers, script[place].question)
+  claim is_filled_in(script, answers, place) == reaches(bank, answers, script[place].question)
   decreases place
 
   prove every line in script[place].ask_if {
-    is_put(script, answers, line.entry) == reaches(bank, answers, script[line.entry].question)
+    is_filled_in(script, answers, line.entry) == reaches(bank, answers, script[line.entry].question)
   } by {
     following_is_reaching(bank, questionnaire, script, answers, line.entry)
   }

@@ -40,17 +40,19 @@ test "conditions name questions by their numbers in the script, and not in the b
     """
 }
 
-test "an interviewer who follows the text asks just those who reach each question" (
+test "an interviewer who follows the text asks just those who reach each unknown question" (
   links: List<examples.Link>,
   chosen: List<u8>,
+  marked: (u8?, u8?),
 ) {
-  bank = examples.tangled_bank(links)
+  known = [marked.0, marked.1].filter_map(it => it.map(n => Size(n) % examples.tangled_size))
+  bank = examples.tangled_bank(links).knowing(known.map(at => "Q{at}"))
   picks: List<Size> = chosen.map(it => Size(it) % examples.tangled_size)
   script = interviewer.read(write(bank, bank, picks))
   for number in 0..243 {
     answers = examples.tangled_answers(Size(number))
-    expect interviewer.interview(script, bank, answers)
-      == routing.pull_in(bank, picks).filter(at => examples.is_asked(bank, answers, at))
+    expect interviewer.interview(script, bank, answers) == routing.pull_in(bank, picks)
+      .filter(at => examples.is_asked(bank, answers, at) and not known.has(at))
   }
 }
 
@@ -92,4 +94,29 @@ test "an untested question is labelled, and a written answer gets a line to writ
   script = interviewer.read(write(bank, bank, [1]))
   expect interviewer.interview(script, bank, [0, 0]) == [0]
   expect interviewer.interview(script, bank, [1, 0]) == [0, 1]
+}
+
+test "a known question keeps its number, wording, choices and conditions, but isn't asked" {
+  bank = examples.small_bank()
+  expect write(bank.knowing(["AGE", "JOB"]), bank, [hours]) == """
+    A question that was skipped passes no condition.
+
+    Q1. AGE (lead-in)
+    DON'T ASK: COPY FROM RECORDS
+    AGE?
+      ___ years (0 to 99)
+
+    Q2. JOB (lead-in)
+    DON'T ASK: COPY FROM RECORDS
+    COPY ONLY IF Q1 is 16 years or more
+    JOB?
+      [ ] Yes
+      [ ] No
+
+    Q3. HOURS
+    ASK IF Q2 is Yes
+    HOURS?
+      ___ hours (0 to 80)
+
+    """
 }
