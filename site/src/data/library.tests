@@ -95,3 +95,11 @@ test "in a bank without Falls and Shared ownership, the questions after those go
   expect opened.left_out == whole.questions.last_items(3).map(it => Loss.place(it.code))
   expect opened.picks == draft.picks
 }
+
+test "in a bank without Born abroad, its mark is left out and the others stay" {
+  kept = source.split_text("\n\n").list().filter(it => not it.contains("BORN"))
+  edited = bank_file.read(kept.map(it => Text(it)).join("\n\n")).bank
+  var opened = json.decode<Draft>(json.encode(Draft { known: ["BORN", "AGE"] }))
+  opened.fit(edited)
+  expect opened == Draft { known: ["AGE"], left_out: [:mark("BORN")] }
+}

@@ -75,11 +75,11 @@ pub fn Filter.place_in(self, bank: Bank) -> (Size, Condition)? {
 }
 
 // Something that was saved and has been left out: a pick by its code, a filter, a whole tray that
-// couldn't be read, or the place of one of the designer's questions, by its code.
-pub type Loss = pick(Text) | filter(Filter) | tray | place(Text)
+// couldn't be read, or by its code, the place of one of the designer's questions or a mark.
+pub type Loss = pick(Text) | filter(Filter) | tray | place(Text) | mark(Text)
 
 // `left_out` has the losses that the designer hasn't dismissed yet. `last_id` is the highest id
-// that a question or a choice of theirs has had.
+// that a question or a choice of theirs has had. `known` has the codes that are marked as known.
 pub data Draft {
   picks: List<Text> = [],
   filters: List<Filter> = [],
@@ -87,6 +87,7 @@ pub data Draft {
   left_out: List<Loss> = [],
   questions: OwnQuestions = [],
   last_id: Size = 0,
+  known: List<Text> = [],
 }
 
 pub Draft is Json
@@ -95,6 +96,7 @@ spec fn Draft.has_misfit(self, bank: Bank, loss: Loss) -> Bool {
   match loss {
     :pick(code) => @picks.has(code) and bank.find(code) is none
     :filter(filter) => @filters.has(filter) and filter.place_in(bank) is none
+    :mark(code) => @known.has(code) and bank.find(code) is none
     :tray | :place(_) => false
   }
 }
@@ -103,6 +105,7 @@ spec fn Draft.has_misfit(self, bank: Bank, loss: Loss) -> Bool {
 pub fn Draft.fit(edit self, bank: Bank) {
   claim @picks == old @picks.filter(code => bank.find(code) is not none)
   claim @filters == old @filters.filter(it => it.place_in(bank) is not none)
+  claim @known == old @known.filter(code => bank.find(code) is not none)
   claim every loss: Loss {
     @left_out.has(loss) == (old @left_out.has(loss) or (old self).has_misfit(bank, loss))
   }
@@ -111,6 +114,7 @@ pub fn Draft.fit(edit self, bank: Bank) {
 
   losses = @picks.filter(code => bank.find(code) is none).map(code => Loss.pick(code))
     + @filters.filter(it => it.place_in(bank) is none).map(it => Loss.filter(it))
+    + @known.filter(code => bank.find(code) is none).map(code => Loss.mark(code))
   for done, loss in losses {
     invariant every it: Loss {
       @left_out.has(it) == (old @left_out.has(it) or losses[..done].has(it))
@@ -121,6 +125,7 @@ pub fn Draft.fit(edit self, bank: Bank) {
 
   @picks.retain(code => bank.find(code) is not none)
   @filters.retain(it => it.place_in(bank) is not none)
+  @known.retain(code => bank.find(code) is not none)
 }
 
 // Another tab may have added a loss that this one hasn't shown, so only those that were seen go.
@@ -152,6 +157,16 @@ pub fn Draft.unpick(edit self, code: Str) {
   claim self == Draft { ..old self, picks: @picks }
 
   @picks.retain(other => other != code)
+}
+
+pub fn Draft.set_known(edit self, code: Str, is_known: Bool) {
+  claim every other: Text {
+    @known.has(other) == if other == code { is_known } else { old @known.has(other) }
+  }
+
+  claim self == Draft { ..old self, known: @known }
+
+  if is_known { @known.push_unique(code) } else { @known.retain(other => other != code) }
 }
 
 // Returns the picked questions that this bank has, each once.
@@ -192,17 +207,18 @@ pub fn Draft.widen(edit self, question: Str, lead_in: Str) {
   @filters.retain(it => it.question != question or it.lead_in != lead_in)
 }
 
-// The designer's questions stay, and so do the filters on them.
+// The designer's questions stay, and so do the filters on them, but not their marks.
 pub fn Draft.start_over(edit self) {
   claim every it: Filter {
     @filters.has(it)
       == (old @filters.has(it) and any question in @questions { question.code() == it.question })
   }
 
-  claim self == Draft { ..old self, picks: [], filters: @filters }
+  claim self == Draft { ..old self, picks: [], filters: @filters, known: [] }
 
   codes = @questions.map(it => it.code())
   @picks.clear()
+  @known.clear()
   @filters.retain(it => codes.has(it.question))
 }
 
@@ -213,10 +229,13 @@ pub fn Draft.is_cleared(self) -> Bool {
   cleared == self
 }
 
-// The tray is the picks, the filters and the designer's questions, and not the budget or the
-// losses.
+// The tray is the picks, the filters, the designer's questions and the marks, and not the budget or
+// the losses.
 pub fn Draft.has_tray_of(self, other: Draft) -> Bool {
-  @picks == other.picks and @filters == other.filters and @questions == other.questions
+  @picks == other.picks
+    and @filters == other.filters
+    and @questions == other.questions
+    and @known == other.known
 }
 
 // Puts one tray in place of another, as Undo does. Returns false, and changes nothing, if the tray
@@ -225,7 +244,8 @@ pub fn Draft.swap_tray(edit self, expected: Draft, wanted: Draft) -> Bool {
   claim result
     == (old @picks == expected.picks
       and old @filters == expected.filters
-      and old @questions == expected.questions)
+      and old @questions == expected.questions
+      and old @known == expected.known)
   claim self
     == if result {
       Draft {
@@ -233,6 +253,7 @@ pub fn Draft.swap_tray(edit self, expected: Draft, wanted: Draft) -> Bool {
         picks: wanted.picks,
         filters: wanted.filters,
         questions: wanted.questions,
+        known: wanted.known,
       }
     } else {
       old self
@@ -240,6 +261,7 @@ pub fn Draft.swap_tray(edit self, expected: Draft, wanted: Draft) -> Bool {
 
   if not @has_tray_of(expected) { return false }
   (@picks, @filters, @questions) = (wanted.picks, wanted.filters, wanted.questions)
+  @known = wanted.known
   true
 }
 

@@ -91,3 +91,12 @@ test "a filter never gets anyone asked more" (
       or not examples.is_asked(narrowed(bank, [filter]), answers, at)
   }
 }
+
+test "a question that's marked twice loses its mark at once, and is never picked by it" {
+  var draft = Draft { known: ["JOB"] }
+  draft.set_known("AGE", true)
+  draft.set_known("AGE", true)
+  expect draft == Draft { known: ["JOB", "AGE"] }
+  draft.set_known("AGE", false)
+  expect draft == Draft { known: ["JOB"] }
+}

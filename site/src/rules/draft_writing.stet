@@ -22,6 +22,7 @@ fn Draft.set_questions(edit self, take questions: OwnQuestions) {
 // Saves a new question, and picks it.
 pub fn Draft.write(edit self, bank: Bank, form: QuestionForm) {
   claim if fails { self == old self }
+  claim @known == old @known
   claim if succeeds {
     @filters == old @filters and any new in @questions {
       @questions.filter(it => it.id != new.id) == old @questions
@@ -56,7 +57,7 @@ spec fn Filter.is_kept_as(self, kept: Filter, was: OwnQuestion, now: OwnQuestion
 // Saves what was changed in a question's form since that was opened.
 pub fn Draft.rewrite(edit self, bank: Bank, id: Size, opened: QuestionForm, typed: QuestionForm) {
   claim if fails { self == old self }
-  claim @picks == old @picks
+  claim @picks == old @picks and @known == old @known
   claim @questions.filter(it => it.id != id) == old @questions.filter(it => it.id != id)
 
   // No condition is dropped, or passes other choices than it did.
@@ -147,6 +148,7 @@ pub fn Draft.delete(edit self, id: Size) {
   claim if succeeds {
     @questions == old @questions.filter(it => it.id != id)
       and @picks == old @picks.filter(it => it != code)
+      and @known == old @known.filter(it => it != code)
       and @filters == old @filters.filter(it => it.question != code)
   }
 
@@ -154,6 +156,7 @@ pub fn Draft.delete(edit self, id: Size) {
   if not broken.is_empty() { fail Refusal.breaks(broken) }
   @set_questions(@questions.filter(it => it.id != id))
   @picks.retain(it => it != own.code_of(id))
+  @known.retain(it => it != own.code_of(id))
   @filters.retain(it => it.question != own.code_of(id))
 }
 

@@ -11,13 +11,14 @@ pub view LeftOut() {
   <div class="left-out alert warning" role="alert">
     <div class="losses">
       if losses.has(:tray) { <p>"Your saved tray couldn’t be read."</p> }
-      if losses.any(loss => loss is :pick(_) | :filter(_)) {
+      if losses.any(loss => loss is :pick(_) | :filter(_) | :mark(_)) {
         <p>"These don’t fit the question bank, and were left out of your saved tray:"</p>
         <ul>
           for i, loss in losses key i {
             match loss {
               :pick(code) => <li>"The pick {words.name(desk.bank, code)}"</li>
               :filter(filter) => <li>"The condition {words.saved_condition(desk.bank, filter)}"</li>
+              :mark(code) => <li>"The “Already known” mark on {words.name(desk.bank, code)}"</li>
               :tray | :place(_) => {}
             }
           }

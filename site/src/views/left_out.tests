@@ -58,7 +58,7 @@ test "there's no notice on a first visit, or for a condition whose choice has on
 
 // Each way for a saved thing not to fit, beside a pick and a condition that do.
 const misfits = """
-  \{"picks":["GONE","HOURS","GONE"],"filters":[
+  \{"picks":["GONE","HOURS","GONE"],"known":["GONE","SMOKES"],"filters":[
   \{"question":"HOURS","lead_in":"BORN","answers":[0],"meaning":\{"labels":["Yes"]}},
   \{"question":"LOST","lead_in":"BORN","answers":[0],"meaning":\{"labels":["Yes"]}},
   \{"question":"HOURS","lead_in":"WAS","answers":[3,4,5],"meaning":"numbers"},
@@ -77,6 +77,7 @@ const named: List<Text> = [
   "The condition “Main activity: Employee or Boss” (on Weekly hours)",
   "The condition “Age: 100” (on Weekly hours)",
   "The condition about Lives with a partner (on Weekly hours)",
+  "The “Already known” mark on GONE",
 ]
 
 type Act = nothing | add | narrow | start_over | budget | undo | other_tab
