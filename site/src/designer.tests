@@ -48,6 +48,13 @@ pub fn only_if(tab: BrowserTab, title: Str, lead_in: Str, labels: List<Text>) {
   press(tab, "Close")
 }
 
+// Ticks or unticks the box of a question that's in the tray.
+pub fn toggle_known(tab: BrowserTab, title: Str) {
+  inspect(tab, title)
+  press(tab, "Already known")
+  press(tab, "Close")
+}
+
 // Has a bicycle leads to Where it is kept if it's Yes, and to General health if it's No.
 pub fn open_bicycle_study() -> BrowserTab {
   tab = open_tab("/")

@@ -35,13 +35,14 @@ pub live can_redo = @is_as_left and @history.can_redo()
 // These stand between the draft and the bank, so that a new pick doesn't send everyone through
 // again.
 live filters = @current.filters
+live known = @current.known
 pub live own_questions = @current.questions
 
-// This has the designer's questions, but none of their conditions.
+// This has the designer's questions, but none of their conditions or marks.
 pub live original = own.merged(library.file.bank, @own_questions)
 live answering = own.answering(library.file.bank, @own_questions, @people)
 
-pub live bank = narrowed(@original, @filters)
+pub live bank = narrowed(@original, @filters).knowing(@known)
 pub live survey = Survey(@bank, @answering)
 pub live verdicts = @bank.places().map(at => clashes.judge(@bank, @original, at))
 pub live picks = @current.picks_in(@bank)
@@ -122,6 +123,11 @@ pub fn narrow(at: Size, condition: Condition) {
 pub fn widen(at: Size, lead_in: Size) {
   (code, lead_in_code) = (code_of(at), code_of(lead_in))
   change(it => it.widen(code, lead_in_code))
+}
+
+pub fn set_known(at: Size, is_known: Bool) {
+  code = code_of(at)
+  change(it => it.set_known(code, is_known))
 }
 
 pub fn write(form: QuestionForm) { change(it => it.write(library.file.bank, form)) }

@@ -1,6 +1,7 @@
 .details { width: min(50rem, 100vw - 1.5rem); max-width: none; max-height: 90dvh; margin-top: 5dvh; padding: 1.5rem }
 .answers { display: flex; flex-wrap: wrap; gap: 0.3rem; padding: 0; list-style: none }
 .answers li { margin: 0 }
+.already-known { width: fit-content }
 .rare { padding: 0.75rem; border-radius: var(--radius); background: var(--paper); font-size: 0.9rem }
 .halves { display: grid; margin-top: 1rem; grid-template-columns: repeat(auto-fit, minmax(16rem, 1fr)); gap: 1rem 2.5rem }
 h3 { margin: 0; font: 700 1.05rem var(--font-serif) }

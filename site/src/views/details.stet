@@ -10,6 +10,7 @@ import ../rules/routing
 import ../rules/words
 import ./bars { Bar }
 import ./clash { ClashDiagram }
+import ./known { Known }
 import ./narrowing { Form, Narrowing }
 import ./untested { Untested }
 import ./writing { OwnActions }
@@ -31,6 +32,7 @@ pub view Details(at: Size) {
         <p class="labelled">
           "{question.title} · {question.topic} · {question.seconds} s to ask"
           <Untested at={at}/>
+          <Known at={at}/>
         </p>
       </hgroup>
       <button class="ghost icon" aria-label="Close" on.click={attention.inspect(none)}>
@@ -49,6 +51,10 @@ pub view Details(at: Size) {
         :written => <li class="badge">"Written answer"</li>
       }
     </ul>
+    <label class="already-known">
+      <input type="checkbox" checked={question.is_known} on.change={desk.set_known(at, checked)}/>
+      "Already known"
+    </label>
     match desk.verdicts[at] {
       :blocked(found) => for i, clash in found key i { <ClashDiagram clash={clash}/> }
       :open(example) => if desk.survey.reach(at) == 0 { <TooRare at={at} example={example}/> }
@@ -135,13 +141,15 @@ view Costs(at: Size) {
     </h3>
     <ol class="costs">
       for step in way {
+        question = desk.bank.questions[step]
         seconds = desk.survey.own_seconds(step)
         is_paid = not is_in_tray and desk.questionnaire.has(step)
         <li>
           <span>
             {desk.title(step)}
             <small>
-              "{desk.survey.reach(step).with_noun("person", "people")} × {desk.bank.questions[step].seconds} s"
+              {desk.survey.reach(step).with_noun("person", "people")}
+              if question.is_known { ", from records" } else { " × {question.seconds} s" }
             </small>
           </span>
           if is_paid {

@@ -8,6 +8,7 @@ import ../rules/routing
 import ../rules/search
 import ./bars { Bar }
 import ./clash { ClashNotes }
+import ./known { Known }
 import ./narrowing { OwnConditions }
 import ./untested { Untested }
 
@@ -71,6 +72,7 @@ view QuestionCell(at: Size, typed: Str) {
     <div class="labelled">
       <button class="plain wording" on.click={attention.inspect(at)}>{question.wording}</button>
       <Untested at={at}/>
+      <Known at={at}/>
     </div>
     if not matched.is_empty() {
       <p class="matched">
@@ -112,8 +114,10 @@ view TimeCell(quote: Quote) {
         "down from {desk.minutes(alone)}"
       } else if quote.added_seconds > own {
         "{desk.minutes(quote.added_seconds - own)} is lead-ins"
-      } else {
+      } else if desk.bank.questions[quote.question].conditions.is_empty() {
         "no lead-ins"
+      } else {
+        "lead-ins take no time"
       }
     </small>
   </div>
@@ -123,7 +127,10 @@ view ReachCell(quote: Quote) {
   everyone = desk.survey.respondents.size
 
   <div class="figure">
-    <span><b class="reach">"{quote.reach}"</b>" of {everyone}"</span>
+    <span>
+      <b class="reach">"{quote.reach}"</b>
+      if desk.bank.questions[quote.question].is_known { " from records" } else { " of {everyone}" }
+    </span>
     <Bar whole={everyone} own={quote.reach}/>
     <small>
       if quote.milliseconds_per_answer() is some(each_answer) {

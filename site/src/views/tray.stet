@@ -7,6 +7,7 @@ import ../desk
 import ../keys
 import ../rules/script
 import ./clash { ClashNotes }
+import ./known { Known }
 import ./narrowing { OwnConditions }
 import ./total { Total }
 import ./untested { Untested }
@@ -106,9 +107,11 @@ view Line(at: Size) {
       <div class="labelled">
         <button class="plain title" on.click={attention.inspect(at)}>{@title}</button>
         <Untested at={at}/>
+        <Known at={at}/>
       </div>
       <small>
-        "Asked of {desk.survey.reach(at)}"
+        if desk.bank.questions[at].is_known { "Known for " } else { "Asked of " }
+        "{desk.survey.reach(at)}"
         if @served.size == 1 { " · leads to {@served[0]}" }
         if @served.size > 1 { " · shared by {@served.size} picks" }
       </small>

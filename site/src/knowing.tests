@@ -1,0 +1,167 @@
+// Marking questions as already known, on the page.
+import test_tabs { BrowserTab, css, open_tab }
+import ./designer { Typed, inspect, only_if, press, reaches, titles, toggle_known, total, write }
+
+with test_tabs
+
+const age_wording = "How old were you on your last birthday?"
+
+fn script(tab: BrowserTab) -> Text {
+  press(tab, "Download the questionnaire")
+  tab.downloads().last()?.text() else panic("there's a download")
+}
+
+// What's added by the one result that these words find.
+fn added(tab: BrowserTab, words: Str) -> List<Text> {
+  tab.type("Search the bank", words)
+  tab.texts(css(".added"))
+}
+
+test "a known lead-in takes no time and isn't asked, until its mark is taken off" {
+  set_time_limit(120s)
+  tab = open_tab("/")
+  press(tab, "Try a commuting study")
+  before = script(tab)
+  expect total(tab) == "1.71" and tab.count(css(".known")) == 0
+  toggle_known(tab, "Age")
+  expect total(tab) == "1.55"
+    and tab.texts(css(".split-up .key")) == ["Picks 0.49", "Lead-ins 1.07"]
+  expect tab.texts(css(".longest")) == ["The longest takes 3 min 12 s, at No. 29."]
+  expect tab.texts(css(".pulled-in:first-child :is(.title, .known, small, .cost)"))
+    == ["Age", "Known", "Known for 240 · shared by 3 picks", "0.00"]
+  expect tab.texts(css(".lines small"))[1] == "Asked of 181 · shared by 3 picks"
+  expect script(tab).contains("Q2. Main activity (lead-in)\nASK IF Q1 is 16 years or more\n")
+  expect script(tab) == before
+    .replace("It takes 1.71", "It takes 1.55")
+    .replace("Q1. Age (lead-in)\nASK ALL", "Q1. Age (lead-in)\nDON'T ASK: COPY FROM RECORDS")
+  expect not script(tab).contains("ASK ALL")
+  toggle_known(tab, "Age")
+  expect script(tab) == before and total(tab) == "1.71" and tab.count(css(".known")) == 0
+}
+
+test "a mark picks nothing, prices the results again, and is one step for Undo" {
+  set_time_limit(120s)
+  tab = open_tab("/")
+  press(tab, age_wording)
+  press(tab, "Already known")
+  expect tab.texts(css(".details :is(.known, .costs small, .costs b)"))
+    == ["Known", "240 people, from records", "0.00"]
+  press(tab, "Close")
+  expect titles(tab).is_empty()
+  expect tab.texts(css(".way .own, .added"))[..8]
+    == ["Age", "+0.00", "Goes to school", "+0.05", "Falls", "+0.05", "Homework", "+0.09"]
+  expect tab.texts(css(".question:has(.known) .own")) == ["Age"]
+  expect tab.texts(css(".figure > span"))[1] == "240 from records"
+  expect tab.texts(css(".figure small"))[..3]
+    == ["no lead-ins", "0 s per answer", "lead-ins take no time"]
+  expect added(tab, "describes last week") == ["+0.54"]
+  press(tab, "Undo")
+  expect tab.texts(css(".added")) == ["+0.70"] and tab.is_disabled("Undo")
+  press(tab, "Redo")
+  expect tab.texts(css(".added")) == ["+0.54"]
+}
+
+test "my own question keeps its mark through an edit, and still routes the same people" {
+  set_time_limit(120s)
+  tab = open_tab("/")
+  write(tab, Typed {
+    title: "Has a bicycle",
+    seconds: 6,
+    place: "After Age",
+    choices: [("Yes", 30), ("No", 70)],
+  })
+
+  write(tab, Typed { title: "Where it is kept", seconds: 30 })
+  only_if(tab, "Where it is kept", "Has a bicycle", ["Yes"])
+  owners = designer.lit_by_house(tab, "Where it is kept")
+  expect total(tab) == "0.60"
+  toggle_known(tab, "Has a bicycle")
+  expect total(tab) == "0.36" and tab.is_visible("Your untested questions take 0.36 min of that.")
+  expect reaches(tab) == [240, 72] and designer.lit_by_house(tab, "Where it is kept") == owners
+  inspect(tab, "Has a bicycle")
+  expect tab.texts(css(".answers li")) == ["Yes 30%", "No 70%"]
+  press(tab, "Edit")
+  tab.type("Title", "Owns a bicycle")
+  tab.type("Seconds to ask", "10")
+  press(tab, "Save")
+  expect tab.is_checked("Already known") and total(tab) == "0.36"
+  press(tab, "Already known")
+  expect total(tab) == "0.76" and titles(tab)[0] == "Owns a bicycle"
+}
+
+test "a mark is saved and shared, until Start over clears it" {
+  set_time_limit(120s)
+  tab = open_tab("/")
+  press(tab, "Add Falls")
+  expect total(tab) == "0.21"
+  toggle_known(tab, "Age")
+  expect total(tab) == "0.05"
+  tab.reload()
+  second = open_tab("/")
+  expect total(tab) == "0.05" and total(second) == "0.05"
+  press(tab, "Start over")
+  expect added(tab, "falls") == ["+0.21"] and added(second, "falls") == ["+0.21"]
+  press(tab, "Undo")
+  expect total(tab) == "0.05" and tab.texts(css(".picked .title")) == ["Falls"]
+}
+
+test "deleting my question takes its mark along, and one Undo brings both back" {
+  set_time_limit(120s)
+  tab = open_tab("/")
+  write(tab, Typed { title: "Pets" })
+  toggle_known(tab, "Pets")
+  expect total(tab) == "0.00"
+  inspect(tab, "Pets")
+  press(tab, "Delete")
+  expect titles(tab).is_empty() and tab.count(css(".left-out")) == 0
+  press(tab, "Undo")
+  expect tab.texts(css(".picked :is(.title, .known)")) == ["Pets", "Known"]
+
+  // Start over keeps the question, but not its mark.
+  press(tab, "Start over")
+  expect added(tab, "pets?").has("+0.40") and tab.count(css(".known")) == 0
+}
+
+test "a mark that the bank has lost is named, and a tray from before marks has none" {
+  set_time_limit(120s)
+  tab = open_tab("/")
+  press(tab, "Were you born in another country?")
+  press(tab, "Already known")
+
+  // To the page, that's the same as a bank without Born abroad.
+  tab.store(:local, "draft", tab.stored(:local, "draft")?.replace("BORN", "GONE"))
+  tab.reload()
+  expect tab.texts(css(".left-out li")) == ["The “Already known” mark on GONE"]
+  tab.store(
+    :local,
+    "draft",
+    `{"picks":["FALLS"],"filters":[],"budget_minutes":5,"left_out":[],"questions":[],"last_id":0}`,
+  )
+  tab.reload()
+  expect total(tab) == "0.21" and tab.count(css(".known, .left-out")) == 0
+}
+
+test "the box follows the undo keys, and leaves a condition that's being filled in alone" {
+  set_time_limit(120s)
+  tab = open_tab("/")
+  press(tab, "How is your health in general?")
+  tab.type("Add a condition on", "Born abroad")
+  tab.click("Yes")
+  press(tab, "Already known")
+  expect tab.is_checked("Yes") and tab.count(css(".own-condition")) == 0
+  tab.press_in("Already known", "ctrl+z")
+  expect not tab.is_checked("Already known") and tab.count(css(".known")) == 0
+  tab.press_in("Already known", "ctrl+shift+z")
+  expect tab.is_checked("Already known")
+}
+
+test "a mark on a question that another tab has deleted isn't saved" {
+  set_time_limit(120s)
+  tab = open_tab("/")
+  write(tab, Typed { title: "Pets" })
+  inspect(tab, "Pets")
+  tab.store(:local, "draft", `{"last_id":1}`, is_heard: false)
+  press(tab, "Already known")
+  expect tab.is_visible("Another tab has changed that question, so nothing was saved.")
+  expect tab.count(css(".details, .left-out")) == 0
+}
