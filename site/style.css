@@ -7,6 +7,7 @@
   --own: light-dark(#0f766e, #3cc4b4);
   --lead-in: light-dark(#e09324, #f0ad4e);
   --paid: light-dark(#cfc9bd, #57534b);
+  --known: light-dark(#3b78c4, #7fb2f0);
   --clash: light-dark(#b3261e, #ff9088);
   --own-text: light-dark(#0b5a54, #7fe0d4);
   --lead-in-text: light-dark(#7d4a00, #f7c982);

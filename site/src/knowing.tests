@@ -165,3 +165,28 @@ test "a mark on a question that another tab has deleted isn't saved" {
   expect tab.is_visible("Another tab has changed that question, so nothing was saved.")
   expect tab.count(css(".details, .left-out")) == 0
 }
+
+fn street(tab: BrowserTab) -> List<Text> { tab.texts(css(".caption .key")) }
+
+test "the street and a visit don't count a known question as asked" {
+  set_time_limit(120s)
+  tab = open_tab("/")
+  press(tab, "Add Wait for an appointment")
+  expect total(tab) == "0.62" and tab.attribute("Visit number 1", "data-tip") == "No. 1 takes 37 s"
+  toggle_known(tab, "Saw a doctor")
+  expect total(tab) == "0.14"
+  tab.hover(css(".lines .title", text: "Saw a doctor"))
+  expect street(tab) == ["0 asked it", "0 asked only lead-ins", "240 asked nothing"]
+  tab.hover(css("h1"))
+  tab.focus("Search the bank")
+  expect street(tab) == ["63 asked a pick", "0 asked only lead-ins", "177 asked nothing"]
+  press(tab, "Visit number 1")
+  expect tab.is_visible("Your tray takes 13 s here.")
+  expect tab.texts(css(".members .name")).map(it => Text(it.cut(',').0)) == ["Uma", "Eva"]
+  expect tab.texts(css(".members .length")) == ["13 s", "0 s"]
+  expect tab.texts(css(".copied > span")) == ["Yes from records", "No from records"]
+  expect tab.texts(css(".members section:first-child .heard small"))
+    == ["Wait for an appointment", "13 s"]
+  expect tab.count(css(".took")) == 1
+  expect tab.texts(css(".skipped > *")) == ["Wait for an appointment", "Skipped · Saw a doctor: No"]
+}

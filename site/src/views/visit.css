@@ -10,6 +10,7 @@ li { display: grid; grid-template-columns: 1fr auto; align-content: start; align
 li > :first-child, .skipped small { grid-column: 1 / -1 }
 li small { color: var(--muted-foreground); font-size: 0.75rem }
 .picked { border-color: var(--own) }
+.copied { border-color: var(--known) }
 .skipped { border-inline-start: 3px dotted var(--paid); color: var(--muted-foreground); font-size: 0.75rem }
 .said { font-family: var(--font-serif); font-size: 1.05rem }
-.took { white-space: nowrap }
+.took, .source { white-space: nowrap }

@@ -74,6 +74,15 @@ view Exchange(respondent: Respondent, at: Size) {
         "Skipped · {lead_in.title}: {words.answer(lead_in, answers[gate.condition.lead_in])}"
       </small>
     </li>
+  } else if question.is_known {
+    <li class="copied">
+      <small>{question.title}</small>
+      <span>
+        <span class="said">{words.answer(question, answers[at])}</span>
+        " "
+        <small class="source">"from records"</small>
+      </span>
+    </li>
   } else {
     <li class={if desk.picks.has(at) { "heard picked" } else { "heard" }}>
       <small>{question.title}</small>
