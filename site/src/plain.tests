@@ -13,7 +13,7 @@ pub fn title(at: Size) -> Text { library.file.bank.questions[at].title }
 // A condition of the designer's own.
 pub data Own { question: Size, condition: Condition }
 
-pub data Tray { picks: List<Size> = [], own: List<Own> = [] }
+pub data Tray { picks: List<Size> = [], own: List<Own> = [], known: List<Size> = [] }
 
 fn Tray.conditions(self, at: Size) -> List<Condition> {
   library.file.bank.questions[at].conditions
@@ -36,17 +36,21 @@ pub fn Tray.conditions_on_the_way(self, at: Size) -> List<Condition> {
   @way_to([at]).flat_map(step => @conditions(step))
 }
 
-pub fn Tray.asks(self, person: Person, at: Size) -> Bool {
+pub fn Tray.gets_to(self, person: Person, at: Size) -> Bool {
   for condition in @conditions(at) {
     if not condition.answers.has(person.answers[condition.lead_in]) { return false }
-    if not @asks(person, condition.lead_in) { return false }
+    if not @gets_to(person, condition.lead_in) { return false }
   }
 
   true
 }
 
+pub fn Tray.asks(self, person: Person, at: Size) -> Bool {
+  not @known.has(at) and @gets_to(person, at)
+}
+
 pub fn Tray.reach(self, people: [Person], at: Size) -> Int {
-  people.count(person => @asks(person, at))
+  people.count(person => @gets_to(person, at))
 }
 
 // The seconds that each of these people spends on the picks and their lead-ins.

@@ -30,6 +30,7 @@ type Step =
   | toggle(Subject)
   | narrow(Subject, Subject, u8, u8)
   | drop(u8)
+  | toggle_known(Subject)
   | undo
   | redo
   | start_over
@@ -79,6 +80,15 @@ fn take_step(tab: BrowserTab, edit model: Model, step: Step) {
       tab.click("Drop the condition on {plain.title(own.condition.lead_in)}")
       tab.click("Close")
       model.change_to(Tray { ..tray, own: tray.own.filter(it => it != own) })
+    }
+    :toggle_known(subject) => {
+      at = subject.at()
+      inspect(tab, tray, at)
+      expect tab.is_checked("Already known") == tray.known.has(at)
+      tab.click("Already known")
+      tab.click("Close")
+      known = if tray.known.has(at) { tray.known.filter(it => it != at) } else { tray.known + [at] }
+      model.change_to(Tray { ..tray, known })
     }
     :undo => if model.past.pop() is some(earlier) {
       tab.click("Undo")
@@ -132,13 +142,18 @@ fn compare_tray(tab: BrowserTab, model: Model, people: [Person]) {
   way = tray.way_to(tray.picks)
   expect tab.texts(css(".lines .title")) == way.map(plain.title)
   expect tab.texts(css(".picked .title")) == tray.picks.sorted().map(plain.title)
-  expect tab.texts(css(".lines small")).map(it => Text(it.cut_text(" · ").0))
-    == way.map(at => "Asked of {tray.reach(people, at)}")
+  expect tab.texts(css(".lines small")).map(it => Text(it.cut_text(" · ").0)) == way.map(
+    at => "{if tray.known.has(at) { "Known for" } else { "Asked of" }} {tray.reach(people, at)}"
+  )
   expect tab.texts(css(".lines .cost")) == way.map(
-    at => plain.minutes(tray.reach(people, at) * library.file.bank.questions[at].seconds)
+    at => plain.minutes(
+      people.count(it => tray.asks(it, at)) * library.file.bank.questions[at].seconds
+    )
   )
   expect tab.texts(css(".lines li:has(.clash) .title"))
     == way.filter(at => tray.blocks(at)).map(plain.title)
+  expect tab.texts(css(".lines li:has(.known) .title"))
+    == way.filter(at => tray.known.has(at)).map(plain.title)
   expect tab.count(css(".lines .only-if")) == tray.own.count(it => way.has(it.question))
   expect tab.texts(css(".headline b")) == [plain.minutes(tray.seconds(people).sum())]
   expect tab.is_disabled("Undo") == model.past.is_empty()
@@ -163,6 +178,8 @@ fn compare_results(tab: BrowserTab, tray: Tray, people: [Person]) {
   expect tab.texts(css(".reach")) == rows.map(row => "{row.reach}")
   expect tab.texts(css(".results .question:has(.clash) .way .own"))
     == rows.filter(row => tray.blocks(row.at)).map(row => plain.title(row.at))
+  expect tab.texts(css(".results .question:has(.known) .way .own"))
+    == rows.filter(row => tray.known.has(row.at)).map(row => plain.title(row.at))
 }
 
 data Row { at: Size, added: Int, reach: Int }
@@ -192,6 +209,8 @@ fn compare_street(tab: BrowserTab, tray: Tray, people: [Person], home: Size) {
   look_away(tab)
   expect tab.count(css(".person.asked"))
     == people.count(person => tray.picks.any(at => tray.asks(person, at)))
+  expect tab.count(css(".person.left_alone"))
+    == people.count(person => not way.any(at => tray.asks(person, at)))
 
   members = people.filter(it => it.home == home)
   seconds = tray.seconds(members)
@@ -199,8 +218,11 @@ fn compare_street(tab: BrowserTab, tray: Tray, people: [Person], home: Size) {
   expect tab.is_visible("Your tray takes {words.duration(seconds.sum())} here.")
   expect tab.texts(css(".members .length")) == seconds.map(words.duration)
   expect tab.texts(css(".members .skipped del"))
-    == members.flat_map(person => way.filter(at => not tray.asks(person, at)).map(plain.title))
-  expect tab.count(css(".members .heard")) == way.sum(at => tray.reach(members, at))
+    == members.flat_map(person => way.filter(at => not tray.gets_to(person, at)).map(plain.title))
+  expect tab.count(css(".members .heard"))
+    == members.sum(person => way.count(at => tray.asks(person, at)))
+  expect tab.count(css(".members .copied"))
+    == way.filter(at => tray.known.has(at)).sum(at => tray.reach(members, at))
   tab.click("Close")
 }
 
@@ -224,7 +246,10 @@ fn play(steps: [Step], home: Size) {
 
   tray = model.tray
   compare_results(tab, tray, people)
-  for at in Set.of(tray.own.map(it => it.question)) { compare_details(tab, tray, people, at) }
+  for at in Set.of(tray.own.map(it => it.question) + tray.known) {
+    compare_details(tab, tray, people, at)
+  }
+
   if tray.picks.is_empty() { return }
   compare_street(tab, tray, people, home)
   compare_script(tab, tray, people)
@@ -268,15 +293,36 @@ test "the page agrees with the plain model through clashes, drops and undoing" {
   )
 }
 
+test "the page agrees with the plain model when known questions have conditions, or lead to them" {
+  set_time_limit(120s)
+  play(
+    [
+      :toggle_known(:age),
+      :toggle(:mode),
+      :toggle_known(:activity),
+      :narrow(:activity, :age, 25, 47),
+      :toggle_known(:born),
+      :narrow(:place, :born, 1, 1),
+      :toggle_known(:hours),
+      :toggle(:activity),
+      :toggle_known(:age),
+      :start_over,
+      :undo,
+    ],
+    66,
+  )
+}
+
 fn draw_step(edit rng: Rng) -> Step {
   [one, other] = rng.sample(Subject.all, 2) else panic("there are two")
-  match rng.below(16) {
+  match rng.below(19) {
     0..4 => :toggle(one)
     4..10 => :narrow(one, other, u8(rng.below(100)), u8(rng.below(100)))
     10 => :drop(u8(rng.below(100)))
     11 | 12 => :undo
     13 => :redo
     14 => :start_over
+    15..18 => :toggle_known(one)
     else => :reload
   }
 }
@@ -285,6 +331,6 @@ fn draw_step(edit rng: Rng) -> Step {
 test "the page agrees with the plain model after random steps" {
   set_time_limit(240s)
   var rng = random.new(each(0..6))
-  steps = List.filled_by(14, _ => draw_step(edit rng))
+  steps = List.filled_by(17, _ => draw_step(edit rng))
   play(steps, Size(rng.below(100)))
 }

@@ -5,7 +5,7 @@ import ./rules/draft { Draft, Filter }
 
 with test_tabs
 
-type Change = add | keep | remove | narrow | drop | start_over | budget | undo | redo
+type Change = add | keep | remove | narrow | drop | mark | start_over | budget | undo | redo
 
 fn make(tab: BrowserTab, change: Change) {
   match change {
@@ -22,6 +22,11 @@ fn make(tab: BrowserTab, change: Change) {
     :drop => {
       tab.click("Weekly hours")
       tab.click("Drop the condition on Born abroad")
+      tab.click("Close")
+    }
+    :mark => {
+      tab.click("Weekly hours")
+      tab.click("Already known")
       tab.click("Close")
     }
     :start_over => tab.click("Start over")
@@ -73,12 +78,14 @@ test "no change made here loses what another tab has saved, even if this one has
     picks: before.picks + ["RENT"],
     filters: before.filters + [in_debt],
     budget_minutes: 12,
+    known: ["TENURE"],
   }
 
   tab.store(:local, "draft", json.encode(theirs), is_heard: is_heard)
   make(tab, change)
   if change != :start_over {
     expect saved(tab).picks.has("RENT") and saved(tab).filters.has(in_debt)
+    expect saved(tab).known.has("TENURE")
   }
 
   // Undo takes back this tab's change, and goes no further.
@@ -90,7 +97,7 @@ test "a budget that's set in another tab costs this one none of its steps" {
   set_time_limit(120s)
   (tab, is_heard) = (open_busy_tab(), each(true, false))
   before = saved(tab)
-  make(tab, each(Change.add, :keep, :remove, :narrow, :drop, :start_over, :redo))
+  make(tab, each(Change.add, :keep, :remove, :narrow, :drop, :mark, :start_over, :redo))
   after = saved(tab)
   tab.store(:local, "draft", json.encode(Draft { ..after, budget_minutes: 12 }), is_heard: is_heard)
   make(tab, :undo)
@@ -98,4 +105,12 @@ test "a budget that's set in another tab costs this one none of its steps" {
   tab.store(:local, "draft", json.encode(Draft { ..before, budget_minutes: 7 }), is_heard: is_heard)
   make(tab, :redo)
   expect saved(tab) == Draft { ..after, budget_minutes: 7 }
+}
+
+test "Undo stops at another tab's mark" {
+  (tab, is_heard) = (open_busy_tab(), each(true, false))
+  theirs = Draft { ..saved(tab), known: ["AGE"] }
+  tab.store(:local, "draft", json.encode(theirs), is_heard: is_heard)
+  make(tab, :undo)
+  expect saved(tab) == theirs
 }

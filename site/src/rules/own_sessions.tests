@@ -29,6 +29,13 @@ fn ticks(model: [Item]) -> List<(Text, Text, Text)> {
     .sorted()
 }
 
+fn items_of(bank: Bank) -> List<Item> {
+  bank.questions.map(it => Item {
+    code: it.code,
+    options: it.labels().map(label => Option { label }),
+  })
+}
+
 fn place_of(model: [Item], code: Str) -> Size? { model.find_where(it => it.code == code) }
 
 fn survey_of(bank: Bank, draft: Draft) -> Survey {
@@ -170,10 +177,7 @@ test "a change is refused just when it would break a condition, and otherwise up
 ) {
   bank = examples.tangled_bank([examples.Link { question: 2, lead_in: 1, answer_bits: 1 }])
   var draft = Draft {}
-  var model = bank.questions.map(it => Item {
-    code: it.code,
-    options: it.labels().map(label => Option { label }),
-  })
+  var model = items_of(bank)
 
   start: List<Step> = [:write(0), :write(3), :narrow(1, 4, 1), :narrow(4, 6, 3)]
   for turn, step in start + steps {
@@ -207,4 +211,29 @@ test "a change is refused just when it would break a condition, and otherwise up
       }
     }
   }
+}
+
+// Takes each step that isn't refused.
+fn after_steps(bank: Bank, take draft: Draft, steps: [Step], first_turn: Int) -> Draft {
+  for turn, step in steps {
+    var model = items_of(own.merged(bank, draft.questions))
+    _ = take_step(bank, edit draft, edit model, step, first_turn + turn) catch _ { continue }
+  }
+
+  draft
+}
+
+test "a mark that's taken off leaves no trace, whatever was written or changed meanwhile" (
+  marked: u8,
+  steps: List<Step>,
+) {
+  bank = examples.tangled_bank([])
+  start = after_steps(bank, Draft {}, [:write(0), :write(3), :narrow(1, 4, 1)], 0)
+  code = own.merged(bank, start.questions).questions[marked % 7].code
+  var draft = copy start
+  draft.set_known(code, true)
+  draft = after_steps(bank, draft, steps, 3)
+  expect draft.known.has(code) == (own.merged(bank, draft.questions).find(code) is not none)
+  draft.set_known(code, false)
+  expect draft == after_steps(bank, start, steps, 3)
 }
