@@ -23,7 +23,9 @@ pub data Question {
 }
 
 // What it takes of each person who reaches it.
-pub fn Question.seconds_taken(self) -> Int { if @is_known { 0 } else { @seconds } }
+pub fn Question.seconds_taken(self) -> Int {
+  if @is_known { 0 } else { @seconds }
+}
 
 pub fn Question.answer_count(self) -> Size {
   match @scale {

@@ -164,6 +164,12 @@ pub fn Draft.set_known(edit self, code: Str, is_known: Bool) {
     @known.has(other) == if other == code { is_known } else { old @known.has(other) }
   }
 
+  // Taking off the mark that was just made gives back the very same draft.
+  claim every others: List<Text> {
+    if not is_known and old @known == others + [code] and not others.has(code) { @known == others }
+  }
+
+  claim if is_known and not old @known.has(code) { @known == old @known + [code] }
   claim self == Draft { ..old self, known: @known }
 
   if is_known { @known.push_unique(code) } else { @known.retain(other => other != code) }

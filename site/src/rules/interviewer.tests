@@ -5,7 +5,13 @@ import ./bank { Bank }
 // `passing` has the answers that pass, as box numbers or as the numbers themselves.
 data Line { entry: Int, passing: List<Int> }
 
-pub data Entry { wording: Text, lines: List<Line>, boxes: List<Text>, highest: Int, is_copied: Bool }
+pub data Entry {
+  wording: Text,
+  lines: List<Line>,
+  boxes: List<Text>,
+  highest: Int,
+  is_copied: Bool,
+}
 
 pub fn read(script: Str) -> List<Entry> {
   var entries = List<Entry>()

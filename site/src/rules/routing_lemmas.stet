@@ -79,3 +79,24 @@ pub proof fn needs_carry_over(bank: Bank, at: Size, middle: Size) {
     }
   }
 }
+
+// Conditions go by the record, so the same people reach each question, by the same lead-ins.
+pub proof fn marks_change_no_route(bank: Bank, codes: [Text], answers: [Size], at: Size) {
+  claim reaches(bank.knowing(codes), answers, at) == reaches(bank, answers, at)
+  claim every other: Size {
+    needs(bank.knowing(codes), at, other) == needs(bank, at, other)
+  }
+
+  decreases at
+
+  if at < bank.size() {
+    prove every it in bank.questions[at].conditions {
+      reaches(bank.knowing(codes), answers, it.lead_in) == reaches(bank, answers, it.lead_in)
+        and every other: Size {
+          needs(bank.knowing(codes), it.lead_in, other) == needs(bank, it.lead_in, other)
+        }
+    } by {
+      marks_change_no_route(bank, codes, answers, it.lead_in)
+    }
+  }
+}

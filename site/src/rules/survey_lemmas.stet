@@ -46,3 +46,23 @@ proof fn nothing_is_new_twice(bank: Bank, picks: [Size], candidate: Size) {
     routing.needs_carry_over(bank, pick, candidate)
   }
 }
+
+// Marks spare someone the known questions, and each other question takes what it would with none.
+pub proof fn marks_take_off_just_their_own_time(
+  bank: Bank,
+  codes: [Text],
+  picks: [Size],
+  person: Person,
+  at: Size,
+) {
+  require at < bank.size() and not bank.questions[at].is_known
+  claim time_on(bank.knowing(codes), picks, person, at)
+    == if codes.has(bank.questions[at].code) { 0 } else { time_on(bank, picks, person, at) }
+
+  proof routing.marks_change_no_route(bank, codes, person.answers, at)
+  prove every pick in picks {
+    routing.needs(bank.knowing(codes), pick, at) == routing.needs(bank, pick, at)
+  } by {
+    routing.marks_change_no_route(bank, codes, person.answers, pick)
+  }
+}
