@@ -176,7 +176,6 @@ proof fn a_condition_stays(
       the_banks_condition_stays(bank, one.questions, other.questions, at, moved, k)
     } else {
       prove after.questions[moved].conditions[now.questions[moved].conditions.size..].has(condition)
-      prove any it in one.filters { it.means(now, moved, condition) }
       prove every it in one.filters {
         if it.means(now, moved, condition) { has_condition(before, at, now, condition) }
       } by {

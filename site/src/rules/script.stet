@@ -43,10 +43,6 @@ fn entries(bank: Bank, picks: [Size]) -> List<Entry> {
     every earlier in 0..later { questionnaire[earlier] < questionnaire[later] }
   }
 
-  prove every place, entry in script {
-    entry.question == questionnaire[place] and is_entry_for(bank, questionnaire, entry)
-  }
-
   prove is_renumbering(bank, questionnaire, script)
   prove every answers: List<Size> {
     every place, entry in script {
