@@ -50,8 +50,8 @@ any other answer, so a baby is as likely as anyone to own a bicycle.
 - A choice is its row in the form. Typing over its label renames it, and your conditions follow.
   Removing the row loses the choice, even if a new row has the same label.
 - An edit or a deletion is refused if a condition that remains would lose its lead-in or a ticked
-  choice, or would come before its lead-in. A deleted question takes its pick and the conditions on
-  it along. Moving or deleting one leaves the others in their order.
+  choice, or would come before its lead-in. A deleted question takes its pick, its mark and the
+  conditions on it along. Moving or deleting one leaves the others in their order.
 - Writing, which also picks the question, editing and deleting are each one step for Undo. Start
   over keeps your questions and the conditions on them.
 - An edit saves only the fields that you changed, so another tab's edit to the rest stands. The
@@ -70,9 +70,9 @@ any other answer, so a baby is as likely as anyone to own a bicycle.
 
 - A known question is never asked, and adds no time of its own to any figure. Taking the mark off
   gives back every figure and the script.
-- The record holds what each person would have answered, and nothing for someone who'd have skipped
-  the question. So a known question keeps its conditions, the bank's and yours, and still pulls in
-  its lead-ins. Those take time unless they're known too.
+- The record holds what each person would have answered, and isn't used for someone who'd have
+  skipped the question. So a known question keeps its conditions, the bank's and yours, and still
+  pulls in its lead-ins. Those take time unless they're known too.
 - It's "Known for" those who reach it. The orders count them as its people, since you get their
   answers, so it comes last only if nobody reaches it.
 - The street counts it neither as a pick nor as a lead-in that someone is asked. A visit shows its
@@ -106,14 +106,14 @@ any other answer, so a baby is as likely as anyone to own a bicycle.
   leads back to it, even where another would do so anyway.
 - Add to tray and Keep as a pick apply the condition that's being filled in, as one step for Undo,
   unless nothing is ticked or its range is still whole. Any other way out discards it. "Ask only
-  these people" does take a whole range, which passes everyone who is asked that lead-in.
+  these people" does take a whole range, which passes everyone who reaches that lead-in.
 - A saved condition keeps choices by their labels, and numbers by their values, even if their unit
   changes. If its lead-in no longer offers one of them, the whole condition is left out. The
   page once saved choices by place, and those are read by the order that they had then.
 - sample.stet gives some answers by place, such as those to Main activity. Reordering those choices
   changes who gives each answer, unless it's edited to match.
-- A notice names each saved pick or condition that's left out, or says that the tray couldn't be
-  read. It stays through changes, Start over, Undo and reloads, until it's dismissed in any tab.
+- A notice names each saved pick, condition or mark that's left out, or says that the tray couldn't
+  be read. It stays through changes, Start over, Undo and reloads, until it's dismissed in any tab.
   Once the tray has been saved without something, putting that back in the bank doesn't restore it.
 - Tabs share one tray. Undo stops at another tab's change to it, and never moves the budget.
 - One lead-in can have several clashes. Those among the bank's own conditions are found first, since
@@ -128,7 +128,7 @@ are about calls that return.
 | Rule | Claimed by |
 |-|-|
 | A bank takes a question just when it has answers, no two with the same label, a new code, and conditions that look back to answers that are offered. No condition is about a written answer. | `Bank`, `Bank.add` |
-| Adding or removing a pick or a condition changes nothing else in the tray, except that a new condition replaces yours on the same question and lead-in. | `Draft.pick`, `unpick`, `narrow`, `widen` |
+| Adding or removing a pick, a condition or a mark changes nothing else in the tray, except that a new condition replaces yours on the same question and lead-in. | `Draft.pick`, `unpick`, `narrow`, `widen`, `set_known` |
 | Putting a tray back, as Undo does, leaves the budget and the notice alone. It's refused just when the tray isn't the one that was expected. | `Draft.swap_tray` |
 | The picks that are priced are just the saved ones that the bank has, each once. | `Draft.picks_in` |
 | Each question keeps all its conditions, and gains just those of yours that fit. Yours never let through someone whom the bank's would stop. A range includes both its ends. | `draft.narrowed`, `Filter.new`, `Condition.between` |
@@ -141,30 +141,35 @@ are about calls that return.
 | Minutes are rounded to the nearest hundredth. | `words.hundredths_each` |
 | A reach count is the number of sample people who pass every condition on the way. | `Survey.reach` |
 | The funnel has just the conditions on the way, in the interview's order. Each count is of those who pass all so far, and the last is the reach. | `funnel.stages` |
-| A visit finds a reason to skip just when the person isn't counted as asked. The reason is an answer that fails, to a lead-in that they were asked. | `clashes.first_closed_gate` |
+| A visit finds a reason to skip just when the person doesn't reach the question. The reason is an answer that fails, to a lead-in that they reached. | `clashes.first_closed_gate` |
 | A question is judged out of reach just when no answers at all would reach it. | `clashes.judge` |
 | The conditions in a clash are on the question's way, no answer passes them together, and none is spare. If you dropped all of yours that clash, someone could reach the question, unless a clash is shown that has only the bank's. | `clashes.judge` |
 | Where a clashing condition is on a lead-in that the bank's conditions alone wouldn't pull in, the clash has just those of yours that lead back to it. If someone could reach the question without your conditions, each clash has at least one of them. | `clashes.judge` |
 | The results are the questions that were found, less those in the questionnaire. They have their true time and reach, and are in the chosen order. Time per answer is compared in whole milliseconds. | `ranking.rank` |
-| The script has the questionnaire's questions, and following its numbered conditions asks each of just the people who reach it. | `script.entries` |
+| The script has the questionnaire's questions, and following its numbered conditions fills each in for just the people who reach it. Just the known ones are to be copied, and not asked. | `script.entries` |
 | The bank that's priced has just the bank's questions, with their conditions about the same lead-ins, and yours. So the rules above hold with your questions too. | `own.merged`, `Bank.insert` |
 | Each choice gets its percentage of the sample, rounded down, and those left over go to the largest remainders, the earlier first. Everyone has an answer. | `shares.counts`, `scatter` |
 | Everyone answers the bank's questions as before, and one of yours by just its id and its percentages. | `own.answering` |
-| Writing, editing or deleting a question changes nobody's answer to another. Nor does it change who is asked one that follows from it neither before nor after, if all your conditions fit. | `Draft.write`, `rewrite`, `delete`, with `bystanders.other_answers_stay`, `other_reaches_stay` |
+| Writing, editing or deleting a question changes nobody's answer to another. Nor does it change who reaches one that follows from it neither before nor after, if all your conditions fit. | `Draft.write`, `rewrite`, `delete`, with `bystanders.other_answers_stay`, `other_reaches_stay` |
 | An edit that's saved keeps every condition, and each still fits and passes the same choices, known by their ids. A write, edit or deletion that's refused changes nothing. | `Draft.rewrite`, `write`, `delete` |
-| A deletion is refused just when another question has a condition about it. Otherwise it takes out just the question, its pick and the conditions on it. | `Draft.delete` |
-| Start over clears the picks, and keeps your questions and just the conditions on them. | `Draft.start_over` |
+| A deletion is refused just when another question has a condition about it. Otherwise it takes out just the question, its pick, its mark and the conditions on it. | `Draft.delete` |
+| Start over clears the picks and the marks, and keeps your questions and just the conditions on them. | `Draft.start_over` |
 | The untested time is that of your questions in the questionnaire, for those who hear each. | `Survey.untested_seconds` |
+| Just the marked questions are known. Marks change neither who reaches a question nor which lead-ins it pulls in. | `Bank.knowing`, `routing.marks_change_no_route` |
+| In all the times above, a known question takes none, and any other takes each person what it would with no marks. | `Survey.own_seconds`, `survey.marks_take_off_just_their_own_time` |
+| Someone counts in the street as asked just when they reach one of the questions that it's showing, and that one isn't known. | `Respondent.outcome` |
+| Taking off the mark that you just made gives back the same tray. Writing or editing a question leaves the marks alone. | `Draft.set_known`, `write`, `rewrite` |
 
 The proofs stop at values. They don't cover which values desk.stet and the views pass to these
 functions, or how the answers are worded and drawn. So these are **only tested**:
 
 - That the page shows the figures for your tray. Page tests read its figures, lists, bars and street
   back, and compare them with sums done by hand or with a plain model that interviews each person in
-  turn. In sessions.tests, the model follows the page through picks, conditions of your own, undo
-  and reloads.
+  turn. In sessions.tests, the model follows the page through picks, conditions of your own, marks,
+  undo and reloads.
+- That taking a mark off leaves no trace when you've made other changes in between.
 - The script's words. An interviewer in the tests has only the downloaded text, and has to ask the
-  same people as the model.
+  same people as the model, and nobody a known question.
 - The words for conditions, clashes and times, and the figures that a view works out for itself,
   such as what's left of the budget or what sharing saves.
 - The form for a question: its limits and messages, that what's saved is what you changed, and that
