@@ -33,7 +33,7 @@ test "a question of mine is picked, priced, narrowed, scripted and found like an
   tab.type("Search the bank", "comfortable")
   expect tab.texts(css(".results .way .own, .added")) == ["Commute comfort", "+0.10"]
   press(tab, "How comfortable is your journey to work?")
-  expect tab.texts(css(".details .badge")) == ["Untested", "Good", "Fair", "Poor"]
+  expect tab.texts(css(".details .badge")) == ["Untested", "Good 50%", "Fair 30%", "Poor 20%"]
 }
 
 test "writing is one step for Undo, and outlasts a reload" {
