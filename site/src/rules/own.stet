@@ -96,8 +96,14 @@ pub fn merged(bank: Bank, own: [OwnQuestion]) -> Bank {
   }
 
   var whole = copy bank
-  for question in own {
+  for done, question in own {
     invariant every it in whole.questions { comes_from(bank, own, whole, it) }
+
+    // Those that are in already keep their codes, so a second with one of them would be refused.
+    invariant every it in own[..done] { whole.questions.has(it.question()) }
+    invariant every later in 0..done {
+      every earlier in 0..later { own[earlier].code() != own[later].code() }
+    }
 
     spec before = whole
     gap = gap_for(whole, question)
