@@ -123,11 +123,11 @@ any other answer, so a baby is as likely as anyone to own a bicycle.
 ## The rules, and how they're checked
 
 These are **proved**, for any bank, sample and tray, of the functions in site/src/rules. The proofs
-are about calls that return.
+don't rule out that a function stops with an error, or is slow.
 
 | Rule | Claimed by |
 |-|-|
-| A bank takes a question just when it has answers, no two with the same label, a new code, and conditions that look back to answers that are offered. No condition is about a written answer. | `Bank`, `Bank.add` |
+| A bank takes a question just when its code is new, it can be answered, its labels all differ, and its conditions name only answers that earlier questions offer. No condition is about a written answer. | `Bank`, `Bank.add` |
 | Adding or removing a pick, a condition or a mark changes nothing else in the tray, except that a new condition replaces yours on the same question and lead-in. | `Draft.pick`, `unpick`, `narrow`, `widen`, `set_known` |
 | Putting a tray back, as Undo does, leaves the budget and the notice alone. It's refused just when the tray isn't the one that was expected. | `Draft.swap_tray` |
 | The picks that are priced are just the saved ones that the bank has, each once. | `Draft.picks_in` |
@@ -140,40 +140,44 @@ are about calls that return.
 | A question's added time is the total with it, less the total without. It's never negative, and it's zero for one that's already pulled in. | `Survey.added_seconds` |
 | Minutes are rounded to the nearest hundredth. | `words.hundredths_each` |
 | A reach count is the number of sample people who pass every condition on the way. | `Survey.reach` |
-| The funnel has just the conditions on the way, in the interview's order. Each count is of those who pass all so far, and the last is the reach. | `funnel.stages` |
+| A question's list of who's left has just the conditions on the way, in the interview's order. Each count is of those who pass all so far, and the last is the reach. | `funnel.stages` |
 | A visit finds a reason to skip just when the person doesn't reach the question. The reason is an answer that fails, to a lead-in that they reached. | `clashes.first_closed_gate` |
 | A question is judged out of reach just when no answers at all would reach it. | `clashes.judge` |
-| The conditions in a clash are on the question's way, no answer passes them together, and none is spare. If you dropped all of yours that clash, someone could reach the question, unless a clash is shown that has only the bank's. | `clashes.judge` |
+| The conditions in a clash are on the question's way, no answer passes them together, and each is needed for the clash. If you dropped all of yours that clash, someone could reach the question, unless a clash is shown that has only the bank's. | `clashes.judge` |
 | Where a clashing condition is on a lead-in that the bank's conditions alone wouldn't pull in, the clash has just those of yours that lead back to it. If someone could reach the question without your conditions, each clash has at least one of them. | `clashes.judge` |
-| The results are the questions that were found, less those in the questionnaire. They have their true time and reach, and are in the chosen order. Time per answer is compared in whole milliseconds. | `ranking.rank` |
-| The script has the questionnaire's questions, and following its numbered conditions fills each in for just the people who reach it. Just the known ones are to be copied, and not asked. | `script.entries` |
-| The bank that's priced has just the bank's questions, with their conditions about the same lead-ins, and yours. So the rules above hold with your questions too. | `own.merged`, `Bank.insert` |
-| Each choice gets its percentage of the sample, rounded down, and those left over go to the largest remainders, the earlier first. Everyone has an answer. | `shares.counts`, `scatter` |
-| Everyone answers the bank's questions as before, and one of yours by just its id and its percentages. | `own.answering` |
-| Writing, editing or deleting a question changes nobody's answer to another. Nor does it change who reaches one that follows from it neither before nor after, if all your conditions fit. | `Draft.write`, `rewrite`, `delete`, with `bystanders.other_answers_stay`, `other_reaches_stay` |
-| An edit that's saved keeps every condition, and each still fits and passes the same choices, known by their ids. A write, edit or deletion that's refused changes nothing. | `Draft.rewrite`, `write`, `delete` |
+| The results are the questions that were found, less those in the questionnaire. They have their true time and reach, and are in the chosen order, with those that nobody reaches last. Time per answer is compared in whole milliseconds. | `ranking.rank` |
+| Before it's put into words, the script has the questionnaire's questions, and its conditions lead to each just the people who reach it. The known ones are set to be copied, and the rest to be asked. | `script.entries` |
+| The bank that's priced has just the bank's questions, with their conditions unchanged, and one for each of yours. So the rules above hold with your questions too. | `own.merged`, `Bank.insert` |
+| Each choice gets its percentage of the whole sample, asked or not, rounded down, and those left over go to the largest remainders, the earlier first. Everyone has an answer. | `shares.counts`, `scatter` |
+| Your questions change nobody's answers to the bank's. Who gives which answer to one of yours changes only with its list of percentages. | `own.answering` |
+| Writing, editing or deleting a question changes nobody's answer to another. If all your conditions fit the bank, it changes who reaches another only where it is or was among that one's lead-ins. | `Draft.write`, `rewrite`, `delete`, with `bystanders.other_answers_stay`, `other_reaches_stay` |
+| An edit that's saved keeps every condition, and each still fits and passes the same choices, even if they're renamed. A write, edit or deletion that's refused changes nothing. | `Draft.rewrite`, `write`, `delete` |
 | A deletion is refused just when another question has a condition about it. Otherwise it takes out just the question, its pick, its mark and the conditions on it. | `Draft.delete` |
 | Start over clears the picks and the marks, and keeps your questions and just the conditions on them. | `Draft.start_over` |
-| The untested time is that of your questions in the questionnaire, for those who hear each. | `Survey.untested_seconds` |
+| The untested time is that of the questionnaire's Untested questions, for those who hear each. | `Survey.untested_seconds` |
 | Just the marked questions are known. Marks change neither who reaches a question nor which lead-ins it pulls in. | `Bank.knowing`, `routing.marks_change_no_route` |
 | In all the times above, a known question takes none, and any other takes each person what it would with no marks. | `Survey.own_seconds`, `survey.marks_take_off_just_their_own_time` |
-| Someone counts in the street as asked just when they reach one of the questions that it's showing, and that one isn't known. | `Respondent.outcome` |
+| The street counts someone as asked a question just when they reach it and it isn't known. | `Respondent.outcome` |
 | Taking off the mark that you just made gives back the same tray. Writing or editing a question leaves the marks alone. | `Draft.set_known`, `write`, `rewrite` |
 
-The proofs stop at values. They don't cover which values desk.stet and the views pass to these
-functions, or how the answers are worded and drawn. So these are **only tested**:
+The proofs don't cover what the page hands to these functions, or how their answers are worded and
+drawn. These are **only tested**:
 
 - That the page shows the figures for your tray. Page tests read its figures, lists, bars and street
   back, and compare them with sums done by hand or with a plain model that interviews each person in
   turn. In sessions.tests, the model follows the page through picks, conditions of your own, marks,
   undo and reloads.
+- That a question of yours is priced and shown with the seconds, words and choices that you saved,
+  and that it counts as Untested.
+- That your questions all survive each time the tray is opened or saved.
 - That taking a mark off leaves no trace when you've made other changes in between.
-- The script's words. An interviewer in the tests has only the downloaded text, and has to ask the
-  same people as the model, and nobody a known question.
+- The script's text, including its question numbers and whether it says ASK or DON'T ASK. An
+  interviewer in the tests has only that text, and has to ask the same people as the model, and
+  nobody a known question.
 - The words for conditions, clashes and times, and the figures that a view works out for itself,
   such as what's left of the budget or what sharing saves.
 - The form for a question: its limits and messages, that what's saved is what you changed, and that
-  a row keeps its choice's id.
+  a row stays the same choice when you type over its label.
 - That an edit is refused only when it has to be, which conditions a refusal names, and the order of
   the questions. rules/own_sessions.tests compares these with a plain model.
 - That the answers to your questions are spread over the street, and unrelated to each other.
