@@ -64,3 +64,83 @@ All of it was on the built page, in Chromium.
   ticked one, markup, emoji and right-to-left text, odd searches, and a phone's width.
 - Two tabs editing and marking one question, full storage, an unreadable tray, and a bank that had
   lost a marked question, a place and a topic.
+
+## 2027-01-09, second review, of 6277f47
+
+The code is as the review above found it. This one found a second way into that review's bug, and
+one small bug of wording. No wrong figure was found.
+
+### Bug: Ctrl+Z while ticking a condition also deletes a saved question for good
+
+This is the harm above, reached from a question's details and not from the question form.
+
+**Input,** from a first visit:
+
+1. Add Weekly hours. Then write Pets: 5 s, with a written answer. Save it.
+2. Open Weekly hours, and add a condition on Main activity. Tick Self-employed.
+3. Tick Employee by mistake, and press Ctrl+Z.
+4. It's still ticked, so untick it, and press "Ask only these people".
+
+**Right answer:** the condition is saved, and Pets is still there, or can be got back. README.md
+does let Undo act behind a half-made condition, but here it takes a written question for good, while
+the designer is correcting something else.
+
+**What it did:** step 3 deleted Pets from the saved tray, and left both boxes ticked. After step 4,
+neither Undo nor Redo brings Pets back.
+
+### Bug, small: a refusal words two different conditions the same
+
+**Input:** write Drink, after Age, with Tea 40, Coffee 40 and "Tea or Coffee" 20. Add General health
+only if Drink is Tea or is Coffee, and Born abroad only if it's the third choice. Try to delete Drink.
+
+**Right answer:** `‘Tea’ or ‘Coffee’` for one, and `‘Tea or Coffee’` for the other, as the tray has
+them. README.md says that a condition puts such labels in quotes, and gives this very example.
+
+**What it did:** the refusal lists `“Drink: Tea or Coffee” (on General health)` and
+`“Drink: Tea or Coffee” (on Born abroad)`.
+
+### For the owner to decide
+
+README.md names the first two gaps, and not the rest. Each was tried.
+
+1. **Should a ticked condition be dropped without a word?** Try a commuting study, open Journey time,
+   tick Self-employed under Main activity, and close. Nothing is saved. At 1366 × 650, "Ask only these
+   people" can be hidden behind the footer, whose one button is "Remove from my picks". Also, tick a
+   condition on one lead-in, then one on another, and press Add to tray: only the second is kept.
+2. **Should a second condition on a lead-in start blank, if it replaces the first?** Weekly hours only
+   if Self-employed reaches 25. Choose Main activity again, and no box is ticked. Tick Employee to add
+   them, and it's 86 employees with no self-employed, where both would be 111.
+3. **May a tab that was open before the bank grew take out what's new?** Add a question, Streams
+   films, to questions.txt, and pick it in a new tab. The old tab says that the pick doesn't fit the
+   bank, and both its next save and Dismiss remove it for all tabs. After a save, the new tab too says
+   that Streams films doesn't fit the bank, which has it. Unlike above, the old tab isn't refused.
+4. **Should a new question in the bank change the sample?** With that one question added at the end,
+   the street has 218 different people in place of 240. A saved commuting study goes from 1.71 to
+   1.64 min, with no notice.
+5. **Is one warning enough when saves fail?** With storage full, write Pets, and it warns. Free the
+   storage, and save from a second tab. The first tab still can't save, and once its warning is
+   dismissed, it gives no other. Two more questions written there were gone on reload, with Pets.
+
+Smaller ones:
+
+- Delete asks nothing and says nothing, and after a reload it can't be undone.
+- "Main  activity", with two spaces, is accepted as a title, and is shown just like the bank's.
+  Two labels can differ in that way too.
+- Japanese has no spaces, so 持って doesn't find あなたは自転車を持っていますか.
+- In high-contrast mode, the street's people and the bars aren't drawn. The figures can be read.
+
+### What was tried
+
+All of it was on the built page, in Chromium.
+
+- 40 random trays with conditions, marks and 15 own questions of 2 to 12 choices and mixed
+  percentages, beside a separately written model, whose people were read from the page's visits. These
+  all agreed: the shares, visits and their reasons to skip, the details' counts and costs, the examples
+  for rare questions, the notes under each result, what removing a pick frees, what sharing saves,
+  and the budget's figures.
+- All 123 results at once, huge and oddly written numbers, flag emoji, composed input, and searches
+  in French, German and Hindi.
+- Changing a question's choices and kind under its open details, with Undo and Redo. Dropping a
+  condition while filling in another, and dragging a range past its other end and out of the dialog.
+- Double taps, a held Enter, Ctrl+Z with Caps Lock and on a Russian keyboard, Escape in stacked
+  dialogs, Back after another tab's change, short windows and dark mode.
