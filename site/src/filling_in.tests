@@ -1,5 +1,5 @@
 // The undo and redo keys, while a form is being filled in.
-import test_tabs { css, open_tab }
+import test_tabs { BrowserTab, css, open_tab }
 import ./designer { Typed, fill, inspect, press, reaches, titles, total, write }
 
 with test_tabs
@@ -35,4 +35,94 @@ test "Ctrl+Z after ticking the wrong box doesn't delete a question" {
   expect reaches(tab)[2] == 25 and total(tab) == "0.96"
   tab.press("ctrl+z")
   expect tab.count(css(".own-condition")) == 0 and total(tab) == "1.16"
+}
+
+// A new form belongs here. The last two have lost the control that had the focus.
+type Filling = new_question | edit_question | boxes | range | over_drawer | row_removed | rows_full
+
+fn saved(tab: BrowserTab) -> Text? { tab.stored(:local, "draft") }
+
+// Writing Pets is there to undo, and adding Falls to redo.
+fn open_with_history() -> BrowserTab {
+  tab = open_tab("/")
+  write(tab, Typed { title: "Pets" })
+  press(tab, "Add Falls")
+  press(tab, "Undo")
+  tab
+}
+
+fn start(tab: BrowserTab, filling: Filling) {
+  if filling == :over_drawer {
+    tab.resize(900, 700)
+    press(tab, "Open the tray")
+  }
+
+  if filling is :new_question | :row_removed | :rows_full {
+    press(tab, "Write a question")
+  } else {
+    inspect(tab, "Pets")
+  }
+
+  match filling {
+    :new_question => {}
+    :edit_question => press(tab, "Edit")
+    :boxes | :over_drawer => tab.type("Add a condition on", "Born abroad")
+    :range => tab.type("Add a condition on", "Age")
+    :row_removed => press(tab, "Remove choice 2")
+    :rows_full => for _ in 0..10 { press(tab, "Add a choice") }
+  }
+}
+
+test "in any form, wherever the focus is, the keys leave the tray and its history alone" {
+  set_time_limit(240s)
+  tab = open_with_history()
+  before = saved(tab)
+  start(tab, each(Filling.all))
+
+  // That's more presses of Tab than it takes to go round a form as it opens.
+  for _ in 0..18 {
+    for key in ["ctrl+z", "ctrl+shift+z", "meta+z"] {
+      tab.press(key)
+      expect saved(tab) == before
+    }
+
+    tab.press("tab")
+  }
+
+  press(tab, "Cancel")
+  tab.press("ctrl+shift+z")
+  expect saved(tab)?.contains("FALLS") == true
+  for _ in 0..2 { tab.press("ctrl+z") }
+  expect saved(tab)?.contains("Pets") == false
+}
+
+type Ending = applied | canceled | no_lead_in | closed | put_aside
+
+test "the keys work again however a condition ends, and not before" {
+  set_time_limit(120s)
+  (tab, ending) = (open_with_history(), each(Ending.all))
+  start(tab, :range)
+  tab.type("Add a condition on", "Born abroad")
+  tab.click("Yes")
+
+  // The question form opens over the condition, which is still being filled in afterward.
+  press(tab, "Edit")
+  tab.press("escape")
+  tab.press("ctrl+z")
+  expect tab.is_checked("Yes") and titles(tab) == ["Pets"]
+  match ending {
+    :applied => press(tab, "Ask only these people")
+    :canceled => press(tab, "Cancel")
+    :no_lead_in => tab.type("Add a condition on", "Add a condition on an earlier question…")
+    :closed => tab.press("escape")
+    :put_aside => {
+      press(tab, "Edit")
+      tab.type("Place", "After Age")
+      press(tab, "Save")
+    }
+  }
+
+  before = saved(tab)
+  tab.press("ctrl+z")
+  expect saved(tab) != before and titles(tab).has("Pets") == (ending is :applied | :put_aside)
 }
