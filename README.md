@@ -27,7 +27,9 @@ only been tried in Chromium. The 73 questions, their timings and the 240 people 
   labelled "Known", and takes no time.
 - **Download** the tray as an interviewer's script. The tray is also saved in your browser.
 
-`/` goes to the search, and Ctrl+Z and Ctrl+Shift+Z undo and redo.
+`/` goes to the search, and Ctrl+Z and Ctrl+Shift+Z undo and redo. In a text field they undo your
+typing. They leave the tray and its history alone while the question form is open, and from when you
+choose a condition's lead-in until that's applied, discarded or put aside.
 
 ## Your own questions
 
@@ -56,8 +58,9 @@ any other answer, so a baby is as likely as anyone to own a bicycle.
   over keeps your questions and the conditions on them.
 - An edit saves only the fields that you changed, so another tab's edit to the rest stands. The
   choices count as one field. An edit to a question that has been deleted is refused.
-- A condition that's being filled in is put aside if Undo or another tab changes its lead-in's
-  choices, or takes that away. A pick or a condition that no longer fits is refused.
+- A condition that's being filled in is put aside if an edit or another tab changes its lead-in's
+  choices, or takes that away. If that's undone, it's being filled in again. A pick or a condition
+  that no longer fits is refused.
 - Where one label could be taken for a list of others, as with Tea, Coffee and "Tea or Coffee", a
   condition puts its labels in quotes.
 - A tab that still runs the page from before you could write questions drops them when it saves. So
@@ -190,6 +193,7 @@ drawn. These are **only tested**:
 - Putting labels to the conditions in a tray that was saved by place.
 - The notice of what was left out: its words, that it stays, and telling that a tray can't be read.
 - That the undo keys work on each screen, and that the focus stays in sight, in screens.tests.
+- That the undo keys change nothing from any control of a form, in filling_in.tests.
 - Finding questions by words, reading the bank's file and making up the sample.
 
 These are **checked at run time**: that a saved tray has the right shape, a budget of 1 to 20, and

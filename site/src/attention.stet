@@ -48,3 +48,15 @@ pub type Subject = new | editing(OwnQuestion)
 pub var writing: Subject? = none
 
 pub fn write(what: Subject?) { @writing = what }
+
+var open_forms = 0
+pub live is_filling_in = @open_forms > 0
+
+// Each form has one of these, and counts as being filled in for as long as it's drawn.
+pub helper filling_in() {
+  task count_the_form {
+    @open_forms += 1
+    _leaving = on_exit(() => @open_forms -= 1)
+    await sleep(forever)
+  }
+}

@@ -1,6 +1,7 @@
 // The keyboard's shortcuts. A key never leaves a dialog, so each dialog passes its own to `press`,
 // as the page does.
 import widgets/shortcuts
+import ./attention
 import ./desk
 
 type Shortcut = search | undo | redo
@@ -17,6 +18,10 @@ pub fn press(key: KeyEvent) {
   shortcut = @listener.press(key, @commands) else return
   match shortcut {
     :search => Window.focus("search")
+
+    // In a form, these are meant for a slip in the form, and would change the tray unseen. They're
+    // still taken from the browser, which would undo the typing in some other field.
+    :undo | :redo if attention.is_filling_in => {}
     :undo => desk.undo_step()
     :redo => desk.redo_step()
   }

@@ -141,7 +141,7 @@ test "a mark that the bank has lost is named, and a tray from before marks has n
   expect total(tab) == "0.21" and tab.count(css(".known, .left-out")) == 0
 }
 
-test "the box follows the undo keys, and leaves a condition that's being filled in alone" {
+test "the box leaves a condition that's being filled in alone, and then follows the undo keys" {
   set_time_limit(120s)
   tab = open_tab("/")
   press(tab, "How is your health in general?")
@@ -149,6 +149,9 @@ test "the box follows the undo keys, and leaves a condition that's being filled 
   tab.click("Yes")
   press(tab, "Already known")
   expect tab.is_checked("Yes") and tab.count(css(".own-condition")) == 0
+  tab.press_in("Already known", "ctrl+z")
+  expect tab.is_checked("Already known")
+  press(tab, "Cancel")
   tab.press_in("Already known", "ctrl+z")
   expect not tab.is_checked("Already known") and tab.count(css(".known")) == 0
   tab.press_in("Already known", "ctrl+shift+z")

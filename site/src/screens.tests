@@ -16,13 +16,7 @@ fn open(screen: Screen) -> BrowserTab {
   wait(1s)
   if screen is :details | :details_over_drawer { tab.click("Drop-off on the way to work") }
   if screen == :visit { tab.click("Visit number 1") }
-  if screen == :writing {
-    tab.click("Write a question")
-
-    // In a field, the keys undo the typing.
-    tab.focus("Add a choice")
-  }
-
+  if screen == :writing { tab.click("Write a question") }
   tab
 }
 
@@ -30,9 +24,10 @@ fn is_saved(tab: BrowserTab, code: Str) -> Bool {
   (tab.stored(:local, "draft") else "").contains(code)
 }
 
-test "the keys undo and redo one step on every screen" {
+// filling_in.tests has the keys in a form.
+test "the keys undo and redo one step on every screen but a form" {
   set_time_limit(120s)
-  tab = open(each(Screen.all))
+  tab = open(each(Screen.all.filter(it => it != :writing)))
   expect is_saved(tab, "AGE")
   tab.press("ctrl+z")
   expect not is_saved(tab, "AGE") and is_saved(tab, "MODE")

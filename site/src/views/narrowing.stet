@@ -1,6 +1,7 @@
 // Lets the designer put conditions of their own on a question, so that fewer people are asked it.
 import icons { Icon }
 import widgets/range_slider { Range, Slider }
+import ../attention
 import ../desk
 import ../rules/bank { Condition, Scale }
 import ../rules/routing
@@ -110,6 +111,7 @@ view Options(label: Str, places: List<Size>) {
 }
 
 view ConditionForm(lead_in: Size, edit form: Form, on.apply: Condition, on.cancel) {
+  live _filling_in = attention.filling_in()
   live question = desk.bank.questions[lead_in]
   live condition = @form.condition(lead_in)
 

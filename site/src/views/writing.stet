@@ -22,6 +22,7 @@ pub view Writing(subject: Subject) {
   var opened = form_for(subject)
   var typed = form_for(subject)
   var refusal: Refusal? = none
+  live _filling_in = attention.filling_in()
   live id: Size? = if subject is :editing(question) { question.id } else { none }
   live others = desk.others(@id)
 
