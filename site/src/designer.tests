@@ -90,3 +90,14 @@ pub fn lit_by_house(tab: BrowserTab, title: Str) -> List<Int> {
 
 // The conditions that a refusal names.
 pub fn in_the_way(tab: BrowserTab) -> List<Text> { tab.texts(css(".refusal li")) }
+
+// Expects all of the target to be within a window of this size, and uncovered, since pointing at it
+// fails where something else is in the way.
+pub fn expect_in_sight(tab: BrowserTab, target: Str, width: Int, height: Int) {
+  box = tab.bounding_box(target)
+  expect box.x >= 0.0 and box.x + box.width <= F64(width)
+  expect box.y >= 0.0 and box.y + box.height <= F64(height)
+  for x in [4.0, box.width / 2.0, box.width - 4.0] {
+    for y in [4.0, box.height - 4.0] { tab.point_at(target, x, y) }
+  }
+}
