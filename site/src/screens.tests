@@ -1,13 +1,15 @@
 // What has to hold on every screen. A new dialog belongs in `Screen`.
-import test_tabs { BrowserTab, css, open_tab, wait }
+import test_tabs { BrowserTab, css, open_tab, role, wait }
+import ./designer { expect_in_sight }
 
 with test_tabs
 
 type Screen = wide | narrow | drawer | details | details_over_drawer | visit | writing
 
 // There are two steps to undo: the commuting study, and then keeping Age.
-fn open(screen: Screen) -> BrowserTab {
+fn open(screen: Screen, is_storage_full: Bool = false) -> BrowserTab {
   tab = open_tab("/")
+  tab.set_storage_full(is_storage_full)
   tab.click("Try a commuting study")
   wait(1s)
   tab.click("Keep Age")
@@ -56,4 +58,38 @@ test "Tab never leaves the focus behind a bar" {
     if tab.count(css(":is(button, input, select):focus:not({bar}, {bar} *)")) == 0 { continue }
     expect not tab.bounding_box(css(":focus")).overlaps(tab.bounding_box(css(bar)))
   }
+}
+
+fn expect_warning(tab: BrowserTab, width: Int, height: Int) {
+  tab.resize(width, height)
+  wait(1s)
+  expect tab.texts(role(:alert))
+    == ["Your changes aren’t saved. Reloading or closing this tab will lose them."]
+  expect_in_sight(tab, role(:alert), width, height)
+}
+
+test "the warning of unsaved changes is in sight on every screen, and covers no dialog" {
+  set_time_limit(240s)
+  screen = each(Screen.all)
+  tab = open(screen, is_storage_full: true)
+  for (width, height) in [(1400, 650), (600, 400), (390, 650), (320, 560)] {
+    expect_warning(tab, width, height)
+    for box in tab.bounding_boxes(css(if screen is :wide | :narrow { "h1" } else { "dialog" })) {
+      expect not box.overlaps(tab.bounding_box(role(:alert)))
+      expect box.y + box.height <= F64(height)
+    }
+  }
+
+  // Escape doesn't dismiss it, and it outlasts the dialogs and scrolling.
+  for _ in 0..3 { tab.press("escape") }
+  tab.focus("Add Rent")
+  expect_warning(tab, 390, 650)
+}
+
+test "the warning comes up over a dialog that's already open" {
+  set_time_limit(120s)
+  tab = open(each(Screen.drawer, :details, :details_over_drawer, :visit))
+  tab.set_storage_full(true)
+  tab.press("ctrl+z")
+  expect_warning(tab, 390, 650)
 }
