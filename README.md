@@ -31,6 +31,11 @@ only been tried in Chromium. The 73 questions, their timings and the 240 people 
 typing. They leave the tray and its history alone while the question form is open, and from when you
 choose a condition's lead-in until that's applied, discarded or put aside.
 
+If the browser can't save, a warning lies along the top of the window, above any dialog, and can't be
+dismissed. The tray, Undo and the download still work. Each later change tries to save them all, and
+the warning goes when that works. **If another tab has saved meanwhile, this one stays unsaved,** even
+once there's room, so as not to erase that tab's work. Download what you need from it, and reload.
+
 ## Your own questions
 
 **Their figures rest on your guesses.** The seconds and the percentages are yours, and so is every
@@ -190,6 +195,8 @@ drawn. These are **only tested**:
 - Telling your conditions from the bank's.
 - Saving the tray in the browser, sharing it between tabs, and undo. tabs.tests tries each change
   against another tab's save. If two tabs save within a few milliseconds, one change can be lost.
+- That the page warns whenever a reload would lose a change, in unsaved.tests, and that the warning
+  is in sight on each screen, in screens.tests.
 - Putting labels to the conditions in a tray that was saved by place.
 - The notice of what was left out: its words, that it stays, and telling that a tray can't be read.
 - That the undo keys work on each screen, and that the focus stays in sight, in screens.tests.
@@ -215,7 +222,8 @@ icons. It leaves out some parts that might seem to fit:
 
 - data_table's own search and sorting, since the order is one of the proved rules.
 - toasts for the notice of what was left out, which is a list that's saved with the tray, and has to
-  go when another tab dismisses it.
+  go when another tab dismisses it. Nor are they used for the warning of unsaved changes, since a
+  toast can always be dismissed.
 - sortable, since the skip conditions rely on the bank's order.
 - tree_view, since lead-ins are shared, and so don't form a tree.
 - combobox, since the search filters the table in place, and a condition's lead-in is picked from

@@ -14,9 +14,14 @@
   --paper: light-dark(#f7f3ea, #1b1a17);
   --sheet: light-dark(#fffefb, #23221e);
   --tray-width: clamp(20rem, 27vw, 25rem);
+  --warning-height: 0rem;
   --font-serif: "Iowan Old Style", "Palatino Linotype", Charter, Georgia, "Liberation Serif", serif;
   --font-heading: var(--font-serif);
 }
+
+/* The warning of unsaved changes lies along the top, and the page and its dialogs make room. */
+:root:has(.unsaved) { --warning-height: 2.5rem }
+html { scroll-padding-top: var(--warning-height) }
 
 body { background: var(--paper) }
 
@@ -25,6 +30,7 @@ body { background: var(--paper) }
   grid-template-columns: minmax(0, 1fr) var(--tray-width);
   height: 100dvh;
   min-height: 38rem;
+  padding-top: var(--warning-height);
 }
 
 .workbench > main {

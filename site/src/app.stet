@@ -8,6 +8,7 @@ import ./views/finder { Finder }
 import ./views/left_out { LeftOut }
 import ./views/street { Street }
 import ./views/tray { TrayDock }
+import ./views/unsaved { Unsaved }
 import ./views/visit { Visit }
 import ./views/writing { Writing }
 import ./desk
@@ -27,6 +28,7 @@ view Page() {
     if attention.question is some(at) { <Details key={desk.code_of(at)} at={at}/> }
     if attention.home is some(home) { <Visit home={home}/> }
     if attention.writing is some(subject) { <Writing subject={subject}/> }
+    <Unsaved/>
     <toasts.ToastList/>
     <tooltips.Tooltips/>
   </div>

@@ -17,7 +17,10 @@ import ./rules/words
 var people = library.people()
 
 // What's saved may not fit the bank, so it's read through `current` and written through `save`.
-live saved = storage.slot("draft", Draft {})
+live saved = storage.slot("draft", Draft {}, shows_notice: false)
+
+// Each save includes the changes of any that failed before it.
+pub live is_unsaved = @saved.has_failed
 
 // After a save that failed, the unreadable text is still there, but the draft has its notice.
 live is_lost = @saved.is_unreadable and not @saved.has_failed

@@ -1,4 +1,4 @@
-.details { width: min(50rem, 100vw - 1.5rem); max-width: none; max-height: 90dvh; margin-top: 5dvh; padding: 1.5rem }
+.details { width: min(50rem, 100vw - 1.5rem); max-width: none; max-height: calc(90dvh - var(--warning-height)); margin-top: calc(5dvh + var(--warning-height)); padding: 1.5rem }
 .answers { display: flex; flex-wrap: wrap; gap: 0.3rem; padding: 0; list-style: none }
 .answers li { margin: 0 }
 .already-known { width: fit-content }

@@ -1,7 +1,7 @@
 .beside { display: grid; min-height: 0; padding: 0.9rem 1.25rem; border-inline-start: 1px solid var(--border); background: var(--sheet) }
 .tray { display: flex; flex-direction: column; gap: 0.75rem; min-height: 0; outline: none }
 .dock { display: none }
-.drawer { max-height: 90dvh; padding: 1rem; scroll-padding-bottom: 4rem }
+.drawer { max-height: calc(90dvh - var(--warning-height)); padding: 1rem; scroll-padding-bottom: 4rem }
 .back { position: sticky; bottom: 0; width: 100%; margin-top: 0.5rem }
 
 header { display: flex; align-items: center; gap: 0.1rem }

@@ -1,5 +1,5 @@
 /* It hangs from the top, so that its buttons stay put from one house to the next. */
-.visit { width: min(62rem, 100vw - 1.5rem); max-width: none; max-height: 88dvh; margin-top: 6dvh }
+.visit { width: min(62rem, 100vw - 1.5rem); max-width: none; max-height: calc(88dvh - var(--warning-height)); margin-top: calc(6dvh + var(--warning-height)) }
 .members { display: grid; grid-template-columns: repeat(auto-fit, minmax(10.5rem, 1fr)); gap: 0.75rem }
 section { padding: 0.75rem; border-radius: var(--radius); background: var(--paper) }
 h3 { display: flex; align-items: baseline; justify-content: space-between; gap: 0.5rem; margin: 0 }

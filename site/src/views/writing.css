@@ -1,4 +1,4 @@
-.writing { width: min(40rem, 100vw - 1.5rem); max-width: none; max-height: 90dvh; margin-top: 5dvh; padding: 1.5rem; scroll-padding-bottom: 6rem }
+.writing { width: min(40rem, 100vw - 1.5rem); max-width: none; max-height: calc(90dvh - var(--warning-height)); margin-top: calc(5dvh + var(--warning-height)); padding: 1.5rem; scroll-padding-bottom: 6rem }
 form { max-width: none }
 select { width: 100% }
 .field-error { display: block; margin-top: 0.25rem }
