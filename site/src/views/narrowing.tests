@@ -1,5 +1,6 @@
 import test_tabs { BrowserTab, css, open_tab, wait }
 import ../data/library
+import ../designer { press, total }
 import ../plain
 
 with test_tabs
@@ -181,4 +182,40 @@ test "Add to tray applies the condition on the screen, in the same step" {
   expect tab.texts(css(".picked small")) == ["Asked of 181"]
   expect tab.texts(css(".headline b")) == ["2.42"]
   expect tab.texts(css(".lines .title")) == ["Age", "Wellbeing scale"]
+}
+
+fn own_conditions(tab: BrowserTab) -> List<Text> { tab.texts(css(".own-condition span")) }
+
+test "a lead-in that's chosen again starts from my condition, so that it can be widened" {
+  set_time_limit(120s)
+  tab = open_weekly_hours()
+  tab.type("Add a condition on", "Main activity")
+
+  // The bank's own condition on Main activity ticks nothing.
+  expect tab.count(css("form :checked")) == 0
+  tab.click("Self-employed")
+  tab.click("Ask only these people")
+  expect reach(tab) == "25" and total(tab) == "0.76"
+  tab.type("Add a condition on", "Main activity")
+  expect tab.is_checked("Self-employed") and tab.count(css("form :checked")) == 1
+  press(tab, "Employee")
+  press(tab, "Ask only these people")
+  expect own_conditions(tab) == ["Only if Main activity: Employee or Self-employed"]
+  expect reach(tab) == "111" and total(tab) == "0.96"
+  tab.press("ctrl+z")
+  expect reach(tab) == "25"
+}
+
+test "a range starts from mine, and applying it unchanged asks the same people" {
+  set_time_limit(120s)
+  tab = open_tab("/")
+  tab.click("Add General health")
+  tab.click("General health")
+  limit_age(tab, 16, 64)
+  expect reach(tab) == "155" and total(tab) == "0.37"
+  tab.type("Add a condition on", "Age")
+  expect tab.value("Minimum") == "16" and tab.value("Maximum") == "64"
+  expect tab.texts(css("output")) == ["16 to 64 years"]
+  press(tab, "Ask only these people")
+  expect reach(tab) == "155" and total(tab) == "0.37"
 }
