@@ -6,12 +6,7 @@ pub view Unsaved() {
 
   // The warning moves into whichever dialog is on top, and needs a parent of its own for that.
   <div class="holder">
-    <p
-      class="unsaved"
-      role="alert"
-      popover="manual"
-      on.mount={Window.show_above_modals(element)}
-    >
+    <p class="unsaved" role="alert" popover="manual" on.mount={Window.show_above_modals(element)}>
       <span>
         <strong>"Your changes aren’t saved."</strong>
         " Reloading or closing this tab will lose them."
