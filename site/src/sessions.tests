@@ -68,7 +68,8 @@ fn take_step(tab: BrowserTab, edit model: Model, step: Step) {
       (lead_in, at) = (min(one.at(), other.at()), max(one.at(), other.at()))
       if lead_in == at { return }
       inspect(tab, tray, at)
-      added = Own { question: at, condition: enter_condition(tab, lead_in, from, to) }
+      had = tray.own.first_where(it => (it.question, it.condition.lead_in) == (at, lead_in))
+      added = Own { question: at, condition: enter_condition(tab, lead_in, had, from, to) }
       tab.click("Close")
       kept = tray.own.filter(it => (it.question, it.condition.lead_in) != (at, lead_in))
       model.change_to(Tray { ..tray, own: kept + [added] })
@@ -119,16 +120,26 @@ fn look_away(tab: BrowserTab) {
   wait(1s)
 }
 
-fn enter_condition(tab: BrowserTab, lead_in: Size, from: u8, to: u8) -> Condition {
+// The form has to open on the condition that the question already had about this lead-in, if any.
+fn enter_condition(tab: BrowserTab, lead_in: Size, had: Own?, from: u8, to: u8) -> Condition {
   question = library.file.bank.questions[lead_in]
   ends = [from, to].map(it => Size(it % question.answer_count())).sorted()
   answers = List.filled_by(ends[1] + 1 - ends[0], step => Size(ends[0] + step))
   tab.type("Add a condition on", question.title)
   match question.scale {
-    :choices(labels) => for answer in answers { tab.click(labels[answer]) }
-    :number(..) => {
-      tab.type("Minimum", "{ends[0]}")
+    :choices(labels) => for answer, label in labels {
+      was_ticked = had?.condition.answers.has(answer) else false
+      expect tab.is_checked(label) == was_ticked
+      if was_ticked != answers.has(answer) { tab.click(label) }
+    }
+    :number(highest, _) => {
+      expect tab.value("Minimum") == "{had?.condition.answers.first() else 0}"
+      expect tab.value("Maximum") == "{had?.condition.answers.last() else highest}"
+
+      // One thumb can't pass the other.
+      tab.type("Minimum", "0")
       tab.type("Maximum", "{ends[1]}")
+      tab.type("Minimum", "{ends[0]}")
     }
     :written => panic("it can't be a lead-in")
   }
@@ -267,6 +278,7 @@ test "the page agrees with the plain model when the designer's conditions build 
       :reload,
       :narrow(:school, :born, 0, 0),
       :narrow(:mode, :activity, 1, 1),
+      :narrow(:mode, :activity, 0, 1),
     ],
     66,
   )

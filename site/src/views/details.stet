@@ -5,13 +5,14 @@ import ../attention
 import ../data/sample
 import ../desk
 import ../keys
+import ../rules/condition_form { Form }
 import ../rules/funnel
 import ../rules/routing
 import ../rules/words
 import ./bars { Bar }
 import ./clash { ClashDiagram }
 import ./known { Known }
-import ./narrowing { Form, Narrowing }
+import ./narrowing { Narrowing }
 import ./untested { Untested }
 import ./writing { OwnActions }
 
@@ -79,7 +80,7 @@ pub view Details(at: Size) {
         <button
           class="primary"
           on.click={
-            desk.pick(at, only_if: @form?.filled_in(at))
+            desk.pick(at, only_if: @form?.filled_in(desk.original, at))
             attention.inspect(none)
           }
         >

@@ -16,42 +16,46 @@ const age = "Age: 20 to 21 years"
 const born = "Born abroad: Yes"
 const filters = `[{"question":"HOURS","lead_in":"AGE","answers":[20,21]},{"question":"HOURS","lead_in":"BORN","answers":[0]}]`
 
-type Filling =
-  | unopened
-  | unticked
-  | ticked
-  | all_ticked
-  | whole_range
-  | raised_minimum
-  | lowered_maximum
-  | canceled
-  | switched
+// It has no condition on Householder, so that form starts blank.
+table Filling     | lead_in: Str? {
+  unopened        | none
+  blank           | "Householder"
+  newly_ticked    | "Householder"
+  same_boxes      | "Born abroad"
+  unticked        | "Born abroad"
+  ticked          | "Born abroad"
+  all_ticked      | "Born abroad"
+  same_range      | "Age"
+  whole_range     | "Age"
+  raised_minimum  | "Age"
+  lowered_maximum | "Age"
+  canceled        | "Born abroad"
+  switched        | "Born abroad"
+}
 
 // Returns the conditions that the question should have if the form is applied.
 fn fill(tab: BrowserTab, filling: Filling) -> List<Text> {
-  if filling is :unticked | :ticked | :all_ticked | :canceled | :switched {
-    tab.type("Add a condition on", "Born abroad")
+  if filling.lead_in is some(title) { tab.type("Add a condition on", title) }
+  if filling is :unticked | :ticked { tab.click("Yes") }
+  if filling is :newly_ticked | :ticked | :all_ticked | :canceled | :switched { tab.click("No") }
+  if filling is :whole_range | :raised_minimum | :lowered_maximum {
+    tab.type("Minimum", if filling == :raised_minimum { "1" } else { "0" })
+    tab.type("Maximum", if filling == :lowered_maximum { "98" } else { "99" })
   }
 
-  if filling is :ticked | :all_ticked | :canceled | :switched { tab.click("No") }
-  if filling is :whole_range | :raised_minimum | :lowered_maximum | :switched {
-    tab.type("Add a condition on", "Age")
-  }
-
+  if filling == :canceled { tab.click("Cancel") }
+  if filling == :switched { tab.type("Add a condition on", "Age") }
   match filling {
-    :all_ticked => tab.click("Yes")
-    :raised_minimum => tab.type("Minimum", "1")
-    :lowered_maximum => tab.type("Maximum", "98")
-    :canceled => tab.click("Cancel")
-    else => {}
-  }
-
-  match filling {
+    :newly_ticked => [age, born, "Householder: No"]
     :ticked => [age, "Born abroad: No"]
     :all_ticked => [age, "Born abroad: Yes or No"]
+    :whole_range => [born, "Age: any answer"]
     :raised_minimum => [born, "Age: 1 year or more"]
     :lowered_maximum => [born, "Age: up to 98 years"]
-    :unopened | :unticked | :whole_range | :canceled | :switched => [age, born]
+    :unopened | :blank | :same_boxes | :unticked | :same_range | :canceled | :switched => [
+      age,
+      born,
+    ]
   }
 }
 
@@ -79,4 +83,18 @@ test "picking applies a form that's filled in, as one step, and no other way out
 
   tab.press("ctrl+z")
   expect conditions(tab) == [age, born] and is_picked(tab) == was_picked and tab.is_disabled("Undo")
+}
+
+test "picking applies neither a new range that's still whole, nor a form that's as it was opened" {
+  set_time_limit(120s)
+  tab = open_tab("/")
+  tab.type("Search the bank", "meal breaks")
+  tab.store(:local, "draft", "\{\"filters\":{each("[]", filters)}}")
+  tab.click(css(".results .wording"))
+  tab.type("Add a condition on", "Age")
+
+  // Another tab's condition is saved by now, and it has to stay.
+  tab.store(:local, "draft", "\{\"filters\":{filters.replace("20,21", "30,31")}}")
+  tab.click("Add to tray")
+  expect conditions(tab) == ["Age: 30 to 31 years", born] and is_picked(tab)
 }

@@ -1,55 +1,18 @@
 // Lets the designer put conditions of their own on a question, so that fewer people are asked it.
 import icons { Icon }
-import widgets/range_slider { Range, Slider }
+import widgets/range_slider { Slider }
 import ../attention
 import ../desk
-import ../rules/bank { Condition, Scale }
+import ../rules/bank { Condition }
+import ../rules/condition_form { Form }
 import ../rules/routing
 import ../rules/words
-
-// A condition that's being filled in. A lead-in with choices uses `ticked`, and any other `range`.
-pub type Form { lead_in: Text, scale: Scale, ticked: List<Bool>, range: Range }
-
-fn Form.new(lead_in: Size) -> Form {
-  question = desk.original.questions[lead_in]
-  count = question.answer_count()
-  Form {
-    lead_in: question.code,
-    scale: question.scale,
-    ticked: List.filled(count, false),
-    range: Range { low: 0, high: count - 1 },
-  }
-}
-
-// Undo or another tab may change the lead-in while the form is open. This returns none if it no
-// longer comes before the question, or its boxes would now stand for other choices.
-fn Form.place_before(self, at: Size) -> Size? {
-  place = try desk.original.find(@lead_in)
-  if place < at and desk.original.questions[place].scale == @scale { place } else { none }
-}
-
-fn Form.condition(self, lead_in: Size) -> Condition {
-  match @scale {
-    :choices(labels) => Condition {
-      lead_in,
-      answers: List.filled_by(labels.size, i => Size(i)).filter(i => @ticked[i]),
-    }
-    :number(..) => Condition.between(lead_in, Size(@range.low), Size(@range.high))
-    :written => panic("it isn't offered as a lead-in")
-  }
-}
-
-// Returns none if nothing is ticked, or the range is still whole.
-pub fn Form.filled_in(self, at: Size) -> Condition? {
-  lead_in = try @place_before(at)
-  if self == Form(lead_in) { none } else { @condition(lead_in) }
-}
 
 pub view Narrowing(at: Size, edit form: Form?) {
   live way = routing.pull_in(desk.bank, desk.picks + [at])
   live earlier =
     desk.bank.places().filter(it => it < at and desk.bank.questions[it].scale is not :written)
-  live lead_in = @form?.place_before(at)
+  live lead_in = @form?.place_before(desk.original, at)
 
   if at == 0 { return }
   <section class="narrowing" tabindex="-1">
@@ -70,7 +33,7 @@ pub view Narrowing(at: Size, edit form: Form?) {
     <select
       aria-label="Add a condition on"
       value={@lead_in}
-      on.change={@form = value.map(it => Form(it))}
+      on.change={@form = value.map(it => Form(desk.original, desk.own_conditions(at), it))}
     >
       <option value="">"Add a condition on an earlier question…"</option>
       <Options label="Already needed" places={@earlier.filter(it => @way.has(it))}/>
