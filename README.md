@@ -112,9 +112,12 @@ any other answer, so a baby is as likely as anyone to own a bicycle.
   lead-in, so it can make the interview longer, or bring two of the bank's conditions into a clash.
   If a clashing condition is on a lead-in that only yours pull in, the mark names each of yours that
   leads back to it, even where another would do so anyway.
+- Choosing a lead-in starts from your condition on it, if the question has one, and applying replaces
+  that. Otherwise it starts with nothing ticked, or the whole range.
 - Add to tray and Keep as a pick apply the condition that's being filled in, as one step for Undo,
-  unless nothing is ticked or its range is still whole. Any other way out discards it. "Ask only
-  these people" does take a whole range, which passes everyone who reaches that lead-in.
+  unless nothing is ticked or it's as it started. So they do apply a range of yours that you've
+  widened to the whole, which passes everyone who reaches that lead-in. "Ask only these people" also
+  takes a new range that's still whole. Any other way out discards the condition.
 - A saved condition keeps choices by their labels, and numbers by their values, even if their unit
   changes. If its lead-in no longer offers one of them, the whole condition is left out. The
   page once saved choices by place, and those are read by the order that they had then.
@@ -141,6 +144,7 @@ don't rule out that a function stops with an error, or is slow.
 | The picks that are priced are just the saved ones that the bank has, each once. | `Draft.picks_in` |
 | Each question keeps all its conditions, and gains just those of yours that fit. Yours never let through someone whom the bank's would stop. A range includes both its ends. | `draft.narrowed`, `Filter.new`, `Condition.between` |
 | However the bank is edited, a condition that this page saved either passes just the choices with the labels that you ticked, or the numbers that you chose, or isn't applied. It's still applied if its lead-in comes first and offers them all. | `draft.keeps_its_answers`, `outlasts_other_edits` |
+| The form for a lead-in that you have a condition on starts with just that condition's answers. Applying it unchanged leaves the same people asked every question. A form that has only been opened gives a pick nothing to apply. | `condition_form.Form.new`, `reopening_asks_the_same_people` |
 | Fitting a saved tray to the bank keeps just what fits, and lists all the rest as left out. Dismissing takes just what was shown off that list. | `Draft.fit`, `dismiss` |
 | The questionnaire has the picks and the lead-ins that they need, and nothing else. Each comes once, after its lead-ins. | `routing.pull_in` |
 | A shared lead-in is counted once for each person who hears it: the total is the sum, over people, of the questions that each is asked. | `Survey.total_seconds` |
@@ -191,7 +195,8 @@ drawn. These are **only tested**:
 - That the answers to your questions are spread over the street, and unrelated to each other.
 - Putting questions last when the bank loses their place, and that an open screen stays with its
   question as others come and go.
-- Which ways out of a question's details apply its form, in leaving.tests.
+- Which ways out of a question's details apply its form, in leaving.tests, and that the form's boxes
+  and range show your condition.
 - Telling your conditions from the bank's.
 - Saving the tray in the browser, sharing it between tabs, and undo. tabs.tests tries each change
   against another tab's save. If two tabs save within a few milliseconds, one change can be lost.

@@ -24,8 +24,11 @@ pub fn Form.new(bank: Bank, mine: [Condition], lead_in: Size) -> Form {
   claim every at: Size { result.filled_in(bank, at) is none }
 
   question = bank.questions[lead_in]
+  saved = mine.filter(it => it.lead_in == lead_in)
+  is_blank = saved.is_empty() and question.scale is :choices(_)
   offered = List.filled_by(question.answer_count(), i => Size(i))
-  opened = offered.filter(_ => question.scale is not :choices(_))
+  opened = offered.filter(answer => not is_blank and saved.all(it => it.answers.has(answer)))
+  prove every answer: Size { offered.has(answer) == (answer < question.answer_count()) }
   Form.passing(question, opened)
 }
 
@@ -60,6 +63,9 @@ pub fn Form.place_before(self, bank: Bank, at: Size) -> Size? {
 pub fn Form.condition(self, lead_in: Size) -> Condition {
   match @scale {
     :choices(_) => Condition { lead_in, answers: places_ticked(@ticked) }
+
+    // Saved numbers may have gaps, which a range can't show.
+    :number(..) if @range == span(@opened) => Condition { lead_in, answers: @opened }
     :number(..) => Condition.between(lead_in, Size(@range.low), Size(@range.high))
     :written => panic("it isn't offered as a lead-in")
   }
