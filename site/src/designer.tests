@@ -101,3 +101,6 @@ pub fn expect_in_sight(tab: BrowserTab, target: Str, width: Int, height: Int) {
     for y in [4.0, box.height - 4.0] { tab.point_at(target, x, y) }
   }
 }
+
+// A test can't point at a button that's disabled, so this is the row that it's in.
+pub fn apply_row() -> Text { css(".details .row", showing: "Ask only these people") }

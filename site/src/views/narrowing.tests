@@ -1,6 +1,6 @@
 import test_tabs { BrowserTab, css, open_tab, wait }
 import ../data/library
-import ../designer { expect_in_sight, inspect, press, total }
+import ../designer { apply_row, expect_in_sight, inspect, press, total }
 import ../plain
 
 with test_tabs
@@ -220,8 +220,6 @@ test "a range starts from mine, and applying it unchanged asks the same people" 
   expect reach(tab) == "155" and total(tab) == "0.37"
 }
 
-const apply = "Ask only these people"
-
 test "the button that applies a condition is in sight in a short window, and on a phone" {
   set_time_limit(120s)
   (tab, width) = (open_tab("/"), each(1366, 390))
@@ -230,9 +228,9 @@ test "the button that applies a condition is in sight in a short window, and on 
   press(tab, "Try a commuting study")
   inspect(tab, "Journey time")
   tab.type("Add a condition on", "Main activity")
-  expect_in_sight(tab, apply, width, 650)
+  expect_in_sight(tab, apply_row(), width, 650)
   press(tab, "Self-employed")
-  expect_in_sight(tab, apply, width, 650)
-  press(tab, apply)
+  expect_in_sight(tab, apply_row(), width, 650)
+  press(tab, "Ask only these people")
   expect reach(tab) == "18" and total(tab) == "1.58"
 }

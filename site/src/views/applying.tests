@@ -1,0 +1,60 @@
+// Looks for the button that applies a condition, in each kind of window and form.
+import json
+import test_tabs { BrowserTab, css, open_tab, wait }
+import ../designer { apply_row, expect_in_sight, inspect, press }
+import ../rules/draft { Draft, Filter }
+import ../rules/examples
+import ../rules/own { OwnQuestion }
+
+with test_tabs
+
+// Mine 1 has the most and the longest choices that there can be, and Mine 2 leads to Mine 3.
+fn crowded_draft() -> Draft {
+  var longest = examples.own_question(1, [12] + List.filled(11, 8))
+  longest = OwnQuestion {
+    ..longest,
+    choices: longest.choices.map(it => own.Choice { ..it, label: it.label.pad_end(40, 'w') }),
+  }
+
+  Draft {
+    picks: ["JOURNEY", "own 2", "own 3"],
+    questions: [longest, examples.own_question(2, [50, 50]), examples.own_question(3, [])],
+    filters: [Filter { question: "own 3", lead_in: "own 2", answers: [0] }],
+  }
+}
+
+// These details have all that could get in the way: Edit and Delete, a refusal, a toast, and the
+// warning of unsaved changes.
+fn open_crowded_details(tab: BrowserTab) {
+  tab.set_storage_full(true)
+  press(tab, "Remove Mine 2")
+  inspect(tab, "Mine 2")
+  press(tab, "Delete")
+  expect tab.count(css(".refusal, .toast, .unsaved")) == 3
+}
+
+test "once a lead-in is chosen, the button and the first control are in sight, and the button stays" {
+  set_time_limit(240s)
+  (width, height) = each((1366, 650), (390, 650), (320, 640), (800, 480))
+  (tab, is_crowded) = (open_tab("/"), each(true, false))
+  tab.store(:local, "draft", json.encode(crowded_draft()))
+  tab.resize(width, height)
+  if width < 960 { press(tab, "Open the tray") }
+  if is_crowded { open_crowded_details(tab) } else { inspect(tab, "Mine 3") }
+
+  for lead_in in ["Main activity", "Age", "Mine 1"] {
+    tab.type("Add a condition on", lead_in)
+    expect_in_sight(tab, apply_row(), width, height)
+    first = if lead_in == "Age" { "Minimum" } else { css(".narrowing label:first-of-type input") }
+    expect_in_sight(tab, first, width, height)
+  }
+
+  wait(10s)
+  for _ in 0..12 {
+    for key in ["tab", "space"] { tab.press(key) }
+    for target in [css(":focus"), apply_row()] { expect_in_sight(tab, target, width, height) }
+  }
+
+  tab.press("enter")
+  expect tab.count(css(".own-condition"), showing: "C11") == 1
+}
