@@ -20,7 +20,8 @@ only been tried in Chromium. The 73 questions, their timings and the 240 people 
 - **Point** at a question, and the people in the street light up to show who'd be asked it.
 - **Press a house** to sit in on its interview, and see why each person skips what they do.
 - **Press a question's wording** to see who drops out on the way and where the time goes. There you
-  can add a condition of your own, so that fewer people are asked.
+  can add a condition of your own, so that fewer people are asked. "Ask only these people" applies
+  it, and stays in sight at the foot of the details.
 - **Write a question** of your own, with choices or a written answer. It's used like any other, and
   labelled "Untested". Edit or delete it from its details, which show each choice's percentage.
 - **Tick "Already known"** in a question's details if your records hold its answers. It's then
@@ -205,6 +206,7 @@ drawn. These are **only tested**:
 - Putting labels to the conditions in a tray that was saved by place.
 - The notice of what was left out: its words, that it stays, and telling that a tray can't be read.
 - That the undo keys work on each screen, and that the focus stays in sight, in screens.tests.
+- That the button that applies a condition is in sight and uncovered, in applying.tests.
 - That the undo keys change nothing from any control of a form, in filling_in.tests.
 - Finding questions by words, reading the bank's file and making up the sample.
 

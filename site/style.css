@@ -57,6 +57,9 @@ dialog > header > button { margin: 0 }
 dialog > header hgroup { flex: 1 }
 dialog > header h2 { font: 700 1.4rem / 1.25 var(--font-serif) }
 
+/* In their usual corner, toasts would cover the button that applies a condition. */
+:root:has(.condition-buttons) .toasts { --toasts-inset: calc(var(--warning-height) + 0.5rem) 1rem auto auto }
+
 .wording { font-family: var(--font-serif); font-size: 1.08rem; line-height: 1.3 }
 .labelled { display: flex; flex-wrap: wrap; align-items: baseline; gap: 0.15rem 0.5rem }
 

@@ -1,6 +1,6 @@
 // Looks for the button that applies a condition, in each kind of window and form.
 import json
-import test_tabs { BrowserTab, css, open_tab, wait }
+import test_tabs { BrowserTab, css, open_tab }
 import ../designer { apply_row, expect_in_sight, inspect, press }
 import ../rules/draft { Draft, Filter }
 import ../rules/examples
@@ -33,6 +33,13 @@ fn open_crowded_details(tab: BrowserTab) {
   expect tab.count(css(".refusal, .toast, .unsaved")) == 3
 }
 
+// Pointing may scroll the details, so this only measures, and comes first.
+fn expect_clear_of_the_footer(tab: BrowserTab, target: Str) {
+  box = tab.bounding_box(target)
+  expect box.y >= tab.bounding_box(css(".details")).y
+  expect box.y + box.height <= tab.bounding_box(css(".details footer")).y
+}
+
 test "once a lead-in is chosen, the button and the first control are in sight, and the button stays" {
   set_time_limit(240s)
   (width, height) = each((1366, 650), (390, 650), (320, 640), (800, 480))
@@ -44,17 +51,19 @@ test "once a lead-in is chosen, the button and the first control are in sight, a
 
   for lead_in in ["Main activity", "Age", "Mine 1"] {
     tab.type("Add a condition on", lead_in)
-    expect_in_sight(tab, apply_row(), width, height)
     first = if lead_in == "Age" { "Minimum" } else { css(".narrowing label:first-of-type input") }
-    expect_in_sight(tab, first, width, height)
+    expect_clear_of_the_footer(tab, first)
+    expect_in_sight(tab, apply_row(), width, height)
   }
 
-  wait(10s)
+  row = tab.bounding_box(apply_row())
   for _ in 0..12 {
     for key in ["tab", "space"] { tab.press(key) }
-    for target in [css(":focus"), apply_row()] { expect_in_sight(tab, target, width, height) }
+    expect_clear_of_the_footer(tab, css(":focus"))
+    expect (tab.bounding_box(apply_row()).y - row.y).abs() < 1.0
   }
 
+  expect_in_sight(tab, apply_row(), width, height)
   tab.press("enter")
   expect tab.count(css(".own-condition"), showing: "C11") == 1
 }

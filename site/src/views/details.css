@@ -24,8 +24,15 @@ b, em { white-space: nowrap }
 .blamed { color: var(--clash); font-weight: 600 }
 .sum { margin: 0.75rem 0 0; font-size: 0.9rem }
 
-/* The button stays in sight while a long route scrolls past, and the focus stays clear of it. */
-.details { scroll-padding-bottom: 4.5rem }
+/* The buttons stay in sight while a long route scrolls past. The focus stays clear of them,
+   with room for each further row that the footer has. */
+.details { scroll-padding-bottom: calc(4.5rem + var(--condition-row, 0rem) + var(--refusal-row, 0rem) + var(--own-row, 0rem)) }
+.details:has(:global(.condition-buttons)) { --condition-row: 2.75rem }
+.details:has(:global(.refusal)) { --refusal-row: 25dvh }
+
+@media (max-width: 30rem) {
+  .details:has(:global(.own-actions)) { --own-row: 2.75rem }
+}
 
 footer {
   position: sticky;

@@ -12,7 +12,7 @@ import ../rules/words
 import ./bars { Bar }
 import ./clash { ClashDiagram }
 import ./known { Known }
-import ./narrowing { Narrowing }
+import ./narrowing { ConditionButtons, Narrowing }
 import ./untested { Untested }
 import ./writing { OwnActions }
 
@@ -66,6 +66,7 @@ pub view Details(at: Size) {
     </div>
     <Narrowing at={at} form={edit @form}/>
     <footer>
+      <ConditionButtons at={at} form={edit @form}/>
       if mine is some(own) { <OwnActions question={own}/> }
       if desk.picks.has(at) {
         <button

@@ -8,6 +8,8 @@ import ../rules/condition_form { Form }
 import ../rules/routing
 import ../rules/words
 
+const form_id: HtmlName = "condition-form"
+
 pub view Narrowing(at: Size, edit form: Form?) {
   live way = routing.pull_in(desk.bank, desk.picks + [at])
   live earlier =
@@ -31,9 +33,15 @@ pub view Narrowing(at: Size, edit form: Form?) {
       </p>
     }
     <select
+      id="lead-in"
       aria-label="Add a condition on"
       value={@lead_in}
-      on.change={@form = value.map(it => Form(desk.original, desk.own_conditions(at), it))}
+      on.change={
+        @form = value.map(it => Form(desk.original, desk.own_conditions(at), it))
+        
+        // The form opens below this, and would otherwise be behind the footer.
+        Window.scroll_to("lead-in")
+      }
     >
       <option value="">"Add a condition on an earlier question…"</option>
       <Options label="Already needed" places={@earlier.filter(it => @way.has(it))}/>
@@ -47,7 +55,6 @@ pub view Narrowing(at: Size, edit form: Form?) {
         key={open.lead_in}
         lead_in={lead_in}
         form={edit open}
-        on.cancel={@form = none}
         on.apply={
           desk.narrow(at, value)
           @form = none
@@ -55,6 +62,19 @@ pub view Narrowing(at: Size, edit form: Form?) {
       />
     }
   </section>
+}
+
+// The form's buttons go in the footer of the details, which is always in sight.
+pub view ConditionButtons(at: Size, edit form: Form?) {
+  open = @form else return
+  lead_in = open.place_before(desk.original, at) else return
+
+  <div class="row condition-buttons">
+    <button form={form_id} disabled={open.condition(lead_in).answers.is_empty()}>
+      "Ask only these people"
+    </button>
+    <button class="ghost" on.click={@form = none}>"Cancel"</button>
+  </div>
 }
 
 // A reminder, for wherever a question is listed, that it's no longer asked as the bank has it.
@@ -73,12 +93,12 @@ view Options(label: Str, places: List<Size>) {
   </optgroup>
 }
 
-view ConditionForm(lead_in: Size, edit form: Form, on.apply: Condition, on.cancel) {
+view ConditionForm(lead_in: Size, edit form: Form, on.apply: Condition) {
   live _filling_in = attention.filling_in()
   live question = desk.bank.questions[lead_in]
   live condition = @form.condition(lead_in)
 
-  <form on.submit={on.apply(@condition)}>
+  <form id={form_id} on.submit={on.apply(@condition)}>
     <fieldset>
       <legend>{@question.wording}</legend>
       match @question.scale {
@@ -92,9 +112,5 @@ view ConditionForm(lead_in: Size, edit form: Form, on.apply: Condition, on.cance
         :written => {}
       }
     </fieldset>
-    <div class="row">
-      <button disabled={@condition.answers.is_empty()}>"Ask only these people"</button>
-      <button type="button" class="ghost" on.click={on.cancel()}>"Cancel"</button>
-    </div>
   </form>
 }
