@@ -30,3 +30,17 @@ test "a refusal tells Tea or Coffee from the one choice that's called that" {
   press(tab, "Save")
   expect tab.texts(css(".writing .refusal li")) == expected
 }
+
+test "a refusal of an edit words a range as the tray does" {
+  set_time_limit(120s)
+  tab = open_tab("/")
+  write(tab, Typed { title: "Overtime" })
+  inspect(tab, "Overtime")
+  tab.type("Add a condition on", "Weekly hours")
+  tab.type("Minimum", "30")
+  for label in ["Ask only these people", "Edit"] { press(tab, label) }
+  tab.type("Place", "After Age")
+  press(tab, "Save")
+  expect tab.texts(css(".lines .only-if")) == ["Only if Weekly hours: 30 hours or more"]
+  expect in_the_way(tab) == ["“Weekly hours: 30 hours or more” (on Overtime)"]
+}

@@ -1,3 +1,4 @@
+import ./bank { Scale }
 import ./examples { age, hours, job, mode, only_if }
 
 expect minutes(0, 100) == "0.00"
@@ -43,4 +44,43 @@ test "labels are quoted only where one could be taken for the start of a list" {
   expect answers(drink, [0, 1]) == "‘Tea’ or ‘Coffee’" and answers(drink, [2]) == "‘Tea or Coffee’"
   often = examples.question("X", 5, :choices(["Once or twice", "More"]), [])
   expect answers(often, [0, 1]) == "Once or twice or More"
+}
+
+const tricky: List<Text> = ["A", "B", "A or B", "A, B", "B or C", "C"]
+
+// X has this scale, and leads to Y.
+fn two_questions(scale: Scale) -> Bank {
+  var bank = Bank()
+  bank.add(examples.question("X", 5, scale, []))
+  bank.add(examples.question("Y", 5, :written, []))
+  bank
+}
+
+fn every_condition(bank: Bank) -> List<Condition> {
+  count = bank.questions[0].answer_count()
+  List.filled_by((1 << count) - 1, bits => Condition {
+    lead_in: 0,
+    answers: subset(count, bits + 1),
+  })
+}
+
+test "a saved condition that fits the bank reads as it does in the tray" {
+  choices = List.filled_by(1 << tricky.size, bits => subset(tricky.size, bits).map(i => tricky[i]))
+  for scale in choices[1..].map(it => Scale.choices(it)) + [Scale.number(5, "years")] {
+    bank = two_questions(scale)
+    for rule in every_condition(bank) {
+      expect saved_condition(bank, Filter(bank, 1, rule)) == "“{condition(bank, rule)}” (on Y)"
+    }
+  }
+}
+
+test "no two saved conditions in a list read the same, whatever has become of their lead-in" {
+  was = two_questions(:choices(tricky))
+  now = each(was, two_questions(:choices(["A", "B"])), two_questions(:written), Bank())
+  filters = every_condition(was).map(it => Filter(was, 1, it))
+  for one in filters {
+    for other in filters.filter(it => it != one) {
+      expect saved_condition(now, one) != saved_condition(now, other)
+    }
+  }
 }

@@ -163,3 +163,13 @@ test "a condition from the older page is saved again with its labels" {
   tab.click("Add Weekly hours")
   expect (tab.stored(:local, "draft") else "").contains(`{"labels":["Self-employed"]}`)
 }
+
+test "the notice tells Tea or Coffee from the one choice that's called that" {
+  tab = open_saved(
+    `{"filters":[{"question":"HOURS","lead_in":"DRINK","answers":[0,1],"meaning":{"labels":["Tea","Coffee"]}},{"question":"BORN","lead_in":"DRINK","answers":[2],"meaning":{"labels":["Tea or Coffee"]}}]}`
+  )
+  expect notice(tab)[1..] == [
+    "The condition “DRINK: ‘Tea’ or ‘Coffee’” (on Weekly hours)",
+    "The condition “DRINK: ‘Tea or Coffee’” (on Born abroad)",
+  ]
+}
