@@ -68,7 +68,7 @@ any other answer, so a baby is as likely as anyone to own a bicycle.
   choices, or takes that away. If that's undone, it's being filled in again. A pick or a condition
   that no longer fits is refused.
 - Where one label could be taken for a list of others, as with Tea, Coffee and "Tea or Coffee", a
-  condition puts its labels in quotes.
+  condition puts its labels in quotes. A refusal words each condition as the tray does.
 - A tab that still runs the page from before you could write questions drops them when it saves. So
   reload any that are open.
 - If the bank loses the question that some of yours came after, they go last, in their order, and

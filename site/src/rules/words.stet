@@ -44,13 +44,17 @@ pub fn answers(question: Question, accepted: [Size]) -> Text {
   low = accepted.min() else return "no answer at all"
   high = accepted.max() else low
   if question.scale is not :number(highest, _) or not is_range(accepted) {
-    said = accepted.map(given => answer(question, given))
-    return list(if needs_quotes(question.labels()) { said.map(it => "‘{it}’") } else { said }, "or")
+    return either(accepted.map(given => answer(question, given)), question.labels())
   }
 
   if low == 0 and high == highest { return "any answer" }
   if high == highest { return "{answer(question, low)} or more" }
   if low == 0 { "up to {answer(question, high)}" } else { "{low} to {answer(question, high)}" }
+}
+
+// Gives "A, B or C", so that it can't be taken for any other list of those that are offered.
+fn either(chosen: [Text], offered: [Text]) -> Text {
+  if needs_quotes(offered) { list(chosen.map(it => "‘{it}’"), "or") } else { list(chosen, "or") }
 }
 
 // With the choices Tea, Coffee and "Tea or Coffee", a plain list could be read in two ways.
@@ -72,18 +76,39 @@ pub fn name(bank: Bank, code: Str) -> Text {
   if code.starts_with(own.code_prefix) { "a deleted question of yours" } else { code }
 }
 
-// Gives "“Age: 30 to 45” (on Hours)", from what was saved, since the filter may not fit the bank.
-pub fn saved_condition(bank: Bank, filter: Filter) -> Text {
+// Gives "“Age: 30 to 45 years” (on Hours)".
+fn placed_condition(bank: Bank, at: Size, rule: Condition) -> Text {
+  "“{condition(bank, rule)}” (on {bank.questions[at].title})"
+}
+
+// A filter that fits the bank is worded as in the tray. Any other is worded from what was saved,
+// and told apart from the rest that are `listed` with it.
+pub fn saved_condition(bank: Bank, filter: Filter, listed: [Filter]) -> Text {
+  if filter.place_in(bank) is some((at, rule)) { return placed_condition(bank, at, rule) }
+
   (lead_in, question) = (name(bank, filter.lead_in), name(bank, filter.question))
   numbers = filter.answers.sorted()
   chosen = match filter.meaning {
-    :labels(labels) => list(labels, "or")
+    :labels(labels) => either(labels, labels_of(bank, filter.lead_in, listed))
     :numbers if is_range(numbers) => "{numbers[0]} to {numbers[numbers.size - 1]}"
     :numbers => list(numbers.map(number => "{number}"), "or")
     :places => return "about {lead_in} (on {question})"
   }
 
   "“{lead_in}: {chosen}” (on {question})"
+}
+
+// The labels that a lead-in has, and those that these filters show it to have had.
+fn labels_of(bank: Bank, lead_in: Str, filters: [Filter]) -> List<Text> {
+  var found = List<Text>()
+  if bank.find(lead_in) is some(at) { found.extend(bank.questions[at].labels()) }
+  for filter in filters {
+    if filter.lead_in == lead_in and filter.meaning is :labels(labels) {
+      for label in labels { found.push_unique(label) }
+    }
+  }
+
+  found
 }
 
 // Gives "A, B and C".
@@ -100,9 +125,7 @@ pub fn clash(bank: Bank, found: Clash) -> Text {
     gate => "“{answers(lead_in, gate.condition.answers)}” (for {bank.questions[gate.question].title})"
   )
   sentence = "{lead_in.title} would have to be {list(demands, "and")}."
-  causes = found.pulled_in_by.map(
-    gate => "“{condition(bank, gate.condition)}” (on {bank.questions[gate.question].title})"
-  )
+  causes = found.pulled_in_by.map(gate => placed_condition(bank, gate.question, gate.condition))
   if causes.is_empty() { return sentence }
   noun = if causes.size == 1 { "condition" } else { "conditions" }
   "{sentence} The clash is pulled in by your {noun} {list(causes, "and")}."

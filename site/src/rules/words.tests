@@ -69,7 +69,7 @@ test "a saved condition that fits the bank reads as it does in the tray" {
   for scale in choices[1..].map(it => Scale.choices(it)) + [Scale.number(5, "years")] {
     bank = two_questions(scale)
     for rule in every_condition(bank) {
-      expect saved_condition(bank, Filter(bank, 1, rule)) == "“{condition(bank, rule)}” (on Y)"
+      expect saved_condition(bank, Filter(bank, 1, rule), []) == "“{condition(bank, rule)}” (on Y)"
     }
   }
 }
@@ -78,9 +78,9 @@ test "no two saved conditions in a list read the same, whatever has become of th
   was = two_questions(:choices(tricky))
   now = each(was, two_questions(:choices(["A", "B"])), two_questions(:written), Bank())
   filters = every_condition(was).map(it => Filter(was, 1, it))
-  for one in filters {
-    for other in filters.filter(it => it != one) {
-      expect saved_condition(now, one) != saved_condition(now, other)
+  for i, one in filters {
+    for other in filters[..i] {
+      expect saved_condition(now, one, [one, other]) != saved_condition(now, other, [one, other])
     }
   }
 }

@@ -4,6 +4,7 @@ import ../rules/words
 
 pub view LeftOut() {
   losses = desk.left_out
+  filters = losses.filter_map(loss => if loss is :filter(filter) { filter } else { none })
   moved =
     losses.filter_map(loss => if loss is :place(code) { words.name(desk.bank, code) } else { none })
 
@@ -17,7 +18,9 @@ pub view LeftOut() {
           for i, loss in losses key i {
             match loss {
               :pick(code) => <li>"The pick {words.name(desk.bank, code)}"</li>
-              :filter(filter) => <li>"The condition {words.saved_condition(desk.bank, filter)}"</li>
+              :filter(filter) => <li>
+                "The condition {words.saved_condition(desk.bank, filter, filters)}"
+              </li>
               :mark(code) => <li>"The “Already known” mark on {words.name(desk.bank, code)}"</li>
               :tray | :place(_) => {}
             }
