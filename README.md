@@ -124,6 +124,10 @@ any other answer, so a baby is as likely as anyone to own a bicycle.
   page once saved choices by place, and those are read by the order that they had then.
 - sample.stet gives some answers by place, such as those to Main activity. Reordering those choices
   changes who gives each answer, unless it's edited to match.
+- A new question in the bank redraws the sample, so the number of people and a saved tray's figures
+  can change, with no notice. A tab that was opened before then doesn't have the question. It says
+  that a pick of it doesn't fit the bank, and its next save takes the pick out for all tabs. So
+  reload any that are open.
 - A notice names each saved pick, condition or mark that's left out, or says that the tray couldn't
   be read. It stays through changes, Start over, Undo and reloads, until it's dismissed in any tab.
   Once the tray has been saved without something, putting that back in the bank doesn't restore it.
