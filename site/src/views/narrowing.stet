@@ -38,7 +38,7 @@ pub view Narrowing(at: Size, edit form: Form?) {
       value={@lead_in}
       on.change={
         @form = value.map(it => Form(desk.original, desk.own_conditions(at), it))
-        
+
         // The form opens below this, and would otherwise be behind the footer.
         Window.scroll_to("lead-in")
       }

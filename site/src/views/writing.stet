@@ -134,7 +134,9 @@ view Breaks(filters: List<Filter>, why: Str) {
   <div class="refusal alert danger" role="alert">
     <p>{why}</p>
     <ul>
-      for i, filter in filters key i { <li>{words.saved_condition(desk.bank, filter, filters)}</li> }
+      for i, filter in filters key i {
+        <li>{words.saved_condition(desk.bank, filter, filters)}</li>
+      }
     </ul>
   </div>
 }
