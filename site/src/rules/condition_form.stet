@@ -107,6 +107,7 @@ pub proof fn reopening_asks_the_same_people(
   spec after = narrowed(bank, filters)
   claim reaches(after, answers, asked) == reaches(before, answers, asked)
 
+  // The two have the same conditions, apart from those that the applied one replaces.
   prove every other, question in bank.questions {
     every it in before.questions[other].conditions[question.conditions.size..] {
       (other == at and it.lead_in == lead_in)
@@ -121,10 +122,12 @@ pub proof fn reopening_asks_the_same_people(
     }
   }
 
-  prove after.questions[at].conditions[bank.questions[at].conditions.size..].has(applied)
+  // Nobody is lost.
   prove is_no_stricter(after, before, answers)
-  prove is_no_stricter(before, after, answers)
   no_stricter_asks_them_too(after, before, answers, asked)
+
+  // Nobody is gained.
+  prove is_no_stricter(before, after, answers)
   no_stricter_asks_them_too(before, after, answers, asked)
 }
 
