@@ -150,7 +150,7 @@ test "while the browser can't save, the tray and Undo go on working, and the des
   tab.set_storage_full(true)
   tab.click("Add Way of getting to work")
   tab.click("Add Weekly hours")
-  expect total(tab) == "1.42" and tab.screen().contains("couldn't be saved")
+  expect total(tab) == "1.42" and tab.screen().contains("Your changes aren’t saved.")
   tab.click("Undo")
   expect total(tab) == "1.16"
   tab.set_storage_full(false)
