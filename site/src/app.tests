@@ -1,10 +1,9 @@
 import test_tabs { BrowserTab, css, open_tab }
 import ./data/library
-import ./plain
+import ./testing/designer { picks, results }
+import ./testing/plain
 
 with test_tabs
-
-const titles = ".results .way .own"
 
 // Of 240 people, 181 are 16 or over, 111 of those work, and 93 of those go in to work. So the way
 // of getting there takes 240 × 4 + 181 × 18 + 111 × 12 + 93 × 15 = 6,945 s in 100 households.
@@ -22,7 +21,7 @@ test "every result's figures agree with interviewing each person in turn" {
   (bank, people) = (library.file.bank, library.people())
   (added, reach) = (tab.texts(css(".added")), tab.texts(css(".reach")))
   expect added.size == bank.size()
-  for row, title in tab.texts(css(titles)) {
+  for row, title in results(tab) {
     at = bank.questions.find_where(it => it.title == title) else panic("it's in the bank")
     shown = added[row].to_float() else panic("it's a number")
     expect (shown - F64(plain.Tray { picks: [at] }.seconds(people).sum()) / 6000.0).abs() < 0.00501
@@ -43,7 +42,7 @@ test "each order ranks a topic differently" {
 test "a question that nobody could reach comes last, marked with the conditions that clash" {
   tab = open_tab("/")
   tab.click("Education")
-  expect tab.texts(css(titles)).last() == "Job in term time"
+  expect results(tab).last() == "Job in term time"
   expect tab.texts(css(".clash")) == [
     "Nobody could reach this. Age would have to be “16 years or more” (for Main activity) and “5 to 15 years” (for Goes to school).",
   ]
@@ -57,7 +56,7 @@ test "a question that's only too rare for the sample isn't marked as a clash" {
 
 fn search(tab: BrowserTab, typed: Str) -> List<Text> {
   tab.type("Search the bank", typed)
-  tab.texts(css(titles)).sorted()
+  results(tab).sorted()
 }
 
 test "a search looks at the choices, and shows those that a result is found by" {
@@ -93,27 +92,26 @@ test "a search that finds nothing offers a way back" {
   tab = open_tab("/")
   tab.click("Health")
   tab.type("Search the bank", "mortgage")
-  expect tab.count(css(titles)) == 0
+  expect results(tab).is_empty()
   tab.click("Show the whole bank")
-  expect tab.count(css(titles)) == library.file.bank.size() and tab.value("Search the bank") == ""
+  expect results(tab).size == library.file.bank.size() and tab.value("Search the bank") == ""
 }
 
 test "the questions that nobody could reach can be listed by themselves" {
   tab = open_tab("/")
   tab.click("Only those that nobody could reach")
-  expect tab.texts(css(titles))
+  expect results(tab)
     == ["Job in term time", "Shared ownership", "Mixing bicycle and bus", "Parking saved at home"]
   tab.click("Health")
-  expect tab.count(css(titles)) == 0
+  expect results(tab).is_empty()
   tab.click("Only those that nobody could reach")
-  expect tab.count(css(titles)) == 10
+  expect results(tab).size == 10
 }
 
 test "the example is one step, which the keys undo and redo" {
   tab = open_tab("/")
   tab.click("Try a commuting study")
-  expect tab.texts(css(".picked .title"))
-    == ["Way of getting to work", "Journey time", "Drop-off on the way to work"]
+  expect picks(tab) == ["Way of getting to work", "Journey time", "Drop-off on the way to work"]
   tab.press("ctrl+z")
   expect tab.count(css(".picked")) == 0
   tab.press("ctrl+shift+z")

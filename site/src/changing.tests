@@ -1,9 +1,10 @@
 // Editing and deleting the designer's questions on the page.
 import test_tabs { BrowserTab, css, open_tab }
-import ./designer {
+import ./testing/designer {
   Typed, in_the_way, inspect, lit_by_house, open_bicycle_study, press, reaches, titles, total,
   write,
 }
+import ./testing/saves { save_text, saved_text }
 
 with test_tabs
 
@@ -14,10 +15,10 @@ test "deleting a lead-in is refused, naming each condition about it, picked or n
   set_time_limit(120s)
   tab = open_bicycle_study()
   press(tab, "Remove General health")
-  saved = tab.stored(:local, "draft")
+  saved = saved_text(tab)
   inspect(tab, "Has a bicycle")
   press(tab, "Delete")
-  expect in_the_way(tab) == [on_kept, on_health] and tab.stored(:local, "draft") == saved
+  expect in_the_way(tab) == [on_kept, on_health] and saved_text(tab) == saved
 }
 
 test "a deleted question takes its pick and its condition along, and one Undo brings all back" {
@@ -81,7 +82,7 @@ type Harm = written | after_follow_up | before_lead_in | choice_removed
 test "an edit is refused, naming just the conditions that it would break" {
   set_time_limit(120s)
   (tab, harm) = (open_bicycle_study(), each(Harm.all))
-  saved = tab.stored(:local, "draft")
+  saved = saved_text(tab)
   start_editing(tab, if harm == :before_lead_in { "Where it is kept" } else { "Has a bicycle" })
   tab.type("Title", "Renamed")
   match harm {
@@ -104,7 +105,7 @@ test "an edit is refused, naming just the conditions that it would break" {
   }
 
   expect in_the_way(tab) == expected
-  expect tab.value("Title") == "Renamed" and tab.stored(:local, "draft") == saved
+  expect tab.value("Title") == "Renamed" and saved_text(tab) == saved
 }
 
 test "an edit to a question that another tab has deleted is refused, even if it wrote another" {
@@ -116,15 +117,15 @@ test "an edit to a question that another tab has deleted is refused, even if it 
 
   // This stands in for a tab of the same browser, whose save may go unheard.
   second = open_tab("/", browser: "other")
-  second.store(:local, "draft", first.stored(:local, "draft"))
+  save_text(second, saved_text(first))
   inspect(second, "Pets")
   press(second, "Delete")
   write(second, Typed { title: "Pets" })
-  theirs = second.stored(:local, "draft")
-  first.store(:local, "draft", theirs, is_heard: each(true, false))
+  theirs = saved_text(second)
+  save_text(first, theirs, is_heard: each(true, false))
   press(first, "Save")
   expect first.is_visible("This question has been deleted, so your edit can’t be saved.")
-  expect first.value("Seconds to ask") == "99" and first.stored(:local, "draft") == theirs
+  expect first.value("Seconds to ask") == "99" and saved_text(first) == theirs
 }
 
 test "two tabs that edit one question at once each keep what they changed" {

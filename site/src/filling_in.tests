@@ -1,6 +1,9 @@
 // The undo and redo keys, while a form is being filled in.
 import test_tabs { BrowserTab, css, open_tab }
-import ./designer { Typed, fill, inspect, press, reaches, titles, total, write }
+import ./testing/designer {
+  Typed, fill, inspect, picks, press, reaches, start_condition, titles, total, write,
+}
+import ./testing/saves { saved_text }
 
 with test_tabs
 
@@ -31,7 +34,7 @@ test "Ctrl+Z after ticking the wrong box doesn't delete a question" {
   tab.press("ctrl+z")
   press(tab, "Employee")
   press(tab, "Ask only these people")
-  expect tab.texts(css(".picked .title")) == ["Weekly hours", "Pets"]
+  expect picks(tab) == ["Weekly hours", "Pets"]
   expect reaches(tab)[2] == 25 and total(tab) == "0.96"
   tab.press("ctrl+z")
   expect tab.count(css(".own-condition")) == 0 and total(tab) == "1.16"
@@ -39,8 +42,6 @@ test "Ctrl+Z after ticking the wrong box doesn't delete a question" {
 
 // A new form belongs here. The last two have lost the control that had the focus.
 type Filling = new_question | edit_question | boxes | range | over_drawer | row_removed | rows_full
-
-fn saved(tab: BrowserTab) -> Text? { tab.stored(:local, "draft") }
 
 // Writing Pets is there to undo, and adding Falls to redo.
 fn open_with_history() -> BrowserTab {
@@ -76,14 +77,14 @@ fn start(tab: BrowserTab, filling: Filling) {
 test "in any form, wherever the focus is, the keys leave the tray and its history alone" {
   set_time_limit(240s)
   tab = open_with_history()
-  before = saved(tab)
+  before = saved_text(tab)
   start(tab, each(Filling.all))
 
   // That's more presses of Tab than it takes to go round a form as it opens.
   for _ in 0..18 {
     for key in ["ctrl+z", "ctrl+shift+z", "meta+z"] {
       tab.press(key)
-      expect saved(tab) == before
+      expect saved_text(tab) == before
     }
 
     tab.press("tab")
@@ -91,9 +92,9 @@ test "in any form, wherever the focus is, the keys leave the tray and its histor
 
   press(tab, "Cancel")
   tab.press("ctrl+shift+z")
-  expect saved(tab)?.contains("FALLS") == true
+  expect saved_text(tab)?.contains("FALLS") == true
   for _ in 0..2 { tab.press("ctrl+z") }
-  expect saved(tab)?.contains("Pets") == false
+  expect saved_text(tab)?.contains("Pets") == false
 }
 
 type Ending = applied | canceled | no_lead_in | closed | put_aside
@@ -102,8 +103,7 @@ test "the keys work again however a condition ends, and not before" {
   set_time_limit(120s)
   (tab, ending) = (open_with_history(), each(Ending.all))
   start(tab, :range)
-  tab.type("Add a condition on", "Born abroad")
-  tab.click("Yes")
+  start_condition(tab, "Born abroad", ["Yes"])
 
   // The question form opens over the condition, which is still being filled in afterward.
   press(tab, "Edit")
@@ -122,7 +122,7 @@ test "the keys work again however a condition ends, and not before" {
     }
   }
 
-  before = saved(tab)
+  before = saved_text(tab)
   tab.press("ctrl+z")
-  expect saved(tab) != before and titles(tab).has("Pets") == (ending is :applied | :put_aside)
+  expect saved_text(tab) != before and titles(tab).has("Pets") == (ending is :applied | :put_aside)
 }

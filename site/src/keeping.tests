@@ -1,8 +1,9 @@
 // The designer's questions outlast Start over, and edits to the bank.
 import test_tabs { css, open_tab }
-import ./designer {
-  Typed, inspect, lit_by_house, only_if, open_bicycle_study, press, titles, write,
+import ./testing/designer {
+  Typed, inspect, lit_by_house, only_if, open_bicycle_study, picks, press, titles, write,
 }
+import ./testing/saves { save_text, saved_text }
 
 with test_tabs
 
@@ -30,9 +31,9 @@ test "a question that came after one that the bank has lost goes last, and the n
   only_if(tab, "Anything else", "Handrail", ["Yes"])
 
   // To the page, that's the same as a bank without Falls.
-  tab.store(:local, "draft", tab.stored(:local, "draft")?.replace("FALLS", "GONE"))
+  save_text(tab, saved_text(tab)?.replace("FALLS", "GONE"))
   tab.reload()
-  expect tab.texts(css(".picked .title")) == ["Anything else", "Handrail"]
+  expect picks(tab) == ["Anything else", "Handrail"]
   expect tab.texts(css(".left-out :is(p, li)"))[1..] == [
     "The condition “Handrail: Yes” (on Anything else)",
     "These questions of yours came after one that the bank no longer has, and were put last:",
@@ -53,9 +54,9 @@ test "saved questions that have been damaged don't stop the page" {
   set_time_limit(120s)
   tab = open_tab("/")
   for (good, bad) in [("60", "61"), ("Dog", "Cat"), (`"id":3`, `"id":2`), (`"id":4`, `"id":1`)] {
-    tab.store(:local, "draft", saved)
+    save_text(tab, saved)
     expect titles(tab) == ["Pet"]
-    tab.store(:local, "draft", saved.replace(good, bad))
+    save_text(tab, saved.replace(good, bad))
     expect tab.is_visible("Your saved tray couldn’t be read.")
   }
 }
@@ -63,7 +64,7 @@ test "saved questions that have been damaged don't stop the page" {
 test "a question stays if the bank takes its title or drops its topic, until it's next edited" {
   set_time_limit(120s)
   tab = open_tab("/")
-  tab.store(:local, "draft", saved.replace("Pet", "Falls").replace("Basics", "Animals"))
+  save_text(tab, saved.replace("Pet", "Falls").replace("Basics", "Animals"))
   inspect(tab, "Falls")
   press(tab, "Edit")
   press(tab, "Save")

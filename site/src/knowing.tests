@@ -1,15 +1,14 @@
 // Marking questions as already known, on the page.
 import test_tabs { BrowserTab, css, open_tab }
-import ./designer { Typed, inspect, only_if, press, reaches, titles, toggle_known, total, write }
+import ./testing/designer {
+  Typed, download, inspect, lit_by_house, open_bicycle_questions, picks, press, reaches,
+  start_condition, titles, toggle_known, total, write,
+}
+import ./testing/saves { save_text, saved_text }
 
 with test_tabs
 
 const age_wording = "How old were you on your last birthday?"
-
-fn script(tab: BrowserTab) -> Text {
-  press(tab, "Download the questionnaire")
-  tab.downloads().last()?.text() else panic("there's a download")
-}
 
 // What's added by the one result that these words find.
 fn added(tab: BrowserTab, words: Str) -> List<Text> {
@@ -21,7 +20,7 @@ test "a known lead-in takes no time and isn't asked, until its mark is taken off
   set_time_limit(120s)
   tab = open_tab("/")
   press(tab, "Try a commuting study")
-  before = script(tab)
+  before = download(tab)
   expect total(tab) == "1.71" and tab.count(css(".known")) == 0
   toggle_known(tab, "Age")
   expect total(tab) == "1.55"
@@ -30,13 +29,13 @@ test "a known lead-in takes no time and isn't asked, until its mark is taken off
   expect tab.texts(css(".pulled-in:first-child :is(.title, .known, small, .cost)"))
     == ["Age", "Known", "Known for 240 · shared by 3 picks", "0.00"]
   expect tab.texts(css(".lines small"))[1] == "Asked of 181 · shared by 3 picks"
-  expect script(tab).contains("Q2. Main activity (lead-in)\nASK IF Q1 is 16 years or more\n")
-  expect script(tab) == before
+  expect download(tab).contains("Q2. Main activity (lead-in)\nASK IF Q1 is 16 years or more\n")
+  expect download(tab) == before
     .replace("It takes 1.71", "It takes 1.55")
     .replace("Q1. Age (lead-in)\nASK ALL", "Q1. Age (lead-in)\nDON'T ASK: COPY FROM RECORDS")
-  expect not script(tab).contains("ASK ALL")
+  expect not download(tab).contains("ASK ALL")
   toggle_known(tab, "Age")
-  expect script(tab) == before and total(tab) == "1.71" and tab.count(css(".known")) == 0
+  expect download(tab) == before and total(tab) == "1.71" and tab.count(css(".known")) == 0
 }
 
 test "a mark picks nothing, prices the results again, and is one step for Undo" {
@@ -63,21 +62,12 @@ test "a mark picks nothing, prices the results again, and is one step for Undo" 
 
 test "my own question keeps its mark through an edit, and still routes the same people" {
   set_time_limit(120s)
-  tab = open_tab("/")
-  write(tab, Typed {
-    title: "Has a bicycle",
-    seconds: 6,
-    place: "After Age",
-    choices: [("Yes", 30), ("No", 70)],
-  })
-
-  write(tab, Typed { title: "Where it is kept", seconds: 30 })
-  only_if(tab, "Where it is kept", "Has a bicycle", ["Yes"])
-  owners = designer.lit_by_house(tab, "Where it is kept")
+  tab = open_bicycle_questions()
+  owners = lit_by_house(tab, "Where it is kept")
   expect total(tab) == "0.60"
   toggle_known(tab, "Has a bicycle")
   expect total(tab) == "0.36" and tab.is_visible("Your untested questions take 0.36 min of that.")
-  expect reaches(tab) == [240, 72] and designer.lit_by_house(tab, "Where it is kept") == owners
+  expect reaches(tab) == [240, 72] and lit_by_house(tab, "Where it is kept") == owners
   inspect(tab, "Has a bicycle")
   expect tab.texts(css(".answers li")) == ["Yes 30%", "No 70%"]
   press(tab, "Edit")
@@ -102,7 +92,7 @@ test "a mark is saved and shared, until Start over clears it" {
   press(tab, "Start over")
   expect added(tab, "falls") == ["+0.21"] and added(second, "falls") == ["+0.21"]
   press(tab, "Undo")
-  expect total(tab) == "0.05" and tab.texts(css(".picked .title")) == ["Falls"]
+  expect total(tab) == "0.05" and picks(tab) == ["Falls"]
 }
 
 test "deleting my question takes its mark along, and one Undo brings both back" {
@@ -129,12 +119,11 @@ test "a mark that the bank has lost is named, and a tray from before marks has n
   press(tab, "Already known")
 
   // To the page, that's the same as a bank without Born abroad.
-  tab.store(:local, "draft", tab.stored(:local, "draft")?.replace("BORN", "GONE"))
+  save_text(tab, saved_text(tab)?.replace("BORN", "GONE"))
   tab.reload()
   expect tab.texts(css(".left-out li")) == ["The “Already known” mark on GONE"]
-  tab.store(
-    :local,
-    "draft",
+  save_text(
+    tab,
     `{"picks":["FALLS"],"filters":[],"budget_minutes":5,"left_out":[],"questions":[],"last_id":0}`,
   )
   tab.reload()
@@ -145,8 +134,7 @@ test "the box leaves a condition that's being filled in alone, and then follows 
   set_time_limit(120s)
   tab = open_tab("/")
   press(tab, "How is your health in general?")
-  tab.type("Add a condition on", "Born abroad")
-  tab.click("Yes")
+  start_condition(tab, "Born abroad", ["Yes"])
   press(tab, "Already known")
   expect tab.is_checked("Yes") and tab.count(css(".own-condition")) == 0
   tab.press_in("Already known", "ctrl+z")
@@ -163,7 +151,7 @@ test "a mark on a question that another tab has deleted isn't saved" {
   tab = open_tab("/")
   write(tab, Typed { title: "Pets" })
   inspect(tab, "Pets")
-  tab.store(:local, "draft", `{"last_id":1}`, is_heard: false)
+  save_text(tab, `{"last_id":1}`, is_heard: false)
   press(tab, "Already known")
   expect tab.is_visible("Another tab has changed that question, so nothing was saved.")
   expect tab.count(css(".details, .left-out")) == 0

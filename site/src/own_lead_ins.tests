@@ -1,6 +1,6 @@
 // The designer's questions as lead-ins, in the sample and in clashes.
 import test_tabs { css, open_tab }
-import ./designer {
+import ./testing/designer {
   Typed, inspect, only_if, open_bicycle_study, press, reaches, titles, total, write,
 }
 

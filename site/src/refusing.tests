@@ -1,6 +1,6 @@
 // The words in which a refusal names the conditions that are in its way.
 import test_tabs { css, open_tab }
-import ./designer { Typed, in_the_way, inspect, only_if, press, write }
+import ./testing/designer { Typed, in_the_way, inspect, only_if, press, write }
 
 with test_tabs
 

@@ -1,6 +1,9 @@
 // What has to hold on every screen. A new dialog belongs in `Screen`.
 import test_tabs { BrowserTab, css, open_tab, role, wait }
-import ./designer { expect_in_sight }
+import ./data/library
+import ./rules/draft { Draft }
+import ./testing/designer { expect_in_sight }
+import ./testing/saves { saved_draft }
 
 with test_tabs
 
@@ -22,19 +25,15 @@ fn open(screen: Screen, is_storage_full: Bool = false) -> BrowserTab {
   tab
 }
 
-fn is_saved(tab: BrowserTab, code: Str) -> Bool {
-  (tab.stored(:local, "draft") else "").contains(code)
-}
-
 // filling_in.tests has the keys in a form.
 test "the keys undo and redo one step on every screen but a form" {
   set_time_limit(120s)
   tab = open(each(Screen.all.filter(it => it != :writing)))
-  expect is_saved(tab, "AGE")
+  expect saved_draft(tab) == Draft { picks: library.example_picks + ["AGE"] }
   tab.press("ctrl+z")
-  expect not is_saved(tab, "AGE") and is_saved(tab, "MODE")
+  expect saved_draft(tab) == Draft { picks: library.example_picks }
   tab.press("ctrl+shift+z")
-  expect is_saved(tab, "AGE")
+  expect saved_draft(tab) == Draft { picks: library.example_picks + ["AGE"] }
 }
 
 // These are the bars that stay put at the bottom of each screen, while the rest scrolls behind.

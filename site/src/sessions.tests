@@ -2,11 +2,12 @@
 import random { Rng }
 import test_tabs { BrowserTab, css, open_tab, wait }
 import ./data/library
-import ./plain { Own, Tray }
 import ./rules/bank { Condition }
 import ./rules/interviewer
 import ./rules/survey { Person }
 import ./rules/words
+import ./testing/designer { download, inspect, picks, press, results, titles, toggle_known, total }
+import ./testing/plain { Own, Tray }
 
 with test_tabs
 
@@ -44,14 +45,17 @@ fn Model.change_to(edit self, tray: Tray) {
   @future.clear()
 }
 
-fn inspect(tab: BrowserTab, tray: Tray, at: Size) {
-  tab.click(
-    if tray.way_to(tray.picks).has(at) {
-      css(".lines .title", text: plain.title(at))
-    } else {
-      library.file.bank.questions[at].wording
-    }
-  )
+// The model says whether the question is to be found in the tray or among the results.
+fn open_details(tab: BrowserTab, tray: Tray, at: Size) {
+  if tray.way_to(tray.picks).has(at) {
+    inspect(tab, plain.title(at))
+  } else {
+    press(tab, library.file.bank.questions[at].wording)
+  }
+}
+
+fn toggled(places: [Size], at: Size) -> List<Size> {
+  if places.has(at) { places.filter(it => it != at) } else { places + [at] }
 }
 
 fn take_step(tab: BrowserTab, edit model: Model, step: Step) {
@@ -59,15 +63,14 @@ fn take_step(tab: BrowserTab, edit model: Model, step: Step) {
   match step {
     :toggle(subject) => {
       at = subject.at()
-      inspect(tab, tray, at)
+      open_details(tab, tray, at)
       tab.click(css(".details footer button"))
-      picks = if tray.picks.has(at) { tray.picks.filter(it => it != at) } else { tray.picks + [at] }
-      model.change_to(Tray { ..tray, picks })
+      model.change_to(Tray { ..tray, picks: toggled(tray.picks, at) })
     }
     :narrow(one, other, from, to) => {
       (lead_in, at) = (min(one.at(), other.at()), max(one.at(), other.at()))
       if lead_in == at { return }
-      inspect(tab, tray, at)
+      open_details(tab, tray, at)
       had = tray.own.first_where(it => (it.question, it.condition.lead_in) == (at, lead_in))
       added = Own { question: at, condition: enter_condition(tab, lead_in, had, from, to) }
       tab.click("Close")
@@ -77,19 +80,18 @@ fn take_step(tab: BrowserTab, edit model: Model, step: Step) {
     :drop(number) => {
       if tray.own.is_empty() { return }
       own = tray.own[number % tray.own.size]
-      inspect(tab, tray, own.question)
+      open_details(tab, tray, own.question)
       tab.click("Drop the condition on {plain.title(own.condition.lead_in)}")
       tab.click("Close")
       model.change_to(Tray { ..tray, own: tray.own.filter(it => it != own) })
     }
     :toggle_known(subject) => {
       at = subject.at()
-      inspect(tab, tray, at)
+      open_details(tab, tray, at)
       expect tab.is_checked("Already known") == tray.known.has(at)
       tab.click("Already known")
       tab.click("Close")
-      known = if tray.known.has(at) { tray.known.filter(it => it != at) } else { tray.known + [at] }
-      model.change_to(Tray { ..tray, known })
+      model.change_to(Tray { ..tray, known: toggled(tray.known, at) })
     }
     :undo => if model.past.pop() is some(earlier) {
       tab.click("Undo")
@@ -151,8 +153,8 @@ fn enter_condition(tab: BrowserTab, lead_in: Size, had: Own?, from: u8, to: u8) 
 fn compare_tray(tab: BrowserTab, model: Model, people: [Person]) {
   tray = model.tray
   way = tray.way_to(tray.picks)
-  expect tab.texts(css(".lines .title")) == way.map(plain.title)
-  expect tab.texts(css(".picked .title")) == tray.picks.sorted().map(plain.title)
+  expect titles(tab) == way.map(plain.title)
+  expect picks(tab) == tray.picks.sorted().map(plain.title)
   expect tab.texts(css(".lines small")).map(it => Text(it.cut_text(" · ").0)) == way.map(
     at => "{if tray.known.has(at) { "Known for" } else { "Asked of" }} {tray.reach(people, at)}"
   )
@@ -166,7 +168,7 @@ fn compare_tray(tab: BrowserTab, model: Model, people: [Person]) {
   expect tab.texts(css(".lines li:has(.known) .title"))
     == way.filter(at => tray.known.has(at)).map(plain.title)
   expect tab.count(css(".lines .only-if")) == tray.own.count(it => way.has(it.question))
-  expect tab.texts(css(".headline b")) == [plain.minutes(tray.seconds(people).sum())]
+  expect total(tab) == plain.minutes(tray.seconds(people).sum())
   expect tab.is_disabled("Undo") == model.past.is_empty()
   expect tab.is_disabled("Redo") == model.future.is_empty()
 }
@@ -182,7 +184,7 @@ fn compare_results(tab: BrowserTab, tray: Tray, people: [Person]) {
     })
     .sorted_by(row => (row.reach == 0, row.added, -row.reach))
 
-  expect tab.texts(css(".results .way .own")) == rows.map(row => plain.title(row.at))
+  expect results(tab) == rows.map(row => plain.title(row.at))
   expect tab.texts(css(".results .way li"))
     == rows.flat_map(row => tray.way_to([row.at]).map(plain.title))
   expect tab.texts(css(".added")) == rows.map(row => "+{plain.minutes(row.added)}")
@@ -202,7 +204,7 @@ fn compare_details(tab: BrowserTab, tray: Tray, people: [Person], at: Size) {
     counts.push("{left.size}")
   }
 
-  inspect(tab, tray, at)
+  open_details(tab, tray, at)
   expect tab.texts(css(".funnel b")) == counts and left.size == tray.reach(people, at)
   expect tab.texts(css(".costs small")).map(it => it.cut(' ').0.to_int() else -1)
     == tray.way_to([at]).map(step => tray.reach(people, step))
@@ -239,8 +241,7 @@ fn compare_street(tab: BrowserTab, tray: Tray, people: [Person], home: Size) {
 
 fn compare_script(tab: BrowserTab, tray: Tray, people: [Person]) {
   way = tray.way_to(tray.picks)
-  tab.click("Download the questionnaire")
-  text = tab.downloads().last()?.text() else panic("there's a download")
+  text = download(tab)
   expect text.contains("It takes {plain.minutes(tray.seconds(people).sum())} min")
   script = interviewer.read(text)
   expect people.map(person => interviewer.interview(script, library.file.bank, person.answers))

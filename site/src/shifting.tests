@@ -1,22 +1,17 @@
 // Questions change places under an open screen, as Undo or another tab adds or removes one.
-import json
 import test_tabs { BrowserTab, css, open_tab }
-import ./designer { Typed, inspect, press, titles, write }
 import ./rules/draft { Draft }
 import ./rules/examples
 import ./rules/own { OwnQuestion }
+import ./testing/designer { Typed, inspect, press, start_condition, titles, write }
+import ./testing/saves { save_draft }
 
 with test_tabs
 
 const mine = OwnQuestion { ..examples.own_question(1, [20, 30, 50]), after: "AGE" }
 
 fn save_elsewhere(tab: BrowserTab, questions: List<OwnQuestion>, is_heard: Bool = true) {
-  tab.store(
-    :local,
-    "draft",
-    json.encode(Draft { picks: ["SIGNAL"], questions }),
-    is_heard: is_heard,
-  )
+  save_draft(tab, Draft { picks: ["SIGNAL"], questions }, is_heard: is_heard)
 }
 
 fn open_with(questions: List<OwnQuestion>) -> BrowserTab {
@@ -30,8 +25,7 @@ test "open details and a half-made condition stay with their questions" {
   is_added = each(true, false)
   tab = open_with(if is_added { [] } else { [mine] })
   inspect(tab, "Connection for work")
-  tab.type("Add a condition on", "Born abroad")
-  tab.click("No")
+  start_condition(tab, "Born abroad", ["No"])
   save_elsewhere(tab, if is_added { [mine] } else { [] })
   press(tab, "Ask only these people")
   expect tab.texts(css(".picked :is(.title, .only-if)"))
@@ -64,8 +58,7 @@ test "a half-made condition isn't applied once its lead-in or its choice has gon
   set_time_limit(120s)
   (tab, how, is_heard) = (open_with([mine]), each(Upset.all), each(true, false))
   inspect(tab, "Main activity")
-  tab.type("Add a condition on", "Mine 1")
-  tab.click("C0")
+  start_condition(tab, "Mine 1", ["C0"])
   save_elsewhere(tab, upset(how), is_heard: is_heard)
   expect tab.is_visible("Ask only these people") != is_heard
   press(tab, "Keep as a pick")

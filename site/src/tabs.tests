@@ -1,7 +1,8 @@
 // Tries each way to change the tray, while another tab changes it too.
-import json
-import test_tabs { BrowserTab, css, open_tab, wait }
+import test_tabs { BrowserTab, open_tab, wait }
 import ./rules/draft { Draft, Filter }
+import ./testing/designer { apply_condition }
+import ./testing/saves { save_draft, saved_draft }
 
 with test_tabs
 
@@ -14,9 +15,7 @@ fn make(tab: BrowserTab, change: Change) {
     :remove => tab.click("Remove Weekly hours")
     :narrow => {
       tab.click("Weekly hours")
-      tab.type("Add a condition on", "Main activity")
-      tab.click("Employee")
-      tab.click("Ask only these people")
+      apply_condition(tab, "Main activity", ["Employee"])
       tab.click("Close")
     }
     :drop => {
@@ -49,7 +48,7 @@ fn open_busy_tab() -> BrowserTab {
     meaning: :labels(["Yes"]),
   }
 
-  tab.store(:local, "draft", json.encode(Draft { filters: [born_abroad] }))
+  save_draft(tab, Draft { filters: [born_abroad] })
   tab.type("Search the bank", "meal breaks")
   tab.click("Add Weekly hours")
   tab.type("Search the bank", "health")
@@ -57,10 +56,6 @@ fn open_busy_tab() -> BrowserTab {
   make(tab, :add)
   make(tab, :undo)
   tab
-}
-
-fn saved(tab: BrowserTab) -> Draft {
-  json.decode<Draft>(tab.stored(:local, "draft") else panic("something is saved"))
 }
 
 test "no change made here loses what another tab has saved, even if this one hasn't heard" {
@@ -73,7 +68,7 @@ test "no change made here loses what another tab has saved, even if this one has
     meaning: :labels(["Mortgage"]),
   }
 
-  before = saved(tab)
+  before = saved_draft(tab)
   theirs = Draft {
     picks: before.picks + ["RENT"],
     filters: before.filters + [in_debt],
@@ -81,36 +76,37 @@ test "no change made here loses what another tab has saved, even if this one has
     known: ["TENURE"],
   }
 
-  tab.store(:local, "draft", json.encode(theirs), is_heard: is_heard)
+  save_draft(tab, theirs, is_heard: is_heard)
   make(tab, change)
   if change != :start_over {
-    expect saved(tab).picks.has("RENT") and saved(tab).filters.has(in_debt)
-    expect saved(tab).known.has("TENURE")
+    expect saved_draft(tab).picks.has("RENT") and saved_draft(tab).filters.has(in_debt)
+    expect saved_draft(tab).known.has("TENURE")
   }
 
   // Undo takes back this tab's change, and goes no further.
   for _ in 0..3 { make(tab, :undo) }
-  expect saved(tab) == Draft { ..theirs, budget_minutes: if change == :budget { 3 } else { 12 } }
+  expect saved_draft(tab)
+    == Draft { ..theirs, budget_minutes: if change == :budget { 3 } else { 12 } }
 }
 
 test "a budget that's set in another tab costs this one none of its steps" {
   set_time_limit(120s)
   (tab, is_heard) = (open_busy_tab(), each(true, false))
-  before = saved(tab)
+  before = saved_draft(tab)
   make(tab, each(Change.add, :keep, :remove, :narrow, :drop, :mark, :start_over, :redo))
-  after = saved(tab)
-  tab.store(:local, "draft", json.encode(Draft { ..after, budget_minutes: 12 }), is_heard: is_heard)
+  after = saved_draft(tab)
+  save_draft(tab, Draft { ..after, budget_minutes: 12 }, is_heard: is_heard)
   make(tab, :undo)
-  expect saved(tab) == Draft { ..before, budget_minutes: 12 } and before != after
-  tab.store(:local, "draft", json.encode(Draft { ..before, budget_minutes: 7 }), is_heard: is_heard)
+  expect saved_draft(tab) == Draft { ..before, budget_minutes: 12 } and before != after
+  save_draft(tab, Draft { ..before, budget_minutes: 7 }, is_heard: is_heard)
   make(tab, :redo)
-  expect saved(tab) == Draft { ..after, budget_minutes: 7 }
+  expect saved_draft(tab) == Draft { ..after, budget_minutes: 7 }
 }
 
 test "Undo stops at another tab's mark" {
   (tab, is_heard) = (open_busy_tab(), each(true, false))
-  theirs = Draft { ..saved(tab), known: ["AGE"] }
-  tab.store(:local, "draft", json.encode(theirs), is_heard: is_heard)
+  theirs = Draft { ..saved_draft(tab), known: ["AGE"] }
+  save_draft(tab, theirs, is_heard: is_heard)
   make(tab, :undo)
-  expect saved(tab) == theirs
+  expect saved_draft(tab) == theirs
 }

@@ -1,9 +1,10 @@
 // What the page says while it has changes that it couldn't save.
-import json
 import random
 import test_tabs { BrowserTab, css, open_tab, role, wait }
-import ./designer { Typed, expect_in_sight, press, titles, toggle_known, total, write }
-import ./rules/draft { Draft }
+import ./testing/designer {
+  Typed, expect_in_sight, picks, press, titles, toggle_known, total, write,
+}
+import ./testing/saves { save_draft, save_text, saved_draft }
 
 with test_tabs
 
@@ -37,7 +38,7 @@ test "the warning stays while storage is full, and goes once everything is saved
   press(tab, "Add Falls")
   expect not is_warned(tab)
   tab.reload()
-  expect tab.texts(css(".picked .title")) == ["Falls", "Pets", "Bikes"] and total(tab) == "0.61"
+  expect picks(tab) == ["Falls", "Pets", "Bikes"] and total(tab) == "0.61"
 }
 
 test "a tab that can't save over another's work goes on saying so" {
@@ -67,9 +68,9 @@ fn take_step(tab: BrowserTab, step: Step, number: Int) {
     :pause => wait(1m)
     :full | :free => tab.set_storage_full(step == :full)
     :rival => {
-      var theirs = json.decode<Draft>(tab.stored(:local, "draft") else panic("it has been saved"))
+      var theirs = saved_draft(tab)
       theirs.pick(["RENT", "BORN", "SMOKES"][number % 3])
-      tab.store(:local, "draft", json.encode(theirs))
+      save_draft(tab, theirs)
     }
   }
 
@@ -115,7 +116,7 @@ test "any change that's saved takes the warning away, and saves the changes befo
 test "the tray, Undo and the download work while nothing can be saved" {
   set_time_limit(120s)
   tab = open_with_pets_unsaved()
-  if each(true, false) { tab.store(:local, "draft", `{"picks":["RENT"]}`) }
+  if each(true, false) { save_text(tab, `{"picks":["RENT"]}`) }
   for label in ["Add Falls", "Undo"] { press(tab, label) }
   expect titles(tab) == ["Pets"] and total(tab) == "0.20"
   for label in ["Redo", "Download the questionnaire"] { press(tab, label) }

@@ -1,5 +1,5 @@
 import ./bank { Bank, Question }
-import ./examples { age, job, mode, only_if, school, school_job }
+import ./examples { age, job, mode, between, school, school_job }
 
 fn blamed(bank: Bank, at: Size) -> List<(Size, List<Size>)> {
   :blocked(clashes) = judge(bank, bank, at) else return []
@@ -22,15 +22,15 @@ test "a clash between two lead-ins' own conditions is found" {
 }
 
 test "ranges that share just one answer don't clash" {
-  expect blamed(with_question([only_if(job, 0, 0), only_if(age, 0, 16)]), 7).is_empty()
-  expect blamed(with_question([only_if(job, 0, 0), only_if(age, 0, 15)]), 7) == [(age, [job, 7])]
+  expect blamed(with_question([between(job, 0, 0), between(age, 0, 16)]), 7).is_empty()
+  expect blamed(with_question([between(job, 0, 0), between(age, 0, 15)]), 7) == [(age, [job, 7])]
 }
 
 test "three conditions can clash though no two do, and a bystander isn't blamed" {
   bank = with_question([
-    only_if(mode, 0, 2),
-    only_if(mode, 0, 1),
-    only_if(mode, 1, 2),
+    between(mode, 0, 2),
+    between(mode, 0, 1),
+    between(mode, 1, 2),
     Condition { lead_in: mode, answers: [0, 2] },
   ])
   expect blamed(bank, 7) == [(mode, [7, 7, 7])]
@@ -41,17 +41,17 @@ test "a condition that accepts nothing clashes by itself" {
 }
 
 test "a condition that's on a question twice is named once" {
-  bank = with_question([only_if(job, 0, 0), only_if(age, 0, 15), only_if(age, 0, 15)])
+  bank = with_question([between(job, 0, 0), between(age, 0, 15), between(age, 0, 15)])
   expect blamed(bank, 7) == [(age, [job, 7])]
 }
 
 test "each lead-in that has a clash is named" {
-  bank = with_question([only_if(school_job, 0, 0), only_if(job, 1, 1)])
+  bank = with_question([between(school_job, 0, 0), between(job, 1, 1)])
   expect blamed(bank, 7) == [(age, [job, school]), (job, [school_job, 7])]
 }
 
 test "a second clash on one lead-in isn't hidden behind the first" {
-  bank = with_question([only_if(job, 0, 0), only_if(age, 0, 15), only_if(age, 0, 10)])
+  bank = with_question([between(job, 0, 0), between(age, 0, 15), between(age, 0, 10)])
   expect blamed(bank, 7) == [(age, [job, 7]), (age, [job, 7])]
 }
 
@@ -109,7 +109,7 @@ test "a question that only the designer put out of reach is marked with a condit
 
 // Returns where each condition that pulls in a clash is, and its lead-in.
 fn pulled_in_by(own: List<(Size, Condition)>) -> List<List<(Size, Size)>> {
-  original = with_question([only_if(school, 0, 0)])
+  original = with_question([between(school, 0, 0)])
   var bank = copy original
   for (at, condition) in own { bank.narrow(at, condition) }
   :blocked(clashes) = judge(bank, original, 7) else panic("it's out of reach")
@@ -117,13 +117,13 @@ fn pulled_in_by(own: List<(Size, Condition)>) -> List<List<(Size, Size)>> {
 }
 
 test "each of the designer's conditions that leads back to the clash is named, and no other" {
-  (has_job, by_car, is_young) = (only_if(job, 0, 0), only_if(mode, 0, 0), only_if(age, 0, 20))
+  (has_job, by_car, is_young) = (between(job, 0, 0), between(mode, 0, 0), between(age, 0, 20))
   expect pulled_in_by([(7, by_car), (7, is_young)]) == [[(7, mode)]]
   expect pulled_in_by([(7, by_car), (school, has_job)]) == [[(school, job), (7, mode)]]
 
   // This one is on a question that's off the way, and the next is in the clash itself.
   expect pulled_in_by([(7, has_job), (examples.hours, by_car)]) == [[(7, job)]]
-  expect pulled_in_by([(7, only_if(age, 50, 60))]) == [[]]
+  expect pulled_in_by([(7, between(age, 50, 60))]) == [[]]
 }
 
 test "the verdict agrees with trying every way to answer" (links: List<examples.Link>) {

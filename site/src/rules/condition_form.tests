@@ -5,5 +5,5 @@ test "numbers with a gap keep it until the range is moved" {
   var form = Form(bank, [gapped], age)
   expect form.range == Range { low: 3, high: 5 } and form.condition(age) == gapped
   form.range = Range { low: 3, high: 6 }
-  expect form.filled_in(bank, hours) == examples.only_if(age, 3, 6)
+  expect form.filled_in(bank, hours) == examples.between(age, 3, 6)
 }

@@ -1,5 +1,5 @@
 import ./bank { Scale }
-import ./examples { age, hours, job, mode, only_if, yes }
+import ./examples { age, hours, job, mode, between, yes }
 
 test "picks come in the bank's order, without repeats or codes that it doesn't have" {
   draft = Draft { picks: ["HOURS", "GONE", "MODE", "HOURS"] }
@@ -37,14 +37,14 @@ test "a filter that doesn't fit the bank is left out" {
 
 test "each filter that fits comes after the bank's own conditions, even behind one that doesn't" {
   bank = examples.small_bank()
-  (young, by_bus) = (only_if(age, 16, 24), only_if(mode, 1, 1))
+  (young, by_bus) = (between(age, 16, 24), between(mode, 1, 1))
   narrower = narrowed(bank, [
     Filter(bank, hours, young),
     Filter { question: "GONE", lead_in: "AGE", answers: [1] },
     Filter { question: "HOURS", lead_in: "MODE", answers: [3] },
     Filter { question: "HOURS", lead_in: "MODE", answers: [1] },
   ])
-  expect narrower.questions[hours].conditions == [only_if(job, yes, yes), young, by_bus]
+  expect narrower.questions[hours].conditions == [between(job, yes, yes), young, by_bus]
   expect narrower.questions[..hours] == bank.questions[..hours]
 }
 

@@ -56,7 +56,7 @@ pub fn form(title: Str, choices: List<(Text, Int)>) -> QuestionForm {
   }
 }
 
-pub fn only_if(lead_in: Size, low: Size, high: Size) -> Condition {
+pub fn between(lead_in: Size, low: Size, high: Size) -> Condition {
   Condition.between(lead_in, low, high)
 }
 
@@ -64,12 +64,12 @@ pub fn small_bank() -> Bank {
   yes_no = Scale.choices(["Yes", "No"])
   var bank = Bank()
   bank.add(question("AGE", 4, :number(99, "years"), []))
-  bank.add(question("JOB", 10, yes_no, [only_if(age, 16, 99)]))
-  bank.add(question("PLACE", 6, yes_no, [only_if(job, yes, yes)]))
-  bank.add(question("MODE", 20, :choices(["Car", "Bus", "Foot"]), [only_if(place, yes, yes)]))
-  bank.add(question("HOURS", 8, :number(80, "hours"), [only_if(job, yes, yes)]))
-  bank.add(question("SCHOOL", 5, yes_no, [only_if(age, 5, 15)]))
-  bank.add(question("SCHOOL_JOB", 7, yes_no, [only_if(job, yes, yes), only_if(school, yes, yes)]))
+  bank.add(question("JOB", 10, yes_no, [between(age, 16, 99)]))
+  bank.add(question("PLACE", 6, yes_no, [between(job, yes, yes)]))
+  bank.add(question("MODE", 20, :choices(["Car", "Bus", "Foot"]), [between(place, yes, yes)]))
+  bank.add(question("HOURS", 8, :number(80, "hours"), [between(job, yes, yes)]))
+  bank.add(question("SCHOOL", 5, yes_no, [between(age, 5, 15)]))
+  bank.add(question("SCHOOL_JOB", 7, yes_no, [between(job, yes, yes), between(school, yes, yes)]))
   bank
 }
 

@@ -23,9 +23,9 @@ test "an answer that fails skips all that follows from it" {
 
 test "a bank refuses a condition on a later question, or on an answer that isn't offered" {
   var bank = examples.small_bank()
-  looks_ahead = examples.question("X", 5, :choices(["A"]), [examples.only_if(7, 0, 0)])
+  looks_ahead = examples.question("X", 5, :choices(["A"]), [examples.between(7, 0, 0)])
   expect bank.add(looks_ahead) fails Misfit.bad_condition
-  names_a_third = examples.question("X", 5, :choices(["A"]), [examples.only_if(job, 0, 2)])
+  names_a_third = examples.question("X", 5, :choices(["A"]), [examples.between(job, 0, 2)])
   expect bank.add(names_a_third) fails Misfit.bad_condition
   expect bank.add(examples.question("X", 5, :choices([]), [])) fails Misfit.no_answers
 }
@@ -44,6 +44,6 @@ test "routing agrees with following each route back" (links: List<examples.Link>
 test "a bank refuses a condition on a written answer" {
   var bank = examples.small_bank()
   bank.add(examples.question("WHY", 5, :written, []))
-  follow_up = examples.question("X", 5, :choices(["A"]), [examples.only_if(7, 0, 0)])
+  follow_up = examples.question("X", 5, :choices(["A"]), [examples.between(7, 0, 0)])
   expect bank.add(follow_up) fails Misfit.bad_condition
 }

@@ -73,7 +73,7 @@ test "every condition on a number is worded so that just its answers pass" {
 test "an untested question is labelled, and a written answer gets a line to write on" {
   var bank = Bank()
   pet = examples.question("PET", 4, :choices(["Cat", "Dog"]), [])
-  why = examples.question("WHY", 9, :written, [examples.only_if(0, 1, 1)])
+  why = examples.question("WHY", 9, :written, [examples.between(0, 1, 1)])
   for question in [pet, why] { bank.add(Question { ..question, is_untested: true }) }
   expect write(bank, bank, [1]) == """
     A question that was skipped passes no condition.

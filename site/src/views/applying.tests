@@ -1,10 +1,10 @@
 // Looks for the button that applies a condition, in each kind of window and form.
-import json
 import test_tabs { BrowserTab, css, open_tab }
-import ../designer { apply_row, expect_in_sight, inspect, press }
 import ../rules/draft { Draft, Filter }
 import ../rules/examples
 import ../rules/own { OwnQuestion }
+import ../testing/designer { apply_row, expect_in_sight, inspect, press }
+import ../testing/saves { save_draft }
 
 with test_tabs
 
@@ -44,7 +44,7 @@ test "once a lead-in is chosen, the button and the first control are in sight, a
   set_time_limit(240s)
   (width, height) = each((1366, 650), (390, 650), (320, 640), (800, 480))
   (tab, is_crowded) = (open_tab("/"), each(true, false))
-  tab.store(:local, "draft", json.encode(crowded_draft()))
+  save_draft(tab, crowded_draft())
   tab.resize(width, height)
   if width < 960 { press(tab, "Open the tray") }
   if is_crowded { open_crowded_details(tab) } else { inspect(tab, "Mine 3") }

@@ -1,64 +1,52 @@
-import test_tabs { BrowserTab, css, open_tab, wait }
+import test_tabs { css, open_tab }
+import ../testing/designer { apply_condition, download, inspect_result, total }
 
 with test_tabs
 
 const on_age = "Age would have to be “16 years or more” (for Main activity) and “5 to 15 years” (for Goes to school)."
 
-fn inspect(tab: BrowserTab, search: Str) {
-  tab.type("Search the bank", search)
-  tab.click(css(".results .wording"))
-}
-
-fn only_if(tab: BrowserTab, lead_in: Str, choice: Str) {
-  tab.type("Add a condition on", lead_in)
-  tab.click(choice)
-  tab.click("Ask only these people")
-  wait(1s)
-}
-
 test "a clash of the bank's conditions names the designer's one that pulled it in" {
   tab = open_tab("/")
-  inspect(tab, "homework")
-  only_if(tab, "Main activity", "Studying")
-  only_if(tab, "Born abroad", "Yes")
+  inspect_result(tab, "homework")
+  apply_condition(tab, "Main activity", ["Studying"])
+  apply_condition(tab, "Born abroad", ["Yes"])
   why = "{on_age} The clash is pulled in by your condition “Main activity: Studying” (on Homework)."
   mark = "Nobody could reach this. {why}"
   expect tab.texts(css(".details .clash")) == [mark] and tab.texts(css(".results .clash")) == [mark]
   tab.click("Add to tray")
-  expect tab.texts(css(".lines .clash")) == [mark] and tab.texts(css(".headline b")) == ["0.95"]
-  tab.click("Download the questionnaire")
-  expect tab.downloads()[0].text().contains("\nNOBODY COULD REACH THIS. {why}\n")
+  expect tab.texts(css(".lines .clash")) == [mark] and total(tab) == "0.95"
+  expect download(tab).contains("\nNOBODY COULD REACH THIS. {why}\n")
 
   tab.click("Homework")
   tab.click("Drop the condition on Main activity")
   tab.click("Close")
   expect tab.count(css(".clash")) == 0 and tab.texts(css(".picked small")) == ["Asked of 3"]
-  expect tab.texts(css(".headline b")) == ["0.41"]
+  expect total(tab) == "0.41"
 }
 
 test "a condition on a lead-in is named as being there, and one that pulls in no clash isn't" {
   tab = open_tab("/")
-  inspect(tab, "taught")
-  only_if(tab, "Main activity", "Studying")
+  inspect_result(tab, "taught")
+  apply_condition(tab, "Main activity", ["Studying"])
   tab.click("Close")
   tab.type("Search the bank", "schooltrip")
   expect tab.texts(css(".results .clash")) == [
     "Nobody could reach this. {on_age} The clash is pulled in by your condition “Main activity: Studying” (on Goes to school).",
   ]
 
-  inspect(tab, "taught")
+  inspect_result(tab, "taught")
   tab.click("Drop the condition on Main activity")
   tab.click("Close")
-  inspect(tab, "termjob")
-  only_if(tab, "Born abroad", "Yes")
+  inspect_result(tab, "termjob")
+  apply_condition(tab, "Born abroad", ["Yes"])
   expect tab.texts(css(".details .clash")) == ["Nobody could reach this. {on_age}"]
 }
 
 test "two conditions that each pull in the clash are both named" {
   tab = open_tab("/")
-  inspect(tab, "homework")
-  only_if(tab, "Main activity", "Studying")
-  only_if(tab, "Shift work", "No")
+  inspect_result(tab, "homework")
+  apply_condition(tab, "Main activity", ["Studying"])
+  apply_condition(tab, "Shift work", ["No"])
   expect tab.texts(css(".details .clash"))[0].ends_with(
     "by your conditions “Main activity: Studying” (on Homework) and “Shift work: No” (on Homework)."
   )

@@ -1,17 +1,12 @@
-import test_tabs { BrowserTab, css, open_tab }
-import ../designer { Typed, press }
+import test_tabs { css, open_tab }
+import ../testing/designer { Typed, inspect, inspect_result, press, total, write }
 
 with test_tabs
-
-fn inspect(tab: BrowserTab, search: Str) {
-  tab.type("Search the bank", search)
-  tab.click(css(".results .wording"))
-}
 
 test "the details show who drops out at each condition, and where the time goes" {
   tab = open_tab("/")
   tab.click("Add Weekly hours")
-  inspect(tab, "longest part")
+  inspect_result(tab, "longest part")
   expect tab.texts(css(".funnel b")) == ["240", "181", "111", "93"]
   expect tab.attribute(css(".funnel li:nth-child(3) .own"), "style") == "width: 46.2%;"
   expect tab.attribute(css(".costs li:nth-child(3) .lead-in"), "style") == "width: 19.1%;"
@@ -22,7 +17,7 @@ test "the details show who drops out at each condition, and where the time goes"
   expect tab.texts(css(".costs b")) == ["0.22", "0.23"]
   expect tab.texts(css(".sum")) == ["2,727 s over 100 households is 0.45 min each."]
   tab.click("Add to tray")
-  expect tab.count(css("dialog")) == 0 and tab.texts(css(".headline b")) == ["1.42"]
+  expect tab.count(css("dialog")) == 0 and total(tab) == "1.42"
 }
 
 test "a question in the tray shows all that it takes, and can be removed" {
@@ -32,12 +27,12 @@ test "a question in the tray shows all that it takes, and can be removed" {
   expect tab.texts(css(".costs b")) == ["0.16", "0.54", "0.26"]
   expect tab.texts(css(".sum b")) == ["0.96 min"]
   tab.click("Remove from my picks")
-  expect tab.texts(css(".headline b")) == ["0.00"]
+  expect total(tab) == "0.00"
 }
 
 test "a clash among three conditions is drawn, and they're marked in the funnel" {
   tab = open_tab("/")
-  inspect(tab, "travel pass cycle")
+  inspect_result(tab, "travel pass cycle")
   expect tab.texts(css(".needed-for")) == ["Season ticket", "Bus lanes", "Bicycle parking"]
   expect tab.count(css(".funnel .blamed")) == 3 and tab.texts(css(".funnel b")).last() == "0"
 
@@ -48,7 +43,7 @@ test "a clash among three conditions is drawn, and they're marked in the funnel"
 
 test "a question that's too rare for the sample says who could reach it" {
   tab = open_tab("/")
-  inspect(tab, "electric")
+  inspect_result(tab, "electric")
   expect tab.texts(css(".rare")) == [
     "Nobody in this sample gets here, but someone could, by answering Age “70 years”, Main activity “Employee”, Place of work “Always away” and Way of getting to work “Bicycle”.",
   ]
@@ -57,8 +52,8 @@ test "a question that's too rare for the sample says who could reach it" {
 test "my own question's choices show their percentages as I edit them, and the bank's show none" {
   set_time_limit(120s)
   tab = open_tab("/")
-  designer.write(tab, Typed { title: "Pet", choices: [("Cat", 30), ("Fish", 0), ("Dog", 70)] })
-  designer.inspect(tab, "Pet")
+  write(tab, Typed { title: "Pet", choices: [("Cat", 30), ("Fish", 0), ("Dog", 70)] })
+  inspect(tab, "Pet")
   expect tab.texts(css(".answers li")) == ["Cat 30%", "Fish 0%", "Dog 70%"]
   press(tab, "Edit")
   press(tab, "Remove choice 1")
@@ -66,6 +61,6 @@ test "my own question's choices show their percentages as I edit them, and the b
   press(tab, "Save")
   expect tab.texts(css(".answers li")) == ["Fish 30%", "Dog 70%"]
   press(tab, "Close")
-  inspect(tab, "born another country")
+  inspect_result(tab, "born another country")
   expect tab.texts(css(".answers li")) == ["Yes", "No"]
 }

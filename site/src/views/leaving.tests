@@ -1,5 +1,7 @@
 // Tries each way to leave a question's details, with the form for a condition in each state.
 import test_tabs { BrowserTab, css, open_tab, wait }
+import ../testing/designer { inspect_result, picks }
+import ../testing/saves { save_text }
 
 with test_tabs
 
@@ -34,7 +36,7 @@ table Filling     | lead_in: Str? {
 }
 
 // Returns the conditions that the question should have if the form is applied.
-fn fill(tab: BrowserTab, filling: Filling) -> List<Text> {
+fn prepare_form(tab: BrowserTab, filling: Filling) -> List<Text> {
   if filling.lead_in is some(title) { tab.type("Add a condition on", title) }
   if filling is :unticked | :ticked { tab.click("Yes") }
   if filling is :newly_ticked | :ticked | :all_ticked | :canceled | :switched { tab.click("No") }
@@ -64,18 +66,18 @@ fn conditions(tab: BrowserTab) -> List<Text> {
   tab.texts(css(".only-if")).map(it => it.replace("Only if ", ""))
 }
 
-fn is_picked(tab: BrowserTab) -> Bool { tab.texts(css(".picked .title")).has("Weekly hours") }
+fn is_picked(tab: BrowserTab) -> Bool { picks(tab).has("Weekly hours") }
 
 test "picking applies a form that's filled in, as one step, and no other way out does" {
   set_time_limit(120s)
   (tab, exit, filling) = (open_tab("/"), each(Exit.all), each(Filling.all))
   tab.type("Search the bank", "meal breaks")
-  tab.store(:local, "draft", "\{\"picks\":{exit.picks},\"filters\":{filters}}")
+  save_text(tab, "\{\"picks\":{exit.picks},\"filters\":{filters}}")
   was_picked = is_picked(tab)
   tab.click(
     css(if exit is :add | :close { ".results .wording" } else { ".lines li:nth-child(4) .title" })
   )
-  filled = fill(tab, filling)
+  filled = prepare_form(tab, filling)
   wait(1s)
   tab.click(exit.button)
   expect conditions(tab) == if exit.applies_form { filled } else { [age, born] }
@@ -88,13 +90,12 @@ test "picking applies a form that's filled in, as one step, and no other way out
 test "picking applies neither a new range that's still whole, nor a form that's as it was opened" {
   set_time_limit(120s)
   tab = open_tab("/")
-  tab.type("Search the bank", "meal breaks")
-  tab.store(:local, "draft", "\{\"filters\":{each("[]", filters)}}")
-  tab.click(css(".results .wording"))
+  save_text(tab, "\{\"filters\":{each("[]", filters)}}")
+  inspect_result(tab, "meal breaks")
   tab.type("Add a condition on", "Age")
 
   // Another tab's condition is saved by now, and it has to stay.
-  tab.store(:local, "draft", "\{\"filters\":{filters.replace("20,21", "30,31")}}")
+  save_text(tab, "\{\"filters\":{filters.replace("20,21", "30,31")}}")
   tab.click("Add to tray")
   expect conditions(tab) == ["Age: 30 to 31 years", born] and is_picked(tab)
 }

@@ -1,13 +1,8 @@
-import test_tabs { BrowserTab, css, open_blank_tab, open_tab, wait }
+import test_tabs { BrowserTab, css, open_tab, wait }
+import ../testing/designer { apply_condition, picks, total }
+import ../testing/saves { open_saved, save_text, saved_text }
 
 with test_tabs
-
-fn open_saved(text: Str) -> BrowserTab {
-  tab = open_blank_tab()
-  tab.store(:local, "draft", text)
-  tab.visit("/")
-  tab
-}
 
 // It's empty just when there's no notice.
 fn notice(tab: BrowserTab) -> List<Text> { tab.texts(css(".left-out :is(p, li)")) }
@@ -24,7 +19,7 @@ test "a pick that the bank no longer has is named until that's dismissed, and th
   for expected in notices {
     expect tab.texts(css(".picked .title, .picked small, .picked .only-if"))
       == ["Weekly hours", "Asked of 25", "Only if Main activity: Self-employed"]
-    expect tab.texts(css(".headline b")) == ["0.76"] and tab.value("Budget") == "7"
+    expect total(tab) == "0.76" and tab.value("Budget") == "7"
     expect notice(tab) == expected
     if not expected.is_empty() { tab.click(css(dismiss)) }
     tab.reload()
@@ -89,9 +84,7 @@ fn act(tab: BrowserTab, what: Act) {
     :narrow => {
       tab.click("Add Wants more hours")
       tab.click("Weekly hours")
-      tab.type("Add a condition on", "Main activity")
-      tab.click("Employee")
-      tab.click("Ask only these people")
+      apply_condition(tab, "Main activity", ["Employee"])
       tab.click("Close")
     }
     :start_over => {
@@ -137,10 +130,10 @@ test "dismissing in one tab does for all, but not for a loss that it hasn't show
   first.click(css(dismiss))
   expect notice(second).is_empty()
 
-  first.store(:local, "draft", `{"picks":["GONE"]}`)
+  save_text(first, `{"picks":["GONE"]}`)
   is_readable = each(true, false)
   unheard = if is_readable { `{"picks":["GONE","LOST"]}` } else { "not a tray" }
-  first.store(:local, "draft", unheard, is_heard: false)
+  save_text(first, unheard, is_heard: false)
   expect notice(first) == [heading, "The pick GONE"]
   wait(1s)
   first.click(css(dismiss))
@@ -155,13 +148,13 @@ test "while the browser can't save, a notice can still be dismissed" {
   expect not notice(tab).is_empty()
   tab.click(css(dismiss))
   tab.click("Add Rent")
-  expect notice(tab).is_empty() and tab.texts(css(".picked .title")) == ["General health", "Rent"]
+  expect notice(tab).is_empty() and picks(tab) == ["General health", "Rent"]
 }
 
 test "a condition from the older page is saved again with its labels" {
   tab = open_saved(`{"filters":[{"question":"HOURS","lead_in":"ACTIVITY","answers":[1]}]}`)
   tab.click("Add Weekly hours")
-  expect (tab.stored(:local, "draft") else "").contains(`{"labels":["Self-employed"]}`)
+  expect (saved_text(tab) else "").contains(`{"labels":["Self-employed"]}`)
 }
 
 test "the notice tells Tea or Coffee from the one choice that's called that" {

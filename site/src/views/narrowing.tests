@@ -1,7 +1,10 @@
 import test_tabs { BrowserTab, css, open_tab, wait }
 import ../data/library
-import ../designer { apply_row, expect_in_sight, inspect, press, total }
-import ../plain
+import ../testing/designer {
+  apply_condition, apply_range, apply_row, download, expect_in_sight, inspect, inspect_result,
+  press, start_condition, titles, total,
+}
+import ../testing/plain
 
 with test_tabs
 
@@ -10,13 +13,6 @@ fn open_weekly_hours() -> BrowserTab {
   tab.click("Add Weekly hours")
   tab.click("Weekly hours")
   tab
-}
-
-fn limit_age(tab: BrowserTab, low: Int, high: Int) {
-  tab.type("Add a condition on", "Age")
-  tab.type("Minimum", "{low}")
-  tab.type("Maximum", "{high}")
-  tab.click("Ask only these people")
 }
 
 fn reach(tab: BrowserTab) -> Text? { tab.texts(css(".funnel b")).last() }
@@ -28,18 +24,18 @@ test "a condition cuts the reach and the time, and dropping it brings them back"
   expect tab.is_disabled("Ask only these people")
   tab.click("Self-employed")
   tab.click("Ask only these people")
-  expect reach(tab) == "25" and tab.texts(css(".headline b")) == ["0.76"]
+  expect reach(tab) == "25" and total(tab) == "0.76"
   tab.reload()
   expect tab.texts(css(".lines .only-if")) == ["Only if Main activity: Self-employed"]
   tab.click("Weekly hours")
   tab.click("Drop the condition on Main activity")
-  expect reach(tab) == "111" and tab.texts(css(".headline b")) == ["0.96"]
+  expect reach(tab) == "111" and total(tab) == "0.96"
 }
 
 test "a range includes both its ends, and a second one replaces the first" {
   tab = open_weekly_hours()
-  limit_age(tab, 50, 99)
-  limit_age(tab, 30, 45)
+  apply_range(tab, "Age", 50, 99)
+  apply_range(tab, "Age", 30, 45)
   in_range = library.people().filter(it => 30 <= it.answers[library.age] <= 45)
   expected = plain.Tray {}.reach(in_range, plain.place_of("HOURS"))
   expect reach(tab) == "{expected}"
@@ -48,15 +44,13 @@ test "a range includes both its ends, and a second one replaces the first" {
 
 test "a condition on another question pulls that in" {
   tab = open_weekly_hours()
-  tab.type("Add a condition on", "Born abroad")
-  tab.click("Yes")
-  tab.click("Ask only these people")
-  expect tab.texts(css(".lines .title")) == ["Age", "Born abroad", "Main activity", "Weekly hours"]
+  apply_condition(tab, "Born abroad", ["Yes"])
+  expect titles(tab) == ["Age", "Born abroad", "Main activity", "Weekly hours"]
 }
 
 test "a condition that clashes marks the question and what follows from it, until it's undone" {
   tab = open_weekly_hours()
-  limit_age(tab, 0, 15)
+  apply_range(tab, "Age", 0, 15)
   expect tab.texts(css(".needed-for")) == ["Main activity", "Weekly hours (your condition)"]
   tab.click("Close")
   tab.type("Search the bank", "longer hours")
@@ -70,7 +64,7 @@ test "a condition that repeats the bank's is named once in a clash, and isn't bl
   tab = open_tab("/")
   tab.click("Add Job in term time")
   tab.click("Main activity")
-  limit_age(tab, 16, 99)
+  apply_range(tab, "Age", 16, 99)
   tab.click("Close")
   tab.click("Job in term time")
   expect tab.texts(css(".lines .only-if")) == ["Only if Age: 16 years or more"]
@@ -79,11 +73,11 @@ test "a condition that repeats the bank's is named once in a clash, and isn't bl
 
 test "two conditions that each clash on one lead-in are both shown" {
   tab = open_weekly_hours()
-  limit_age(tab, 0, 15)
+  apply_range(tab, "Age", 0, 15)
   tab.click("Close")
   tab.click("Add Wants more hours")
   tab.click("Wants more hours")
-  limit_age(tab, 0, 10)
+  apply_range(tab, "Age", 0, 10)
   expect tab.texts(css(".needed-for")) == [
     "Main activity",
     "Weekly hours (your condition)",
@@ -97,13 +91,12 @@ test "the designer isn't blamed for a question that the bank itself puts out of 
   tab = open_tab("/")
   tab.click("Add Job in term time")
   tab.click("Main activity")
-  limit_age(tab, 30, 60)
+  apply_range(tab, "Age", 30, 60)
   tab.click("Close")
   tab.click("Job in term time")
   expect tab.texts(css(".needed-for")) == ["Main activity", "Goes to school"]
   tab.click("Close")
-  tab.click("Download the questionnaire")
-  expect tab.downloads()[0].text().contains("be “16 years or more” (for Main activity) and “5 to")
+  expect download(tab).contains("be “16 years or more” (for Main activity) and “5 to")
 }
 
 test "each condition that the designer would have to drop is shown" {
@@ -111,7 +104,7 @@ test "each condition that the designer would have to drop is shown" {
   tab.click("Add Cycling to work after 70")
   for title in ["Main activity", "Way of getting to work"] {
     tab.click(title)
-    limit_age(tab, 30, 60)
+    apply_range(tab, "Age", 30, 60)
     tab.click("Close")
   }
 
@@ -126,8 +119,7 @@ test "each condition that the designer would have to drop is shown" {
 
 test "a half-made condition is forgotten when its lead-in changes or its dialog closes" {
   tab = open_weekly_hours()
-  tab.type("Add a condition on", "Born abroad")
-  tab.click("Yes")
+  start_condition(tab, "Born abroad", ["Yes"])
   tab.type("Add a condition on", "Householder")
   expect not tab.is_checked("Yes")
   tab.click("Yes")
@@ -139,9 +131,8 @@ test "a half-made condition is forgotten when its lead-in changes or its dialog 
 test "a condition on a result is marked there, and starting over clears it" {
   set_time_limit(120s)
   tab = open_tab("/")
-  tab.type("Search the bank", "meal breaks")
-  tab.click(css(".results .wording"))
-  limit_age(tab, 60, 99)
+  inspect_result(tab, "meal breaks")
+  apply_range(tab, "Age", 60, 99)
   tab.click("Close")
   expect tab.texts(css(".results .only-if")) == ["Only if Age: 60 years or more"]
   tab.click("Start over")
@@ -162,8 +153,7 @@ test "Tab brings a condition's boxes out from behind the dialog's footer" {
 }
 
 fn start_on_wellbeing(tab: BrowserTab) {
-  tab.type("Search the bank", "wellbeing")
-  tab.click(css(".results .wording"))
+  inspect_result(tab, "wellbeing")
   tab.type("Add a condition on", "Lives with a partner")
 }
 
@@ -173,15 +163,15 @@ test "Add to tray applies the condition on the screen, in the same step" {
   tab.click("Yes")
   tab.click("Add to tray")
   expect tab.texts(css(".picked small")) == ["Asked of 134"]
-  expect tab.texts(css(".headline b")) == ["2.02"]
+  expect total(tab) == "2.02"
   tab.click("Undo")
   expect tab.count(css(".picked, .only-if")) == 0 and tab.is_disabled("Undo")
 
   start_on_wellbeing(tab)
   tab.click("Add to tray")
   expect tab.texts(css(".picked small")) == ["Asked of 181"]
-  expect tab.texts(css(".headline b")) == ["2.42"]
-  expect tab.texts(css(".lines .title")) == ["Age", "Wellbeing scale"]
+  expect total(tab) == "2.42"
+  expect titles(tab) == ["Age", "Wellbeing scale"]
 }
 
 fn own_conditions(tab: BrowserTab) -> List<Text> { tab.texts(css(".own-condition span")) }
@@ -211,7 +201,7 @@ test "a range starts from mine, and applying it unchanged asks the same people" 
   tab = open_tab("/")
   tab.click("Add General health")
   tab.click("General health")
-  limit_age(tab, 16, 64)
+  apply_range(tab, "Age", 16, 64)
   expect reach(tab) == "155" and total(tab) == "0.37"
   tab.type("Add a condition on", "Age")
   expect tab.value("Minimum") == "16" and tab.value("Maximum") == "64"

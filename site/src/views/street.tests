@@ -1,4 +1,5 @@
 import test_tabs { BrowserTab, css, open_tab, wait }
+import ../testing/saves { save_text }
 
 with test_tabs
 
@@ -79,9 +80,9 @@ test "however a row goes from under the pointer, the street lets go of it" {
   match removal {
     :result_added => tab.click("Add Falls")
     :result_searched_away => tab.press("z")
-    :result_added_elsewhere => tab.store(:local, "draft", `{"picks":["FALLS"]}`)
+    :result_added_elsewhere => save_text(tab, `{"picks":["FALLS"]}`)
     :line_undone => tab.press_in("Budget", "ctrl+z")
-    :line_removed_elsewhere => tab.store(:local, "draft", `{"picks":["HOURS"]}`)
+    :line_removed_elsewhere => save_text(tab, `{"picks":["HOURS"]}`)
     :drawer_closed => tab.press("escape")
   }
 

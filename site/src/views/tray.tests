@@ -1,10 +1,8 @@
 import test_tabs { BrowserTab, css, open_tab }
+import ../testing/designer { picks, titles, total }
+import ../testing/saves { save_text }
 
 with test_tabs
-
-const lines = ".lines .title"
-
-fn total(tab: BrowserTab) -> Text { tab.texts(css(".headline b"))[0] }
 
 // Age takes 960 s over the sample, Main activity 3,258, Place of work 1,332, the way of getting to
 // work 1,395 and Weekly hours 1,554. A hundredth of a minute for each household is 60 s.
@@ -19,8 +17,7 @@ test "adding a question pulls in its lead-ins, and takes them all out of the res
   tab = open_tab("/")
   expect total(tab) == "0.00" and tab.is_visible("Add Place of work")
   tab.click("Add Way of getting to work")
-  expect tab.texts(css(lines))
-    == ["Age", "Main activity", "Place of work", "Way of getting to work"]
+  expect titles(tab) == ["Age", "Main activity", "Place of work", "Way of getting to work"]
   expect tab.texts(css(".lines .cost")) == ["0.16", "0.54", "0.22", "0.23"]
   expect total(tab) == "1.16" and not tab.is_visible("Add Place of work")
   expect tab.texts(css(".tally")) == ["69 questions to choose from, and 4 already in your tray"]
@@ -58,7 +55,7 @@ test "removing a pick takes out only the lead-ins that nothing else needs" {
   expect tab.attribute("Remove Way of getting to work", "data-tip")
     == "Remove it, and free 0.45 min"
   tab.click("Remove Way of getting to work")
-  expect tab.texts(css(lines)) == ["Age", "Main activity", "Weekly hours"] and total(tab) == "0.96"
+  expect titles(tab) == ["Age", "Main activity", "Weekly hours"] and total(tab) == "0.96"
 }
 
 test "a lead-in that's kept outlasts what it led to" {
@@ -66,7 +63,7 @@ test "a lead-in that's kept outlasts what it led to" {
   tab.click("Keep Place of work")
   expect total(tab) == "1.42"
   tab.click("Remove Way of getting to work")
-  expect tab.texts(css(".picked .title")) == ["Weekly hours", "Place of work"]
+  expect picks(tab) == ["Weekly hours", "Place of work"]
 }
 
 test "a pick that's removed stays for as long as another needs it" {
@@ -76,7 +73,7 @@ test "a pick that's removed stays for as long as another needs it" {
   expect tab.is_visible(
     "Main activity stays as a lead-in to Weekly hours and Way of getting to work."
   )
-  expect tab.count(css(lines)) == 5
+  expect titles(tab).size == 5
 }
 
 test "the budget marks the results that wouldn't fit, and a tray that doesn't" {
@@ -106,7 +103,7 @@ test "a double click adds one question" {
   set_time_limit(120s)
   tab = open_tab("/")
   tab.double_click("Add Age")
-  expect tab.texts(css(lines)) == ["Age"]
+  expect titles(tab) == ["Age"]
 }
 
 test "the tray is still there after a reload" {
@@ -121,17 +118,17 @@ test "two tabs share the tray, and neither can undo the other's work" {
   second.click("Add General health")
   expect total(first) == "1.74" and first.is_disabled("Undo")
   first.click("Remove Weekly hours")
-  expect second.texts(css(".picked .title")) == ["Way of getting to work", "General health"]
+  expect picks(second) == ["Way of getting to work", "General health"]
 }
 
 // A tab that's frozen, or is in the back/forward cache, doesn't hear what the others save.
 test "a tab that has been asleep doesn't save over what was added meanwhile" {
   tab = open_tab("/")
   tab.click("Add Weekly hours")
-  tab.store(:local, "draft", `{"picks":["HOURS","RENT"],"budget_minutes":12}`, is_heard: false)
+  save_text(tab, `{"picks":["HOURS","RENT"],"budget_minutes":12}`, is_heard: false)
   tab.click("Add General health")
   tab.reload()
-  expect tab.texts(css(".picked .title")) == ["Weekly hours", "General health", "Rent"]
+  expect picks(tab) == ["Weekly hours", "General health", "Rent"]
   expect tab.value("Budget") == "12"
 }
 
@@ -161,19 +158,18 @@ test "while the browser can't save, the tray and Undo go on working, and the des
 
 test "a saved tray that's damaged or out of date doesn't stop the page" {
   tab = open_tab("/")
-  tab.store(:local, "draft", `{"picks":["GONE","AGE","AGE"]}`)
+  save_text(tab, `{"picks":["GONE","AGE","AGE"]}`)
   tab.reload()
-  expect tab.texts(css(lines)) == ["Age"] and total(tab) == "0.16"
-  tab.store(:local, "draft", `{"budget_minutes":0`)
+  expect titles(tab) == ["Age"] and total(tab) == "0.16"
+  save_text(tab, `{"budget_minutes":0`)
   tab.reload()
   expect total(tab) == "0.00"
 }
 
 test "the download has the time, the lead-ins and the designer's own conditions" {
   tab = open_tab("/")
-  tab.store(
-    :local,
-    "draft",
+  save_text(
+    tab,
     `{"picks":["HOURS"],"filters":[{"question":"HOURS","lead_in":"ACTIVITY","answers":[1]}]}`,
   )
   tab.click("Download the questionnaire")

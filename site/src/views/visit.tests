@@ -1,6 +1,6 @@
 import test_tabs { css, open_tab }
 import ../data/library
-import ../plain
+import ../testing/plain
 
 with test_tabs
 

@@ -1,8 +1,8 @@
-import json
 import test_tabs { css, open_tab }
-import ../designer { Typed, fill, only_if, press, reaches, titles, total, write }
 import ../rules/draft { Draft }
 import ../rules/examples
+import ../testing/designer { Typed, download, fill, only_if, press, reaches, titles, total, write }
+import ../testing/saves { save_draft, saved_text }
 
 with test_tabs
 
@@ -21,10 +21,7 @@ test "a question of mine is picked, priced, narrowed, scripted and found like an
   expect reaches(tab).last() == 31 and total(tab) == "1.26"
   expect tab.texts(css(".on-untested")) == ["Your untested questions take 0.10 min of that."]
   expect tab.texts(css(".lines li:has(.untested) .title")) == ["Commute comfort"]
-  press(tab, "Download the questionnaire")
-  expect tab.downloads()[0]
-    .text()
-    .contains("Q5. Commute comfort [Untested]\nASK IF Q4 is Bus or Train\n")
+  expect download(tab).contains("Q5. Commute comfort [Untested]\nASK IF Q4 is Bus or Train\n")
 
   press(tab, "Remove Commute comfort")
   press(tab, "Add Way of getting to work")
@@ -77,7 +74,7 @@ test "a bad form says what's wrong at its field, keeps what was typed, and saves
   expect tab.count(css(".field-error")) == 1 and tab.is_visible(css("#{message}"))
   expect tab.is_focused(mistake.at) and tab.value(mistake.field) == mistake.text
   press(tab, "Cancel")
-  expect tab.is_disabled("Undo") and tab.stored(:local, "draft") is none
+  expect tab.is_disabled("Undo") and saved_text(tab) is none
 }
 
 test "a message goes once its field is mended, and the form can then be saved" {
@@ -97,15 +94,15 @@ test "the largest question is accepted as the 50th, but there's no 51st" {
   set_time_limit(120s)
   tab = open_tab("/")
   questions = List.filled_by(49, id => examples.own_question(id, []))
-  tab.store(:local, "draft", json.encode(Draft { questions }))
+  save_draft(tab, Draft { questions })
   choices: List<(Text, Int)> = List.filled_by(12, i => ("C{i}", if i == 0 { 12 } else { 8 }))
   write(tab, Typed { title: "x".repeat(40), seconds: 600, choices })
   expect titles(tab) == ["x".repeat(40)] and total(tab) == "24.00"
 
-  saved = tab.stored(:local, "draft")
+  saved = saved_text(tab)
   write(tab, Typed { title: "One more" })
   expect tab.is_visible("You can have 50 questions of your own. Delete one to write another.")
-  expect tab.stored(:local, "draft") == saved and tab.count(css(".results .wording")) == 122
+  expect saved_text(tab) == saved and tab.count(css(".results .wording")) == 122
 }
 
 test "in a field of the form, the undo keys and the slash are for typing" {

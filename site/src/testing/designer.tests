@@ -1,4 +1,4 @@
-// What a designer does and sees on the page, for the tests of their own questions.
+// What a designer does and sees on the page. All the page tests share these.
 import test_tabs { BrowserTab, css, open_tab, wait }
 
 pub data Typed {
@@ -40,11 +40,34 @@ pub fn inspect(tab: BrowserTab, title: Str) {
   tab.click(css(".lines .title", text: title))
 }
 
-pub fn only_if(tab: BrowserTab, title: Str, lead_in: Str, labels: List<Text>) {
-  inspect(tab, title)
+// Opens the details of the one result that these words find.
+pub fn inspect_result(tab: BrowserTab, words: Str) {
+  tab.type("Search the bank", words)
+  tab.click(css(".results .wording"))
+}
+
+// In the details that are open, chooses a lead-in and presses these boxes, but applies nothing.
+pub fn start_condition(tab: BrowserTab, lead_in: Str, labels: List<Text>) {
   tab.type("Add a condition on", lead_in)
   for label in labels { tab.click(label) }
+}
+
+pub fn apply_condition(tab: BrowserTab, lead_in: Str, labels: List<Text>) {
+  start_condition(tab, lead_in, labels)
   press(tab, "Ask only these people")
+}
+
+pub fn apply_range(tab: BrowserTab, lead_in: Str, low: Int, high: Int) {
+  tab.type("Add a condition on", lead_in)
+  tab.type("Minimum", "{low}")
+  tab.type("Maximum", "{high}")
+  press(tab, "Ask only these people")
+}
+
+// Opens a question that's in the tray, applies a condition to it, and closes it again.
+pub fn only_if(tab: BrowserTab, title: Str, lead_in: Str, labels: List<Text>) {
+  inspect(tab, title)
+  apply_condition(tab, lead_in, labels)
   press(tab, "Close")
 }
 
@@ -55,8 +78,14 @@ pub fn toggle_known(tab: BrowserTab, title: Str) {
   press(tab, "Close")
 }
 
-// Has a bicycle leads to Where it is kept if it's Yes, and to General health if it's No.
-pub fn open_bicycle_study() -> BrowserTab {
+// Returns the text of the file.
+pub fn download(tab: BrowserTab) -> Text {
+  press(tab, "Download the questionnaire")
+  tab.downloads().last()?.text() else panic("there's a download")
+}
+
+// Has a bicycle leads to Where it is kept if it's Yes.
+pub fn open_bicycle_questions() -> BrowserTab {
   tab = open_tab("/")
   write(tab, Typed {
     title: "Has a bicycle",
@@ -67,16 +96,30 @@ pub fn open_bicycle_study() -> BrowserTab {
 
   write(tab, Typed { title: "Where it is kept", seconds: 30 })
   only_if(tab, "Where it is kept", "Has a bicycle", ["Yes"])
+  tab
+}
+
+// It also leads to General health if it's No.
+pub fn open_bicycle_study() -> BrowserTab {
+  tab = open_bicycle_questions()
   press(tab, "Add General health")
   only_if(tab, "General health", "Has a bicycle", ["No"])
   tab
 }
 
-pub fn total(tab: BrowserTab) -> Text { tab.texts(css(".headline b"))[0] }
+pub fn total(tab: BrowserTab) -> Text {
+  [minutes] = tab.texts(css(".headline b")) else panic("one total is shown")
+  minutes
+}
 
+// The questions in the tray, whether they're picks or lead-ins.
 pub fn titles(tab: BrowserTab) -> List<Text> { tab.texts(css(".lines .title")) }
 
-// How many are asked each question in the tray.
+pub fn picks(tab: BrowserTab) -> List<Text> { tab.texts(css(".picked .title")) }
+
+pub fn results(tab: BrowserTab) -> List<Text> { tab.texts(css(".results .way .own")) }
+
+// How many reach each question in the tray.
 pub fn reaches(tab: BrowserTab) -> List<Int> {
   tab.texts(css(".lines small")).map(it => it.words().list()[2].to_int() else panic("it's a count"))
 }

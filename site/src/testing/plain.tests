@@ -1,8 +1,8 @@
 // A slow and plain way to work out the page's figures, for the page tests to compare with. It
 // interviews each person in turn, and shares no code with the rules.
-import ./data/library
-import ./rules/bank { Condition }
-import ./rules/survey { Person }
+import ../data/library
+import ../rules/bank { Condition }
+import ../rules/survey { Person }
 
 pub fn place_of(code: Str) -> Size {
   library.file.bank.find(code) else panic("{code} is in the bank")
