@@ -55,17 +55,6 @@ test "two questions with the same percentages get their answers from different p
   expect 40 <= reaches(tab)[2] <= 80
 }
 
-test "a clash about a question of mine is marked" {
-  set_time_limit(120s)
-  tab = open_bicycle_study()
-  only_if(tab, "Where it is kept", "General health", ["Good"])
-  expect reaches(tab) == [240, 168, 0] and total(tab) == "0.46"
-  [mark] = tab.texts(css(".lines .clash")) else panic("there's one")
-  expect mark.contains(
-    "Has a bicycle would have to be “No” (for General health) and “Yes” (for Where it is kept)."
-  )
-}
-
 test "a visit has each person's choice, and makes up no written answer" {
   set_time_limit(120s)
   tab = open_bicycle_study()

@@ -25,7 +25,7 @@ fn open(screen: Screen, is_storage_full: Bool = false) -> BrowserTab {
   tab
 }
 
-// filling_in.tests has the keys in a form.
+// shortcuts.tests has the keys in a form.
 test "the keys undo and redo one step on every screen but a form" {
   set_time_limit(120s)
   tab = open(each(Screen.all.filter(it => it != :writing)))

@@ -71,6 +71,16 @@ pub fn only_if(tab: BrowserTab, title: Str, lead_in: Str, labels: List<Text>) {
   press(tab, "Close")
 }
 
+pub fn start_editing(tab: BrowserTab, title: Str) {
+  inspect(tab, title)
+  press(tab, "Edit")
+}
+
+pub fn save_and_close(tab: BrowserTab) {
+  press(tab, "Save")
+  press(tab, "Close")
+}
+
 // Ticks or unticks the box of a question that's in the tray.
 pub fn toggle_known(tab: BrowserTab, title: Str) {
   inspect(tab, title)
@@ -82,6 +92,23 @@ pub fn toggle_known(tab: BrowserTab, title: Str) {
 pub fn download(tab: BrowserTab) -> Text {
   press(tab, "Download the questionnaire")
   tab.downloads().last()?.text() else panic("there's a download")
+}
+
+// Weekly hours is picked, and its details are open.
+pub fn open_weekly_hours() -> BrowserTab {
+  tab = open_tab("/")
+  tab.click("Add Weekly hours")
+  tab.click("Weekly hours")
+  tab
+}
+
+// Age takes 960 s over the sample, Main activity 3,258, Place of work 1,332, the way of getting to
+// work 1,395 and Weekly hours 1,554. A hundredth of a minute for each household is 60 s.
+pub fn open_with_two_picks() -> BrowserTab {
+  tab = open_tab("/")
+  tab.click("Add Way of getting to work")
+  tab.click("Add Weekly hours")
+  tab
 }
 
 // Has a bicycle leads to Where it is kept if it's Yes.
@@ -124,15 +151,15 @@ pub fn reaches(tab: BrowserTab) -> List<Int> {
   tab.texts(css(".lines small")).map(it => it.words().list()[2].to_int() else panic("it's a count"))
 }
 
+// How many reach the question whose details are open.
+pub fn reach(tab: BrowserTab) -> Text? { tab.texts(css(".funnel b")).last() }
+
 // How many in each house are lit, while a question in the tray is pointed at.
 pub fn lit_by_house(tab: BrowserTab, title: Str) -> List<Int> {
   tab.hover(css("h1"))
   tab.hover(css(".lines .title", text: title))
   List.filled_by(100, home => tab.count(css("[aria-label='Visit number {home + 1}'] .asked")))
 }
-
-// The conditions that a refusal names.
-pub fn in_the_way(tab: BrowserTab) -> List<Text> { tab.texts(css(".refusal li")) }
 
 // Expects all of the target to be within a window of this size, and uncovered, since pointing at it
 // fails where something else is in the way.
@@ -144,6 +171,3 @@ pub fn expect_in_sight(tab: BrowserTab, target: Str, width: Int, height: Int) {
     for y in [4.0, box.height - 4.0] { tab.point_at(target, x, y) }
   }
 }
-
-// A test can't point at a button that's disabled, so this is the row that it's in.
-pub fn apply_row() -> Text { css(".details .row", showing: "Ask only these people") }

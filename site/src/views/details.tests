@@ -30,17 +30,6 @@ test "a question in the tray shows all that it takes, and can be removed" {
   expect total(tab) == "0.00"
 }
 
-test "a clash among three conditions is drawn, and they're marked in the funnel" {
-  tab = open_tab("/")
-  inspect_result(tab, "travel pass cycle")
-  expect tab.texts(css(".needed-for")) == ["Season ticket", "Bus lanes", "Bicycle parking"]
-  expect tab.count(css(".funnel .blamed")) == 3 and tab.texts(css(".funnel b")).last() == "0"
-
-  // The columns are Car, Bus, Train, Bicycle and On foot.
-  filled = [1, 2, 3, 4, 5].map(column => tab.count(css(".strip .accepted:nth-child({column})")))
-  expect filled == [0, 2, 2, 2, 0]
-}
-
 test "a question that's too rare for the sample says who could reach it" {
   tab = open_tab("/")
   inspect_result(tab, "electric")

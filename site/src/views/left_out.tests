@@ -1,5 +1,9 @@
+// Opening a saved tray that's damaged, or that the bank has changed under, and the notice of what
+// was left out.
 import test_tabs { BrowserTab, css, open_tab, wait }
-import ../testing/designer { apply_condition, picks, total }
+import ../testing/designer {
+  Typed, apply_condition, inspect, only_if, picks, press, titles, total, write,
+}
 import ../testing/saves { open_saved, save_text, saved_text }
 
 with test_tabs
@@ -165,4 +169,84 @@ test "the notice tells Tea or Coffee from the one choice that's called that" {
     "The condition “DRINK: ‘Tea’ or ‘Coffee’” (on Weekly hours)",
     "The condition “DRINK: ‘Tea or Coffee’” (on Born abroad)",
   ]
+}
+
+test "a saved tray that's damaged or out of date doesn't stop the page" {
+  tab = open_tab("/")
+  save_text(tab, `{"picks":["GONE","AGE","AGE"]}`)
+  tab.reload()
+  expect titles(tab) == ["Age"] and total(tab) == "0.16"
+  save_text(tab, `{"budget_minutes":0`)
+  tab.reload()
+  expect total(tab) == "0.00"
+}
+
+test "a mark that the bank has lost is named, and a tray from before marks has none" {
+  set_time_limit(120s)
+  tab = open_tab("/")
+  press(tab, "Were you born in another country?")
+  press(tab, "Already known")
+
+  // To the page, that's the same as a bank without Born abroad.
+  save_text(tab, saved_text(tab)?.replace("BORN", "GONE"))
+  tab.reload()
+  expect tab.texts(css(".left-out li")) == ["The “Already known” mark on GONE"]
+  save_text(
+    tab,
+    `{"picks":["FALLS"],"filters":[],"budget_minutes":5,"left_out":[],"questions":[],"last_id":0}`,
+  )
+  tab.reload()
+  expect total(tab) == "0.21" and tab.count(css(".known, .left-out")) == 0
+}
+
+test "a question that came after one that the bank has lost goes last, and the notice names it" {
+  set_time_limit(120s)
+  tab = open_tab("/")
+  write(tab, Typed { title: "Anything else" })
+  write(tab, Typed { title: "Handrail", place: "After Falls", choices: [("Yes", 50), ("No", 50)] })
+  only_if(tab, "Anything else", "Handrail", ["Yes"])
+
+  // To the page, that's the same as a bank without Falls.
+  save_text(tab, saved_text(tab)?.replace("FALLS", "GONE"))
+  tab.reload()
+  expect picks(tab) == ["Anything else", "Handrail"]
+  expect tab.texts(css(".left-out :is(p, li)"))[1..] == [
+    "The condition “Handrail: Yes” (on Anything else)",
+    "These questions of yours came after one that the bank no longer has, and were put last:",
+    "Handrail",
+  ]
+
+  inspect(tab, "Handrail")
+  press(tab, "Delete")
+  tab.reload()
+  expect tab.texts(css(".left-out li"))[1] == "a deleted question of yours"
+  press(tab, "Dismiss")
+  expect tab.count(css(".left-out")) == 0
+}
+
+const two_questions = `{"picks":["own 1"],"questions":[{"id":1,"title":"Pet","topic":"Basics","wording":"Which?","seconds":5,"choices":[{"id":2,"label":"Cat","percent":60},{"id":3,"label":"Dog","percent":40}]},{"id":4,"title":"Why","topic":"Basics","wording":"Why?","seconds":5,"choices":[]}]}`
+
+test "saved questions that have been damaged don't stop the page" {
+  set_time_limit(120s)
+  tab = open_tab("/")
+  for (good, bad) in [("60", "61"), ("Dog", "Cat"), (`"id":3`, `"id":2`), (`"id":4`, `"id":1`)] {
+    save_text(tab, two_questions)
+    expect titles(tab) == ["Pet"]
+    save_text(tab, two_questions.replace(good, bad))
+    expect tab.is_visible("Your saved tray couldn’t be read.")
+  }
+}
+
+test "a question stays if the bank takes its title or drops its topic, until it's next edited" {
+  set_time_limit(120s)
+  tab = open_tab("/")
+  save_text(tab, two_questions.replace("Pet", "Falls").replace("Basics", "Animals"))
+  inspect(tab, "Falls")
+  press(tab, "Edit")
+  press(tab, "Save")
+  expect tab.count(css(".field-error")) == 2 and tab.value("Topic") != "Basics"
+  tab.type("Title", "Pet")
+  tab.type("Topic", "Basics")
+  press(tab, "Save")
+  expect titles(tab) == ["Pet"]
 }

@@ -1,17 +1,10 @@
-import test_tabs { BrowserTab, css, open_tab }
-import ../testing/designer { picks, titles, total }
+import test_tabs { css, open_tab }
+import ../testing/designer {
+  lit_by_house, open_bicycle_study, open_with_two_picks, picks, press, titles, total,
+}
 import ../testing/saves { save_text }
 
 with test_tabs
-
-// Age takes 960 s over the sample, Main activity 3,258, Place of work 1,332, the way of getting to
-// work 1,395 and Weekly hours 1,554. A hundredth of a minute for each household is 60 s.
-fn open_with_two_picks() -> BrowserTab {
-  tab = open_tab("/")
-  tab.click("Add Way of getting to work")
-  tab.click("Add Weekly hours")
-  tab
-}
 
 test "adding a question pulls in its lead-ins, and takes them all out of the results" {
   tab = open_tab("/")
@@ -99,71 +92,27 @@ test "starting over can be undone, and Undo leaves the budget alone" {
   expect total(tab) == "1.42"
 }
 
+test "starting over keeps my questions and the conditions on them, and clears the rest" {
+  set_time_limit(120s)
+  tab = open_bicycle_study()
+  owners = lit_by_house(tab, "Where it is kept")
+  press(tab, "Start over")
+  tab.reload()
+  expect titles(tab).is_empty() and tab.is_disabled("Start over")
+  expect tab.is_visible("75 questions to choose from")
+  tab.type("Search the bank", "general health")
+  expect tab.texts(css(".added, .reach")) == ["+0.32", "240"]
+  tab.type("Search the bank", "where kept")
+  expect tab.texts(css(".added, .reach")) == ["+0.60", "72"]
+  press(tab, "Add Where it is kept")
+  expect lit_by_house(tab, "Where it is kept") == owners
+}
+
 test "a double click adds one question" {
   set_time_limit(120s)
   tab = open_tab("/")
   tab.double_click("Add Age")
   expect titles(tab) == ["Age"]
-}
-
-test "the tray is still there after a reload" {
-  tab = open_with_two_picks()
-  tab.reload()
-  expect total(tab) == "1.42"
-}
-
-test "two tabs share the tray, and neither can undo the other's work" {
-  first = open_with_two_picks()
-  second = open_tab("/")
-  second.click("Add General health")
-  expect total(first) == "1.74" and first.is_disabled("Undo")
-  first.click("Remove Weekly hours")
-  expect picks(second) == ["Way of getting to work", "General health"]
-}
-
-// A tab that's frozen, or is in the back/forward cache, doesn't hear what the others save.
-test "a tab that has been asleep doesn't save over what was added meanwhile" {
-  tab = open_tab("/")
-  tab.click("Add Weekly hours")
-  save_text(tab, `{"picks":["HOURS","RENT"],"budget_minutes":12}`, is_heard: false)
-  tab.click("Add General health")
-  tab.reload()
-  expect picks(tab) == ["Weekly hours", "General health", "Rent"]
-  expect tab.value("Budget") == "12"
-}
-
-test "starting over can still be undone after another tab has moved the budget" {
-  first = open_with_two_picks()
-  second = open_tab("/")
-  first.click("Start over")
-  second.type("Budget", "9")
-  expect first.is_enabled("Undo")
-  first.click("Undo")
-  expect total(second) == "1.42" and second.value("Budget") == "9"
-}
-
-test "while the browser can't save, the tray and Undo go on working, and the designer is told" {
-  tab = open_tab("/")
-  tab.set_storage_full(true)
-  tab.click("Add Way of getting to work")
-  tab.click("Add Weekly hours")
-  expect total(tab) == "1.42" and tab.screen().contains("Your changes aren’t saved.")
-  tab.click("Undo")
-  expect total(tab) == "1.16"
-  tab.set_storage_full(false)
-  tab.click("Redo")
-  tab.reload()
-  expect total(tab) == "1.42"
-}
-
-test "a saved tray that's damaged or out of date doesn't stop the page" {
-  tab = open_tab("/")
-  save_text(tab, `{"picks":["GONE","AGE","AGE"]}`)
-  tab.reload()
-  expect titles(tab) == ["Age"] and total(tab) == "0.16"
-  save_text(tab, `{"budget_minutes":0`)
-  tab.reload()
-  expect total(tab) == "0.00"
 }
 
 test "the download has the time, the lead-ins and the designer's own conditions" {

@@ -105,15 +105,6 @@ test "the largest question is accepted as the 50th, but there's no 51st" {
   expect saved_text(tab) == saved and tab.count(css(".results .wording")) == 122
 }
 
-test "in a field of the form, the undo keys and the slash are for typing" {
-  set_time_limit(120s)
-  tab = open_tab("/")
-  press(tab, "Add Age")
-  press(tab, "Write a question")
-  for key in ["ctrl+z", "/"] { tab.press(key) }
-  expect titles(tab) == ["Age"] and tab.value("Title") == "/"
-}
-
 test "the longest texts fit the page, even with no spaces in them" {
   set_time_limit(120s)
   (tab, long) = (open_tab("/"), "w".repeat(39))

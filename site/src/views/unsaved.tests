@@ -1,10 +1,10 @@
 // What the page says while it has changes that it couldn't save.
 import random
 import test_tabs { BrowserTab, css, open_tab, role, wait }
-import ./testing/designer {
+import ../testing/designer {
   Typed, expect_in_sight, picks, press, titles, toggle_known, total, write,
 }
-import ./testing/saves { save_draft, save_text, saved_draft }
+import ../testing/saves { save_draft, save_text, saved_draft }
 
 with test_tabs
 
@@ -122,4 +122,18 @@ test "the tray, Undo and the download work while nothing can be saved" {
   for label in ["Redo", "Download the questionnaire"] { press(tab, label) }
   expect ["Falls", "Pets?"].all(it => tab.downloads()[0].text().contains(it))
   expect total(tab) == "0.41" and is_warned(tab)
+}
+
+test "while the browser can't save, the tray and Undo go on working, and the designer is told" {
+  tab = open_tab("/")
+  tab.set_storage_full(true)
+  tab.click("Add Way of getting to work")
+  tab.click("Add Weekly hours")
+  expect total(tab) == "1.42" and tab.screen().contains("Your changes aren’t saved.")
+  tab.click("Undo")
+  expect total(tab) == "1.16"
+  tab.set_storage_full(false)
+  tab.click("Redo")
+  tab.reload()
+  expect total(tab) == "1.42"
 }

@@ -1,6 +1,8 @@
 // Tries each way to leave a question's details, with the form for a condition in each state.
 import test_tabs { BrowserTab, css, open_tab, wait }
-import ../testing/designer { inspect_result, picks }
+import ../testing/designer {
+  inspect_result, open_weekly_hours, picks, reach, start_condition, titles, total,
+}
 import ../testing/saves { save_text }
 
 with test_tabs
@@ -98,4 +100,37 @@ test "picking applies neither a new range that's still whole, nor a form that's 
   save_text(tab, "\{\"filters\":{filters.replace("20,21", "30,31")}}")
   tab.click("Add to tray")
   expect conditions(tab) == ["Age: 30 to 31 years", born] and is_picked(tab)
+}
+
+test "a half-made condition is forgotten when its lead-in changes or its dialog closes" {
+  tab = open_weekly_hours()
+  start_condition(tab, "Born abroad", ["Yes"])
+  tab.type("Add a condition on", "Householder")
+  expect not tab.is_checked("Yes")
+  tab.click("Yes")
+  tab.press("escape")
+  tab.click("Weekly hours")
+  expect reach(tab) == "111" and tab.count(css("form")) == 0
+}
+
+fn start_on_wellbeing(tab: BrowserTab) {
+  inspect_result(tab, "wellbeing")
+  tab.type("Add a condition on", "Lives with a partner")
+}
+
+test "Add to tray applies the condition on the screen, in the same step" {
+  tab = open_tab("/")
+  start_on_wellbeing(tab)
+  tab.click("Yes")
+  tab.click("Add to tray")
+  expect tab.texts(css(".picked small")) == ["Asked of 134"]
+  expect total(tab) == "2.02"
+  tab.click("Undo")
+  expect tab.count(css(".picked, .only-if")) == 0 and tab.is_disabled("Undo")
+
+  start_on_wellbeing(tab)
+  tab.click("Add to tray")
+  expect tab.texts(css(".picked small")) == ["Asked of 181"]
+  expect total(tab) == "2.42"
+  expect titles(tab) == ["Age", "Wellbeing scale"]
 }

@@ -1,12 +1,15 @@
-// Looks for the button that applies a condition, in each kind of window and form.
-import test_tabs { BrowserTab, css, open_tab }
+// A condition's form and the button that applies it stay in sight, in each kind of window.
+import test_tabs { BrowserTab, css, open_tab, wait }
 import ../rules/draft { Draft, Filter }
 import ../rules/examples
 import ../rules/own { OwnQuestion }
-import ../testing/designer { apply_row, expect_in_sight, inspect, press }
+import ../testing/designer { expect_in_sight, inspect, press, reach, total }
 import ../testing/saves { save_draft }
 
 with test_tabs
+
+// A test can't point at a button that's disabled, so this is the row that it's in.
+fn apply_row() -> Text { css(".details .row", showing: "Ask only these people") }
 
 // Mine 1 has the most and the longest choices that there can be, and Mine 2 leads to Mine 3.
 fn crowded_draft() -> Draft {
@@ -66,4 +69,32 @@ test "once a lead-in is chosen, the button and the first control are in sight, a
   expect_in_sight(tab, apply_row(), width, height)
   tab.press("enter")
   expect tab.count(css(".own-condition"), showing: "C11") == 1
+}
+
+test "Tab brings a condition's boxes out from behind the dialog's footer" {
+  set_time_limit(120s)
+  tab = open_tab("/")
+  tab.resize(1280, 650)
+  tab.click("Try a commuting study")
+  wait(1s)
+  tab.click("Way of getting to work")
+  tab.type("Add a condition on", "Main activity")
+  tab.press("tab")
+  expect tab.is_focused("Employee")
+  expect not tab.bounding_box(css(":focus")).overlaps(tab.bounding_box(css(".details footer")))
+}
+
+test "the button that applies a condition is in sight in a short window, and on a phone" {
+  set_time_limit(120s)
+  (tab, width) = (open_tab("/"), each(1366, 390))
+  tab.resize(width, 650)
+  if width == 390 { press(tab, "Open the tray") }
+  press(tab, "Try a commuting study")
+  inspect(tab, "Journey time")
+  tab.type("Add a condition on", "Main activity")
+  expect_in_sight(tab, apply_row(), width, 650)
+  press(tab, "Self-employed")
+  expect_in_sight(tab, apply_row(), width, 650)
+  press(tab, "Ask only these people")
+  expect reach(tab) == "18" and total(tab) == "1.58"
 }

@@ -4,7 +4,6 @@ import ./testing/designer {
   Typed, download, inspect, lit_by_house, open_bicycle_questions, picks, press, reaches,
   start_condition, titles, toggle_known, total, write,
 }
-import ./testing/saves { save_text, saved_text }
 
 with test_tabs
 
@@ -112,24 +111,6 @@ test "deleting my question takes its mark along, and one Undo brings both back" 
   expect added(tab, "pets?").has("+0.40") and tab.count(css(".known")) == 0
 }
 
-test "a mark that the bank has lost is named, and a tray from before marks has none" {
-  set_time_limit(120s)
-  tab = open_tab("/")
-  press(tab, "Were you born in another country?")
-  press(tab, "Already known")
-
-  // To the page, that's the same as a bank without Born abroad.
-  save_text(tab, saved_text(tab)?.replace("BORN", "GONE"))
-  tab.reload()
-  expect tab.texts(css(".left-out li")) == ["The “Already known” mark on GONE"]
-  save_text(
-    tab,
-    `{"picks":["FALLS"],"filters":[],"budget_minutes":5,"left_out":[],"questions":[],"last_id":0}`,
-  )
-  tab.reload()
-  expect total(tab) == "0.21" and tab.count(css(".known, .left-out")) == 0
-}
-
 test "the box leaves a condition that's being filled in alone, and then follows the undo keys" {
   set_time_limit(120s)
   tab = open_tab("/")
@@ -144,17 +125,6 @@ test "the box leaves a condition that's being filled in alone, and then follows 
   expect not tab.is_checked("Already known") and tab.count(css(".known")) == 0
   tab.press_in("Already known", "ctrl+shift+z")
   expect tab.is_checked("Already known")
-}
-
-test "a mark on a question that another tab has deleted isn't saved" {
-  set_time_limit(120s)
-  tab = open_tab("/")
-  write(tab, Typed { title: "Pets" })
-  inspect(tab, "Pets")
-  save_text(tab, `{"last_id":1}`, is_heard: false)
-  press(tab, "Already known")
-  expect tab.is_visible("Another tab has changed that question, so nothing was saved.")
-  expect tab.count(css(".details, .left-out")) == 0
 }
 
 fn street(tab: BrowserTab) -> List<Text> { tab.texts(css(".caption .key")) }

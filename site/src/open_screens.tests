@@ -1,4 +1,5 @@
-// Questions change places under an open screen, as Undo or another tab adds or removes one.
+// What's open or has the focus stays with its question, as Undo or another tab moves that, or adds
+// and removes others.
 import test_tabs { BrowserTab, css, open_tab }
 import ./rules/draft { Draft }
 import ./rules/examples

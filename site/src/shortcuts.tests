@@ -1,4 +1,5 @@
-// The undo and redo keys, while a form is being filled in.
+// The keyboard's shortcuts, and that undo and redo do nothing while a form is being filled in.
+// screens.tests tries those two on every other screen.
 import test_tabs { BrowserTab, css, open_tab }
 import ./testing/designer {
   Typed, fill, inspect, picks, press, reaches, start_condition, titles, total, write,
@@ -6,6 +7,37 @@ import ./testing/designer {
 import ./testing/saves { saved_text }
 
 with test_tabs
+
+test "the example is one step, which the keys undo and redo" {
+  tab = open_tab("/")
+  tab.click("Try a commuting study")
+  expect picks(tab) == ["Way of getting to work", "Journey time", "Drop-off on the way to work"]
+  tab.press("ctrl+z")
+  expect tab.count(css(".picked")) == 0
+  tab.press("ctrl+shift+z")
+  expect tab.count(css(".picked")) == 3
+  tab.press("/")
+  expect tab.is_focused("Search the bank") and tab.value("Search the bank") == ""
+}
+
+test "in a narrow window, the keys undo starting over" {
+  tab = open_tab("/")
+  tab.click("Try a commuting study")
+  tab.resize(900, 800)
+  tab.click("Open the tray")
+  tab.click("Start over")
+  tab.press("ctrl+z")
+  expect tab.count(css(".drawer .picked")) == 3
+}
+
+test "in a field of the form, the undo keys and the slash are for typing" {
+  set_time_limit(120s)
+  tab = open_tab("/")
+  press(tab, "Add Age")
+  press(tab, "Write a question")
+  for key in ["ctrl+z", "/"] { tab.press(key) }
+  expect titles(tab) == ["Age"] and tab.value("Title") == "/"
+}
 
 test "Ctrl+Z after removing a choice doesn't delete the question before" {
   set_time_limit(120s)
