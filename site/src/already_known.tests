@@ -1,8 +1,9 @@
 // Marking questions as already known, on the page.
 import test_tabs { BrowserTab, css, open_tab }
 import ./testing/designer {
-  Typed, download, inspect, lit_by_house, open_bicycle_questions, picks, press, reaches,
-  start_condition, titles, toggle_known, total, write,
+  Typed, apply_condition, apply_range, download, inspect, inspect_result, lit_by_house,
+  open_bicycle_questions, picks, press, reaches, start_condition, titles, toggle_known, total,
+  write,
 }
 
 with test_tabs
@@ -150,4 +151,46 @@ test "the street and a visit don't count a known question as asked" {
     == ["Wait for an appointment", "13 s"]
   expect tab.count(css(".took")) == 1
   expect tab.texts(css(".skipped > *")) == ["Wait for an appointment", "Skipped · Saw a doctor: No"]
+}
+
+test "a known question isn't marked as over budget, even when the tray is" {
+  set_time_limit(120s)
+  tab = open_tab("/")
+  press(tab, "Try a commuting study")
+  tab.type("Budget", "1")
+  expect tab.is_visible("0.71 over")
+  expect tab.texts(css(".longest"))[0].starts_with("77 households go over budget.")
+  expect added(tab, "general health") == ["+0.32"]
+  expect tab.texts(css(".figure small"))[0] == "over budget"
+  inspect_result(tab, "general health")
+  for label in ["Already known", "Close"] { press(tab, label) }
+  expect tab.texts(css(".added")) == ["+0.00"]
+  expect tab.texts(css(".figure small")) == ["no lead-ins", "0 s per answer"]
+  press(tab, "Add General health")
+  expect picks(tab).has("General health") and total(tab) == "1.71"
+}
+
+test "a known question of mine is copied only for those who pass my conditions" {
+  set_time_limit(120s)
+  tab = open_tab("/")
+  write(tab, Typed { title: "Has a bicycle", seconds: 6, choices: [("Yes", 30), ("No", 70)] })
+  inspect(tab, "Has a bicycle")
+  apply_condition(tab, "Born abroad", ["No"])
+  apply_range(tab, "Age", 16, 99)
+  for label in ["Already known", "Close"] { press(tab, label) }
+  expect tab.texts(css(".picked small")) == ["Known for 151"] and total(tab) == "0.36"
+  expect tab.is_visible("Your untested questions take 0.00 min of that.")
+  script = download(tab)
+  expect script.contains("\nQ1. Age (lead-in)\n")
+    and script.contains("\nQ2. Born abroad (lead-in)\n")
+  last_entry = """
+    Q3. Has a bicycle [Untested]
+    DON'T ASK: COPY FROM RECORDS
+    COPY ONLY IF Q2 is No
+    AND IF Q1 is 16 years or more
+    Has a bicycle?
+      [ ] Yes
+      [ ] No
+    """
+  expect script.ends_with("\n\n{last_entry}\n")
 }

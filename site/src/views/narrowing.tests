@@ -3,9 +3,11 @@
 import test_tabs { BrowserTab, css, open_tab }
 import ../data/library
 import ../testing/designer {
-  apply_condition, apply_range, inspect_result, open_weekly_hours, press, reach, titles, total,
+  Typed, apply_condition, apply_range, inspect, inspect_result, open_weekly_hours, press, reach,
+  reaches, start_condition, titles, total, write,
 }
 import ../testing/plain
+import ../testing/saves { saved_text }
 
 with test_tabs
 
@@ -85,4 +87,35 @@ test "a range starts from mine, and applying it unchanged asks the same people" 
   expect tab.texts(css("output")) == ["16 to 64 years"]
   press(tab, "Ask only these people")
   expect reach(tab) == "155" and total(tab) == "0.37"
+}
+
+test "a condition that an edit puts aside comes back as it was when that's undone" {
+  set_time_limit(120s)
+  tab = open_tab("/")
+  write(tab, Typed { title: "Pets", seconds: 5 })
+  inspect(tab, "Pets")
+  start_condition(tab, "Born abroad", ["Yes"])
+  press(tab, "Edit")
+  tab.type("Place", "After Age")
+  press(tab, "Save")
+  expect not tab.is_visible("Ask only these people") and tab.count(css("form")) == 0
+  tab.press("ctrl+z")
+  expect tab.is_visible("Ask only these people") and tab.is_checked("Yes")
+
+  // It's being filled in again, so the keys are off.
+  saved = saved_text(tab)
+  tab.press("ctrl+z")
+  expect saved_text(tab) == saved and tab.is_checked("Yes")
+  press(tab, "Ask only these people")
+  expect titles(tab) == ["Born abroad", "Pets"] and reaches(tab)[1] == 38 and total(tab) == "0.23"
+}
+
+test "the first question has no lead-in to offer, and the second has" {
+  tab = open_tab("/")
+  write(tab, Typed { title: "Pets", place: "After Age" })
+  inspect(tab, "Pets")
+  expect tab.texts(css(".narrowing optgroup option")) == ["Age"]
+  press(tab, "Close")
+  inspect_result(tab, "last birthday")
+  expect tab.is_visible("Already known") and tab.count(css(".narrowing")) == 0
 }

@@ -1,7 +1,8 @@
 // Tries each way to leave a question's details, with the form for a condition in each state.
 import test_tabs { BrowserTab, css, open_tab, wait }
 import ../testing/designer {
-  inspect_result, open_weekly_hours, picks, reach, start_condition, titles, total,
+  apply_condition, inspect, inspect_result, open_weekly_hours, picks, press, reach, reaches,
+  start_condition, titles, total,
 }
 import ../testing/saves { save_text }
 
@@ -133,4 +134,19 @@ test "Add to tray applies the condition on the screen, in the same step" {
   expect tab.texts(css(".picked small")) == ["Asked of 181"]
   expect total(tab) == "2.42"
   expect titles(tab) == ["Age", "Wellbeing scale"]
+}
+
+test "Keep as a pick doesn't bring back a condition that was dropped while its form was open" {
+  set_time_limit(120s)
+  tab = open_tab("/")
+  press(tab, "Add Wants more hours")
+  inspect(tab, "Weekly hours")
+  apply_condition(tab, "Main activity", ["Self-employed"])
+  expect total(tab) == "0.78"
+  tab.type("Add a condition on", "Main activity")
+  press(tab, "Drop the condition on Main activity")
+  expect tab.is_checked("Self-employed")
+  press(tab, "Keep as a pick")
+  expect picks(tab) == ["Weekly hours", "Wants more hours"] and conditions(tab).is_empty()
+  expect reaches(tab)[2] == 111 and total(tab) == "1.05"
 }

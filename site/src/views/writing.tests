@@ -120,3 +120,25 @@ test "the longest texts fit the page, even with no spaces in them" {
   press(tab, "Edit")
   expect not tab.overflows_horizontally(css(".writing"))
 }
+
+test "the choices outlast a look at a written answer, and may differ only in case" {
+  set_time_limit(120s)
+  tab = open_tab("/")
+  fill(tab, Typed { title: "Pets", seconds: 5, choices: [("Cat", 60), ("cat", 40)] })
+  for label in ["A written answer", "Choices"] { press(tab, label) }
+  rows = [1, 2].map(it => (tab.value("Choice {it}"), tab.value("Expected % for choice {it}")))
+  expect rows == [("Cat", "60"), ("cat", "40")]
+  press(tab, "Save")
+  write(tab, Typed { title: "Why", seconds: 10 })
+  only_if(tab, "Why", "Pets", ["cat"])
+  expect titles(tab) == ["Pets", "Why"] and reaches(tab) == [240, 96] and total(tab) == "0.36"
+}
+
+test "Escape closes the form, and keeps nothing of what was typed" {
+  tab = open_tab("/")
+  fill(tab, Typed { title: "Pets", choices: [("Cat", 60), ("Dog", 40)] })
+  tab.press("escape")
+  expect tab.count(css("dialog")) == 0 and titles(tab).is_empty() and saved_text(tab) is none
+  press(tab, "Write a question")
+  expect tab.value("Title") == ""
+}
