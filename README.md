@@ -173,7 +173,7 @@ don't rule out that a function stops with an error, or is slow.
 | Start over clears the picks and the marks, and keeps your questions and just the conditions on them. | `Draft.start_over` |
 | The untested time is that of the questionnaire's Untested questions, for those who hear each. | `Survey.untested_seconds` |
 | Just the marked questions are known. Marks change neither who reaches a question nor which lead-ins it pulls in. | `Bank.knowing`, `routing.marks_change_no_route` |
-| In all the times above, a known question takes none, and any other takes each person what it would with no marks. | `Survey.own_seconds`, `survey.marks_take_off_just_their_own_time` |
+| In all the times above, a known question takes none, and any other takes each person what it would with no marks. | `Survey.question_seconds`, `survey.marks_spare_just_the_known` |
 | The street counts someone as asked a question just when they reach it and it isn't known. | `Respondent.outcome` |
 | Taking off the mark that you just made gives back the same tray. Writing or editing a question leaves the marks alone. | `Draft.set_known`, `write`, `rewrite` |
 

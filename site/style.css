@@ -4,12 +4,12 @@
 
 /* Each color means one thing everywhere: in the chips, the bars and the people in the street. */
 :root {
-  --own: light-dark(#0f766e, #3cc4b4);
+  --wanted: light-dark(#0f766e, #3cc4b4);
   --lead-in: light-dark(#e09324, #f0ad4e);
   --paid: light-dark(#cfc9bd, #57534b);
   --known: light-dark(#3b78c4, #7fb2f0);
   --clash: light-dark(#b3261e, #ff9088);
-  --own-text: light-dark(#0b5a54, #7fe0d4);
+  --wanted-text: light-dark(#0b5a54, #7fe0d4);
   --lead-in-text: light-dark(#7d4a00, #f7c982);
   --paper: light-dark(#f7f3ea, #1b1a17);
   --sheet: light-dark(#fffefb, #23221e);
@@ -48,7 +48,7 @@ body { background: var(--paper) }
   gap: 0.1rem 1rem;
 
   h1 { margin: 0; font-size: 1.5rem }
-  h1 svg { margin-inline-end: 0.5rem; color: var(--own) }
+  h1 svg { margin-inline-end: 0.5rem; color: var(--wanted) }
   p { margin: 0; color: var(--muted-foreground) }
 }
 
@@ -75,14 +75,14 @@ dialog, .question, .about { overflow-wrap: anywhere }
   background: color-mix(in srgb, var(--paid) 25%, transparent);
 
   i { flex: none }
-  .own { background: var(--own) }
+  .wanted { background: var(--wanted) }
   .lead-in { background: var(--lead-in) }
   .paid { background: repeating-linear-gradient(120deg, var(--paid) 0 2px, transparent 2px 4px) }
 }
 
 .key { white-space: nowrap }
 .key::before { content: ""; display: inline-block; width: 0.6rem; height: 0.6rem; margin-inline-end: 0.35rem; border-radius: 50%; background: var(--paid) }
-.key.own::before { background: var(--own) }
+.key.wanted::before { background: var(--wanted) }
 .key.lead-in::before { background: var(--lead-in) }
 
 @media (max-width: 60rem) {

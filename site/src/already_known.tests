@@ -47,9 +47,9 @@ test "a mark picks nothing, prices the results again, and is one step for Undo" 
     == ["Known", "240 people, from records", "0.00"]
   press(tab, "Close")
   expect titles(tab).is_empty()
-  expect tab.texts(css(".way .own, .added"))[..8]
+  expect tab.texts(css(".way .wanted, .added"))[..8]
     == ["Age", "+0.00", "Goes to school", "+0.05", "Falls", "+0.05", "Homework", "+0.09"]
-  expect tab.texts(css(".question:has(.known) .own")) == ["Age"]
+  expect tab.texts(css(".question:has(.known) .wanted")) == ["Age"]
   expect tab.texts(css(".figure > span"))[1] == "240 from records"
   expect tab.texts(css(".figure small"))[..3]
     == ["no lead-ins", "0 s per answer", "lead-ins take no time"]
@@ -118,7 +118,7 @@ test "the box leaves a condition that's being filled in alone, and then follows 
   press(tab, "How is your health in general?")
   start_condition(tab, "Born abroad", ["Yes"])
   press(tab, "Already known")
-  expect tab.is_checked("Yes") and tab.count(css(".own-condition")) == 0
+  expect tab.is_checked("Yes") and tab.count(css(".designers-condition")) == 0
   tab.press_in("Already known", "ctrl+z")
   expect tab.is_checked("Already known")
   press(tab, "Cancel")

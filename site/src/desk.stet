@@ -77,7 +77,7 @@ pub fn served_by(at: Size) -> List<Size> {
 }
 
 // The designer's conditions come after those that the question has in the library.
-pub fn own_conditions(at: Size) -> List<Condition> {
+pub fn designers_conditions(at: Size) -> List<Condition> {
   @bank.questions[at].conditions[@original.questions[at].conditions.size..]
 }
 
@@ -92,7 +92,7 @@ pub fn others(id: Size?) -> Bank {
 
 pub fn filters_about(id: Size) -> List<Filter> { @current.filters_about(id) }
 
-pub fn can_drop(gate: Gate) -> Bool { gate.is_own(@original) }
+pub fn can_drop(gate: Gate) -> Bool { gate.is_designers(@original) }
 
 // The pick and its condition are one step for Undo.
 pub fn pick(at: Size, only_if: Condition? = none) {

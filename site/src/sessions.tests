@@ -7,7 +7,7 @@ import ./rules/interviewer
 import ./rules/survey { Person }
 import ./rules/words
 import ./testing/designer { download, inspect, picks, press, results, titles, toggle_known, total }
-import ./testing/plain { Own, Tray }
+import ./testing/plain { Filter, Tray }
 
 with test_tabs
 
@@ -71,19 +71,19 @@ fn take_step(tab: BrowserTab, edit model: Model, step: Step) {
       (lead_in, at) = (min(one.at(), other.at()), max(one.at(), other.at()))
       if lead_in == at { return }
       open_details(tab, tray, at)
-      had = tray.own.first_where(it => (it.question, it.condition.lead_in) == (at, lead_in))
-      added = Own { question: at, condition: enter_condition(tab, lead_in, had, from, to) }
+      had = tray.filters.first_where(it => (it.question, it.condition.lead_in) == (at, lead_in))
+      added = Filter { question: at, condition: enter_condition(tab, lead_in, had, from, to) }
       tab.click("Close")
-      kept = tray.own.filter(it => (it.question, it.condition.lead_in) != (at, lead_in))
-      model.change_to(Tray { ..tray, own: kept + [added] })
+      kept = tray.filters.filter(it => (it.question, it.condition.lead_in) != (at, lead_in))
+      model.change_to(Tray { ..tray, filters: kept + [added] })
     }
     :drop(number) => {
-      if tray.own.is_empty() { return }
-      own = tray.own[number % tray.own.size]
-      open_details(tab, tray, own.question)
-      tab.click("Drop the condition on {plain.title(own.condition.lead_in)}")
+      if tray.filters.is_empty() { return }
+      dropped = tray.filters[number % tray.filters.size]
+      open_details(tab, tray, dropped.question)
+      tab.click("Drop the condition on {plain.title(dropped.condition.lead_in)}")
       tab.click("Close")
-      model.change_to(Tray { ..tray, own: tray.own.filter(it => it != own) })
+      model.change_to(Tray { ..tray, filters: tray.filters.filter(it => it != dropped) })
     }
     :toggle_known(subject) => {
       at = subject.at()
@@ -123,7 +123,7 @@ fn look_away(tab: BrowserTab) {
 }
 
 // The form has to open on the condition that the question already had about this lead-in, if any.
-fn enter_condition(tab: BrowserTab, lead_in: Size, had: Own?, from: u8, to: u8) -> Condition {
+fn enter_condition(tab: BrowserTab, lead_in: Size, had: Filter?, from: u8, to: u8) -> Condition {
   question = library.file.bank.questions[lead_in]
   ends = [from, to].map(it => Size(it % question.answer_count())).sorted()
   answers = List.filled_by(ends[1] + 1 - ends[0], step => Size(ends[0] + step))
@@ -167,7 +167,7 @@ fn compare_tray(tab: BrowserTab, model: Model, people: [Person]) {
     == way.filter(at => tray.blocks(at)).map(plain.title)
   expect tab.texts(css(".lines li:has(.known) .title"))
     == way.filter(at => tray.known.has(at)).map(plain.title)
-  expect tab.count(css(".lines .only-if")) == tray.own.count(it => way.has(it.question))
+  expect tab.count(css(".lines .only-if")) == tray.filters.count(it => way.has(it.question))
   expect total(tab) == plain.minutes(tray.seconds(people).sum())
   expect tab.is_disabled("Undo") == model.past.is_empty()
   expect tab.is_disabled("Redo") == model.future.is_empty()
@@ -189,9 +189,9 @@ fn compare_results(tab: BrowserTab, tray: Tray, people: [Person]) {
     == rows.flat_map(row => tray.way_to([row.at]).map(plain.title))
   expect tab.texts(css(".added")) == rows.map(row => "+{plain.minutes(row.added)}")
   expect tab.texts(css(".reach")) == rows.map(row => "{row.reach}")
-  expect tab.texts(css(".results .question:has(.clash) .way .own"))
+  expect tab.texts(css(".results .question:has(.clash) .way .wanted"))
     == rows.filter(row => tray.blocks(row.at)).map(row => plain.title(row.at))
-  expect tab.texts(css(".results .question:has(.known) .way .own"))
+  expect tab.texts(css(".results .question:has(.known) .way .wanted"))
     == rows.filter(row => tray.known.has(row.at)).map(row => plain.title(row.at))
 }
 
@@ -258,7 +258,7 @@ fn play(steps: [Step], home: Size) {
 
   tray = model.tray
   compare_results(tab, tray, people)
-  for at in Set.of(tray.own.map(it => it.question) + tray.known) {
+  for at in Set.of(tray.filters.map(it => it.question) + tray.known) {
     compare_details(tab, tray, people, at)
   }
 

@@ -69,7 +69,7 @@ test "Ctrl+Z after ticking the wrong box doesn't delete a question" {
   expect picks(tab) == ["Weekly hours", "Pets"]
   expect reaches(tab)[2] == 25 and total(tab) == "0.96"
   tab.press("ctrl+z")
-  expect tab.count(css(".own-condition")) == 0 and total(tab) == "1.16"
+  expect tab.count(css(".designers-condition")) == 0 and total(tab) == "1.16"
 }
 
 // A new form belongs here. The last two have lost the control that had the focus.

@@ -12,7 +12,7 @@ pub data Gate { question: Size, condition: Condition }
 
 // Whether it's the designer's, and so theirs to drop. One that only repeats a condition of the
 // original bank's isn't, since that would still be there.
-pub fn Gate.is_own(self, original: Bank) -> Bool {
+pub fn Gate.is_designers(self, original: Bank) -> Bool {
   not (original.questions.get(@question) is some(question) and question.conditions.has(@condition))
 }
 
@@ -51,7 +51,7 @@ spec fn is_to_blame(bank: Bank, at: Size, clash: Clash) -> Bool {
 // This gate is the designer's, and leads back to a question that one of these gates is on, and that
 // the bank's conditions alone wouldn't pull in.
 spec fn pulls_in(bank: Bank, original: Bank, at: Size, gate: Gate, clashing: [Gate]) -> Bool {
-  is_on_the_way(bank, at, gate) and gate.is_own(original) and any it in clashing {
+  is_on_the_way(bank, at, gate) and gate.is_designers(original) and any it in clashing {
     needs(bank, gate.condition.lead_in, it.question) and not needs(original, at, it.question)
   }
 }
@@ -62,20 +62,21 @@ spec fn names_what_pulls_it_in(bank: Bank, original: Bank, at: Size, clash: Clas
   }
 }
 
-spec fn names_own(original: Bank, clash: Clash) -> Bool {
-  not (has_none_own(original, clash.gates) and has_none_own(original, clash.pulled_in_by))
+spec fn names_the_designers(original: Bank, clash: Clash) -> Bool {
+  not (are_all_the_banks(original, clash.gates) and are_all_the_banks(original, clash.pulled_in_by))
 }
 
 // A clash says either that this gate is for the designer to drop, or that there's nothing of theirs
 // to drop in it.
 spec fn is_accounted_for(original: Bank, clashes: [Clash], gate: Gate) -> Bool {
   any clash in clashes {
-    clash.gates.has(gate) and (gate.is_own(original) or has_none_own(original, clash.gates))
+    clash.gates.has(gate)
+      and (gate.is_designers(original) or are_all_the_banks(original, clash.gates))
   }
 }
 
-spec fn has_none_own(original: Bank, gates: [Gate]) -> Bool {
-  every gate in gates { not gate.is_own(original) }
+spec fn are_all_the_banks(original: Bank, gates: [Gate]) -> Bool {
+  every gate in gates { not gate.is_designers(original) }
 }
 
 // These answers would reach the question, but for the conditions that are accounted for.
@@ -94,7 +95,7 @@ spec fn passes_the_rest(
 }
 
 // Looks for an answer to each question in turn that passes all the conditions about it. `original`
-// is the bank without the designer's own conditions.
+// is the bank without the designer's conditions.
 pub fn judge(bank: Bank, original: Bank, at: Size) -> Verdict {
   require at < bank.size()
   claim if result is :open(example) { reaches(bank, example, at) and bank.offers(example) }
@@ -120,7 +121,7 @@ pub fn judge(bank: Bank, original: Bank, at: Size) -> Verdict {
   claim if result is :blocked(clashes) {
     every answers: List<Size> {
       every clash in clashes {
-        if reaches(original, answers, at) { names_own(original, clash) }
+        if reaches(original, answers, at) { names_the_designers(original, clash) }
       }
     }
   }
@@ -177,7 +178,7 @@ fn with_what_pulls_in(bank: Bank, original: Bank, at: Size, clashes: [Clash]) ->
 
   claim every answers: List<Size> {
     every clash in result {
-      if reaches(original, answers, at) { names_own(original, clash) }
+      if reaches(original, answers, at) { names_the_designers(original, clash) }
     }
   }
 
@@ -185,7 +186,7 @@ fn with_what_pulls_in(bank: Bank, original: Bank, at: Size, clashes: [Clash]) ->
   explained = clashes.map(clash => Clash { ..clash, pulled_in_by: pulling_in(pulls, clash.gates) })
   prove every answers: List<Size> {
     every clash in explained {
-      if reaches(original, answers, at) { names_own(original, clash) }
+      if reaches(original, answers, at) { names_the_designers(original, clash) }
     }
   } by {
     a_new_clash_is_the_designers(bank, original, at, clash, answers)
@@ -200,7 +201,7 @@ data Pull { gate: Gate, lead_ins: List<Size> }
 fn pulls_on_the_way(bank: Bank, original: Bank, at: Size) -> List<Pull> {
   claim every gate: Gate {
     (any pull in result { pull.gate == gate })
-      == (is_on_the_way(bank, at, gate) and gate.is_own(original))
+      == (is_on_the_way(bank, at, gate) and gate.is_designers(original))
   }
 
   claim every pull in result {
@@ -211,7 +212,7 @@ fn pulls_on_the_way(bank: Bank, original: Bank, at: Size) -> List<Pull> {
   }
 
   usual_way = routing.pull_in(original, [at])
-  gates_to(bank, at).filter(gate => gate.is_own(original)).map(gate => Pull {
+  gates_to(bank, at).filter(gate => gate.is_designers(original)).map(gate => Pull {
     gate,
     lead_ins: routing.pull_in(bank, [gate.condition.lead_in]).filter(it => not usual_way.has(it)),
   })
@@ -287,12 +288,13 @@ fn untangle(original: Bank, lead_in: Size, gates: [Gate]) -> (Size, List<Clash>)
   if passing_answer(gates) is some(answer) { return (answer, []) }
 
   // The bank's go first, so that they're never set aside to make room for the designer's.
-  fixed = gates.filter(gate => not gate.is_own(original))
-  in_turn = copy fixed + gates.filter(gate => gate.is_own(original))
+  fixed = gates.filter(gate => not gate.is_designers(original))
+  in_turn = copy fixed + gates.filter(gate => gate.is_designers(original))
   var answer: Size = 0, passed = List<Gate>(), clashes = List<Clash>()
   for done, gate in in_turn {
     invariant if done <= fixed.size {
-      has_none_own(original, passed) and every it in clashes { has_none_own(original, it.gates) }
+      are_all_the_banks(original, passed)
+        and every it in clashes { are_all_the_banks(original, it.gates) }
     }
 
     invariant answer == 0 or any it in gates { it.condition.answers.has(answer) }

@@ -73,9 +73,9 @@ test "lifting the last condition of each clash lets someone through" (links: Lis
 
 test "dropping the designer's conditions that are named is enough, unless the bank's clash alone" (
   links: List<examples.Link>,
-  own_links: List<examples.Link>,
+  designers_links: List<examples.Link>,
 ) {
-  (original, bank) = (examples.tangled_bank(links), examples.tangled_bank(own_links + links))
+  (original, bank) = (examples.tangled_bank(links), examples.tangled_bank(designers_links + links))
   at = bank.size() - 1
   :blocked(clashes) = judge(bank, original, at) else return
   named = clashes.flat_map(it => it.gates)
@@ -97,21 +97,23 @@ test "dropping the designer's conditions that are named is enough, unless the ba
 
 test "a question that only the designer put out of reach is marked with a condition of theirs" (
   links: List<examples.Link>,
-  own_link: examples.Link,
+  designers_link: examples.Link,
 ) {
   // The last question has no conditions in the bank, so that it starts within reach.
   earlier = links.filter(link => link.question % 4 != 3)
   original = examples.tangled_bank(earlier)
-  bank = examples.tangled_bank(earlier + [examples.Link { ..own_link, question: 3 }])
+  bank = examples.tangled_bank(earlier + [examples.Link { ..designers_link, question: 3 }])
   :blocked(clashes) = judge(bank, original, bank.size() - 1) else return
-  expect clashes.all(clash => (clash.gates + clash.pulled_in_by).any(gate => gate.is_own(original)))
+  expect clashes.all(
+    clash => (clash.gates + clash.pulled_in_by).any(gate => gate.is_designers(original))
+  )
 }
 
 // Returns where each condition that pulls in a clash is, and its lead-in.
-fn pulled_in_by(own: List<(Size, Condition)>) -> List<List<(Size, Size)>> {
+fn pulled_in_by(designers: List<(Size, Condition)>) -> List<List<(Size, Size)>> {
   original = with_question([between(school, 0, 0)])
   var bank = copy original
-  for (at, condition) in own { bank.narrow(at, condition) }
+  for (at, condition) in designers { bank.narrow(at, condition) }
   :blocked(clashes) = judge(bank, original, 7) else panic("it's out of reach")
   clashes.map(clash => clash.pulled_in_by.map(gate => (gate.question, gate.condition.lead_in)))
 }

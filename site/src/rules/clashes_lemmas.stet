@@ -17,9 +17,9 @@ proof fn a_new_clash_is_the_designers(
   answers: [Size],
 ) {
   require is_to_blame(bank, at, clash) and names_what_pulls_it_in(bank, original, at, clash)
-  claim if reaches(original, answers, at) { names_own(original, clash) }
+  claim if reaches(original, answers, at) { names_the_designers(original, clash) }
 
-  if at < original.size() and not names_own(original, clash) {
+  if at < original.size() and not names_the_designers(original, clash) {
     prove every gate in clash.gates { needs(original, at, gate.question) } by {
       a_new_lead_in_is_the_designers(bank, original, at, gate.question)
     }
@@ -34,7 +34,7 @@ proof fn a_new_lead_in_is_the_designers(bank: Bank, original: Bank, at: Size, ot
   claim if needs(bank, at, other) and not needs(original, at, other) {
     any gate: Gate {
       is_on_the_way(bank, at, gate)
-        and gate.is_own(original)
+        and gate.is_designers(original)
         and needs(bank, gate.condition.lead_in, other)
     }
   }

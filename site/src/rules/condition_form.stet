@@ -8,15 +8,15 @@ import ./routing { reaches }
 // when the form was opened.
 pub data Form { lead_in: Text, scale: Scale, opened: List<Size>, ticked: List<Bool>, range: Range }
 
-// `mine` has the designer's conditions on the question. The form starts from any that's about this
-// lead-in, and otherwise with nothing ticked or the whole range.
-pub fn Form.new(bank: Bank, mine: [Condition], lead_in: Size) -> Form {
+// `designers` has the designer's conditions on the question. The form starts from any that's about
+// this lead-in, and otherwise with nothing ticked or the whole range.
+pub fn Form.new(bank: Bank, designers: [Condition], lead_in: Size) -> Form {
   require lead_in < bank.size() and bank.questions[lead_in].scale is not :written
-  claim if mine.any(it => it.lead_in == lead_in) {
+  claim if designers.any(it => it.lead_in == lead_in) {
     every answer: Size {
       result.condition(lead_in).answers.has(answer)
         == (answer < bank.questions[lead_in].answer_count()
-          and every it in mine { it.lead_in != lead_in or it.answers.has(answer) })
+          and every it in designers { it.lead_in != lead_in or it.answers.has(answer) })
     }
   }
 
@@ -24,7 +24,7 @@ pub fn Form.new(bank: Bank, mine: [Condition], lead_in: Size) -> Form {
   claim every at: Size { result.filled_in(bank, at) is none }
 
   question = bank.questions[lead_in]
-  saved = mine.filter(it => it.lead_in == lead_in)
+  saved = designers.filter(it => it.lead_in == lead_in)
   is_blank = saved.is_empty() and question.scale is :choices(_)
   offered = List.filled_by(question.answer_count(), i => Size(i))
   opened = offered.filter(answer => not is_blank and saved.all(it => it.answers.has(answer)))
@@ -91,12 +91,12 @@ pub proof fn reopening_asks_the_same_people(
   require at < bank.size() and narrowed(bank, draft.filters) returns _
 
   spec before = narrowed(bank, draft.filters)
-  spec mine = before.questions[at].conditions[bank.questions[at].conditions.size..]
+  spec designers = before.questions[at].conditions[bank.questions[at].conditions.size..]
 
-  require any it in mine { it.lead_in == lead_in }
-  require Form(bank, mine, lead_in) returns _
+  require any it in designers { it.lead_in == lead_in }
+  require Form(bank, designers, lead_in) returns _
 
-  spec applied = Form(bank, mine, lead_in).condition(lead_in)
+  spec applied = Form(bank, designers, lead_in).condition(lead_in)
 
   require Filter(bank, at, applied) returns _
 

@@ -15,7 +15,7 @@ pub type Budget = Int where 1 <= it <= 20
 // can't put a name to are taken to be places in the bank as it is now.
 pub type Meaning = labels(List<Text>) | numbers | places
 
-// A condition of the designer's own, on top of those that a question has in the bank. It keeps
+// A condition of the designer's, on top of those that a question has in the bank. It keeps
 // `answers` beside any labels, so that an older page can still read it.
 pub data Filter { question: Text, lead_in: Text, answers: List<Size>, meaning: Meaning = :places }
 

@@ -95,8 +95,8 @@ pub const tangled_size = 5
 pub fn tangled_bank(links: [Link]) -> Bank {
   var bank = Bank()
   for at in 0..tangled_size {
-    own = links.filter(link => link.question % (tangled_size - 1) + 1 == at)
-    conditions = own.map(link => Condition {
+    on_it = links.filter(link => link.question % (tangled_size - 1) + 1 == at)
+    conditions = on_it.map(link => Condition {
       lead_in: Size(link.lead_in) % at,
       answers: [Size(0), 1, 2].filter(answer => ((link.answer_bits % 7 + 1) >> answer) & 1 == 1),
     })

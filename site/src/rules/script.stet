@@ -67,7 +67,7 @@ fn entry_for(bank: Bank, questionnaire: [Size], at: Size) -> Entry {
   Entry { question: at, ask_if, is_copied: bank.questions[at].is_known }
 }
 
-// `original` is the bank without the designer's own conditions.
+// `original` is the bank without the designer's conditions.
 pub fn write(bank: Bank, original: Bank, picks: [Size]) -> Text {
   script = entries(bank, picks)
   var text = "A question that was skipped passes no condition.\n"

@@ -54,8 +54,9 @@ fn missing_from(question: Question, wanted: [Term]) -> List<Term> {
 
   // The designer never sees the codes of their own questions.
   code = if question.is_untested { "" } else { question.code }
-  own = words_of("{code} {question.topic} {question.title} {question.wording} {question.keywords}")
-  wanted.filter(term => not term.is_among(own))
+  words =
+    words_of("{code} {question.topic} {question.title} {question.wording} {question.keywords}")
+  wanted.filter(term => not term.is_among(words))
 }
 
 fn words_of(text: Str) -> List<Text> {

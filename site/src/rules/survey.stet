@@ -60,15 +60,15 @@ pub fn Survey.reach(self, at: Size) -> Size {
 }
 
 // The time that goes on this one question, without its lead-ins.
-pub fn Survey.own_seconds(self, at: Size) -> Int {
+pub fn Survey.question_seconds(self, at: Size) -> Int {
   require at < @bank.size()
-  claim result == @own_time(at)
+  claim result == @question_time(at)
   claim if @bank.questions[at].is_known { result == 0 }
 
   @bank.questions[at].seconds_taken() * @reach(at)
 }
 
-spec fn Survey.own_time(self, at: Size) -> Int {
+spec fn Survey.question_time(self, at: Size) -> Int {
   @respondents.sum(it => if it.hears(@bank, at) { @bank.questions[at].seconds } else { 0 })
 }
 
@@ -81,20 +81,20 @@ pub fn Survey.total_seconds(self, picks: [Size]) -> Int {
   claim result == @time(picks)
 
   proof time_by_question(self, picks)
-  routing.pull_in(@bank, picks).sum(at => @own_seconds(at))
+  routing.pull_in(@bank, picks).sum(at => @question_seconds(at))
 }
 
 // The part of that which goes on untested questions, whether they're picks or lead-ins.
 pub fn Survey.untested_seconds(self, picks: [Size]) -> Int {
   claim result
     == @bank.places().sum(at => if is_needed(@bank, picks, at) and @bank.questions[at].is_untested {
-      @own_time(at)
+      @question_time(at)
     } else {
       0
     })
 
   routing.pull_in(@bank, picks)
-    .sum(at => if @bank.questions[at].is_untested { @own_seconds(at) } else { 0 })
+    .sum(at => if @bank.questions[at].is_untested { @question_seconds(at) } else { 0 })
 }
 
 // The length of each person's interview, in the order of `respondents`.
@@ -150,7 +150,7 @@ pub fn Survey.added_seconds(self, picks: [Size], candidate: Size) -> Int {
 
   proof time_grows_by_what_is_new(self, picks, candidate)
   proof nothing_is_new_twice(@bank, picks, candidate)
-  @brought_in(picks, candidate).sum(at => @own_seconds(at))
+  @brought_in(picks, candidate).sum(at => @question_seconds(at))
 }
 
 // How someone fares: they're asked a wanted question, or hear only lead-ins, or hear nothing.

@@ -3,8 +3,11 @@ part of survey
 proof fn time_grows_by_what_is_new(survey: Survey, picks: [Size], candidate: Size) {
   claim survey.time(picks + [candidate])
     == survey.time(picks)
-      + survey.bank.places()
-        .sum(at => if is_new(survey.bank, picks, candidate, at) { survey.own_time(at) } else { 0 })
+      + survey.bank.places().sum(at => if is_new(survey.bank, picks, candidate, at) {
+        survey.question_time(at)
+      } else {
+        0
+      })
 
   // Both totals are taken question by question, so that they can be compared.
   time_by_question(survey, picks)
@@ -20,14 +23,14 @@ proof fn time_grows_by_what_is_new(survey: Survey, picks: [Size], candidate: Siz
 // Adding up person by person gives the same as adding up question by question.
 proof fn time_by_question(survey: Survey, picks: [Size]) {
   claim survey.time(picks) == survey.bank.places()
-    .sum(at => if is_needed(survey.bank, picks, at) { survey.own_time(at) } else { 0 })
+    .sum(at => if is_needed(survey.bank, picks, at) { survey.question_time(at) } else { 0 })
 
   sum_by_rows_or_columns(
     survey.respondents,
     survey.bank.places(),
     (it, at) => time_on(survey.bank, picks, it.person, at),
     it => time_of(survey.bank, picks, it.person),
-    at => if is_needed(survey.bank, picks, at) { survey.own_time(at) } else { 0 },
+    at => if is_needed(survey.bank, picks, at) { survey.question_time(at) } else { 0 },
   )
 }
 
@@ -48,7 +51,7 @@ proof fn nothing_is_new_twice(bank: Bank, picks: [Size], candidate: Size) {
 }
 
 // Marks spare someone the known questions, and each other question takes what it would with none.
-pub proof fn marks_take_off_just_their_own_time(
+pub proof fn marks_spare_just_the_known(
   bank: Bank,
   codes: [Text],
   picks: [Size],

@@ -144,7 +144,7 @@ pub fn titles(tab: BrowserTab) -> List<Text> { tab.texts(css(".lines .title")) }
 
 pub fn picks(tab: BrowserTab) -> List<Text> { tab.texts(css(".picked .title")) }
 
-pub fn results(tab: BrowserTab) -> List<Text> { tab.texts(css(".results .way .own")) }
+pub fn results(tab: BrowserTab) -> List<Text> { tab.texts(css(".results .way .wanted")) }
 
 // How many reach each question in the tray.
 pub fn reaches(tab: BrowserTab) -> List<Int> {

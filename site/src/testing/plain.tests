@@ -10,14 +10,14 @@ pub fn place_of(code: Str) -> Size {
 
 pub fn title(at: Size) -> Text { library.file.bank.questions[at].title }
 
-// A condition of the designer's own.
-pub data Own { question: Size, condition: Condition }
+// A condition of the designer's.
+pub data Filter { question: Size, condition: Condition }
 
-pub data Tray { picks: List<Size> = [], own: List<Own> = [], known: List<Size> = [] }
+pub data Tray { picks: List<Size> = [], filters: List<Filter> = [], known: List<Size> = [] }
 
 fn Tray.conditions(self, at: Size) -> List<Condition> {
   library.file.bank.questions[at].conditions
-    + @own.filter(it => it.question == at).map(it => it.condition)
+    + @filters.filter(it => it.question == at).map(it => it.condition)
 }
 
 // These questions and all their lead-ins, in the bank's order.

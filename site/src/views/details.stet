@@ -19,7 +19,7 @@ import ./writing { OwnActions }
 pub view Details(at: Size) {
   var form: Form? = none
   question = desk.bank.questions[at]
-  mine = desk.own_question(at)
+  own_question = desk.own_question(at)
 
   <dialog.Dialog
     class="details"
@@ -45,7 +45,7 @@ pub view Details(at: Size) {
         :choices(labels) => for i, label in labels key i {
           <li class="badge">
             {label}
-            if mine is some(own) { " " <b>"{own.choices[i].percent}%"</b> }
+            if own_question is some(own) { " " <b>"{own.choices[i].percent}%"</b> }
           </li>
         }
         :number(highest, unit) => <li class="badge">"0 to {highest} {unit}"</li>
@@ -67,7 +67,7 @@ pub view Details(at: Size) {
     <Narrowing at={at} form={edit @form}/>
     <footer>
       <ConditionButtons at={at} form={edit @form}/>
-      if mine is some(own) { <OwnActions question={own}/> }
+      if own_question is some(own) { <OwnActions question={own}/> }
       if desk.picks.has(at) {
         <button
           on.click={
@@ -111,7 +111,7 @@ view Funnel(at: Size) {
       <li>
         <span>"Everyone in the sample"</span>
         <b>"{everyone}"</b>
-        <Bar whole={everyone} own={everyone}/>
+        <Bar whole={everyone} wanted={everyone}/>
       </li>
       for i, stage in funnel.stages(desk.survey, at) key i {
         is_blamed =
@@ -122,7 +122,7 @@ view Funnel(at: Size) {
             <small>"a condition on {desk.title(stage.gate.question)}"</small>
           </span>
           <b>"{stage.left}"</b>
-          <Bar whole={everyone} own={stage.left}/>
+          <Bar whole={everyone} wanted={stage.left}/>
         </li>
       }
     </ol>
@@ -144,7 +144,7 @@ view Costs(at: Size) {
     <ol class="costs">
       for step in way {
         question = desk.bank.questions[step]
-        seconds = desk.survey.own_seconds(step)
+        seconds = desk.survey.question_seconds(step)
         is_paid = not is_in_tray and desk.questionnaire.has(step)
         <li>
           <span>
@@ -156,13 +156,13 @@ view Costs(at: Size) {
           </span>
           if is_paid {
             <em>"in tray"</em>
-            <Bar whole={alone} own={0} paid={seconds}/>
+            <Bar whole={alone} wanted={0} paid={seconds}/>
           } else {
             <b>{desk.minutes(seconds)}</b>
             if step == at {
-              <Bar whole={alone} own={seconds}/>
+              <Bar whole={alone} wanted={seconds}/>
             } else {
-              <Bar whole={alone} own={0} lead_ins={seconds}/>
+              <Bar whole={alone} wanted={0} lead_ins={seconds}/>
             }
           }
         </li>

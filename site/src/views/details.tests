@@ -8,7 +8,7 @@ test "the details show who drops out at each condition, and where the time goes"
   tab.click("Add Weekly hours")
   inspect_result(tab, "longest part")
   expect tab.texts(css(".funnel b")) == ["240", "181", "111", "93"]
-  expect tab.attribute(css(".funnel li:nth-child(3) .own"), "style") == "width: 46.2%;"
+  expect tab.attribute(css(".funnel li:nth-child(3) .wanted"), "style") == "width: 46.2%;"
   expect tab.attribute(css(".costs li:nth-child(3) .lead-in"), "style") == "width: 19.1%;"
   expect tab.has_text(css(".funnel"), "Main activity: Employee or Self-employed")
   expect tab.texts(css(".costs small"))

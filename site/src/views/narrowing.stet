@@ -1,4 +1,4 @@
-// Lets the designer put conditions of their own on a question, so that fewer people are asked it.
+// Lets the designer put further conditions on a question, so that fewer people are asked it.
 import icons { Icon }
 import widgets/range_slider { Slider }
 import ../attention
@@ -19,8 +19,8 @@ pub view Narrowing(at: Size, edit form: Form?) {
   if at == 0 { return }
   <section class="narrowing" tabindex="-1">
     <h3>"Ask fewer people"</h3>
-    for i, condition in desk.own_conditions(at) key i {
-      <p class="own-condition">
+    for i, condition in desk.designers_conditions(at) key i {
+      <p class="designers-condition">
         <Icon name={icons.funnel}/>
         <span>"Only if {words.condition(desk.bank, condition)}"</span>
         <button
@@ -37,7 +37,7 @@ pub view Narrowing(at: Size, edit form: Form?) {
       aria-label="Add a condition on"
       value={@lead_in}
       on.change={
-        @form = value.map(it => Form(desk.original, desk.own_conditions(at), it))
+        @form = value.map(it => Form(desk.original, desk.designers_conditions(at), it))
 
         // The form opens below this, and would otherwise be behind the footer.
         Window.scroll_to("lead-in")
@@ -78,8 +78,8 @@ pub view ConditionButtons(at: Size, edit form: Form?) {
 }
 
 // A reminder, for wherever a question is listed, that it's no longer asked as the bank has it.
-pub view OwnConditions(at: Size) {
-  for i, condition in desk.own_conditions(at) key i {
+pub view DesignersConditions(at: Size) {
+  for i, condition in desk.designers_conditions(at) key i {
     <p class="only-if">
       <Icon name={icons.funnel}/>"Only if {words.condition(desk.bank, condition)}"
     </p>

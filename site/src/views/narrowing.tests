@@ -33,7 +33,7 @@ test "a range includes both its ends, and a second one replaces the first" {
   in_range = library.people().filter(it => 30 <= it.answers[library.age] <= 45)
   expected = plain.Tray {}.reach(in_range, plain.place_of("HOURS"))
   expect reach(tab) == "{expected}"
-  expect tab.texts(css(".own-condition span")) == ["Only if Age: 30 to 45 years"]
+  expect tab.texts(css(".designers-condition span")) == ["Only if Age: 30 to 45 years"]
 }
 
 test "a condition on another question pulls that in" {
@@ -53,7 +53,9 @@ test "a condition on a result is marked there, and starting over clears it" {
   expect tab.texts(css(".reach")) == ["111"]
 }
 
-fn own_conditions(tab: BrowserTab) -> List<Text> { tab.texts(css(".own-condition span")) }
+fn designers_conditions(tab: BrowserTab) -> List<Text> {
+  tab.texts(css(".designers-condition span"))
+}
 
 test "a lead-in that's chosen again starts from my condition, so that it can be widened" {
   set_time_limit(120s)
@@ -69,7 +71,7 @@ test "a lead-in that's chosen again starts from my condition, so that it can be 
   expect tab.is_checked("Self-employed") and tab.count(css("form :checked")) == 1
   press(tab, "Employee")
   press(tab, "Ask only these people")
-  expect own_conditions(tab) == ["Only if Main activity: Employee or Self-employed"]
+  expect designers_conditions(tab) == ["Only if Main activity: Employee or Self-employed"]
   expect reach(tab) == "111" and total(tab) == "0.96"
   tab.press("ctrl+z")
   expect reach(tab) == "25"

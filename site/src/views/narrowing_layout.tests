@@ -68,7 +68,7 @@ test "once a lead-in is chosen, the button and the first control are in sight, a
 
   expect_in_sight(tab, apply_row(), width, height)
   tab.press("enter")
-  expect tab.count(css(".own-condition"), showing: "C11") == 1
+  expect tab.count(css(".designers-condition"), showing: "C11") == 1
 }
 
 test "Tab brings a condition's boxes out from behind the dialog's footer" {

@@ -35,10 +35,10 @@
 .way .lead-in { background: color-mix(in srgb, var(--lead-in) 24%, transparent); color: var(--lead-in-text) }
 .way .paid { background: color-mix(in srgb, var(--paid) 30%, transparent); color: var(--muted-foreground) }
 
-.way .own {
+.way .wanted {
   padding-right: 0.45rem;
-  background: color-mix(in srgb, var(--own) 16%, transparent);
-  color: var(--own-text);
+  background: color-mix(in srgb, var(--wanted) 16%, transparent);
+  color: var(--wanted-text);
   font-weight: 600;
   clip-path: none;
 }

@@ -9,7 +9,7 @@ import ../rules/search
 import ./bars { Bar }
 import ./clash { ClashNotes }
 import ./known { Known }
-import ./narrowing { OwnConditions }
+import ./narrowing { DesignersConditions }
 import ./untested { Untested }
 
 // The bars share one scale, which stays put as the results change.
@@ -83,27 +83,27 @@ view QuestionCell(at: Size, typed: Str) {
     <ol class="way" aria-label="Lead-ins">
       for step in routing.pull_in(desk.bank, [at]) {
         is_paid = desk.questionnaire.has(step)
-        <li class={if step == at { "own" } else if is_paid { "paid" } else { "lead-in" }}>
+        <li class={if step == at { "wanted" } else if is_paid { "paid" } else { "lead-in" }}>
           if is_paid { <Icon name={icons.check}/> }
           {desk.bank.questions[step].title}
         </li>
       }
     </ol>
-    <OwnConditions at={at}/>
+    <DesignersConditions at={at}/>
     <ClashNotes at={at}/>
   </div>
 }
 
 view TimeCell(quote: Quote) {
-  own = desk.survey.own_seconds(quote.question)
+  itself = desk.survey.question_seconds(quote.question)
   alone = desk.survey.total_seconds([quote.question])
 
   <div class="figure">
     <span><b class="added">"+{desk.minutes(quote.added_seconds)}"</b>" min"</span>
     <Bar
       whole={@longest_alone}
-      own={own}
-      lead_ins={quote.added_seconds - own}
+      wanted={itself}
+      lead_ins={quote.added_seconds - itself}
       paid={alone - quote.added_seconds}
     />
     <small>
@@ -112,8 +112,8 @@ view TimeCell(quote: Quote) {
         <span class="danger">"over budget"</span>
       } else if alone > quote.added_seconds {
         "down from {desk.minutes(alone)}"
-      } else if quote.added_seconds > own {
-        "{desk.minutes(quote.added_seconds - own)} is lead-ins"
+      } else if quote.added_seconds > itself {
+        "{desk.minutes(quote.added_seconds - itself)} is lead-ins"
       } else if desk.bank.questions[quote.question].conditions.is_empty() {
         "no lead-ins"
       } else {
@@ -131,7 +131,7 @@ view ReachCell(quote: Quote) {
       <b class="reach">"{quote.reach}"</b>
       if desk.bank.questions[quote.question].is_known { " from records" } else { " of {everyone}" }
     </span>
-    <Bar whole={everyone} own={quote.reach}/>
+    <Bar whole={everyone} wanted={quote.reach}/>
     <small>
       if quote.milliseconds_per_answer() is some(each_answer) {
         "{(F64(each_answer) / 1000.0).to_fixed(0)} s per answer"

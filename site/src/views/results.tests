@@ -45,15 +45,15 @@ test "a question that's only too rare for the sample isn't marked as a clash" {
   expect tab.is_visible("none in this sample") and tab.count(css(".clash")) == 0
 }
 
-// Of the 14,535 s that the costliest question takes, the drop-off's own time is 36 × 14 s, its
+// Of the 14,535 s that the costliest question takes, the drop-off itself takes 36 × 14 s, its
 // three new lead-ins take 3,140 s, and the two that are in the tray 4,218 s.
 test "a result's bars are drawn from its own time, its new lead-ins, those in the tray and its reach" {
   tab = open_tab("/")
   tab.click("Add Weekly hours")
   tab.type("Search the bank", "drop-off")
-  widths = ["own", "lead-in", "paid"].map(
+  widths = ["wanted", "lead-in", "paid"].map(
     part => tab.attribute(css(".results td:nth-child(2) .bar .{part}"), "style")
   )
   expect widths == ["width: 3.4%;", "width: 21.6%;", "width: 29%;"]
-  expect tab.attribute(css(".results td:nth-child(3) .bar .own"), "style") == "width: 15%;"
+  expect tab.attribute(css(".results td:nth-child(3) .bar .wanted"), "style") == "width: 15%;"
 }

@@ -59,7 +59,7 @@
   box-shadow: inset 1px 0 var(--roof), inset -1px 0 var(--roof);
 }
 
-.house:hover::before { background: var(--own) }
+.house:hover::before { background: var(--wanted) }
 .roof-0 { --roof: light-dark(#d9b7a2, #5c4c42) }
 .roof-1 { --roof: light-dark(#bcc4c3, #494f4e) }
 .roof-2 { --roof: light-dark(#d6c9ab, #575141) }
@@ -69,7 +69,7 @@
 .person::before { width: max(var(--shoulders) - 2px, 3px); aspect-ratio: 1; border-radius: 50% }
 .person::after { width: var(--shoulders); aspect-ratio: 7 / 12; border-radius: 4px 4px 0 0 }
 .person.child::after { width: max(var(--shoulders) - 2px, 3px); aspect-ratio: 5 / 7 }
-.person.asked { color: var(--own) }
+.person.asked { color: var(--wanted) }
 .person.screened_out { color: var(--lead-in) }
 .idle .person { color: light-dark(#8b8477, #8f897c) }
 

@@ -49,7 +49,7 @@ view Caption() {
       <strong>
         if attention.spotlight is some(at) { {desk.title(at)} } else { "Your tray" }
       </strong>
-      <span class="key own">
+      <span class="key wanted">
         "{count(:asked)} asked {if attention.spotlight is none { "a pick" } else { "it" }}"
       </span>
       <span class="key lead-in">"{count(:screened_out)} asked only{@more} lead-ins"</span>

@@ -18,4 +18,4 @@ p { margin: 0 }
 .budget span { text-align: end }
 .longest, .on-untested { color: var(--muted-foreground); font-size: 0.82rem }
 .longest button { font-size: inherit }
-.saving { color: var(--own-text); font-size: 0.82rem }
+.saving { color: var(--wanted-text); font-size: 0.82rem }

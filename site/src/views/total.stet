@@ -5,7 +5,7 @@ import ../rules/words
 import ./bars { Bar, percent }
 
 pub view Total() {
-  live on_picks = desk.picks.sum(at => desk.survey.own_seconds(at))
+  live on_picks = desk.picks.sum(at => desk.survey.question_seconds(at))
   live on_lead_ins = desk.total_seconds - @on_picks
   live saved = desk.picks.sum(at => desk.survey.total_seconds([at])) - desk.total_seconds
   live left = desk.budget_seconds - desk.total_seconds
@@ -21,13 +21,13 @@ pub view Total() {
       </p>
     }
     <div class="meter" aria-hidden="true">
-      <Bar whole={@scale} own={@on_picks} lead_ins={@on_lead_ins}/>
+      <Bar whole={@scale} wanted={@on_picks} lead_ins={@on_lead_ins}/>
       if @left < 0 {
         <i class="overrun" style.width="{percent(-@left, @scale)}%"></i>
       }
     </div>
     <p class="split-up">
-      <span class="key own">"Picks {desk.minutes(@on_picks)}"</span>
+      <span class="key wanted">"Picks {desk.minutes(@on_picks)}"</span>
       <span class="key lead-in">"Lead-ins {desk.minutes(@on_lead_ins)}"</span>
       <span class="left" class.danger={@left < 0}>
         if @left < 0 { "{desk.minutes(-@left)} over" } else { "{desk.minutes(@left)} left" }

@@ -25,7 +25,7 @@ p { margin: 0 }
 }
 
 .lines li::before { content: ""; width: 0.6rem; height: 0.6rem; border-radius: 50%; background: var(--lead-in) }
-.lines .picked::before { background: var(--own) }
+.lines .picked::before { background: var(--wanted) }
 .lines li > button { align-self: start }
 .about { display: grid; justify-items: start }
 .about small { color: var(--muted-foreground); font-size: 0.75rem }

@@ -8,7 +8,7 @@ import ../keys
 import ../rules/script
 import ./clash { ClashNotes }
 import ./known { Known }
-import ./narrowing { OwnConditions }
+import ./narrowing { DesignersConditions }
 import ./total { Total }
 import ./untested { Untested }
 
@@ -115,10 +115,10 @@ view Line(at: Size) {
         if @served.size == 1 { " · leads to {@served[0]}" }
         if @served.size > 1 { " · shared by {@served.size} picks" }
       </small>
-      <OwnConditions at={at}/>
+      <DesignersConditions at={at}/>
       <ClashNotes at={at}/>
     </div>
-    <span class="cost">{desk.minutes(desk.survey.own_seconds(at))}</span>
+    <span class="cost">{desk.minutes(desk.survey.question_seconds(at))}</span>
     if @is_picked {
       <button
         class="ghost icon small"

@@ -147,9 +147,9 @@ test "on a phone the page fits, and the tray opens from a bar" {
 // The picks take 2,949 s and their lead-ins 5,550 s. A minute of budget is 6,000 s.
 test "the meter is drawn against the budget, or against the total once that's more" {
   tab = open_with_two_picks()
-  expect tab.attribute(css(".meter .own"), "style") == "width: 9.8%;"
+  expect tab.attribute(css(".meter .wanted"), "style") == "width: 9.8%;"
   expect tab.attribute(css(".meter .lead-in"), "style") == "width: 18.5%;"
   tab.type("Budget", "1")
-  expect tab.attribute(css(".meter .own"), "style") == "width: 34.6%;"
+  expect tab.attribute(css(".meter .wanted"), "style") == "width: 34.6%;"
   expect tab.attribute(css(".overrun"), "style") == "width: 29.4%;"
 }

@@ -9,7 +9,7 @@ ol { margin: 0; padding: 0; list-style: none }
 li { display: grid; grid-template-columns: 1fr auto; align-content: start; align-items: baseline; column-gap: 0.4rem; min-height: 2.6rem; margin: 0.55rem 0 0; padding-inline-start: 0.55rem; border-inline-start: 3px solid var(--lead-in) }
 li > :first-child, .skipped small { grid-column: 1 / -1 }
 li small { color: var(--muted-foreground); font-size: 0.75rem }
-.picked { border-color: var(--own) }
+.picked { border-color: var(--wanted) }
 .copied { border-color: var(--known) }
 .skipped { border-inline-start: 3px dotted var(--paid); color: var(--muted-foreground); font-size: 0.75rem }
 .said { font-family: var(--font-serif); font-size: 1.05rem }

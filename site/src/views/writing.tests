@@ -28,7 +28,7 @@ test "a question of mine is picked, priced, narrowed, scripted and found like an
   expect tab.count(css(".on-untested")) == 0 and tab.texts(css(".untested")) == ["Untested"]
   press(tab, "Commuting")
   tab.type("Search the bank", "comfortable")
-  expect tab.texts(css(".results .way .own, .added")) == ["Commute comfort", "+0.10"]
+  expect tab.texts(css(".results .way .wanted, .added")) == ["Commute comfort", "+0.10"]
   press(tab, "How comfortable is your journey to work?")
   expect tab.texts(css(".details .badge")) == ["Untested", "Good 50%", "Fair 30%", "Poor 20%"]
 }
