@@ -40,7 +40,7 @@ task close_with_the_question {
   @inspected = none
 }
 
-fn place_of(code: Text?) -> Size? { desk.original.find(try code) }
+fn place_of(code: Text?) -> Size? { desk.merged.find(try code) }
 
 // The form for a question of the designer's own, which is open on a new one or to edit one.
 pub type Subject = new | editing(OwnQuestion)

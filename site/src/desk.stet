@@ -6,7 +6,7 @@ import ./data/library
 import ./data/old_trays
 import ./data/sample
 import ./rules/bank { Bank, Condition }
-import ./rules/clashes { Gate }
+import ./rules/clashes
 import ./rules/draft { Budget, Draft, Filter, Loss, narrowed }
 import ./rules/own { OwnQuestion }
 import ./rules/question_form { QuestionForm }
@@ -41,18 +41,18 @@ live filters = @current.filters
 live known = @current.known
 pub live own_questions = @current.questions
 
-// This has the designer's questions, but none of their conditions or marks.
-pub live original = own.merged(library.file.bank, @own_questions)
+// The library's questions and the designer's, with none of the designer's conditions or marks.
+pub live merged = own.merged(library.file.bank, @own_questions)
 live answering = own.answering(library.file.bank, @own_questions, @people)
 
-pub live bank = narrowed(@original, @filters).knowing(@known)
+pub live bank = narrowed(@merged, @filters).knowing(@known)
 pub live survey = Survey(@bank, @answering)
-pub live verdicts = @bank.places().map(at => clashes.judge(@bank, @original, at))
+pub live verdicts = @bank.places().map(at => clashes.judge(@bank, @merged, at))
 pub live picks = @current.picks_in(@bank)
 pub live questionnaire = routing.pull_in(@bank, @picks)
 pub live total_seconds = @survey.total_seconds(@picks)
 pub live home_seconds = @survey.seconds_by_home(@picks, sample.household_count)
-pub live is_untouched = @current.is_cleared()
+pub live can_start_over = not @current.is_cleared()
 pub live budget_minutes = @current.budget_minutes
 pub live budget_seconds = @budget_minutes * 60 * sample.household_count
 
@@ -60,7 +60,7 @@ pub fn minutes(sample_seconds: Int) -> Text {
   words.minutes(sample_seconds, sample.household_count)
 }
 
-pub fn code_of(at: Size) -> Text { @original.questions[at].code }
+pub fn code_of(at: Size) -> Text { @merged.questions[at].code }
 
 pub fn title(at: Size) -> Text { @bank.questions[at].title }
 
@@ -78,7 +78,7 @@ pub fn served_by(at: Size) -> List<Size> {
 
 // The designer's conditions come after those that the question has in the library.
 pub fn designers_conditions(at: Size) -> List<Condition> {
-  @bank.questions[at].conditions[@original.questions[at].conditions.size..]
+  @bank.questions[at].conditions[@merged.questions[at].conditions.size..]
 }
 
 pub fn own_question(at: Size) -> OwnQuestion? {
@@ -92,11 +92,9 @@ pub fn others(id: Size?) -> Bank {
 
 pub fn filters_about(id: Size) -> List<Filter> { @current.filters_about(id) }
 
-pub fn can_drop(gate: Gate) -> Bool { gate.is_designers(@original) }
-
 // The pick and its condition are one step for Undo.
 pub fn pick(at: Size, only_if: Condition? = none) {
-  filter = only_if.map(condition => Filter(@original, at, condition))
+  filter = only_if.map(condition => Filter(@merged, at, condition))
   code = code_of(at)
   change(it => {
     it.pick(code)
@@ -119,7 +117,7 @@ pub fn unpick(at: Size) {
 }
 
 pub fn narrow(at: Size, condition: Condition) {
-  filter = Filter(@original, at, condition)
+  filter = Filter(@merged, at, condition)
   change(it => it.narrow(filter))
 }
 

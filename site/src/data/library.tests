@@ -19,8 +19,8 @@ test "just the four questions that were written to clash are out of reach" {
 
 test "besides those, only one question is too rare for the sample" {
   survey = Survey(file.bank, people())
-  unasked = file.bank.places().filter(at => survey.reach(at) == 0)
-  expect unasked.map(at => file.bank.questions[at].code)
+  unreached = file.bank.places().filter(at => survey.reach(at) == 0)
+  expect unreached.map(at => file.bank.questions[at].code)
     == ["BIKEBUS", "PARKSAVED", "LATECYCLE", "TERMJOB", "PARTOWN"]
 }
 

@@ -5,10 +5,11 @@
 pub type Seconds = Int where 1 <= it <= 600
 pub type Scale = choices(List<Text>) | number(highest: u8, unit: Text) | written
 
-// It's passed by someone who was asked the lead-in, and gave one of these answers.
+// It's passed by someone who reached the lead-in, and gave one of these answers.
 pub data Condition { lead_in: Size, answers: List<Size> }
 
-// One that `is_known` is answered from records, by those who'd otherwise be asked it.
+// One that `is_own` was written by the designer. One that `is_known` is answered from records, by
+// those who'd otherwise be asked it.
 pub data Question {
   code: Text,
   title: Text,
@@ -18,9 +19,12 @@ pub data Question {
   seconds: Seconds,
   scale: Scale,
   conditions: List<Condition> = [],
-  is_untested: Bool = false,
+  is_own: Bool = false,
   is_known: Bool = false,
 }
+
+// All the bank's questions have been tested, and none of the designer's.
+pub fn Question.is_untested(self) -> Bool { @is_own }
 
 // What it takes of each person who reaches it.
 pub fn Question.seconds_taken(self) -> Int {

@@ -60,7 +60,7 @@ spec fn follows_from(bank: Bank, at: Size, code: Text) -> Bool {
   any lead_in, it in bank.questions { it.code == code and needs(bank, at, lead_in) }
 }
 
-// A question that follows from the changed one in neither draft is asked of the same people in
+// A question that follows from the changed one in neither draft is reached by the same people in
 // both.
 pub proof fn other_reaches_stay(
   bank: Bank,

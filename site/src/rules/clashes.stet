@@ -11,16 +11,17 @@ part clashes_lemmas
 pub data Gate { question: Size, condition: Condition }
 
 // Whether it's the designer's, and so theirs to drop. One that only repeats a condition of the
-// original bank's isn't, since that would still be there.
-pub fn Gate.is_designers(self, original: Bank) -> Bool {
-  not (original.questions.get(@question) is some(question) and question.conditions.has(@condition))
+// unnarrowed bank's isn't, since that would still be there.
+pub fn Gate.is_designers(self, unnarrowed: Bank) -> Bool {
+  not (unnarrowed.questions.get(@question) is some(question)
+    and question.conditions.has(@condition))
 }
 
 // Conditions on one lead-in that no answer passes together. Some may be on the way only because of
 // the designer's conditions, which are then in `pulled_in_by`.
 pub data Clash { lead_in: Size, gates: List<Gate>, pulled_in_by: List<Gate> = [] }
 
-// Either the answers of someone who would be asked, or the reasons why there's no such person.
+// Either the answers of someone who would reach it, or the reasons why there's no such person.
 pub type Verdict = open(example: List<Size>) | blocked(clashes: List<Clash>)
 
 pub spec fn is_on_the_way(bank: Bank, at: Size, gate: Gate) -> Bool {
@@ -50,53 +51,54 @@ spec fn is_to_blame(bank: Bank, at: Size, clash: Clash) -> Bool {
 
 // This gate is the designer's, and leads back to a question that one of these gates is on, and that
 // the bank's conditions alone wouldn't pull in.
-spec fn pulls_in(bank: Bank, original: Bank, at: Size, gate: Gate, clashing: [Gate]) -> Bool {
-  is_on_the_way(bank, at, gate) and gate.is_designers(original) and any it in clashing {
-    needs(bank, gate.condition.lead_in, it.question) and not needs(original, at, it.question)
+spec fn pulls_in(bank: Bank, unnarrowed: Bank, at: Size, gate: Gate, clashing: [Gate]) -> Bool {
+  is_on_the_way(bank, at, gate) and gate.is_designers(unnarrowed) and any it in clashing {
+    needs(bank, gate.condition.lead_in, it.question) and not needs(unnarrowed, at, it.question)
   }
 }
 
-spec fn names_what_pulls_it_in(bank: Bank, original: Bank, at: Size, clash: Clash) -> Bool {
+spec fn names_what_pulls_it_in(bank: Bank, unnarrowed: Bank, at: Size, clash: Clash) -> Bool {
   every gate: Gate {
-    clash.pulled_in_by.has(gate) == pulls_in(bank, original, at, gate, clash.gates)
+    clash.pulled_in_by.has(gate) == pulls_in(bank, unnarrowed, at, gate, clash.gates)
   }
 }
 
-spec fn names_the_designers(original: Bank, clash: Clash) -> Bool {
-  not (are_all_the_banks(original, clash.gates) and are_all_the_banks(original, clash.pulled_in_by))
+spec fn names_the_designers(unnarrowed: Bank, clash: Clash) -> Bool {
+  not (are_all_the_banks(unnarrowed, clash.gates)
+    and are_all_the_banks(unnarrowed, clash.pulled_in_by))
 }
 
 // A clash says either that this gate is for the designer to drop, or that there's nothing of theirs
 // to drop in it.
-spec fn is_accounted_for(original: Bank, clashes: [Clash], gate: Gate) -> Bool {
+spec fn is_accounted_for(unnarrowed: Bank, clashes: [Clash], gate: Gate) -> Bool {
   any clash in clashes {
     clash.gates.has(gate)
-      and (gate.is_designers(original) or are_all_the_banks(original, clash.gates))
+      and (gate.is_designers(unnarrowed) or are_all_the_banks(unnarrowed, clash.gates))
   }
 }
 
-spec fn are_all_the_banks(original: Bank, gates: [Gate]) -> Bool {
-  every gate in gates { not gate.is_designers(original) }
+spec fn are_all_the_banks(unnarrowed: Bank, gates: [Gate]) -> Bool {
+  every gate in gates { not gate.is_designers(unnarrowed) }
 }
 
 // These answers would reach the question, but for the conditions that are accounted for.
 spec fn passes_the_rest(
   bank: Bank,
-  original: Bank,
+  unnarrowed: Bank,
   at: Size,
   clashes: [Clash],
   answers: [Size],
 ) -> Bool {
   bank.offers(answers) and every gate: Gate {
     if is_on_the_way(bank, at, gate) {
-      is_accounted_for(original, clashes, gate) or gate.condition.accepts(answers)
+      is_accounted_for(unnarrowed, clashes, gate) or gate.condition.accepts(answers)
     }
   }
 }
 
-// Looks for an answer to each question in turn that passes all the conditions about it. `original`
-// is the bank without the designer's conditions.
-pub fn judge(bank: Bank, original: Bank, at: Size) -> Verdict {
+// Looks for an answer to each question in turn that passes all the conditions about it.
+// `unnarrowed` is the bank without the designer's conditions.
+pub fn judge(bank: Bank, unnarrowed: Bank, at: Size) -> Verdict {
   require at < bank.size()
   claim if result is :open(example) { reaches(bank, example, at) and bank.offers(example) }
   claim if result is :blocked(_) {
@@ -110,18 +112,19 @@ pub fn judge(bank: Bank, original: Bank, at: Size) -> Verdict {
   // Nobody drops all that's shown as theirs and finds the question still blocked, unless they were
   // also shown a clash among the bank's conditions alone.
   claim if result is :blocked(clashes) {
-    any answers: List<Size> { passes_the_rest(bank, original, at, clashes, answers) }
+    any answers: List<Size> { passes_the_rest(bank, unnarrowed, at, clashes, answers) }
   }
 
   claim if result is :blocked(clashes) {
-    every clash in clashes { names_what_pulls_it_in(bank, original, at, clash) }
+    every clash in clashes { names_what_pulls_it_in(bank, unnarrowed, at, clash) }
   }
 
-  // If someone could reach it in the original bank, each clash names a condition of the designer's.
+  // If someone could reach it in the unnarrowed bank, each clash names a condition of the
+  // designer's.
   claim if result is :blocked(clashes) {
     every answers: List<Size> {
       every clash in clashes {
-        if reaches(original, answers, at) { names_the_designers(original, clash) }
+        if reaches(unnarrowed, answers, at) { names_the_designers(unnarrowed, clash) }
       }
     }
   }
@@ -133,7 +136,7 @@ pub fn judge(bank: Bank, original: Bank, at: Size) -> Verdict {
     invariant every i, answer in example { answer < bank.questions[i].answer_count() }
     invariant every gate in gates {
       if gate.condition.lead_in < lead_in {
-        is_accounted_for(original, clashes, gate) or gate.condition.accepts(example)
+        is_accounted_for(unnarrowed, clashes, gate) or gate.condition.accepts(example)
       }
     }
 
@@ -144,12 +147,12 @@ pub fn judge(bank: Bank, original: Bank, at: Size) -> Verdict {
       prove is_on_the_way(bank, at, gate)
     }
 
-    (answer, found) = untangle(original, lead_in, about_it)
+    (answer, found) = untangle(unnarrowed, lead_in, about_it)
     example.push(answer)
     clashes.append(found)
   }
 
-  prove passes_the_rest(bank, original, at, clashes, example)
+  prove passes_the_rest(bank, unnarrowed, at, clashes, example)
 
   if clashes.is_empty() {
     prove every other, question in bank.questions {
@@ -166,30 +169,30 @@ pub fn judge(bank: Bank, original: Bank, at: Size) -> Verdict {
     a_clash_stops_everyone(bank, at, clashes[0], answers)
   }
 
-  :blocked(with_what_pulls_in(bank, original, at, clashes))
+  :blocked(with_what_pulls_in(bank, unnarrowed, at, clashes))
 }
 
-fn with_what_pulls_in(bank: Bank, original: Bank, at: Size, clashes: [Clash]) -> List<Clash> {
+fn with_what_pulls_in(bank: Bank, unnarrowed: Bank, at: Size, clashes: [Clash]) -> List<Clash> {
   proved require every clash in clashes { is_to_blame(bank, at, clash) }
   claim result.size == clashes.size and every i, clash in result { clash.gates == clashes[i].gates }
   claim every clash in result {
-    is_to_blame(bank, at, clash) and names_what_pulls_it_in(bank, original, at, clash)
+    is_to_blame(bank, at, clash) and names_what_pulls_it_in(bank, unnarrowed, at, clash)
   }
 
   claim every answers: List<Size> {
     every clash in result {
-      if reaches(original, answers, at) { names_the_designers(original, clash) }
+      if reaches(unnarrowed, answers, at) { names_the_designers(unnarrowed, clash) }
     }
   }
 
-  pulls = pulls_on_the_way(bank, original, at)
+  pulls = pulls_on_the_way(bank, unnarrowed, at)
   explained = clashes.map(clash => Clash { ..clash, pulled_in_by: pulling_in(pulls, clash.gates) })
   prove every answers: List<Size> {
     every clash in explained {
-      if reaches(original, answers, at) { names_the_designers(original, clash) }
+      if reaches(unnarrowed, answers, at) { names_the_designers(unnarrowed, clash) }
     }
   } by {
-    a_new_clash_is_the_designers(bank, original, at, clash, answers)
+    a_new_clash_is_the_designers(bank, unnarrowed, at, clash, answers)
   }
 
   explained
@@ -198,21 +201,21 @@ fn with_what_pulls_in(bank: Bank, original: Bank, at: Size, clashes: [Clash]) ->
 // A condition of the designer's, and the lead-ins behind it that the bank alone wouldn't pull in.
 data Pull { gate: Gate, lead_ins: List<Size> }
 
-fn pulls_on_the_way(bank: Bank, original: Bank, at: Size) -> List<Pull> {
+fn pulls_on_the_way(bank: Bank, unnarrowed: Bank, at: Size) -> List<Pull> {
   claim every gate: Gate {
     (any pull in result { pull.gate == gate })
-      == (is_on_the_way(bank, at, gate) and gate.is_designers(original))
+      == (is_on_the_way(bank, at, gate) and gate.is_designers(unnarrowed))
   }
 
   claim every pull in result {
     every other: Size {
       pull.lead_ins.has(other)
-        == (needs(bank, pull.gate.condition.lead_in, other) and not needs(original, at, other))
+        == (needs(bank, pull.gate.condition.lead_in, other) and not needs(unnarrowed, at, other))
     }
   }
 
-  usual_way = routing.pull_in(original, [at])
-  gates_to(bank, at).filter(gate => gate.is_designers(original)).map(gate => Pull {
+  usual_way = routing.pull_in(unnarrowed, [at])
+  gates_to(bank, at).filter(gate => gate.is_designers(unnarrowed)).map(gate => Pull {
     gate,
     lead_ins: routing.pull_in(bank, [gate.condition.lead_in]).filter(it => not usual_way.has(it)),
   })
@@ -277,10 +280,10 @@ fn passing_answer(gates: [Gate]) -> Size? {
 
 // Returns the clashes among these gates, which are about one lead-in, and an answer that passes all
 // those that aren't named. Each gate that clashes with those before it is reported and set aside.
-fn untangle(original: Bank, lead_in: Size, gates: [Gate]) -> (Size, List<Clash>) {
+fn untangle(unnarrowed: Bank, lead_in: Size, gates: [Gate]) -> (Size, List<Clash>) {
   claim result.0 == 0 or any gate in gates { gate.condition.answers.has(result.0) }
   claim every gate in gates {
-    is_accounted_for(original, result.1, gate) or gate.condition.answers.has(result.0)
+    is_accounted_for(unnarrowed, result.1, gate) or gate.condition.answers.has(result.0)
   }
 
   claim every clash in result.1 { is_clash_among(lead_in, gates, clash) }
@@ -288,19 +291,19 @@ fn untangle(original: Bank, lead_in: Size, gates: [Gate]) -> (Size, List<Clash>)
   if passing_answer(gates) is some(answer) { return (answer, []) }
 
   // The bank's go first, so that they're never set aside to make room for the designer's.
-  fixed = gates.filter(gate => not gate.is_designers(original))
-  in_turn = copy fixed + gates.filter(gate => gate.is_designers(original))
+  fixed = gates.filter(gate => not gate.is_designers(unnarrowed))
+  in_turn = copy fixed + gates.filter(gate => gate.is_designers(unnarrowed))
   var answer: Size = 0, passed = List<Gate>(), clashes = List<Clash>()
   for done, gate in in_turn {
     invariant if done <= fixed.size {
-      are_all_the_banks(original, passed)
-        and every it in clashes { are_all_the_banks(original, it.gates) }
+      are_all_the_banks(unnarrowed, passed)
+        and every it in clashes { are_all_the_banks(unnarrowed, it.gates) }
     }
 
     invariant answer == 0 or any it in gates { it.condition.answers.has(answer) }
     invariant passes(passed, answer) and every it in passed { gates.has(it) }
     invariant every it in in_turn[..done] {
-      is_accounted_for(original, clashes, it) or passed.has(it)
+      is_accounted_for(unnarrowed, clashes, it) or passed.has(it)
     }
 
     if clashes.any(it => it.gates.has(gate)) { continue }

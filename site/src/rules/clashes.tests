@@ -68,30 +68,31 @@ test "lifting the last condition of each clash lets someone through" (links: Lis
   }
 
   everyone = List.filled_by(243, number => examples.tangled_answers(number))
-  expect everyone.any(it => examples.is_asked(mended, it, at))
+  expect everyone.any(it => examples.gets_to(mended, it, at))
 }
 
 test "dropping the designer's conditions that are named is enough, unless the bank's clash alone" (
   links: List<examples.Link>,
   designers_links: List<examples.Link>,
 ) {
-  (original, bank) = (examples.tangled_bank(links), examples.tangled_bank(designers_links + links))
+  (unnarrowed, bank) =
+    (examples.tangled_bank(links), examples.tangled_bank(designers_links + links))
   at = bank.size() - 1
-  :blocked(clashes) = judge(bank, original, at) else return
+  :blocked(clashes) = judge(bank, unnarrowed, at) else return
   named = clashes.flat_map(it => it.gates)
   var mended = Bank()
   for place, question in bank.questions {
     conditions = question.conditions.filter(
-      condition => original.questions[place].conditions.has(condition)
+      condition => unnarrowed.questions[place].conditions.has(condition)
         or not named.has(Gate { question: place, condition })
     )
     mended.add(Question { ..question, conditions })
   }
 
   everyone = List.filled_by(243, number => examples.tangled_answers(number))
-  expect everyone.any(it => examples.is_asked(mended, it, at))
+  expect everyone.any(it => examples.gets_to(mended, it, at))
     or clashes.any(
-      clash => clash.gates.all(it => original.questions[it.question].conditions.has(it.condition))
+      clash => clash.gates.all(it => unnarrowed.questions[it.question].conditions.has(it.condition))
     )
 }
 
@@ -101,20 +102,20 @@ test "a question that only the designer put out of reach is marked with a condit
 ) {
   // The last question has no conditions in the bank, so that it starts within reach.
   earlier = links.filter(link => link.question % 4 != 3)
-  original = examples.tangled_bank(earlier)
+  unnarrowed = examples.tangled_bank(earlier)
   bank = examples.tangled_bank(earlier + [examples.Link { ..designers_link, question: 3 }])
-  :blocked(clashes) = judge(bank, original, bank.size() - 1) else return
+  :blocked(clashes) = judge(bank, unnarrowed, bank.size() - 1) else return
   expect clashes.all(
-    clash => (clash.gates + clash.pulled_in_by).any(gate => gate.is_designers(original))
+    clash => (clash.gates + clash.pulled_in_by).any(gate => gate.is_designers(unnarrowed))
   )
 }
 
 // Returns where each condition that pulls in a clash is, and its lead-in.
 fn pulled_in_by(designers: List<(Size, Condition)>) -> List<List<(Size, Size)>> {
-  original = with_question([between(school, 0, 0)])
-  var bank = copy original
+  unnarrowed = with_question([between(school, 0, 0)])
+  var bank = copy unnarrowed
   for (at, condition) in designers { bank.narrow(at, condition) }
-  :blocked(clashes) = judge(bank, original, 7) else panic("it's out of reach")
+  :blocked(clashes) = judge(bank, unnarrowed, 7) else panic("it's out of reach")
   clashes.map(clash => clash.pulled_in_by.map(gate => (gate.question, gate.condition.lead_in)))
 }
 
@@ -132,8 +133,7 @@ test "the verdict agrees with trying every way to answer" (links: List<examples.
   bank = examples.tangled_bank(links)
   everyone = List.filled_by(243, number => examples.tangled_answers(number))
   for at in bank.places() {
-    expect (judge(bank, bank, at) is :open(_))
-      == everyone.any(it => examples.is_asked(bank, it, at))
+    expect (judge(bank, bank, at) is :open(_)) == everyone.any(it => examples.gets_to(bank, it, at))
   }
 }
 

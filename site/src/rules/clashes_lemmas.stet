@@ -8,44 +8,44 @@ proof fn a_clash_stops_everyone(bank: Bank, at: Size, clash: Clash, answers: [Si
   prove not passes(clash.gates, answers.get(clash.lead_in) else 0)
 }
 
-// A clash that names nothing of the designer's would stop everyone in the original bank too.
+// A clash that names nothing of the designer's would stop everyone in the unnarrowed bank too.
 proof fn a_new_clash_is_the_designers(
   bank: Bank,
-  original: Bank,
+  unnarrowed: Bank,
   at: Size,
   clash: Clash,
   answers: [Size],
 ) {
-  require is_to_blame(bank, at, clash) and names_what_pulls_it_in(bank, original, at, clash)
-  claim if reaches(original, answers, at) { names_the_designers(original, clash) }
+  require is_to_blame(bank, at, clash) and names_what_pulls_it_in(bank, unnarrowed, at, clash)
+  claim if reaches(unnarrowed, answers, at) { names_the_designers(unnarrowed, clash) }
 
-  if at < original.size() and not names_the_designers(original, clash) {
-    prove every gate in clash.gates { needs(original, at, gate.question) } by {
-      a_new_lead_in_is_the_designers(bank, original, at, gate.question)
+  if at < unnarrowed.size() and not names_the_designers(unnarrowed, clash) {
+    prove every gate in clash.gates { needs(unnarrowed, at, gate.question) } by {
+      a_new_lead_in_is_the_designers(bank, unnarrowed, at, gate.question)
     }
 
-    a_clash_stops_everyone(original, at, clash, answers)
+    a_clash_stops_everyone(unnarrowed, at, clash, answers)
   }
 }
 
-// A route that the original bank doesn't have goes through a condition of the designer's.
-proof fn a_new_lead_in_is_the_designers(bank: Bank, original: Bank, at: Size, other: Size) {
-  require at < original.size()
-  claim if needs(bank, at, other) and not needs(original, at, other) {
+// A route that the unnarrowed bank doesn't have goes through a condition of the designer's.
+proof fn a_new_lead_in_is_the_designers(bank: Bank, unnarrowed: Bank, at: Size, other: Size) {
+  require at < unnarrowed.size()
+  claim if needs(bank, at, other) and not needs(unnarrowed, at, other) {
     any gate: Gate {
       is_on_the_way(bank, at, gate)
-        and gate.is_designers(original)
+        and gate.is_designers(unnarrowed)
         and needs(bank, gate.condition.lead_in, other)
     }
   }
 
   decreases at
 
-  if needs(bank, at, other) and not needs(original, at, other) {
+  if needs(bank, at, other) and not needs(unnarrowed, at, other) {
     spec first = bank.questions[at].conditions.first_where(it => needs(bank, it.lead_in, other))
     if first is some(condition) {
       prove is_on_the_way(bank, at, Gate { question: at, condition })
-      a_new_lead_in_is_the_designers(bank, original, condition.lead_in, other)
+      a_new_lead_in_is_the_designers(bank, unnarrowed, condition.lead_in, other)
     }
   }
 }
@@ -64,7 +64,7 @@ pub proof fn reaching_is_passing_gates(bank: Bank, at: Size, answers: [Size]) {
   }
 }
 
-// Whoever passes all the gates before this one is asked its lead-in.
+// Whoever passes all the gates before this one reaches its lead-in.
 proof fn the_first_closed_gate_is_met(
   bank: Bank,
   at: Size,

@@ -79,14 +79,14 @@ pub fn Form.filled_in(self, bank: Bank, at: Size) -> Condition? {
   if condition.answers.is_empty() { none } else { condition }
 }
 
-// Reopening a condition and applying it unchanged leaves the same people asked every question.
-pub proof fn reopening_asks_the_same_people(
+// Reopening a condition and applying it unchanged leaves the same people reaching each question.
+pub proof fn reopening_changes_no_reach(
   bank: Bank,
   draft: Draft,
   at: Size,
   lead_in: Size,
   answers: [Size],
-  asked: Size,
+  target: Size,
 ) {
   require at < bank.size() and narrowed(bank, draft.filters) returns _
 
@@ -105,7 +105,7 @@ pub proof fn reopening_asks_the_same_people(
   require narrowed(bank, filters) returns _
 
   spec after = narrowed(bank, filters)
-  claim reaches(after, answers, asked) == reaches(before, answers, asked)
+  claim reaches(after, answers, target) == reaches(before, answers, target)
 
   // The two have the same conditions, apart from those that the applied one replaces.
   prove every other, question in bank.questions {
@@ -124,11 +124,11 @@ pub proof fn reopening_asks_the_same_people(
 
   // Nobody is lost.
   prove is_no_stricter(after, before, answers)
-  no_stricter_asks_them_too(after, before, answers, asked)
+  no_stricter_stops_nobody_new(after, before, answers, target)
 
   // Nobody is gained.
   prove is_no_stricter(before, after, answers)
-  no_stricter_asks_them_too(before, after, answers, asked)
+  no_stricter_stops_nobody_new(before, after, answers, target)
 }
 
 spec fn filters_after(draft: Draft, applied: Filter) -> List<Filter> {
@@ -148,7 +148,7 @@ spec fn is_no_stricter(looser: Bank, bank: Bank, answers: [Size]) -> Bool {
   }
 }
 
-proof fn no_stricter_asks_them_too(looser: Bank, bank: Bank, answers: [Size], at: Size) {
+proof fn no_stricter_stops_nobody_new(looser: Bank, bank: Bank, answers: [Size], at: Size) {
   require is_no_stricter(looser, bank, answers)
   claim if reaches(bank, answers, at) { reaches(looser, answers, at) }
   decreases at
@@ -157,7 +157,7 @@ proof fn no_stricter_asks_them_too(looser: Bank, bank: Bank, answers: [Size], at
     prove every it in bank.questions[at].conditions {
       if reaches(bank, answers, it.lead_in) { reaches(looser, answers, it.lead_in) }
     } by {
-      no_stricter_asks_them_too(looser, bank, answers, it.lead_in)
+      no_stricter_stops_nobody_new(looser, bank, answers, it.lead_in)
     }
   }
 }

@@ -293,7 +293,7 @@ spec fn adds_just(filters: [Filter], bank: Bank, narrower: Bank) -> Bool {
 pub fn narrowed(bank: Bank, filters: [Filter]) -> Bank {
   claim keeps_all_of(bank, result) and adds_just(filters, bank, result)
 
-  // Nobody is asked a question that the bank would have spared them.
+  // Nobody reaches a question that the bank would have spared them.
   claim every answers: List<Size> {
     every at: Size {
       if reaches(result, answers, at) { reaches(bank, answers, at) }

@@ -87,8 +87,8 @@ test "a filter never gets anyone asked more" (
 
   answers = examples.tangled_answers(person)
   for at in bank.places() {
-    expect examples.is_asked(bank, answers, at)
-      or not examples.is_asked(narrowed(bank, [filter]), answers, at)
+    expect examples.gets_to(bank, answers, at)
+      or not examples.gets_to(narrowed(bank, [filter]), answers, at)
   }
 }
 

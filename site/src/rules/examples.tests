@@ -111,11 +111,12 @@ pub fn tangled_answers(number: Size) -> List<Size> {
   List.filled_by(tangled_size, at => number / 3.pow(at) % 3)
 }
 
-// A slow and plain way to tell whether someone is asked, which follows each route back by itself.
-pub fn is_asked(bank: Bank, answers: [Size], at: Size) -> Bool {
+// A slow and plain way to tell whether someone reaches a question, which follows each route back by
+// itself.
+pub fn gets_to(bank: Bank, answers: [Size], at: Size) -> Bool {
   for condition in bank.questions[at].conditions {
     if not condition.answers.has(answers[condition.lead_in]) { return false }
-    if not is_asked(bank, answers, condition.lead_in) { return false }
+    if not gets_to(bank, answers, condition.lead_in) { return false }
   }
 
   true

@@ -25,7 +25,7 @@ pub fn stages(survey: Survey, at: Size) -> List<Stage> {
   // They come in the interview's order, so nobody drops out at an answer that they'd never give.
   claim every i in 1..result.size { result[i - 1].gate.question <= result[i].gate.question }
 
-  // It ends at the number of people who are counted as asked.
+  // It ends at the number of people who reach the question.
   claim (result.last()?.left else survey.respondents.size) == survey.reach(at)
 
   gates = clashes.gates_to(survey.bank, at)

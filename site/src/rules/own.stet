@@ -52,7 +52,7 @@ pub fn OwnQuestion.question(self) -> Question {
     wording: @wording,
     seconds: @seconds,
     scale: if @choices.is_empty() { :written } else { :choices(@choices.map(it => it.label)) },
-    is_untested: true,
+    is_own: true,
   }
 }
 
@@ -128,7 +128,7 @@ pub fn merged(bank: Bank, own: [OwnQuestion]) -> Bank {
 fn gap_for(whole: Bank, question: OwnQuestion) -> Size {
   leader = whole.questions.find_where(it => it.code == question.after) else return whole.size()
   rest = whole.questions[leader + 1..]
-  leader + 1 + (rest.find_where(it => not it.is_untested) else rest.size)
+  leader + 1 + (rest.find_where(it => not it.is_own) else rest.size)
 }
 
 // Returns the bank's sample, with an answer to each question of the merged bank.

@@ -1,5 +1,5 @@
-// Takes generated steps on a draft and on a plain model of the ticket's rules, and compares them.
-// The model is one list of questions, in which a condition is a set of ticks on its lead-in's
+// Writes, edits and deletes questions at random, on a draft and on a plain model, and compares
+// them. The model is one list of questions, in which a condition is a set of ticks on its lead-in's
 // choices. So it can't lose track of a choice that's renamed.
 import json
 import ./bank { Bank, Condition }

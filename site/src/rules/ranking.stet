@@ -66,10 +66,10 @@ pub fn rank(survey: Survey, picks: [Size], found: [Size], order: Order) -> List<
 }
 
 fn sort_key(order: Order, quote: Quote) -> (Bool, Int, Int) {
-  is_unasked = quote.reach == 0
+  is_unreached = quote.reach == 0
   match order {
-    :least_time => (is_unasked, quote.added_seconds, -Int(quote.reach))
-    :most_people => (is_unasked, -Int(quote.reach), quote.added_seconds)
-    :best_value => (is_unasked, quote.milliseconds_per_answer() else 0, -Int(quote.reach))
+    :least_time => (is_unreached, quote.added_seconds, -Int(quote.reach))
+    :most_people => (is_unreached, -Int(quote.reach), quote.added_seconds)
+    :best_value => (is_unreached, quote.milliseconds_per_answer() else 0, -Int(quote.reach))
   }
 }

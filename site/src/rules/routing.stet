@@ -1,4 +1,5 @@
-// Who is asked a question, and which earlier questions it can't do without.
+// Who reaches a question, and which earlier questions it can't do without. Those who reach one are
+// asked it, unless it's known.
 import ./bank { Bank }
 
 part routing_lemmas
@@ -38,22 +39,22 @@ pub spec fn is_needed(bank: Bank, picks: [Size], at: Size) -> Bool {
 // Takes one person through the whole bank, and says of each question whether they reach it.
 pub fn route(bank: Bank, answers: [Size]) -> List<Bool> {
   claim result.size == bank.size()
-  claim every at, is_asked in result { is_asked == reaches(bank, answers, at) }
+  claim every at, is_reached in result { is_reached == reaches(bank, answers, at) }
 
-  var asked = List<Bool>()
+  var reached = List<Bool>()
   for question in bank.questions {
-    asked.push(question.conditions.all(it => asked[it.lead_in] and it.accepts(answers)))
+    reached.push(question.conditions.all(it => reached[it.lead_in] and it.accepts(answers)))
   }
 
-  asked
+  reached
 }
 
-// Returns the picked questions and all their lead-ins, each once, in the order they're asked.
+// Returns the picked questions and all their lead-ins, each once, in the interview's order.
 pub fn pull_in(bank: Bank, picks: [Size]) -> List<Size> {
   claim result == bank.places().filter(at => is_needed(bank, picks, at))
   claim every at: Size { result.has(at) == is_needed(bank, picks, at) }
 
-  // No question is asked twice, or without a question whose answer it turns on.
+  // No question comes twice, or without a question whose answer it turns on.
   claim every i in 1..result.size { result[i - 1] < result[i] }
   claim every at in result {
     at < bank.size() and every it in bank.questions[at].conditions { result.has(it.lead_in) }

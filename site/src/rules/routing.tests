@@ -12,13 +12,13 @@ test "a shared lead-in comes in once, whatever the order of the picks" {
 }
 
 test "a child isn't asked about work, even one who would say that they have a job" {
-  asked = route(examples.small_bank(), [15, yes, yes, 0, 10, yes, yes])
-  expect asked == [true, false, false, false, false, true, false]
+  reached = route(examples.small_bank(), [15, yes, yes, 0, 10, yes, yes])
+  expect reached == [true, false, false, false, false, true, false]
 }
 
 test "an answer that fails skips all that follows from it" {
-  asked = route(examples.small_bank(), [16, yes, no, 0, 10, yes, yes])
-  expect asked == [true, true, true, false, true, false, false]
+  reached = route(examples.small_bank(), [16, yes, no, 0, 10, yes, yes])
+  expect reached == [true, true, true, false, true, false, false]
 }
 
 test "a bank refuses a condition on a later question, or on an answer that isn't offered" {
@@ -38,7 +38,7 @@ test "a bank refuses a second question with the same code" {
 test "routing agrees with following each route back" (links: List<examples.Link>, person: u8) {
   bank = examples.tangled_bank(links)
   answers = examples.tangled_answers(person)
-  expect route(bank, answers) == bank.places().map(at => examples.is_asked(bank, answers, at))
+  expect route(bank, answers) == bank.places().map(at => examples.gets_to(bank, answers, at))
 }
 
 test "a bank refuses a condition on a written answer" {

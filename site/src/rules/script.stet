@@ -67,12 +67,12 @@ fn entry_for(bank: Bank, questionnaire: [Size], at: Size) -> Entry {
   Entry { question: at, ask_if, is_copied: bank.questions[at].is_known }
 }
 
-// `original` is the bank without the designer's conditions.
-pub fn write(bank: Bank, original: Bank, picks: [Size]) -> Text {
+// `unnarrowed` is the bank without the designer's conditions.
+pub fn write(bank: Bank, unnarrowed: Bank, picks: [Size]) -> Text {
   script = entries(bank, picks)
   var text = "A question that was skipped passes no condition.\n"
   for place, entry in script {
-    text.add("\n{written(bank, original, script, place, is_picked: picks.has(entry.question))}")
+    text.add("\n{written(bank, unnarrowed, script, place, is_picked: picks.has(entry.question))}")
   }
 
   text
@@ -80,7 +80,7 @@ pub fn write(bank: Bank, original: Bank, picks: [Size]) -> Text {
 
 fn written(
   bank: Bank,
-  original: Bank,
+  unnarrowed: Bank,
   script: [Entry],
   place: Size,
   is_picked: Bool = true,
@@ -91,9 +91,9 @@ fn written(
     it => "{number(it.entry)} is {words.answers(bank.questions[script[it.entry].question], it.answers)}"
   )
   var text = "{number(place)}. {question.title}{if is_picked { "" } else { " (lead-in)" }}"
-  text.add(if question.is_untested { " [Untested]\n" } else { "\n" })
+  text.add(if question.is_untested() { " [Untested]\n" } else { "\n" })
   text.add(instruction(script[place].is_copied, lines))
-  if clashes.judge(bank, original, at) is :blocked(found) {
+  if clashes.judge(bank, unnarrowed, at) is :blocked(found) {
     for clash in found {
       text.add("NOBODY COULD REACH THIS. {words.clash(bank, clash)}\n")
     }

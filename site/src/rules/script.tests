@@ -52,7 +52,7 @@ test "an interviewer who follows the text asks just those who reach each unknown
   for number in 0..243 {
     answers = examples.tangled_answers(Size(number))
     expect interviewer.interview(script, bank, answers) == routing.pull_in(bank, picks)
-      .filter(at => examples.is_asked(bank, answers, at) and not known.has(at))
+      .filter(at => examples.gets_to(bank, answers, at) and not known.has(at))
   }
 }
 
@@ -74,7 +74,7 @@ test "an untested question is labelled, and a written answer gets a line to writ
   var bank = Bank()
   pet = examples.question("PET", 4, :choices(["Cat", "Dog"]), [])
   why = examples.question("WHY", 9, :written, [examples.between(0, 1, 1)])
-  for question in [pet, why] { bank.add(Question { ..question, is_untested: true }) }
+  for question in [pet, why] { bank.add(Question { ..question, is_own: true }) }
   expect write(bank, bank, [1]) == """
     A question that was skipped passes no condition.
 

@@ -53,7 +53,7 @@ fn missing_from(question: Question, wanted: [Term]) -> List<Term> {
   if wanted.is_empty() { return [] }
 
   // The designer never sees the codes of their own questions.
-  code = if question.is_untested { "" } else { question.code }
+  code = if question.is_own { "" } else { question.code }
   words =
     words_of("{code} {question.topic} {question.title} {question.wording} {question.keywords}")
   wanted.filter(term => not term.is_among(words))
@@ -67,11 +67,12 @@ fn words_of(text: Str) -> List<Text> {
     .map(word => Text(word))
 }
 
-// Returns the bank's topics, in the order that they first come among its tested questions.
+// Returns the bank's topics, in the order that they first come. The designer's questions don't
+// count, since they can be put anywhere.
 pub fn topics(bank: Bank) -> List<Text> {
   var seen = List<Text>()
   for question in bank.questions {
-    if not question.is_untested and not seen.has(question.topic) { seen.push(question.topic) }
+    if not question.is_own and not seen.has(question.topic) { seen.push(question.topic) }
   }
 
   seen

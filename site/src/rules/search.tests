@@ -90,9 +90,9 @@ test "the words may be shared between a question and its choices, which show onl
     and matched_choices(question, "").is_empty()
 }
 
-test "an untested question is found by all but its code" {
+test "a question of the designer's is found by all but its code" {
   field = each(Field.all)
   var one = Bank()
-  one.add(Question { ..question_with("bus", field), is_untested: true })
+  one.add(Question { ..question_with("bus", field), is_own: true })
   expect find(one, "bus", none).is_empty() == (field == :code)
 }

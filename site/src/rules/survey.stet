@@ -87,14 +87,15 @@ pub fn Survey.total_seconds(self, picks: [Size]) -> Int {
 // The part of that which goes on untested questions, whether they're picks or lead-ins.
 pub fn Survey.untested_seconds(self, picks: [Size]) -> Int {
   claim result
-    == @bank.places().sum(at => if is_needed(@bank, picks, at) and @bank.questions[at].is_untested {
-      @question_time(at)
-    } else {
-      0
-    })
+    == @bank.places()
+      .sum(at => if is_needed(@bank, picks, at) and @bank.questions[at].is_untested() {
+        @question_time(at)
+      } else {
+        0
+      })
 
   routing.pull_in(@bank, picks)
-    .sum(at => if @bank.questions[at].is_untested { @question_seconds(at) } else { 0 })
+    .sum(at => if @bank.questions[at].is_untested() { @question_seconds(at) } else { 0 })
 }
 
 // The length of each person's interview, in the order of `respondents`.

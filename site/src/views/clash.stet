@@ -28,7 +28,7 @@ pub view ClashDiagram(clash: Clash) {
       for row, gate in clash.gates key row {
         <span class="needed-for">
           {desk.title(gate.question)}
-          if desk.can_drop(gate) { " (your condition)" }
+          if gate.is_designers(desk.merged) { " (your condition)" }
         </span>
         <div class="strip" class.choices={lead_in.scale is :choices(_)}>
           for answer in 0..lead_in.answer_count() {

@@ -81,7 +81,7 @@ pub view Details(at: Size) {
         <button
           class="primary"
           on.click={
-            desk.pick(at, only_if: @form?.filled_in(desk.original, at))
+            desk.pick(at, only_if: @form?.filled_in(desk.merged, at))
             attention.inspect(none)
           }
         >

@@ -14,7 +14,7 @@ pub view Narrowing(at: Size, edit form: Form?) {
   live way = routing.pull_in(desk.bank, desk.picks + [at])
   live earlier =
     desk.bank.places().filter(it => it < at and desk.bank.questions[it].scale is not :written)
-  live lead_in = @form?.place_before(desk.original, at)
+  live lead_in = @form?.place_before(desk.merged, at)
 
   if at == 0 { return }
   <section class="narrowing" tabindex="-1">
@@ -37,7 +37,7 @@ pub view Narrowing(at: Size, edit form: Form?) {
       aria-label="Add a condition on"
       value={@lead_in}
       on.change={
-        @form = value.map(it => Form(desk.original, desk.designers_conditions(at), it))
+        @form = value.map(it => Form(desk.merged, desk.designers_conditions(at), it))
 
         // The form opens below this, and would otherwise be behind the footer.
         Window.scroll_to("lead-in")
@@ -67,7 +67,7 @@ pub view Narrowing(at: Size, edit form: Form?) {
 // The form's buttons go in the footer of the details, which is always in sight.
 pub view ConditionButtons(at: Size, edit form: Form?) {
   open = @form else return
-  lead_in = open.place_before(desk.original, at) else return
+  lead_in = open.place_before(desk.merged, at) else return
 
   <div class="row condition-buttons">
     <button form={form_id} disabled={open.condition(lead_in).answers.is_empty()}>

@@ -15,7 +15,7 @@ pub view Total() {
     <p class="headline" role="status">
       <b>{desk.minutes(desk.total_seconds)}</b>" min for the average household"
     </p>
-    if desk.questionnaire.any(at => desk.bank.questions[at].is_untested) {
+    if desk.questionnaire.any(at => desk.bank.questions[at].is_untested()) {
       <p class="on-untested">
         "Your untested questions take {desk.minutes(desk.survey.untested_seconds(desk.picks))} min of that."
       </p>

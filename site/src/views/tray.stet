@@ -58,7 +58,7 @@ view Tray() {
       >
         <Icon name={icons.redo_2}/>
       </button>
-      <button class="ghost small" disabled={desk.is_untouched} on.click={desk.start_over()}>
+      <button class="ghost small" disabled={not desk.can_start_over} on.click={desk.start_over()}>
         "Start over"
       </button>
     </header>
@@ -85,7 +85,7 @@ view Tray() {
 
 fn download() {
   heading = "QUESTIONNAIRE\nIt takes {desk.minutes(desk.total_seconds)} min for the average sample household."
-  questions = script.write(desk.bank, desk.original, desk.picks)
+  questions = script.write(desk.bank, desk.merged, desk.picks)
   Files.download(File(["{heading}\n{questions}"], "questionnaire.txt"))
 }
 

@@ -13,8 +13,8 @@ import ../rules/words
 
 fn form_for(subject: Subject) -> QuestionForm {
   match subject {
-    :new => QuestionForm { topic: search.topics(desk.original)[0] }
-    :editing(question) => QuestionForm.showing(desk.original, question)
+    :new => QuestionForm { topic: search.topics(desk.merged)[0] }
+    :editing(question) => QuestionForm.showing(desk.merged, question)
   }
 }
 
