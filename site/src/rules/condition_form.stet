@@ -2,7 +2,9 @@
 import widgets/range_slider { Range }
 import ./bank { Bank, Condition, Question, Scale }
 import ./draft { Draft, Filter, narrowed }
-import ./routing { reaches }
+import ./routing { is_no_stricter, reaches }
+
+part condition_form_lemmas
 
 // A lead-in with choices uses `ticked`, and any other `range`. `opened` has the answers that passed
 // when the form was opened.
@@ -77,87 +79,4 @@ pub fn Form.filled_in(self, bank: Bank, at: Size) -> Condition? {
   if self == Form.passing(bank.questions[lead_in], @opened) { return none }
   condition = @condition(lead_in)
   if condition.answers.is_empty() { none } else { condition }
-}
-
-// Reopening a condition and applying it unchanged leaves the same people reaching each question.
-pub proof fn reopening_changes_no_reach(
-  bank: Bank,
-  draft: Draft,
-  at: Size,
-  lead_in: Size,
-  answers: [Size],
-  target: Size,
-) {
-  require at < bank.size() and narrowed(bank, draft.filters) returns _
-
-  spec before = narrowed(bank, draft.filters)
-  spec designers = before.questions[at].conditions[bank.questions[at].conditions.size..]
-
-  require any it in designers { it.lead_in == lead_in }
-  require Form(bank, designers, lead_in) returns _
-
-  spec applied = Form(bank, designers, lead_in).condition(lead_in)
-
-  require Filter(bank, at, applied) returns _
-
-  spec filters = filters_after(draft, Filter(bank, at, applied))
-
-  require narrowed(bank, filters) returns _
-
-  spec after = narrowed(bank, filters)
-  claim reaches(after, answers, target) == reaches(before, answers, target)
-
-  // The two have the same conditions, apart from those that the applied one replaces.
-  prove every other, question in bank.questions {
-    every it in before.questions[other].conditions[question.conditions.size..] {
-      (other == at and it.lead_in == lead_in)
-        or after.questions[other].conditions[question.conditions.size..].has(it)
-    }
-  }
-
-  prove every other, question in bank.questions {
-    every it in after.questions[other].conditions[question.conditions.size..] {
-      (other == at and it == applied)
-        or before.questions[other].conditions[question.conditions.size..].has(it)
-    }
-  }
-
-  // Nobody is lost.
-  prove is_no_stricter(after, before, answers)
-  no_stricter_stops_nobody_new(after, before, answers, target)
-
-  // Nobody is gained.
-  prove is_no_stricter(before, after, answers)
-  no_stricter_stops_nobody_new(before, after, answers, target)
-}
-
-spec fn filters_after(draft: Draft, applied: Filter) -> List<Filter> {
-  var changed = draft
-  changed.narrow(applied)
-  changed.filters
-}
-
-// No question has another lead-in, or a condition that alone would stop someone with these answers.
-spec fn is_no_stricter(looser: Bank, bank: Bank, answers: [Size]) -> Bool {
-  looser.size() == bank.size() and every at, question in bank.questions {
-    every condition in looser.questions[at].conditions {
-      (any it in question.conditions { it.lead_in == condition.lead_in })
-        and (condition.accepts(answers)
-          or any it in question.conditions { not it.accepts(answers) })
-    }
-  }
-}
-
-proof fn no_stricter_stops_nobody_new(looser: Bank, bank: Bank, answers: [Size], at: Size) {
-  require is_no_stricter(looser, bank, answers)
-  claim if reaches(bank, answers, at) { reaches(looser, answers, at) }
-  decreases at
-
-  if at < bank.size() {
-    prove every it in bank.questions[at].conditions {
-      if reaches(bank, answers, it.lead_in) { reaches(looser, answers, it.lead_in) }
-    } by {
-      no_stricter_stops_nobody_new(looser, bank, answers, it.lead_in)
-    }
-  }
 }

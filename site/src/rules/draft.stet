@@ -313,7 +313,7 @@ pub fn narrowed(bank: Bank, filters: [Filter]) -> Bank {
       if reaches(narrower, answers, at) { reaches(bank, answers, at) }
     }
   } by {
-    more_conditions_ask_nobody_new(bank, narrower, answers, at)
+    routing.no_stricter_stops_nobody_new(bank, narrower, answers, at)
   }
 
   narrower
@@ -374,18 +374,4 @@ pub proof fn outlasts_other_edits(
   }
 
   claim chosen.answers.is_empty() or Filter(bank, at, chosen).place_in(edited) is not none
-}
-
-proof fn more_conditions_ask_nobody_new(bank: Bank, narrower: Bank, answers: [Size], at: Size) {
-  require keeps_all_of(bank, narrower)
-  claim if reaches(narrower, answers, at) { reaches(bank, answers, at) }
-  decreases at
-
-  if at < bank.size() {
-    prove every it in bank.questions[at].conditions {
-      if reaches(narrower, answers, it.lead_in) { reaches(bank, answers, it.lead_in) }
-    } by {
-      more_conditions_ask_nobody_new(bank, narrower, answers, it.lead_in)
-    }
-  }
 }

@@ -100,3 +100,28 @@ pub proof fn marks_change_no_route(bank: Bank, codes: [Text], answers: [Size], a
     }
   }
 }
+
+// No question has another lead-in, or a condition that alone would stop someone with these answers.
+pub spec fn is_no_stricter(looser: Bank, bank: Bank, answers: [Size]) -> Bool {
+  looser.size() == bank.size() and every at, question in bank.questions {
+    every condition in looser.questions[at].conditions {
+      (any it in question.conditions { it.lead_in == condition.lead_in })
+        and (condition.accepts(answers)
+          or any it in question.conditions { not it.accepts(answers) })
+    }
+  }
+}
+
+pub proof fn no_stricter_stops_nobody_new(looser: Bank, bank: Bank, answers: [Size], at: Size) {
+  require is_no_stricter(looser, bank, answers)
+  claim if reaches(bank, answers, at) { reaches(looser, answers, at) }
+  decreases at
+
+  if at < bank.size() {
+    prove every it in bank.questions[at].conditions {
+      if reaches(bank, answers, it.lead_in) { reaches(looser, answers, it.lead_in) }
+    } by {
+      no_stricter_stops_nobody_new(looser, bank, answers, it.lead_in)
+    }
+  }
+}
