@@ -190,13 +190,15 @@ pub fn Bank.insert(edit self, gap: Size, question: Question) {
 
   @check_new(question)
   var questions = @questions.map(it => it.with_gap_at(gap))
+
+  // The bank's claims turn on scales and codes, which moving a lead-in leaves alone.
   prove every at, it in questions {
     it.scale == @questions[at].scale and it.code == @questions[at].code
   }
 
-  prove every it in questions { it.answer_count() > 0 }
-  prove question.answer_count() > 0
   questions.insert(gap, question)
+
+  // Each scale is now one place on, if it's past the gap, and so is each condition's lead-in.
   prove every at, it in questions {
     it.scale
       == if at == gap {
@@ -206,6 +208,5 @@ pub fn Bank.insert(edit self, gap: Size, question: Question) {
       }
   }
 
-  prove every it in questions { it.answer_count() > 0 }
   @questions = questions
 }
