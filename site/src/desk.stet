@@ -7,7 +7,9 @@ import ./data/old_trays
 import ./data/sample
 import ./rules/bank { Bank, Condition }
 import ./rules/clashes
-import ./rules/draft { Budget, Draft, Filter, Loss, narrowed }
+import ./rules/draft { Budget, Draft, Loss }
+import ./rules/filter { Filter }
+import ./rules/narrowing { narrowed }
 import ./rules/own { OwnQuestion }
 import ./rules/question_form { QuestionForm }
 import ./rules/routing

@@ -1,7 +1,8 @@
 // The tray is saved, and shared between tabs. Each way to change it is tried while another tab
 // changes it too.
 import test_tabs { BrowserTab, css, open_tab, wait }
-import ./rules/draft { Draft, Filter }
+import ./rules/draft { Draft }
+import ./rules/filter { Filter }
 import ./testing/designer {
   Typed, apply_condition, inspect, open_bicycle_study, open_with_two_picks, picks, press,
   save_and_close, start_editing, titles, total, write,

@@ -1,9 +1,11 @@
 import json
 import ../rules/bank { Condition }
 import ../rules/clashes
-import ../rules/draft { Draft, Filter, Loss, narrowed }
+import ../rules/draft { Draft, Loss }
 import ../rules/examples
+import ../rules/filter { Filter }
 import ../rules/interviewer
+import ../rules/narrowing { narrowed }
 import ../rules/own
 import ../rules/question_form { QuestionForm }
 import ../rules/script

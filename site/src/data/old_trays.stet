@@ -1,6 +1,7 @@
 // An older page saved a condition's answers by place alone. old_choices.txt has each question's
 // choices as that page had them, with none for a number. It must not follow edits to questions.txt.
-import ../rules/draft { Draft, Meaning }
+import ../rules/draft { Draft }
+import ../rules/filter { Meaning }
 
 const source: Str = embed "old_choices.txt"
 

@@ -1,4 +1,4 @@
-import ../rules/draft { Filter }
+import ../rules/filter { Filter }
 
 fn upgraded(lead_in: Str, answers: List<Size>, meaning: Meaning = :places) -> Meaning {
   var draft = Draft { filters: [Filter { question: "SIGNAL", lead_in, answers, meaning }] }

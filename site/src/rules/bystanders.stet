@@ -1,6 +1,8 @@
 // Proves that writing, editing or deleting one question leaves the others' answers and reach alone.
 import ./bank { Bank, Condition }
-import ./draft { Draft, Filter, narrowed }
+import ./draft { Draft }
+import ./filter { Filter }
+import ./narrowing { narrowed }
 import ./own { OwnQuestion, answering, merged }
 import ./routing { needs, reaches }
 import ./survey { Person }

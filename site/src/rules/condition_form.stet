@@ -1,7 +1,9 @@
 // A condition of the designer's that's being filled in.
 import widgets/range_slider { Range }
 import ./bank { Bank, Condition, Question, Scale }
-import ./draft { Draft, Filter, narrowed }
+import ./draft { Draft }
+import ./filter { Filter }
+import ./narrowing { narrowed }
 import ./routing { is_no_stricter, reaches }
 
 part condition_form_lemmas

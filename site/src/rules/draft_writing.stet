@@ -40,20 +40,6 @@ pub fn Draft.write(edit self, bank: Bank, form: QuestionForm) {
   @pick(question.code())
 }
 
-// Whether a filter passes the choice that has this id.
-spec fn Filter.ticks(self, lead_in: OwnQuestion, choice: Size) -> Bool {
-  @answers_to(lead_in.question()) is some(answers)
-    and any answer in answers { lead_in.choices.get(answer)?.id == choice }
-}
-
-// An edit to a question leaves a filter as it was, or else passing the same choices of it.
-spec fn Filter.is_kept_as(self, kept: Filter, was: OwnQuestion, now: OwnQuestion) -> Bool {
-  if @lead_in != was.code() { return kept == self }
-  kept.question == @question
-    and kept.lead_in == @lead_in
-    and every choice: Size { kept.ticks(now, choice) == @ticks(was, choice) }
-}
-
 // Saves what was changed in a question's form since that was opened.
 pub fn Draft.rewrite(edit self, bank: Bank, id: Size, opened: QuestionForm, typed: QuestionForm) {
   claim if fails { self == old self }
@@ -124,18 +110,6 @@ fn carried_over(
   filters.map(it => it.relabeled(was, now) else panic("it isn't broken"))
 }
 
-// Returns none if a choice that it ticks has been removed.
-fn Filter.relabeled(self, was: OwnQuestion, now: OwnQuestion) -> Filter? {
-  claim if result is some(kept) { @is_kept_as(kept, was, now) }
-
-  if @lead_in != was.code() { return self }
-  ids = (try @answers_to(was.question())).map(answer => was.choices[answer].id)
-  if not ids.all(id => now.choices.any(it => it.id == id)) { return none }
-  answers: List<Size> =
-    ids.map(id => now.choices.find_where(it => it.id == id) else panic("it's there"))
-  Filter { ..self, answers, meaning: :labels(answers.map(answer => now.choices[answer].label)) }
-}
-
 // The conditions on other questions that have this one as their lead-in.
 pub fn Draft.filters_about(self, id: Size) -> List<Filter> {
   @filters.filter(it => it.lead_in == own.code_of(id) and it.question != it.lead_in)
@@ -172,16 +146,4 @@ fn read_form(
   problems = form.problems(own.merged(bank, others))
   if not problems.is_empty() { fail Refusal.bad_form(problems) }
   form.question(id, free_id)
-}
-
-// Puts each question last whose place the bank no longer has, and adds that to `left_out`.
-pub fn Draft.settle(edit self, bank: Bank) {
-  var questions: List<OwnQuestion> = @questions.sorted_by(it => it.rank(bank))
-  for edit question in questions {
-    if not question.is_adrift(bank) { continue }
-    question.after = none
-    @left_out.push_unique(:place(question.code()))
-  }
-
-  @questions = questions
 }

@@ -3,8 +3,10 @@
 // choices. So it can't lose track of a choice that's renamed.
 import json
 import ./bank { Bank, Condition }
-import ./draft { Draft, Filter, narrowed }
+import ./draft { Draft }
 import ./examples
+import ./filter { Filter }
+import ./narrowing { narrowed }
 import ./own
 import ./question_form { QuestionForm }
 import ./routing

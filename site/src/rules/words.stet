@@ -1,7 +1,7 @@
 // Puts times and conditions into words.
 import ./bank { Bank, Condition, Question }
 import ./clashes { Clash }
-import ./draft { Filter }
+import ./filter { Filter }
 import ./own
 
 // Shows a time for the whole sample as the minutes for an average household. Some time is never

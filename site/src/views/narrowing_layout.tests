@@ -1,7 +1,8 @@
 // A condition's form and the button that applies it stay in sight, in each kind of window.
 import test_tabs { BrowserTab, css, open_tab, wait }
-import ../rules/draft { Draft, Filter }
+import ../rules/draft { Draft }
 import ../rules/examples
+import ../rules/filter { Filter }
 import ../rules/own { OwnQuestion }
 import ../testing/designer { expect_in_sight, inspect, press, reach, total }
 import ../testing/saves { save_draft }

@@ -5,7 +5,8 @@ import ../attention { Subject }
 import ../desk
 import ../keys
 import ../rules/bank { Bank }
-import ../rules/draft { Filter, Refusal }
+import ../rules/draft { Refusal }
+import ../rules/filter { Filter }
 import ../rules/own { OwnQuestion }
 import ../rules/question_form { Field, Problem, QuestionForm }
 import ../rules/search
