@@ -7,7 +7,7 @@ import ./data/old_trays
 import ./data/sample
 import ./rules/bank { Bank, Condition }
 import ./rules/clashes
-import ./rules/draft { Budget, Draft, Loss }
+import ./rules/draft { Budget, Draft, Loss, Tray }
 import ./rules/filter { Filter }
 import ./rules/narrowing { narrowed }
 import ./rules/own { OwnQuestion }
@@ -31,9 +31,9 @@ pub live left_out = @current.left_out
 
 // The history leads back from the draft as this tab last left it. Once another tab has changed that
 // tray, Undo would erase its work.
-var history = undo.History<Draft>.new()
-var as_left = Draft {}
-live is_as_left = @current.has_tray_of(@as_left)
+var history = undo.History<Tray>.new()
+var as_left = Draft {}.tray()
+live is_as_left = @current.tray() == @as_left
 pub live can_undo = @is_as_left and @history.can_undo()
 pub live can_redo = @is_as_left and @history.can_redo()
 
@@ -149,13 +149,13 @@ pub fn set_budget(budget: Budget) { save(it => it.budget_minutes = budget) }
 pub fn dismiss(seen: [Loss]) { save(it => it.dismiss(seen)) }
 
 pub fn undo_step() {
-  var draft = copy @as_left
-  if @history.undo(edit draft) { restore(draft) }
+  var tray = copy @as_left
+  if @history.undo(edit tray) { restore(tray) }
 }
 
 pub fn redo_step() {
-  var draft = copy @as_left
-  if @history.redo(edit draft) { restore(draft) }
+  var tray = copy @as_left
+  if @history.redo(edit tray) { restore(tray) }
 }
 
 fn opened(take draft: Draft, is_unreadable: Bool = false) -> Draft {
@@ -185,7 +185,7 @@ fn change<E>(make_change: pure fn(edit Draft) fails E) fails E {
     make_change(edit it)
 
     // This tab may not have heard that a question or a choice has gone.
-    fits = found.questions == shown or opened(it).has_tray_of(it)
+    fits = found.questions == shown or opened(it).tray() == it.tray()
     if not fits { it = found }
     (found, copy it, fits)
   })
@@ -194,12 +194,12 @@ fn change<E>(make_change: pure fn(edit Draft) fails E) fails E {
     toasts.show("Another tab has changed that question, so nothing was saved.")
   }
 
-  if not before.has_tray_of(@as_left) { @history.clear() }
-  if before != after { @history.record(before) }
-  @as_left = after
+  if before.tray() != @as_left { @history.clear() }
+  if before != after { @history.record(before.tray()) }
+  @as_left = after.tray()
 }
 
-fn restore(draft: Draft) {
+fn restore(tray: Tray) {
   expected = copy @as_left
-  if save(it => it.swap_tray(expected, draft)) { @as_left = draft } else { @history.clear() }
+  if save(it => it.swap_tray(expected, tray)) { @as_left = tray } else { @history.clear() }
 }

@@ -121,18 +121,22 @@ pub fn Draft.is_cleared(self) -> Bool {
   cleared == self
 }
 
-// The tray is the picks, the filters, the designer's questions and the marks, and not the budget or
-// the losses.
-pub fn Draft.has_tray_of(self, other: Draft) -> Bool {
-  @picks == other.picks
-    and @filters == other.filters
-    and @questions == other.questions
-    and @known == other.known
+// The part of a draft that Undo puts back. Its fields lie flat in Draft, since that's how they've
+// always been saved.
+pub data Tray {
+  picks: List<Text>,
+  filters: List<Filter>,
+  questions: OwnQuestions,
+  known: List<Text>,
+}
+
+pub fn Draft.tray(self) -> Tray {
+  Tray { picks: @picks, filters: @filters, questions: @questions, known: @known }
 }
 
 // Puts one tray in place of another, as Undo does. Returns false, and changes nothing, if the tray
 // isn't the one that was expected.
-pub fn Draft.swap_tray(edit self, expected: Draft, wanted: Draft) -> Bool {
+pub fn Draft.swap_tray(edit self, expected: Tray, wanted: Tray) -> Bool {
   claim result
     == (old @picks == expected.picks
       and old @filters == expected.filters
@@ -151,8 +155,11 @@ pub fn Draft.swap_tray(edit self, expected: Draft, wanted: Draft) -> Bool {
       old self
     }
 
-  if not @has_tray_of(expected) { return false }
-  (@picks, @filters, @questions) = (wanted.picks, wanted.filters, wanted.questions)
-  @known = wanted.known
+  // This stops holding if Tray gains a field that isn't put back.
+  claim if result { @tray() == wanted }
+
+  if @tray() != expected { return false }
+  Tray { picks, filters, questions, known } = wanted
+  (@picks, @filters, @questions, @known) = (picks, filters, questions, known)
   true
 }
