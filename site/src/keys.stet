@@ -2,7 +2,7 @@
 // as the page does.
 import widgets/shortcuts
 import ./attention
-import ./desk
+import ./history
 
 type Shortcut = search | undo | redo
 
@@ -22,7 +22,7 @@ pub fn press(key: KeyEvent) {
     // In a form, these are meant for a slip in the form, and would change the tray unseen. They're
     // still taken from the browser, which would undo the typing in some other field.
     :undo | :redo if attention.is_filling_in => {}
-    :undo => desk.undo_step()
-    :redo => desk.redo_step()
+    :undo => history.undo_step()
+    :redo => history.redo_step()
   }
 }

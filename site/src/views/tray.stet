@@ -4,6 +4,7 @@ import icons { Icon }
 import widgets/dialog
 import ../attention
 import ../desk
+import ../history
 import ../keys
 import ../rules/script
 import ./clash { ClashNotes }
@@ -44,8 +45,8 @@ view Tray() {
         class="ghost icon"
         aria-label="Undo"
         data-tip="Undo"
-        disabled={not desk.can_undo}
-        on.click={desk.undo_step()}
+        disabled={not history.can_undo}
+        on.click={history.undo_step()}
       >
         <Icon name={icons.undo_2}/>
       </button>
@@ -53,8 +54,8 @@ view Tray() {
         class="ghost icon"
         aria-label="Redo"
         data-tip="Redo"
-        disabled={not desk.can_redo}
-        on.click={desk.redo_step()}
+        disabled={not history.can_redo}
+        on.click={history.redo_step()}
       >
         <Icon name={icons.redo_2}/>
       </button>

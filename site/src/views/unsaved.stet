@@ -1,8 +1,8 @@
 // Warns of changes that couldn't be saved, for as long as there are any.
-import ../desk
+import ../saving
 
 pub view Unsaved() {
-  if not desk.is_unsaved { return }
+  if not saving.is_unsaved { return }
 
   // The warning moves into whichever dialog is on top, and needs a parent of its own for that.
   <div class="holder">
