@@ -23,6 +23,7 @@ b { font-variant-numeric: tabular-nums }
 b, em { white-space: nowrap }
 .blamed { color: var(--clash); font-weight: 600 }
 .sum { margin: 0.75rem 0 0; font-size: 0.9rem }
+.own-actions { display: flex; gap: 0.5rem; margin-inline-end: auto }
 
 /* The buttons stay in sight while a long route scrolls past. The focus stays clear of them,
    with room for each further row that the footer has. */
@@ -31,7 +32,7 @@ b, em { white-space: nowrap }
 .details:has(:global(.refusal)) { --refusal-row: 25dvh }
 
 @media (max-width: 30rem) {
-  .details:has(:global(.own-actions)) { --own-row: 2.75rem }
+  .details:has(.own-actions) { --own-row: 2.75rem }
 }
 
 footer {

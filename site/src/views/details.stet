@@ -7,14 +7,14 @@ import ../desk
 import ../keys
 import ../rules/condition_form { Form }
 import ../rules/funnel
+import ../rules/own { OwnQuestion }
 import ../rules/routing
 import ../rules/words
 import ./bars { Bar }
 import ./clash { ClashDiagram }
-import ./known { Known }
+import ./labels { Badges }
 import ./narrowing { ConditionButtons, Narrowing }
-import ./untested { Untested }
-import ./writing { OwnActions }
+import ./refusal { Breaks }
 
 pub view Details(at: Size) {
   var form: Form? = none
@@ -32,8 +32,7 @@ pub view Details(at: Size) {
         <h2>{question.wording}</h2>
         <p class="labelled">
           "{question.title} · {question.topic} · {question.seconds} s to ask"
-          <Untested at={at}/>
-          <Known at={at}/>
+          <Badges at={at}/>
         </p>
       </hgroup>
       <button class="ghost icon" aria-label="Close" on.click={attention.inspect(none)}>
@@ -45,7 +44,7 @@ pub view Details(at: Size) {
         :choices(labels) => for i, label in labels key i {
           <li class="badge">
             {label}
-            if own_question is some(own) { " " <b>"{own.choices[i].percent}%"</b> }
+            if own_question is some(written) { " " <b>"{written.choices[i].percent}%"</b> }
           </li>
         }
         :number(highest, unit) => <li class="badge">"0 to {highest} {unit}"</li>
@@ -67,7 +66,7 @@ pub view Details(at: Size) {
     <Narrowing at={at} form={edit @form}/>
     <footer>
       <ConditionButtons at={at} form={edit @form}/>
-      if own_question is some(own) { <OwnActions question={own}/> }
+      if own_question is some(written) { <OwnActions question={written}/> }
       if desk.picks.has(at) {
         <button
           on.click={
@@ -90,6 +89,28 @@ pub view Details(at: Size) {
       }
     </footer>
   </dialog.Dialog>
+}
+
+// The buttons for a question that the designer wrote.
+view OwnActions(question: OwnQuestion) {
+  var is_refused = false
+
+  fn delete() {
+    desk.delete(question.id) catch _ { @is_refused = true }
+  }
+
+  if @is_refused {
+    <Breaks
+      filters={desk.filters_about(question.id)}
+      why="It can’t be deleted, since these conditions would lose their lead-in:"
+    />
+  }
+  <div class="own-actions">
+    <button on.click={attention.write(:editing(question))}>
+      <Icon name={icons.pencil}/>"Edit"
+    </button>
+    <button on.click={delete()}><Icon name={icons.trash_2}/>"Delete"</button>
+  </div>
 }
 
 view TooRare(at: Size, example: List<Size>) {

@@ -8,4 +8,3 @@ fieldset > :global(div) { flex: 1 1 14rem }
 legend { font: 1.05rem var(--font-serif) }
 .condition-buttons { flex-basis: 100% }
 output { min-width: 9rem }
-.only-if { display: flex; align-items: center; gap: 0.3rem; margin: 0; color: var(--wanted-text); font-size: 0.75rem }

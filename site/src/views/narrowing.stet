@@ -77,15 +77,6 @@ pub view ConditionButtons(at: Size, edit form: Form?) {
   </div>
 }
 
-// A reminder, for wherever a question is listed, that it's no longer asked as the bank has it.
-pub view DesignersConditions(at: Size) {
-  for i, condition in desk.designers_conditions(at) key i {
-    <p class="only-if">
-      <Icon name={icons.funnel}/>"Only if {words.condition(desk.bank, condition)}"
-    </p>
-  }
-}
-
 view Options(label: Str, places: List<Size>) {
   if places.is_empty() { return }
   <optgroup label={label}>

@@ -8,9 +8,7 @@ import ../rules/routing
 import ../rules/search
 import ./bars { Bar }
 import ./clash { ClashNotes }
-import ./known { Known }
-import ./narrowing { DesignersConditions }
-import ./untested { Untested }
+import ./labels { Badges, DesignersConditions }
 
 // The bars share one scale, which stays put as the results change.
 live longest_alone = desk.bank.places().map(at => desk.survey.total_seconds([at])).max() else 0
@@ -71,8 +69,7 @@ view QuestionCell(at: Size, typed: Str) {
   <div class="question">
     <div class="labelled">
       <button class="plain wording" on.click={attention.inspect(at)}>{question.wording}</button>
-      <Untested at={at}/>
-      <Known at={at}/>
+      <Badges at={at}/>
     </div>
     if not matched.is_empty() {
       <p class="matched">

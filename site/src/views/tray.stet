@@ -8,10 +8,8 @@ import ../history
 import ../keys
 import ../rules/script
 import ./clash { ClashNotes }
-import ./known { Known }
-import ./narrowing { DesignersConditions }
+import ./labels { Badges, DesignersConditions }
 import ./total { Total }
-import ./untested { Untested }
 
 // The tray stands beside the results if there's room, and otherwise opens from a bar at the bottom.
 pub view TrayDock() {
@@ -107,8 +105,7 @@ view Line(at: Size) {
     <div class="about">
       <div class="labelled">
         <button class="plain title" on.click={attention.inspect(at)}>{@title}</button>
-        <Untested at={at}/>
-        <Known at={at}/>
+        <Badges at={at}/>
       </div>
       <small>
         if desk.bank.questions[at].is_known { "Known for " } else { "Asked of " }

@@ -9,9 +9,6 @@ select { width: 100% }
 .choices > button { justify-self: start }
 .choice { display: grid; grid-template-columns: minmax(0, 1fr) 6rem auto; align-items: start; gap: 0.5rem }
 .choice > button { margin-top: 1.6rem }
-.own-actions { display: flex; gap: 0.5rem; margin-inline-end: auto }
-.refusal { display: block; flex-basis: 100%; max-height: 25dvh; overflow-y: auto }
-.refusal, .refusal :is(p, ul, li) { margin: 0 }
 
 /* Save stays in sight below a long list of choices, and so does the reason for a refusal. */
 footer {

@@ -6,11 +6,10 @@ import ../desk
 import ../keys
 import ../rules/bank { Bank }
 import ../rules/draft { Refusal }
-import ../rules/filter { Filter }
-import ../rules/own { OwnQuestion }
+import ../rules/own
 import ../rules/question_form { Field, Problem, QuestionForm }
 import ../rules/search
-import ../rules/words
+import ./refusal { Breaks, Refused }
 
 fn form_for(subject: Subject) -> QuestionForm {
   match subject {
@@ -91,55 +90,19 @@ pub view Writing(subject: Subject) {
             filters={filters}
             why="It can’t be saved, since these conditions would lose their lead-in or a ticked choice, or come before their lead-in:"
           />
-          some(:deleted) => <p class="refusal alert danger" role="alert">
-            "This question has been deleted, so your edit can’t be saved."
-          </p>
+          some(
+            :deleted
+          ) => <Refused why="This question has been deleted, so your edit can’t be saved."/>
           else => {}
         }
         if subject is :new and desk.own_questions.size >= own.max_questions {
-          <p class="refusal alert danger" role="alert">
-            "You can have {own.max_questions} questions of your own. Delete one to write another."
-          </p>
+          <Refused why="You can have {own.max_questions} questions of your own. Delete one to write another."/>
         }
         <button type="button" on.click={attention.write(none)}>"Cancel"</button>
         <button class="primary">"Save"</button>
       </footer>
     </form>
   </dialog.AlertDialog>
-}
-
-// The buttons in the details of a question that the designer wrote.
-pub view OwnActions(question: OwnQuestion) {
-  var is_refused = false
-
-  fn delete() {
-    desk.delete(question.id) catch _ { @is_refused = true }
-  }
-
-  if @is_refused {
-    <Breaks
-      filters={desk.filters_about(question.id)}
-      why="It can’t be deleted, since these conditions would lose their lead-in:"
-    />
-  }
-  <div class="own-actions">
-    <button on.click={attention.write(:editing(question))}>
-      <Icon name={icons.pencil}/>"Edit"
-    </button>
-    <button on.click={delete()}><Icon name={icons.trash_2}/>"Delete"</button>
-  </div>
-}
-
-view Breaks(filters: List<Filter>, why: Str) {
-  if filters.is_empty() { return }
-  <div class="refusal alert danger" role="alert">
-    <p>{why}</p>
-    <ul>
-      for i, filter in filters key i {
-        <li>{words.saved_condition(desk.bank, filter, filters)}</li>
-      }
-    </ul>
-  </div>
 }
 
 view Fields(edit typed: QuestionForm, others: Bank, problems: List<Problem>) {
