@@ -149,7 +149,7 @@ don't rule out that a function stops with an error, or is slow.
 | The picks that are priced are just the saved ones that the bank has, each once. | `Draft.picks_in` |
 | Each question keeps all its conditions, and gains just those of yours that fit. Yours never let through someone whom the bank's would stop. A range includes both its ends. | `draft.narrowed`, `Filter.new`, `Condition.between` |
 | However the bank is edited, a condition that this page saved either passes just the choices with the labels that you ticked, or the numbers that you chose, or isn't applied. It's still applied if its lead-in comes first and offers them all. | `draft.keeps_its_answers`, `outlasts_other_edits` |
-| The form for a lead-in that you have a condition on starts with just that condition's answers. Applying it unchanged leaves the same people asked every question. A form that has only been opened gives a pick nothing to apply. | `condition_form.Form.new`, `reopening_changes_no_reach` |
+| The form for a lead-in that you have a condition on starts with just that condition's answers. Applying it unchanged leaves the same people asked every question. A form that has only been opened gives a pick nothing to apply. | `ConditionForm.new`, `reopening_changes_no_reach` |
 | Fitting a saved tray to the bank keeps just what fits, and lists all the rest as left out. Dismissing takes just what was shown off that list. | `Draft.fit`, `dismiss` |
 | The questionnaire has the picks and the lead-ins that they need, and nothing else. Each comes once, after its lead-ins. | `routing.pull_in` |
 | A shared lead-in is counted once for each person who hears it: the total is the sum, over people, of the questions that each is asked. | `Survey.total_seconds` |

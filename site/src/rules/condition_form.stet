@@ -1,6 +1,6 @@
 // A condition of the designer's that's being filled in.
 import widgets/range_slider { Range }
-import ./bank { Bank, Condition, Question, Scale }
+import ./bank { Bank, Condition, Scale }
 import ./draft { Draft }
 import ./filter { Filter }
 import ./narrowing { narrowed }
@@ -10,11 +10,17 @@ part condition_form_lemmas
 
 // A lead-in with choices uses `ticked`, and any other `range`. `opened` has the answers that passed
 // when the form was opened.
-pub data Form { lead_in: Text, scale: Scale, opened: List<Size>, ticked: List<Bool>, range: Range }
+pub data ConditionForm {
+  lead_in: Text,
+  scale: Scale,
+  opened: List<Size>,
+  ticked: List<Bool>,
+  range: Range,
+}
 
 // `designers` has the designer's conditions on the question. The form starts from any that's about
 // this lead-in, and otherwise with nothing ticked or the whole range.
-pub fn Form.new(bank: Bank, designers: [Condition], lead_in: Size) -> Form {
+pub fn ConditionForm.new(bank: Bank, designers: [Condition], lead_in: Size) -> ConditionForm {
   require lead_in < bank.size() and bank.questions[lead_in].scale is not :written
   claim if designers.any(it => it.lead_in == lead_in) {
     every answer: Size {
@@ -25,7 +31,7 @@ pub fn Form.new(bank: Bank, designers: [Condition], lead_in: Size) -> Form {
   }
 
   // Picking a question applies nothing from a form that has only been opened.
-  claim every at: Size { result.filled_in(bank, at) is none }
+  claim every place: Size { result.filled_in(place) is none }
 
   question = bank.questions[lead_in]
   saved = designers.filter(it => it.lead_in == lead_in)
@@ -33,17 +39,17 @@ pub fn Form.new(bank: Bank, designers: [Condition], lead_in: Size) -> Form {
   offered = List.filled_by(question.answer_count(), i => Size(i))
   opened = offered.filter(answer => not is_blank and saved.all(it => it.answers.has(answer)))
   prove every answer: Size { offered.has(answer) == (answer < question.answer_count()) }
-  Form.passing(question, opened)
+  ConditionForm {
+    lead_in: question.code,
+    scale: question.scale,
+    opened,
+    ticked: ticks_at(opened, question.answer_count()),
+    range: span(opened),
+  }
 }
 
-fn Form.passing(lead_in: Question, answers: [Size]) -> Form {
-  Form {
-    lead_in: lead_in.code,
-    scale: lead_in.scale,
-    opened: answers,
-    ticked: List.filled_by(lead_in.answer_count(), i => answers.has(i)),
-    range: span(answers),
-  }
+fn ticks_at(places: [Size], box_count: Size) -> List<Bool> {
+  List.filled_by(box_count, i => places.has(i))
 }
 
 fn places_ticked(ticked: [Bool]) -> List<Size> {
@@ -57,14 +63,15 @@ fn span(numbers: [Size]) -> Range {
   Range { low: numbers.min() else 0, high: numbers.max() else 0 }
 }
 
-// An edit or another tab may change the lead-in while the form is open. This returns none if it no
-// longer comes before the question, or its boxes would now stand for other choices.
-pub fn Form.place_before(self, bank: Bank, at: Size) -> Size? {
+// Returns where its lead-in is now, since an edit or another tab may change that while the form is
+// open. The form is put aside, and this returns none, if the lead-in no longer comes before the
+// question, or the boxes would now stand for other choices.
+pub fn ConditionForm.lead_in_before(self, bank: Bank, at: Size) -> Size? {
   place = try bank.find(@lead_in)
   if place < at and bank.questions[place].scale == @scale { place } else { none }
 }
 
-pub fn Form.condition(self, lead_in: Size) -> Condition {
+pub fn ConditionForm.condition(self, lead_in: Size) -> Condition {
   match @scale {
     :choices(_) => Condition { lead_in, answers: places_ticked(@ticked) }
 
@@ -75,10 +82,10 @@ pub fn Form.condition(self, lead_in: Size) -> Condition {
   }
 }
 
-// Returns none if it has been put aside, has nothing ticked, or is as it was opened.
-pub fn Form.filled_in(self, bank: Bank, at: Size) -> Condition? {
-  lead_in = try @place_before(bank, at)
-  if self == Form.passing(bank.questions[lead_in], @opened) { return none }
+// The condition that picking the question applies. There's none if the form has nothing ticked, or
+// is as it was opened.
+pub fn ConditionForm.filled_in(self, lead_in: Size) -> Condition? {
+  if @ticked == ticks_at(@opened, @ticked.size) and @range == span(@opened) { return none }
   condition = @condition(lead_in)
   if condition.answers.is_empty() { none } else { condition }
 }

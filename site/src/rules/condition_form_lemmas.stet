@@ -15,9 +15,9 @@ pub proof fn reopening_changes_no_reach(
   spec designers = before.questions[at].conditions[bank.questions[at].conditions.size..]
 
   require any it in designers { it.lead_in == lead_in }
-  require Form(bank, designers, lead_in) returns _
+  require ConditionForm(bank, designers, lead_in) returns _
 
-  spec applied = Form(bank, designers, lead_in).condition(lead_in)
+  spec applied = ConditionForm(bank, designers, lead_in).condition(lead_in)
 
   require Filter(bank, at, applied) returns _
 

@@ -5,7 +5,8 @@ import ../attention
 import ../data/sample
 import ../desk
 import ../keys
-import ../rules/condition_form { Form }
+import ../rules/bank { Condition }
+import ../rules/condition_form { ConditionForm }
 import ../rules/funnel
 import ../rules/own { OwnQuestion }
 import ../rules/routing
@@ -17,9 +18,14 @@ import ./narrowing { ConditionButtons, Narrowing }
 import ./refusal { Breaks }
 
 pub view Details(at: Size) {
-  var form: Form? = none
+  var form: ConditionForm? = none
+
+  // It's none while the form is put aside, and then nothing shows the form or applies it.
+  live lead_in = @form?.lead_in_before(desk.merged, at)
   question = desk.bank.questions[at]
   own_question = desk.own_question(at)
+
+  fn filled_in() -> Condition? { @form?.filled_in(try @lead_in) }
 
   <dialog.Dialog
     class="details"
@@ -63,9 +69,9 @@ pub view Details(at: Size) {
       <Funnel at={at}/>
       <Costs at={at}/>
     </div>
-    <Narrowing at={at} form={edit @form}/>
+    <Narrowing at={at} form={edit @form} lead_in={@lead_in}/>
     <footer>
-      <ConditionButtons at={at} form={edit @form}/>
+      <ConditionButtons form={edit @form} lead_in={@lead_in}/>
       if own_question is some(written) { <OwnActions question={written}/> }
       if desk.picks.has(at) {
         <button
@@ -80,7 +86,7 @@ pub view Details(at: Size) {
         <button
           class="primary"
           on.click={
-            desk.pick(at, only_if: @form?.filled_in(desk.merged, at))
+            desk.pick(at, only_if: filled_in())
             attention.inspect(none)
           }
         >

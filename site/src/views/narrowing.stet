@@ -4,18 +4,19 @@ import widgets/range_slider { Slider }
 import ../attention
 import ../desk
 import ../rules/bank { Condition }
-import ../rules/condition_form { Form }
+import ../rules/condition_form { ConditionForm }
 import ../rules/routing
 import ../rules/words
 
 const form_id: HtmlName = "condition-form"
 
-pub view Narrowing(at: Size, edit form: Form?) {
+// `lead_in` is the place of the form's lead-in. It's none if there's no form, or that's put aside.
+pub view Narrowing(at: Size, edit form: ConditionForm?, lead_in: Size?) {
   live way = routing.pull_in(desk.bank, desk.picks + [at])
   live earlier =
     desk.bank.places().filter(it => it < at and desk.bank.questions[it].scale is not :written)
-  live lead_in = @form?.place_before(desk.merged, at)
 
+  // A lead-in has to come earlier, so the first question can have no condition.
   if at == 0 { return }
   <section class="narrowing" tabindex="-1">
     <h3>"Ask fewer people"</h3>
@@ -35,9 +36,9 @@ pub view Narrowing(at: Size, edit form: Form?) {
     <select
       id="lead-in"
       aria-label="Add a condition on"
-      value={@lead_in}
+      value={lead_in}
       on.change={
-        @form = value.map(it => Form(desk.merged, desk.designers_conditions(at), it))
+        @form = value.map(it => ConditionForm(desk.merged, desk.designers_conditions(at), it))
 
         // The form opens below this, and would otherwise be behind the footer.
         Window.scroll_to("lead-in")
@@ -50,10 +51,10 @@ pub view Narrowing(at: Size, edit form: Form?) {
         places={@earlier.filter(it => not @way.has(it))}
       />
     </select>
-    if @form is some(open) and @lead_in is some(lead_in) {
-      <ConditionForm
+    if @form is some(open) and lead_in is some(place) {
+      <ConditionFields
         key={open.lead_in}
-        lead_in={lead_in}
+        lead_in={place}
         form={edit open}
         on.apply={
           desk.narrow(at, value)
@@ -65,12 +66,12 @@ pub view Narrowing(at: Size, edit form: Form?) {
 }
 
 // The form's buttons go in the footer of the details, which is always in sight.
-pub view ConditionButtons(at: Size, edit form: Form?) {
+pub view ConditionButtons(edit form: ConditionForm?, lead_in: Size?) {
   open = @form else return
-  lead_in = open.place_before(desk.merged, at) else return
+  place = lead_in else return
 
   <div class="row condition-buttons">
-    <button form={form_id} disabled={open.condition(lead_in).answers.is_empty()}>
+    <button form={form_id} disabled={open.condition(place).answers.is_empty()}>
       "Ask only these people"
     </button>
     <button class="ghost" on.click={@form = none}>"Cancel"</button>
@@ -84,7 +85,7 @@ view Options(label: Str, places: List<Size>) {
   </optgroup>
 }
 
-view ConditionForm(lead_in: Size, edit form: Form, on.apply: Condition) {
+view ConditionFields(lead_in: Size, edit form: ConditionForm, on.apply: Condition) {
   live _filling_in = attention.filling_in()
   live question = desk.bank.questions[lead_in]
   live condition = @form.condition(lead_in)
