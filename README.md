@@ -1,243 +1,280 @@
 # Survey Question Bank
 
-A search of tested survey questions that ranks each by the interview time it would really add. A
-question about commuting takes 15 seconds, but first you have to ask everyone their age, the adults
-whether they work, and the workers where.
+This page helps someone who designs a questionnaire to choose among tested survey questions. It
+ranks each by the interview time that it would really add. A question about commuting takes 15
+seconds, but first you have to ask everyone their age, the adults whether they work, and the workers
+where. Those earlier questions are its *lead-ins*.
 
-It's a web page with no server, written in Stet. Stet's pages are experimental, and this one has
-only been tried in Chromium. The 73 questions, their timings and the 240 people are all made up.
+You add questions to a *tray*, where they're your *picks*. The page pulls in their lead-ins, and runs
+100 sample households through the skip conditions. The 73 questions, their timings and the 240
+people are all made up.
 
-    stet run --watch    # serves it at http://127.0.0.1:8080, and needs Node 22.15 or later
-    stet test
-    stet prove
+## Running it
 
-## Using it
+The page is written in Stet, has no server, and keeps your tray in your browser. You need Stet, and
+Node 22.15 or later.
 
-- **Search** by words or by topic. Sort by the least added time, the most people asked, or the
-  time for each answer that you'd get. A result that's found only thanks to its choices shows those
-  that match a word of yours.
-- **Add** a question to the tray. Its lead-ins come with it, and the rest are priced again.
-- **Point** at a question, and the people in the street light up to show who'd be asked it.
-- **Press a house** to sit in on its interview, and see why each person skips what they do.
-- **Press a question's wording** to see who drops out on the way and where the time goes. There you
-  can add a condition of your own, so that fewer people are asked. "Ask only these people" applies
-  it, and stays in sight at the foot of the details.
-- **Write a question** of your own, with choices or a written answer. It's used like any other, and
-  labelled "Untested". Edit or delete it from its details, which show each choice's percentage.
-- **Tick "Already known"** in a question's details if your records hold its answers. It's then
-  labelled "Known", and takes no time.
-- **Download** the tray as an interviewer's script. The tray is also saved in your browser.
+    stet run --watch    # serves the page at http://127.0.0.1:8080
+    stet test           # takes several minutes, and needs Chromium
+    stet prove          # proves the claims
 
-`/` goes to the search, and Ctrl+Z and Ctrl+Shift+Z undo and redo. In a text field they undo your
-typing. They leave the tray and its history alone while the question form is open, and from when you
-choose a condition's lead-in until that's applied, discarded or put aside.
+## Pricing a questionnaire
 
-If the browser can't save, a warning lies along the top of the window, above any dialog, and can't be
-dismissed. The tray, Undo and the download still work. Each later change tries to save them all, and
-the warning goes when that works. **If another tab has saved meanwhile, this one stays unsaved,** even
-once there's room, so as not to erase that tab's work. Download what you need from it, and reload.
+Start with an empty tray.
 
-## Your own questions
+1. Choose the topic **Commuting**, and find the result whose row of labels ends in Journey time. It
+   adds 1.10 min for the average household, and 93 people are asked it.
+2. Press **Add** beside Way of getting to work. The tray now has that pick and its lead-ins, which
+   are Age, Main activity and Place of work. Together they take 1.16 min.
+3. Look at Journey time again. Its lead-ins are already in the tray, so it now adds only 0.17 min,
+   "down from 1.10".
+4. Add it. The total is 1.33 min, and the tray says that asking shared lead-ins only once saves
+   0.93 min.
 
-**Their figures rest on your guesses.** The seconds and the percentages are yours, and so is every
-time and reach that follows from them. The answers are scattered with no regard to age, household or
-any other answer, so a baby is as likely as anyone to own a bicycle.
+From there you can go on in several ways.
 
-- You can have 50. Each has a title of up to 40 characters that no other question has, ignoring
-  case; a wording of up to 300; one of the bank's topics; 1 to 600 seconds; and a place, directly
-  after any question or last. It takes a written answer, or has 2 to 12 choices, each with its own
-  label of up to 40 characters and a whole percentage. Those add up to 100.
-- Each text is one line, trimmed and not empty. Characters are counted as they're seen, so an emoji
-  is one. Labels that differ only in case are different, as in the bank.
+- **Search** by words, and sort by the least time, the most people or the time per answer.
+- **Point at a question** to light up the people in the street who'd be asked it, or **press a
+  house** to sit in on its interview.
+- **Press a question's wording** to open its details, which show who drops out and where the time
+  goes. There you can add a condition so that fewer people are asked, or tick **Already known** if
+  your records hold the answers.
+- **Write a question** of your own, which you can edit or delete from its details.
+- **Download the questionnaire** as an interviewer's script.
+
+`/` goes to the search, and Ctrl+Z and Ctrl+Shift+Z undo and redo.
+
+## The rules
+
+### Time and reach
+
+- Someone *reaches* a question if they pass all its conditions. A lead-in that they skipped passes
+  none. Questions about the home go to its one householder.
+- Minutes are for the average household, whose members are interviewed one after another. Each
+  figure is rounded by itself, so the parts may differ a little from their total.
+- Questions that nobody in the sample reaches come last in every order, however cheap they are.
+  They can still be added, and then their lead-ins take time.
+
+### Search
+
+- A typed word matches any word that it begins. It also matches its singular, as a whole word of
+  three letters or more: the word less "s", less "es" after s, x, ch or sh, or with "y" for "ies".
+- A result that's found only thanks to its choices shows those that match.
+
+### Your conditions
+
+- A condition of yours also narrows the questions that follow from that one. It pulls in its
+  lead-in, so it can make the interview longer. A question with a written answer can't be a lead-in.
+- Choosing a lead-in starts from your condition on it, and applying replaces that. If you have none,
+  the form starts with nothing ticked, or the whole range.
+- "Ask only these people" applies the form, even with a whole range, and stays in sight at the foot
+  of the details. Add to tray and Keep as a pick apply it too, unless nothing is ticked or it's as
+  it started. Any other way out discards it.
+- The form is *put aside* if an edit or another tab changes its lead-in's choices, or takes the
+  lead-in away. It comes back if that's undone.
+- Where a label could be taken for a list of others, as with Tea, Coffee and "Tea or Coffee", a
+  condition's labels are put in quotes, in a refusal as in the tray.
+
+### Clashes
+
+- "Nobody could reach this" means that the conditions on the way clash, so that no answers would
+  pass them all. A question that's only too rare for the sample says that instead.
+- One lead-in can have several clashes. Those among the bank's conditions are found first, since you
+  can't drop them.
+- A condition of yours can pull in a lead-in that brings a clash with it. The clash then names each
+  of yours that leads back to it, even where another would do so anyway.
+
+### Your own questions
+
+- A question of yours is picked when you write it, and is labelled "Untested". The tray's untested
+  minutes are those of your questions, whether they're picked or pulled in.
+- It goes directly after any question, or last. It has one of the bank's topics, and a title that no
+  other question has, ignoring case.
+- It has choices, or else a written answer, for which a visit makes up no words. Each choice has its
+  own label, in which case matters, and a whole percentage, which the details show. The percentages
+  add up to 100.
 - Each choice gets its percentage of the 240 people, rounded down. Those left over go one each to
   the largest remainders, the earlier choice first on a tie. Who gives which answer changes only
-  when that question's percentages do, or it gains or loses a choice.
-- One with choices can be the lead-in of a condition on any later question. One with a written
-  answer can't, and a visit makes up no words for it.
-- The tray's untested minutes are those of your questions in the questionnaire, picked or pulled in.
+  when that question's list of percentages does.
 - A choice is its row in the form. Typing over its label renames it, and your conditions follow.
   Removing the row loses the choice, even if a new row has the same label.
 - An edit or a deletion is refused if a condition that remains would lose its lead-in or a ticked
-  choice, or would come before its lead-in. A deleted question takes its pick, its mark and the
-  conditions on it along. Moving or deleting one leaves the others in their order.
-- Writing, which also picks the question, editing and deleting are each one step for Undo. Start
-  over keeps your questions and the conditions on them.
-- An edit saves only the fields that you changed, so another tab's edit to the rest stands. The
-  choices count as one field. An edit to a question that has been deleted is refused.
-- A condition that's being filled in is put aside if an edit or another tab changes its lead-in's
-  choices, or takes that away. If that's undone, it's being filled in again. A pick or a condition
-  that no longer fits is refused.
-- Where one label could be taken for a list of others, as with Tea, Coffee and "Tea or Coffee", a
-  condition puts its labels in quotes. A refusal words each condition as the tray does.
-- A tab that still runs the page from before you could write questions drops them when it saves. So
-  reload any that are open.
-- If the bank loses the question that some of yours came after, they go last, in their order, and
-  the notice names them. If it takes one's title or drops its topic, your question stays as it is,
-  and its next edit has to choose another.
+  choice, or would come before its lead-in. A deleted question takes along its pick, its mark and
+  the conditions on it.
 
-## Answers that you already have
+### Answers that you already have
 
-- A known question is never asked, and adds no time of its own to any figure. Taking the mark off
-  gives back every figure and the script.
-- The record holds what each person would have answered, and isn't used for someone who'd have
-  skipped the question. So a known question keeps its conditions, the bank's and yours, and still
-  pulls in its lead-ins. Those take time unless they're known too.
-- It's "Known for" those who reach it. The orders count them as its people, since you get their
-  answers, so it comes last only if nobody reaches it.
-- The street counts it neither as a pick nor as a lead-in that someone is asked. A visit shows its
-  answer as "from records", or else why the person skips it.
-- The script heads it "DON'T ASK: COPY FROM RECORDS". Any conditions follow as "COPY ONLY IF", since
-  later questions rely on them.
-- Ticking or unticking is one step for Undo. It doesn't pick the question, or apply or discard a
-  condition that's being filled in.
-- The marks are saved with the tray. Start over clears them all, even on your own questions. An edit
-  keeps a question's mark, and a deletion takes it along.
-- If the bank loses a marked question, the mark is left out, and the notice names it by its code.
-- A tab that still runs the page from before there were marks drops them when it saves, and can't
-  read a tray whose notice names one. So reload any that are open.
+- Ticking "Already known" *marks* a question, without picking it. It's then labelled "Known", is
+  never asked, and takes no time itself.
+- The record holds what each person would have answered, and is used only for those who reach the
+  question. So it keeps all its conditions, and pulls in its lead-ins, which take time unless
+  they're known too.
+- It's "Known for" those who reach it, and the orders count them as its people. The street counts
+  nobody as asked it, and a visit shows its answer as "from records".
+- The script heads it "DON'T ASK: COPY FROM RECORDS", and gives any conditions as "COPY ONLY IF".
 
-## What the brief left open
+### Undo and Start over
 
-- Minutes are for the average household, whose members are interviewed one after another. Each
-  figure is rounded by itself, so the parts may differ a little from their total.
-- Every question is put to a person. Those about the home go to its one householder.
-- Someone has to pass all of a question's conditions, and a lead-in that they skipped passes none.
-- A typed word matches any word that it begins. It also matches its singular, as a whole word of
-  three letters or more: the word less "s", less "es" after s, x, ch or sh, or with "y" for "ies".
-  No other word form is guessed at, so "children" doesn't find "child", nor "cycling" "cycle".
-- Questions that nobody in the sample reaches come last in every order, however cheap they are.
-  They can still be added, and then their lead-ins take time.
-- "Nobody could reach this" goes by the skip conditions alone. The page doesn't know that a retired
-  17-year-old is unlikely. A question that's only too rare for the sample says that instead.
-- A condition of your own also narrows the questions that follow from that one. It pulls in its
-  lead-in, so it can make the interview longer, or bring two of the bank's conditions into a clash.
-  If a clashing condition is on a lead-in that only yours pull in, the mark names each of yours that
-  leads back to it, even where another would do so anyway.
-- Choosing a lead-in starts from your condition on it, if the question has one, and applying replaces
-  that. Otherwise it starts with nothing ticked, or the whole range.
-- Add to tray and Keep as a pick apply the condition that's being filled in, as one step for Undo,
-  unless nothing is ticked or it's as it started. So they do apply a range of yours that you've
-  widened to the whole, which passes everyone who reaches that lead-in. "Ask only these people" also
-  takes a new range that's still whole. Any other way out discards the condition.
-- A saved condition keeps choices by their labels, and numbers by their values, even if their unit
-  changes. If its lead-in no longer offers one of them, the whole condition is left out. The
-  page once saved choices by place, and those are read by the order that they had then.
-- sample.stet gives some answers by place, such as those to Main activity. Reordering those choices
-  changes who gives each answer, unless it's edited to match.
-- A new question in the bank redraws the sample, so the number of people and a saved tray's figures
-  can change, with no notice. A tab that was opened before then doesn't have the question. It says
-  that a pick of it doesn't fit the bank, and its next save takes the pick out for all tabs. So
-  reload any that are open.
-- A notice names each saved pick, condition or mark that's left out, or says that the tray couldn't
-  be read. It stays through changes, Start over, Undo and reloads, until it's dismissed in any tab.
-  Once the tray has been saved without something, putting that back in the bank doesn't restore it.
-- Tabs share one tray. Undo stops at another tab's change to it, and never moves the budget.
-- One lead-in can have several clashes. Those among the bank's own conditions are found first, since
-  you can't drop them. Where a clash names two of yours, dropping only one may bring up another.
-  So may dropping one that pulls a clash in, and that other clash may be the bank's alone.
+- Each change to the picks, your conditions, your questions or the marks is one step for Undo, and
+  so is a pick together with its condition. The budget is no part of that.
+- In a text field, the undo keys undo your typing. They leave the tray alone while the question form
+  is open, or a condition is being filled in and hasn't been put aside.
+- Start over clears the picks, the marks and your conditions on the bank's questions. It keeps your
+  questions and the conditions on them.
 
-## The rules, and how they're checked
+### Saving, and other tabs
 
-These are **proved**, for any bank, sample and tray, of the functions in site/src/rules. The proofs
-don't rule out that a function stops with an error, or is slow.
+- Each change is saved at once, and all tabs share the one tray. Undo stops at another tab's change.
+- An edit saves only the fields that you changed, so another tab's edit to the rest stands. A change
+  is refused if it's about a question or a choice that another tab has taken away.
+- If the browser can't save, a warning lies along the top, above any dialog, and can't be dismissed.
+  You can go on working. Each later change tries to save them all, and the warning goes when that
+  works.
+
+### When the bank changes
+
+- A saved condition keeps choices by their labels, and numbers by their values. It's left out whole
+  if its lead-in no longer offers one of them. Choices that an older page saved by place are read by
+  the order that they had then.
+- If the bank loses the question that some of yours came after, they go last, in their order. If it
+  takes one's title or drops its topic, your next edit of that one has to choose another.
+- A notice names each pick, condition or mark that was left out and each question that went last, or
+  says that the tray couldn't be read. It stays until it's dismissed in any tab.
+
+## Limits
+
+### Sizes
+
+- The budget is from 1 to 20 minutes.
+- You can have 50 questions of your own. Each takes 1 to 600 seconds, and has 2 to 12 choices if it
+  has any.
+- A title or a label has up to 40 characters, and a wording up to 300. Each is one line, trimmed and
+  not empty. Characters are counted as they're seen, so an emoji is one.
+
+### What the figures can't tell you
+
+- **Your questions' figures rest on your guesses.** Their answers are scattered with no regard to any
+  other, so a baby is as likely as anyone to own a bicycle. The percentages hold among all 240
+  people, and not among those who are asked.
+- Clashes go by the skip conditions alone, so the page doesn't know that a retired 17-year-old is
+  unlikely. Dropping one condition that a clash names may bring up another clash, even one that's
+  the bank's alone.
+- Editing the bank can change a saved tray's figures with no notice. A new question redraws the
+  sample, a new unit keeps a condition's numbers, and reordering choices that sample.stet gives by
+  place, such as Main activity's, changes who gives each answer.
+
+### How work can be lost
+
+- A tab that runs an older page or bank may drop the questions, marks or picks that it doesn't know,
+  or fail to read or save the tray, so reload it.
+- **A tab that couldn't save stays unsaved if another has saved meanwhile,** so as not to erase that
+  tab's work. Download what you need from it, and reload.
+- If two tabs save within a few milliseconds, one change can be lost. If two edit the same question's
+  choices, the later save replaces them all.
+- Once the tray is saved without something, putting that back in the bank doesn't restore it. A tray
+  that can't be read is kept in the browser as `draft.unread`, but the page can't restore that.
+- Escape closes the question form at once, and what you typed is gone.
+- Closing the details, or choosing another lead-in, discards an unapplied condition without a word.
+- Delete doesn't ask first, and can't be undone after a reload.
+
+### Rough edges
+
+- Stet's pages are experimental, and this one has only been tried in Chromium.
+- The search guesses at no other word forms, so "children" doesn't find "child". Nor does it find a
+  word in the middle of text that has no spaces, such as Japanese.
+- Two titles or labels can differ only by a doubled space, and then look the same.
+- The toast that says that a question stays as a lead-in covers the Download button for about 5 s.
+- Many clashes on a long chain of lead-ins slow the page, and a change can then take seconds.
+- In high-contrast mode, the street's people and the bars aren't drawn, though the figures are.
+
+## What is proved
+
+These rules are proved of the functions in site/src/rules, for any bank, sample and tray. The proofs
+don't rule out that a function stops with an error, or is slow. The brief's three rules come first.
 
 | Rule | Claimed by |
 |-|-|
-| A bank takes a question just when its code is new, it can be answered, its labels all differ, and its conditions name only answers that earlier questions offer. No condition is about a written answer. | `Bank`, `Bank.add` |
-| Adding or removing a pick, a condition or a mark changes nothing else in the tray, except that a new condition replaces yours on the same question and lead-in. | `Draft.pick`, `unpick`, `narrow`, `widen`, `set_known` |
-| Putting a tray back, as Undo does, leaves the budget and the notice alone. It's refused just when the tray isn't the one that was expected. | `Draft.swap_tray` |
-| The picks that are priced are just the saved ones that the bank has, each once. | `Draft.picks_in` |
-| Each question keeps all its conditions, and gains just those of yours that fit. Yours never let through someone whom the bank's would stop. A range includes both its ends. | `draft.narrowed`, `Filter.new`, `Condition.between` |
-| However the bank is edited, a condition that this page saved either passes just the choices with the labels that you ticked, or the numbers that you chose, or isn't applied. It's still applied if its lead-in comes first and offers them all. | `draft.keeps_its_answers`, `outlasts_other_edits` |
-| The form for a lead-in that you have a condition on starts with just that condition's answers. Applying it unchanged leaves the same people asked every question. A form that has only been opened gives a pick nothing to apply. | `ConditionForm.new`, `reopening_changes_no_reach` |
-| Fitting a saved tray to the bank keeps just what fits, and lists all the rest as left out. Dismissing takes just what was shown off that list. | `Draft.fit`, `dismiss` |
-| The questionnaire has the picks and the lead-ins that they need, and nothing else. Each comes once, after its lead-ins. | `routing.pull_in` |
-| A shared lead-in is counted once for each person who hears it: the total is the sum, over people, of the questions that each is asked. | `Survey.total_seconds` |
-| A household's time is the sum of its members', and the households add up to the total. | `Survey.seconds_by_home` |
+| **A shared lead-in is counted once for each person who hears it.** The total is the sum, over people, of the questions that each is asked. | `Survey.total_seconds` |
+| **A reach count is the number of sample people who pass every condition on the way.** | `Survey.reach` |
+| **A question is judged out of reach just when no answers would reach it, and comes with the conditions that clash.** They're on its way, no answer passes them together, and each is needed for the clash. | `clashes.judge` |
+| If you dropped all your conditions that clash, someone could reach the question, unless a clash is shown that has only the bank's. A clash that your conditions pull in has just those that lead back to it. If someone could reach the question without your conditions, each clash has one of them. | `clashes.judge` |
+| The questionnaire has just the saved picks that the bank has, and the lead-ins that they need. Each comes once, after its lead-ins. | `Draft.picks_in`, `routing.pull_in` |
 | A question's added time is the total with it, less the total without. It's never negative, and it's zero for one that's already pulled in. | `Survey.added_seconds` |
-| Minutes are rounded to the nearest hundredth. | `words.hundredths_each` |
-| A reach count is the number of sample people who pass every condition on the way. | `Survey.reach` |
-| A question's list of who's left has just the conditions on the way, in the interview's order. Each count is of those who pass all so far, and the last is the reach. | `funnel.stages` |
+| The results are the questions that were found, less those in the questionnaire. They have their true time and reach, and are in the chosen order. Time per answer is compared in whole milliseconds. | `ranking.rank` |
+| A household's time is the sum of its members', and the households add up to the total. The untested time is that of the questionnaire's Untested questions. Minutes are rounded to the nearest hundredth. | `Survey.seconds_by_home`, `untested_seconds`, `words.hundredths_each` |
+| The list of who's left has just the conditions on the way, in the interview's order. Each count is of those who pass all so far, and the last is the reach. | `funnel.stages` |
 | A visit finds a reason to skip just when the person doesn't reach the question. The reason is an answer that fails, to a lead-in that they reached. | `clashes.first_closed_gate` |
-| A question is judged out of reach just when no answers at all would reach it. | `clashes.judge` |
-| The conditions in a clash are on the question's way, no answer passes them together, and each is needed for the clash. If you dropped all of yours that clash, someone could reach the question, unless a clash is shown that has only the bank's. | `clashes.judge` |
-| Where a clashing condition is on a lead-in that the bank's conditions alone wouldn't pull in, the clash has just those of yours that lead back to it. If someone could reach the question without your conditions, each clash has at least one of them. | `clashes.judge` |
-| The results are the questions that were found, less those in the questionnaire. They have their true time and reach, and are in the chosen order, with those that nobody reaches last. Time per answer is compared in whole milliseconds. | `ranking.rank` |
-| Before it's put into words, the script has the questionnaire's questions, and its conditions lead to each just the people who reach it. The known ones are set to be copied, and the rest to be asked. | `script.entries` |
-| The bank that's priced has just the bank's questions, with their conditions unchanged, and one for each of yours. So the rules above hold with your questions too. | `own.merged`, `Bank.insert` |
-| Each choice gets its percentage of the whole sample, asked or not, rounded down, and those left over go to the largest remainders, the earlier first. Everyone has an answer. | `shares.counts`, `scatter` |
-| Your questions change nobody's answers to the bank's. Who gives which answer to one of yours changes only with its list of percentages. | `own.answering` |
-| Writing, editing or deleting a question changes nobody's answer to another. If all your conditions fit the bank, it changes who reaches another only where it is or was among that one's lead-ins. | `Draft.write`, `rewrite`, `delete`, with `bystanders.other_answers_stay`, `other_reaches_stay` |
-| An edit that's saved keeps every condition, and each still fits and passes the same choices, even if they're renamed. A write, edit or deletion that's refused changes nothing. | `Draft.rewrite`, `write`, `delete` |
-| A deletion is refused just when another question has a condition about it. Otherwise it takes out just the question, its pick, its mark and the conditions on it. | `Draft.delete` |
+| Before it's put into words, the script leads to each question just the people who reach it. The known ones are set to be copied, and the rest to be asked. | `script.entries` |
+| Just the marked questions are known. They take no time, and the street counts nobody as asked them. Marks change no reach, no lead-in and no other question's time. | `Bank.knowing`, `Survey.question_seconds`, `Respondent.outcome`, `marks_change_no_route`, `marks_spare_just_the_known` |
+| Each question keeps all its conditions, and gains just those of yours that fit. Yours never let through someone whom the bank's would stop. A range includes both its ends. | `narrowing.narrowed`, `Filter.new`, `Condition.between` |
+| A form starts with just the answers of your condition on its lead-in, and applying it unchanged changes no reach. A form that has only been opened gives a pick nothing to apply. | `ConditionForm.new`, `reopening_changes_no_reach` |
+| However the bank is edited, a condition that this page saved passes just the labels or numbers that you chose, or else isn't applied. It's applied if its lead-in comes first and offers them all. | `keeps_its_answers`, `outlasts_other_edits` |
+| Fitting a saved tray to the bank keeps just what fits, and lists all the rest as left out. Dismissing takes just what was shown off that list. | `Draft.fit`, `dismiss` |
+| Adding or removing a pick, a condition or a mark changes nothing else, except that a new condition replaces yours on the same question and lead-in. Taking off the mark that you just made gives back the same tray. | `Draft.pick`, `unpick`, `narrow`, `widen`, `set_known` |
+| Putting a tray back, as Undo does, leaves the budget and the notice alone. It's refused just when the tray isn't the one that was expected. | `Draft.swap_tray` |
 | Start over clears the picks and the marks, and keeps your questions and just the conditions on them. | `Draft.start_over` |
-| The untested time is that of the questionnaire's Untested questions, for those who hear each. | `Survey.untested_seconds` |
-| Just the marked questions are known. Marks change neither who reaches a question nor which lead-ins it pulls in. | `Bank.knowing`, `routing.marks_change_no_route` |
-| In all the times above, a known question takes none, and any other takes each person what it would with no marks. | `Survey.question_seconds`, `survey.marks_spare_just_the_known` |
-| The street counts someone as asked a question just when they reach it and it isn't known. | `Respondent.outcome` |
-| Taking off the mark that you just made gives back the same tray. Writing or editing a question leaves the marks alone. | `Draft.set_known`, `write`, `rewrite` |
+| A bank takes a question just when its code is new, it can be answered, its labels all differ, and its conditions name only answers that earlier questions offer. No condition is about a written answer. | `Bank`, `Bank.add` |
+| The merged bank has just the bank's questions, unchanged, and one for each of yours. So the rules above hold with your questions too. | `own.merged`, `Bank.insert` |
+| Each choice gets its percentage of the whole sample, rounded as the rules say, and everyone has an answer. Who gives which answer changes only with the list of percentages. | `shares.counts`, `scatter`, `own.answering` |
+| Writing, editing or deleting a question changes nobody's answer to another. If all your conditions fit the bank, it changes who reaches another only where it is or was among that one's lead-ins. | `Draft.write`, `rewrite`, `delete`, `other_answers_stay`, `other_reaches_stay` |
+| An edit that's saved keeps every condition and mark, and each condition still fits and passes the same choices. A write, an edit or a deletion that's refused changes nothing. | `Draft.rewrite`, `write`, `delete` |
+| A deletion is refused just when another question has a condition about it. Otherwise it takes out just the question, its pick, its mark and the conditions on it. | `Draft.delete` |
 
-The proofs don't cover what the page hands to these functions, or how their answers are worded and
-drawn. These are **only tested**:
+## What is only tested
 
-- That the page shows the figures for your tray. Page tests read its figures, lists, bars and street
-  back, and compare them with sums done by hand or with a plain model that interviews each person in
-  turn. In sessions.tests, the model follows the page through picks, conditions of your own, marks,
-  undo and reloads.
-- That a question of yours is priced and shown with the seconds, words and choices that you saved,
-  and that it counts as Untested.
-- That your questions all survive each time the tray is opened or saved.
-- That taking a mark off leaves no trace when you've made other changes in between.
-- The script's text, including its question numbers and whether it says ASK or DON'T ASK. An
-  interviewer in the tests has only that text, and has to ask the same people as the model, and
-  nobody a known question.
-- The words for conditions, clashes and times, and the figures that a view works out for itself,
-  such as what's left of the budget or what sharing saves.
-- The form for a question: its limits and messages, that what's saved is what you changed, and that
-  a row stays the same choice when you type over its label.
-- That an edit is refused only when it has to be, which conditions a refusal names, and the order of
-  the questions. rules/own_sessions.tests compares these with a plain model.
-- That the answers to your questions are spread over the street, and unrelated to each other.
-- Putting questions last when the bank loses their place, and that an open screen stays with its
-  question as others come and go.
-- Which ways out of a question's details apply its form, in leaving.tests, and that the form's boxes
-  and range show your condition.
-- Telling your conditions from the bank's.
-- Saving the tray in the browser, sharing it between tabs, and undo. tabs.tests tries each change
-  against another tab's save. If two tabs save within a few milliseconds, one change can be lost.
-- That the page warns whenever a reload would lose a change, in unsaved.tests, and that the warning
-  is in sight on each screen, in screens.tests.
-- Putting labels to the conditions in a tray that was saved by place.
-- The notice of what was left out: its words, that it stays, and telling that a tray can't be read.
-- That the undo keys work on each screen, and that the focus stays in sight, in screens.tests.
-- That the button that applies a condition is in sight and uncovered, in applying.tests.
-- That the undo keys change nothing from any control of a form, in filling_in.tests.
-- Finding questions by words, reading the bank's file and making up the sample.
+The proofs don't cover what the page hands to those functions, or how their answers are worded and
+drawn. All of the following is only tested.
 
-These are **checked at run time**: that a saved tray has the right shape, a budget of 1 to 20, and
-at most 50 questions of yours with sound choices, or else it starts empty with a notice; that a view
-only asks about questions that the bank has; and that a condition from the form fits the bank.
+- **The page shows the figures for your tray.** Tests read them back, with the words for conditions,
+  clashes and times, and compare them with sums done by hand or with a plain model that interviews
+  each person in turn. That includes what a view works out itself, such as what sharing saves.
+- **The script's text is right.** An interviewer in the tests has only that text, and has to ask the
+  same people as the model, and nobody a known question.
+- **The search finds the right questions,** the bank's file is read correctly, and the sample makes
+  sense.
+- **Your conditions are told from the bank's.** Their form shows what you saved, is applied by the
+  right ways out, and is put aside when it should be.
+- **The question form keeps to its limits,** and saves what you changed. Your question is priced and
+  shown as you saved it, counts as Untested, and is in the place that you chose. Its answers are
+  spread over the street, and are unrelated to another's.
+- **An edit is refused only when it has to be,** and a refusal names the right conditions.
+- **A mark that's taken off leaves no trace,** even after other changes.
+- **The tray is saved, shared between tabs and undone** without losing your questions or another
+  tab's work, and the page warns whenever a reload would lose a change.
+- **An old or damaged tray opens** as the rules say, and the notice has the right words and stays.
+- **The screens behave.** The undo keys work on each, and do nothing in a form. What's open stays
+  with its question. The focus, the warning and the button that applies a condition stay in sight.
+
+The page also checks three things as it runs. A saved tray has to have the right shape, a budget of 1
+to 20 and at most 50 questions with sound choices, or it starts empty with a notice. A view may only
+ask about questions that the bank has, and a condition from the form has to fit the bank.
 
 ## The code
 
-| In site/src | |
+| In site/src | What it holds |
 |-|-|
-| rules/ | Types and plain functions, with the claims |
-| data/ | The bank, in questions.txt, the sample, and the choices that old trays refer to |
-| desk.stet, attention.stet | The saved draft and what follows from it, and what's being looked at |
-| keys.stet | The keyboard's shortcuts |
-| views/ | One file for each part of the page |
+| rules/ | These are types and plain functions, with their claims. Longer proofs are in the files that end in _lemmas, and in bystanders.stet. |
+| data/ | This has the bank, in questions.txt, the sample, and the choices that old trays refer to. |
+| saving.stet, history.stet | These keep the draft in the browser, and run Undo. |
+| desk.stet | This derives every figure from the draft, and has the changes that views ask for. |
+| attention.stet, keys.stet | These have what's being looked at, and the keyboard's shortcuts. |
+| views/ | Each part of the page has a file, with its styles and its tests beside it. |
+| *.tests | These page tests span several views, and each is named for its subject. |
+| testing/ | This has the page tests' shared helpers, and their plain model. |
+
+In the code, the *draft* is all that's saved, and its *tray* is the part that Undo puts back. An *own*
+question is one that the designer wrote. A *filter* is the saved form of a condition of theirs, and a
+*gate* is any condition on the way to a question.
 
 The page uses Stet's look, data_table, dialog, toasts, tooltips, shortcuts, range_slider, undo and
-icons. It leaves out some parts that might seem to fit:
+icons. It leaves out some parts that might seem to fit.
 
-- data_table's own search and sorting, since the order is one of the proved rules.
-- toasts for the notice of what was left out, which is a list that's saved with the tray, and has to
-  go when another tab dismisses it. Nor are they used for the warning of unsaved changes, since a
-  toast can always be dismissed.
-- sortable, since the skip conditions rely on the bank's order.
-- tree_view, since lead-ins are shared, and so don't form a tree.
-- combobox, since the search filters the table in place, and a condition's lead-in is picked from
-  two groups, which a plain select shows. So does a question's place, where the order matters.
-- forms that edit a `Draft`, since a question's checks span its fields and the other questions, and
-  have to run again on the newest saved tray. So they're a plain function in rules/.
+- It doesn't use data_table's search or sorting, since the order is one of the proved rules.
+- The notice and the warning aren't toasts. The notice is saved with the tray and has to go when
+  another tab dismisses it, and the warning mustn't be dismissed.
+- It has no sortable, since the skip conditions rely on the bank's order, and no tree_view, since
+  lead-ins are shared and so don't form a tree.
+- It has no combobox, since the search filters the table in place, and a plain select shows the two
+  groups of lead-ins, and the order of places.
+- The question form isn't one of Stet's forms that edit a `Draft`, since its checks span its fields
+  and the other questions, and have to run again on the newest saved tray.
