@@ -196,6 +196,8 @@ pub fn Bank.insert(edit self, gap: Size, question: Question) {
     it.scale == @questions[at].scale and it.code == @questions[at].code
   }
 
+  // The others have answers because their scales are as they were, and this one by `check_new`.
+  prove question.answer_count() > 0
   questions.insert(gap, question)
 
   // Each scale is now one place on, if it's past the gap, and so is each condition's lead-in.
