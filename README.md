@@ -197,14 +197,14 @@ don't rule out that a function stops with an error, or is slow. The brief's thre
 | **A shared lead-in is counted once for each person who hears it.** The total is the sum, over people, of the questions that each is asked. | `Survey.total_seconds` |
 | **A reach count is the number of sample people who pass every condition on the way.** | `Survey.reach` |
 | **A question is judged out of reach just when no answers would reach it, and comes with the conditions that clash.** They're on its way, no answer passes them together, and each is needed for the clash. | `clashes.judge` |
-| If you dropped all your conditions that clash, someone could reach the question, unless a clash is shown that has only the bank's. A clash that your conditions pull in has just those that lead back to it. If someone could reach the question without your conditions, each clash has one of them. | `clashes.judge` |
+| If you dropped all your conditions that clash, someone could reach the question, unless a clash is shown that has only the bank's. A clash that you pull in has just those of your conditions that lead back to it. If someone could reach the question without your conditions, each clash has one of them. | `clashes.judge` |
 | The questionnaire has just the saved picks that the bank has, and the lead-ins that they need. Each comes once, after its lead-ins. | `Draft.picks_in`, `routing.pull_in` |
 | A question's added time is the total with it, less the total without. It's never negative, and it's zero for one that's already pulled in. | `Survey.added_seconds` |
 | The results are the questions that were found, less those in the questionnaire. They have their true time and reach, and are in the chosen order. Time per answer is compared in whole milliseconds. | `ranking.rank` |
 | A household's time is the sum of its members', and the households add up to the total. The untested time is that of the questionnaire's Untested questions. Minutes are rounded to the nearest hundredth. | `Survey.seconds_by_home`, `untested_seconds`, `words.hundredths_each` |
 | The list of who's left has just the conditions on the way, in the interview's order. Each count is of those who pass all so far, and the last is the reach. | `funnel.stages` |
 | A visit finds a reason to skip just when the person doesn't reach the question. The reason is an answer that fails, to a lead-in that they reached. | `clashes.first_closed_gate` |
-| Before it's put into words, the script leads to each question just the people who reach it. The known ones are set to be copied, and the rest to be asked. | `script.entries` |
+| Before it's put into words, the script has the questionnaire's questions, and leads to each just the people who reach it. The known ones are set to be copied, and the rest to be asked. | `script.entries` |
 | Just the marked questions are known. They take no time, and the street counts nobody as asked them. Marks change no reach, no lead-in and no other question's time. | `Bank.knowing`, `Survey.question_seconds`, `Respondent.outcome`, `marks_change_no_route`, `marks_spare_just_the_known` |
 | Each question keeps all its conditions, and gains just those of yours that fit. Yours never let through someone whom the bank's would stop. A range includes both its ends. | `narrowing.narrowed`, `Filter.new`, `Condition.between` |
 | A form starts with just the answers of your condition on its lead-in, and applying it unchanged changes no reach. A form that has only been opened gives a pick nothing to apply. | `ConditionForm.new`, `reopening_changes_no_reach` |
@@ -214,8 +214,8 @@ don't rule out that a function stops with an error, or is slow. The brief's thre
 | Putting a tray back, as Undo does, leaves the budget and the notice alone. It's refused just when the tray isn't the one that was expected. | `Draft.swap_tray` |
 | Start over clears the picks and the marks, and keeps your questions and just the conditions on them. | `Draft.start_over` |
 | A bank takes a question just when its code is new, it can be answered, its labels all differ, and its conditions name only answers that earlier questions offer. No condition is about a written answer. | `Bank`, `Bank.add` |
-| The merged bank has just the bank's questions, unchanged, and one for each of yours. So the rules above hold with your questions too. | `own.merged`, `Bank.insert` |
-| Each choice gets its percentage of the whole sample, rounded as the rules say, and everyone has an answer. Who gives which answer changes only with the list of percentages. | `shares.counts`, `scatter`, `own.answering` |
+| The bank that's priced has just the bank's questions, unchanged, and one for each of yours. So the rules above hold with your questions too. | `own.merged`, `Bank.insert` |
+| Each choice gets its percentage of the whole sample, rounded as the rules say, and everyone has an answer. Who gives which answer changes only with the list of percentages. Your questions change nobody's answers to the bank's. | `shares.counts`, `scatter`, `own.answering` |
 | Writing, editing or deleting a question changes nobody's answer to another. If all your conditions fit the bank, it changes who reaches another only where it is or was among that one's lead-ins. | `Draft.write`, `rewrite`, `delete`, `other_answers_stay`, `other_reaches_stay` |
 | An edit that's saved keeps every condition and mark, and each condition still fits and passes the same choices. A write, an edit or a deletion that's refused changes nothing. | `Draft.rewrite`, `write`, `delete` |
 | A deletion is refused just when another question has a condition about it. Otherwise it takes out just the question, its pick, its mark and the conditions on it. | `Draft.delete` |
