@@ -1,5 +1,5 @@
-// Putting a condition of the designer's on a question, changing it and dropping it. The two files
-// beside this have the form's layout, and the ways to leave it.
+// Putting a condition of the designer's on a question, changing it and dropping it. The form's
+// layout is in narrowing_layout.tests, and the ways to leave it are in narrowing_exits.tests.
 import test_tabs { BrowserTab, css, open_tab }
 import ../data/library
 import ../testing/designer {
